@@ -1,0 +1,83 @@
+// Values, the types that a schema can give them, and when two of them count as the same.
+import json
+import time
+import uuid
+
+// A JSON value, spelled exactly as it is in a file.
+pub data Value { json: Text }
+
+pub fn Value.of_text(text: Str) -> Value { Value { json: json.quote(text) } }
+
+fn Value.as_text(self) -> Text? { json.unquote(@json) }
+
+pub type Places = Int where 0 <= it <= 18
+
+// The numbers from `low` to `high`, which count in units of the last decimal place.
+pub data Numbers { places: Places, low: Int = Int.min_value(), high: Int = Int.max_value() }
+  where low <= high
+
+// Returns the value in units, or none if it isn't one of these numbers.
+pub fn Numbers.units_of(self, value: Value) -> Int? {
+  _ = try json.Number.of(value.json)
+  json.parse(value.json).root().decimal(@low, @high, @places) catch _ { return none }
+}
+
+// Limits on a text's length, in characters.
+pub data Lengths { shortest: u16 = 0, longest: Int = Int.max_value() } where shortest <= longest
+
+pub type Kind =
+  | number(Numbers)
+  | text(Lengths)
+  | boolean
+  | date
+  | timestamp
+  | email
+  | uuid
+  | choice(List<Value>)
+
+pub fn Kind.accepts(self, value: Value) -> Bool {
+  match self {
+    :number(numbers) => numbers.units_of(value) is not none
+    :text(lengths) =>
+      value.as_text() is some(text) and lengths.shortest <= text.char_count() <= lengths.longest
+    :boolean => value.json is "true" | "false"
+    :date => value.as_text() is some(text) and time.Date.parse(text) is not none
+    :timestamp => value.as_text() is some(text) and instant(text) is not none
+    :email => value.as_text() is some(text) and is_email(text)
+    :uuid => value.as_text() is some(text) and uuid.parse(text) is not none
+    :choice(choices) => choices.any(choice => normalized(choice.json) == normalized(value.json))
+  }
+}
+
+// Returns a text that two values share if a database could take them for the same, as with 1, 1.0
+// and "1" in a column of numbers. Null has none, since it never clashes and refers to nothing.
+pub fn Kind.identity(self, value: Value) -> Text? {
+  if value.json == "null" { return none }
+  word = value.as_text() else value.json
+  match self {
+    :number(_) => normalized(word)
+    :choice(_) => value.as_text() else normalized(word)
+    :boolean => match word {
+      "0" => "false"
+      "1" => "true"
+      else => word
+    }
+    :timestamp => instant(word) else word
+    :email | :uuid => word.lower_ascii()
+    :text(_) | :date => word
+  }
+}
+
+// Returns one spelling for all that mean the same. What isn't strict JSON has just its own.
+fn normalized(spelling: Str) -> Text {
+  json.normalize(spelling) catch _ { spelling }
+}
+
+fn instant(text: Str) -> Text? {
+  "{time.Timestamp.parse(text)}" catch _ { return none }
+}
+
+fn is_email(text: Str) -> Bool {
+  (user, some(domain)) = text.cut_last('@') else return false
+  not user.is_empty() and not domain.is_empty()
+}

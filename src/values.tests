@@ -1,0 +1,52 @@
+const price: Kind = :number(Numbers { places: 2, low: 1, high: 500 })
+const code: Kind = :text(Lengths { shortest: 2, longest: 3 })
+const size: Kind = :choice([Value { json: `"S"` }, Value { json: "2" }])
+const some_uuid = `"0a000000-0000-4000-8000-00000000000b"`
+
+fn accepts(kind: Kind, spelling: Str) -> Bool { kind.accepts(Value { json: spelling }) }
+
+test accepts {
+  price, "0.01"                             => true
+  price, "5e0"                              => true
+  price, "5.01"                             => false
+  price, "0"                                => false
+  price, "1.005"                            => false
+  price, `"1"`                              => false
+  code, `"äöü"`                             => true
+  code, `"a"`                               => false
+  code, `"abcd"`                            => false
+  code, "null"                              => false
+  size, `"\u0053"`                          => true
+  size, "2.0"                               => true
+  size, `"2"`                               => false
+  :boolean, "false"                         => true
+  :boolean, "0"                             => false
+  :date, `"2024-02-29"`                     => true
+  :date, `"2023-02-29"`                     => false
+  :timestamp, `"2024-01-01T10:00:00+01:00"` => true
+  :timestamp, `"2024-01-01"`                => false
+  :email, `"a@b"`                           => true
+  :email, `"a@"`                            => false
+  :uuid, some_uuid                          => true
+  :uuid, `"0a"`                             => false
+}
+
+fn are_same(kind: Kind, first: Str, second: Str) -> Bool {
+  kind.identity(Value { json: first }) is some(identity)
+    and kind.identity(Value { json: second }) == identity
+}
+
+test are_same {
+  price, "1", "10e-1"                           => true
+  price, "1", `"1.0"`                           => true
+  price, "9007199254740993", "9007199254740992" => false
+  price, "null", "null"                         => false
+  code, `"ab"`, `"a\u0062"`                     => true
+  code, `"ab"`, `"AB"`                          => false
+  code, `"1.0"`, `"1"`                          => false
+  size, "2", "2.0"                              => true
+  :boolean, "1", "true"                         => true
+  :email, `"Ann@b"`, `"ann@B"`                  => true
+  :uuid, some_uuid, some_uuid.upper_ascii()     => true
+  :timestamp, `"2024-01-01T10:00:00+01:00"`, `"2024-01-01T09:00:00Z"` => true
+}
