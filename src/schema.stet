@@ -1,0 +1,139 @@
+// Reads a schema: its tables, their fields' types, their unique rules and their references.
+import json
+import ./values { Kind, Lengths, Numbers, Value }
+
+// `marker` is the name of the member that marks a record as deliberately invalid.
+pub data Schema { tables: Map<Text, Table>, marker: Text }
+
+// Each of `unique` names fields that no two records may have all in common.
+pub data Table { name: Text, fields: Map<Text, Field>, unique: List<List<Text>> }
+
+// A reference has a `parent`, and the same kind as that.
+pub data Field { name: Text, kind: Kind, is_required: Bool, default: Value?, parent: Column? }
+
+pub data Column { table: Text, field: Text }
+
+pub fn parse(source: [u8]) -> Schema fails json.Error {
+  document = json.parse_with(source, json.Options { allow_comments: true })
+  document.root().deny_unknown_names(["tables", "invalid_marker"])
+  marker = document.at("invalid_marker").opt_text(1) else "_invalid"
+  all_tables = document.at("tables")
+
+  var tables = Map<Text, Table>()
+  for member in all_tables.entries() {
+    declared = member.value
+    declared.deny_unknown_names(["fields", "unique"])
+    var table = Table { name: member.name, fields: Map(), unique: [] }
+    for field in declared.at("fields").entries() {
+      if field.name == marker { fail field.value.error("has the name of the invalid marker") }
+      table.fields[field.name] = read_field(field.name, field.value, all_tables)
+      if is_set(field.value.at("unique")) { table.unique.push([field.name]) }
+    }
+
+    rules = declared.at("unique").opt_list(f: rule => read_rule(rule, declared.at("fields")))
+    for rule in rules else [] { table.unique.push_unique(rule) }
+    tables[member.name] = table
+  }
+
+  Schema { tables, marker }
+}
+
+fn is_set(flag: json.Node) -> Bool { flag.opt_bool() else false }
+
+fn read_rule(rule: json.Node, fields: json.Node) -> List<Text> {
+  names = rule.list(min_items: 1, f: name => {
+    if fields.get(name.text()) is none { fail name.error("isn't a field of this table") }
+    name.text()
+  })
+
+  if Set.of(names).size < names.size { fail rule.error("names a field twice") }
+  names
+}
+
+fn read_field(name: Str, declared: json.Node, tables: json.Node) -> Field {
+  is_required = not is_set(declared.at("optional"))
+  if declared.get("references") is some(target) {
+    declared.deny_unknown_names(["references", "optional", "unique"])
+    parent = read_key(target, tables)
+    return Field { name, kind: kind_of_key(parent, tables), is_required, default: none, parent }
+  }
+
+  kind = read_kind(declared)
+  default = declared.get("default").map(value => Value { json: value.json() })
+  if default is some(value) and not kind.accepts(value) {
+    fail declared.at("default").error("doesn't fit the field's type")
+  }
+
+  Field { name, kind, is_required, default, parent: none }
+}
+
+// Reads "users.id". The field has to be unique by itself, so that a value names one parent.
+fn read_key(target: json.Node, tables: json.Node) -> Column {
+  text = target.text()
+  (table, some(field)) = text.cut_last('.') else fail target.error("must be TABLE.FIELD")
+  key = tables.at(table).at("fields").get(field)
+    else fail target.error("names a field that isn't in the schema")
+  rules = tables.at(table).at("unique").opt_list(f: rule => rule.list(f: name => name.text()))
+  if not is_set(key.at("unique")) and not (rules else []).has([field]) {
+    fail target.error("names a field that isn't unique by itself")
+  }
+
+  Column { table, field }
+}
+
+// A key may be a reference too, so this follows them until one has a type.
+fn kind_of_key(first: Column, tables: json.Node) -> Kind {
+  var key = first, seen = Set<Column>()
+  loop {
+    declared = tables.at(key.table).at("fields").at(key.field)
+    target = declared.get("references") else return read_kind(declared)
+    if seen.has(key) {
+      fail target.error("leads in a circle, so the field has no type")
+    }
+
+    seen.add(key)
+    key = read_key(target, tables)
+  }
+}
+
+const common_options: List<Str> = ["type", "optional", "unique", "default"]
+
+fn read_kind(declared: json.Node) -> Kind {
+  (kind, options): (Kind, List<Str>) = match declared.at("type").text() {
+    "integer" => (:number(read_numbers(declared, 0)), ["min", "max"])
+    "decimal" => {
+      places = declared.at("places").opt_int(0, 18) else 2
+      (:number(read_numbers(declared, places)), ["min", "max", "places"])
+    }
+    "text" => (:text(read_lengths(declared)), ["min_length", "max_length"])
+    "choice" => (:choice(declared.at("of").list(min_items: 1, f: read_choice)), ["of"])
+    "boolean" => (:boolean, [])
+    "date" => (:date, [])
+    "timestamp" => (:timestamp, [])
+    "email" => (:email, [])
+    "uuid" => (:uuid, [])
+    else => fail declared.at("type")
+      .error("must be integer, decimal, text, choice, boolean, date, timestamp, email or uuid")
+  }
+
+  declared.deny_unknown_names(common_options + options)
+  kind
+}
+
+fn read_numbers(declared: json.Node, places: values.Places) -> Numbers {
+  var low = Int.min_value(), high = Int.max_value()
+  if declared.get("min") is some(bound) { low = bound.decimal(low, high, places) }
+  if declared.get("max") is some(bound) { high = bound.decimal(low, high, places) }
+  Numbers { places, low, high }
+}
+
+fn read_lengths(declared: json.Node) -> Lengths {
+  shortest = u16(declared.at("min_length").opt_int(0, 65_535) else 0)
+  longest = declared.at("max_length").opt_int(max(shortest, 1)) else Int.max_value()
+  Lengths { shortest, longest }
+}
+
+fn read_choice(choice: json.Node) -> Value {
+  if choice.value() is not :text(_) | :number(_) { fail choice.error("must be a text or a number") }
+  Value { json: choice.json() }
+}
