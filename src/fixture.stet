@@ -1,0 +1,68 @@
+// Reads the records in a fixture file, which is an object with a list of records for each table.
+import scan
+import ./schema { Schema }
+import ./syntax { Node }
+import ./values { Value }
+
+pub data Record { cells: Map<Text, Value> }
+
+// A file's records, by table. Every table of the schema has an entry, even if the file lacks it.
+pub type Tables = Map<Text, List<Record>>
+
+pub data Fixture { root: Node, tables: Tables }
+
+// Whether the record is marked as deliberately invalid.
+pub fn Record.is_marked(self, schema: Schema) -> Bool {
+  @cells.get(schema.marker) is some(mark) and mark.json is not "false" | "null"
+}
+
+// Names a record in a message, as in users[0].
+pub fn record_name(table: Str, index: Int) -> Text { "{table}[{index}]" }
+
+// Whatever isn't one of the schema's tables is passed over.
+pub fn parse(text: Str, schema: Schema) -> Fixture fails scan.ParseError {
+  root = syntax.parse(text)
+  var tables = Tables(), seen = Set<Text>()
+  for name, _ in schema.tables { tables[name] = [] }
+  if root.shape != :object { return Fixture { root, tables } }
+
+  for member in root.items {
+    name = member.name()
+    if not tables.has(name) { continue }
+    if seen.has(name) {
+      fail mistake(text, member.start(), "the table {name} appears twice")
+    }
+
+    if member.value.shape != :list {
+      fail mistake(text, member.value.start, "expected a list of records")
+    }
+
+    seen.add(name)
+    for item in member.value.items { tables[name].push(read_record(text, item.value, schema)) }
+  }
+
+  Fixture { root, tables }
+}
+
+pub fn Fixture.has_tables(self) -> Bool {
+  @root.shape == :object and @root.items.any(member => @tables.has(member.name()))
+}
+
+fn read_record(text: Str, node: Node, schema: Schema) -> Record {
+  if node.shape != :object { fail mistake(text, node.start, "expected a record") }
+  var record = Record { cells: Map() }
+  for member in node.items {
+    record.cells[member.name()] = Value { json: text[member.value.start..member.value.end] }
+  }
+
+  // Loaders disagree on which of the two counts, so no invented value would be safe beside them.
+  if record.cells.size < node.items.size and not record.is_marked(schema) {
+    fail mistake(text, node.start, "this record has two fields with the same name")
+  }
+
+  record
+}
+
+fn mistake(text: Str, offset: Size, message: Str) -> scan.ParseError {
+  scan.new(text).error_at(offset, message)
+}

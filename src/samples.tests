@@ -1,0 +1,34 @@
+// Schemas that several modules' tests use.
+import ./schema { Schema }
+
+pub const shop_source = `
+  { "tables": {
+    "teams": { "fields": {
+      "id": { "type": "integer", "min": 1, "unique": true },
+      "name": { "type": "text", "unique": true },
+    } },
+    "users": { "fields": {
+      "id": { "type": "integer", "min": 1, "unique": true },
+      "team": { "references": "teams.id" },
+      "nick": { "type": "text", "optional": true, "unique": true },
+    } },
+    "orders": {
+      "fields": {
+        "user": { "references": "users.id" },
+        "number": { "type": "integer", "min": 1 },
+      },
+      "unique": [["user", "number"]],
+    },
+  } }
+  `
+
+pub fn shop() -> Schema { valid(shop_source) }
+
+pub fn valid(source: Str) -> Schema {
+  schema.parse(source) catch e { panic("{e}") }
+}
+
+// A schema with just the table t.
+pub fn one_table(fields: Str, unique: Str = "") -> Schema {
+  valid(`{"tables": {"t": {"fields": {` + fields + `}, "unique": [` + unique + "]}}}")
+}
