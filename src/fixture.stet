@@ -1,6 +1,6 @@
 // Reads the records in a fixture file, which is an object with a list of records for each table.
 import scan
-import ./schema { Schema }
+import ./schema { Field, Schema, Table }
 import ./syntax { Node }
 import ./values { Value }
 
@@ -14,6 +14,19 @@ pub data Fixture { root: Node, tables: Tables }
 // Whether the record is marked as deliberately invalid.
 pub fn Record.is_marked(self, schema: Schema) -> Bool {
   @cells.get(schema.marker) is some(mark) and mark.json is not "false" | "null"
+}
+
+// Returns what the field's value is compared by, or none if it's missing or null.
+pub fn Record.identity(self, field: Field) -> Text? {
+  field.kind.identity(try @cells.get(field.name))
+}
+
+// Returns what a unique rule compares. As in SQL, the rule doesn't apply to a record in which one
+// of its fields is missing or null, and then this is none.
+pub fn Record.combination(self, table: Table, rule: [Text]) -> List<Text>? {
+  var identities = List<Text>()
+  for name in rule { identities.push(try @identity(table.fields[name])) }
+  identities
 }
 
 // Names a record in a message, as in users[0].

@@ -13,6 +13,10 @@ pub data Field { name: Text, kind: Kind, is_required: Bool, default: Value?, par
 
 pub data Column { table: Text, field: Text }
 
+pub fn Schema.field(self, column: Column) -> read Field {
+  @tables[column.table].fields[column.field]
+}
+
 pub fn parse(source: [u8]) -> Schema fails json.Error {
   document = json.parse_with(source, json.Options { allow_comments: true })
   document.root().deny_unknown_names(["tables", "invalid_marker"])
