@@ -17,6 +17,9 @@ pub fn Schema.field(self, column: Column) -> read Field {
   @tables[column.table].fields[column.field]
 }
 
+// Whether the field is unique by itself.
+pub fn Table.is_unique(self, field: Field) -> Bool { @unique.has([field.name]) }
+
 pub fn parse(source: [u8]) -> Schema fails json.Error {
   document = json.parse_with(source, json.Options { allow_comments: true })
   document.root().deny_unknown_names(["tables", "invalid_marker"])

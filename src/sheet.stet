@@ -1,0 +1,98 @@
+// One table's records while they're being mended, with the indexes that keep new values unique.
+import ./fixture { Record }
+import ./invent
+import ./schema { Field, Table }
+import ./values { Value }
+
+pub type Sheet {
+  pub readonly table: Table,
+  pub readonly records: List<Record> = [],
+  combinations: Set<(List<Text>, List<Text>)> = Set(),  // a unique rule, and identities in use
+  used: Set<(Text, Text)> = Set(),  // a field, and an identity that some record has there
+  highest: Map<Text, Int> = Map(),  // for the numbers that are under a unique rule
+}
+
+// The field for which no value is left that keeps the unique rules.
+pub data Exhausted { field: Text }
+
+// Marked records belong here too, or a new value could clash with one and change how it fails.
+pub fn Sheet.new(table: Table, records: [Record]) -> Sheet {
+  var sheet = Sheet { table }
+  for record in records { _ = sheet.push(record) }
+  sheet
+}
+
+// Returns the new record's index.
+pub fn Sheet.push(edit self, record: Record) -> Size {
+  index = @records.size
+  @records.push(record)
+  @index_record(record)
+  index
+}
+
+// Gives a record a field that it lacks.
+pub fn Sheet.add(edit self, index: Size, field: Text, value: Value) {
+  require not @records[index].cells.has(field)
+
+  @records[index].cells[field] = value
+  @index_record(@records[index])
+}
+
+fn Sheet.index_record(edit self, record: Record) {
+  for rule in @table.unique {
+    if record.combination(@table, rule) is some(taken) { @combinations.add((rule, taken)) }
+    for name in rule {
+      value = record.cells.get(name) else continue
+      kind = @table.fields[name].kind
+      if kind.identity(value) is some(identity) { @used.add((name, identity)) }
+      if kind is :number(numbers) and numbers.units_of(value) is some(units) {
+        @highest[name] = max(units, @highest.get(name) else units)
+      }
+    }
+  }
+}
+
+// Whether the unique rules let a record have the value that's being tried for one of its fields.
+pub fn Sheet.admits(self, trial: Record, field: Field) -> Bool {
+  @table.unique.all(rule => {
+    not rule.has(field.name)
+      or trial.combination(@table, rule) is not some(wanted)
+      or not @combinations.has((rule, wanted))
+  })
+}
+
+// Invents values for these fields of a record, which lacks them all.
+pub fn Sheet.fill(edit self, index: Size, fields: [Field]) fails Exhausted {
+  ordered = narrowest_first(fields)
+  filled = @search(@records[index], index, ordered) else {
+    // The field to blame is the first one that can't be filled along with those before it.
+    var count = 1
+    while @search(@records[index], index, ordered[..count]) is not none { count += 1 }
+    fail Exhausted { field: ordered[count - 1].name }
+  }
+
+  for field in fields { @add(index, field.name, filled.cells[field.name]) }
+}
+
+// The fields with the most values come last, where they can nearly always settle a clash.
+fn narrowest_first(fields: [Field]) -> List<Field> {
+  fields.sorted_by(field => invent.variety(field.kind))
+}
+
+// Tries the values of each field in turn, and goes back when a later field has none left.
+fn Sheet.search(self, record: Record, index: Size, fields: [Field]) -> Record? {
+  [field, ..] = fields else return record
+  start = invent.Start { serial: index + 1, highest: @highest.get(field.name) }
+  var trial = record, attempt = 0
+  while invent.candidate(field, start, attempt) is some(value) {
+    attempt += 1
+    trial.cells[field.name] = value
+    if not @admits(trial, field) { continue }
+    if @search(trial, index, fields[1..]) is some(filled) { return filled }
+
+    // A value that no other record has can't be part of a clash, so no other would do better.
+    if trial.identity(field) is some(identity) and not @used.has((field.name, identity)) { break }
+  }
+
+  none
+}
