@@ -7,7 +7,7 @@ import ./values { Value }
 pub type Sheet {
   pub readonly table: Table,
   pub readonly records: List<Record> = [],
-  combinations: Set<(List<Text>, List<Text>)> = Set(),  // a unique rule, and identities in use
+  combinations: Set<(Size, List<Text>)> = Set(),  // a unique rule's index, and identities in use
   used: Set<(Text, Text)> = Set(),  // a field, and an identity that some record has there
   highest: Map<Text, Int> = Map(),  // for the numbers that are under a unique rule
 }
@@ -39,8 +39,8 @@ pub fn Sheet.add(edit self, index: Size, field: Text, value: Value) {
 }
 
 fn Sheet.index_record(edit self, record: Record) {
-  for rule in @table.unique {
-    if record.combination(@table, rule) is some(taken) { @combinations.add((rule, taken)) }
+  for number, rule in @table.unique {
+    if record.combination(@table, rule) is some(taken) { @combinations.add((number, taken)) }
     for name in rule {
       value = record.cells.get(name) else continue
       kind = @table.fields[name].kind
@@ -54,11 +54,13 @@ fn Sheet.index_record(edit self, record: Record) {
 
 // Whether the unique rules let a record have the value that's being tried for one of its fields.
 pub fn Sheet.admits(self, trial: Record, field: Field) -> Bool {
-  @table.unique.all(rule => {
-    not rule.has(field.name)
-      or trial.combination(@table, rule) is not some(wanted)
-      or not @combinations.has((rule, wanted))
-  })
+  for number, rule in @table.unique {
+    if not rule.has(field.name) { continue }
+    wanted = trial.combination(@table, rule) else continue
+    if @combinations.has((number, wanted)) { return false }
+  }
+
+  true
 }
 
 // Invents values for these fields of a record, which lacks them all.
