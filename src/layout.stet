@@ -1,0 +1,122 @@
+// Writes what was added to a file's records into its text, laid out like the neighboring records.
+import ./fixture { Fixture, Record, Tables }
+import ./schema { Schema, Table }
+import ./splice { Insertion }
+import ./style { Style }
+import ./syntax { Node }
+
+// `mended` has the file's records in their order, with new fields after those that were written.
+pub fn write(text: Str, schema: Schema, file: Fixture, mended: Tables) -> Text {
+  var insertions = List<Insertion>()
+  for position, member in file.root.items {
+    table = schema.tables.get(member.name()) else continue
+    model = Model(text, file.root.items[model_position(file, position)].value)
+    for index, item in member.value.items {
+      insertions.append(model.new_fields(table, index, item.value, mended[table.name][index]))
+    }
+  }
+
+  insertions.sort_by(insertion => insertion.at)
+  splice.apply(text, insertions).into_text() else panic("insertions go between tokens")
+}
+
+// Returns the position of the table whose layout to copy, which is the nearest that shows one.
+fn model_position(file: Fixture, position: Size) -> Size {
+  members = file.root.items
+  tables = positions_where(members, member => file.tables.has(member.name()))
+  shows_record = tables.filter(at => members[at].value.items.any(item => item.value.items.size > 0))
+  shows_list = tables.filter(at => members[at].value.items.size > 0)
+  nearest(shows_record, position) else nearest(shows_list, position) else position
+}
+
+fn positions_where<T>(items: [T], is_wanted: fn(T) -> Bool) -> List<Size> {
+  var positions = List<Size>()
+  for at, item in items {
+    if is_wanted(item) { positions.push(at) }
+  }
+
+  positions
+}
+
+// Returns the nearest of these sorted positions, or the earlier of two that are equally near.
+fn nearest(positions: [Size], wanted: Size) -> Size? {
+  after = positions.partition_point(at => at < wanted)
+  positions[max(after - 1, 0)..min(after + 1, positions.size)].min_by(at => (at - wanted).abs())
+}
+
+// A list of written records to copy the layout of.
+type Model {
+  text: Str,
+  list: read Node,
+  examples: List<Size>,            // the records that show the most about their style
+  holders: Map<Text, List<Size>>,  // the records that have each field
+}
+
+fn Model.new(text: Str, list: Node) -> Model {
+  var examples = positions_where(list.items, item => item.value.items.size > 1)
+  if examples.is_empty() {
+    examples = positions_where(list.items, item => item.value.items.size > 0)
+  }
+
+  var holders = Map<Text, List<Size>>()
+  for index, item in list.items {
+    for member in item.value.items { holders.get_or_insert(member.name(), []).push(index) }
+  }
+
+  Model { text, list, examples, holders }
+}
+
+fn Model.style_near(self, index: Size) -> Style {
+  example = nearest(@examples, index) else return Style {}
+  style.of(@text, @list.items[example].value)
+}
+
+fn names_in(record: Node) -> List<Text> { record.items.map(member => copy member.name()) }
+
+// Orders a record's fields. Each new one follows the field that it follows in the nearest record
+// that has it, or else in the schema.
+fn Model.arrange(self, table: Table, index: Size, written: [Text], record: Record) -> List<Text> {
+  var names = copy written
+  for name, _ in table.fields {
+    if not record.cells.has(name) or names.has(name) { continue }
+    holder = nearest(@holders.get(name) else [], index)
+    order = if holder is some(at) { names_in(@list.items[at].value) } else { table.fields.keys() }
+    earlier = order[..order.find(name) else panic("the order has the field")]
+    anchor = earlier.filter_map(other => names.find(other)).last()
+    names.insert(if anchor is some(at) { at + 1 } else { 0 }, name)
+  }
+
+  names
+}
+
+fn Model.new_fields(
+  self,
+  table: Table,
+  index: Size,
+  node: Node,
+  record: Record,
+) -> List<Insertion> {
+  written = names_in(node)
+  if record.cells.all((name, _) => written.has(name)) { return [] }
+  own = style.of(@text, node, @style_near(index))
+  runs(@arrange(table, index, written, record), written).flat_map(run => {
+    members = run.names.map(name => own.member(name, record.cells[name].json))
+    own.insert(@text, node, run.position, members)
+  })
+}
+
+// New names that go together, after the first `position` of those that were written.
+data Run { position: Size, names: List<Text> }
+
+fn runs(names: [Text], written: [Text]) -> List<Run> {
+  var by_position = Map<Size, List<Text>>(), position = 0
+  for name in names {
+    if written.has(name) {
+      position += 1
+    } else {
+      by_position.get_or_insert(position, []).push(name)
+    }
+  }
+
+  by_position.map((at, run) => Run { position: at, names: run })
+}
