@@ -1,0 +1,50 @@
+// Mends the text of one fixture file.
+import ./draft
+import ./fixture { Tables, record_name }
+import ./flaws { Flaw }
+import ./layout
+import ./schema { Schema }
+
+// `additions` has a line about each, and `flaws` is what's still wrong with the written values.
+pub data Mended { original: Text, text: Text, additions: List<Text>, flaws: List<Flaw> }
+
+// Why a file is left as it is.
+pub data Refusal { reason: Text }
+
+// Returns none if the file has none of the schema's tables.
+pub fn mend(schema: Schema, contents: [u8]) -> Mended? fails Refusal {
+  text = contents.utf8() else fail Refusal { reason: "it isn't UTF-8" }
+  file = fixture.parse(text, schema) catch e {
+    fail Refusal { reason: "line {e.line}, column {e.column}: {e.message}" }
+  }
+
+  if not file.has_tables() { return none }
+  tables = draft.complete(schema, file.tables) catch stuck {
+    fail Refusal { reason: stuck.message() }
+  }
+
+  Mended {
+    original: text,
+    text: layout.write(text, schema, file, tables),
+    additions: describe_additions(file.tables, tables),
+    flaws: flaws.find(schema, tables),
+  }
+}
+
+fn describe_additions(before: Tables, after: Tables) -> List<Text> {
+  var lines = List<Text>()
+  for table, records in after {
+    for index, record in records {
+      written = before[table][index]
+      added = record.cells.filter_map((name, value) => {
+        if written.cells.has(name) { none } else { "{name} = {value.json}" }
+      })
+
+      if not added.is_empty() {
+        lines.push("{record_name(table, index)}: added {added.join(", ")}")
+      }
+    }
+  }
+
+  lines
+}
