@@ -5,19 +5,67 @@ import ./splice { Insertion }
 import ./style { Style }
 import ./syntax { Node }
 
-// `mended` has the file's records in their order, with new fields after those that were written.
+// `mended` has the file's records in their order, and then any new ones.
 pub fn write(text: Str, schema: Schema, file: Fixture, mended: Tables) -> Text {
-  var insertions = List<Insertion>()
+  var insertions = new_tables(text, schema, file, mended)
   for position, member in file.root.items {
     table = schema.tables.get(member.name()) else continue
-    model = Model(text, file.root.items[model_position(file, position)].value)
-    for index, item in member.value.items {
-      insertions.append(model.new_fields(table, index, item.value, mended[table.name][index]))
+    model = Model(text, file, position, table)
+    records = mended[table.name]
+    list = member.value
+    for index, item in list.items {
+      insertions.append(model.new_fields(table, index, item.value, records[index]))
+    }
+
+    added = model.new_records(table, records[list.items.size..])
+    if not added.is_empty() {
+      own = style.of(text, list, model.list_style)
+      insertions.append(own.insert(text, list, list.items.size, added))
     }
   }
 
   insertions.sort_by(insertion => insertion.at)
   splice.apply(text, insertions).into_text() else panic("insertions go between tokens")
+}
+
+fn new_tables(text: Str, schema: Schema, file: Fixture, mended: Tables) -> List<Insertion> {
+  written = names_in(file.root)
+  var names = List<Text>(), seen = Set.of(written)
+  for name in written {
+    push_after_parents(name, schema, mended, edit seen, edit names)
+  }
+
+  root_style = style.of(text, file.root)
+  runs(names, written).flat_map(run => {
+    members = run.names.map(name => {
+      table = schema.tables[name]
+      model = Model(text, file, run.position, table)
+      contents = model.list_style.contents(model.new_records(table, mended[name]))
+      root_style.member(name, "[{contents}]")
+    })
+
+    root_style.insert(text, file.root, run.position, members)
+  })
+}
+
+// A new table goes before the first that refers to it, for loaders that insert in the file's order.
+fn push_after_parents(
+  name: Str,
+  schema: Schema,
+  mended: Tables,
+  edit seen: Set<Text>,
+  edit names: List<Text>,
+) {
+  if schema.tables.get(name) is some(table) {
+    for _, field in table.fields {
+      parent = field.parent else continue
+      if seen.has(parent.table) or mended[parent.table].is_empty() { continue }
+      seen.add(parent.table)
+      push_after_parents(parent.table, schema, mended, edit seen, edit names)
+    }
+  }
+
+  names.push(name)
 }
 
 // Returns the position of the table whose layout to copy, which is the nearest that shows one.
@@ -48,22 +96,34 @@ fn nearest(positions: [Size], wanted: Size) -> Size? {
 type Model {
   text: Str,
   list: read Node,
+  list_style: Style,
   examples: List<Size>,            // the records that show the most about their style
   holders: Map<Text, List<Size>>,  // the records that have each field
 }
 
-fn Model.new(text: Str, list: Node) -> Model {
+// Finds the model for a table that's at this position in the file, or is about to be.
+fn Model.new(text: Str, file: Fixture, position: Size, table: Table) -> Model {
+  chosen = file.root.items[model_position(file, position)]
+  list = chosen.value
   var examples = positions_where(list.items, item => item.value.items.size > 1)
   if examples.is_empty() {
     examples = positions_where(list.items, item => item.value.items.size > 0)
   }
 
   var holders = Map<Text, List<Size>>()
-  for index, item in list.items {
-    for member in item.value.items { holders.get_or_insert(member.name(), []).push(index) }
+  if chosen.name() == table.name {  // Another table says nothing about the order of these fields.
+    for index, item in list.items {
+      for member in item.value.items { holders.get_or_insert(member.name(), []).push(index) }
+    }
   }
 
-  Model { text, list, examples, holders }
+  Model {
+    text,
+    list,
+    list_style: style.of(text, list, style.of(text, file.root)),
+    examples,
+    holders,
+  }
 }
 
 fn Model.style_near(self, index: Size) -> Style {
@@ -102,6 +162,16 @@ fn Model.new_fields(
   runs(@arrange(table, index, written, record), written).flat_map(run => {
     members = run.names.map(name => own.member(name, record.cells[name].json))
     own.insert(@text, node, run.position, members)
+  })
+}
+
+// Writes records that go at the end of a table.
+fn Model.new_records(self, table: Table, records: [Record]) -> List<Text> {
+  end = @list.items.size
+  last = @style_near(end)
+  records.map(record => {
+    names = @arrange(table, end, [], record)
+    "\{{last.contents(names.map(name => last.member(name, record.cells[name].json)))}}"
   })
 }
 
