@@ -1,7 +1,8 @@
 // Works out what a file's records lack. It deals only in values, and leaves the text to layout.
 import ./fixture { Record, Tables, record_name }
-import ./schema { Field, Schema, Table }
+import ./schema { Column, Field, Schema }
 import ./sheet { Exhausted, Sheet }
+import ./values { Value }
 
 data Place { table: Text, index: Size }
 
@@ -19,7 +20,12 @@ pub fn complete(schema: Schema, written: Tables) -> Tables fails Stuck {
   var draft = Draft { schema, sheets: Map() }
   for name, table in schema.tables { draft.sheets[name] = Sheet(table, written[name]) }
 
-  // Ids come first, so that they count up through the file.
+  // A parent's key may be a reference too, so the keys that lead furthest go first.
+  for key in schema.columns().sorted_by(column => -schema.depth(column)) {
+    draft.supply_named_parents(key)
+  }
+
+  // Ids come next, so that they count up through the file.
   for place in draft.unmarked() { draft.fill_ids(place) }
 
   // Records with the least freedom go first, before others take the few values that suit them.
@@ -55,6 +61,35 @@ fn Draft.missing(self, place: Place) -> List<Field> {
 fn Draft.freedom(self, place: Place) -> Int {
   rules = @schema.tables[place.table].unique
   @missing(place).count(field => rules.any(rule => rule.has(field.name)))
+}
+
+// Makes the references to this key resolve, where the records that have them aren't marked.
+fn Draft.supply_named_parents(edit self, key: Column) {
+  field = @schema.field(key)
+  var wanted = Map<Text, Value>()
+  for column in @schema.columns().filter(column => @schema.field(column).parent == key) {
+    for record in copy @sheets[column.table].records {
+      identity = record.identity(@schema.field(column)) else continue
+      if @sheets[key.table].is_used(key.field, identity) { continue }
+
+      // A test may rely on a marked record's reference leading nowhere.
+      @sheets[key.table].reserve(key.field, identity)
+      value = record.cells[column.field]
+      if not record.is_marked(@schema) and field.kind.accepts(value) and not wanted.has(identity) {
+        wanted[identity] = value
+      }
+    }
+  }
+
+  if wanted.is_empty() { return }
+  keyless = @unmarked().filter(place => place.table == key.table and @missing(place).has(field))
+  if keyless is [parent] and wanted.values() is [value] {
+    return @sheets[key.table].add(parent.index, key.field, value)
+  }
+
+  for _, value in wanted {
+    _ = @sheets[key.table].push(Record { cells: Map.of_pairs([(key.field, value)]) })
+  }
 }
 
 // Invents the fields that are unique by themselves, apart from references.

@@ -1,4 +1,4 @@
-import ./samples { one_table }
+import ./samples { one_table, shop, valid }
 
 // Returns the completed records in short, as in "t: a=1 b=2, a=2 b=2", or why that failed.
 fn completed(schema: Schema, text: Str) -> Text {
@@ -61,4 +61,42 @@ test "a hopeless field isn't tried with every value of the others" {
 test "a rule doesn't apply to a record with a null in it" {
   expect completed(one_table(two_flags, `["a", "b"]`), `{"t": [{"a": null}, {"a": null}]}`)
     == "t: a=null b=false, a=null b=false"
+}
+
+test "a parent that a record names is created once, with that key" {
+  expect completed(shop(), `{"users": [{"id": 1, "team": 7}, {"id": 2, "team": 7.0}]}`)
+    == "teams: id=7 name=name-1; users: id=1 team=7, id=2 team=7.0"
+}
+
+test "no parent is created for a key of the wrong type, or one that a marked parent has" {
+  expect completed(shop(), `{"users": [{"id": 1, "team": 0}]}`) == "users: id=1 team=0"
+  expect completed(shop(), `{"teams": [{"id": 7, "_invalid": 1}], "users": [{"id": 1, "team": 7}]}`)
+    == "teams: id=7 _invalid=1; users: id=1 team=7"
+}
+
+test "a marked record's reference is left leading nowhere" {
+  expect completed(shop(), `{"teams": [{}], "users": [{"team": 1, "_invalid": 1}]}`)
+    == "teams: id=2 name=name-1; users: team=1 _invalid=1"
+}
+
+test "the only parent with no key gets the only key that's wanted" {
+  user = `"users": [{"id": 1, "team": 7}]}`
+  expect completed(shop(), `{"teams": [{"name": "A"}], ` + user)
+    == "teams: name=A id=7; users: id=1 team=7"
+  expect completed(shop(), `{"teams": [{"name": "A"}, {"name": "B"}], ` + user)
+    == "teams: name=A id=8, name=B id=9, id=7 name=name-3; users: id=1 team=7"
+}
+
+// A profile's key is the reference to its user.
+const profiles = `
+  { "tables": {
+    "themes": { "fields": { "profile": { "references": "profiles.user" } } },
+    "profiles": { "fields": { "user": { "references": "users.id", "unique": true } } },
+    "users": { "fields": { "id": { "type": "integer", "unique": true } } },
+  } }
+  `
+
+test "a key that's a reference gets its parent too" {
+  expect completed(valid(profiles), `{"themes": [{"profile": 7}]}`)
+    == "themes: profile=7; profiles: user=7; users: id=7"
 }

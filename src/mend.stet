@@ -35,13 +35,14 @@ fn describe_additions(before: Tables, after: Tables) -> List<Text> {
   var lines = List<Text>()
   for table, records in after {
     for index, record in records {
-      written = before[table][index]
+      written = before[table].get(index)
       added = record.cells.filter_map((name, value) => {
-        if written.cells.has(name) { none } else { "{name} = {value.json}" }
+        if written?.cells.has(name) == true { none } else { "{name} = {value.json}" }
       })
 
+      verb = if written is none { "created with" } else { "added" }
       if not added.is_empty() {
-        lines.push("{record_name(table, index)}: added {added.join(", ")}")
+        lines.push("{record_name(table, index)}: {verb} {added.join(", ")}")
       }
     }
   }

@@ -17,6 +17,16 @@ pub fn Schema.field(self, column: Column) -> read Field {
   @tables[column.table].fields[column.field]
 }
 
+// How many references lead from this field to one that has a type of its own.
+pub fn Schema.depth(self, column: Column) -> Int {
+  if @field(column).parent is some(parent) { 1 + @depth(parent) } else { 0 }
+}
+
+pub fn Schema.columns(self) -> List<Column> {
+  @tables.values()
+    .flat_map(table => table.fields.map((field, _) => Column { table: table.name, field }))
+}
+
 // Whether the field is unique by itself.
 pub fn Table.is_unique(self, field: Field) -> Bool { @unique.has([field.name]) }
 

@@ -9,6 +9,7 @@ pub type Sheet {
   pub readonly records: List<Record> = [],
   combinations: Set<(Size, List<Text>)> = Set(),  // a unique rule's index, and identities in use
   used: Set<(Text, Text)> = Set(),  // a field, and an identity that some record has there
+  reserved: Set<(Text, Text)> = Set(),  // a field, and an identity that mustn't be invented for it
   highest: Map<Text, Int> = Map(),  // for the numbers that are under a unique rule
 }
 
@@ -52,8 +53,17 @@ fn Sheet.index_record(edit self, record: Record) {
   }
 }
 
-// Whether the unique rules let a record have the value that's being tried for one of its fields.
-pub fn Sheet.admits(self, trial: Record, field: Field) -> Bool {
+// Whether some record has a value with this identity, in a field that's under a unique rule.
+pub fn Sheet.is_used(self, field: Str, identity: Str) -> Bool { @used.has((field, identity)) }
+
+pub fn Sheet.reserve(edit self, field: Text, identity: Text) { @reserved.add((field, identity)) }
+
+// Whether a record may have the value that's being tried for one of its fields.
+fn Sheet.admits(self, trial: Record, field: Field) -> Bool {
+  if trial.identity(field) is some(identity) and @reserved.has((field.name, identity)) {
+    return false
+  }
+
   for number, rule in @table.unique {
     if not rule.has(field.name) { continue }
     wanted = trial.combination(@table, rule) else continue
@@ -93,7 +103,7 @@ fn Sheet.search(self, record: Record, index: Size, fields: [Field]) -> Record? {
     if @search(trial, index, fields[1..]) is some(filled) { return filled }
 
     // A value that no other record has can't be part of a clash, so no other would do better.
-    if trial.identity(field) is some(identity) and not @used.has((field.name, identity)) { break }
+    if trial.identity(field) is some(identity) and not @is_used(field.name, identity) { break }
   }
 
   none
