@@ -6,32 +6,51 @@ import ./values { Value }
 
 data Place { table: Text, index: Size }
 
-type Draft { schema: read Schema, sheets: Map<Text, Sheet> }
+// A stand-in is a parent that's created for a reference that was missing. Each table has its
+// `given` records first, which are those that the person wrote or named, and then its stand-ins.
+type Draft {
+  schema: read Schema,
+  sheets: Map<Text, Sheet> = Map(),
+  given: Map<Text, Size> = Map(),
+  needed_by: Map<Place, Place> = Map(),  // for each stand-in, the record that it was created for
+  unfinished: Deque<Place> = Deque(),
+}
 
 // A field of a record for which nothing could be found, so that the file can't be mended.
 pub data Stuck { table: Text, index: Size, field: Text }
 
-pub fn Stuck.message(self) -> Text {
-  "{record_name(@table, @index)}: found no value for {@field} that keeps the unique rules"
+pub fn Stuck.message(self, written: Tables) -> Text {
+  is_written = @index < written[@table].size
+  record = if is_written { record_name(@table, @index) } else { "a new record in {@table}" }
+  "{record}: found no value for {@field} that keeps the unique rules"
 }
 
 // Returns the records with all that they lack.
 pub fn complete(schema: Schema, written: Tables) -> Tables fails Stuck {
-  var draft = Draft { schema, sheets: Map() }
+  var draft = Draft { schema }
   for name, table in schema.tables { draft.sheets[name] = Sheet(table, written[name]) }
 
-  // A parent's key may be a reference too, so the keys that lead furthest go first.
-  for key in schema.columns().sorted_by(column => -schema.depth(column)) {
-    draft.supply_named_parents(key)
-  }
+  // A new parent's key may be a reference too, so the keys that lead furthest go first.
+  by_depth = schema.columns().sorted_by(column => schema.depth(column))
+  for key in reverse by_depth { draft.supply_named_parents(key) }
+  for name, sheet in draft.sheets { draft.given[name] = sheet.records.size }
 
-  // Ids come next, so that they count up through the file.
-  for place in draft.unmarked() { draft.fill_ids(place) }
+  // Every record gets its keys before anything looks for a parent by them.
+  places = draft.unmarked()
+  for place in places { draft.fill_ids(place) }
+  for column in by_depth {
+    field = schema.field(column)
+    if field.parent is none or not schema.tables[column.table].is_unique(field) { continue }
+    for place in places {
+      if place.table == column.table and draft.missing(place).has(field) {
+        draft.link(place, field)
+      }
+    }
+  }
 
   // Records with the least freedom go first, before others take the few values that suit them.
-  for place in draft.unmarked().sorted_by(place => draft.freedom(place)) {
-    draft.fill(place, draft.missing(place).filter(field => field.parent is none))
-  }
+  for place in places.sorted_by(place => draft.freedom(place)) { draft.finish(place) }
+  while draft.unfinished.pop_front() is some(place) { draft.finish(place) }
 
   var tables = Tables()
   for name, sheet in draft.sheets { tables[name] = sheet.records }
@@ -57,10 +76,14 @@ fn Draft.missing(self, place: Place) -> List<Field> {
   })
 }
 
+// The missing fields that aren't references.
+fn Draft.to_invent(self, place: Place) -> List<Field> {
+  @missing(place).filter(field => field.parent is none)
+}
+
 // How many of the record's fields under a unique rule are still open.
 fn Draft.freedom(self, place: Place) -> Int {
-  rules = @schema.tables[place.table].unique
-  @missing(place).count(field => rules.any(rule => rule.has(field.name)))
+  @missing(place).count(field => @schema.tables[place.table].has_rule_on(field))
 }
 
 // Makes the references to this key resolve, where the records that have them aren't marked.
@@ -95,11 +118,103 @@ fn Draft.supply_named_parents(edit self, key: Column) {
 // Invents the fields that are unique by themselves, apart from references.
 fn Draft.fill_ids(edit self, place: Place) {
   table = @schema.tables[place.table]
-  @fill(place, @missing(place).filter(field => field.parent is none and table.is_unique(field)))
+  @fill(place, @to_invent(place).filter(field => table.is_unique(field)))
+}
+
+fn Draft.finish(edit self, place: Place) {
+  for field in @missing(place) {
+    if field.parent is not none { @link(place, field) }
+  }
+
+  @fill(place, @to_invent(place))
 }
 
 fn Draft.fill(edit self, place: Place, fields: [Field]) {
   @sheets[place.table].fill(place.index, fields) catch Exhausted { field } {
     fail Stuck { table: place.table, index: place.index, field }
   }
+}
+
+// Adds a reference that a record lacks.
+fn Draft.link(edit self, child: Place, field: Field) fails Stuck {
+  key = field.parent else panic("only a reference is linked")
+  parent = @existing_parent(child, field, key) else @create_stand_in(child, field, key)
+  @sheets[child.table].add(child.index, field.name, @record(parent).cells[key.field])
+}
+
+fn Draft.existing_parent(self, child: Place, field: Field, key: Column) -> Place? {
+  others = @to_invent(child)
+  parents = @sheets[key.table].records
+  given = @given[key.table]
+  if the_only(given, index => @suits(parents[index], key, child, field, others)) is some(index) {
+    return Place { table: key.table, index }
+  }
+
+  // Where unique references lead in a circle, new parents would need new parents for ever.
+  if @schema.tables[child.table].has_rule_on(field) {
+    for place in @waiting_for(child) {
+      if place.table == key.table and @suits(@record(place), key, child, field, others) {
+        return place
+      }
+    }
+  }
+
+  shared = try parents[given..].find_where(parent => @suits(parent, key, child, field, others))
+  Place { table: key.table, index: given + shared }
+}
+
+// `others` are the fields that have yet to be invented for the child.
+fn Draft.suits(
+  self,
+  parent: Record,
+  key: Column,
+  child: Place,
+  field: Field,
+  others: [Field],
+) -> Bool {
+  not parent.is_marked(@schema)
+    and parent.cells.get(key.field) is some(value)
+    and field.kind.accepts(value)
+    and @sheets[child.table].has_room_for(child.index, field, value, others)
+}
+
+// Returns the index that's suitable, unless there's none or there are several.
+fn the_only(count: Size, is_suitable: fn(Size) -> Bool) -> Size? {
+  var found: Size? = none
+  for index in 0..count {
+    if not is_suitable(index) { continue }
+    if found is not none { return none }
+    found = index
+  }
+
+  found
+}
+
+// The record that a stand-in was created for, the one that that was created for, and so on.
+fn Draft.waiting_for(self, stand_in: Place) -> List<Place> {
+  var waiting = List<Place>()
+  while @needed_by.get(waiting.last() else stand_in) is some(place) { waiting.push(place) }
+  waiting
+}
+
+// The stand-in gets its key at once, and the rest of its needs later.
+fn Draft.create_stand_in(edit self, child: Place, field: Field, key: Column) -> Place fails Stuck {
+  // A circle of references that hasn't closed after going round twice is given up.
+  rounds = (@waiting_for(child) + [child]).count(
+    place => place.table == key.table and @needed_by.has(place)
+  )
+  if rounds >= 2 {
+    fail Stuck { table: child.table, index: child.index, field: field.name }
+  }
+
+  parent = Place { table: key.table, index: @sheets[key.table].push(Record { cells: Map() }) }
+  @needed_by[parent] = child
+  @unfinished.push_back(parent)
+  @fill_ids(parent)
+  if not @record(parent).cells.has(key.field) {
+    key_field = @schema.field(key)
+    if key_field.parent is none { @fill(parent, [key_field]) } else { @link(parent, key_field) }
+  }
+
+  parent
 }

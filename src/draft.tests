@@ -3,7 +3,7 @@ import ./samples { one_table, shop, valid }
 // Returns the completed records in short, as in "t: a=1 b=2, a=2 b=2", or why that failed.
 fn completed(schema: Schema, text: Str) -> Text {
   written = fixture.parse(text, schema).tables
-  tables = complete(schema, written) catch stuck { return stuck.message() }
+  tables = complete(schema, written) catch stuck { return stuck.message(written) }
   tables
     .filter_map((name, records) => {
       if records.is_empty() { none } else { "{name}: {records.map(in_short).join(", ")}" }
@@ -99,4 +99,66 @@ const profiles = `
 test "a key that's a reference gets its parent too" {
   expect completed(valid(profiles), `{"themes": [{"profile": 7}]}`)
     == "themes: profile=7; profiles: user=7; users: id=7"
+}
+
+test "the only parent is reused, even if its key has just been invented" {
+  expect completed(shop(), `{"teams": [{"name": "A"}], "users": [{}, {}]}`)
+    == "teams: name=A id=1; users: id=1 team=1, id=2 team=1"
+}
+
+test "with no parent, one is created along with its own needs" {
+  expect completed(shop(), `{"orders": [{}, {}]}`)
+    == "teams: id=1 name=name-1; users: id=1 team=1; orders: user=1 number=1, user=1 number=2"
+}
+
+test "with several parents, none of them is picked" {
+  expect completed(shop(), `{"teams": [{"name": "A"}, {"name": "B"}], "users": [{}, {}]}`)
+    == "teams: name=A id=1, name=B id=2, id=3 name=name-3; users: id=1 team=3, id=2 team=3"
+}
+
+test "a parent isn't suitable if it's marked, or its key doesn't fit" {
+  teams = `{"teams": [{"id": 1, "_invalid": 1}, {"id": null, "name": "B"}, {"id": 3, "name": "C"}]`
+  expect completed(shop(), teams + `, "users": [{}]}`).ends_with("id=3 name=C; users: id=1 team=3")
+}
+
+test "a parent isn't suitable if it would break a unique rule" {
+  users = `{"teams": [{}], "users": [{"id": 1, "team": 1}], `
+  expect completed(shop(), users + `"orders": [{"number": 5}, {"user": 1, "number": 5}]}`)
+    .ends_with("users: id=1 team=1, id=2 team=1; orders: number=5 user=2, user=1 number=5")
+}
+
+const id_and = `"id": {"type": "integer", "unique": true}, `
+
+test "a parent isn't suitable if it leaves no value for another field of a rule" {
+  schema = one_table(id_and + `"p": {"references": "t.id"}, "a": {"type": "boolean"}`, `["p", "a"]`)
+  marked = `{"p": 1, "a": true, "_invalid": 1}, {"p": 1, "a": false, "_invalid": 1}`
+  expect completed(schema, `{"t": [{"id": 1}, ` + marked + "]}")
+    == "t: id=1 p=2 a=false, p=1 a=true _invalid=1, p=1 a=false _invalid=1, id=2 p=2 a=true"
+}
+
+test "a stand-in whose key is a reference gets that first" {
+  expect completed(valid(profiles), `{"themes": [{}], "users": [{}]}`)
+    == "themes: profile=1; profiles: user=1; users: id=1"
+  expect completed(
+    valid(profiles),
+    `{"themes": [{}, {"profile": 1, "_invalid": 1}], "users": [{}]}`,
+  ) == "themes: profile=2, profile=1 _invalid=1; profiles: user=2; users: id=1, id=2"
+}
+
+test "a table that refers to itself gets a root" {
+  schema = one_table(id_and + `"boss": {"references": "t.id"}`)
+  expect completed(schema, `{"t": [{}]}`) == "t: id=1 boss=1"
+  expect completed(schema, `{"t": [{}, {}]}`) == "t: id=1 boss=3, id=2 boss=3, id=3 boss=3"
+}
+
+test "unique references in a circle pair up" {
+  schema = one_table(id_and + `"mate": {"references": "t.id", "unique": true}`)
+  expect completed(schema, `{"t": [{}, {}]}`)
+    == "t: id=1 mate=3, id=2 mate=4, id=3 mate=1, id=4 mate=2"
+}
+
+test "a circle that can't close is given up" {
+  schema = one_table(id_and + `"mate": {"references": "t.id", "unique": true}`)
+  expect completed(schema, `{"t": [{"id": 1}, {"mate": 1, "_invalid": 1}]}`)
+    == "a new record in t: found no value for mate that keeps the unique rules"
 }

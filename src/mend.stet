@@ -20,7 +20,7 @@ pub fn mend(schema: Schema, contents: [u8]) -> Mended? fails Refusal {
 
   if not file.has_tables() { return none }
   tables = draft.complete(schema, file.tables) catch stuck {
-    fail Refusal { reason: stuck.message() }
+    fail Refusal { reason: stuck.message(file.tables) }
   }
 
   Mended {

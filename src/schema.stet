@@ -30,6 +30,8 @@ pub fn Schema.columns(self) -> List<Column> {
 // Whether the field is unique by itself.
 pub fn Table.is_unique(self, field: Field) -> Bool { @unique.has([field.name]) }
 
+pub fn Table.has_rule_on(self, field: Field) -> Bool { @unique.any(rule => rule.has(field.name)) }
+
 pub fn parse(source: [u8]) -> Schema fails json.Error {
   document = json.parse_with(source, json.Options { allow_comments: true })
   document.root().deny_unknown_names(["tables", "invalid_marker"])

@@ -73,6 +73,13 @@ fn Sheet.admits(self, trial: Record, field: Field) -> Bool {
   true
 }
 
+// Whether a record could be given this value, and still have values invented for `others`.
+pub fn Sheet.has_room_for(self, index: Size, field: Field, value: Value, others: [Field]) -> Bool {
+  var trial = @records[index]
+  trial.cells[field.name] = value
+  @admits(trial, field) and @search(trial, index, narrowest_first(others)) is not none
+}
+
 // Invents values for these fields of a record, which lacks them all.
 pub fn Sheet.fill(edit self, index: Size, fields: [Field]) fails Exhausted {
   ordered = narrowest_first(fields)
