@@ -1,4 +1,5 @@
 // Mends the text of one fixture file.
+import ./audit
 import ./draft
 import ./fixture { Tables, record_name }
 import ./flaws { Flaw }
@@ -13,6 +14,15 @@ pub data Refusal { reason: Text }
 
 // Returns none if the file has none of the schema's tables.
 pub fn mend(schema: Schema, contents: [u8]) -> Mended? fails Refusal {
+  claim if succeeds and result is some(mended) {
+    mended.original.bytes == contents
+      and audit.keeps_promises(
+        schema,
+        fixture.parse(mended.original, schema).tables,
+        fixture.parse(mended.text, schema).tables,
+      )
+  }
+
   text = contents.utf8() else fail Refusal { reason: "it isn't UTF-8" }
   file = fixture.parse(text, schema) catch e {
     fail Refusal { reason: "line {e.line}, column {e.column}: {e.message}" }
@@ -23,11 +33,17 @@ pub fn mend(schema: Schema, contents: [u8]) -> Mended? fails Refusal {
     fail Refusal { reason: stuck.message(file.tables) }
   }
 
+  new_text = layout.write(text, schema, file, tables)
+  reread = fixture.parse(new_text, schema) catch _ { panic("the mended text can't be read back") }
+  if not audit.passes(schema, file.tables, reread.tables) {
+    panic("the mended text breaks a promise")
+  }
+
   Mended {
     original: text,
-    text: layout.write(text, schema, file, tables),
-    additions: describe_additions(file.tables, tables),
-    flaws: flaws.find(schema, tables),
+    text: new_text,
+    additions: describe_additions(file.tables, reread.tables),
+    flaws: flaws.find(schema, reread.tables),
   }
 }
 
