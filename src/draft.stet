@@ -179,9 +179,18 @@ fn Draft.suits(
 }
 
 // Returns the index that's suitable, unless there's none or there are several.
-fn the_only(count: Size, is_suitable: fn(Size) -> Bool) -> Size? {
+fn the_only(count: Size, is_suitable: pure fn(Size) -> Bool) -> Size? {
+  claim every index in 0..count {
+    (result == index)
+      == (is_suitable(index)
+        and every other in 0..count { other == index or not is_suitable(other) })
+  }
+
   var found: Size? = none
   for index in 0..count {
+    invariant if found is some(first) { first < index }
+    invariant every earlier in 0..index { is_suitable(earlier) == (found == earlier) }
+
     if not is_suitable(index) { continue }
     if found is not none { return none }
     found = index

@@ -27,8 +27,17 @@ type Tally { mended: Int = 0, complete: Int = 0, need_attention: Int = 0, failed
 
 type OutputLost { cause: io.Error }
 
+claim never uses files except [files.read, io.update]
+
 fn main() -> u8 {
   options = cli.read<Options>("mend") catch e { return cli.report(e) }
+  mend_all(options)
+}
+
+fn mend_all(options: Options) -> u8 {
+  // A dry run saves nothing, since by the claim above there's no other way to write a file.
+  claim if options.dry_run { io.update never called }
+
   source = io.read(options.schema.path()) catch e { return stop(e.unquoted()) }
   rules = schema.parse(source) catch e {
     return stop("{options.schema.path().display()}: {e.public_message()}")
