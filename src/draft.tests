@@ -58,6 +58,14 @@ test "a hopeless field isn't tried with every value of the others" {
     == "t[2]: found no value for b that keeps the unique rules"
 }
 
+test "nor with every value of narrower fields that have no part in the clash" {
+  flags = List.filled_by(40, i => "\"f{i}\": \{\"type\": \"boolean\"}, ").join("")
+  schema =
+    one_table(flags + `"a": {"type": "date"}, "b": {"type": "choice", "of": [1, 2]}`, `["a", "b"]`)
+  expect completed(schema, `{"t": [{"a": 1}, {"a": 1}, {"a": 1}]}`)
+    == "t[2]: found no value for b that keeps the unique rules"
+}
+
 test "a rule doesn't apply to a record with a null in it" {
   expect completed(one_table(two_flags, `["a", "b"]`), `{"t": [{"a": null}, {"a": null}]}`)
     == "t: a=null b=false, a=null b=false"
@@ -161,4 +169,12 @@ test "a circle that can't close is given up" {
   schema = one_table(id_and + `"mate": {"references": "t.id", "unique": true}`)
   expect completed(schema, `{"t": [{"id": 1}, {"mate": 1, "_invalid": 1}]}`)
     == "a new record in t: found no value for mate that keeps the unique rules"
+}
+
+test "an optional key is given only to a stand-in" {
+  schema = one_table(
+    `"key": {"type": "uuid", "optional": true, "unique": true}, "p": {"references": "t.key"}`
+  )
+  key = "00000000-0000-4000-8000-000000000002"
+  expect completed(schema, `{"t": [{}]}`) == "t: p={key}, key={key} p={key}"
 }
