@@ -19,14 +19,32 @@ type Draft {
 // A field of a record for which nothing could be found, so that the file can't be mended.
 pub data Stuck { table: Text, index: Size, field: Text }
 
+fn Stuck.place(self) -> Place { Place { table: @table, index: @index } }
+
 pub fn Stuck.message(self, written: Tables) -> Text {
   is_written = @index < written[@table].size
   record = if is_written { record_name(@table, @index) } else { "a new record in {@table}" }
   "{record}: found no value for {@field} that keeps the unique rules"
 }
 
+// Where there are simply too few values, retries would go on until every record had had a turn.
+const max_retries = 10
+
 // Returns the records with all that they lack.
 pub fn complete(schema: Schema, written: Tables) -> Tables fails Stuck {
+  // A record may be stuck only because others took its values, so it gets one turn at going first.
+  var favored = List<Stuck>()
+  loop {
+    return attempt(schema, written, favored.map(stuck => stuck.place())) catch stuck {
+      if favored.has(stuck) or favored.size == max_retries { fail favored[0] }
+      favored.push(stuck)
+      continue
+    }
+  }
+}
+
+// The last of `favored` gets the first choice of values.
+fn attempt(schema: Schema, written: Tables, favored: [Place]) -> Tables fails Stuck {
   var draft = Draft { schema }
   for name, table in schema.tables { draft.sheets[name] = Sheet(table, written[name]) }
 
@@ -48,7 +66,11 @@ pub fn complete(schema: Schema, written: Tables) -> Tables fails Stuck {
     }
   }
 
-  // Records with the least freedom go first, before others take the few values that suit them.
+  for place in reverse favored {
+    if places.has(place) { draft.finish(place) }
+  }
+
+  // Records with the least freedom go next, before others take the few values that suit them.
   for place in places.sorted_by(place => draft.freedom(place)) { draft.finish(place) }
   while draft.unfinished.pop_front() is some(place) { draft.finish(place) }
 

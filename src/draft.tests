@@ -49,6 +49,12 @@ test "a record with a free choice leaves the others what they need" {
     == "t: a=true b=false, a=false b=false, a=false b=true"
 }
 
+test "a record whose only value was taken gets to go first" {
+  records = `{"t": [{"a": false}, {"b": false}, {"a": true, "b": false}]}`
+  expect completed(one_table(two_flags, `["a", "b"]`), records)
+    == "t: a=false b=true, b=false a=false, a=true b=false"
+}
+
 test "a hopeless field isn't tried with every value of the others" {
   schema = one_table(
     `"n": {"type": "integer"}, "m": {"type": "text"}, ` + two_flags,
