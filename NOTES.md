@@ -6,6 +6,13 @@
 - **Does each record get a new parent of its own?** When a file has no suitable parent, or several,
   one is created, and the file's other records in the same position share it as far as the unique
   rules allow. One for each record would bury a small file in invented data.
+- **Which parent does a written reference mean, when the parents have no keys yet?** If one parent
+  lacks the key and one key is wanted, that parent gets it. Otherwise a parent is created for each
+  wanted key. So fixtures that count on a database to number their records should have those
+  numbers written in first.
+- **May a new parent refer back to one of several written records?** Only to a record that it was
+  created for, directly or through other new parents, and only by a reference under a unique rule.
+  Otherwise one-to-one references in a circle would need new parents for ever.
 
 ## Rules that must always hold
 1. Nothing that I wrote is changed, moved or lost: no value, no comment and no space.
@@ -13,5 +20,29 @@
 3. Every reference that's added finds its parent in the same file.
 4. An invented value never breaks a unique rule, even one that spans several fields.
 5. A mended file lacks nothing, and what was added fits the schema, so a second run adds nothing.
-6. One of my records is picked as a parent only when it's the only suitable one.
+6. One of my records is picked as a parent only when it's the only suitable one, or to close a
+   circle as above.
 7. A file is mended completely or not touched, and a dry run touches none.
+
+## Other rules
+- A parent is suitable if it isn't marked, its key fits the schema, and using it lets the child keep
+  its unique rules. A record can be its own parent.
+- A parent that a written reference names counts as a written one when suitable parents are counted.
+- Invented values avoid those of marked records too.
+- No key is invented that a marked record's reference names, so that reference still leads nowhere.
+  But if an unmarked record names the same parent, it's created.
+- A written reference to a marked parent counts as resolved.
+- A marker that's `false` or `null` doesn't mark its record.
+- A null is a written value, so in a required field it's reported and not replaced.
+- As in SQL, a unique rule doesn't apply to a record in which one of its fields is missing or null.
+- Values are compared by meaning: 1, 1.0 and "1" are the same number, timestamps are compared as
+  instants, and e-mail addresses and UUIDs ignore case. Other text doesn't.
+- An optional field is never added, except as the key of a new parent. A reference has one field.
+- A number under a unique rule starts above the table's highest, so gaps stay unless the range runs
+  out. The same input always gives the same output.
+- A new field goes where the nearest record of its table has it, or else where the schema does. A new
+  record goes last in its table, and a new table goes before the first that refers to it.
+- A file with a table or an unmarked record's field written twice is refused, as is one that's nested
+  over 1,000 deep.
+- A file with none of the schema's tables is skipped with a note, which doesn't affect the exit code.
+- In a folder, hidden files and folders, links and the schema itself are passed over.
