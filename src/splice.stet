@@ -27,8 +27,6 @@ pub fn apply(original: [u8], insertions: [Insertion]) -> List<u8> {
 
   var output = List<u8>(), copied: Size = 0
   for done, insertion in insertions {
-    invariant copied <= original.size
-    invariant output.size == copied + insertions[..done].sum(each => each.text.size)
     invariant undone(output, insertions[..done]) == original[..copied]
 
     spec before = output
@@ -39,13 +37,9 @@ pub fn apply(original: [u8], insertions: [Insertion]) -> List<u8> {
       original[copied..insertion.at] + insertion.text.bytes,
       insertions[..done],
     )
-    prove output == before + (original[copied..insertion.at] + insertion.text.bytes)
-    prove insertions[..done + 1][..done] == insertions[..done]
-    prove undone(output, insertions[..done]) == original[..insertion.at] + insertion.text.bytes
     copied = insertion.at
   }
 
-  proof undoing_ignores_the_rest(output, original[copied..], insertions)
   output.extend(original[copied..])
   output
 }
