@@ -37,13 +37,13 @@ spec fn was_written(was: [Record], index: Int, field: Text) -> Bool {
   0 <= index < was.size and was[index].cells.has(field)
 }
 
-// Only a marked record lacks a required field, and every added value fits its type.
+// Only a record that a person marked lacks a required field, and every added value fits its type.
 spec fn is_filled(schema: Schema, field: Field, was: [Record], now: [Record]) -> Bool {
   every i in 0..now.size {
     if now[i].cells.get(field.name) is some(value) {
       was_written(was, i, field.name) or field.kind.accepts(value)
     } else {
-      not field.is_required or now[i].is_marked(schema)
+      not field.is_required or (i < was.size and was[i].is_marked(schema))
     }
   }
 }
@@ -124,7 +124,7 @@ fn check_filled(schema: Schema, field: Field, was: [Record], now: [Record]) -> B
   for i, record in now {
     if record.cells.get(field.name) is some(value) {
       if is_new(was, i, field.name) and not field.kind.accepts(value) { return false }
-    } else if field.is_required and not record.is_marked(schema) {
+    } else if field.is_required and not (i < was.size and was[i].is_marked(schema)) {
       return false
     }
   }

@@ -28,6 +28,7 @@ test "an addition to a marked record is caught" {
 
 test "a missing field or a bad value is caught" {
   expect not allows("\{}", `{"id": 1}`)
+  expect not allows("\{}", `{"_invalid": true}`)
   expect not allows("\{}", `{"id": 0, "team": 1}`)
 }
 
