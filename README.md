@@ -3,10 +3,11 @@
 `mend` adds newly required fields and missing parent records to hand-written test data. It only
 inserts text, laid out like the neighboring records, and never changes what you wrote.
 
-Build it with `stet build`, which writes tmp/main. Then try it on the example:
+Build it with `stet build`, which writes tmp/main. Then try it on a copy of the example:
 
-    tmp/main --dry-run example/schema.json example/fixtures   # prints a diff, and saves nothing
-    tmp/main example/schema.json example/fixtures             # mends the files in place
+    cp example/fixtures/refund.json tmp/
+    tmp/main --dry-run example/schema.json tmp/refund.json   # prints a diff, and saves nothing
+    tmp/main example/schema.json tmp/refund.json             # mends the file in place
 
 After the schema come any number of files, or folders to search for .json and .jsonc files. The exit
 code is 0 if all the fixtures fit the schema once mended, 1 if one needs your attention, and 2 for a
@@ -67,10 +68,10 @@ and that says when two values are the same. That code is only tested.
 original, in order. The search for a sole parent returns one exactly when no other is suitable, though
 what counts as suitable is only tested.
 
-**Only tested.** The layout of additions, that a second run adds nothing, and that a kill, a power
-cut or a second run at the same time leaves each file either as it was or fully mended. So is finding
-values at all: where unique rules leave very few, the search may give up on a file that could be
-mended.
+**Only tested.** The layout of additions, that the references you wrote get their parents, that the
+checked text is what's saved, that a second run adds nothing, and that a kill, a power cut or another
+run at the same time leaves each file either as it was or fully mended. So is finding values at all:
+where unique rules leave very few, the search may give up on a file that could be mended.
 
 200 small files take well under a second, and one of 50,000 records takes about two. Records that
 each need an invented parent of their own are slower, at about 3 seconds for 2,000 in one file.
