@@ -1,5 +1,5 @@
 import ./draft
-import ./samples { one_table, shop }
+import ./samples { accounts_source, one_table, shop, valid }
 
 fn mended(schema: Schema, text: Str) -> Text {
   file = fixture.parse(text, schema)
@@ -16,6 +16,46 @@ test "a field goes where the schema has it" {
 test "a field goes where the nearest record has it" {
   expect mended(one_table(flags), `{"t": [{"c": 1, "b": 1, "a": 1}, {"c": 2}]}`)
     == `{"t": [{"c": 1, "b": 1, "a": 1}, {"c": 2, "b": false, "a": false}]}`
+}
+
+// Mends these users and orders, and returns the users.
+fn mended_users(users: Str, orders: Str = "") -> Text {
+  text = mended(valid(accounts_source), `{"orders": [` + orders + `], "users": [` + users + "]}")
+  list = text.cut_text(`"users": [`).1 else panic("the file has users")
+  list.trim_suffix("]}")
+}
+
+const order_for_7 = `{"id": 1, "user_id": 7}`
+
+test "a created record has a new column where its neighbor gets it" {
+  expect mended_users(`{"id": 1, "name": "Ann"}`, order_for_7)
+    == `{"id": 1, "locale": "en", "name": "Ann"}, {"id": 7, "locale": "en", "name": "name-2"}`
+}
+
+test "records that share no field end up in the schema's order" {
+  expect mended_users(`{"name": "Ann"}, {"id": 2}`)
+    == `{"id": 3, "locale": "en", "name": "Ann"}, {"id": 2, "locale": "en", "name": "name-2"}`
+}
+
+test "a created record keeps an order that only a farther record shows in full" {
+  users = `{"id": 1, "locale": "de", "name": "Ann"}, {"id": 2, "name": "Bob"}`
+  expect mended_users(users, `{"id": 1}`)
+    == `{"id": 1, "locale": "de", "name": "Ann"}, `
+      + `{"id": 2, "locale": "en", "name": "Bob"}, {"id": 3, "locale": "en", "name": "name-3"}`
+}
+
+test "an order that the records agree on outranks the schema's" {
+  users = `{"locale": "de", "name": "Ann", "id": 1}, {"name": "Bob", "id": 2}`
+  expect mended_users(users, order_for_7)
+    == `{"locale": "de", "name": "Ann", "id": 1}, `
+      + `{"locale": "en", "name": "Bob", "id": 2}, {"locale": "en", "name": "name-3", "id": 7}`
+}
+
+test "where records contradict each other, a record ends up like the nearest" {
+  users = `{"name": "Ann", "id": 1}, {"id": 2, "name": "Bob"}`
+  expect mended_users(users, order_for_7)
+    == `{"name": "Ann", "id": 1, "locale": "en"}, `
+      + `{"id": 2, "locale": "en", "name": "Bob"}, {"id": 7, "locale": "en", "name": "name-3"}`
 }
 
 test "each record keeps its own style, and an empty one takes its neighbor's" {

@@ -22,6 +22,21 @@ pub const shop_source = `
   } }
   `
 
+// Users with a column, `locale`, that's newer than their fixtures.
+pub const accounts_source = `
+  { "tables": {
+    "users": { "fields": {
+      "id": { "type": "integer", "min": 1, "unique": true },
+      "locale": { "type": "text", "default": "en" },
+      "name": { "type": "text" },
+    } },
+    "orders": { "fields": {
+      "id": { "type": "integer", "min": 1, "unique": true },
+      "user_id": { "references": "users.id" },
+    } },
+  } }
+  `
+
 pub fn shop() -> Schema { valid(shop_source) }
 
 pub fn valid(source: Str) -> Schema {
