@@ -13,6 +13,9 @@
 - **May a new parent refer back to one of several written records?** Only to a record that it was
   created for, directly or through other new parents, and only by a reference under a unique rule.
   Otherwise one-to-one references in a circle would need new parents for ever.
+- **What if the records' own order and the schema's can't both be kept?** With a schema of `a` then
+  `b`, the records `{b, x}` and `{x, a}` each keep its order, since `x` isn't in it. But they only go
+  on agreeing as `b, x, a`. Agreeing must always hold, so that order is used.
 
 ## Rules that must always hold
 1. Nothing that I wrote is changed, moved or lost: no value, no comment and no space.
@@ -23,6 +26,8 @@
 6. One of my records is picked as a parent only when it's the only suitable one, or to close a
    circle as above.
 7. A file is mended completely or not touched, and a dry run touches none.
+8. If one order of fields fits all of a table's written records, one fits all of its records after
+   mending, created ones included.
 
 ## Other rules
 - A parent is suitable if it isn't marked, its key fits the schema, and using it lets the child keep
@@ -40,8 +45,11 @@
 - An optional field is never added, except as the key of a new parent. A reference has one field.
 - A number under a unique rule starts above the table's highest, so gaps stay unless the range runs
   out. The same input always gives the same output.
-- A new field goes where the nearest record of its table has it, or else where the schema does. A new
-  record goes last in its table, and a new table goes before the first that refers to it.
+- Marked records count too in judging a table's order of fields.
+- If records contradict each other only over fields that the schema doesn't have, the schema's
+  fields still end up in one order, and the nearest record decides the rest.
+- A field that no record of its table has follows the one before it in the schema.
+- A new record goes last in its table, and a new table goes before the first that refers to it.
 - A file with a table or an unmarked record's field written twice is refused, as is one that's nested
   over 1,000 deep.
 - A file with none of the schema's tables is skipped with a note, which doesn't affect the exit code.

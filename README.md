@@ -29,6 +29,9 @@ allowed. Tables and fields that the schema doesn't have are left alone.
 
 - **A missing field** gets its default or an invented value, such as `1`, `"name-3"` or
   `"2000-01-01"`, that keeps the unique rules.
+- **Fields keep their order.** If a table's records agree on one, they still do once mended, and so
+  do created ones. If they keep to the schema's order, ignoring fields that it doesn't have, they
+  still do that too. Where they contradict each other, the nearest record decides.
 - **A missing reference** goes to the file's one suitable parent. If there's none, or there are
   several, a parent is created, along with whatever it needs in turn.
 - **A reference that you wrote** gets a parent with that key, if the file has none.
@@ -68,10 +71,11 @@ and that says when two values are the same. That code is only tested.
 original, in order. The search for a sole parent returns one exactly when no other is suitable, though
 what counts as suitable is only tested.
 
-**Only tested.** The layout of additions, that the references you wrote get their parents, that the
-checked text is what's saved, that a second run adds nothing, and that a kill, a power cut or another
-run at the same time leaves each file either as it was or fully mended. So is finding values at all:
-where unique rules leave very few, the search may give up on a file that could be mended.
+**Only tested.** The layout of additions and the order of fields, that the references you wrote get
+their parents, that the checked text is what's saved, that a second run adds nothing, and that a kill,
+a power cut or another run at the same time leaves each file either as it was or fully mended. So is
+finding values at all: where unique rules leave very few, the search may give up on a file that could
+be mended.
 
 200 small files take well under a second, and one of 50,000 records takes about two. Records that
 each need an invented parent of their own are slower, at about 3 seconds for 2,000 in one file.

@@ -1,6 +1,5 @@
 // Mends generated tables, and judges the order of the fields in the text that comes out.
 import ./draft
-import ./fixture { Record }
 import ./layout
 import ./samples { one_table }
 
@@ -75,4 +74,30 @@ fn judge(before: [List<Text>], after: [List<Text>]) {
 test "mending keeps the order that records agree on" (rows: Rows, shared: Names, optional: Name) {
   (before, after) = mend_rows(rows.map(row => row.json(shared)), optional)
   judge(before, after)
+}
+
+fn row_of(letters: Str) -> Text {
+  "\{{letters.char_list().map(letter => "\"{letter}\": 1").join(", ")}}"
+}
+
+test "every three of these records keep their order" {
+  shapes = ["", "c", "ac", "ca", "bx", "xa", "db", "cxb"].map(row_of)
+  (before, after) = mend_rows([each(shapes), each(shapes), each(shapes)], :b)
+  judge(before, after)
+}
+
+// Takes and returns records as the letters of their fields, as in "ab ba".
+fn mended_letters(records: Str) -> Text {
+  mend_rows(records.split(' ').map(row_of), :d).1.map(names => names.join("")).join(" ")
+}
+
+test mended_letters {
+  "ba"           => "bca bca"  // A field that no record has follows the one before it in the schema.
+  "ca ba"        => "bca bca bca"  // The schema settles what the records leave open.
+  "ay axb"       => "abcy axbc abc"
+  "bx xa"        => "bcxa bcxa bca"       // Only b before a lets these two go on agreeing.
+  "xabc xb abcx" => "xabc xabc abcx abc"  // Only x is in dispute.
+  "cx xc b"      => "abcx abxc abc abc"
+  "abc cba c"    => "abc cba cba cba"
+  "cba abc c"    => "cba abc abc abc"
 }

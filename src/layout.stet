@@ -1,4 +1,5 @@
 // Writes what was added to a file's records into its text, laid out like the neighboring records.
+import ./field_order { FieldOrder, position_as_in }
 import ./fixture { Fixture, Record, Tables }
 import ./schema { Schema, Table }
 import ./splice { Insertion }
@@ -10,8 +11,8 @@ pub fn write(text: Str, schema: Schema, file: Fixture, mended: Tables) -> Text {
   var insertions = new_tables(text, schema, file, mended)
   for position, member in file.root.items {
     table = schema.tables.get(member.name()) else continue
-    model = Model(text, file, position, table)
     records = mended[table.name]
+    model = Model(text, file, position, table, records)
     list = member.value
     for index, item in list.items {
       insertions.append(model.new_fields(table, index, item.value, records[index]))
@@ -39,7 +40,7 @@ fn new_tables(text: Str, schema: Schema, file: Fixture, mended: Tables) -> List<
   runs(names, written).flat_map(run => {
     members = run.names.map(name => {
       table = schema.tables[name]
-      model = Model(text, file, run.position, table)
+      model = Model(text, file, run.position, table, mended[name])
       contents = model.list_style.contents(model.new_records(table, mended[name]))
       root_style.member(name, "[{contents}]")
     })
@@ -99,10 +100,11 @@ type Model {
   list_style: Style,
   examples: List<Size>,            // the records that show the most about their style
   holders: Map<Text, List<Size>>,  // the records that have each field
+  order: FieldOrder,
 }
 
 // Finds the model for a table that's at this position in the file, or is about to be.
-fn Model.new(text: Str, file: Fixture, position: Size, table: Table) -> Model {
+fn Model.new(text: Str, file: Fixture, position: Size, table: Table, mended: [Record]) -> Model {
   chosen = file.root.items[model_position(file, position)]
   list = chosen.value
   var examples = positions_where(list.items, item => item.value.items.size > 1)
@@ -123,6 +125,7 @@ fn Model.new(text: Str, file: Fixture, position: Size, table: Table) -> Model {
     list_style: style.of(text, list, style.of(text, file.root)),
     examples,
     holders,
+    order: FieldOrder(table, file.tables[table.name], mended),
   }
 }
 
@@ -133,17 +136,19 @@ fn Model.style_near(self, index: Size) -> Style {
 
 fn names_in(record: Node) -> List<Text> { record.items.map(member => copy member.name()) }
 
-// Orders a record's fields. Each new one follows the field that it follows in the nearest record
-// that has it, or else in the schema.
+// Orders a record's fields. As far as the table's order allows, each new one follows the field that
+// it follows in the nearest record that has it, or else in the schema.
 fn Model.arrange(self, table: Table, index: Size, written: [Text], record: Record) -> List<Text> {
+  var added = table.fields.keys()
+    .filter(name => record.cells.has(name) and not written.has(name))
+    .map(name => (name, nearest(@holders.get(name) else [], index)))
+
+  // A nearer record's fields are placed first, so that the others can be placed by them.
+  added.sort_by(((_, holder)) => holder.map(at => (at - index).abs()) else Int.max_value())
   var names = copy written
-  for name, _ in table.fields {
-    if not record.cells.has(name) or names.has(name) { continue }
-    holder = nearest(@holders.get(name) else [], index)
-    order = if holder is some(at) { names_in(@list.items[at].value) } else { table.fields.keys() }
-    earlier = order[..order.find(name) else panic("the order has the field")]
-    anchor = earlier.filter_map(other => names.find(other)).last()
-    names.insert(if anchor is some(at) { at + 1 } else { 0 }, name)
+  for (name, holder) in added {
+    example = if holder is some(at) { names_in(@list.items[at].value) } else { table.fields.keys() }
+    names.insert(@order.fit(name, names, position_as_in(example, name, names)), name)
   }
 
   names
