@@ -2,7 +2,7 @@
 import server/scenarios {
   CommandResult, check_all_or_nothing, check_concurrent, read_file, run_command, write_file,
 }
-import ./samples { shop_source }
+import ./samples { accounts_source, shop_source }
 
 const broken = "\{\"teams\": [\{\"id\": 1}]}\n"
 const whole = "\{\"teams\": [\{\"id\": 1, \"name\": \"name-1\"}]}\n"
@@ -66,6 +66,31 @@ test "what needs a person is reported, and the rest is still mended" with scenar
         + "mend: data/b.json: teams[0]: id is \"one\", which the schema doesn't allow\n"
         + "mend: 2 files mended, 0 already complete, 2 in need of attention\n",
     }
+  })
+}
+
+test "a file that leaves its references' parents in doubt is refused" with scenarios {
+  two_orders = `"orders": [{"id": 1, "user_id": 1}, {"id": 2, "user_id": 2}]}`
+  in_doubt = each(`{"users": [{"name": "Ann"}, {"name": "Bob"}], `, `{"users": [{"name": "Ann"}], `)
+    + two_orders
+  refusal = "mend: data/a.json: not mended: can't tell which record of users has id = 1, "
+    + "as users[0] has no id: write the keys in\n"
+  with_tool(() => {
+    write_file("data/schema.json", accounts_source)
+    write_file("data/a.json", in_doubt)
+    expect run("--dry-run data") == CommandResult {
+      exit_code: 1,
+      stderr: refusal + "mend: 0 files to mend, 0 already complete, 1 in need of attention\n",
+    }
+
+    write_file("data/b.json", `{"users": [{"name": "Ann"}], "orders": [{"id": 1, "user_id": 7}]}`)
+    expect run("data") == CommandResult {
+      exit_code: 1,
+      stdout: "data/b.json: users[0]: added id = 7, locale = \"en\"\n",
+      stderr: refusal + "mend: 1 file mended, 0 already complete, 1 in need of attention\n",
+    }
+
+    expect read_file("data/a.json") == in_doubt
   })
 }
 
