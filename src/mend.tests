@@ -94,13 +94,15 @@ fn judge(plan: Plan, name: Name, before: Str, after: Str) {
       at = parents.find_where(
         parent => parent.get("id") == row[column] and not parent.has("_invalid")
       )
+      written = rows_in(before, target)
       if not added.has(column) {
-        expect parents.any(parent => parent.get("id") == row[column])
+        has_keyless = written.any(parent => not parent.has("id") and not parent.has("_invalid"))
+        owners = if has_keyless { parents[..written.size] } else { parents[..] }
+        expect owners.any(parent => parent.get("id") == row[column])
         continue
       }
 
       found = at else panic("an added reference has no unmarked parent")
-      written = rows_in(before, target)
       if found < written.size and not plan.unique().any(rule => rule.has(column)) {
         expect written.count(parent => not parent.has("_invalid")) == 1
       }
@@ -108,11 +110,52 @@ fn judge(plan: Plan, name: Name, before: Str, after: Str) {
   }
 }
 
-test "a mended file keeps every promise" (plans: [Plan; 3], look: Look) {
+fn Plan.unmarked(self) -> List<Row> { (@rows else []).filter(row => row.mark != 3) }
+
+// Whether the table lacks a parent that's named, and a record with no id could be the one meant.
+fn is_in_doubt(plans: [Plan; 3], name: Name) -> Bool {
+  var wanted = Set<Small>()
+  for plan in plans {
+    for row in plan.unmarked() {
+      for (column, target) in [(Column.p, plan.p), (Column.q, plan.q)] {
+        id = row.cells[Int(column)] else continue
+        is_there = (plans[Int(name)].rows else []).any(parent => parent.cells[0] == id)
+        if target == name and not is_there { wanted.add(id) }
+      }
+    }
+  }
+
+  keyless = plans[Int(name)].unmarked().count(row => row.cells[0] is none)
+  keyless > 0 and wanted.size > 0 and (keyless, wanted.size) != (1, 1)
+}
+
+// Expects a file with a table in doubt to be refused, and then writes in that table's keys.
+fn with_doubts_settled(drawn: [Plan; 3], look: Look) -> [Plan; 3] {
+  in_doubt = Name.all.filter(name => is_in_doubt(drawn, name))
+  if in_doubt.is_empty() { return drawn }
+  refusal = refusal_of(schema_for(drawn), file_for(drawn, look)) else ""
+  expect in_doubt.any(name => refusal.starts_with("can't tell which record of {name} has id = "))
+
+  var plans = drawn
+  for name in in_doubt {
+    edit rows = plans[Int(name)].rows else panic("a table in doubt has records")
+    for i, edit row in rows { row.cells[0] = row.cells[0] else i % 3 + 1 }
+  }
+
+  plans
+}
+
+fn refusal_of(rules: Schema, text: Str) -> Text? {
+  _ = mend(rules, text) catch Refusal { reason } { return reason }
+  none
+}
+
+test "a mended file keeps every promise" (drawn: [Plan; 3], look: Look) {
+  plans = with_doubts_settled(drawn, look)
   rules = schema_for(plans)
   before = file_for(plans, look)
   outcome = mend(rules, before) catch Refusal { reason } {
-    // Only a shortage of values, or of parents in a circle, is a reason to give up.
+    // Only a shortage of values, or of parents in a circle, is another reason to give up.
     expect plans.any(plan => {
       plan.rules.any(
         rule => rule.any(column => column is :p | :q or (plan.is_narrow and column is :x | :y))
@@ -134,12 +177,13 @@ test "a mended file keeps every promise" (plans: [Plan; 3], look: Look) {
 }
 
 test "with enough values and no circle, every file is mended" (rules: [Rules; 2], rows: [Rows; 2]) {
-  plans = [
+  drawn = [
     Plan { p: :b, q: :c, is_narrow: false, rules: rules[0], rows: rows[0] },
     Plan { p: :c, q: :c, is_narrow: false, rules: rules[1], rows: rows[1] },
     Plan { p: :c, q: :c, is_narrow: true, rules: [], rows: none },
   ]
 
+  plans = with_doubts_settled(drawn, :compact)
   before = file_for(plans, :compact)
   mended = mend(schema_for(plans), before) else panic("the file has tables")
   for name in Name.all { judge(plans[Int(name)], name, before, mended.text) }
