@@ -6,10 +6,6 @@
 - **Does each record get a new parent of its own?** When a file has no suitable parent, or several,
   one is created, and the file's other records in the same position share it as far as the unique
   rules allow. One for each record would bury a small file in invented data.
-- **Which parent does a written reference mean, when the parents have no keys yet?** If one parent
-  lacks the key and one key is wanted, that parent gets it. Otherwise a parent is created for each
-  wanted key. So fixtures that count on a database to number their records should have those
-  numbers written in first.
 - **May a new parent refer back to one of several written records?** Only to a record that it was
   created for, directly or through other new parents, and only by a reference under a unique rule.
   Otherwise one-to-one references in a circle would need new parents for ever.
@@ -28,11 +24,17 @@
 7. A file is mended completely or not touched, and a dry run touches none.
 8. If one order of fields fits all of a table's written records, one fits all of its records after
    mending, created ones included.
+9. A reference that I wrote is never handed to an invented parent while one of my unmarked records
+   lacks that required key.
 
 ## Other rules
 - A parent is suitable if it isn't marked, its key fits the schema, and using it lets the child keep
   its unique rules. A record can be its own parent.
 - A parent that a written reference names counts as a written one when suitable parents are counted.
+- Where a key is itself a reference, the value that I wrote counts as my reference in each table that
+  it leads to, so records without keys in any of them can have the file refused.
+- A parent that was created for one key can be given another that's wanted, but only if none of my
+  records lacks that one. It never has a file refused.
 - Invented values avoid those of marked records too.
 - No key is invented that a marked record's reference names, so that reference still leads nowhere.
   But if an unmarked record names the same parent, it's created.

@@ -34,7 +34,11 @@ allowed. Tables and fields that the schema doesn't have are left alone.
   still do that too. Where they contradict each other, the nearest record decides.
 - **A missing reference** goes to the file's one suitable parent. If there's none, or there are
   several, a parent is created, along with whatever it needs in turn.
-- **A reference that you wrote** gets a parent with that key, if the file has none.
+- **A reference that you wrote** gets a parent with that key, if the file has none. If just one
+  key is wanted and just one unmarked record lacks it, that record gets it.
+- **Records aren't numbered as a database would number them.** If a reference that you wrote would
+  need a new parent, while an unmarked record of that table lacks the same required key, you may have
+  meant that record. The file is then not mended, and needs your attention: write the keys in.
 - **A record with `"_invalid": true`,** or a reason in place of `true`, is skipped.
 - **A value of yours that breaks the schema** is reported and left as it is.
 - **If no value can be found,** as for a third record with a unique boolean, the file isn't changed.
@@ -62,6 +66,8 @@ passed this check, and that in one that passes:
 - every value that you wrote in a record is still there, with the same spelling;
 - marked records have gained nothing, and no other record lacks a required field;
 - every added value fits its type, and every added reference matches a key in the same file;
+- no reference that you wrote leads to a created record, if an unmarked record of yours lacked that
+  required key;
 - no added value is part of a clash under a unique rule, on one field or several.
 
 The check and the mending share the code that reads a file and a schema, that says what fits a type,
@@ -72,10 +78,10 @@ original, in order. The search for a sole parent returns one exactly when no oth
 what counts as suitable is only tested.
 
 **Only tested.** The layout of additions and the order of fields, that the references you wrote get
-their parents, that the checked text is what's saved, that a second run adds nothing, and that a kill,
-a power cut or another run at the same time leaves each file either as it was or fully mended. So is
-finding values at all: where unique rules leave very few, the search may give up on a file that could
-be mended.
+their parents, which files are refused for want of keys, that the checked text is what's saved, that a
+second run adds nothing, and that a kill, a power cut or another run at the same time leaves each file
+either as it was or fully mended. So is finding values at all: where unique rules leave very few, the
+search may give up on a file that could be mended.
 
 200 small files take well under a second, and one of 50,000 records takes about two. Records that
 each need an invented parent of their own are slower, at about 3 seconds for 2,000 in one file.

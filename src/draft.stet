@@ -10,6 +10,7 @@ data Place { table: Text, index: Size }
 // `given` records first, which are those that the person wrote or named, and then its stand-ins.
 type Draft {
   schema: read Schema,
+  written: read Tables,
   sheets: Map<Text, Sheet> = Map(),
   given: Map<Text, Size> = Map(),
   needed_by: Map<Place, Place> = Map(),  // for each stand-in, the record that it was created for
@@ -27,15 +28,23 @@ pub fn Stuck.message(self, written: Tables) -> Text {
   "{record}: found no value for {@field} that keeps the unique rules"
 }
 
+// A reference names `value`, which no parent has, and the written record at `keyless` may be meant.
+pub data InDoubt { key: Column, value: Value, keyless: Size }
+
+pub fn InDoubt.message(self) -> Text {
+  "can't tell which record of {@key.table} has {@key.field} = {@value.json}, "
+    + "as {record_name(@key.table, @keyless)} has no {@key.field}: write the keys in"
+}
+
 // Where there are simply too few values, retries would go on until every record had had a turn.
 const max_retries = 10
 
 // Returns the records with all that they lack.
-pub fn complete(schema: Schema, written: Tables) -> Tables fails Stuck {
+pub fn complete(schema: Schema, written: Tables) -> Tables fails Stuck | InDoubt {
   // A record may be stuck only because others took its values, so it gets one turn at going first.
   var favored = List<Stuck>()
   loop {
-    return attempt(schema, written, favored.map(stuck => stuck.place())) catch stuck {
+    return attempt(schema, written, favored.map(stuck => stuck.place())) catch Stuck(stuck) {
       if favored.has(stuck) or favored.size == max_retries { fail favored[0] }
       favored.push(stuck)
       continue
@@ -44,8 +53,8 @@ pub fn complete(schema: Schema, written: Tables) -> Tables fails Stuck {
 }
 
 // The last of `favored` gets the first choice of values.
-fn attempt(schema: Schema, written: Tables, favored: [Place]) -> Tables fails Stuck {
-  var draft = Draft { schema }
+fn attempt(schema: Schema, written: Tables, favored: [Place]) -> Tables fails Stuck | InDoubt {
+  var draft = Draft { schema, written }
   for name, table in schema.tables { draft.sheets[name] = Sheet(table, written[name]) }
 
   // A new parent's key may be a reference too, so the keys that lead furthest go first.
@@ -128,8 +137,16 @@ fn Draft.supply_named_parents(edit self, key: Column) {
 
   if wanted.is_empty() { return }
   keyless = @unmarked().filter(place => place.table == key.table and @missing(place).has(field))
-  if keyless is [parent] and wanted.values() is [value] {
+
+  // The others were created just now, for another key, so the person can't have meant them.
+  written = keyless.filter(place => place.index < @written[key.table].size)
+  candidates = if written.is_empty() { keyless[..] } else { written[..] }
+  if candidates is [parent] and wanted.values() is [value] {
     return @sheets[key.table].add(parent.index, key.field, value)
+  }
+
+  if written.first() is some(parent) {
+    fail InDoubt { key, value: wanted.values()[0], keyless: parent.index }
   }
 
   for _, value in wanted {

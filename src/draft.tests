@@ -3,7 +3,13 @@ import ./samples { accounts_source, one_table, shop, valid }
 // Returns the completed records in short, as in "t: a=1 b=2, a=2 b=2", or why that failed.
 fn completed(schema: Schema, text: Str) -> Text {
   written = fixture.parse(text, schema).tables
-  tables = complete(schema, written) catch stuck { return stuck.message(written) }
+  tables = complete(schema, written) catch e {
+    return match e {
+      Stuck(stuck) => stuck.message(written)
+      InDoubt(doubt) => doubt.message()
+    }
+  }
+
   tables
     .filter_map((name, records) => {
       if records.is_empty() { none } else { "{name}: {records.map(in_short).join(", ")}" }

@@ -29,8 +29,11 @@ pub fn mend(schema: Schema, contents: [u8]) -> Mended? fails Refusal {
   }
 
   if not file.has_tables() { return none }
-  tables = draft.complete(schema, file.tables) catch stuck {
-    fail Refusal { reason: stuck.message(file.tables) }
+  tables = draft.complete(schema, file.tables) catch e {
+    match e {
+      draft.Stuck(stuck) => fail Refusal { reason: stuck.message(file.tables) }
+      draft.InDoubt(doubt) => fail Refusal { reason: doubt.message() }
+    }
   }
 
   new_text = layout.write(text, schema, file, tables)
