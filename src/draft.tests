@@ -210,6 +210,13 @@ test "a stand-in whose key is a reference gets that first" {
   ) == "themes: profile=2, profile=1 _invalid=1; profiles: user=2; users: id=1, id=2"
 }
 
+test "a stand-in's key doesn't give a parent to a reference that has to lead nowhere" {
+  expect completed(valid(profiles), `{"themes": [{}, {"profile": 1, "_invalid": 1}]}`)
+    == "themes: profile=2, profile=1 _invalid=1; profiles: user=2; users: id=2"
+  expect completed(valid(profiles), `{"themes": [{}, {"profile": "3"}], "profiles": [{}, {}]}`)
+    == "themes: profile=4, profile=3; profiles: user=1, user=2, user=4; users: id=1, id=2, id=4"
+}
+
 test "a table that refers to itself gets a root" {
   schema = one_table(id_and + `"boss": {"references": "t.id"}`)
   expect completed(schema, `{"t": [{}]}`) == "t: id=1 boss=1"
