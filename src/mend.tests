@@ -203,3 +203,45 @@ test "damaged input is mended or refused, and never crashes" (position: u16, new
     _ = mend(rules, input) catch _ {}
   })
 }
+
+// Tables a to c, in which each key but a's is a reference to the key of the table before.
+const chain = `
+  { "tables": {
+    "a": { "fields": { "id": { "type": "integer", "unique": true } } },
+    "b": { "fields": { "id": { "references": "a.id", "unique": true } } },
+    "c": { "fields": { "id": { "references": "b.id", "unique": true } } },
+  } }
+  `
+
+type Link = keyless | named(Small) | misfit(Small) | marked(Small)
+type Links = List<Link> where it.size <= 3
+
+fn Link.json(self) -> Text {
+  match self {
+    :keyless => "\{}"
+    :named(id) => "\{\"id\": {id}}"
+    :misfit(id) => "\{\"id\": \"{id}\"}"
+    :marked(id) => "\{\"id\": {id}, \"_invalid\": true}"
+  }
+}
+
+test "no invented key is one that a written reference names" (tables: [Links; 3]) {
+  lists = Name.all.map(name => "\"{name}\": [{tables[Int(name)].map(l => l.json()).join(", ")}]")
+  before = "\{{lists.join(", ")}}"
+  outcome = mend(valid(chain), before) catch Refusal { reason } {
+    expect reason.starts_with("can't tell which record")
+    return
+  }
+
+  after = outcome?.text else panic("the file has tables")
+  for (parent, child) in [(Name.a, Name.b), (Name.b, Name.c)] {
+    was = rows_in(before, parent)
+    for link in tables[Int(child)] {
+      (:misfit(id) | :marked(id)) = link else continue
+      if tables[Int(child)..].any(links => links.has(:named(id))) { continue }
+      for i, row in rows_in(after, parent) {
+        if i >= was.size or not was[i].has("id") { expect row["id"] != "{id}" }
+      }
+    }
+  }
+}
