@@ -255,6 +255,11 @@ fn Draft.create_stand_in(edit self, child: Place, field: Field, key: Column) -> 
     fail Stuck { table: child.table, index: child.index, field: field.name }
   }
 
+  // The child is about to take this parent's key, so that mustn't be one that the child can't have.
+  for identity in @sheets[child.table].reserved_for(field.name) {
+    @sheets[key.table].reserve(key.field, identity)
+  }
+
   parent = Place { table: key.table, index: @sheets[key.table].push(Record { cells: Map() }) }
   @needed_by[parent] = child
   @unfinished.push_back(parent)

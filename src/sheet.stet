@@ -58,6 +58,10 @@ pub fn Sheet.is_used(self, field: Str, identity: Str) -> Bool { @used.has((field
 
 pub fn Sheet.reserve(edit self, field: Text, identity: Text) { @reserved.add((field, identity)) }
 
+pub fn Sheet.reserved_for(self, field: Str) -> List<Text> {
+  @reserved.filter_map(((name, identity)) => if name == field { identity } else { none })
+}
+
 // Whether a record may have the value that's being tried for one of its fields.
 fn Sheet.admits(self, trial: Record, field: Field) -> Bool {
   if trial.identity(field) is some(identity) and @reserved.has((field.name, identity)) {
