@@ -1,14 +1,6 @@
 # Notes
 
 ## Open questions
-- **Which format are the files in?** SPEC.md doesn't say. They're taken to be JSON, with comments
-  and trailing commas allowed, and so is the schema. YAML, CSV and SQL aren't read.
-- **Does each record get a new parent of its own?** When a file has no suitable parent, or several,
-  one is created, and the file's other records in the same position share it as far as the unique
-  rules allow. One for each record would bury a small file in invented data.
-- **May a new parent refer back to one of several written records?** Only to a record that it was
-  created for, directly or through other new parents, and only by a reference under a unique rule.
-  Otherwise one-to-one references in a circle would need new parents for ever.
 - **What if the records' own order and the schema's can't both be kept?** With a schema of `a` then
   `b`, the records `{b, x}` and `{x, a}` each keep its order, since `x` isn't in it. But they only go
   on agreeing as `b, x, a`. Agreeing must always hold, so that order is used.
@@ -20,7 +12,7 @@
 4. An invented value never breaks a unique rule, even one that spans several fields.
 5. A mended file lacks nothing, and what was added fits the schema, so a second run adds nothing.
 6. One of my records is picked as a parent only when it's the only suitable one, or to close a
-   circle as above.
+   circle as below.
 7. A file is mended completely or not touched, and a dry run touches none.
 8. If one order of fields fits all of a table's written records, one fits all of its records after
    mending, created ones included.
@@ -28,6 +20,11 @@
    lacks that required key.
 
 ## Other rules
+- Fixtures and the schema are JSON, with comments and trailing commas allowed.
+- When a file has no suitable parent, or several, one is created, and the file's other records in the
+  same position share it as far as the unique rules allow.
+- A circle of references closes on the record that the new parent was created for, directly or through
+  other new parents, and only by a reference under a unique rule.
 - A parent is suitable if it isn't marked, its key fits the schema, and using it lets the child keep
   its unique rules. A record can be its own parent.
 - A parent that a written reference names counts as a written one when suitable parents are counted.
