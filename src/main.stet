@@ -27,7 +27,13 @@ type Tally { mended: Int = 0, complete: Int = 0, need_attention: Int = 0, failed
 
 type OutputLost { cause: io.Error }
 
+// Only `mend_in_place` writes a file, and it's given the schema that was read.
 claim never uses files except [files.read, io.update]
+claim never uses io.update except [mend_in_place]
+
+claim before mend_in_place(_, rules) {
+  last schema.parse returned parsed and identical(parsed, rules)
+}
 
 fn main() -> u8 {
   options = cli.read<Options>("mend") catch e { return cli.report(e) }
@@ -35,7 +41,7 @@ fn main() -> u8 {
 }
 
 fn mend_all(options: Options) -> u8 {
-  // A dry run saves nothing, since by the claim above there's no other way to write a file.
+  // A dry run saves nothing, since by the claims above there's no other way to write a file.
   claim if options.dry_run { io.update never called }
 
   source = io.read(options.schema.path()) catch e { return stop(e.unquoted()) }
@@ -85,10 +91,28 @@ fn is_hidden(path: Str) -> Bool { path.split('/').any(name => name.starts_with("
 
 // Returns none for a file that isn't a fixture.
 fn mend_file(path: Path, rules: Schema, is_dry_run: Bool) -> Mended? {
-  if is_dry_run { return mend.mend(rules, io.read(path)) }
+  claim if succeeds and not is_dry_run { mend_in_place(path) returned _ }
+
+  if is_dry_run { mend.mend(rules, io.read(path)) } else { mend_in_place(path, rules) }
+}
+
+fn mend_in_place(path: Path, rules: Schema) -> Mended? {
+  claim io.update.calls.size <= 1
+  claim if succeeds { io.update(path) returned _ }
 
   var outcome: Mended? = none
   io.update(path, contents => {
+    // What's saved is the text that was checked against what the file holds, or else just that.
+    claim if succeeds {
+      if outcome is some(mended) {
+        contents == mended.original.bytes
+          and result == mended.text.bytes
+          and mend.keeps_promises(rules, mended.original, mended.text)
+      } else {
+        contents == result[..]
+      }
+    }
+
     original = contents else fail io.error(path, :missing)
     outcome = mend.mend(rules, original)
     if outcome is some(mended) { copy mended.text.bytes } else { copy original }

@@ -12,15 +12,17 @@ pub data Mended { original: Text, text: Text, additions: List<Text>, flaws: List
 // Why a file is left as it is.
 pub data Refusal { reason: Text }
 
+// All that's promised of the text that takes an original's place.
+pub spec fn keeps_promises(schema: Schema, original: Str, text: Str) -> Bool {
+  fixture.parse(original, schema) returns before
+    and fixture.parse(text, schema) returns after
+    and audit.keeps_promises(schema, before.tables, after.tables)
+}
+
 // Returns none if the file has none of the schema's tables.
 pub fn mend(schema: Schema, contents: [u8]) -> Mended? fails Refusal {
   claim if succeeds and result is some(mended) {
-    mended.original.bytes == contents
-      and audit.keeps_promises(
-        schema,
-        fixture.parse(mended.original, schema).tables,
-        fixture.parse(mended.text, schema).tables,
-      )
+    mended.original.bytes == contents and keeps_promises(schema, mended.original, mended.text)
   }
 
   text = contents.utf8() else fail Refusal { reason: "it isn't UTF-8" }
