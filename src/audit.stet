@@ -4,6 +4,8 @@ import ./fixture { Record, Tables }
 import ./schema { Column, Field, Schema, Table }
 
 pub spec fn keeps_promises(schema: Schema, before: Tables, after: Tables) -> Bool {
+  opaque
+
   every name, table in schema.tables {
     before.get(name) is some(was)
       and after.get(name) is some(now)

@@ -8,6 +8,8 @@ import ./syntax { Node }
 
 // `mended` has the file's records in their order, and then any new ones.
 pub fn write(text: Str, schema: Schema, file: Fixture, mended: Tables) -> Text {
+  claim splice.only_adds(text, result)
+
   var insertions = new_tables(text, schema, file, mended)
   for position, member in file.root.items {
     table = schema.tables.get(member.name()) else continue

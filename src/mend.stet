@@ -5,6 +5,8 @@ import ./fixture { Tables, record_name }
 import ./flaws { Flaw }
 import ./layout
 import ./schema { Schema }
+import ./splice
+import ./text_audit { Version }
 
 // `additions` has a line about each, and `flaws` is what's still wrong with the written values.
 pub data Mended { original: Text, text: Text, additions: List<Text>, flaws: List<Flaw> }
@@ -14,9 +16,17 @@ pub data Refusal { reason: Text }
 
 // All that's promised of the text that takes an original's place.
 pub spec fn keeps_promises(schema: Schema, original: Str, text: Str) -> Bool {
-  fixture.parse(original, schema) returns before
+  splice.only_adds(original, text)
+    and fixture.parse(original, schema) returns before
     and fixture.parse(text, schema) returns after
-    and audit.keeps_promises(schema, before.tables, after.tables)
+    and is_sound(schema, Version { text: original, file: before }, Version { text, file: after })
+}
+
+spec fn is_sound(schema: Schema, before: Version, after: Version) -> Bool {
+  opaque
+
+  audit.keeps_promises(schema, before.file.tables, after.file.tables)
+    and text_audit.keeps_promises(schema, before, after)
 }
 
 // Returns none if the file has none of the schema's tables.
@@ -40,16 +50,24 @@ pub fn mend(schema: Schema, contents: [u8]) -> Mended? fails Refusal {
 
   new_text = layout.write(text, schema, file, tables)
   reread = fixture.parse(new_text, schema) catch _ { panic("the mended text can't be read back") }
-  if not audit.passes(schema, file.tables, reread.tables) {
+  if not passes_audits(schema, Version { text, file }, Version { text: new_text, file: reread }) {
     panic("the mended text breaks a promise")
   }
 
+  prove keeps_promises(schema, text, new_text)
   Mended {
     original: text,
     text: new_text,
     additions: describe_additions(file.tables, reread.tables),
     flaws: flaws.find(schema, reread.tables),
   }
+}
+
+fn passes_audits(schema: Schema, before: Version, after: Version) -> Bool {
+  claim if result { is_sound(schema, before, after) }
+
+  audit.passes(schema, before.file.tables, after.file.tables)
+    and text_audit.passes(schema, before, after)
 }
 
 fn describe_additions(before: Tables, after: Tables) -> List<Text> {

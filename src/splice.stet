@@ -11,6 +11,11 @@ spec fn undone(text: [u8], insertions: [Insertion]) -> [u8]? {
   rest[..last.at] + rest[last.at + last.text.size..]
 }
 
+// Every byte of the original is still in the text, in order.
+pub spec fn only_adds(original: [u8], text: [u8]) -> Bool {
+  any insertions: List<Insertion> { undone(text, insertions) == original }
+}
+
 proof fn undoing_ignores_the_rest(text: [u8], more: [u8], insertions: [Insertion]) {
   claim if undone(text, insertions) is some(bare) { undone(text + more, insertions) == bare + more }
 
@@ -21,8 +26,8 @@ proof fn undoing_ignores_the_rest(text: [u8], more: [u8], insertions: [Insertion
 
 // The insertions have to be in order of their offsets.
 pub fn apply(original: [u8], insertions: [Insertion]) -> List<u8> {
-  // Every byte of the original is still there, in order.
   claim undone(result, insertions) == original
+  claim only_adds(original, result)
   claim result.size == original.size + insertions.sum(insertion => insertion.text.size)
 
   var output = List<u8>(), copied: Size = 0
