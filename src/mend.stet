@@ -4,6 +4,7 @@ import ./draft
 import ./fixture { Tables, record_name }
 import ./flaws { Flaw }
 import ./layout
+import ./order_audit
 import ./schema { Schema }
 import ./splice
 import ./text_audit { Version }
@@ -26,6 +27,7 @@ spec fn is_sound(schema: Schema, before: Version, after: Version) -> Bool {
   opaque
 
   audit.keeps_promises(schema, before.file.tables, after.file.tables)
+    and order_audit.keeps_promises(before.file.tables, after.file.tables)
     and text_audit.keeps_promises(schema, before, after)
 }
 
@@ -67,6 +69,7 @@ fn passes_audits(schema: Schema, before: Version, after: Version) -> Bool {
   claim if result { is_sound(schema, before, after) }
 
   audit.passes(schema, before.file.tables, after.file.tables)
+    and order_audit.passes(before.file.tables, after.file.tables)
     and text_audit.passes(schema, before, after)
 }
 
