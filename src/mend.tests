@@ -245,3 +245,74 @@ test "no invented key is one that a written reference names" (tables: [Links; 3]
     }
   }
 }
+
+// Tables with two keys, id and x, which may be optional or references, and the references p and q.
+type KeyKind = wide | narrow | optional | chained
+type Cell = missing | named(Small) | misfit(Small)
+data Target { table: Name, is_second_key: Bool }
+data OddRow { cells: [Cell; 5], mark: Small }
+type OddRows = List<OddRow> where it.size <= 3
+data OddPlan { id: KeyKind, x: KeyKind, p: Target, q: Target, rules: Rules, rows: OddRows }
+
+fn KeyKind.json(self, table: Name) -> Text {
+  match self {
+    :chained if table != :a => "\{\"references\":\"{Name.all[Int(table) - 1]}.id\"}"
+    :wide | :chained => `{"type":"integer"}`
+    :narrow => `{"type":"integer","min":1,"max":6}`
+    :optional => `{"type":"integer","optional":true}`
+  }
+}
+
+fn Target.json(self) -> Text {
+  "\{\"references\":\"{@table}.{if @is_second_key { "x" } else { "id" }}\"}"
+}
+
+fn OddPlan.table_json(self, name: Name) -> Text {
+  keys = "\"id\":{@id.json(name)},\"x\":{@x.json(name)}"
+  fields = "{keys},\"y\":{KeyKind.narrow.json(name)},\"p\":{@p.json()},\"q\":{@q.json()}"
+  unique = @rules.map(rule => Set.of(rule.map(column => "{column}")).keys()) + [["id"], ["x"]]
+  "\"{name}\":\{\"fields\":\{{fields}},\"unique\":{json.encode(unique)}}"
+}
+
+fn OddRow.json(self, look: Look) -> Text {
+  var members = Column.all.filter_map(column => match @cells[Int(column)] {
+    :missing => none
+    :named(id) => "\"{column}\":{id}"
+    :misfit(id) => "\"{column}\":\"{id}\""
+  })
+
+  if @mark == 3 { members.push(`"_invalid":true`) }
+  look.wrap("\{", members, "}")
+}
+
+// A panic here means that the mending and an audit disagree.
+test "odd keys trip no audit, and leave nothing for a second run" (
+  plans: [OddPlan; 3],
+  look: Look,
+) {
+  tables = Name.all.map(name => plans[Int(name)].table_json(name))
+  rules = valid("\{\"tables\":\{{tables.join(",")}}}")
+  lists = Name.all.map(name => {
+    "\"{name}\":{look.wrap("[", plans[Int(name)].rows.map(row => row.json(look)), "]")}"
+  })
+
+  outcome = mend(rules, look.wrap("\{", lists, "}")) catch Refusal { reason } {
+    expect reason.starts_with("can't tell which record") or reason.contains("found no value")
+    return
+  }
+
+  mended = outcome else panic("the file has tables")
+  expect mend(rules, mended.text)?.text == mended.text
+
+  // What's left to report is in values that were written.
+  written = fixture.parse(mended.original, rules).tables
+  for flaw in mended.flaws {
+    fields = match flaw.fault {
+      :missing(field) | :misfit(field, _) | :dangling(field, _) => [field]
+      :repeated(rule, _) => rule
+    }
+
+    expect flaw.fault is :misfit(_, _) | :repeated(_, _)
+    expect fields.all(field => written[flaw.table].get(flaw.index)?.cells.has(field) == true)
+  }
+}
