@@ -1,6 +1,6 @@
 // Reads the records in a fixture file, which is an object with a list of records for each table.
 import scan
-import ./schema { Field, Schema, Table }
+import ./schema { Column, Field, Schema, Table }
 import ./syntax { Node }
 import ./values { Value }
 
@@ -21,12 +21,22 @@ pub fn Record.identity(self, field: Field) -> Text? {
   field.kind.identity(try @cells.get(field.name))
 }
 
+// Returns the identity by which the reference `field`, which leads to `key`, would name a parent.
+pub fn key_of(parent: Record, field: Field, key: Column) -> Text? {
+  field.kind.identity(try parent.cells.get(key.field))
+}
+
 // Returns what a unique rule compares. As in SQL, the rule doesn't apply to a record in which one
 // of its fields is missing or null, and then this is none.
 pub fn Record.combination(self, table: Table, rule: [Text]) -> List<Text>? {
   var identities = List<Text>()
   for name in rule { identities.push(try @identity(table.fields[name])) }
   identities
+}
+
+pub fn identities_in(column: Column, schema: Schema, tables: Tables) -> Set<Text> {
+  field = schema.field(column)
+  Set.of(tables[column.table].filter_map(record => record.identity(field)))
 }
 
 // Names a record in a message, as in users[0].

@@ -1,6 +1,6 @@
 // Finds where records break the schema. After mending, what's left takes a person to put right.
-import ./fixture { Record, Tables, record_name }
-import ./schema { Column, Field, Schema, Table }
+import ./fixture { Record, Tables, identities_in, record_name }
+import ./schema { Field, Schema, Table }
 import ./values { Value }
 
 pub data Flaw { table: Text, index: Size, fault: Fault }
@@ -67,9 +67,4 @@ fn repeats(rule: [Text], table: Table, schema: Schema, records: [Record]) -> Lis
   }
 
   flaws
-}
-
-fn identities_in(column: Column, schema: Schema, tables: Tables) -> Set<Text> {
-  field = schema.field(column)
-  Set.of(tables[column.table].filter_map(record => record.identity(field)))
 }

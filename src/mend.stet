@@ -1,10 +1,12 @@
 // Mends the text of one fixture file.
 import ./audit
+import ./change { Change }
 import ./draft
 import ./fixture { Tables, record_name }
 import ./flaws { Flaw }
 import ./layout
 import ./order_audit
+import ./reference_audit
 import ./schema { Schema }
 import ./splice
 import ./text_audit { Version }
@@ -26,7 +28,9 @@ pub spec fn keeps_promises(schema: Schema, original: Str, text: Str) -> Bool {
 spec fn is_sound(schema: Schema, before: Version, after: Version) -> Bool {
   opaque
 
+  change = Change(schema, before.file.tables, after.file.tables)
   audit.keeps_promises(schema, before.file.tables, after.file.tables)
+    and reference_audit.keeps_promises(change)
     and order_audit.keeps_promises(before.file.tables, after.file.tables)
     and text_audit.keeps_promises(schema, before, after)
 }
@@ -68,7 +72,9 @@ pub fn mend(schema: Schema, contents: [u8]) -> Mended? fails Refusal {
 fn passes_audits(schema: Schema, before: Version, after: Version) -> Bool {
   claim if result { is_sound(schema, before, after) }
 
+  change = Change(schema, before.file.tables, after.file.tables)
   audit.passes(schema, before.file.tables, after.file.tables)
+    and reference_audit.passes(change)
     and order_audit.passes(before.file.tables, after.file.tables)
     and text_audit.passes(schema, before, after)
 }

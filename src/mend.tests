@@ -2,7 +2,7 @@
 // judged by plain loops, so that these tests share nothing with the code or its audit.
 import json
 import tasks
-import ./samples { shop, valid }
+import ./samples { chain_source, shop, valid }
 
 type Name = a | b | c
 type Column = id | x | y | p | q  // x and y are numbers, and p and q are references.
@@ -204,15 +204,6 @@ test "damaged input is mended or refused, and never crashes" (position: u16, new
   })
 }
 
-// Tables a to c, in which each key but a's is a reference to the key of the table before.
-const chain = `
-  { "tables": {
-    "a": { "fields": { "id": { "type": "integer", "unique": true } } },
-    "b": { "fields": { "id": { "references": "a.id", "unique": true } } },
-    "c": { "fields": { "id": { "references": "b.id", "unique": true } } },
-  } }
-  `
-
 type Link = keyless | named(Small) | misfit(Small) | marked(Small)
 type Links = List<Link> where it.size <= 3
 
@@ -228,7 +219,7 @@ fn Link.json(self) -> Text {
 test "no invented key is one that a written reference names" (tables: [Links; 3]) {
   lists = Name.all.map(name => "\"{name}\": [{tables[Int(name)].map(l => l.json()).join(", ")}]")
   before = "\{{lists.join(", ")}}"
-  outcome = mend(valid(chain), before) catch Refusal { reason } {
+  outcome = mend(valid(chain_source), before) catch Refusal { reason } {
     expect reason.starts_with("can't tell which record")
     return
   }

@@ -37,6 +37,15 @@ pub const accounts_source = `
   } }
   `
 
+// Tables a to c, in which each key but a's is a reference to the key of the table before.
+pub const chain_source = `
+  { "tables": {
+    "a": { "fields": { "id": { "type": "integer", "unique": true } } },
+    "b": { "fields": { "id": { "references": "a.id", "unique": true } } },
+    "c": { "fields": { "id": { "references": "b.id", "unique": true } } },
+  } }
+  `
+
 pub fn shop() -> Schema { valid(shop_source) }
 
 pub fn valid(source: Str) -> Schema {

@@ -1,0 +1,53 @@
+// The keys that a file's written references name. The audits judge by these, and the mending works
+// them out in its own way.
+import ./fixture { Tables, identities_in }
+import ./schema { Column, Schema }
+
+// For each key, the identities of some values.
+type Identities = Map<Column, Set<Text>>
+
+pub type NamedKeys { mentioned: Identities = Map(), wanted: Identities = Map() }
+
+// Where a key is itself a reference, a value names a key in each table that it leads to.
+pub fn NamedKeys.new(schema: Schema, written: Tables) -> NamedKeys {
+  var named = NamedKeys {}, present = Identities()
+  for key in Set.of(schema.columns().filter_map(column => schema.field(column).parent)) {
+    present[key] = identities_in(key, schema, written)
+    named.mentioned[key] = Set()
+    named.wanted[key] = Set()
+  }
+
+  for column in schema.columns() {
+    field = schema.field(column)
+    keys = keys_above(column, schema)
+    if keys.is_empty() { continue }
+    for record in written[column.table] {
+      identity = record.identity(field) else continue
+      var is_wanted = not record.is_marked(schema) and field.kind.accepts(record.cells[field.name])
+      for key in keys {
+        is_wanted = is_wanted and not present[key].has(identity)
+        named.mentioned[key].add(identity)
+        if is_wanted { named.wanted[key].add(identity) }
+      }
+    }
+  }
+
+  named
+}
+
+// The key that a column refers to, the one that that refers to, and so on.
+fn keys_above(column: Column, schema: Schema) -> List<Column> {
+  var keys = List<Column>()
+  while schema.field(keys.last() else column).parent is some(key) { keys.push(key) }
+  keys
+}
+
+// Whether any reference names this value, even one that's marked or doesn't fit its type.
+pub fn NamedKeys.is_mentioned(self, key: Column, identity: Str) -> Bool {
+  @mentioned.get(key) is some(identities) and identities.has(identity)
+}
+
+// Whether a sound reference names this value, and no record has it.
+pub fn NamedKeys.is_wanted(self, key: Column, identity: Str) -> Bool {
+  @wanted.get(key) is some(identities) and identities.has(identity)
+}
