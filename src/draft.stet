@@ -1,10 +1,8 @@
 // Works out what a file's records lack. It deals only in values, and leaves the text to layout.
-import ./fixture { Record, Tables, record_name }
+import ./fixture { Place, Record, Tables, record_name }
 import ./schema { Column, Field, Schema }
 import ./sheet { Exhausted, Sheet }
 import ./values { Value }
-
-data Place { table: Text, index: Size }
 
 // A stand-in is a parent that's created for a reference that was missing. Each table has its
 // `given` records first, which are those that the person wrote or named, and then its stand-ins.

@@ -9,6 +9,9 @@ pub data Record { cells: Map<Text, Value> }
 // A file's records, by table. Every table of the schema has an entry, even if the file lacks it.
 pub type Tables = Map<Text, List<Record>>
 
+// Where a record is.
+pub data Place { table: Text, index: Size }
+
 pub data Fixture { root: Node, tables: Tables }
 
 // Whether the record is marked as deliberately invalid.

@@ -5,11 +5,13 @@ import ./draft
 import ./fixture { Tables, record_name }
 import ./flaws { Flaw }
 import ./layout
+import ./need_audit
 import ./order_audit
 import ./reference_audit
 import ./schema { Schema }
 import ./splice
 import ./text_audit { Version }
+import ./trails { Trails }
 
 // `additions` has a line about each, and `flaws` is what's still wrong with the written values.
 pub data Mended { original: Text, text: Text, additions: List<Text>, flaws: List<Flaw> }
@@ -31,6 +33,7 @@ spec fn is_sound(schema: Schema, before: Version, after: Version) -> Bool {
   change = Change(schema, before.file.tables, after.file.tables)
   audit.keeps_promises(schema, before.file.tables, after.file.tables)
     and reference_audit.keeps_promises(change)
+    and need_audit.keeps_promises(change)
     and order_audit.keeps_promises(before.file.tables, after.file.tables)
     and text_audit.keeps_promises(schema, before, after)
 }
@@ -73,8 +76,10 @@ fn passes_audits(schema: Schema, before: Version, after: Version) -> Bool {
   claim if result { is_sound(schema, before, after) }
 
   change = Change(schema, before.file.tables, after.file.tables)
+  trails = Trails(change)
   audit.passes(schema, before.file.tables, after.file.tables)
     and reference_audit.passes(change)
+    and need_audit.passes(change, trails)
     and order_audit.passes(before.file.tables, after.file.tables)
     and text_audit.passes(schema, before, after)
 }

@@ -11,7 +11,7 @@ pub type NamedKeys { mentioned: Identities = Map(), wanted: Identities = Map() }
 // Where a key is itself a reference, a value names a key in each table that it leads to.
 pub fn NamedKeys.new(schema: Schema, written: Tables) -> NamedKeys {
   var named = NamedKeys {}, present = Identities()
-  for key in Set.of(schema.columns().filter_map(column => schema.field(column).parent)) {
+  for key in schema.keys() {
     present[key] = identities_in(key, schema, written)
     named.mentioned[key] = Set()
     named.wanted[key] = Set()

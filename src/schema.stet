@@ -27,6 +27,11 @@ pub fn Schema.columns(self) -> List<Column> {
     .flat_map(table => table.fields.map((field, _) => Column { table: table.name, field }))
 }
 
+// The columns that some reference leads to.
+pub fn Schema.keys(self) -> Set<Column> {
+  Set.of(@columns().filter_map(column => @field(column).parent))
+}
+
 // Whether the field is unique by itself.
 pub fn Table.is_unique(self, field: Field) -> Bool { @unique.has([field.name]) }
 
