@@ -7,6 +7,7 @@ import ./flaws { Flaw }
 import ./layout
 import ./need_audit
 import ./order_audit
+import ./parent_audit
 import ./reference_audit
 import ./schema { Schema }
 import ./splice
@@ -33,6 +34,7 @@ spec fn is_sound(schema: Schema, before: Version, after: Version) -> Bool {
   change = Change(schema, before.file.tables, after.file.tables)
   audit.keeps_promises(schema, before.file.tables, after.file.tables)
     and reference_audit.keeps_promises(change)
+    and parent_audit.keeps_promises(change)
     and need_audit.keeps_promises(change)
     and order_audit.keeps_promises(before.file.tables, after.file.tables)
     and text_audit.keeps_promises(schema, before, after)
@@ -79,6 +81,7 @@ fn passes_audits(schema: Schema, before: Version, after: Version) -> Bool {
   trails = Trails(change)
   audit.passes(schema, before.file.tables, after.file.tables)
     and reference_audit.passes(change)
+    and parent_audit.passes(change, trails)
     and need_audit.passes(change, trails)
     and order_audit.passes(before.file.tables, after.file.tables)
     and text_audit.passes(schema, before, after)

@@ -68,6 +68,18 @@ pub fn Kind.identity(self, value: Value) -> Text? {
   }
 }
 
+// Whether it's certain that more than `count` different values can be invented.
+pub fn Kind.has_more_values_than(self, count: Int) -> Bool {
+  match self {
+    :number(numbers) => i128(numbers.high) - i128(numbers.low) >= count
+    :text(lengths) => Int(36).pow(min(lengths.longest, 12)) > count
+    :boolean => count < 2
+    :choice(choices) => Set.of(choices.map(choice => @identity(choice))).size > count
+    :date | :timestamp => count < 1_000_000  // They run from a record's number to the year 9999.
+    :email | :uuid => true
+  }
+}
+
 // Returns one spelling for all that mean the same. What isn't strict JSON has just its own.
 fn normalized(spelling: Str) -> Text {
   json.normalize(spelling) catch _ { spelling }

@@ -50,3 +50,16 @@ test are_same {
   :uuid, some_uuid, some_uuid.upper_ascii()     => true
   :timestamp, `"2024-01-01T10:00:00+01:00"`, `"2024-01-01T09:00:00Z"` => true
 }
+
+fn has_more_values_than(kind: Kind, count: Int) -> Bool { kind.has_more_values_than(count) }
+
+test has_more_values_than {
+  price, 499   => true
+  price, 500   => false
+  code, 46_655 => true
+  code, 46_656 => false
+  :boolean, 1  => true
+  :boolean, 2  => false
+  size, 1      => true
+  :choice([Value { json: "2" }, Value { json: "2.0" }]), 1 => false
+}

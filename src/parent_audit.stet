@@ -1,0 +1,283 @@
+// The promises about which parent an added reference goes to, and a check of them that runs before
+// any file is saved. It judges by the mended file, and shares no code with the search for parents.
+import ./change { Change }
+import ./fixture { Place, Record, key_of }
+import ./schema { Column, Field, Table }
+import ./trails { Stop, Trails, leads_to }
+
+// A field of `table` that leads to `key`. Below, a child or a parent is an index in its table.
+data Reference { change: read Change, table: read Table, field: read Field, key: read Column }
+
+pub spec fn keeps_promises(change: Change) -> Bool {
+  opaque
+
+  every _, table in change.schema.tables {
+    every _, field in table.fields {
+      if field.parent is some(key) { picks_fairly(Reference { change, table, field, key }) }
+    }
+  }
+}
+
+spec fn picks_fairly(reference: Reference) -> Bool {
+  opaque
+
+  every child in 0..reference.children().size {
+    if reference.picked_by(child) is some(identity) {
+      (any parent in 0..reference.parents().size {
+        reference.key_in(parent) == identity and is_fair(reference, child, parent)
+      })
+        and (not reference.must_be_shared() or every other in 0..child {
+          reference.picked_by(other) is none or reference.picked_by(other) == identity
+        })
+    }
+  }
+}
+
+// A parent of the person's is picked only if all the others are barred, or to close a circle. A
+// stand-in is used only if the person has no candidate, has several, or has one that's barred.
+spec fn is_fair(reference: Reference, child: Size, parent: Size) -> Bool {
+  opaque
+
+  count = reference.parents().size
+  reference.is_usable(parent)
+    and if reference.is_given(reference.key.table, parent) {
+      closes_circle(reference, child, parent) or every other in 0..count {
+        other == parent or not reference.is_candidate(other) or is_barred(reference, child, other)
+      }
+    } else {
+      every passed in 0..count {
+        not reference.is_candidate(passed)
+          or is_barred(reference, child, passed)
+          or any other in 0..count { other != passed and reference.is_candidate(other) }
+      }
+    }
+}
+
+// With this parent's key, the child would clash with another record under a rule that leaves it no
+// way out, or would have a key that a written reference names.
+spec fn is_barred(reference: Reference, child: Size, parent: Size) -> Bool {
+  opaque
+
+  reference.is_kept_free(parent) or any rule in reference.table.unique {
+    reference.fixed_combination(rule, child, parent) is some(wanted)
+      and any other in 0..reference.children().size {
+        other != child and reference.children()[other].combination(reference.table, rule) == wanted
+      }
+  }
+}
+
+// The child is a stand-in that the parent's own references lead to.
+spec fn closes_circle(reference: Reference, child: Size, parent: Size) -> Bool {
+  opaque
+
+  start = Place { table: reference.key.table, index: parent }
+  reference.may_close_circle(child) and any stop: Stop {
+    stop.place.table == reference.table.name
+      and stop.place.index == child
+      and leads_to(reference.change, start, stop)
+  }
+}
+
+fn Reference.children(self) -> [Record] { @change.now(@table.name) }
+fn Reference.parents(self) -> [Record] { @change.now(@key.table) }
+fn Reference.column(self) -> Column { Column { table: @table.name, field: @field.name } }
+fn Reference.key_in(self, parent: Size) -> Text? { key_of(@parents()[parent], @field, @key) }
+
+// Returns the identity of the child's reference, unless the person wrote it, or named it as a key.
+fn Reference.picked_by(self, child: Size) -> Text? {
+  if @change.is_written(@table.name, child, @field.name) { return none }
+  identity = try @children()[child].identity(@field)
+  if @change.named.is_wanted(@column(), identity) { none } else { identity }
+}
+
+fn Reference.is_usable(self, parent: Size) -> Bool {
+  record = @parents()[parent]
+  not record.is_marked(@change.schema)
+    and record.cells.get(@key.field) is some(value)
+    and @field.kind.accepts(value)
+}
+
+// Whether the person wrote the record or named it. Any other is a stand-in.
+fn Reference.is_given(self, table: Text, index: Size) -> Bool {
+  index < @change.was(table).size or @change.schema.tables[table].fields.any((name, field) => {
+    @change.now(table)[index].identity(field) is some(identity)
+      and @change.named.is_wanted(Column { table, field: name }, identity)
+  })
+}
+
+fn Reference.is_candidate(self, parent: Size) -> Bool {
+  @is_usable(parent) and @is_given(@key.table, parent)
+}
+
+fn Reference.is_kept_free(self, parent: Size) -> Bool {
+  @key_in(parent) is some(identity) and @change.named.is_mentioned(@column(), identity)
+}
+
+// Returns what the rule would compare if the child had this parent. That's none if the rule isn't
+// on this reference, or if another value could always have been invented to avoid a clash.
+fn Reference.fixed_combination(self, rule: [Text], child: Size, parent: Size) -> List<Text>? {
+  has_way_out = rule.any(name => {
+    @table.fields[name].parent is none
+      and not @change.is_written(@table.name, child, name)
+      and @table.fields[name].kind.has_more_values_than(@children().size)
+  })
+
+  if has_way_out or not rule.has(@field.name) { return none }
+  var trial = copy @children()[child]
+  trial.cells[@field.name] = try @parents()[parent].cells.get(@key.field)
+  trial.combination(@table, rule)
+}
+
+fn Reference.may_close_circle(self, child: Size) -> Bool {
+  @table.has_rule_on(@field) and not @is_given(@table.name, child)
+}
+
+// A key that's a reference is left out, as a stand-in may get it only after another was created.
+fn Reference.must_be_shared(self) -> Bool {
+  not @table.has_rule_on(@field) and @change.schema.field(@key).parent is none
+}
+
+pub fn passes(change: Change, trails: Trails) -> Bool {
+  claim if result { keeps_promises(change) }
+
+  for _, table in change.schema.tables {
+    for _, field in table.fields {
+      key = field.parent else continue
+      if not check_picks(Reference { change, table, field, key }, trails) { return false }
+    }
+  }
+
+  true
+}
+
+// Where to find things without a search. The candidates are all there, and the rest is verified.
+data Lookup {
+  candidates: List<Size>,
+  parents: Map<Text, List<Size>>,                // the usable ones, by their keys
+  holders: Map<(List<Text>, List<Text>), Size>,  // the children, by a rule and what it compares
+}
+
+spec fn lists_candidates(lookup: Lookup, reference: Reference) -> Bool {
+  (every parent in 0..reference.parents().size {
+    not reference.is_candidate(parent) or lookup.candidates.has(parent)
+  })
+    and every parent in lookup.candidates {
+      parent < reference.parents().size and reference.is_candidate(parent)
+    }
+}
+
+fn Lookup.new(reference: Reference) -> Lookup {
+  claim lists_candidates(result, reference)
+
+  var candidates = List<Size>(), parents = Map<Text, List<Size>>()
+  for parent in 0..reference.parents().size {
+    if reference.is_candidate(parent) { candidates.push(parent) }
+    if reference.is_usable(parent) and reference.key_in(parent) is some(identity) {
+      parents.get_or_insert(identity, []).push(parent)
+    }
+  }
+
+  Lookup { candidates, parents, holders: holders_for(reference) }
+}
+
+fn holders_for(reference: Reference) -> Map<(List<Text>, List<Text>), Size> {
+  var holders = Map<(List<Text>, List<Text>), Size>()
+  for rule in reference.table.unique.filter(rule => rule.has(reference.field.name)) {
+    for child, record in reference.children() {
+      if record.combination(reference.table, rule) is some(held) { holders[(rule, held)] = child }
+    }
+  }
+
+  holders
+}
+
+fn check_picks(reference: Reference, trails: Trails) -> Bool {
+  claim if result { picks_fairly(reference) }
+
+  count = reference.children().size
+  if every child in 0..count { reference.picked_by(child) is none } { return true }
+  lookup = Lookup(reference)
+  must_be_shared = reference.must_be_shared()
+  var first: Text? = none
+  for child in 0..count {
+    invariant every other in 0..child {
+      not must_be_shared
+        or reference.picked_by(other) is none
+        or reference.picked_by(other) == first
+    }
+
+    identity = reference.picked_by(child) else continue
+    if must_be_shared and first is some(shared) and shared != identity { return false }
+    parents = lookup.parents.get(identity) else return false
+    parent = parents.first_where(parent => check_fair(reference, lookup, trails, child, parent))
+      else return false
+    if reference.key_in(parent) != identity { return false }
+    first = identity
+  }
+
+  true
+}
+
+fn check_fair(
+  reference: Reference,
+  lookup: Lookup,
+  trails: Trails,
+  child: Size,
+  parent: Size,
+) -> Bool {
+  proved require lists_candidates(lookup, reference)
+  claim if result { is_fair(reference, child, parent) }
+
+  if not reference.is_usable(parent) { return false }
+  if not reference.is_given(reference.key.table, parent) {
+    first = lookup.candidates.first() else return true
+    second = lookup.candidates.first_where(other => other != first)
+      else return check_barred(reference, lookup, child, first)
+    proof two_candidates_excuse(reference, child, parent, first, second)
+    return true
+  }
+
+  for other in lookup.candidates {
+    if other != parent and not check_barred(reference, lookup, child, other) {
+      return check_circle(reference, trails, child, parent)
+    }
+  }
+
+  true
+}
+
+proof fn two_candidates_excuse(
+  reference: Reference,
+  child: Size,
+  parent: Size,
+  first: Size,
+  second: Size,
+) {
+  require first < reference.parents().size, second < reference.parents().size, first != second
+  require reference.is_candidate(first), reference.is_candidate(second)
+  require reference.is_usable(parent), not reference.is_given(reference.key.table, parent)
+  claim is_fair(reference, child, parent)
+}
+
+fn check_barred(reference: Reference, lookup: Lookup, child: Size, parent: Size) -> Bool {
+  claim if result { is_barred(reference, child, parent) }
+
+  if reference.is_kept_free(parent) { return true }
+  for rule in reference.table.unique {
+    wanted = reference.fixed_combination(rule, child, parent) else continue
+    other = lookup.holders.get((rule, wanted)) else continue
+    if other != child and reference.children()[other].combination(reference.table, rule) == wanted {
+      return true
+    }
+  }
+
+  false
+}
+
+fn check_circle(reference: Reference, trails: Trails, child: Size, parent: Size) -> Bool {
+  claim if result { closes_circle(reference, child, parent) }
+
+  if not reference.may_close_circle(child) { return false }
+  reached = trails.follow(reference.change, [Place { table: reference.key.table, index: parent }])
+  reached.any(stop => stop.place.table == reference.table.name and stop.place.index == child)
+}

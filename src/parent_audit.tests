@@ -1,0 +1,79 @@
+import ./samples { chain_source, one_table, shop, valid }
+import ./schema { Schema }
+
+// The audit's verdict on a change. In these cases ' stands for a quote.
+fn allows(rules: Schema, before: Str, after: Str) -> Bool {
+  was = fixture.parse(before.replace("'", "\""), rules).tables
+  now = fixture.parse(after.replace("'", "\""), rules).tables
+  change = Change(rules, was, now)
+  passes(change, Trails(change))
+}
+
+// The verdict on giving the last of a file's users this team, and perhaps creating the team 9.
+fn allows_team(teams: Str, users: Str, team: Int) -> Bool {
+  created = if team == 9 { `{'id': 9}` } else { "" }
+  allows(
+    shop(),
+    "\{'teams': [{teams}], 'users': [{users} \{}]}",
+    "\{'teams': [{teams} {created}], 'users': [{users} \{'team': {team}}]}",
+  )
+}
+
+test allows_team {
+  "", "", 9                                     => true
+  `{'id': 1},`, "", 1                           => true
+  `{'id': 1},`, "", 9                           => false  // The only one has to be reused.
+  `{'id': 1}, {'id': 2},`, "", 1                => false
+  `{'id': 1}, {'id': 1},`, "", 1                => false
+  `{'id': 1}, {'id': 2},`, "", 9                => true
+  `{'id': 1, '_invalid': 1},`, "", 1            => false
+  `{'id': 1, '_invalid': 1},`, "", 9            => true
+  `{'id': 1}, {'id': 1, '_invalid': 1},`, "", 1 => true
+  `{'id': 1}, {'id': 0}, {'id': null},`, "", 1  => true
+  `{'id': '1'},`, "", 1                         => false
+  `{'id': 1},`, `{'team': 9},`, 9               => false  // A named parent counts as a written one.
+  "", `{'team': 9},`, 9                         => true
+}
+
+test "a second stand-in is caught, where the first could be shared" {
+  for team in [1, 2] {
+    after = "\{'teams': [\{'id': 1}, \{'id': 2}], 'users': [\{'team': 1}, \{'team': {team}}]}"
+    expect allows(shop(), `{'users': [{}, {}]}`, after) == (team == 1)
+  }
+}
+
+test "a parent that a unique rule bars doesn't count, unless there was a way out" {
+  file = `{'users': [{'id': 1}, {'id': 2}], 'orders': [{'user': 2, 'number': 5}, `
+  after = file + `{'user': 1, 'number': 5}]}`
+  expect allows(shop(), file + `{'number': 5}]}`, after)
+  expect not allows(shop(), file + `{}]}`, after)
+  expect not allows(shop(), file + `{'number': 6}]}`, file + `{'user': 1, 'number': 6}]}`)
+}
+
+test "a key that a written reference names may lead to any parent, even a marked one" {
+  file = `{'a': [{'id': 7, '_invalid': 1}, {'id': 8}, {'id': 9}], 'c': [{'id': 7}]`
+  expect allows(valid(chain_source), file + "}", file + `, 'b': [{'id': 7}]}`)
+}
+
+fn allows_mates(was: Str, now: Str, is_unique: Bool) -> Bool {
+  rules = one_table(
+    `"id": {"type": "integer", "unique": true}, "m": {"references": "t.id"}`,
+    if is_unique { `["m"]` } else { "" },
+  )
+
+  // The last record is a candidate that nothing bars.
+  allows(rules, "\{'t': [{was}, \{'id': 5, 'm': null}]}", "\{'t': [{now}]}")
+}
+
+test "one of several parents may be picked only to close a circle of unique references" {
+  circle = `{'id': 1, 'm': 6}, {'id': 5, 'm': null}, {'id': 6, 'm': 1}`
+  expect allows_mates(`{'id': 1}`, circle, true)
+  expect not allows_mates(`{'id': 1}`, circle, false)
+  expect not allows_mates(`{'id': 1, 'm': 6}`, circle, true)
+  expect not allows_mates(`{'id': 1}`, circle.replace("'m': 1", "'m': 5"), true)
+}
+
+test "a circle may close on a record whose key was written twice" {
+  twins = `{'id': 1, 'm': 6}, {'id': 1, 'm': null}, {'id': 5, 'm': null}, {'id': 6, 'm': 1}`
+  expect allows_mates(`{'id': 1}, {'id': 1, 'm': null}`, twins, true)
+}
