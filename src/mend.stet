@@ -9,6 +9,7 @@ import ./need_audit
 import ./order_audit
 import ./parent_audit
 import ./reference_audit
+import ./refusal_audit
 import ./schema { Schema }
 import ./splice
 import ./text_audit { Version }
@@ -40,10 +41,25 @@ spec fn is_sound(schema: Schema, before: Version, after: Version) -> Bool {
     and text_audit.keeps_promises(schema, before, after)
 }
 
+spec fn has_grounds_to_refuse(schema: Schema, written: Tables) -> Bool {
+  opaque
+
+  refusal_audit.is_in_doubt(schema, written) or refusal_audit.may_run_short(schema, written)
+}
+
 // Returns none if the file has none of the schema's tables.
 pub fn mend(schema: Schema, contents: [u8]) -> Mended? fails Refusal {
   claim if succeeds and result is some(mended) {
     mended.original.bytes == contents and keeps_promises(schema, mended.original, mended.text)
+  }
+
+  // A file that can be read is skipped only if it's no fixture, and refused only on stated grounds.
+  claim if contents.utf8() is some(original) and fixture.parse(original, schema) returns file {
+    if succeeds {
+      (result is not none) == file.has_tables()
+    } else {
+      has_grounds_to_refuse(schema, file.tables)
+    }
   }
 
   text = contents.utf8() else fail Refusal { reason: "it isn't UTF-8" }
@@ -52,13 +68,7 @@ pub fn mend(schema: Schema, contents: [u8]) -> Mended? fails Refusal {
   }
 
   if not file.has_tables() { return none }
-  tables = draft.complete(schema, file.tables) catch e {
-    match e {
-      draft.Stuck(stuck) => fail Refusal { reason: stuck.message(file.tables) }
-      draft.InDoubt(doubt) => fail Refusal { reason: doubt.message() }
-    }
-  }
-
+  tables = complete(schema, file.tables)
   new_text = layout.write(text, schema, file, tables)
   reread = fixture.parse(new_text, schema) catch _ { panic("the mended text can't be read back") }
   if not passes_audits(schema, Version { text, file }, Version { text: new_text, file: reread }) {
@@ -71,6 +81,23 @@ pub fn mend(schema: Schema, contents: [u8]) -> Mended? fails Refusal {
     text: new_text,
     additions: describe_additions(file.tables, reread.tables),
     flaws: flaws.find(schema, reread.tables),
+  }
+}
+
+fn complete(schema: Schema, written: Tables) -> Tables fails Refusal {
+  claim if fails { has_grounds_to_refuse(schema, written) }
+
+  draft.complete(schema, written) catch e {
+    match e {
+      draft.Stuck(stuck) => {
+        if not refusal_audit.may_run_short(schema, written) { panic("there are enough values") }
+        fail Refusal { reason: stuck.message(written) }
+      }
+      draft.InDoubt(doubt) => {
+        if not refusal_audit.is_in_doubt(schema, written) { panic("no reference is in doubt") }
+        fail Refusal { reason: doubt.message() }
+      }
+    }
   }
 }
 

@@ -51,3 +51,5 @@ pub fn NamedKeys.is_mentioned(self, key: Column, identity: Str) -> Bool {
 pub fn NamedKeys.is_wanted(self, key: Column, identity: Str) -> Bool {
   @wanted.get(key) is some(identities) and identities.has(identity)
 }
+
+pub fn NamedKeys.count_wanted(self, key: Column) -> Size { @wanted.get(key)?.size else 0 }
