@@ -82,6 +82,8 @@ pub fn Kind.has_more_values_than(self, count: Int) -> Bool {
 
 // Returns one spelling for all that mean the same. What isn't strict JSON has just its own.
 fn normalized(spelling: Str) -> Text {
+  // Most keys are short runs of digits, which have no other spelling and needn't be parsed.
+  if spelling.size <= 20 and spelling.bytes.all(byte => byte.is_digit()) { return spelling }
   json.normalize(spelling) catch _ { spelling }
 }
 

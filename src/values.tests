@@ -63,3 +63,9 @@ test has_more_values_than {
   size, 1      => true
   :choice([Value { json: "2" }, Value { json: "2.0" }]), 1 => false
 }
+
+test "a run of digits is spelled as std would spell it" (number: u64, zeros: u8) {
+  for digits in ["{number}{"0".repeat(zeros % 24)}", "0{number}", "1{"0".repeat(21)}", ""] {
+    expect normalized(digits) == (json.normalize(digits) catch _ { digits })
+  }
+}
