@@ -242,3 +242,44 @@ test "an optional key is given only to a stand-in" {
   key = "00000000-0000-4000-8000-000000000002"
   expect completed(schema, `{"t": [{}]}`) == "t: p={key}, key={key} p={key}"
 }
+
+type Candidate = absent | marked | taken | free
+
+// The audit accepts a stand-in wherever there are several candidates, so this settles those cases.
+test "a parent is reused exactly if it's the only one that's unmarked and not taken" {
+  schema = valid(`
+    { "tables": {
+      "desks": { "fields": { "id": { "type": "integer", "unique": true } } },
+      "staff": { "fields": { "desk": { "references": "desks.id", "unique": true } } },
+    } }
+    `)
+  candidates = [each(Candidate.all), each(Candidate.all), each(Candidate.all)]
+  var desks = "", staff = "", free = List<Int>()
+  for id, candidate in candidates {
+    if candidate != :absent {
+      desks += "\{\"id\": {id}, \"_invalid\": {candidate == :marked}},"
+    }
+
+    if candidate == :taken { staff += "\{\"desk\": {id}}," }
+    if candidate == :free { free.push(id) }
+  }
+
+  written = fixture.parse("\{\"desks\": [{desks}], \"staff\": [{staff} \{}]}", schema).tables
+  tables = complete(schema, written)
+  picked = tables["staff"].last()?.cells.get("desk")
+  created = tables["desks"][written["desks"].size..].map(desk => desk.cells["id"])
+  if free is [only] {
+    expect picked?.json == "{only}" and created.is_empty()
+  } else {
+    expect created is [stand_in] and picked == stand_in
+  }
+}
+
+// Nor does the audit count the stand-ins for a reference that's under a unique rule.
+test "there are just as many stand-ins as a unique rule calls for" (numbers: List<Bool>) {
+  orders = numbers.first_items(12).map(is_one => if is_one { 1 } else { 2 })
+  text = "\{\"orders\": [{orders.map(number => "\{\"number\": {number}}").join(", ")}]}"
+  tables = complete(shop(), fixture.parse(text, shop()).tables)
+  expect tables["users"].size == max(orders.count(n => n == 1), orders.count(n => n == 2))
+  expect tables["teams"].size == min(orders.size, 1)
+}
