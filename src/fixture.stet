@@ -32,6 +32,15 @@ pub fn key_of(parent: Record, field: Field, key: Column) -> Text? {
 // Returns what a unique rule compares. As in SQL, the rule doesn't apply to a record in which one
 // of its fields is missing or null, and then this is none.
 pub fn Record.combination(self, table: Table, rule: [Text]) -> List<Text>? {
+  claim if result is some(identities) {
+    identities.size == rule.size
+      and every i in 0..rule.size { @identity(table.fields[rule[i]]) == identities[i] }
+  } else {
+    any name in rule {
+      table.fields.get(name) is some(field) and @identity(field) is none
+    }
+  }
+
   var identities = List<Text>()
   for name in rule { identities.push(try @identity(table.fields[name])) }
   identities
