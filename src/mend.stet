@@ -2,7 +2,7 @@
 import ./audit
 import ./change { Change }
 import ./draft
-import ./fixture { Tables, record_name }
+import ./fixture { Fixture, Tables, record_name }
 import ./flaws { Flaw }
 import ./layout
 import ./need_audit
@@ -23,10 +23,22 @@ pub data Refusal { reason: Text }
 
 // All that's promised of the text that takes an original's place.
 pub spec fn keeps_promises(schema: Schema, original: Str, text: Str) -> Bool {
-  splice.only_adds(original, text)
-    and fixture.parse(original, schema) returns before
-    and fixture.parse(text, schema) returns after
-    and is_sound(schema, Version { text: original, file: before }, Version { text, file: after })
+  opaque
+
+  splice.only_adds(original, text) and any before: Fixture {
+    is_read_from(schema, original, before) and any after: Fixture {
+      is_read_from(schema, text, after)
+        and is_sound(
+          schema,
+          Version { text: original, file: before },
+          Version { text, file: after },
+        )
+    }
+  }
+}
+
+spec fn is_read_from(schema: Schema, text: Str, file: Fixture) -> Bool {
+  fixture.parse(text, schema) returns parsed and identical(parsed, file)
 }
 
 spec fn is_sound(schema: Schema, before: Version, after: Version) -> Bool {
@@ -75,7 +87,7 @@ pub fn mend(schema: Schema, contents: [u8]) -> Mended? fails Refusal {
     panic("the mended text breaks a promise")
   }
 
-  prove keeps_promises(schema, text, new_text)
+  prove is_read_from(schema, text, file) and is_read_from(schema, new_text, reread)
   Mended {
     original: text,
     text: new_text,
