@@ -18,15 +18,24 @@
    mending, created ones included.
 9. A reference that I wrote is never handed to an invented parent while one of my unmarked records
    lacks that required key.
+10. Nothing is added inside a comment, a marked record or a table that the schema doesn't have, or to
+    anything that gains no value.
+11. A reference that I wrote gets its parent, if it fits its type and its record isn't marked.
+12. A marked record is never picked as a parent.
+13. Nothing needless is added: no record that my own don't lead to, and no field that isn't required,
+    except as the key of a new parent.
+14. A well-formed file is refused only for rule 9, for want of values, or for a circle that won't close.
 
 ## Other rules
 - Fixtures and the schema are JSON, with comments and trailing commas allowed.
 - When a file has no suitable parent, or several, one is created, and the file's other records in the
-  same position share it as far as the unique rules allow.
+  same position share it as far as the unique rules allow. References to two keys of a table may get a
+  new parent each, if one of the keys is optional or is itself a reference.
 - A circle of references closes on the record that the new parent was created for, directly or through
   other new parents, and only by a reference under a unique rule.
 - A parent is suitable if it isn't marked, its key fits the schema, and using it lets the child keep
-  its unique rules. A record can be its own parent.
+  its unique rules and doesn't give it a key that a written reference names. A record can be its own
+  parent.
 - A parent that a written reference names counts as a written one when suitable parents are counted.
 - Where a key is itself a reference, the value that I wrote counts as my reference in each table that
   it leads to, so records without keys in any of them can have the file refused.

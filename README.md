@@ -61,27 +61,57 @@ A field is required unless it's `"optional": true`, and may be `"unique": true`.
 
 ## How far you can rely on it
 **Checked on every run.** Each mended text is read back and compared with the original, and if it
-fails the program stops without saving it. It's proved that mending returns no text that hasn't
-passed this check, and that in one that passes:
-- every value that you wrote in a record is still there, with the same spelling;
-- marked records have gained nothing, and no other record lacks a required field;
-- every added value fits its type, and every added reference matches a key in the same file;
-- no reference that you wrote leads to a created record, if an unmarked record of yours lacked that
-  required key;
-- no added value is part of a clash under a unique rule, on one field or several.
+fails the program stops, with the exit code 101, without saving it. It's proved that mending returns
+no text that hasn't passed this check, and that in one that passes:
+- *Your text.* Every field that you wrote in a record is still there, with the same spelling and in
+  the same order. Comments, marked records, tables that the schema doesn't have, and any record, table
+  or file that gains no value are byte for byte as they were.
+- *Values.* No unmarked record lacks a required field. Every added value fits its type, and none is
+  part of a clash under a unique rule, on one field or several.
+- *Your references.* Each has a parent, if it fits its type and its record isn't marked. No other
+  gains one, unless such a reference wants the same parent. None leads to a created record, if an
+  unmarked record of yours lacked that required key.
+- *Added references.* Each matches a key in the same file. Unless it's itself a key that your
+  references name, its parent is unmarked. It's a record that you wrote or named only if every other
+  such candidate is barred, or to close a circle. If you have just one candidate and it isn't barred,
+  that's the parent.
+- *Nothing needless.* References lead to each created record from an unmarked record of yours. Each
+  added field is required, or is the key by which a created parent is found. Records that lack the same
+  reference share one parent, unless it's under a unique rule or leads to a key that's a reference.
+- *Order.* If one order of fields fits all of a table's written records, one fits all of its records.
 
-The check and the mending share the code that reads a file and a schema, that says what fits a type,
-and that says when two values are the same. That code is only tested.
+Here a candidate is an unmarked record whose key fits its type. It's barred if taking its key would
+give the child a key that a written reference names, or would break a unique rule. That's judged with
+the child's other values as they ended up, but an invented one with plenty of alternatives bars nothing.
 
-**Proved.** A dry run writes no file. The step that inserts the additions keeps every byte of the
-original, in order. The search for a sole parent returns one exactly when no other is suitable, though
-what counts as suitable is only tested.
+Each refusal is checked in the same way. It's proved that a file which parses is skipped only if it has
+none of the schema's tables, and refused only if its references are in doubt, as described above, or it
+could run short. It could if it lacks something, and the schema has either:
+- a field under a unique rule that has no more values than its table could come to have records
+  (a date or a timestamp counts as having a million), or
+- a circle of references, one of which is under a unique rule or leads to a key that's optional or a
+  reference.
 
-**Only tested.** The layout of additions and the order of fields, that the references you wrote get
-their parents, which files are refused for want of keys, that the checked text is what's saved, that a
-second run adds nothing, and that a kill, a power cut or another run at the same time leaves each file
-either as it was or fully mended. So is finding values at all: where unique rules leave very few, the
-search may give up on a file that could be mended.
+**Where those proofs stop.** They don't show that the mending ever passes its checks, or that a check
+accepts what's fair. The checks and the mending share the code that reads a file and a schema, and that
+says what's marked, what fits a type and when two values are the same. The checks have code of their own
+to find a text's comments and records, the keys that your references name, the candidates and what bars
+them, and the grounds for a refusal. The proofs take all that code at its word, and it's only tested.
 
-200 small files take well under a second, and one of 50,000 records takes about two. Records that
-each need an invented parent of their own are slower, at about 3 seconds for 2,000 in one file.
+**Proved.** Mending keeps every byte of the original, in order. A dry run writes no file. Any other run
+writes only through std's `io.update`, and hands it the text that was checked against what the file held
+and the schema that was parsed, or the same bytes if the file isn't a fixture. The search for a sole
+parent returns one exactly when no other is suitable, though what counts as suitable is only tested.
+
+**Only tested.**
+- The layout of additions, and which order the fields get, including that it's the schema's.
+- That of several candidates the only suitable one is reused, and that no more parents are created than
+  a unique rule calls for.
+- That every file in doubt is refused, and that one which could run short is mended where it can be.
+  Where unique rules leave very few values, the search may give up on a file that could be mended.
+- That a second run adds nothing, and what's printed, including a dry run's diff.
+- That a kill, a power cut or another run at the same time leaves each file either as it was or fully
+  mended.
+
+200 small files take well under a second, and one of 50,000 records takes under two. Records that each
+need an invented parent of their own are slower, at a second or more for 2,000 in one file.
