@@ -48,9 +48,15 @@ spec fn is_fair(reference: Reference, child: Size, parent: Size) -> Bool {
       every passed in 0..count {
         not reference.is_candidate(passed)
           or is_barred(reference, child, passed)
-          or any other in 0..count { other != passed and reference.is_candidate(other) }
+          or has_rival(reference, passed)
       }
     }
+}
+
+spec fn has_rival(reference: Reference, candidate: Size) -> Bool {
+  opaque
+
+  any other in 0..reference.parents().size { other != candidate and reference.is_candidate(other) }
 }
 
 // With this parent's key, the child would clash with another record under a rule that leaves it no
@@ -257,6 +263,16 @@ proof fn two_candidates_excuse(
   require reference.is_candidate(first), reference.is_candidate(second)
   require reference.is_usable(parent), not reference.is_given(reference.key.table, parent)
   claim is_fair(reference, child, parent)
+
+  // Whichever candidate was passed over, one of these two is another.
+  prove every passed in 0..reference.parents().size { has_rival(reference, passed) } by {
+    is_rival(reference, passed, if passed == first { second } else { first })
+  }
+}
+
+proof fn is_rival(reference: Reference, passed: Size, other: Size) {
+  require other < reference.parents().size, other != passed, reference.is_candidate(other)
+  claim has_rival(reference, passed)
 }
 
 fn check_barred(reference: Reference, lookup: Lookup, child: Size, parent: Size) -> Bool {
