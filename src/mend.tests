@@ -2,7 +2,7 @@
 // judged by plain loops, so that these tests share nothing with the code or its audit.
 import json
 import tasks
-import ./samples { chain_source, shop, valid }
+import ./samples { chain_source, one_table, shop, valid }
 
 type Name = a | b | c
 type Column = id | x | y | p | q  // x and y are numbers, and p and q are references.
@@ -306,4 +306,16 @@ test "odd keys trip no audit, and leave nothing for a second run" (
     expect flaw.fault is :misfit(_, _) | :repeated(_, _)
     expect fields.all(field => written[flaw.table].get(flaw.index)?.cells.has(field) == true)
   }
+}
+
+test "a number with no limit in the schema fits, however large it is" {
+  rules = one_table(`
+    "id": {"type": "integer", "unique": true},
+    "boss": {"references": "t.id"},
+    "coins": {"type": "decimal", "places": 18}
+    `)
+  mended = mend(rules, `{"t": [{"id": 18446744073709551615, "coins": 25.5}]}`)
+    else panic("the file has tables")
+  expect mended.additions == ["t[0]: added boss = 18446744073709551615"]
+  expect mended.flaws.is_empty()
 }
