@@ -1,3 +1,5 @@
+import ./samples { one_table }
+
 const price: Kind = :number(Numbers { places: 2, low: 1, high: 500 })
 const code: Kind = :text(Lengths { shortest: 2, longest: 3 })
 const size: Kind = :choice([Value { json: `"S"` }, Value { json: "2" }])
@@ -68,4 +70,30 @@ test "a run of digits is spelled as std would spell it" (number: u64, zeros: u8)
   for digits in ["{number}{"0".repeat(zeros % 24)}", "0{number}", "1{"0".repeat(21)}", ""] {
     expect normalized(digits) == (json.normalize(digits) catch _ { digits })
   }
+}
+
+type Shift = Int where -18 <= it <= 18
+
+// The number is `digits` times ten to the power `shift`, in units of the field's last place.
+test "a number fits unless it has too many places, or is past a limit that the schema gives" (
+  digits: Int,
+  shift: Shift,
+  places: Places,
+  lowest: i8?,
+  spread: u8?,
+) {
+  highest = spread.map(more => Int(lowest else 0) + more)
+  var declared = "\"type\": \"decimal\", \"places\": {places}"
+  if lowest is some(units) { declared += ", \"min\": {units}e-{places}" }
+  if highest is some(units) { declared += ", \"max\": {units}e-{places}" }
+  kind = one_table("\"n\": \{{declared}}").tables["t"].fields["n"].kind
+
+  scale = i128(Int(10).pow(shift.abs()))
+  units = if shift < 0 { i128(digits) / scale } else { i128(digits) * scale }
+  fits = (shift >= 0 or units * scale == digits)
+    and (if lowest is some(limit) { units >= limit } else { true })
+    and (if highest is some(limit) { units <= limit } else { true })
+  spelling = "{digits}e{shift - places}"
+  expect accepts(kind, spelling) == fits
+  expect accepts(kind, json.normalize(spelling)) == fits
 }
