@@ -53,6 +53,8 @@
 - An optional field is never added, except as the key of a new parent. A reference has one field.
 - A number under a unique rule starts above the table's highest, so gaps stay unless the range runs
   out. The same input always gives the same output.
+- A written number may be of any size. An invented one, a `min` and a `max` have to fit in 64 bits,
+  counting in units of the last place, and a highest number beyond that is passed over.
 - Marked records count too in judging a table's order of fields.
 - If records contradict each other only over fields that the schema doesn't have, the schema's
   fields still end up in one order, and the nearest record decides the rest.

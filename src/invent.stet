@@ -17,7 +17,7 @@ pub fn candidate(field: Field, start: Start, attempt: Size) -> Value? {
 // Roughly how many values can be invented.
 pub fn variety(kind: Kind) -> i128 {
   match kind {
-    :number(numbers) => i128(numbers.high) - i128(numbers.low) + 1
+    :number(numbers) => i128(numbers.high()) - i128(numbers.low()) + 1
     :text(lengths) => code_count(lengths)
     :boolean => 2
     :choice(choices) => choices.size
@@ -53,24 +53,24 @@ fn made_up(field: Field, start: Start, attempt: Size) -> Value? {
 fn first_number(numbers: Numbers, highest: Int?) -> Int {
   one = Int(10).pow(numbers.places)
   wanted = if highest is some(top) { max(i128(one), i128(top) + 1) } else { i128(one) }
-  Int(max(i128(numbers.low), min(wanted, i128(numbers.high))))
+  Int(max(i128(numbers.low()), min(wanted, i128(numbers.high()))))
 }
 
 // Counts up from `first` to the top of the range, and then down from `first` to the bottom.
 fn nth_number(numbers: Numbers, first: Int, attempt: Size) -> Int? {
-  require numbers.low <= first <= numbers.high
-  claim if result is some(units) { numbers.low <= units <= numbers.high }
-  claim (result is none) == (attempt > numbers.high - numbers.low)
+  require numbers.low() <= first <= numbers.high()
+  claim if result is some(units) { numbers.low() <= units <= numbers.high() }
+  claim (result is none) == (attempt > numbers.high() - numbers.low())
 
   up = i128(first) + i128(attempt)
-  if up <= numbers.high { return Int(up) }
-  down = i128(numbers.high) - i128(attempt)
-  if down >= numbers.low { Int(down) } else { none }
+  if up <= numbers.high() { return Int(up) }
+  down = i128(numbers.high()) - i128(attempt)
+  if down >= numbers.low() { Int(down) } else { none }
 }
 
 // No number comes twice, so the search has tried the whole range by the time that it gives up.
 pub proof fn numbers_never_repeat(numbers: Numbers, first: Int, earlier: Size, later: Size) {
-  require numbers.low <= first <= numbers.high, earlier < later
+  require numbers.low() <= first <= numbers.high(), earlier < later
   claim if nth_number(numbers, first, later) is some(units) {
     nth_number(numbers, first, earlier) != units
   }

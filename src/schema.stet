@@ -145,10 +145,10 @@ fn read_kind(declared: json.Node) -> Kind {
 }
 
 fn read_numbers(declared: json.Node, places: values.Places) -> Numbers {
-  var low = Int.min_value(), high = Int.max_value()
-  if declared.get("min") is some(bound) { low = bound.decimal(low, high, places) }
-  if declared.get("max") is some(bound) { high = bound.decimal(low, high, places) }
-  Numbers { places, low, high }
+  top = Int.max_value()
+  low = declared.get("min").map(bound => bound.decimal(Int.min_value(), top, places))
+  high = declared.get("max").map(bound => bound.decimal(low else Int.min_value(), top, places))
+  Numbers { places, min: low, max: high }
 }
 
 fn read_lengths(declared: json.Node) -> Lengths {

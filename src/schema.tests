@@ -16,11 +16,11 @@ test "types, unique rules and references are read" {
 
   profile = schema.tables["themes"].fields["profile"]
   expect profile.parent == Column { table: "profiles", field: "user" } and not profile.is_required
-  expect profile.kind == :number(Numbers { places: 0, low: 1 })
+  expect profile.kind == :number(Numbers { places: 0, min: 1 })
 
   users = schema.tables["users"]
   expect users.unique == [["id"], ["fee", "id"]]
-  expect users.fields["fee"].kind == :number(Numbers { places: 2, high: 950 })
+  expect users.fields["fee"].kind == :number(Numbers { places: 2, max: 950 })
   expect users.fields["fee"].default == Value { json: "1.50" }
   expect schema.marker == "_invalid"
 }

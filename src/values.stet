@@ -12,14 +12,35 @@ fn Value.as_text(self) -> Text? { json.unquote(@json) }
 
 pub type Places = Int where 0 <= it <= 18
 
-// The numbers from `low` to `high`, which count in units of the last decimal place.
-pub data Numbers { places: Places, low: Int = Int.min_value(), high: Int = Int.max_value() }
-  where low <= high
+// The numbers from `min` to `max`, which count in units of the last decimal place.
+pub data Numbers { places: Places, min: Int? = none, max: Int? = none }
+  where (min else Int.min_value()) <= (max else Int.max_value())
 
-// Returns the value in units, or none if it isn't one of these numbers.
+// The range of those that can be invented. A written one may lie beyond it, where there's no limit.
+pub fn Numbers.low(self) -> Int { @min else Int.min_value() }
+pub fn Numbers.high(self) -> Int { @max else Int.max_value() }
+
+// Returns the value in units, or none if it isn't one of the numbers that can be invented.
 pub fn Numbers.units_of(self, value: Value) -> Int? {
   _ = try json.Number.of(value.json)
-  json.parse(value.json).root().decimal(@low, @high, @places) catch _ { return none }
+  json.parse(value.json).root().decimal(@low(), @high(), @places) catch _ { return none }
+}
+
+fn Numbers.accepts(self, value: Value) -> Bool {
+  if Numbers { places: @places }.units_of(value) is some(units) {
+    return @low() <= units <= @high()
+  }
+
+  // If it has few enough places, then it's too far from zero to count in units.
+  limit = if value.json.starts_with("-") { @min } else { @max }
+  limit is none and json.Number.of(value.json) is not none and has_places(value.json, @places)
+}
+
+// Whether a number can be written with this many decimal places.
+fn has_places(number: Str, places: Places) -> Bool {
+  (digits, exponent) = normalized(number).cut('e')
+  shift = (exponent else "0").to_int() else return false
+  shift >= (digits.cut('.').1?.size else 0) - places
 }
 
 // Limits on a text's length, in characters.
@@ -37,7 +58,7 @@ pub type Kind =
 
 pub fn Kind.accepts(self, value: Value) -> Bool {
   match self {
-    :number(numbers) => numbers.units_of(value) is not none
+    :number(numbers) => numbers.accepts(value)
     :text(lengths) =>
       value.as_text() is some(text) and lengths.shortest <= text.char_count() <= lengths.longest
     :boolean => value.json is "true" | "false"
@@ -71,7 +92,7 @@ pub fn Kind.identity(self, value: Value) -> Text? {
 // Whether it's certain that more than `count` different values can be invented.
 pub fn Kind.has_more_values_than(self, count: Int) -> Bool {
   match self {
-    :number(numbers) => i128(numbers.high) - i128(numbers.low) >= count
+    :number(numbers) => i128(numbers.high()) - i128(numbers.low()) >= count
     :text(lengths) => Int(36).pow(min(lengths.longest, 12)) > count
     :boolean => count < 2
     :choice(choices) => Set.of(choices.map(choice => @identity(choice))).size > count

@@ -1,6 +1,6 @@
 import ./samples { one_table }
 
-const price: Kind = :number(Numbers { places: 2, low: 1, high: 500 })
+const price: Kind = :number(Numbers { places: 2, min: 1, max: 500 })
 const code: Kind = :text(Lengths { shortest: 2, longest: 3 })
 const size: Kind = :choice([Value { json: `"S"` }, Value { json: "2" }])
 const some_uuid = `"0a000000-0000-4000-8000-00000000000b"`
