@@ -1,3 +1,4 @@
+import tasks
 import ./samples { accounts_source, one_table, shop, valid }
 
 // Returns the completed records in short, as in "t: a=1 b=2, a=2 b=2", or why that failed.
@@ -76,6 +77,31 @@ test "nor with every value of narrower fields that have no part in the clash" {
     one_table(flags + `"a": {"type": "date"}, "b": {"type": "choice", "of": [1, 2]}`, `["a", "b"]`)
   expect completed(schema, `{"t": [{"a": 1}, {"a": 1}, {"a": 1}]}`)
     == "t[2]: found no value for b that keeps the unique rules"
+}
+
+// The flags f0 to f39 are under these rules. The last record lacks them all, and no z is left for
+// it, whatever they are.
+fn expect_quick_refusal(rules: [Text]) {
+  flags = List.filled_by(40, i => "\"f{i}\": \{\"type\": \"boolean\"}, ").join("")
+  schema = one_table(
+    id_and + flags + `"g": {"type": "integer"}, "z": {"type": "choice", "of": [1, 2]}`,
+    rules.join("") + `["g", "z"]`,
+  )
+
+  records = [1, 2].map(z => {
+    cells = List.filled_by(40, i => "\"f{i}\": {z == 1}, ").join("")
+    "\{{cells}\"g\": 1, \"z\": {z}}, "
+  })
+
+  outcome = tasks.isolated(limits: tasks.Limits { cpu: :total(5s) }, () => {
+    completed(schema, `{"t": [` + records.join("") + `{"g": 1}]}`)
+  })
+
+  expect outcome == "t[2]: found no value for z that keeps the unique rules"
+}
+
+test "nor with every value of fields that are under other rules" {
+  expect_quick_refusal(List.filled_by(40, i => "[\"id\", \"f{i}\"], "))
 }
 
 test "a rule doesn't apply to a record with a null in it" {
