@@ -104,6 +104,46 @@ test "nor with every value of fields that are under other rules" {
   expect_quick_refusal(List.filled_by(40, i => "[\"id\", \"f{i}\"], "))
 }
 
+type Partner = id | next_flag | z | g_and_z
+
+test "whatever other rules tie the fields together" (partners: [Partner; 39]) {
+  expect_quick_refusal(List.filled_by(39, i => {
+    others = match partners[i] {
+      :id => `"id"`
+      :next_flag => "\"f{i + 1}\""
+      :z => `"z"`
+      :g_and_z => `"g", "z"`
+    }
+
+    "[\"f{i}\", {others}], "
+  }))
+}
+
+type FlagSet = Int where 0 <= it <= 15  // It has a bit for each of the flags f0 to f3.
+
+fn flags_in(set: FlagSet) -> List<Int> { [0, 1, 2, 3].filter(i => (set >> i) & 1 == 1) }
+
+test "a record is refused only if no values at all would do" (
+  rules: [FlagSet; 3],
+  taken: List<FlagSet>,
+) {
+  masks = rules.filter(mask => mask != 0)
+  schema = one_table(
+    flags_in(15).map(i => "\"f{i}\": \{\"type\": \"boolean\"}").join(", "),
+    masks.map(mask => "[{flags_in(mask).map(i => "\"f{i}\"").join(", ")}]").join(", "),
+  )
+
+  rows = taken.first_items(6)
+  records = rows.map(row => {
+    "\{{flags_in(15).map(i => "\"f{i}\": {flags_in(row).has(i)}").join(", ")}}, "
+  })
+
+  has_room = List
+    .filled_by(16, i => i)
+    .any(new => masks.all(mask => rows.all(row => (row & mask) != (new & mask))))
+  expect completed(schema, `{"t": [` + records.join("") + `{}]}`).starts_with("t: ") == has_room
+}
+
 test "a rule doesn't apply to a record with a null in it" {
   expect completed(one_table(two_flags, `["a", "b"]`), `{"t": [{"a": null}, {"a": null}]}`)
     == "t: a=null b=false, a=null b=false"
