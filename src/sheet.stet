@@ -62,35 +62,38 @@ pub fn Sheet.reserved_for(self, field: Str) -> List<Text> {
   @reserved.filter_map(((name, identity)) => if name == field { identity } else { none })
 }
 
-// Whether a record may have the value that's being tried for one of its fields.
-fn Sheet.admits(self, trial: Record, field: Field) -> Bool {
-  if trial.identity(field) is some(identity) and @reserved.has((field.name, identity)) {
-    return false
-  }
+// Returns none if a record may have the value that's being tried for one of its fields. Otherwise
+// it returns the positions in `chosen` of the fields that have a part in the clash. Of several
+// clashes it takes the one that was settled first, which lets the search go back furthest.
+fn Sheet.clash(self, trial: Record, field: Field, chosen: [Field]) -> List<Size>? {
+  if trial.identity(field) is some(identity) and @reserved.has((field.name, identity)) { return [] }
 
+  var clashes = List<List<Size>>()
   for number, rule in @table.unique {
     if not rule.has(field.name) { continue }
     wanted = trial.combination(@table, rule) else continue
-    if @combinations.has((number, wanted)) { return false }
+    if @combinations.has((number, wanted)) {
+      clashes.push(rule.filter_map(name => chosen.find_where(other => other.name == name)))
+    }
   }
 
-  true
+  clashes.min_by(positions => positions.max() else -1)
 }
 
 // Whether a record could be given this value, and still have values invented for `others`.
 pub fn Sheet.has_room_for(self, index: Size, field: Field, value: Value, others: [Field]) -> Bool {
   var trial = @records[index]
   trial.cells[field.name] = value
-  @admits(trial, field) and @search(trial, index, narrowest_first(others)) is not none
+  @clash(trial, field, []) is none and @search(trial, index, narrowest_first(others)) is :filled(_)
 }
 
 // Invents values for these fields of a record, which lacks them all.
 pub fn Sheet.fill(edit self, index: Size, fields: [Field]) fails Exhausted {
   ordered = narrowest_first(fields)
-  filled = @search(@records[index], index, ordered) else {
+  :filled(filled) = @search(@records[index], index, ordered) else {
     // The field to blame is the first one that can't be filled along with those before it.
     var count = 1
-    while @search(@records[index], index, ordered[..count]) is not none { count += 1 }
+    while @search(@records[index], index, ordered[..count]) is :filled(_) { count += 1 }
     fail Exhausted { field: ordered[count - 1].name }
   }
 
@@ -102,20 +105,28 @@ fn narrowest_first(fields: [Field]) -> List<Field> {
   fields.sorted_by(field => invent.variety(field.kind))
 }
 
-// Tries the values of each field in turn, and goes back when a later field has none left.
-fn Sheet.search(self, record: Record, index: Size, fields: [Field]) -> Record? {
-  [field, ..] = fields else return record
+// A search that's blocked gives the positions of the earlier fields whose values are in its way.
+type Outcome = filled(Record) | blocked(Set<Size>)
+
+// Tries the values of each field in turn, from the position `next`. When one has none left, it goes
+// back to the last field that was in the way, since no value of those in between would do better.
+fn Sheet.search(self, record: Record, index: Size, fields: [Field], next: Size = 0) -> Outcome {
+  field = fields.get(next) else return :filled(record)
   start = invent.Start { serial: index + 1, highest: @highest.get(field.name) }
-  var trial = record, attempt = 0
+  var trial = record, attempt = 0, in_the_way = Set<Size>()
   while invent.candidate(field, start, attempt) is some(value) {
     attempt += 1
     trial.cells[field.name] = value
-    if not @admits(trial, field) { continue }
-    if @search(trial, index, fields[1..]) is some(filled) { return filled }
+    if @clash(trial, field, fields[..next]) is some(positions) {
+      in_the_way.extend(positions)
+      continue
+    }
 
-    // A value that no other record has can't be part of a clash, so no other would do better.
-    if trial.identity(field) is some(identity) and not @is_used(field.name, identity) { break }
+    match @search(trial, index, fields, next + 1) {
+      :blocked(positions) if positions.has(next) => in_the_way.add_all(positions)
+      outcome => return outcome
+    }
   }
 
-  none
+  :blocked(in_the_way)
 }
