@@ -62,6 +62,28 @@ test "a record whose only value was taken gets to go first" {
     == "t: a=false b=true, b=false a=false, a=true b=false"
 }
 
+fn grouped_flags() -> Schema {
+  one_table(`"g": {"type": "integer"}, ` + two_flags, `["g", "a", "b"]`)
+}
+
+// Repeats the records for g = 0, 1 and so on. Each is given without its braces.
+fn in_groups(records: [Str], count: Size) -> Text {
+  List.filled_by(count, g => records.map(cells => "\{\"g\": {g}, {cells}}, ").join("")).join("")
+}
+
+const tight_group: List<Str> = [`"a": false`, `"b": false`, `"a": true, "b": false`]
+
+test "so does each of many" {
+  expect completed(grouped_flags(), `{"t": [` + in_groups(tight_group, 11) + "]}")
+    .ends_with("g=10 a=false b=true, g=10 b=false a=false, g=10 a=true b=false")
+}
+
+test "a refusal names the record that has no value, and not one that found it by going first" {
+  hopeless = `{"g": 9, "a": true}, `.repeat(3)
+  expect completed(grouped_flags(), `{"t": [` + in_groups(tight_group, 1) + hopeless + "]}")
+    == "t[5]: found no value for b that keeps the unique rules"
+}
+
 test "a hopeless field isn't tried with every value of the others" {
   schema = one_table(
     `"n": {"type": "integer"}, "m": {"type": "text"}, ` + two_flags,
