@@ -84,6 +84,27 @@ test "a refusal names the record that has no value, and not one that found it by
     == "t[5]: found no value for b that keeps the unique rules"
 }
 
+table Flag | json: Str {
+  open     | ""
+  off      | "false"
+  on       | "true"
+}
+
+test "groups that share no value are mended together exactly if one is alone" {
+  shapes = Flag.all.flat_map(a => Flag.all.map(b => {
+    [("a", a), ("b", b)]
+      .filter_map(((name, flag)) => if flag == :open { none } else { "\"{name}\": {flag.json}" })
+      .join(", ")
+  }))
+
+  group: List<Str> = [shapes[each(0..9)], shapes[each(0..9)], shapes[each(0..9)]]
+  outcomes = [1, 12].map(count => {
+    completed(grouped_flags(), `{"t": [` + in_groups(group, count) + "]}").starts_with("t: ")
+  })
+
+  expect outcomes[1] == outcomes[0]
+}
+
 test "a hopeless field isn't tried with every value of the others" {
   schema = one_table(
     `"n": {"type": "integer"}, "m": {"type": "text"}, ` + two_flags,
