@@ -34,16 +34,30 @@ pub fn InDoubt.message(self) -> Text {
     + "as {record_name(@key.table, @keyless)} has no {@key.field}: write the keys in"
 }
 
-// Where there are simply too few values, retries would go on until every record had had a turn.
+// How many retries in a row may get no further. Where there are simply too few values, they would
+// go on until every record had had a turn.
 const max_retries = 10
+
+// Where an attempt was stuck, and how many fields under unique rules were still open.
+data Setback { stuck: Stuck, open: Int }
 
 // Returns the records with all that they lack.
 pub fn complete(schema: Schema, written: Tables) -> Tables fails Stuck | InDoubt {
   // A record may be stuck only because others took its values, so it gets one turn at going first.
-  var favored = List<Stuck>()
+  var favored = List<Stuck>(), furthest: Setback? = none, retries = 0
   loop {
-    return attempt(schema, written, favored.map(stuck => stuck.place())) catch Stuck(stuck) {
-      if favored.has(stuck) or favored.size == max_retries { fail favored[0] }
+    var draft = Draft { schema, written }
+    return draft.attempt(favored.map(stuck => stuck.place())) catch Stuck(stuck) {
+      var setback = Setback { stuck, open: draft.count_open() }
+      if furthest is some(earlier) and earlier.open <= setback.open {
+        setback = earlier
+        retries += 1
+      } else {
+        retries = 0
+      }
+
+      if favored.has(stuck) or retries == max_retries { fail setback.stuck }
+      furthest = setback
       favored.push(stuck)
       continue
     }
@@ -51,38 +65,35 @@ pub fn complete(schema: Schema, written: Tables) -> Tables fails Stuck | InDoubt
 }
 
 // The last of `favored` gets the first choice of values.
-fn attempt(schema: Schema, written: Tables, favored: [Place]) -> Tables fails Stuck | InDoubt {
-  var draft = Draft { schema, written }
-  for name, table in schema.tables { draft.sheets[name] = Sheet(table, written[name]) }
+fn Draft.attempt(edit self, favored: [Place]) -> Tables fails Stuck | InDoubt {
+  for name, table in @schema.tables { @sheets[name] = Sheet(table, @written[name]) }
 
   // A new parent's key may be a reference too, so the keys that lead furthest go first.
-  by_depth = schema.columns().sorted_by(column => schema.depth(column))
-  for key in reverse by_depth { draft.supply_named_parents(key) }
-  for name, sheet in draft.sheets { draft.given[name] = sheet.records.size }
+  by_depth = @schema.columns().sorted_by(column => @schema.depth(column))
+  for key in reverse by_depth { @supply_named_parents(key) }
+  for name, sheet in @sheets { @given[name] = sheet.records.size }
 
   // Every record gets its keys before anything looks for a parent by them.
-  places = draft.unmarked()
-  for place in places { draft.fill_ids(place) }
+  places = @unmarked()
+  for place in places { @fill_ids(place) }
   for column in by_depth {
-    field = schema.field(column)
-    if field.parent is none or not schema.tables[column.table].is_unique(field) { continue }
+    field = @schema.field(column)
+    if field.parent is none or not @schema.tables[column.table].is_unique(field) { continue }
     for place in places {
-      if place.table == column.table and draft.missing(place).has(field) {
-        draft.link(place, field)
-      }
+      if place.table == column.table and @missing(place).has(field) { @link(place, field) }
     }
   }
 
   for place in reverse favored {
-    if places.has(place) { draft.finish(place) }
+    if places.has(place) { @finish(place) }
   }
 
   // Records with the least freedom go next, before others take the few values that suit them.
-  for place in places.sorted_by(place => draft.freedom(place)) { draft.finish(place) }
-  while draft.unfinished.pop_front() is some(place) { draft.finish(place) }
+  for place in places.sorted_by(place => @freedom(place)) { @finish(place) }
+  while @unfinished.pop_front() is some(place) { @finish(place) }
 
   var tables = Tables()
-  for name, sheet in draft.sheets { tables[name] = sheet.records }
+  for name, sheet in @sheets { tables[name] = sheet.records }
   tables
 }
 
@@ -113,6 +124,12 @@ fn Draft.to_invent(self, place: Place) -> List<Field> {
 // How many of the record's fields under a unique rule are still open.
 fn Draft.freedom(self, place: Place) -> Int {
   @missing(place).count(field => @schema.tables[place.table].has_rule_on(field))
+}
+
+fn Draft.is_stand_in(self, place: Place) -> Bool { place.index >= @given[place.table] }
+
+fn Draft.count_open(self) -> Int {
+  @unmarked().filter(place => not @is_stand_in(place)).sum(place => @freedom(place))
 }
 
 // Makes the references to this key resolve, where the records that have them aren't marked.
