@@ -1,5 +1,5 @@
 import tasks
-import ./samples { accounts_source, one_table, shop, valid }
+import ./samples { accounts_source, address_book, one_table, shop, valid }
 
 // Returns the completed records in short, as in "t: a=1 b=2, a=2 b=2", or why that failed.
 fn completed(schema: Schema, text: Str) -> Text {
@@ -299,6 +299,18 @@ test "a parent isn't suitable if it would break a unique rule" {
   users = `{"teams": [{}], "users": [{"id": 1, "team": 1}], `
   expect completed(shop(), users + `"orders": [{"number": 5}, {"user": 1, "number": 5}]}`)
     .ends_with("users: id=1 team=1, id=2 team=1; orders: number=5 user=2, user=1 number=5")
+}
+
+const two_users = `{"users": [{"id": 1}, {"id": 2}], `
+
+test "an invented value doesn't single out one of two parents" {
+  expect completed(address_book(), two_users + `"addresses": [{"user": 1}, {"kind": "home"}]}`)
+    == "users: id=1, id=2, id=3; addresses: user=1 kind=home, kind=home user=3"
+}
+
+test "nor does a stand-in that two records share" {
+  expect completed(address_book(), two_users + `"members": [{"user": 1}, {}]}`)
+    == "users: id=1, id=2, id=3; teams: id=1; members: user=1 team=1, team=1 user=3"
 }
 
 const id_and = `"id": {"type": "integer", "unique": true}, `

@@ -56,3 +56,24 @@ pub fn valid(source: Str) -> Schema {
 pub fn one_table(fields: Str, unique: Str = "") -> Schema {
   valid(`{"tables": {"t": {"fields": {` + fields + `}, "unique": [` + unique + "]}}}")
 }
+
+// Users, who may have one address of each kind, and be in each team once.
+pub fn address_book() -> Schema {
+  valid(`
+    { "tables": {
+      "users": { "fields": { "id": { "type": "integer", "unique": true } } },
+      "teams": { "fields": { "id": { "type": "integer", "unique": true } } },
+      "addresses": {
+        "fields": {
+          "user": { "references": "users.id" },
+          "kind": { "type": "choice", "of": ["home", "work", "other"] },
+        },
+        "unique": [["user", "kind"]],
+      },
+      "members": {
+        "fields": { "team": { "references": "teams.id" }, "user": { "references": "users.id" } },
+        "unique": [["team", "user"]],
+      },
+    } }
+    `)
+}
