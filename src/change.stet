@@ -1,12 +1,27 @@
 // A file's records before and after mending, and the terms in which the audits speak of them.
 import ./fixture { Place, Record, Tables }
 import ./named_keys { NamedKeys }
-import ./schema { Schema }
+import ./schema { Column, Field, Schema, Table }
 
-pub data Change { schema: read Schema, before: read Tables, after: read Tables, named: NamedKeys }
+pub data Change {
+  schema: read Schema,
+  before: read Tables,
+  after: read Tables,
+  named: NamedKeys,
+  stand_in_keys: Set<(Column, Text)> = Set(),  // a key, and the identity that a stand-in has there
+}
 
 pub fn Change.new(schema: Schema, before: Tables, after: Tables) -> Change {
-  Change { schema, before, after, named: NamedKeys(schema, before) }
+  var change = Change { schema, before, after, named: NamedKeys(schema, before) }
+  for key in schema.keys() {
+    for index, record in after[key.table] {
+      if not change.is_given(key.table, index) and record.identity(schema.field(key)) is some(own) {
+        change.stand_in_keys.add((key, own))
+      }
+    }
+  }
+
+  change
 }
 
 pub fn Change.was(self, table: Str) -> [Record] { @before.get(table) else [] }
@@ -17,4 +32,19 @@ pub fn Change.is_created(self, place: Place) -> Bool { place.index >= @was(place
 
 pub fn Change.is_written(self, table: Str, index: Size, field: Str) -> Bool {
   @was(table).get(index) is some(record) and record.cells.has(field)
+}
+
+// Whether the person wrote the record or named it. Any other is a stand-in.
+pub fn Change.is_given(self, table: Text, index: Size) -> Bool {
+  index < @was(table).size or @schema.tables[table].fields.any((name, field) => {
+    @now(table)[index].identity(field) is some(identity)
+      and @named.is_wanted(Column { table, field: name }, identity)
+  })
+}
+
+// Whether the value was added, and is anything but a reference to one of the person's records.
+pub fn Change.is_invented(self, table: Table, index: Size, field: Field) -> Bool {
+  if @is_written(table.name, index, field.name) { return false }
+  key = field.parent else return true
+  @now(table.name)[index].identity(field) is some(identity) and @stand_in_keys.has((key, identity))
 }

@@ -12,6 +12,10 @@ pub type Tables = Map<Text, List<Record>>
 // Where a record is.
 pub data Place { table: Text, index: Size }
 
+// Which of other records' values can bar a parent. The given ones are those that the person wrote,
+// and references to records that the person wrote or named. The rest are invented.
+pub type Counting = all_values | given_values
+
 pub data Fixture { root: Node, tables: Tables }
 
 // Whether the record is marked as deliberately invalid.

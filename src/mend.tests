@@ -2,7 +2,7 @@
 // judged by plain loops, so that these tests share nothing with the code or its audit.
 import json
 import tasks
-import ./samples { chain_source, one_table, shop, valid }
+import ./samples { address_book, chain_source, one_table, shop, valid }
 
 type Name = a | b | c
 type Column = id | x | y | p | q  // x and y are numbers, and p and q are references.
@@ -62,9 +62,9 @@ fn file_for(plans: [Plan; 3], look: Look) -> Text {
 
 type Cells = Map<Text, Text>
 
-fn rows_in(text: Str, name: Name) -> List<Cells> {
+fn rows_in(text: Str, name: Str) -> List<Cells> {
   document = json.parse_with(text, json.Options { allow_comments: true })
-  rows = document.at(name.name).opt_list(f: row => {
+  rows = document.at(name).opt_list(f: row => {
     var cells = Cells()
     for member in row.entries() { cells[member.name] = member.value.json() }
     cells
@@ -74,8 +74,8 @@ fn rows_in(text: Str, name: Name) -> List<Cells> {
 }
 
 fn judge(plan: Plan, name: Name, before: Str, after: Str) {
-  was = rows_in(before, name)
-  now = rows_in(after, name)
+  was = rows_in(before, name.name)
+  now = rows_in(after, name.name)
   for i, row in was {
     expect row.all((column, value) => now[i].get(column) == value)
     if row.has("_invalid") { expect now[i] == row }
@@ -90,11 +90,11 @@ fn judge(plan: Plan, name: Name, before: Str, after: Str) {
     }
 
     for (column, target) in [("p", plan.p), ("q", plan.q)] {
-      parents = rows_in(after, target)
+      parents = rows_in(after, target.name)
       at = parents.find_where(
         parent => parent.get("id") == row[column] and not parent.has("_invalid")
       )
-      written = rows_in(before, target)
+      written = rows_in(before, target.name)
       if not added.has(column) {
         has_keyless = written.any(parent => not parent.has("id") and not parent.has("_invalid"))
         owners = if has_keyless { parents[..written.size] } else { parents[..] }
@@ -226,11 +226,11 @@ test "no invented key is one that a written reference names" (tables: [Links; 3]
 
   after = outcome?.text else panic("the file has tables")
   for (parent, child) in [(Name.a, Name.b), (Name.b, Name.c)] {
-    was = rows_in(before, parent)
+    was = rows_in(before, parent.name)
     for link in tables[Int(child)] {
       (:misfit(id) | :marked(id)) = link else continue
       if tables[Int(child)..].any(links => links.has(:named(id))) { continue }
-      for i, row in rows_in(after, parent) {
+      for i, row in rows_in(after, parent.name) {
         if i >= was.size or not was[i].has("id") { expect row["id"] != "{id}" }
       }
     }
@@ -318,4 +318,26 @@ test "a number with no limit in the schema fits, however large it is" {
     else panic("the file has tables")
   expect mended.additions == ["t[0]: added boss = 18446744073709551615"]
   expect mended.flaws.is_empty()
+}
+
+// Mends three addresses, and returns them before and after. It tries every three that have no user
+// or one of these, and no kind or one of two.
+fn mend_addresses(users: [Int]) -> (List<Cells>, List<Cells>) {
+  shapes = ([""] + users.map(id => "\"user\": {id},")).flat_map(
+    user => ["", `"kind": "home"`, `"kind": "work"`].map(kind => "\{{user}{kind}}")
+  )
+  addresses = List.filled_by(3, _ => copy shapes[each(0..shapes.size)])
+  ids = users.map(id => "\{\"id\": {id}}")
+  before = "\{\"users\": [{ids.join(", ")}], \"addresses\": [{addresses.join(", ")}]}"
+  mended = mend(address_book(), before) else panic("the file has tables")
+  (rows_in(before, "addresses"), rows_in(mended.text, "addresses"))
+}
+
+test "one of two users gains an address only if the other was written one of that kind" {
+  (was, now) = mend_addresses([1, 2])
+  for i, address in now {
+    if was[i].has("user") or address["user"] is not "1" | "2" { continue }
+    rival = if address["user"] == "1" { "2" } else { "1" }
+    expect [0, 1, 2].any(j => now[j]["user"] == rival and was[j].get("kind") == address["kind"])
+  }
 }

@@ -1,7 +1,7 @@
 // The promises about which parent an added reference goes to, and a check of them that runs before
 // any file is saved. It judges by the mended file, and shares no code with the search for parents.
 import ./change { Change }
-import ./fixture { Place, Record, key_of }
+import ./fixture { Counting, Place, Record, key_of }
 import ./schema { Column, Field, Table }
 import ./trails { Stop, Trails, leads_to }
 
@@ -33,21 +33,24 @@ spec fn picks_fairly(reference: Reference) -> Bool {
   }
 }
 
-// A parent of the person's is picked only if all the others are barred, or to close a circle. A
-// stand-in is used only if the person has no candidate, has several, or has one that's barred.
+// A parent of the person's is picked only if all the others are barred by values that weren't
+// invented, or to close a circle. A stand-in is used only if the person has no candidate, has
+// several, or has one that's barred.
 spec fn is_fair(reference: Reference, child: Size, parent: Size) -> Bool {
   opaque
 
   count = reference.parents().size
   reference.is_usable(parent)
-    and if reference.is_given(reference.key.table, parent) {
+    and if reference.change.is_given(reference.key.table, parent) {
       closes_circle(reference, child, parent) or every other in 0..count {
-        other == parent or not reference.is_candidate(other) or is_barred(reference, child, other)
+        other == parent
+          or not reference.is_candidate(other)
+          or is_barred(reference, child, other, :given_values)
       }
     } else {
       every passed in 0..count {
         not reference.is_candidate(passed)
-          or is_barred(reference, child, passed)
+          or is_barred(reference, child, passed, :all_values)
           or has_rival(reference, passed)
       }
     }
@@ -61,13 +64,15 @@ spec fn has_rival(reference: Reference, candidate: Size) -> Bool {
 
 // With this parent's key, the child would clash with another record under a rule that leaves it no
 // way out, or would have a key that a written reference names.
-spec fn is_barred(reference: Reference, child: Size, parent: Size) -> Bool {
+spec fn is_barred(reference: Reference, child: Size, parent: Size, counting: Counting) -> Bool {
   opaque
 
   reference.is_kept_free(parent) or any rule in reference.table.unique {
     reference.fixed_combination(rule, child, parent) is some(wanted)
       and any other in 0..reference.children().size {
-        other != child and reference.children()[other].combination(reference.table, rule) == wanted
+        other != child
+          and reference.children()[other].combination(reference.table, rule) == wanted
+          and reference.counts(other, rule, counting)
       }
   }
 }
@@ -103,16 +108,8 @@ fn Reference.is_usable(self, parent: Size) -> Bool {
     and @field.kind.accepts(value)
 }
 
-// Whether the person wrote the record or named it. Any other is a stand-in.
-fn Reference.is_given(self, table: Text, index: Size) -> Bool {
-  index < @change.was(table).size or @change.schema.tables[table].fields.any((name, field) => {
-    @change.now(table)[index].identity(field) is some(identity)
-      and @change.named.is_wanted(Column { table, field: name }, identity)
-  })
-}
-
 fn Reference.is_candidate(self, parent: Size) -> Bool {
-  @is_usable(parent) and @is_given(@key.table, parent)
+  @is_usable(parent) and @change.is_given(@key.table, parent)
 }
 
 fn Reference.is_kept_free(self, parent: Size) -> Bool {
@@ -134,8 +131,13 @@ fn Reference.fixed_combination(self, rule: [Text], child: Size, parent: Size) ->
   trial.combination(@table, rule)
 }
 
+fn Reference.counts(self, child: Size, rule: [Text], counting: Counting) -> Bool {
+  counting == :all_values
+    or not rule.any(name => @change.is_invented(@table, child, @table.fields[name]))
+}
+
 fn Reference.may_close_circle(self, child: Size) -> Bool {
-  @table.has_rule_on(@field) and not @is_given(@table.name, child)
+  @table.has_rule_on(@field) and not @change.is_given(@table.name, child)
 }
 
 // A key that's a reference is left out, as a stand-in may get it only after another was created.
@@ -235,16 +237,16 @@ fn check_fair(
   claim if result { is_fair(reference, child, parent) }
 
   if not reference.is_usable(parent) { return false }
-  if not reference.is_given(reference.key.table, parent) {
+  if not reference.change.is_given(reference.key.table, parent) {
     first = lookup.candidates.first() else return true
     second = lookup.candidates.first_where(other => other != first)
-      else return check_barred(reference, lookup, child, first)
+      else return check_barred(reference, lookup, child, first, :all_values)
     proof two_candidates_excuse(reference, child, parent, first, second)
     return true
   }
 
   for other in lookup.candidates {
-    if other != parent and not check_barred(reference, lookup, child, other) {
+    if other != parent and not check_barred(reference, lookup, child, other, :given_values) {
       return check_circle(reference, trails, child, parent)
     }
   }
@@ -261,7 +263,7 @@ proof fn two_candidates_excuse(
 ) {
   require first < reference.parents().size, second < reference.parents().size, first != second
   require reference.is_candidate(first), reference.is_candidate(second)
-  require reference.is_usable(parent), not reference.is_given(reference.key.table, parent)
+  require reference.is_usable(parent), not reference.change.is_given(reference.key.table, parent)
   claim is_fair(reference, child, parent)
 
   // Whichever candidate was passed over, one of these two is another.
@@ -275,14 +277,22 @@ proof fn is_rival(reference: Reference, passed: Size, other: Size) {
   claim has_rival(reference, passed)
 }
 
-fn check_barred(reference: Reference, lookup: Lookup, child: Size, parent: Size) -> Bool {
-  claim if result { is_barred(reference, child, parent) }
+fn check_barred(
+  reference: Reference,
+  lookup: Lookup,
+  child: Size,
+  parent: Size,
+  counting: Counting,
+) -> Bool {
+  claim if result { is_barred(reference, child, parent, counting) }
 
   if reference.is_kept_free(parent) { return true }
   for rule in reference.table.unique {
     wanted = reference.fixed_combination(rule, child, parent) else continue
     other = lookup.holders.get((rule, wanted)) else continue
-    if other != child and reference.children()[other].combination(reference.table, rule) == wanted {
+    if other != child
+        and reference.children()[other].combination(reference.table, rule) == wanted
+        and reference.counts(other, rule, counting) {
       return true
     }
   }

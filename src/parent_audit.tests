@@ -1,4 +1,4 @@
-import ./samples { chain_source, one_table, shop, valid }
+import ./samples { address_book, chain_source, one_table, shop, valid }
 import ./schema { Schema }
 
 // The audit's verdict on a change. In these cases ' stands for a quote.
@@ -48,6 +48,22 @@ test "a parent that a unique rule bars doesn't count, unless there was a way out
   expect allows(shop(), file + `{'number': 5}]}`, after)
   expect not allows(shop(), file + `{}]}`, after)
   expect not allows(shop(), file + `{'number': 6}]}`, file + `{'user': 1, 'number': 6}]}`)
+}
+
+test "a rival is barred only by values that weren't invented" {
+  users = `{'users': [{'id': 1}, {'id': 2}], `
+  addresses = users + `'addresses': [{'user': 2, 'kind': 'home'}, {'user': 1, 'kind': 'home'}]}`
+  for (kind, is_fair) in [("", false), (`, 'kind': 'home'`, true)] {
+    before = "{users}'addresses': [\{'kind': 'home'}, \{'user': 1{kind}}]}"
+    expect allows(address_book(), before, addresses) == is_fair
+  }
+
+  members =
+    users + `'teams': [{'id': 1}], 'members': [{'team': 1, 'user': 1}, {'team': 1, 'user': 2}]}`
+  for (team, is_fair) in [("", false), (`{'id': 1}`, true)] {
+    before = "{users}'teams': [{team}], 'members': [\{'user': 1}, \{}]}"
+    expect allows(address_book(), before, members) == is_fair
+  }
 }
 
 test "a key that a written reference names may lead to any parent, even a marked one" {
