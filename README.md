@@ -72,9 +72,9 @@ no text that hasn't passed this check, and that in one that passes:
   gains one, unless such a reference wants the same parent. None leads to a created record, if an
   unmarked record of yours lacked that required key.
 - *Added references.* Each matches a key in the same file. Unless it's itself a key that your
-  references name, its parent is unmarked. It's a record that you wrote or named only if every other
-  such candidate is barred, or to close a circle. If you have just one candidate and it isn't barred,
-  that's the parent.
+  references name, its parent is unmarked. It's a record that you wrote or named only to close a
+  circle, or if every other such candidate is barred, and not by a value that was invented for another
+  record. If you have just one candidate and it isn't barred, that's the parent.
 - *Nothing needless.* References lead to each created record from an unmarked record of yours. Each
   added field is required, or is the key by which a created parent is found. Records that lack the same
   reference share one parent, unless it's under a unique rule or leads to a key that's a reference.

@@ -1,5 +1,5 @@
 // Works out what a file's records lack. It deals only in values, and leaves the text to layout.
-import ./fixture { Place, Record, Tables, record_name }
+import ./fixture { Counting, Place, Record, Tables, record_name }
 import ./schema { Column, Field, Schema }
 import ./sheet { Exhausted, Sheet }
 import ./values { Value }
@@ -157,7 +157,7 @@ fn Draft.supply_named_parents(edit self, key: Column) {
   written = keyless.filter(place => place.index < @written[key.table].size)
   candidates = if written.is_empty() { keyless[..] } else { written[..] }
   if candidates is [parent] and wanted.values() is [value] {
-    return @sheets[key.table].add(parent.index, key.field, value)
+    return @sheets[key.table].add(parent.index, key.field, value, is_invented: false)
   }
 
   if written.first() is some(parent) {
@@ -189,47 +189,51 @@ fn Draft.fill(edit self, place: Place, fields: [Field]) {
   }
 }
 
-// Adds a reference that a record lacks.
-fn Draft.link(edit self, child: Place, field: Field) fails Stuck {
-  key = field.parent else panic("only a reference is linked")
-  parent = @existing_parent(child, field, key) else @create_stand_in(child, field, key)
-  @sheets[child.table].add(child.index, field.name, @record(parent).cells[key.field])
+// A reference that a record lacks. `others` are the fields that have yet to be invented for it.
+data Need { child: Place, field: Field, key: Column, others: List<Field> }
+
+fn Draft.need(self, child: Place, field: Field) -> Need {
+  key = field.parent else panic("only a reference needs a parent")
+  Need { child, field, key, others: @to_invent(child) }
 }
 
-fn Draft.existing_parent(self, child: Place, field: Field, key: Column) -> Place? {
-  others = @to_invent(child)
-  parents = @sheets[key.table].records
-  given = @given[key.table]
-  if the_only(given, index => @suits(parents[index], key, child, field, others)) is some(index) {
-    return Place { table: key.table, index }
-  }
+// Adds a reference that a record lacks.
+fn Draft.link(edit self, child: Place, field: Field) fails Stuck {
+  need = @need(child, field)
+  parent = @sole_parent(need) else @parent_to_share(need) else @create_stand_in(need)
+  value = copy @record(parent).cells[need.key.field]
+  @sheets[child.table].add(child.index, field.name, value, is_invented: @is_stand_in(parent))
+}
+
+// Invented values are left out of the count, or they would decide which of the person's it is.
+fn Draft.sole_parent(self, need: Need) -> Place? {
+  table = need.key.table
+  parents = @sheets[table].records
+  index = try the_only(@given[table], index => @suits(parents[index], need, :given_values))
+  if @suits(parents[index], need) { Place { table, index } } else { none }
+}
+
+fn Draft.parent_to_share(self, need: Need) -> Place? {
+  table = need.key.table
 
   // Where unique references lead in a circle, new parents would need new parents for ever.
-  if @schema.tables[child.table].has_rule_on(field) {
-    for place in @waiting_for(child) {
-      if place.table == key.table and @suits(@record(place), key, child, field, others) {
-        return place
-      }
+  if @schema.tables[need.child.table].has_rule_on(need.field) {
+    for place in @waiting_for(need.child) {
+      if place.table == table and @suits(@record(place), need) { return place }
     }
   }
 
-  shared = try parents[given..].find_where(parent => @suits(parent, key, child, field, others))
-  Place { table: key.table, index: given + shared }
+  given = @given[table]
+  shared = try @sheets[table].records[given..].find_where(parent => @suits(parent, need))
+  Place { table, index: given + shared }
 }
 
-// `others` are the fields that have yet to be invented for the child.
-fn Draft.suits(
-  self,
-  parent: Record,
-  key: Column,
-  child: Place,
-  field: Field,
-  others: [Field],
-) -> Bool {
+fn Draft.suits(self, parent: Record, need: Need, counting: Counting = :all_values) -> Bool {
+  child = need.child
   not parent.is_marked(@schema)
-    and parent.cells.get(key.field) is some(value)
-    and field.kind.accepts(value)
-    and @sheets[child.table].has_room_for(child.index, field, value, others)
+    and parent.cells.get(need.key.field) is some(value)
+    and need.field.kind.accepts(value)
+    and @sheets[child.table].has_room_for(child.index, need.field, value, need.others, counting)
 }
 
 // Returns the index that's suitable, unless there's none or there are several.
@@ -261,7 +265,9 @@ fn Draft.waiting_for(self, stand_in: Place) -> List<Place> {
 }
 
 // The stand-in gets its key at once, and the rest of its needs later.
-fn Draft.create_stand_in(edit self, child: Place, field: Field, key: Column) -> Place fails Stuck {
+fn Draft.create_stand_in(edit self, need: Need) -> Place fails Stuck {
+  Need { child, field, key, .. } = need
+
   // A circle of references that hasn't closed after going round twice is given up.
   rounds = (@waiting_for(child) + [child]).count(
     place => place.table == key.table and @needed_by.has(place)

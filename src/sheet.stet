@@ -1,5 +1,5 @@
 // One table's records while they're being mended, with the indexes that keep new values unique.
-import ./fixture { Record }
+import ./fixture { Counting, Record }
 import ./invent
 import ./schema { Field, Table }
 import ./values { Value }
@@ -7,10 +7,12 @@ import ./values { Value }
 pub type Sheet {
   pub readonly table: Table,
   pub readonly records: List<Record> = [],
-  combinations: Set<(Size, List<Text>)> = Set(),  // a unique rule's index, and identities in use
-  used: Set<(Text, Text)> = Set(),  // a field, and an identity that some record has there
+  // For a unique rule's index and identities that are in use, whether any of those was invented.
+  combinations: Map<(Size, List<Text>), Bool> = Map(),
+  invented: Set<(Size, Text)> = Set(),  // a record's index, and a field under a unique rule
+  used: Set<(Text, Text)> = Set(),      // a field, and an identity that some record has there
   reserved: Set<(Text, Text)> = Set(),  // a field, and an identity that mustn't be invented for it
-  highest: Map<Text, Int> = Map(),  // for the numbers that are under a unique rule
+  highest: Map<Text, Int> = Map(),      // for the numbers that are under a unique rule
 }
 
 // The field for which no value is left that keeps the unique rules.
@@ -27,21 +29,25 @@ pub fn Sheet.new(table: Table, records: [Record]) -> Sheet {
 pub fn Sheet.push(edit self, record: Record) -> Size {
   index = @records.size
   @records.push(record)
-  @index_record(record)
+  @index_record(index, record)
   index
 }
 
 // Gives a record a field that it lacks.
-pub fn Sheet.add(edit self, index: Size, field: Text, value: Value) {
+pub fn Sheet.add(edit self, index: Size, field: Text, value: Value, is_invented: Bool) {
   require not @records[index].cells.has(field)
 
   @records[index].cells[field] = value
-  @index_record(@records[index])
+  if is_invented and @table.has_rule_on(@table.fields[field]) { @invented.add((index, field)) }
+  @index_record(index, @records[index])
 }
 
-fn Sheet.index_record(edit self, record: Record) {
+fn Sheet.index_record(edit self, index: Size, record: Record) {
   for number, rule in @table.unique {
-    if record.combination(@table, rule) is some(taken) { @combinations.add((number, taken)) }
+    if record.combination(@table, rule) is some(taken) {
+      @combinations[(number, taken)] = rule.any(name => @invented.has((index, name)))
+    }
+
     for name in rule {
       value = record.cells.get(name) else continue
       kind = @table.fields[name].kind
@@ -65,14 +71,21 @@ pub fn Sheet.reserved_for(self, field: Str) -> List<Text> {
 // Returns none if a record may have the value that's being tried for one of its fields. Otherwise
 // it returns the positions in `chosen` of the fields that have a part in the clash. Of several
 // clashes it takes the one that was settled first, which lets the search go back furthest.
-fn Sheet.clash(self, trial: Record, field: Field, chosen: [Field]) -> List<Size>? {
+fn Sheet.clash(
+  self,
+  trial: Record,
+  field: Field,
+  chosen: [Field],
+  counting: Counting,
+) -> List<Size>? {
   if trial.identity(field) is some(identity) and @reserved.has((field.name, identity)) { return [] }
 
   var clashes = List<List<Size>>()
   for number, rule in @table.unique {
     if not rule.has(field.name) { continue }
     wanted = trial.combination(@table, rule) else continue
-    if @combinations.has((number, wanted)) {
+    is_invented = @combinations.get((number, wanted)) else continue
+    if counting == :all_values or not is_invented {
       clashes.push(rule.filter_map(name => chosen.find_where(other => other.name == name)))
     }
   }
@@ -81,23 +94,36 @@ fn Sheet.clash(self, trial: Record, field: Field, chosen: [Field]) -> List<Size>
 }
 
 // Whether a record could be given this value, and still have values invented for `others`.
-pub fn Sheet.has_room_for(self, index: Size, field: Field, value: Value, others: [Field]) -> Bool {
+pub fn Sheet.has_room_for(
+  self,
+  index: Size,
+  field: Field,
+  value: Value,
+  others: [Field],
+  counting: Counting,
+) -> Bool {
   var trial = @records[index]
   trial.cells[field.name] = value
-  @clash(trial, field, []) is none and @search(trial, index, narrowest_first(others)) is :filled(_)
+  @clash(trial, field, [], counting) is none
+    and @search(trial, index, narrowest_first(others), counting) is :filled(_)
 }
 
 // Invents values for these fields of a record, which lacks them all.
 pub fn Sheet.fill(edit self, index: Size, fields: [Field]) fails Exhausted {
   ordered = narrowest_first(fields)
-  :filled(filled) = @search(@records[index], index, ordered) else {
+  :filled(filled) = @search(@records[index], index, ordered, :all_values) else {
     // The field to blame is the first one that can't be filled along with those before it.
     var count = 1
-    while @search(@records[index], index, ordered[..count]) is :filled(_) { count += 1 }
+    while @search(@records[index], index, ordered[..count], :all_values) is :filled(_) {
+      count += 1
+    }
+
     fail Exhausted { field: ordered[count - 1].name }
   }
 
-  for field in fields { @add(index, field.name, filled.cells[field.name]) }
+  for field in fields {
+    @add(index, field.name, filled.cells[field.name], is_invented: true)
+  }
 }
 
 // The fields with the most values come last, where they can nearly always settle a clash.
@@ -110,19 +136,26 @@ type Outcome = filled(Record) | blocked(Set<Size>)
 
 // Tries the values of each field in turn, from the position `next`. When one has none left, it goes
 // back to the last field that was in the way, since no value of those in between would do better.
-fn Sheet.search(self, record: Record, index: Size, fields: [Field], next: Size = 0) -> Outcome {
+fn Sheet.search(
+  self,
+  record: Record,
+  index: Size,
+  fields: [Field],
+  counting: Counting,
+  next: Size = 0,
+) -> Outcome {
   field = fields.get(next) else return :filled(record)
   start = invent.Start { serial: index + 1, highest: @highest.get(field.name) }
   var trial = record, attempt = 0, in_the_way = Set<Size>()
   while invent.candidate(field, start, attempt) is some(value) {
     attempt += 1
     trial.cells[field.name] = value
-    if @clash(trial, field, fields[..next]) is some(positions) {
+    if @clash(trial, field, fields[..next], counting) is some(positions) {
       in_the_way.extend(positions)
       continue
     }
 
-    match @search(trial, index, fields, next + 1) {
+    match @search(trial, index, fields, counting, next + 1) {
       :blocked(positions) if positions.has(next) => in_the_way.add_all(positions)
       outcome => return outcome
     }
