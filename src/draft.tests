@@ -313,6 +313,14 @@ test "nor does a stand-in that two records share" {
     == "users: id=1, id=2, id=3; teams: id=1; members: user=1 team=1, team=1 user=3"
 }
 
+test "the only parent is reused, where an invented value might have been in the way" {
+  user = `{"users": [{"id": 1}], `
+  expect completed(address_book(), user + `"addresses": [{"user": 1}, {"kind": "home"}]}`)
+    == "users: id=1; addresses: user=1 kind=work, kind=home user=1"
+  expect completed(address_book(), user + `"members": [{"user": 1}, {}]}`)
+    == "users: id=1; teams: id=1, id=2; members: user=1 team=1, user=1 team=2"
+}
+
 const id_and = `"id": {"type": "integer", "unique": true}, `
 
 test "a parent isn't suitable if it leaves no value for another field of a rule" {
