@@ -341,3 +341,10 @@ test "one of two users gains an address only if the other was written one of tha
     expect [0, 1, 2].any(j => now[j]["user"] == rival and was[j].get("kind") == address["kind"])
   }
 }
+
+// There are three kinds, so she has room for three addresses unless two were written the same one.
+test "the only user gets every address that there's room for" {
+  (was, now) = mend_addresses([1])
+  kinds = was.filter_map(address => address.get("kind"))
+  if Set.of(kinds).size == kinds.size { expect now.all(address => address["user"] == "1") }
+}
