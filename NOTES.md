@@ -36,6 +36,8 @@
 - A parent is suitable if it isn't marked, its key fits the schema, and using it lets the child keep
   its unique rules and doesn't give it a key that a written reference names. A record can be its own
   parent.
+- A record's only suitable parent is taken before values are invented for other records, unless a
+  unique rule pairs that reference with another field that it lacks and that has few values.
 - An invented value never makes one of several parents the only suitable one, even if no other value
   could have been invented. Nor does a reference to an invented parent.
 - A parent that a written reference names counts as a written one when suitable parents are counted.

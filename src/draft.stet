@@ -1,5 +1,6 @@
 // Works out what a file's records lack. It deals only in values, and leaves the text to layout.
 import ./fixture { Counting, Place, Record, Tables, record_name }
+import ./invent
 import ./schema { Column, Field, Schema }
 import ./sheet { Exhausted, Sheet }
 import ./values { Value }
@@ -87,6 +88,8 @@ fn Draft.attempt(edit self, favored: [Place]) -> Tables fails Stuck | InDoubt {
   for place in reverse favored {
     if places.has(place) { @finish(place) }
   }
+
+  for place in places { @link_early(place) }
 
   // Records with the least freedom go next, before others take the few values that suit them.
   for place in places.sorted_by(place => @freedom(place)) { @finish(place) }
@@ -201,8 +204,31 @@ fn Draft.need(self, child: Place, field: Field) -> Need {
 fn Draft.link(edit self, child: Place, field: Field) fails Stuck {
   need = @need(child, field)
   parent = @sole_parent(need) else @parent_to_share(need) else @create_stand_in(need)
+  @attach(need, parent)
+}
+
+fn Draft.attach(edit self, need: Need, parent: Place) {
   value = copy @record(parent).cells[need.key.field]
-  @sheets[child.table].add(child.index, field.name, value, is_invented: @is_stand_in(parent))
+  is_invented = @is_stand_in(parent)
+  @sheets[need.child.table].add(need.child.index, need.field.name, value, is_invented)
+}
+
+// Links a record to its sole parents before an invented value can get in the way. That has to wait
+// if a rule pairs the reference with an open field of few values, as the parent might be
+// overbooked.
+fn Draft.link_early(edit self, child: Place) {
+  table = @schema.tables[child.table]
+  count = @sheets[child.table].records.size
+  for field in @missing(child) {
+    if field.parent is none or not table.has_rule_on(field) { continue }
+    need = @need(child, field)
+    must_wait = need.others.any(other => {
+      invent.variety(other.kind) < count
+        and table.unique.any(rule => rule.has(field.name) and rule.has(other.name))
+    })
+
+    if not must_wait and @sole_parent(need) is some(parent) { @attach(need, parent) }
+  }
 }
 
 // Invented values are left out of the count, or they would decide which of the person's it is.
