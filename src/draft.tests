@@ -358,6 +358,23 @@ test "unique references in a circle pair up" {
     == "t: id=1 mate=3, id=2 mate=4, id=3 mate=1, id=4 mate=2"
 }
 
+test "a circle closes on the record that named the new parent" {
+  schema = valid(`
+    { "tables": {
+      "users": { "fields": {
+        "id": { "type": "integer", "unique": true },
+        "card": { "references": "cards.id", "unique": true },
+      } },
+      "cards": { "fields": {
+        "id": { "type": "integer", "unique": true },
+        "user": { "references": "users.id", "unique": true },
+      } },
+    } }
+    `)
+  expect completed(schema, `{"users": [{"id": 1, "card": 8}, {"id": 2, "card": 7}]}`)
+    == "users: id=1 card=8, id=2 card=7; cards: id=8 user=1, id=7 user=2"
+}
+
 test "a circle that can't close is given up" {
   schema = one_table(id_and + `"mate": {"references": "t.id", "unique": true}`)
   expect completed(schema, `{"t": [{"id": 1}, {"mate": 1, "_invalid": 1}]}`)
