@@ -32,7 +32,9 @@
   same position share it as far as the unique rules allow. References to two keys of a table may get a
   new parent each, if one of the keys is optional or is itself a reference.
 - A circle of references closes on the record that the new parent was created for, directly or through
-  other new parents, and only by a reference under a unique rule.
+  other new parents, and only by a reference under a unique rule. A parent that written references name
+  counts as created for a record if just that one names it by a reference under a unique rule, and
+  the file can be mended that way.
 - A parent is suitable if it isn't marked, its key fits the schema, and using it lets the child keep
   its unique rules and doesn't give it a key that a written reference names. A record can be its own
   parent.

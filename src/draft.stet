@@ -10,9 +10,10 @@ import ./values { Value }
 type Draft {
   schema: read Schema,
   written: read Tables,
+  closes_on_namers: Bool,  // whether a circle may close on the record that named a new parent
   sheets: Map<Text, Sheet> = Map(),
   given: Map<Text, Size> = Map(),
-  needed_by: Map<Place, Place> = Map(),  // for each stand-in, the record that it was created for
+  needed_by: Map<Place, Place> = Map(),  // for a new parent, the record that it was created for
   unfinished: Deque<Place> = Deque(),
 }
 
@@ -44,10 +45,18 @@ data Setback { stuck: Stuck, open: Int }
 
 // Returns the records with all that they lack.
 pub fn complete(schema: Schema, written: Tables) -> Tables fails Stuck | InDoubt {
+  // Closing one circle on a record that named a parent may take what another circle needs.
+  with_retries(schema, written, closes_on_namers: true) catch Stuck(_) {
+    with_retries(schema, written, closes_on_namers: false)
+  }
+}
+
+fn with_retries(schema: Schema, written: Tables, closes_on_namers: Bool) -> Tables
+    fails Stuck | InDoubt {
   // A record may be stuck only because others took its values, so it gets one turn at going first.
   var favored = List<Stuck>(), furthest: Setback? = none, retries = 0
   loop {
-    var draft = Draft { schema, written }
+    var draft = Draft { schema, written, closes_on_namers }
     return draft.attempt(favored.map(stuck => stuck.place())) catch Stuck(stuck) {
       var setback = Setback { stuck, open: draft.count_open() }
       if furthest is some(earlier) and earlier.open <= setback.open {
@@ -138,17 +147,20 @@ fn Draft.count_open(self) -> Int {
 // Makes the references to this key resolve, where the records that have them aren't marked.
 fn Draft.supply_named_parents(edit self, key: Column) {
   field = @schema.field(key)
-  var wanted = Map<Text, Value>()
+  var wanted = Map<Text, Value>(), named_under_rule = Map<Text, List<Place>>()
   for column in @schema.columns().filter(column => @schema.field(column).parent == key) {
-    for record in copy @sheets[column.table].records {
+    is_under_rule = @schema.tables[column.table].has_rule_on(@schema.field(column))
+    for index, record in copy @sheets[column.table].records {
       identity = record.identity(@schema.field(column)) else continue
       if @sheets[key.table].is_used(key.field, identity) { continue }
 
       // A test may rely on a marked record's reference leading nowhere.
       @sheets[key.table].reserve(key.field, identity)
       value = record.cells[column.field]
-      if not record.is_marked(@schema) and field.kind.accepts(value) and not wanted.has(identity) {
-        wanted[identity] = value
+      if record.is_marked(@schema) or not field.kind.accepts(value) { continue }
+      if not wanted.has(identity) { wanted[identity] = value }
+      if is_under_rule {
+        named_under_rule.get_or_insert(identity, []).push(Place { table: column.table, index })
       }
     }
   }
@@ -167,8 +179,13 @@ fn Draft.supply_named_parents(edit self, key: Column) {
     fail InDoubt { key, value: wanted.values()[0], keyless: parent.index }
   }
 
-  for _, value in wanted {
-    _ = @sheets[key.table].push(Record { cells: Map.of_pairs([(key.field, value)]) })
+  for identity, value in wanted {
+    index = @sheets[key.table].push(Record { cells: Map.of_pairs([(key.field, value)]) })
+
+    // A circle with a reference that's under no rule can end on a shared stand-in instead.
+    if @closes_on_namers and named_under_rule.get(identity) is some([child]) {
+      @needed_by[Place { table: key.table, index }] = child
+    }
   }
 }
 
@@ -283,10 +300,10 @@ fn the_only(count: Size, is_suitable: pure fn(Size) -> Bool) -> Size? {
   found
 }
 
-// The record that a stand-in was created for, the one that that was created for, and so on.
-fn Draft.waiting_for(self, stand_in: Place) -> List<Place> {
+// The record that a new parent was created for, the one that that was created for, and so on.
+fn Draft.waiting_for(self, parent: Place) -> List<Place> {
   var waiting = List<Place>()
-  while @needed_by.get(waiting.last() else stand_in) is some(place) { waiting.push(place) }
+  while @needed_by.get(waiting.last() else parent) is some(place) { waiting.push(place) }
   waiting
 }
 
@@ -295,9 +312,8 @@ fn Draft.create_stand_in(edit self, need: Need) -> Place fails Stuck {
   Need { child, field, key, .. } = need
 
   // A circle of references that hasn't closed after going round twice is given up.
-  rounds = (@waiting_for(child) + [child]).count(
-    place => place.table == key.table and @needed_by.has(place)
-  )
+  rounds =
+    (@waiting_for(child) + [child]).count(place => place.table == key.table and @is_stand_in(place))
   if rounds >= 2 {
     fail Stuck { table: child.table, index: child.index, field: field.name }
   }

@@ -375,6 +375,15 @@ test "a circle closes on the record that named the new parent" {
     == "users: id=1 card=8, id=2 card=7; cards: id=8 user=1, id=7 user=2"
 }
 
+test "unless another circle needs that record" {
+  schema = one_table(
+    id_and + `"boss": {"references": "t.id"}, "mate": {"references": "t.id", "unique": true}`,
+    `["id", "boss"]`,
+  )
+  expect completed(schema, `{"t": [{"id": 1, "boss": 3}, {"id": 2, "boss": 4}]}`)
+    .starts_with("t: id=1 boss=3 mate=5, id=2 boss=4 mate=6, id=3 mate=7 ")
+}
+
 test "a circle that can't close is given up" {
   schema = one_table(id_and + `"mate": {"references": "t.id", "unique": true}`)
   expect completed(schema, `{"t": [{"id": 1}, {"mate": 1, "_invalid": 1}]}`)

@@ -77,7 +77,7 @@ spec fn is_barred(reference: Reference, child: Size, parent: Size, counting: Cou
   }
 }
 
-// The child is a stand-in that the parent's own references lead to.
+// The child is a created record that the parent's own references lead to.
 spec fn closes_circle(reference: Reference, child: Size, parent: Size) -> Bool {
   opaque
 
@@ -137,7 +137,7 @@ fn Reference.counts(self, child: Size, rule: [Text], counting: Counting) -> Bool
 }
 
 fn Reference.may_close_circle(self, child: Size) -> Bool {
-  @table.has_rule_on(@field) and not @change.is_given(@table.name, child)
+  @table.has_rule_on(@field) and @change.is_created(Place { table: @table.name, index: child })
 }
 
 // A key that's a reference is left out, as a stand-in may get it only after another was created.

@@ -71,21 +71,29 @@ test "a key that a written reference names may lead to any parent, even a marked
   expect allows(valid(chain_source), file + "}", file + `, 'b': [{'id': 7}]}`)
 }
 
-fn allows_mates(was: Str, now: Str, is_unique: Bool) -> Bool {
-  rules = one_table(
+fn mates(is_unique: Bool) -> Schema {
+  one_table(
     `"id": {"type": "integer", "unique": true}, "m": {"references": "t.id"}`,
     if is_unique { `["m"]` } else { "" },
   )
+}
 
+fn allows_mates(was: Str, now: Str, is_unique: Bool) -> Bool {
   // The last record is a candidate that nothing bars.
-  allows(rules, "\{'t': [{was}, \{'id': 5, 'm': null}]}", "\{'t': [{now}]}")
+  allows(mates(is_unique), "\{'t': [{was}, \{'id': 5, 'm': null}]}", "\{'t': [{now}]}")
 }
 
 test "one of several parents may be picked only to close a circle of unique references" {
   circle = `{'id': 1, 'm': 6}, {'id': 5, 'm': null}, {'id': 6, 'm': 1}`
   expect allows_mates(`{'id': 1}`, circle, true)
   expect not allows_mates(`{'id': 1}`, circle, false)
-  expect not allows_mates(`{'id': 1, 'm': 6}`, circle, true)
+  expect allows_mates(`{'id': 1, 'm': 6}`, circle, true)
+  expect not allows_mates(`{'id': 1, 'm': 6}`, circle.replace("'m': 1", "'m': 5"), true)
+  expect not allows(
+    mates(true),
+    `{'t': [{'id': 1, 'm': 6}, {'id': 5, 'm': null}, {'id': 6}]}`,
+    "\{'t': [{circle}]}",
+  )
   expect not allows_mates(`{'id': 1}`, circle.replace("'m': 1", "'m': 5"), true)
 }
 
