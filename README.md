@@ -70,7 +70,7 @@ no text that hasn't passed this check, and that in one that passes:
   part of a clash under a unique rule, on one field or several.
 - *Your references.* Each has a parent, if it fits its type and its record isn't marked. No other
   gains one, unless such a reference wants the same parent. None leads to a created record, if an
-  unmarked record of yours lacked that required key.
+  unmarked record of yours lacked that required key. No file whose references are in doubt is mended.
 - *Added references.* Each matches a key in the same file. Unless it's itself a key that your
   references name, its parent is unmarked. It's a record that you wrote or named only to close a
   circle, or if every other such candidate is barred, and not by a value that was invented for another
@@ -107,8 +107,8 @@ parent returns one exactly when no other is suitable, though what counts as suit
 - The layout of additions, and which order the fields get, including that it's the schema's.
 - That of several candidates the only suitable one is reused, and that no more parents are created than
   a unique rule calls for.
-- That every file in doubt is refused, and that one which could run short is mended where it can be.
-  Where unique rules leave very few values, the search may give up on a file that could be mended.
+- That a file which could run short is mended where it can be. Where unique rules leave very few values
+  or parents, the search may give up on a file that could be mended.
 - That a second run adds nothing, and what's printed, including a dry run's diff.
 - That a kill, a power cut or another run at the same time leaves each file either as it was or fully
   mended.

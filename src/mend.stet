@@ -74,6 +74,11 @@ pub fn mend(schema: Schema, contents: [u8]) -> Mended? fails Refusal {
     }
   }
 
+  // A file that leaves the parent of a reference in doubt is never mended.
+  claim if contents.utf8() is some(original) and fixture.parse(original, schema) returns file {
+    if succeeds and result is not none { not refusal_audit.is_in_doubt(schema, file.tables) }
+  }
+
   text = contents.utf8() else fail Refusal { reason: "it isn't UTF-8" }
   file = fixture.parse(text, schema) catch e {
     fail Refusal { reason: "line {e.line}, column {e.column}: {e.message}" }
@@ -98,8 +103,9 @@ pub fn mend(schema: Schema, contents: [u8]) -> Mended? fails Refusal {
 
 fn complete(schema: Schema, written: Tables) -> Tables fails Refusal {
   claim if fails { has_grounds_to_refuse(schema, written) }
+  claim if succeeds { not refusal_audit.is_in_doubt(schema, written) }
 
-  draft.complete(schema, written) catch e {
+  tables = draft.complete(schema, written) catch e {
     match e {
       draft.Stuck(stuck) => {
         if not refusal_audit.may_run_short(schema, written) { panic("there are enough values") }
@@ -111,6 +117,9 @@ fn complete(schema: Schema, written: Tables) -> Tables fails Refusal {
       }
     }
   }
+
+  if refusal_audit.is_in_doubt(schema, written) { panic("a reference is in doubt") }
+  tables
 }
 
 fn passes_audits(schema: Schema, before: Version, after: Version) -> Bool {
