@@ -321,6 +321,22 @@ test "the only parent is reused, where an invented value might have been in the 
     == "users: id=1; teams: id=1, id=2; members: user=1 team=1, user=1 team=2"
 }
 
+test "the only parent isn't overbooked, where the other of a pair has few keys" {
+  schema = valid(`
+    { "tables": {
+      "goods": { "fields": { "id": { "type": "integer", "unique": true } } },
+      "zones": { "fields": { "id": { "type": "integer", "min": 1, "max": 2, "unique": true } } },
+      "prices": {
+        "fields": { "zone": { "references": "zones.id" }, "good": { "references": "goods.id" } },
+        "unique": [["zone", "good"]],
+      },
+    } }
+    `)
+  prices = `{}, `.repeat(each(1..=12))
+  expect completed(schema, `{"goods": [{"id": 1}], "prices": [` + prices + "]}")
+    .contains("prices: ")
+}
+
 const id_and = `"id": {"type": "integer", "unique": true}, `
 
 test "a parent isn't suitable if it leaves no value for another field of a rule" {
