@@ -238,12 +238,13 @@ fn Draft.link_early(edit self, child: Place) {
   count = @sheets[child.table].records.size
   for field in @missing(child) {
     if field.parent is none or not table.has_rule_on(field) { continue }
-    need = @need(child, field)
-    must_wait = need.others.any(other => {
-      invent.variety(other.kind) < count
+    must_wait = @missing(child).any(other => {
+      other != field
+        and invent.variety(other.kind) < count
         and table.unique.any(rule => rule.has(field.name) and rule.has(other.name))
     })
 
+    need = @need(child, field)
     if not must_wait and @sole_parent(need) is some(parent) { @attach(need, parent) }
   }
 }
