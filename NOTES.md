@@ -4,6 +4,17 @@
 - **What if the records' own order and the schema's can't both be kept?** With a schema of `a` then
   `b`, the records `{b, x}` and `{x, a}` each keep its order, since `x` isn't in it. But they only go
   on agreeing as `b, x, a`. Agreeing must always hold, so that order is used.
+- **Should a new one-to-one column follow the reference that points back?** With two users, and two
+  cards that each name their user, a new unique `users.card` has the file refused. Both cards are
+  suitable, and no new card can close the circle. Each user could get the card that names her.
+- **What if there are several parents, and no key is left for another?** With the currencies USD and
+  EUR written, and no other allowed, an order that lacks its currency has the file refused. It could
+  get the first, but that would be a guess.
+- **Should references to two keys of one table share a new parent?** They may get one each, if one
+  key is optional or is itself a reference. Sharing would save a record.
+- **What if a marked record and an unmarked one name the same missing parent?** It's created, so a
+  record that was marked for leading nowhere no longer does, and nothing says so. The file could be
+  refused instead.
 
 ## Rules that must always hold
 1. Nothing that I wrote is changed, moved or lost: no value, no comment and no space.
@@ -29,8 +40,7 @@
 ## Other rules
 - Fixtures and the schema are JSON, with comments and trailing commas allowed.
 - When a file has no suitable parent, or several, one is created, and the file's other records in the
-  same position share it as far as the unique rules allow. References to two keys of a table may get a
-  new parent each, if one of the keys is optional or is itself a reference.
+  same position share it as far as the unique rules allow.
 - A circle of references closes on the record that the new parent was created for, directly or through
   other new parents, and only by a reference under a unique rule. A parent that written references name
   counts as created for a record if just that one names it by a reference under a unique rule, and
@@ -47,16 +57,16 @@
   it leads to, so records without keys in any of them can have the file refused.
 - A parent that was created for one key can be given another that's wanted, but only if none of my
   records lacks that one. It never has a file refused.
-- Invented values avoid those of marked records too.
+- Invented values avoid those of marked records too. Of a field that's written twice, the last counts.
 - No key is invented that a marked record's reference names, so that reference still leads nowhere.
-  But if an unmarked record names the same parent, it's created.
 - A written reference to a marked parent counts as resolved.
 - A marker that's `false` or `null` doesn't mark its record.
 - A null is a written value, so in a required field it's reported and not replaced.
 - As in SQL, a unique rule doesn't apply to a record in which one of its fields is missing or null.
 - Values are compared by meaning: 1, 1.0 and "1" are the same number, timestamps are compared as
   instants, and e-mail addresses and UUIDs ignore case. Other text doesn't.
-- An optional field is never added, except as the key of a new parent. A reference has one field.
+- An optional field is never added, except as the key of a new parent. A reference has one field,
+  and the name of the key that it leads to can't have a dot in it.
 - A number under a unique rule starts above the table's highest, so gaps stay unless the range runs
   out. The same input always gives the same output.
 - A written number may be of any size. An invented one, a `min` and a `max` have to fit in 64 bits,

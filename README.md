@@ -104,14 +104,19 @@ and the schema that was parsed, or the same bytes if the file isn't a fixture. T
 parent returns one exactly when no other is suitable, though what counts as suitable is only tested.
 
 **Only tested.**
+- Which values are invented, including that a field gets its default.
 - The layout of additions, and which order the fields get, including that it's the schema's.
 - That of several candidates the only suitable one is reused, and that no more parents are created than
-  a unique rule calls for.
+  a unique rule calls for. Where a record lacks both a reference and a field of few values that a rule
+  pairs with it, values that were invented for others can bar its only parent, and one is created.
 - That a file which could run short is mended where it can be. Where unique rules leave very few values
   or parents, the search may give up on a file that could be mended.
-- That a second run adds nothing, and what's printed, including a dry run's diff.
+- That a second run adds nothing, which files are found, the exit code, and what's printed, including
+  a dry run's diff and the values of yours that break the schema.
 - That a kill, a power cut or another run at the same time leaves each file either as it was or fully
   mended.
 
-200 small files take well under a second, and one of 50,000 records takes under two. Records that each
-need an invented parent of their own are slower, at a second or more for 2,000 in one file.
+200 small files take well under a second, and one of 50,000 records takes about two. Time grows with the
+square of a file's size where its records each need an invented parent of their own (20 seconds for
+10,000), where a written id is at the top of its range (10 seconds for 10,000), or where many groups of
+records have barely enough values (8 seconds for 1,000 groups).

@@ -230,9 +230,8 @@ fn Draft.attach(edit self, need: Need, parent: Place) {
   @sheets[need.child.table].add(need.child.index, need.field.name, value, is_invented)
 }
 
-// Links a record to its sole parents before an invented value can get in the way. That has to wait
-// if a rule pairs the reference with an open field of few values, as the parent might be
-// overbooked.
+// Links a record to its sole parents before an invented value can get in the way. If a rule pairs
+// the reference with an open field of few values, it has to wait, or the parent may be overbooked.
 fn Draft.link_early(edit self, child: Place) {
   table = @schema.tables[child.table]
   count = @sheets[child.table].records.size
