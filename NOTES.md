@@ -1,29 +1,21 @@
 # Notes
 
 ## Open questions
-- **What if the records' own order and the schema's can't both be kept?** With a schema of `a` then
-  `b`, the records `{b, x}` and `{x, a}` each keep its order, since `x` isn't in it. But they only go
-  on agreeing as `b, x, a`. Agreeing must always hold, so that order is used.
-- **Should a new one-to-one column follow the reference that points back?** With two users, and two
-  cards that each name their user, a new unique `users.card` has the file refused. Both cards are
-  suitable, and no new card can close the circle. Each user could get the card that names her.
-- **What if there are several parents, and no key is left for another?** With the currencies USD and
-  EUR written, and no other allowed, an order that lacks its currency has the file refused. It could
-  get the first, but that would be a guess.
-- **Should references to two keys of one table share a new parent?** They may get one each, if one
-  key is optional or is itself a reference. Sharing would save a record.
-- **What if a marked record and an unmarked one name the same missing parent?** It's created, so a
-  record that was marked for leading nowhere no longer does, and nothing says so. The file could be
-  refused instead.
+- **Does a child with no value agree with one that has a value?** Two projects lack an owner, one in
+  org 2 and one in no org, in a file with several orgs and users. They get a new user each, and the
+  second gets a new org. Sharing would save two records, but would put it in org 2 by a guess.
+- **Should a copy settle which record a reference means?** A tied field may be a key. If records lack
+  it and references name keys that no record has, rule 9 is judged before anything is copied, so the
+  file may be refused although the copies would have supplied those keys.
 
 ## Rules that must always hold
 1. Nothing that I wrote is changed, moved or lost: no value, no comment and no space.
 2. A record that I marked as deliberately invalid is left exactly as it is.
 3. Every reference that's added finds its parent in the same file.
-4. An invented value never breaks a unique rule, even one that spans several fields.
+4. An invented or copied value never breaks a unique rule, even one that spans several fields.
 5. A mended file lacks nothing, and what was added fits the schema, so a second run adds nothing.
 6. One of my records is picked as a parent only when it's the only suitable one, or to close a
-   circle as below.
+   circle as below. A copy of a reference that I wrote isn't a pick.
 7. A file is mended completely or not touched, and a dry run touches none.
 8. If one order of fields fits all of a table's written records, one fits all of its records after
    mending, created ones included.
@@ -32,10 +24,12 @@
 10. Nothing is added inside a comment, a marked record or a table that the schema doesn't have, or to
     anything that gains no value.
 11. A reference that I wrote gets its parent, if it fits its type and its record isn't marked.
-12. A marked record is never picked as a parent.
+12. A marked record is never picked as a parent, though a copy leads to one if the original does.
 13. Nothing needless is added: no record that my own don't lead to, and no field that isn't required,
     except as the key of a new parent.
-14. A well-formed file is refused only for rule 9, for want of values, or for a circle that won't close.
+14. A well-formed file is refused only for rule 9, for want of values, for a circle that won't close,
+    or for a tie that can't hold.
+15. Tied values never disagree in a mended file, unless I wrote them both and the reference between them.
 
 ## Other rules
 - Fixtures and the schema are JSON, with comments and trailing commas allowed.
@@ -44,21 +38,30 @@
 - A circle of references closes on the record that the new parent was created for, directly or through
   other new parents, and only by a reference under a unique rule. A parent that written references name
   counts as created for a record if just that one names it by a reference under a unique rule, and
-  the file can be mended that way.
+  the file can be mended that way. Otherwise no circle closes from it or through it.
 - A parent is suitable if it isn't marked, its key fits the schema, and using it lets the child keep
-  its unique rules and doesn't give it a key that a written reference names. A record can be its own
-  parent.
+  its unique rules and its ties, and doesn't give it a key that a written reference names. A record can
+  be its own parent.
+- A new one-to-one column doesn't follow the reference that points back. With two users, and two cards
+  that each name their user, a new unique `users.card` has the file refused.
+- If several parents are suitable and no key is left for another, the file is refused.
+- References to two keys of one table may get a new parent each, if one key is optional or is itself a
+  reference.
+- A missing parent that both a marked and an unmarked record name is created, and nothing says that the
+  marked one's reference now leads somewhere.
 - A record's only suitable parent is taken before values are invented for other records, unless a
   unique rule pairs that reference with another field that it lacks and that has few values.
-- An invented value never makes one of several parents the only suitable one, even if no other value
-  could have been invented. Nor does a reference to an invented parent.
+- An invented value or a default never makes one of several parents the only suitable one, even if no
+  other value could have been invented. Nor does a reference to an invented parent.
 - A parent that a written reference names counts as a written one when suitable parents are counted.
 - Where a key is itself a reference, the value that I wrote counts as my reference in each table that
   it leads to, so records without keys in any of them can have the file refused.
 - A parent that was created for one key can be given another that's wanted, but only if none of my
-  records lacks that one. It never has a file refused.
-- Invented values avoid those of marked records too. Of a field that's written twice, the last counts.
-- No key is invented that a marked record's reference names, so that reference still leads nowhere.
+  records lacks that one and its table has no tied field. It never has a file refused.
+- Invented values avoid those of marked records too, and a copy that would clash with one has the file
+  refused. Of a field that's written twice, the last counts.
+- No key is invented that a marked record's reference names, so that reference still leads nowhere. If
+  one would have to be copied, the file is refused.
 - A written reference to a marked parent counts as resolved.
 - A marker that's `false` or `null` doesn't mark its record.
 - A null is a written value, so in a required field it's reported and not replaced.
@@ -72,6 +75,7 @@
 - A written number may be of any size. An invented one, a `min` and a `max` have to fit in 64 bits,
   counting in units of the last place, and a highest number beyond that is passed over.
 - Marked records count too in judging a table's order of fields.
+- Where the records' own order of fields and the schema's can't both be kept, the records' is.
 - If records contradict each other only over fields that the schema doesn't have, the schema's
   fields still end up in one order, and the nearest record decides the rest.
 - A field that no record of its table has follows the one before it in the schema.
@@ -80,3 +84,23 @@
   over 1,000 deep.
 - A file with none of the schema's tables is skipped with a note, which doesn't affect the exit code.
 - In a folder, hidden files and folders, links and the schema itself are passed over.
+
+## Other rules for ties
+- A field's `same_as` names a reference of its table and a field of that parent, or a list of these.
+  The two fields must reference the same key, or have the same type and limits. A reference can't be tied
+  to a field with a type, nor an integer to a decimal. The order of a choice's values doesn't matter.
+- A tie doesn't apply if either record is marked, or if the reference or either value is null, doesn't
+  fit its type, or is optional and absent. If several records have the key, it applies to each.
+- A missing tied field copies my value as I spelled it, ahead of any default or choice of parent, in
+  either direction and through any records that lack it. A copy counts as written, and so does a key
+  that my references name.
+- If a missing field would have to equal two different values of mine, or a copy can't keep a unique
+  rule, the file is refused. So it is if a copied reference would join two values of mine that disagree.
+- Values that disagree, where I wrote both and the reference, are reported and left.
+- Tied fields with nothing to copy get one value that suits them all. It's the first of their defaults in
+  the schema, or else what the first of them in the schema would get.
+- A record takes its only suitable parent before a tied value is chosen for it or for that parent. Of
+  children that disagree, the first gets a parent that lacks the value, in the schema's order of tables.
+- A new parent has its child's value, and children share it only where they agree. A child with no value
+  agrees with a value of mine only if it would have got that one anyway, as the only parent or as the
+  first value to be tried.
