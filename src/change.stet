@@ -9,6 +9,7 @@ pub data Change {
   after: read Tables,
   named: NamedKeys,
   stand_in_keys: Set<(Column, Text)> = Set(),  // a key, and the identity that a stand-in has there
+  namers: Map<(Column, Text), Set<Place>> = Map(),  // who names a wanted key under a unique rule
 }
 
 pub fn Change.new(schema: Schema, before: Tables, after: Tables) -> Change {
@@ -21,7 +22,29 @@ pub fn Change.new(schema: Schema, before: Tables, after: Tables) -> Change {
     }
   }
 
+  for column in schema.columns() { change.note_namers(column) }
+
   change
+}
+
+fn Change.note_namers(edit self, column: Column) {
+  field = @schema.field(column)
+  key = field.parent else return
+  if @named.count_wanted(key) == 0 or not @schema.tables[column.table].has_rule_on(field) { return }
+  for index, record in @after[column.table] {
+    identity = record.identity(field) else continue
+    is_sound = not record.is_marked(@schema) and field.kind.accepts(record.cells[field.name])
+    if is_sound
+        and @named.is_wanted(key, identity)
+        and (@is_written(column.table, index, field.name) or @named.is_wanted(column, identity)) {
+      @namers.get_or_insert((key, identity), Set()).add(Place { table: column.table, index })
+    }
+  }
+}
+
+// Whether this record names a missing parent's key under a unique rule, and no other does.
+pub fn Change.is_only_namer(self, place: Place, key: Column, identity: Text) -> Bool {
+  @namers.get((key, identity)) is some(namers) and namers.size == 1 and namers.has(place)
 }
 
 pub fn Change.was(self, table: Str) -> [Record] { @before.get(table) else [] }

@@ -31,7 +31,9 @@ spec fn has_nothing_needless(change: Change, table: Table, place: Place) -> Bool
 spec fn is_needed(change: Change, stop: Stop) -> Bool {
   opaque
 
-  any start: Place { is_root(change, start) and leads_to(change, start, stop) }
+  any start: Place {
+    is_root(change, start) and leads_to(change, :any_reference, start, stop)
+  }
 }
 
 fn is_root(change: Change, place: Place) -> Bool {
@@ -63,7 +65,7 @@ fn needed_keys(change: Change, trails: Trails) -> Set<Stop> {
   }
 
   prove every root in roots { is_root(change, root) }
-  trails.follow(change, roots)
+  trails.follow(change, :any_reference, roots)
 }
 
 fn check_record(change: Change, table: Table, place: Place, needed: Set<Stop>) -> Bool {

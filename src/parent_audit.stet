@@ -77,7 +77,8 @@ spec fn is_barred(reference: Reference, child: Size, parent: Size, counting: Cou
   }
 }
 
-// The child is a created record that the parent's own references lead to.
+// The child is a created record that the parent's own references lead to. If the person named it,
+// or one on the way, then just the record before that one names it under a unique rule.
 spec fn closes_circle(reference: Reference, child: Size, parent: Size) -> Bool {
   opaque
 
@@ -85,7 +86,7 @@ spec fn closes_circle(reference: Reference, child: Size, parent: Size) -> Bool {
   reference.may_close_circle(child) and any stop: Stop {
     stop.place.table == reference.table.name
       and stop.place.index == child
-      and leads_to(reference.change, start, stop)
+      and leads_to(reference.change, :only_namers, start, stop)
   }
 }
 
@@ -304,6 +305,7 @@ fn check_circle(reference: Reference, trails: Trails, child: Size, parent: Size)
   claim if result { closes_circle(reference, child, parent) }
 
   if not reference.may_close_circle(child) { return false }
-  reached = trails.follow(reference.change, [Place { table: reference.key.table, index: parent }])
+  start = Place { table: reference.key.table, index: parent }
+  reached = trails.follow(reference.change, :only_namers, [start])
   reached.any(stop => stop.place.table == reference.table.name and stop.place.index == child)
 }

@@ -101,3 +101,30 @@ test "a circle may close on a record whose key was written twice" {
   twins = `{'id': 1, 'm': 6}, {'id': 1, 'm': null}, {'id': 5, 'm': null}, {'id': 6, 'm': 1}`
   expect allows_mates(`{'id': 1}, {'id': 1, 'm': null}`, twins, true)
 }
+
+// The verdict on a circle that closes on record 1, where these two records name the missing 6. The
+// reference `a` is under a unique rule and `b` isn't.
+fn allows_closing(first: Str, second: Str, is_direct: Bool) -> Bool {
+  rules = one_table(
+    `
+      "id": {"type": "integer", "unique": true},
+      "m": {"references": "t.id", "unique": true},
+      "a": {"references": "t.id", "optional": true},
+      "b": {"references": "t.id", "optional": true}
+      `,
+    `["id", "a"]`,
+  )
+
+  written = "\{'id': 1, 'm': null, {first}}, \{'id': 2, 'm': null, {second}}"
+  created = if is_direct { `{'id': 6, 'm': 1}` } else { `{'id': 6, 'm': 7}, {'id': 7, 'm': 1}` }
+
+  allows(rules, "\{'t': [{written}]}", "\{'t': [{written}, {created}]}")
+}
+
+test "a named parent closes a circle only on the one record that names it under a unique rule" {
+  is_direct = each(true, false)
+  expect allows_closing(`'a': 6`, "", is_direct)
+  expect allows_closing(`'a': 6`, each(`'b': 6`, `'a': '6'`, `'a': 6, '_invalid': 1`), is_direct)
+  expect not allows_closing(`'a': 6`, `'a': 6`, is_direct)
+  expect not allows_closing(`'b': 6`, each("", `'a': 6`), is_direct)
+}
