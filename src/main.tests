@@ -2,10 +2,11 @@
 import server/scenarios {
   CommandResult, check_all_or_nothing, check_concurrent, read_file, run_command, write_file,
 }
-import ./samples { accounts_source, shop_source }
+import ./samples { accounts_source, orders_source, shop_source }
 
 const broken = "\{\"teams\": [\{\"id\": 1}]}\n"
 const whole = "\{\"teams\": [\{\"id\": 1, \"name\": \"name-1\"}]}\n"
+const line_currency = `"type": "choice", "of": ["USD", "EUR", "GBP"], "default": "USD"`
 const added = "teams[0]: added name = \"name-1\"\n"
 
 // Runs a test's commands on a machine with a schema and one broken fixture.
@@ -112,6 +113,17 @@ test "a bad schema or command line stops the run" with scenarios {
     expect run("data") == CommandResult {
       exit_code: 2,
       stderr: "mend: data/schema.json: \"tables.teams.fields\": is needed\n",
+    }
+  })
+}
+
+test "so does a tie between fields of different types" with scenarios {
+  with_tool(() => {
+    write_file("data/schema.json", orders_source.replace(line_currency, `"type": "text"`))
+    expect run("data") == CommandResult {
+      exit_code: 2,
+      stderr: "mend: data/schema.json: \"tables.lines.fields.currency.same_as\": "
+        + "must name a field with the same type and limits, or the same parent key\n",
     }
   })
 }

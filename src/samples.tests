@@ -46,6 +46,24 @@ pub const chain_source = `
   } }
   `
 
+// A line is in its order's currency, though each has a default of its own.
+pub const orders_source = `
+  { "tables": {
+    "orders": { "fields": {
+      "id": { "type": "integer", "min": 1, "unique": true },
+      "currency": { "type": "choice", "of": ["USD", "EUR", "GBP"], "default": "EUR" },
+    } },
+    "lines": { "fields": {
+      "id": { "type": "integer", "min": 1, "unique": true },
+      "order_id": { "references": "orders.id" },
+      "currency": {
+        "type": "choice", "of": ["USD", "EUR", "GBP"], "default": "USD",
+        "same_as": "order_id.currency",
+      },
+    } },
+  } }
+  `
+
 pub fn shop() -> Schema { valid(shop_source) }
 
 pub fn valid(source: Str) -> Schema {

@@ -1,9 +1,9 @@
-// Reads a schema: its tables, their fields' types, their unique rules and their references.
+// Reads a schema: its tables, their fields' types, their unique rules, references and ties.
 import json
 import ./values { Kind, Lengths, Numbers, Value }
 
 // `marker` is the name of the member that marks a record as deliberately invalid.
-pub data Schema { tables: Map<Text, Table>, marker: Text }
+pub data Schema { tables: Map<Text, Table>, marker: Text, ties: List<Tie> = [] }
 
 // Each of `unique` names fields that no two records may have all in common.
 pub data Table { name: Text, fields: Map<Text, Field>, unique: List<List<Text>> }
@@ -12,6 +12,10 @@ pub data Table { name: Text, fields: Map<Text, Field>, unique: List<List<Text>> 
 pub data Field { name: Text, kind: Kind, is_required: Bool, default: Value?, parent: Column? }
 
 pub data Column { table: Text, field: Text }
+
+// A record's `child` field has to agree with the `parent` field of the record that its `reference`
+// names by `key`.
+pub data Tie { child: Column, reference: Text, key: Column, parent: Column }
 
 pub fn Schema.field(self, column: Column) -> read Field {
   @tables[column.table].fields[column.field]
@@ -59,7 +63,48 @@ pub fn parse(source: [u8]) -> Schema fails json.Error {
     tables[member.name] = table
   }
 
-  Schema { tables, marker }
+  var schema = Schema { tables, marker }
+  for column in schema.columns() {
+    same_as = declaration_of(column, all_tables).get("same_as") else continue
+    ties = if same_as.as_list() is none {
+      [read_tie(same_as, column, schema, all_tables)]
+    } else {
+      same_as.list(f: target => read_tie(target, column, schema, all_tables))
+    }
+
+    for tie in ties { schema.ties.push_unique(tie) }
+  }
+
+  schema
+}
+
+fn declaration_of(column: Column, tables: json.Node) -> json.Node {
+  tables.at(column.table).at("fields").at(column.field)
+}
+
+// Reads "owner_id.org_id". Either name may have dots of its own.
+fn read_tie(target: json.Node, child: Column, schema: Schema, tables: json.Node) -> Tie {
+  text = target.text()
+  for reference, field in schema.tables[child.table].fields {
+    key = field.parent else continue
+    name = text.strip_prefix("{reference}.") else continue
+    if reference == child.field or not schema.tables[key.table].fields.has(name) { continue }
+    parent = Column { table: key.table, field: name }
+    if not are_alike(child, parent, schema, tables) {
+      fail target.error("must name a field with the same type and limits, or the same parent key")
+    }
+
+    return Tie { child, reference, key, parent }
+  }
+
+  fail target.error("must be REFERENCE.FIELD: another field of this table, and one of its parent's")
+}
+
+fn are_alike(one: Column, other: Column, schema: Schema, tables: json.Node) -> Bool {
+  schema.field(one).parent == schema.field(other).parent
+    and schema.field(one).kind.has_same_values(schema.field(other).kind)
+    and declaration_of(one, tables).at("type").as_text()
+      == declaration_of(other, tables).at("type").as_text()
 }
 
 fn is_set(flag: json.Node) -> Bool { flag.opt_bool() else false }
@@ -77,7 +122,7 @@ fn read_rule(rule: json.Node, fields: json.Node) -> List<Text> {
 fn read_field(name: Str, declared: json.Node, tables: json.Node) -> Field {
   is_required = not is_set(declared.at("optional"))
   if declared.get("references") is some(target) {
-    declared.deny_unknown_names(["references", "optional", "unique"])
+    declared.deny_unknown_names(["references", "optional", "unique", "same_as"])
     parent = read_key(target, tables)
     return Field { name, kind: kind_of_key(parent, tables), is_required, default: none, parent }
   }
@@ -109,7 +154,7 @@ fn read_key(target: json.Node, tables: json.Node) -> Column {
 fn kind_of_key(first: Column, tables: json.Node) -> Kind {
   var key = first, seen = Set<Column>()
   loop {
-    declared = tables.at(key.table).at("fields").at(key.field)
+    declared = declaration_of(key, tables)
     target = declared.get("references") else return read_kind(declared)
     if seen.has(key) {
       fail target.error("leads in a circle, so the field has no type")
@@ -120,7 +165,7 @@ fn kind_of_key(first: Column, tables: json.Node) -> Kind {
   }
 }
 
-const common_options: List<Str> = ["type", "optional", "unique", "default"]
+const common_options: List<Str> = ["type", "optional", "unique", "default", "same_as"]
 
 fn read_kind(declared: json.Node) -> Kind {
   (kind, options): (Kind, List<Str>) = match declared.at("type").text() {

@@ -52,3 +52,51 @@ test mistake_in {
   `"a": {"type": "date"}`, `["a", "a"]`          => "unique[0]"
   `"a": {"type": "date"}`, `[]`                  => "unique[0]"
 }
+
+const keys = `
+  "id": {"type": "integer", "unique": true},
+  "code": {"type": "integer", "unique": true},
+  "up": {"references": "t.id"},
+  "up.by": {"references": "t.code"},
+  "size.max": {"type": "choice", "of": [1, "big"]},
+  `
+
+test "ties are read" {
+  field = `"a": {"type": "integer", "same_as": ["up.a", "up.by.id", "up.a"]}`
+  column = Column { table: "t", field: "a" }
+  id = Column { table: "t", field: "id" }
+  expect parse(`{"tables": {"t": {"fields": {` + keys + field + "}}}}").ties == [
+    Tie { child: column, reference: "up", key: id, parent: column },
+    Tie { child: column, reference: "up.by", key: Column { ..id, field: "code" }, parent: id },
+  ]
+}
+
+// Whether a field `a` with these options may have this `same_as`.
+fn may_tie(options: Str, same_as: Str) -> Bool {
+  path = mistake_in("{keys}\"a\": \{{options}, \"same_as\": {same_as}}")
+  expect path == "none" or path.starts_with("fields.a.same_as")
+  path == "none"
+}
+
+test may_tie {
+  `"type": "integer"`, `"up.id"`                                   => true
+  `"type": "integer", "optional": true, "default": 5`, `["up.id"]` => true
+  `"type": "integer"`, `[]`                                        => true
+  `"references": "t.id"`, `"up.up"`                                => true
+  `"type": "choice", "of": ["big", 1.0]`, `"up.size.max"`          => true
+  `"type": "choice", "of": ["big"]`, `"up.size.max"`               => false
+  `"type": "choice", "of": [1, 2, "big"]`, `"up.size.max"`         => false
+  `"type": "text"`, `"up.id"`                                      => false
+  `"type": "integer", "min": 1`, `"up.id"`                         => false
+  `"type": "decimal", "places": 0`, `"up.id"`                      => false
+  `"type": "integer"`, `"up.up"`                                   => false
+  `"references": "t.id"`, `"up.id"`                                => false
+  `"references": "t.code"`, `"up.up"`                              => false
+  `"references": "t.id"`, `"a.up"`                                 => false
+  `"type": "integer"`, `"id.id"`                                   => false
+  `"type": "integer"`, `"down.id"`                                 => false
+  `"type": "integer"`, `"up.none"`                                 => false
+  `"type": "integer"`, `"up"`                                      => false
+  `"type": "integer"`, `["up.id", 1]`                              => false
+  `"type": "integer"`, `null`                                      => false
+}

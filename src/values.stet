@@ -70,6 +70,12 @@ pub fn Kind.accepts(self, value: Value) -> Bool {
   }
 }
 
+// Whether the two allow just the same values. A choice's may be in any order.
+pub fn Kind.has_same_values(self, other: Kind) -> Bool {
+  (:choice(own), :choice(others)) = (self, other) else return self == other
+  own.all(choice => other.accepts(choice)) and others.all(choice => @accepts(choice))
+}
+
 // Returns a text that two values share if a database could take them for the same, as with 1, 1.0
 // and "1" in a column of numbers. Null has none, since it never clashes and refers to nothing.
 pub fn Kind.identity(self, value: Value) -> Text? {
