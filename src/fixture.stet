@@ -12,6 +12,17 @@ pub type Tables = Map<Text, List<Record>>
 // Where a record is.
 pub data Place { table: Text, index: Size }
 
+// One field of one record, whether or not it has a value.
+pub data Cell { place: Place, field: Text }
+
+pub fn Cell.new(column: Column, index: Size) -> Cell {
+  Cell { place: Place { table: column.table, index }, field: column.field }
+}
+
+pub fn Cell.value_in(self, tables: Tables) -> read Value? {
+  tables[@place.table][@place.index].cells.get(@field)
+}
+
 // Which of other records' values can bar a parent. The given ones are those that the person wrote,
 // and references to records that the person wrote or named. The rest are invented.
 pub type Counting = all_values | given_values
@@ -26,6 +37,12 @@ pub fn Record.is_marked(self, schema: Schema) -> Bool {
 // Returns what the field's value is compared by, or none if it's missing or null.
 pub fn Record.identity(self, field: Field) -> Text? {
   field.kind.identity(try @cells.get(field.name))
+}
+
+// Returns the identity of a value that fits its type. No tie applies to any other.
+pub fn Record.sound_identity(self, field: Field) -> Text? {
+  value = try @cells.get(field.name)
+  if field.kind.accepts(value) { field.kind.identity(value) } else { none }
 }
 
 // Returns the identity by which the reference `field`, which leads to `key`, would name a parent.

@@ -1,6 +1,7 @@
 // Finds where records break the schema. After mending, what's left takes a person to put right.
-import ./fixture { Record, Tables, identities_in, record_name }
+import ./fixture { Cell, Record, Tables, identities_in, record_name }
 import ./schema { Field, Schema, Table }
+import ./tie_pairs { Pair }
 import ./values { Value }
 
 pub data Flaw { table: Text, index: Size, fault: Fault }
@@ -10,6 +11,7 @@ pub type Fault =
   | misfit(field: Text, value: Value)
   | dangling(field: Text, value: Value)
   | repeated(rule: List<Text>, first: Size)
+  | at_odds(field: Text, value: Value, parent: Cell, parent_value: Value)
 
 pub fn Flaw.message(self) -> Text {
   problem = match @fault {
@@ -17,6 +19,10 @@ pub fn Flaw.message(self) -> Text {
     :misfit(field, value) => "{field} is {value.json}, which the schema doesn't allow"
     :dangling(field, value) => "{field} is {value.json}, which no parent has"
     :repeated(rule, first) => "has the same {rule.join(" and ")} as {record_name(@table, first)}"
+    :at_odds(field, value, parent, parent_value) => {
+      name = record_name(parent.place.table, parent.place.index)
+      "{field} is {value.json}, but is tied to {parent.field} of {name}, which is {parent_value.json}"
+    }
   }
 
   "{record_name(@table, @index)}: {problem}"
@@ -40,6 +46,7 @@ pub fn find(schema: Schema, tables: Tables) -> List<Flaw> {
     }
   }
 
+  flaws.append(tie_pairs.find(schema, tables).filter_map(pair => at_odds(pair, schema, tables)))
   flaws.sort_by(flaw => (flaw.table[..], flaw.index))
   flaws
 }
@@ -67,4 +74,14 @@ fn repeats(rule: [Text], table: Table, schema: Schema, records: [Record]) -> Lis
   }
 
   flaws
+}
+
+fn at_odds(pair: Pair, schema: Schema, tables: Tables) -> Flaw? {
+  Pair { tie, child, parent } = pair
+  kind = schema.field(tie.child).kind
+  value = try child.value_in(tables)
+  parent_value = try parent.value_in(tables)
+  if kind.identity(value) == kind.identity(parent_value) { return none }
+  fault = Fault.at_odds(child.field, value, parent, parent_value)
+  Flaw { table: child.place.table, index: child.place.index, fault }
 }

@@ -301,6 +301,7 @@ test "odd keys trip no audit, and leave nothing for a second run" (
     fields = match flaw.fault {
       :missing(field) | :misfit(field, _) | :dangling(field, _) => [field]
       :repeated(rule, _) => rule
+      :at_odds(field, _, _, _) => [field]
     }
 
     expect flaw.fault is :misfit(_, _) | :repeated(_, _)

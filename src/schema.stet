@@ -21,6 +21,10 @@ pub fn Schema.field(self, column: Column) -> read Field {
   @tables[column.table].fields[column.field]
 }
 
+pub fn Schema.reference_of(self, tie: Tie) -> read Field {
+  @tables[tie.child.table].fields[tie.reference]
+}
+
 // How many references lead from this field to one that has a type of its own.
 pub fn Schema.depth(self, column: Column) -> Int {
   if @field(column).parent is some(parent) { 1 + @depth(parent) } else { 0 }
