@@ -1,19 +1,27 @@
 // A file's records before and after mending, and the terms in which the audits speak of them.
-import ./fixture { Place, Record, Tables }
+import ./fixture { Cell, Place, Record, Tables }
 import ./named_keys { NamedKeys }
 import ./schema { Column, Field, Schema, Table }
+import ./tie_groups { Groups }
 
 pub data Change {
   schema: read Schema,
   before: read Tables,
   after: read Tables,
   named: NamedKeys,
+  groups: Groups,
   stand_in_keys: Set<(Column, Text)> = Set(),  // a key, and the identity that a stand-in has there
   namers: Map<(Column, Text), Set<Place>> = Map(),  // who names a wanted key under a unique rule
 }
 
 pub fn Change.new(schema: Schema, before: Tables, after: Tables) -> Change {
-  var change = Change { schema, before, after, named: NamedKeys(schema, before) }
+  named = NamedKeys(schema, before)
+  groups = Groups(schema, after, cell => {
+    before[cell.place.table].get(cell.place.index)?.cells.has(cell.field) == true
+      or (cell.identity_in(after, schema) is some(own) and named.is_wanted(cell.column(), own))
+  })
+
+  var change = Change { schema, before, after, named, groups }
   for key in schema.keys() {
     for index, record in after[key.table] {
       if not change.is_given(key.table, index) and record.identity(schema.field(key)) is some(own) {
@@ -65,9 +73,14 @@ pub fn Change.is_given(self, table: Text, index: Size) -> Bool {
   })
 }
 
-// Whether the value was added, and is anything but a reference to one of the person's records.
+// Whether the value was added, and is neither a copy nor a reference to one of the person's
+// records.
 pub fn Change.is_invented(self, table: Table, index: Size, field: Field) -> Bool {
   if @is_written(table.name, index, field.name) { return false }
+  if @groups.is_copy(Cell { place: Place { table: table.name, index }, field: field.name }) {
+    return false
+  }
+
   key = field.parent else return true
   @now(table.name)[index].identity(field) is some(identity) and @stand_in_keys.has((key, identity))
 }

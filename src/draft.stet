@@ -3,6 +3,7 @@ import ./fixture { Counting, Place, Record, Tables, record_name }
 import ./invent
 import ./schema { Column, Field, Schema }
 import ./sheet { Exhausted, Sheet }
+import ./ties { Clash, Sheets, Ties }
 import ./values { Value }
 
 // A stand-in is a parent that's created for a reference that was missing. Each table has its
@@ -11,7 +12,8 @@ type Draft {
   schema: read Schema,
   written: read Tables,
   closes_on_namers: Bool,  // whether a circle may close on the record that named a new parent
-  sheets: Map<Text, Sheet> = Map(),
+  ties: Ties,
+  sheets: Sheets = Map(),
   given: Map<Text, Size> = Map(),
   needed_by: Map<Place, Place> = Map(),  // for a new parent, the record that it was created for
   unfinished: Deque<Place> = Deque(),
@@ -23,9 +25,7 @@ pub data Stuck { table: Text, index: Size, field: Text }
 fn Stuck.place(self) -> Place { Place { table: @table, index: @index } }
 
 pub fn Stuck.message(self, written: Tables) -> Text {
-  is_written = @index < written[@table].size
-  record = if is_written { record_name(@table, @index) } else { "a new record in {@table}" }
-  "{record}: found no value for {@field} that keeps the unique rules"
+  "{@place().name(written)}: found no value for {@field} that keeps the unique rules"
 }
 
 // A reference names `value`, which no parent has, and the written record at `keyless` may be meant.
@@ -44,7 +44,7 @@ const max_retries = 10
 data Setback { stuck: Stuck, open: Int }
 
 // Returns the records with all that they lack.
-pub fn complete(schema: Schema, written: Tables) -> Tables fails Stuck | InDoubt {
+pub fn complete(schema: Schema, written: Tables) -> Tables fails Stuck | InDoubt | Clash {
   // Closing one circle on a record that named a parent may take what another circle needs.
   with_retries(schema, written, closes_on_namers: true) catch Stuck(_) {
     with_retries(schema, written, closes_on_namers: false)
@@ -52,11 +52,11 @@ pub fn complete(schema: Schema, written: Tables) -> Tables fails Stuck | InDoubt
 }
 
 fn with_retries(schema: Schema, written: Tables, closes_on_namers: Bool) -> Tables
-    fails Stuck | InDoubt {
+    fails Stuck | InDoubt | Clash {
   // A record may be stuck only because others took its values, so it gets one turn at going first.
   var favored = List<Stuck>(), furthest: Setback? = none, retries = 0
   loop {
-    var draft = Draft { schema, written, closes_on_namers }
+    var draft = Draft { schema, written, closes_on_namers, ties: Ties(schema, written) }
     return draft.attempt(favored.map(stuck => stuck.place())) catch Stuck(stuck) {
       var setback = Setback { stuck, open: draft.count_open() }
       if furthest is some(earlier) and earlier.open <= setback.open {
@@ -75,13 +75,17 @@ fn with_retries(schema: Schema, written: Tables, closes_on_namers: Bool) -> Tabl
 }
 
 // The last of `favored` gets the first choice of values.
-fn Draft.attempt(edit self, favored: [Place]) -> Tables fails Stuck | InDoubt {
-  for name, table in @schema.tables { @sheets[name] = Sheet(table, @written[name]) }
+fn Draft.attempt(edit self, favored: [Place]) -> Tables fails Stuck | InDoubt | Clash {
+  for name, table in @schema.tables {
+    followed = @schema.ties.filter(tie => tie.key.table == name).map(tie => tie.key.field)
+    @sheets[name] = Sheet(table, @written[name], followed)
+  }
 
   // A new parent's key may be a reference too, so the keys that lead furthest go first.
   by_depth = @schema.columns().sorted_by(column => @schema.depth(column))
   for key in reverse by_depth { @supply_named_parents(key) }
   for name, sheet in @sheets { @given[name] = sheet.records.size }
+  @ties.apply(@ties.try_copies(@sheets), edit @sheets)
 
   // Every record gets its keys before anything looks for a parent by them.
   places = @unmarked()
@@ -169,8 +173,10 @@ fn Draft.supply_named_parents(edit self, key: Column) {
   keyless = @unmarked().filter(place => place.table == key.table and @missing(place).has(field))
 
   // The others were created just now, for another key, so the person can't have meant them.
+  // If they have tied fields, the children that name the two keys might not agree.
   written = keyless.filter(place => place.index < @written[key.table].size)
-  candidates = if written.is_empty() { keyless[..] } else { written[..] }
+  has_ties = @schema.tables[key.table].fields.any((name, _) => @schema.is_tied(key.table, name))
+  candidates = if written.is_empty() and not has_ties { keyless[..] } else { written[..] }
   if candidates is [parent] and wanted.values() is [value] {
     return @sheets[key.table].add(parent.index, key.field, value, is_invented: false)
   }
@@ -238,9 +244,7 @@ fn Draft.link_early(edit self, child: Place) {
   for field in @missing(child) {
     if field.parent is none or not table.has_rule_on(field) { continue }
     must_wait = @missing(child).any(other => {
-      other != field
-        and invent.variety(other.kind) < count
-        and table.unique.any(rule => rule.has(field.name) and rule.has(other.name))
+      other != field and invent.variety(other.kind) < count and table.has_rule_on_both(field, other)
     })
 
     need = @need(child, field)

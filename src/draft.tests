@@ -8,6 +8,7 @@ fn completed(schema: Schema, text: Str) -> Text {
     return match e {
       Stuck(stuck) => stuck.message(written)
       InDoubt(doubt) => doubt.message()
+      Clash(clash) => clash.message(written)
     }
   }
 

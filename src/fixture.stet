@@ -23,8 +23,14 @@ pub fn Cell.value_in(self, tables: Tables) -> read Value? {
   tables[@place.table][@place.index].cells.get(@field)
 }
 
+pub fn Cell.column(self) -> Column { Column { table: @place.table, field: @field } }
+
+pub fn Cell.identity_in(self, tables: Tables, schema: Schema) -> Text? {
+  schema.field(@column()).kind.identity(try @value_in(tables))
+}
+
 // Which of other records' values can bar a parent. The given ones are those that the person wrote,
-// and references to records that the person wrote or named. The rest are invented.
+// their copies, and references to records that the person wrote or named. The rest are invented.
 pub type Counting = all_values | given_values
 
 pub data Fixture { root: Node, tables: Tables }
@@ -74,6 +80,15 @@ pub fn identities_in(column: Column, schema: Schema, tables: Tables) -> Set<Text
 
 // Names a record in a message, as in users[0].
 pub fn record_name(table: Str, index: Int) -> Text { "{table}[{index}]" }
+
+// Names a record in a message about a file that's left as it was written.
+pub fn Place.name(self, written: Tables) -> Text {
+  if @index < written[@table].size {
+    record_name(@table, @index)
+  } else {
+    "a new record in {@table}"
+  }
+}
 
 // Whatever isn't one of the schema's tables is passed over.
 pub fn parse(text: Str, schema: Schema) -> Fixture fails scan.ParseError {

@@ -13,6 +13,7 @@ import ./refusal_audit
 import ./schema { Schema }
 import ./splice
 import ./text_audit { Version }
+import ./ties
 import ./trails { Trails }
 
 // `additions` has a line about each, and `flaws` is what's still wrong with the written values.
@@ -56,7 +57,9 @@ spec fn is_sound(schema: Schema, before: Version, after: Version) -> Bool {
 spec fn has_grounds_to_refuse(schema: Schema, written: Tables) -> Bool {
   opaque
 
-  refusal_audit.is_in_doubt(schema, written) or refusal_audit.may_run_short(schema, written)
+  refusal_audit.is_in_doubt(schema, written)
+    or refusal_audit.may_run_short(schema, written)
+    or refusal_audit.has_contradiction(schema, written)
 }
 
 // Returns none if the file has none of the schema's tables.
@@ -114,6 +117,14 @@ fn complete(schema: Schema, written: Tables) -> Tables fails Refusal {
       draft.InDoubt(doubt) => {
         if not refusal_audit.is_in_doubt(schema, written) { panic("no reference is in doubt") }
         fail Refusal { reason: doubt.message() }
+      }
+      ties.Clash(clash) => {
+        if not refusal_audit.has_contradiction(schema, written)
+            and not refusal_audit.may_run_short(schema, written) {
+          panic("the ties can hold")
+        }
+
+        fail Refusal { reason: clash.message(written) }
       }
     }
   }

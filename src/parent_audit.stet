@@ -1,7 +1,7 @@
 // The promises about which parent an added reference goes to, and a check of them that runs before
 // any file is saved. It judges by the mended file, and shares no code with the search for parents.
 import ./change { Change }
-import ./fixture { Counting, Place, Record, key_of }
+import ./fixture { Cell, Counting, Place, Record, key_of }
 import ./schema { Column, Field, Table }
 import ./trails { Stop, Trails, leads_to }
 
@@ -95,9 +95,11 @@ fn Reference.parents(self) -> [Record] { @change.now(@key.table) }
 fn Reference.column(self) -> Column { Column { table: @table.name, field: @field.name } }
 fn Reference.key_in(self, parent: Size) -> Text? { key_of(@parents()[parent], @field, @key) }
 
-// Returns the identity of the child's reference, unless the person wrote it, or named it as a key.
+// Returns the identity of the child's reference, unless the person wrote it or named it as a key,
+// or it's a copy of such a one.
 fn Reference.picked_by(self, child: Size) -> Text? {
   if @change.is_written(@table.name, child, @field.name) { return none }
+  if @change.groups.is_copy(Cell(@column(), child)) { return none }
   identity = try @children()[child].identity(@field)
   if @change.named.is_wanted(@column(), identity) { none } else { identity }
 }
@@ -123,6 +125,7 @@ fn Reference.fixed_combination(self, rule: [Text], child: Size, parent: Size) ->
   has_way_out = rule.any(name => {
     @table.fields[name].parent is none
       and not @change.is_written(@table.name, child, name)
+      and not @change.schema.is_tied(@table.name, name)
       and @table.fields[name].kind.has_more_values_than(@children().size)
   })
 

@@ -1,8 +1,9 @@
 // The only grounds on which a well-formed file may be refused. They're worked out from the schema
 // and the written records alone, and know nothing of where the mending gave up.
-import ./fixture { Tables }
+import ./fixture { Record, Tables, identities_in }
 import ./named_keys { NamedKeys }
 import ./schema { Column, Schema }
+import ./tie_groups { Groups, tangled_columns }
 
 // References want keys that no record has, some records lack that key, and it isn't one of each.
 pub fn is_in_doubt(schema: Schema, written: Tables) -> Bool {
@@ -14,20 +15,53 @@ pub fn is_in_doubt(schema: Schema, written: Tables) -> Bool {
   })
 }
 
-// The file lacks something, and either a circle may never close or a unique rule has few values.
+// By the written references, some missing field would have to equal two different written values.
+pub fn has_contradiction(schema: Schema, written: Tables) -> Bool {
+  tables = with_named_parents(schema, written)
+  Groups(schema, tables, cell => cell.value_in(tables) is not none).has_contradiction()
+}
+
+// Supplies the keys that ties' references name. It's only right for a file that isn't in doubt.
+fn with_named_parents(schema: Schema, written: Tables) -> Tables {
+  var tables = written
+  for tie in schema.ties {
+    var present = identities_in(tie.key, schema, tables)
+    var keyless = tables[tie.key.table][..written[tie.key.table].size].find_where(
+      parent => lacks(parent, tie.key, schema)
+    )
+    for child in written[tie.child.table] {
+      identity = child.sound_identity(schema.reference_of(tie)) else continue
+      if child.is_marked(schema) or present.has(identity) { continue }
+      present.add(identity)
+      edit parents = tables[tie.key.table]
+      index = keyless.take() else parents.size
+      if index == parents.size { parents.push(Record { cells: Map() }) }
+      parents[index].cells[tie.key.field] = child.cells[tie.reference]
+    }
+  }
+
+  tables
+}
+
+// The file lacks something, and a circle may never close, a unique rule has few values or a tie is
+// tangled.
 pub fn may_run_short(schema: Schema, written: Tables) -> Bool {
   named = NamedKeys(schema, written)
   columns = schema.columns()
   columns.any(column => named.count_wanted(column) + count_lacking(column, schema, written) > 0)
     and (columns.any(column => is_in_tight_circle(column, schema))
-      or columns.any(column => is_scarce(column, schema, written)))
+      or columns.any(column => is_scarce(column, schema, written))
+      or not tangled_columns(schema).is_empty())
 }
 
 fn count_lacking(column: Column, schema: Schema, written: Tables) -> Int {
-  if not schema.field(column).is_required { return 0 }
-  written[column.table].count(record => {
-    not record.is_marked(schema) and not record.cells.has(column.field)
-  })
+  written[column.table].count(record => lacks(record, column, schema))
+}
+
+fn lacks(record: Record, column: Column, schema: Schema) -> Bool {
+  not record.cells.has(column.field)
+    and not record.is_marked(schema)
+    and schema.field(column).is_required
 }
 
 fn is_under_rule(column: Column, schema: Schema) -> Bool {

@@ -1,8 +1,9 @@
-import ./samples { chain_source, one_table, shop, valid }
+import ./samples { chain_source, one_table, shop, tenants_source, valid }
 
 fn grounds(rules: Schema, text: Str) -> Text {
   written = fixture.parse(text, rules).tables
   if is_in_doubt(rules, written) { return "doubt" }
+  if has_contradiction(rules, written) { return "contradiction" }
   if may_run_short(rules, written) { "shortage" } else { "none" }
 }
 
@@ -41,4 +42,24 @@ test "parents that may have to be created count toward a shortage" {
   rules = valid(chain_source.replace(`"integer"`, `"integer", "min": 1, "max": 3`))
   expect grounds(rules, `{"c": [{}, {}]}`) == "none"
   expect grounds(rules, `{"c": [{}, {}, {}, {}]}`) == "shortage"
+}
+
+fn with_owners(users: Str, projects: Str) -> Text {
+  grounds(valid(tenants_source()), "\{\"users\": [{users}], \"projects\": [{projects}]}")
+}
+
+const two_orgs = `{"owner_id": 1, "org_id": 1}, {"owner_id": 1, "org_id": 2}`
+
+test with_owners {
+  `{"id": 1}`, two_orgs                => "contradiction"
+  `{}`, two_orgs                       => "contradiction"
+  "", two_orgs                         => "contradiction"
+  `{"id": 1, "org_id": 1}`, two_orgs + `, {"owner_id": 1}` => "none"
+  `{"id": 1, "_invalid": 1}`, two_orgs => "none"
+  "", `{"owner_id": 1, "org_id": 1}, {"owner_id": 2, "org_id": 2}` => "none"
+  "", `{"owner_id": 1, "org_id": 1}, {"owner_id": 1, "org_id": 1.0}` => "none"
+}
+
+test "a tied field under a unique rule may run short" {
+  expect grounds(valid(tenants_source(`["org_id", "slug"]`)), `{"projects": [{}]}`) == "shortage"
 }

@@ -46,6 +46,34 @@ pub const chain_source = `
   } }
   `
 
+// Everything belongs to an org. `project_rules` are the unique rules of projects.
+pub fn tenants_source(project_rules: Str = "") -> Text {
+  `
+    { "tables": {
+      "orgs": { "fields": { "id": { "type": "integer", "min": 1, "unique": true } } },
+      "users": { "fields": {
+        "id": { "type": "integer", "min": 1, "unique": true },
+        "org_id": { "references": "orgs.id" },
+      } },
+      "projects": {
+        "fields": {
+          "id": { "type": "integer", "min": 1, "unique": true },
+          "org_id": { "references": "orgs.id", "same_as": "owner_id.org_id" },
+          "owner_id": { "references": "users.id" },
+          "slug": { "type": "text", "optional": true },
+        },
+        "unique": [RULES],
+      },
+      "tasks": { "fields": {
+        "id": { "type": "integer", "min": 1, "unique": true },
+        "org_id": { "references": "orgs.id", "same_as": ["project_id.org_id", "assignee_id.org_id"] },
+        "project_id": { "references": "projects.id" },
+        "assignee_id": { "references": "users.id", "optional": true },
+      } },
+    } }
+    `.replace("RULES", project_rules)
+}
+
 // A line is in its order's currency, though each has a default of its own.
 pub const orders_source = `
   { "tables": {

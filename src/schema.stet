@@ -40,10 +40,44 @@ pub fn Schema.keys(self) -> Set<Column> {
   Set.of(@columns().filter_map(column => @field(column).parent))
 }
 
+// Whether the field is at either end of a tie.
+pub fn Schema.is_tied(self, table: Str, field: Str) -> Bool {
+  @ties.any(tie => tie.child.is_at(table, field) or tie.parent.is_at(table, field))
+}
+
+fn Column.is_at(self, table: Str, field: Str) -> Bool { @table == table and @field == field }
+
+pub fn Schema.ties_through(self, table: Str, reference: Str) -> List<Tie> {
+  @ties.filter(tie => tie.child.table == table and tie.reference == reference)
+}
+
+pub fn Schema.carries_tie(self, table: Str, reference: Str) -> Bool {
+  @ties.any(tie => tie.child.table == table and tie.reference == reference)
+}
+
+// This column, and all that ties lead to from it in either direction.
+pub fn Schema.tied_with(self, first: Column) -> List<Column> {
+  var columns: List<Column> = [first], next = 0
+  while next < columns.size {
+    for tie in @ties {
+      if tie.child == columns[next] { columns.push_unique(tie.parent) }
+      if tie.parent == columns[next] { columns.push_unique(tie.child) }
+    }
+
+    next += 1
+  }
+
+  columns
+}
+
 // Whether the field is unique by itself.
 pub fn Table.is_unique(self, field: Field) -> Bool { @unique.has([field.name]) }
 
 pub fn Table.has_rule_on(self, field: Field) -> Bool { @unique.any(rule => rule.has(field.name)) }
+
+pub fn Table.has_rule_on_both(self, one: Field, other: Field) -> Bool {
+  @unique.any(rule => rule.has(one.name) and rule.has(other.name))
+}
 
 pub fn parse(source: [u8]) -> Schema fails json.Error {
   document = json.parse_with(source, json.Options { allow_comments: true })

@@ -7,6 +7,8 @@ import ./values { Value }
 pub type Sheet {
   pub readonly table: Table,
   pub readonly records: List<Record> = [],
+  followed: List<Text>,                           // the keys by which ties find their parents
+  holders: Map<(Text, Text), Set<Size>> = Map(),  // the records with an identity in one of those
   // For a unique rule's index and identities that are in use, whether any of those was invented.
   combinations: Map<(Size, List<Text>), Bool> = Map(),
   invented: Set<(Size, Text)> = Set(),  // a record's index, and a field under a unique rule
@@ -19,8 +21,8 @@ pub type Sheet {
 pub data Exhausted { field: Text }
 
 // Marked records belong here too, or a new value could clash with one and change how it fails.
-pub fn Sheet.new(table: Table, records: [Record]) -> Sheet {
-  var sheet = Sheet { table }
+pub fn Sheet.new(table: Table, records: [Record], followed: List<Text>) -> Sheet {
+  var sheet = Sheet { table, followed }
   for record in records { _ = sheet.push(record) }
   sheet
 }
@@ -43,6 +45,11 @@ pub fn Sheet.add(edit self, index: Size, field: Text, value: Value, is_invented:
 }
 
 fn Sheet.index_record(edit self, index: Size, record: Record) {
+  for key in @followed {
+    identity = record.identity(@table.fields[key]) else continue
+    @holders.get_or_insert((key, identity), Set()).add(index)
+  }
+
   for number, rule in @table.unique {
     if record.combination(@table, rule) is some(taken) {
       @combinations[(number, taken)] = rule.any(name => @invented.has((index, name)))
@@ -61,6 +68,10 @@ fn Sheet.index_record(edit self, index: Size, record: Record) {
 
 // Whether some record has a value with this identity, in a field that's under a unique rule.
 pub fn Sheet.is_used(self, field: Str, identity: Str) -> Bool { @used.has((field, identity)) }
+
+pub fn Sheet.holders_of(self, key: Str, identity: Str) -> List<Size> {
+  @holders.get((key, identity))?.keys() else []
+}
 
 pub fn Sheet.reserve(edit self, field: Text, identity: Text) { @reserved.add((field, identity)) }
 
@@ -104,6 +115,18 @@ pub fn Sheet.has_room_for(
 ) -> Bool {
   var trial = @records[index]
   trial.cells[field.name] = value
+  @admits(index, trial, field, others, counting)
+}
+
+// The same, where `trial` is the record with that value, and perhaps other new ones.
+pub fn Sheet.admits(
+  self,
+  index: Size,
+  trial: Record,
+  field: Field,
+  others: [Field],
+  counting: Counting,
+) -> Bool {
   @clash(trial, field, [], counting) is none
     and @search(trial, index, narrowest_first(others), counting) is :filled(_)
 }

@@ -1,0 +1,65 @@
+// For the audits, the groups of fields that the person left out and that ties make equal.
+import graph
+import ./fixture { Cell, Tables }
+import ./schema { Column, Schema, Tie }
+import ./tie_pairs
+
+// `sources` has the identities of the person's values that any of the members is tied to.
+pub data Group { members: List<Cell> = [], sources: Set<Text> = Set() }
+
+pub type Groups { roots: Map<Cell, Size> = Map(), by_root: Map<Size, Group> = Map() }
+
+pub fn Groups.new(schema: Schema, tables: Tables, is_own: fn(Cell) -> Bool) -> Groups {
+  var numbers = Map<Cell, Size>(), sets = graph.UnionFind(), sources = List<(Size, Text)>()
+  for pair in tie_pairs.find(schema, tables) {
+    var left_out = List<Size>(), source: Text? = none
+    for cell in [pair.child, pair.parent] {
+      if is_own(cell) {
+        source = cell.identity_in(tables, schema)
+      } else {
+        left_out.push(numbers.get_or_insert(cell, numbers.size))
+      }
+    }
+
+    if left_out is [one, other] { _ = sets.union(one, other) }
+    if left_out is [one] and source is some(identity) { sources.push((one, identity)) }
+  }
+
+  var groups = Groups {}
+  for cell, number in numbers {
+    root = sets.find(number)
+    groups.roots[cell] = root
+    groups.by_root.get_or_insert(root, Group {}).members.push(cell)
+  }
+
+  for (number, identity) in sources { groups.by_root[sets.find(number)].sources.add(identity) }
+  groups
+}
+
+fn Groups.of(self, cell: Cell) -> read Group? { @by_root.get(try @roots.get(cell)) }
+
+// Whether ties lead from this field, through others that were left out, to a value of the person's.
+pub fn Groups.is_copy(self, cell: Cell) -> Bool {
+  @of(cell) is some(group) and not group.sources.is_empty()
+}
+
+pub fn Groups.has_contradiction(self) -> Bool { @by_root.any((_, group) => group.sources.size > 1) }
+
+// The tied columns in which more can go wrong than that two of the person's values differ. That's
+// so where a tie has to do with a unique rule, a key or another tie.
+pub fn tangled_columns(schema: Schema) -> Set<Column> {
+  tangled = schema.ties.filter(tie => is_tangled(tie, schema))
+  Set.of(tangled.flat_map(tie => schema.tied_with(tie.child)))
+}
+
+fn is_tangled(tie: Tie, schema: Schema) -> Bool {
+  reference = Column { table: tie.child.table, field: tie.reference }
+  family = schema.tied_with(tie.child)
+  schema.is_tied(reference.table, reference.field)
+    or schema.keys().has(reference)
+    or schema.ties_through(reference.table, reference.field).count(t => family.has(t.child)) > 1
+    or family.any(column => {
+      schema.tables[column.table].has_rule_on(schema.field(column))
+        or schema.carries_tie(column.table, column.field)
+    })
+}

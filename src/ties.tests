@@ -1,0 +1,175 @@
+// These go through the whole mending, so that the audits judge each case too.
+import ./mend { Refusal }
+import ./samples { one_table, orders_source, tenants_source, valid }
+
+// Returns what's added to a file and then what's reported, or else why it's refused. The file is
+// given without its outer braces, and ' stands for a quote.
+fn outcome(rules: Schema, tables: Str) -> List<Text> {
+  text = "\{{tables.replace("'", "\"")}}"
+  result = mend.mend(rules, text) catch Refusal { reason } { return ["refused: {reason}"] }
+  mended = result else panic("the file has tables")
+  (mended.additions + mended.flaws.map(flaw => flaw.message())).map(line => line.replace("\"", "'"))
+}
+
+fn tenants(tables: Str, project_rules: Str = "") -> List<Text> {
+  outcome(valid(tenants_source(project_rules)), tables)
+}
+
+const slug_rule = `["org_id", "slug"]`
+const two_orgs = `'orgs': [{'id': 1}, {'id': 2}], `
+const a_user_each = two_orgs + `'users': [{'id': 1, 'org_id': 1}, {'id': 2, 'org_id': 2}], `
+const id = `"id": {"type": "integer", "unique": true}, `
+const up = `"up": {"references": "t.id", "optional": true}, `
+
+test "values travel from parent to child" {
+  expect tenants(
+    a_user_each + `
+      'projects': [{'id': 1, 'owner_id': 2}, {'id': 2, 'owner_id': 1}],
+      'tasks': [{'id': 1, 'project_id': 1}, {'id': 2, 'project_id': 2, 'assignee_id': 1}]
+      `
+  )
+    == [
+      "projects[0]: added org_id = 2",
+      "projects[1]: added org_id = 1",
+      "tasks[0]: added org_id = 2",
+      "tasks[1]: added org_id = 1",
+    ]
+}
+
+test "and from child to parent, through records that lack them and into created ones" {
+  expect tenants(
+    two_orgs + `
+      'users': [{'id': 1}],
+      'projects': [
+        {'id': 1, 'owner_id': 1}, {'id': 2, 'owner_id': 1}, {'id': 3, 'org_id': 1, 'owner_id': 7},
+      ],
+      'tasks': [{'id': 1, 'org_id': 2, 'project_id': 2}]
+      `
+  )
+    == [
+      "users[0]: added org_id = 2",
+      "users[1]: created with id = 7, org_id = 1",
+      "projects[0]: added org_id = 2",
+      "projects[1]: added org_id = 2",
+    ]
+}
+
+test "a copy comes ahead of a default" {
+  expect outcome(valid(orders_source), `
+    'orders': [{'id': 1, 'currency': 'GBP'}], 'lines': [{'id': 1, 'order_id': 1}]
+    `)
+    == ["lines[0]: added currency = 'GBP'"]
+}
+
+test "values are compared by meaning, and copied as they're spelled" {
+  rules = one_table(id + up + `"mail": {"type": "email", "same_as": "up.mail"}`)
+  expect outcome(rules, `
+    't': [{'id': 1}, {'id': 2, 'up': 1.0, 'mail': 'A@b'}, {'id': 3, 'up': 1, 'mail': 'a@B'}]
+    `)
+    == ["t[0]: added mail = 'A@b'"]
+}
+
+test "nothing is copied from a marked record, a null or a misfit, or through an optional field" {
+  rules = one_table(
+    id + up + `
+      "a": {"type": "integer", "same_as": "up.b"},
+      "b": {"type": "integer", "optional": true}
+      `
+  )
+  parent = each(`'b': 5, '_invalid': 1`, `'b': null`, `'b': '5'`, "")
+  records = "\{'id': 1, 'a': 0, {parent}}, \{'id': 2, 'up': 1}, \{'id': 3, 'up': 1, 'a': 5}"
+  expect outcome(rules, "'t': [{records}]").filter(line => line.contains("added"))
+    == ["t[1]: added a = 1"]
+}
+
+test "a copy may lead to a marked parent" {
+  expect tenants(`
+    'orgs': [{'id': 1}, {'id': 2, '_invalid': 1}],
+    'users': [{'id': 1, 'org_id': 2}], 'projects': [{'id': 1, 'owner_id': 1}]
+    `)
+    == ["projects[0]: added org_id = 2"]
+}
+
+// A record is in the same team as the one above it, and has that team's zone.
+fn teams() -> Schema {
+  one_table(
+    id + up + `
+      "team": {"references": "t.id", "same_as": "up.team"},
+      "zone": {"type": "integer", "same_as": "team.zone"}
+      `
+  )
+}
+
+const two_teams = `'t': [{'id': 1, 'team': 1, 'zone': 7}, {'id': 2, 'team': 2, 'zone': 8}, `
+
+test "a copied reference carries its own ties" {
+  expect outcome(teams(), two_teams + `{'id': 3, 'up': 2}]`) == ["t[2]: added team = 2, zone = 8"]
+  expect outcome(teams(), two_teams + `{'id': 3, 'up': 2, 'zone': 7}]`)
+    == ["refused: t[2]: team would lead to t[1], against the tie on zone"]
+}
+
+test "a field that would need two values of mine has the file refused" {
+  expect tenants(
+    a_user_each + `
+      'projects': [{'id': 1, 'org_id': 1, 'owner_id': 1}],
+      'tasks': [{'id': 1, 'project_id': 1, 'assignee_id': 2}]
+      `
+  )
+    == [
+      "refused: tasks[0]: org_id would have to be both 1 (as in projects[0]) and 2 (as in users[1])",
+    ]
+
+  expect tenants(`'projects': [{'org_id': 1, 'owner_id': 7}, {'org_id': 2, 'owner_id': 7}]`) == [
+    "refused: a new record in users: org_id would have to be both 1 (as in projects[0]) "
+      + "and 2 (as in projects[1])",
+  ]
+}
+
+test "so does a copy that breaks a unique rule, by itself or with another" {
+  first = each(`'org_id': 1`, "")
+  projects = "\{'owner_id': 1, 'slug': 'site', {first}}, \{'owner_id': 1, 'slug': 'site'}"
+  expect tenants("{a_user_each}'projects': [{projects}]", slug_rule) == [
+    "refused: projects[1]: org_id would have to be 1 (as in users[0]), which breaks a unique rule",
+  ]
+}
+
+test "values of mine that disagree are reported, and the rest is mended" {
+  expect tenants(
+    a_user_each + `
+      'projects': [{'id': 1, 'org_id': 2, 'owner_id': 1}, {'id': 2, 'owner_id': 1}]
+      `
+  )
+    == [
+      "projects[1]: added org_id = 1",
+      "projects[0]: org_id is 2, but is tied to org_id of users[0], which is 1",
+    ]
+}
+
+test "a marked child has no say" {
+  expect tenants(
+    two_orgs + `
+      'users': [{'id': 1}],
+      'projects': [
+        {'id': 1, 'org_id': 2, 'owner_id': 1, '_invalid': 'owner is in another org'},
+        {'id': 2, 'org_id': 1, 'owner_id': 1},
+      ]
+      `
+  ) == ["users[0]: added org_id = 1"]
+}
+
+test "parents that are named by different keys aren't made one, if they have a tied field" {
+  rules = one_table(
+    id + up + `
+      "code": {"type": "integer", "unique": true},
+      "by": {"references": "t.code", "optional": true},
+      "zone": {"type": "integer", "same_as": ["up.zone", "by.zone"]}
+      `
+  )
+  expect outcome(rules, `
+    't': [{'id': 1, 'code': 1, 'up': 7, 'zone': 1}, {'id': 2, 'code': 2, 'by': 7, 'zone': 2}]
+    `)
+    == [
+      "t[2]: created with id = 8, code = 7, zone = 2",
+      "t[3]: created with id = 7, code = 8, zone = 1",
+    ]
+}
