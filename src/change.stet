@@ -2,7 +2,7 @@
 import ./fixture { Cell, Place, Record, Tables }
 import ./named_keys { NamedKeys }
 import ./schema { Column, Field, Schema, Table }
-import ./tie_groups { Groups }
+import ./tie_groups { Groups, tangled_columns }
 
 pub data Change {
   schema: read Schema,
@@ -10,6 +10,7 @@ pub data Change {
   after: read Tables,
   named: NamedKeys,
   groups: Groups,
+  tangled: Set<Column>,
   stand_in_keys: Set<(Column, Text)> = Set(),  // a key, and the identity that a stand-in has there
   namers: Map<(Column, Text), Set<Place>> = Map(),  // who names a wanted key under a unique rule
 }
@@ -21,7 +22,7 @@ pub fn Change.new(schema: Schema, before: Tables, after: Tables) -> Change {
       or (cell.identity_in(after, schema) is some(own) and named.is_wanted(cell.column(), own))
   })
 
-  var change = Change { schema, before, after, named, groups }
+  var change = Change { schema, before, after, named, groups, tangled: tangled_columns(schema) }
   for key in schema.keys() {
     for index, record in after[key.table] {
       if not change.is_given(key.table, index) and record.identity(schema.field(key)) is some(own) {

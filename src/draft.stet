@@ -1,9 +1,11 @@
 // Works out what a file's records lack. It deals only in values, and leaves the text to layout.
-import ./fixture { Counting, Place, Record, Tables, record_name }
+part draft_ties
+
+import ./fixture { Cell, Counting, Place, Record, Tables, record_name }
 import ./invent
 import ./schema { Column, Field, Schema }
 import ./sheet { Exhausted, Sheet }
-import ./ties { Clash, Sheets, Ties }
+import ./ties { Clash, Entry, Sheets, Ties }
 import ./values { Value }
 
 // A stand-in is a parent that's created for a reference that was missing. Each table has its
@@ -12,11 +14,12 @@ type Draft {
   schema: read Schema,
   written: read Tables,
   closes_on_namers: Bool,  // whether a circle may close on the record that named a new parent
+  keys: Set<Column>,
   ties: Ties,
   sheets: Sheets = Map(),
   given: Map<Text, Size> = Map(),
   needed_by: Map<Place, Place> = Map(),  // for a new parent, the record that it was created for
-  unfinished: Deque<Place> = Deque(),
+  unfinished: [Deque<Place>; 3] = [Deque(), Deque(), Deque()],  // by the stage that they wait for
 }
 
 // A field of a record for which nothing could be found, so that the file can't be mended.
@@ -56,7 +59,8 @@ fn with_retries(schema: Schema, written: Tables, closes_on_namers: Bool) -> Tabl
   // A record may be stuck only because others took its values, so it gets one turn at going first.
   var favored = List<Stuck>(), furthest: Setback? = none, retries = 0
   loop {
-    var draft = Draft { schema, written, closes_on_namers, ties: Ties(schema, written) }
+    no_steps = Ties(schema, written)
+    var draft = Draft { schema, written, closes_on_namers, keys: schema.keys(), ties: no_steps }
     return draft.attempt(favored.map(stuck => stuck.place())) catch Stuck(stuck) {
       var setback = Setback { stuck, open: draft.count_open() }
       if furthest is some(earlier) and earlier.open <= setback.open {
@@ -92,9 +96,9 @@ fn Draft.attempt(edit self, favored: [Place]) -> Tables fails Stuck | InDoubt | 
   for place in places { @fill_ids(place) }
   for column in by_depth {
     field = @schema.field(column)
-    if field.parent is none or not @schema.tables[column.table].is_unique(field) { continue }
+    if not @is_due_with_keys(column) { continue }
     for place in places {
-      if place.table == column.table and @missing(place).has(field) { @link(place, field) }
+      if place.table == column.table and @missing(place).has(field) { @give_key(place, field) }
     }
   }
 
@@ -105,8 +109,8 @@ fn Draft.attempt(edit self, favored: [Place]) -> Tables fails Stuck | InDoubt | 
   for place in places { @link_early(place) }
 
   // Records with the least freedom go next, before others take the few values that suit them.
-  for place in places.sorted_by(place => @freedom(place)) { @finish(place) }
-  while @unfinished.pop_front() is some(place) { @finish(place) }
+  for place in places.sorted_by(place => @freedom(place)) { @advance(place, :untied) }
+  while @next_unfinished() is some((place, stage)) { @advance(place, stage) }
 
   var tables = Tables()
   for name, sheet in @sheets { tables[name] = sheet.records }
@@ -130,6 +134,10 @@ fn Draft.missing(self, place: Place) -> List<Field> {
   @schema.tables[place.table].fields.filter_map((name, field) => {
     if field.is_required and not @record(place).cells.has(name) { field } else { none }
   })
+}
+
+fn Draft.lacks(self, place: Place, field: Field) -> Bool {
+  not @record(place).cells.has(field.name)
 }
 
 // The missing fields that aren't references.
@@ -175,7 +183,7 @@ fn Draft.supply_named_parents(edit self, key: Column) {
   // The others were created just now, for another key, so the person can't have meant them.
   // If they have tied fields, the children that name the two keys might not agree.
   written = keyless.filter(place => place.index < @written[key.table].size)
-  has_ties = @schema.tables[key.table].fields.any((name, _) => @schema.is_tied(key.table, name))
+  has_ties = @schema.has_tied_field(key.table)
   candidates = if written.is_empty() and not has_ties { keyless[..] } else { written[..] }
   if candidates is [parent] and wanted.values() is [value] {
     return @sheets[key.table].add(parent.index, key.field, value, is_invented: false)
@@ -195,13 +203,40 @@ fn Draft.supply_named_parents(edit self, key: Column) {
   }
 }
 
-// Invents the fields that are unique by themselves, apart from references.
+// Invents the fields that are unique by themselves, apart from references and tied ones.
 fn Draft.fill_ids(edit self, place: Place) {
   table = @schema.tables[place.table]
-  @fill(place, @to_invent(place).filter(field => table.is_unique(field)))
+  @fill(
+    place,
+    @to_invent(place).filter(field => table.is_unique(field) and not @is_tied(place, field)),
+  )
+}
+
+// A unique reference comes with the keys. A field that has to do with a tie does only if it's a
+// key.
+fn Draft.is_due_with_keys(self, column: Column) -> Bool {
+  if @schema.is_tied(column.table, column.field)
+      or @schema.carries_tie(column.table, column.field) {
+    return @keys.has(column)
+  }
+
+  field = @schema.field(column)
+  field.parent is not none and @schema.tables[column.table].is_unique(field)
+}
+
+fn Draft.give_key(edit self, place: Place, field: Field) fails Stuck {
+  if not @lacks(place, field) { return }
+  if field.parent is not none {
+    @link(place, field)
+  } else if @is_tied(place, field) {
+    @settle(Cell { place, field: field.name })
+  } else {
+    @fill(place, [field])
+  }
 }
 
 fn Draft.finish(edit self, place: Place) {
+  if @schema.has_tied_field(place.table) { @finish_tied(place) }
   for field in @missing(place) {
     if field.parent is not none { @link(place, field) }
   }
@@ -218,6 +253,12 @@ fn Draft.fill(edit self, place: Place, fields: [Field]) {
 // A reference that a record lacks. `others` are the fields that have yet to be invented for it.
 data Need { child: Place, field: Field, key: Column, others: List<Field> }
 
+fn Need.cell(self) -> Cell { Cell { place: @child, field: @field.name } }
+
+fn Need.stuck(self) -> Stuck {
+  Stuck { table: @child.table, index: @child.index, field: @field.name }
+}
+
 fn Draft.need(self, child: Place, field: Field) -> Need {
   key = field.parent else panic("only a reference needs a parent")
   Need { child, field, key, others: @to_invent(child) }
@@ -230,9 +271,13 @@ fn Draft.link(edit self, child: Place, field: Field) fails Stuck {
   @attach(need, parent)
 }
 
-fn Draft.attach(edit self, need: Need, parent: Place) {
+fn Draft.attach(edit self, need: Need, parent: Place) fails Stuck {
   value = copy @record(parent).cells[need.key.field]
   is_invented = @is_stand_in(parent)
+  if @schema.has_tied_field(need.child.table) {
+    return @attach_tied(need, Entry { value, source: need.cell(), is_invented })
+  }
+
   @sheets[need.child.table].add(need.child.index, need.field.name, value, is_invented)
 }
 
@@ -243,6 +288,7 @@ fn Draft.link_early(edit self, child: Place) {
   count = @sheets[child.table].records.size
   for field in @missing(child) {
     if field.parent is none or not table.has_rule_on(field) { continue }
+    if not @lacks(child, field) or @stage_of(child, field) != :untied { continue }
     must_wait = @missing(child).any(other => {
       other != field and invent.variety(other.kind) < count and table.has_rule_on_both(field, other)
     })
@@ -281,6 +327,7 @@ fn Draft.suits(self, parent: Record, need: Need, counting: Counting = :all_value
     and parent.cells.get(need.key.field) is some(value)
     and need.field.kind.accepts(value)
     and @sheets[child.table].has_room_for(child.index, need.field, value, need.others, counting)
+    and @keeps_ties(need, value, counting)
 }
 
 // Returns the index that's suitable, unless there's none or there are several.
@@ -318,9 +365,7 @@ fn Draft.create_stand_in(edit self, need: Need) -> Place fails Stuck {
   // A circle of references that hasn't closed after going round twice is given up.
   rounds =
     (@waiting_for(child) + [child]).count(place => place.table == key.table and @is_stand_in(place))
-  if rounds >= 2 {
-    fail Stuck { table: child.table, index: child.index, field: field.name }
-  }
+  if rounds >= 2 { fail need.stuck() }
 
   // The child is about to take this parent's key, so that mustn't be one that the child can't have.
   for identity in @sheets[child.table].reserved_for(field.name) {
@@ -329,12 +374,13 @@ fn Draft.create_stand_in(edit self, need: Need) -> Place fails Stuck {
 
   parent = Place { table: key.table, index: @sheets[key.table].push(Record { cells: Map() }) }
   @needed_by[parent] = child
-  @unfinished.push_back(parent)
+  @postpone(parent, :untied)
+  if @schema.has_tied_field(key.table) { @ties.owe(Cell(key, parent.index)) }
   @fill_ids(parent)
-  if not @record(parent).cells.has(key.field) {
-    key_field = @schema.field(key)
-    if key_field.parent is none { @fill(parent, [key_field]) } else { @link(parent, key_field) }
+  for other in @to_invent(parent) {
+    if @keys.has(Column { table: key.table, field: other.name }) { @give_key(parent, other) }
   }
 
+  @give_key(parent, @schema.field(key))
   parent
 }

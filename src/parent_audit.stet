@@ -62,9 +62,23 @@ spec fn has_rival(reference: Reference, candidate: Size) -> Bool {
   any other in 0..reference.parents().size { other != candidate and reference.is_candidate(other) }
 }
 
+// Tied references with nothing to copy are picked as one, so what bars one bars them all.
+spec fn is_barred(reference: Reference, child: Size, parent: Size, counting: Counting) -> Bool {
+  opaque
+
+  is_barred_itself(reference, child, parent, counting) or any peer in reference.peers(child) {
+    is_barred_itself(reference.at(peer), peer.place.index, parent, counting)
+  }
+}
+
 // With this parent's key, the child would clash with another record under a rule that leaves it no
 // way out, or would have a key that a written reference names.
-spec fn is_barred(reference: Reference, child: Size, parent: Size, counting: Counting) -> Bool {
+spec fn is_barred_itself(
+  reference: Reference,
+  child: Size,
+  parent: Size,
+  counting: Counting,
+) -> Bool {
   opaque
 
   reference.is_kept_free(parent) or any rule in reference.table.unique {
@@ -77,9 +91,17 @@ spec fn is_barred(reference: Reference, child: Size, parent: Size, counting: Cou
   }
 }
 
+spec fn closes_circle(reference: Reference, child: Size, parent: Size) -> Bool {
+  opaque
+
+  closes_circle_itself(reference, child, parent) or any peer in reference.peers(child) {
+    closes_circle_itself(reference.at(peer), peer.place.index, parent)
+  }
+}
+
 // The child is a created record that the parent's own references lead to. If the person named it,
 // or one on the way, then just the record before that one names it under a unique rule.
-spec fn closes_circle(reference: Reference, child: Size, parent: Size) -> Bool {
+spec fn closes_circle_itself(reference: Reference, child: Size, parent: Size) -> Bool {
   opaque
 
   start = Place { table: reference.key.table, index: parent }
@@ -94,12 +116,20 @@ fn Reference.children(self) -> [Record] { @change.now(@table.name) }
 fn Reference.parents(self) -> [Record] { @change.now(@key.table) }
 fn Reference.column(self) -> Column { Column { table: @table.name, field: @field.name } }
 fn Reference.key_in(self, parent: Size) -> Text? { key_of(@parents()[parent], @field, @key) }
+fn Reference.peers(self, child: Size) -> List<Cell> { @change.groups.peers(Cell(@column(), child)) }
+
+// The reference in a column that's tied to this one, and so leads to the same key.
+fn Reference.at(self, cell: Cell) -> Reference {
+  table = @change.schema.tables[cell.place.table]
+  Reference { change: @change, table, field: table.fields[cell.field], key: @key }
+}
 
 // Returns the identity of the child's reference, unless the person wrote it or named it as a key,
-// or it's a copy of such a one.
+// or it's a copy of another.
 fn Reference.picked_by(self, child: Size) -> Text? {
   if @change.is_written(@table.name, child, @field.name) { return none }
-  if @change.groups.is_copy(Cell(@column(), child)) { return none }
+  cell = Cell(@column(), child)
+  if @change.groups.is_copy(cell) or @change.groups.is_follower(cell) { return none }
   identity = try @children()[child].identity(@field)
   if @change.named.is_wanted(@column(), identity) { none } else { identity }
 }
@@ -146,7 +176,9 @@ fn Reference.may_close_circle(self, child: Size) -> Bool {
 
 // A key that's a reference is left out, as a stand-in may get it only after another was created.
 fn Reference.must_be_shared(self) -> Bool {
-  not @table.has_rule_on(@field) and @change.schema.field(@key).parent is none
+  not @table.has_rule_on(@field)
+    and @change.schema.field(@key).parent is none
+    and not @change.tangled.has(@column())
 }
 
 pub fn passes(change: Change, trails: Trails) -> Bool {
@@ -165,9 +197,12 @@ pub fn passes(change: Change, trails: Trails) -> Bool {
 // Where to find things without a search. The candidates are all there, and the rest is verified.
 data Lookup {
   candidates: List<Size>,
-  parents: Map<Text, List<Size>>,                // the usable ones, by their keys
-  holders: Map<(List<Text>, List<Text>), Size>,  // the children, by a rule and what it compares
+  parents: Map<Text, List<Size>>,  // the usable ones, by their keys
+  holders: RuleHolders,
 }
+
+// The children and the records that are tied to them, by a table, a rule and what it compares.
+type RuleHolders = Map<(Text, List<Text>, List<Text>), Size>
 
 spec fn lists_candidates(lookup: Lookup, reference: Reference) -> Bool {
   (every parent in 0..reference.parents().size {
@@ -192,11 +227,16 @@ fn Lookup.new(reference: Reference) -> Lookup {
   Lookup { candidates, parents, holders: holders_for(reference) }
 }
 
-fn holders_for(reference: Reference) -> Map<(List<Text>, List<Text>), Size> {
-  var holders = Map<(List<Text>, List<Text>), Size>()
-  for rule in reference.table.unique.filter(rule => rule.has(reference.field.name)) {
-    for child, record in reference.children() {
-      if record.combination(reference.table, rule) is some(held) { holders[(rule, held)] = child }
+fn holders_for(reference: Reference) -> RuleHolders {
+  var holders = RuleHolders()
+  for column in reference.change.schema.tied_with(reference.column()) {
+    table = reference.change.schema.tables[column.table]
+    for rule in table.unique.filter(rule => rule.has(column.field)) {
+      for index, record in reference.change.now(table.name) {
+        if record.combination(table, rule) is some(held) {
+          holders[(table.name, rule, held)] = index
+        }
+      }
     }
   }
 
@@ -290,10 +330,25 @@ fn check_barred(
 ) -> Bool {
   claim if result { is_barred(reference, child, parent, counting) }
 
+  check_barred_itself(reference, lookup, child, parent, counting)
+    or reference.peers(child).any(peer => {
+      check_barred_itself(reference.at(peer), lookup, peer.place.index, parent, counting)
+    })
+}
+
+fn check_barred_itself(
+  reference: Reference,
+  lookup: Lookup,
+  child: Size,
+  parent: Size,
+  counting: Counting,
+) -> Bool {
+  claim if result { is_barred_itself(reference, child, parent, counting) }
+
   if reference.is_kept_free(parent) { return true }
   for rule in reference.table.unique {
     wanted = reference.fixed_combination(rule, child, parent) else continue
-    other = lookup.holders.get((rule, wanted)) else continue
+    other = lookup.holders.get((reference.table.name, rule, wanted)) else continue
     if other != child
         and reference.children()[other].combination(reference.table, rule) == wanted
         and reference.counts(other, rule, counting) {
@@ -306,6 +361,14 @@ fn check_barred(
 
 fn check_circle(reference: Reference, trails: Trails, child: Size, parent: Size) -> Bool {
   claim if result { closes_circle(reference, child, parent) }
+
+  check_circle_itself(reference, trails, child, parent) or reference.peers(child).any(peer => {
+    check_circle_itself(reference.at(peer), trails, peer.place.index, parent)
+  })
+}
+
+fn check_circle_itself(reference: Reference, trails: Trails, child: Size, parent: Size) -> Bool {
+  claim if result { closes_circle_itself(reference, child, parent) }
 
   if not reference.may_close_circle(child) { return false }
   start = Place { table: reference.key.table, index: parent }

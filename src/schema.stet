@@ -45,6 +45,10 @@ pub fn Schema.is_tied(self, table: Str, field: Str) -> Bool {
   @ties.any(tie => tie.child.is_at(table, field) or tie.parent.is_at(table, field))
 }
 
+pub fn Schema.has_tied_field(self, table: Str) -> Bool {
+  @ties.any(tie => tie.child.table == table or tie.parent.table == table)
+}
+
 fn Column.is_at(self, table: Str, field: Str) -> Bool { @table == table and @field == field }
 
 pub fn Schema.ties_through(self, table: Str, reference: Str) -> List<Tie> {

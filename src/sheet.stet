@@ -52,7 +52,7 @@ fn Sheet.index_record(edit self, index: Size, record: Record) {
 
   for number, rule in @table.unique {
     if record.combination(@table, rule) is some(taken) {
-      @combinations[(number, taken)] = rule.any(name => @invented.has((index, name)))
+      @combinations[(number, taken)] = rule.any(name => @is_invented(index, name))
     }
 
     for name in rule {
@@ -69,6 +69,14 @@ fn Sheet.index_record(edit self, index: Size, record: Record) {
 // Whether some record has a value with this identity, in a field that's under a unique rule.
 pub fn Sheet.is_used(self, field: Str, identity: Str) -> Bool { @used.has((field, identity)) }
 
+pub fn Sheet.is_reserved(self, field: Str, identity: Str) -> Bool {
+  @reserved.has((field, identity))
+}
+
+pub fn Sheet.is_invented(self, index: Size, field: Str) -> Bool { @invented.has((index, field)) }
+
+pub fn Sheet.highest_in(self, field: Str) -> Int? { @highest.get(field) }
+
 pub fn Sheet.holders_of(self, key: Str, identity: Str) -> List<Size> {
   @holders.get((key, identity))?.keys() else []
 }
@@ -84,19 +92,20 @@ pub fn Sheet.reserved_for(self, field: Str) -> List<Text> {
 // clashes it takes the one that was settled first, which lets the search go back furthest.
 fn Sheet.clash(
   self,
+  index: Size,
   trial: Record,
   field: Field,
   chosen: [Field],
   counting: Counting,
 ) -> List<Size>? {
-  if trial.identity(field) is some(identity) and @reserved.has((field.name, identity)) { return [] }
+  if trial.identity(field) is some(identity) and @is_reserved(field.name, identity) { return [] }
 
   var clashes = List<List<Size>>()
   for number, rule in @table.unique {
     if not rule.has(field.name) { continue }
     wanted = trial.combination(@table, rule) else continue
     is_invented = @combinations.get((number, wanted)) else continue
-    if counting == :all_values or not is_invented {
+    if counting == :all_values or not (is_invented or rule.any(name => @is_invented(index, name))) {
       clashes.push(rule.filter_map(name => chosen.find_where(other => other.name == name)))
     }
   }
@@ -127,7 +136,7 @@ pub fn Sheet.admits(
   others: [Field],
   counting: Counting,
 ) -> Bool {
-  @clash(trial, field, [], counting) is none
+  @clash(index, trial, field, [], counting) is none
     and @search(trial, index, narrowest_first(others), counting) is :filled(_)
 }
 
@@ -173,7 +182,7 @@ fn Sheet.search(
   while invent.candidate(field, start, attempt) is some(value) {
     attempt += 1
     trial.cells[field.name] = value
-    if @clash(trial, field, fields[..next], counting) is some(positions) {
+    if @clash(index, trial, field, fields[..next], counting) is some(positions) {
       in_the_way.extend(positions)
       continue
     }

@@ -43,6 +43,17 @@ pub fn Groups.is_copy(self, cell: Cell) -> Bool {
   @of(cell) is some(group) and not group.sources.is_empty()
 }
 
+// One member stands for a group that has nothing to copy, and the others follow it.
+pub fn Groups.is_follower(self, cell: Cell) -> Bool {
+  @of(cell) is some(group) and group.members[0] != cell
+}
+
+// The other members of a field's group.
+pub fn Groups.peers(self, cell: Cell) -> List<Cell> {
+  group = @of(cell) else return []
+  group.members.filter(member => member != cell)
+}
+
 pub fn Groups.has_contradiction(self) -> Bool { @by_root.any((_, group) => group.sources.size > 1) }
 
 // The tied columns in which more can go wrong than that two of the person's values differ. That's

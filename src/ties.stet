@@ -1,7 +1,7 @@
 // Keeps a file's tied fields in agreement while it's being mended. A step is first tried, which
 // works out all that follows from it and changes nothing, and may then be taken.
 import ./fixture { Cell, Counting, Place, Record, Tables }
-import ./schema { Field, Schema, Tie }
+import ./schema { Column, Field, Schema, Tie }
 import ./sheet { Sheet }
 import ./values { Value }
 
@@ -18,9 +18,21 @@ pub type Step { entries: Map<Cell, Entry> = Map(), links: Map<Cell, List<Link>> 
 
 // A field is open if it has yet to get its value. After each step, none that's open is linked to
 // one that isn't, so the open ones form groups that each get one value.
-pub type Ties { schema: read Schema, written: read Tables, taken: Step = Step {} }
+pub type Ties {
+  schema: read Schema,
+  written: read Tables,
+  ruled: Set<Column>,  // the columns whose groups may have a member under a unique rule
+  taken: Step = Step {},
+  owed: Set<Cell> = Set(),  // optional fields that are to get a value all the same
+}
 
-pub fn Ties.new(schema: Schema, written: Tables) -> Ties { Ties { schema, written } }
+pub fn Ties.new(schema: Schema, written: Tables) -> Ties {
+  ruled = schema.ties.map(tie => schema.tied_with(tie.child)).filter(columns => {
+    columns.any(column => schema.tables[column.table].has_rule_on(schema.field(column)))
+  })
+
+  Ties { schema, written, ruled: Set.of(ruled.flat_map(columns => columns)) }
+}
 
 // Why a field can't be given what its ties ask for.
 pub data Clash { cell: Cell, problem: Problem }
@@ -28,6 +40,7 @@ pub data Clash { cell: Cell, problem: Problem }
 pub type Problem =
   | two_values(Entry, Entry)
   | repeats(Entry)
+  | no_common_value
   | joins_unequal(field: Text, parent: Place)
 
 pub fn Clash.message(self, written: Tables) -> Text {
@@ -35,6 +48,7 @@ pub fn Clash.message(self, written: Tables) -> Text {
     :two_values(one, other) =>
       "would have to be both {@describe(one, written)} and {@describe(other, written)}"
     :repeats(entry) => "would have to be {@describe(entry, written)}, which breaks a unique rule"
+    :no_common_value => "would have to equal another record's, which breaks a unique rule"
     :joins_unequal(field, parent) =>
       "would lead to {parent.name(written)}, against the tie on {field}"
   }
@@ -58,6 +72,39 @@ pub fn Ties.try_copies(self, sheets: Sheets) -> Step fails Clash {
 
   trial.conclude()
 }
+
+// Tries giving a value to an open field.
+pub fn Ties.try_value(self, sheets: Sheets, entry: Entry, counting: Counting = :all_values) -> Step
+    fails Clash {
+  var trial = Trial { ties: self, sheets, counting }
+  trial.put(entry.source, entry)
+  trial.conclude()
+}
+
+// An open field, and all that have to get the same value.
+pub fn Ties.group(self, cell: Cell) -> List<Cell> { @group_after(Step {}, cell) }
+
+fn Ties.group_after(self, step: Step, first: Cell) -> List<Cell> {
+  var group: List<Cell> = [first], seen = Set.of(group), next = 0
+  while next < group.size {
+    for link in @links_at(step, group[next]) {
+      for cell in [link.child, link.parent] {
+        if not seen.has(cell) { group.push(cell) }
+        seen.add(cell)
+      }
+    }
+
+    next += 1
+  }
+
+  group
+}
+
+fn Ties.links_at(self, step: Step, cell: Cell) -> List<Link> {
+  (@taken.links.get(cell) else []) + (step.links.get(cell) else [])
+}
+
+pub fn Ties.owe(edit self, cell: Cell) { @owed.add(cell) }
 
 pub fn Ties.apply(edit self, take step: Step, edit sheets: Sheets) {
   for cell, entry in step.entries {
@@ -94,7 +141,7 @@ fn Trial.entry(self, cell: Cell) -> Entry? {
 }
 
 fn Trial.takes_part(self, cell: Cell) -> Bool {
-  entry = @entry(cell) else return @field(cell).is_required
+  entry = @entry(cell) else return @field(cell).is_required or @ties.owed.has(cell)
   @field(cell).kind.accepts(entry.value)
 }
 
@@ -129,8 +176,7 @@ fn Trial.link(edit self, tie: Tie, child: Size, parent: Size) {
 // A reference that's put in brings its own ties into play.
 fn Trial.put(edit self, cell: Cell, entry: Entry) {
   @step.entries[cell] = entry
-  for link in @ties.taken.links.get(cell) else [] { @ahead.push_back(link) }
-  for link in @step.links.get(cell) else [] { @ahead.push_back(link) }
+  for link in @ties.links_at(@step, cell) { @ahead.push_back(link) }
   for tie in @ties.schema.ties_through(cell.place.table, cell.field) {
     @follow(tie, cell.place.index)
   }
@@ -139,7 +185,12 @@ fn Trial.put(edit self, cell: Cell, entry: Entry) {
 // Passes values on as far as they go, and checks where they end up.
 fn Trial.conclude(edit self) -> Step fails Clash {
   while @ahead.pop_front() is some(link) {
-    match (@entry(link.child), @entry(link.parent)) {
+    ends = (@entry(link.child), @entry(link.parent))
+    if @counting == :given_values and (ends.0?.is_invented == true or ends.1?.is_invented == true) {
+      continue
+    }
+
+    match ends {
       (some(own), some(other)) => @compare(link, own, other)
       (some(own), none) => @put(link.parent, own)
       (none, some(other)) => @put(link.child, other)
@@ -191,28 +242,58 @@ fn Trial.is_admitted(self, cell: Cell) -> Bool {
   sheet.admits(cell.place.index, record, field, others, @counting)
 }
 
-// Two records may clash only once both have their new values.
+// Two records may clash only once both have their new values, or once a group gets its one value.
 fn Trial.check_among_themselves(self) fails Clash {
-  var first_with = Map<(Text, Size, List<Text>), Size>()
-  for cell, entry in @step.entries {
+  groups = @groups_at_risk()
+  var first_with = Map<(Text, Size, List<Part>), Size>()
+  for cell in @step.entries.keys() + groups.keys() {
     Place { table, index } = cell.place
     for number, rule in @sheets[table].table.unique {
-      if not rule.has(cell.field) { continue }
-      combination = @combination(cell.place, rule) else continue
-      if first_with.get_or_insert((table, number, combination), index) != index {
-        fail Clash { cell, problem: :repeats(entry) }
+      if not rule.has(cell.field) or not @counts(cell.place, rule, groups) { continue }
+      parts = rule.filter_map(field => @part(Cell { place: cell.place, field }, groups))
+      if parts.size == rule.size
+          and first_with.get_or_insert((table, number, parts), index) != index {
+        problem = @step.entries.get(cell).map(entry => Problem.repeats(entry))
+        fail Clash { cell, problem: problem else :no_common_value }
       }
     }
   }
 }
 
-// What a rule will compare, if that's known yet.
-fn Trial.combination(self, place: Place, rule: [Text]) -> List<Text>? {
-  var identities = List<Text>()
-  for field in rule {
-    cell = Cell { place, field }
-    identities.push(try @field(cell).kind.identity((try @entry(cell)).value))
+// What a rule will compare in one field: a value's identity, or whatever a group gets.
+type Part = known(Text) | shared(group: Size)
+
+fn Trial.part(self, cell: Cell, groups: Map<Cell, Size>) -> Part? {
+  entry = @entry(cell) else return :shared(try groups.get(cell))
+  :known(try @field(cell).kind.identity(entry.value))
+}
+
+// Numbers the open groups that this step enlarges, or whose members gain a value under a rule.
+fn Trial.groups_at_risk(self) -> Map<Cell, Size> {
+  var groups = Map<Cell, Size>()
+  if @ties.ruled.is_empty() { return groups }
+  var starts = @step.links.keys()
+  for cell, _ in @step.entries {
+    for rule in @sheets[cell.place.table].table.unique {
+      if rule.has(cell.field) {
+        starts.append(rule.map(field => Cell { place: cell.place, field }))
+      }
+    }
   }
 
-  identities
+  for number, start in starts {
+    if groups.has(start) or not @ties.ruled.has(start.column()) { continue }
+    if @entry(start) is not none or not @takes_part(start) { continue }
+    for cell in @ties.group_after(@step, start) { groups[cell] = number }
+  }
+
+  groups
+}
+
+// A group's value may turn out to be an invented one, so it doesn't count against a new value.
+fn Trial.counts(self, place: Place, rule: [Text], groups: Map<Cell, Size>) -> Bool {
+  if @counting == :all_values { return true }
+  cells = rule.map(field => Cell { place, field })
+  not rule.any(field => @sheets[place.table].is_invented(place.index, field))
+    and not (cells.any(cell => groups.has(cell)) and cells.any(cell => @step.entries.has(cell)))
 }

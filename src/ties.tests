@@ -173,3 +173,86 @@ test "parents that are named by different keys aren't made one, if they have a t
       "t[3]: created with id = 7, code = 8, zone = 1",
     ]
 }
+
+test "fields with nothing to copy get the first default in the schema" {
+  expect outcome(valid(orders_source), `
+    'orders': [{'id': 1, 'currency': 'GBP'}, {'id': 2}, {'id': 3}],
+    'lines': [
+      {'id': 1, 'order_id': 1}, {'id': 2, 'order_id': 2, 'currency': 'GBP'},
+      {'id': 3, 'order_id': 2}, {'id': 4, 'order_id': 3},
+    ]
+    `)
+    == [
+      "orders[1]: added currency = 'GBP'",
+      "orders[2]: added currency = 'EUR'",
+      "lines[0]: added currency = 'GBP'",
+      "lines[2]: added currency = 'GBP'",
+      "lines[3]: added currency = 'EUR'",
+    ]
+}
+
+test "or the only default, whichever of them has it" {
+  rules = valid(orders_source.replace(`, "default": "EUR"`, "").replace(`: "USD"`, `: "GBP"`))
+  expect outcome(rules, `'orders': [{'id': 1}], 'lines': [{'id': 1, 'order_id': 1}]`)
+    == ["orders[0]: added currency = 'GBP'", "lines[0]: added currency = 'GBP'"]
+}
+
+const lacking_orgs = `'users': [{'id': 1}], 'projects': [{'id': 1, 'owner_id': 1}]`
+
+test "references with nothing to copy get the only parent, or else one new one" {
+  expect tenants(`'orgs': [{'id': 5}], ` + lacking_orgs)
+    == ["users[0]: added org_id = 5", "projects[0]: added org_id = 5"]
+  expect tenants(two_orgs + lacking_orgs) == [
+    "orgs[2]: created with id = 3",
+    "users[0]: added org_id = 3",
+    "projects[0]: added org_id = 3",
+  ]
+}
+
+test "their parent has to suit them all" {
+  expect tenants(
+    two_orgs + `
+      'users': [{'id': 1}, {'id': 2, 'org_id': 1}],
+      'projects': [
+        {'id': 1, 'owner_id': 1, 'slug': 'site'},
+        {'id': 2, 'owner_id': 2, 'slug': 'site', 'org_id': 1},
+      ]
+      `,
+    slug_rule,
+  ) == ["users[0]: added org_id = 2", "projects[0]: added org_id = 2"]
+}
+
+// A record's `seat` is the `number` of the one above it.
+fn seats(options: Str) -> Schema {
+  number = "\"number\": \{\"type\": \"integer\"{options}}"
+  one_table(
+    id + up + `"seat": {"type": "integer", "unique": true, "same_as": "up.number"}, ` + number
+  )
+}
+
+test "and so does an invented value" {
+  expect outcome(seats(`, "default": 4`), `
+    't': [{'id': 1, 'seat': 4}, {'id': 2, 'up': 1, 'number': 0}]
+    `)
+    == ["t[0]: added number = 5", "t[1]: added seat = 5"]
+}
+
+test "the file is refused if they can't have one value" {
+  expect outcome(seats(""), `'t': [{'id': 1}, {'id': 2, 'up': 1}, {'id': 3, 'up': 1}]`)
+    == ["refused: t[2]: seat would have to equal another record's, which breaks a unique rule"]
+}
+
+test "a tied default doesn't single out a parent" {
+  rules = one_table(
+    id + up + `
+      "kind": {"type": "choice", "of": ["home", "work"], "default": "home", "same_as": "up.kind"},
+      "of": {"references": "t.id"}
+      `,
+    `["of", "kind"]`,
+  )
+
+  lines = outcome(rules, `
+    't': [{'id': 1, 'of': null}, {'id': 2, 'up': 1}, {'of': 1, 'kind': 'home', '_invalid': 1}]
+    `)
+  expect lines.has("t[1]: added of = 3, kind = 'home'")
+}

@@ -1,0 +1,125 @@
+// The choices that have to do with ties. They're put off for as long as a value of the person's
+// may yet arrive.
+part of draft
+
+// What's chosen first: fields that aren't tied, then tied references that carry ties of their own,
+// and then the other tied fields.
+type Stage = untied | carrying | tied
+
+fn Draft.is_tied(self, place: Place, field: Field) -> Bool {
+  @schema.is_tied(place.table, field.name)
+}
+
+// A field that a unique rule pairs with an open tied one waits with it, unless it carries a tie.
+fn Draft.stage_of(self, place: Place, field: Field) -> Stage {
+  if not @schema.has_tied_field(place.table) { return :untied }
+  carries_tie = @schema.carries_tie(place.table, field.name)
+  if @is_tied(place, field) {
+    return if carries_tie { :carrying } else { :tied }
+  }
+
+  table = @schema.tables[place.table]
+  is_paired =
+    @missing(place).any(other => @is_tied(place, other) and table.has_rule_on_both(field, other))
+  if is_paired and not carries_tie { :tied } else { :untied }
+}
+
+fn Draft.postpone(edit self, place: Place, stage: Stage) {
+  @unfinished[Int(stage)].push_back(place)
+}
+
+fn Draft.next_unfinished(edit self) -> (Place, Stage)? {
+  for stage in Stage.all {
+    if @unfinished[Int(stage)].pop_front() is some(place) { return (place, stage) }
+  }
+
+  none
+}
+
+// Gives a record what's due by this stage, and puts off the rest.
+fn Draft.advance(edit self, place: Place, stage: Stage) fails Stuck {
+  if stage == :tied or not @schema.has_tied_field(place.table) { return @finish(place) }
+  @link_up_to(place, stage)
+
+  // As ever, a value is invented after the references that a rule pairs it with.
+  table = @schema.tables[place.table]
+  open = @missing(place).filter(field => field.parent is not none or @is_tied(place, field))
+  @fill(place, @to_invent(place).filter(field => {
+    not open.any(other => other == field or table.has_rule_on_both(field, other))
+  }))
+
+  if not open.is_empty() { @postpone(place, Stage.all[Int(stage) + 1]) }
+}
+
+// One reference may bring another as a copy.
+fn Draft.link_up_to(edit self, place: Place, stage: Stage) fails Stuck {
+  references = @missing(place).filter(field => field.parent is not none)
+  for field in references.sorted_by(field => Int(@stage_of(place, field))) {
+    if @lacks(place, field) and Int(@stage_of(place, field)) <= Int(stage) { @link(place, field) }
+  }
+}
+
+// Gives a record its references and its tied values.
+fn Draft.finish_tied(edit self, place: Place) fails Stuck {
+  @link_up_to(place, :tied)
+  for field in @to_invent(place) {
+    if @is_tied(place, field) and @lacks(place, field) {
+      @settle(Cell { place, field: field.name })
+    }
+  }
+}
+
+// Invents one value for an open field and its group.
+fn Draft.settle(edit self, cell: Cell) fails Stuck {
+  group = @ties.group(cell)
+  (field, start) = @way_to_invent(group)
+  var attempt = 0
+  while invent.candidate(field, start, attempt) is some(value) {
+    attempt += 1
+    step = @ties.try_value(@sheets, Entry { value, source: cell, is_invented: true }) catch _ {
+      // If a value that nothing has won't do, then none will.
+      if group.all(member => @is_free(member, value)) { break }
+      continue
+    }
+
+    return @ties.apply(step, edit @sheets)
+  }
+
+  fail Stuck { table: cell.place.table, index: cell.place.index, field: cell.field }
+}
+
+// A group's values are those of its first field in the schema that has a default, or else its
+// first.
+fn Draft.way_to_invent(self, group: [Cell]) -> (Field, invent.Start) {
+  columns = @schema.columns()
+  lead = group.min_by(cell => {
+    column = cell.column()
+    (
+      @schema.field(column).default is none,
+      columns.find(column) else panic("it's in the schema"),
+      cell.place.index,
+    )
+  }) else panic("a group has a member")
+
+  highest = group.filter_map(cell => @sheets[cell.place.table].highest_in(cell.field)).max()
+  (@schema.field(lead.column()), invent.Start { serial: lead.place.index + 1, highest })
+}
+
+fn Draft.is_free(self, cell: Cell, value: Value) -> Bool {
+  sheet = @sheets[cell.place.table]
+  identity = @schema.field(cell.column()).kind.identity(value) else panic("no null is invented")
+  not sheet.is_used(cell.field, identity) and not sheet.is_reserved(cell.field, identity)
+}
+
+// Whether all the ties can still hold if a reference gets this value.
+fn Draft.keeps_ties(self, need: Need, value: Value, counting: Counting) -> Bool {
+  if not @schema.has_tied_field(need.child.table) { return true }
+  entry = Entry { value, source: need.cell(), is_invented: false }
+  _ = @ties.try_value(@sheets, entry, counting) catch _ { return false }
+  true
+}
+
+fn Draft.attach_tied(edit self, need: Need, entry: Entry) fails Stuck {
+  step = @ties.try_value(@sheets, entry) catch _ { fail need.stuck() }
+  @ties.apply(step, edit @sheets)
+}
