@@ -3,6 +3,7 @@ import ./fixture { Cell, Place, Record, Tables }
 import ./named_keys { NamedKeys }
 import ./schema { Column, Field, Schema, Table }
 import ./tie_groups { Groups, tangled_columns }
+import ./tie_pairs { Holders }
 
 pub data Change {
   schema: read Schema,
@@ -11,6 +12,7 @@ pub data Change {
   named: NamedKeys,
   groups: Groups,
   tangled: Set<Column>,
+  holders: Holders,
   stand_in_keys: Set<(Column, Text)> = Set(),  // a key, and the identity that a stand-in has there
   namers: Map<(Column, Text), Set<Place>> = Map(),  // who names a wanted key under a unique rule
 }
@@ -22,7 +24,16 @@ pub fn Change.new(schema: Schema, before: Tables, after: Tables) -> Change {
       or (cell.identity_in(after, schema) is some(own) and named.is_wanted(cell.column(), own))
   })
 
-  var change = Change { schema, before, after, named, groups, tangled: tangled_columns(schema) }
+  var change = Change {
+    schema,
+    before,
+    after,
+    named,
+    groups,
+    tangled: tangled_columns(schema),
+    holders: Holders(schema, after),
+  }
+
   for key in schema.keys() {
     for index, record in after[key.table] {
       if not change.is_given(key.table, index) and record.identity(schema.field(key)) is some(own) {

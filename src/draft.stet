@@ -106,6 +106,7 @@ fn Draft.attempt(edit self, favored: [Place]) -> Tables fails Stuck | InDoubt | 
     if places.has(place) { @finish(place) }
   }
 
+  @link_by_ties(places)
   for place in places { @link_early(place) }
 
   // Records with the least freedom go next, before others take the few values that suit them.
@@ -281,21 +282,28 @@ fn Draft.attach(edit self, need: Need, parent: Place) fails Stuck {
   @sheets[need.child.table].add(need.child.index, need.field.name, value, is_invented)
 }
 
-// Links a record to its sole parents before an invented value can get in the way. If a rule pairs
-// the reference with an open field of few values, it has to wait, or the parent may be overbooked.
+// Links a record to its sole parents before an invented value can get in the way.
 fn Draft.link_early(edit self, child: Place) {
+  for field in @missing(child) {
+    if field.parent is none or not @schema.tables[child.table].has_rule_on(field) { continue }
+    if @stage_of(child, field) == :untied { _ = @link_if_sole(child, field) }
+  }
+}
+
+// Returns whether the reference was added. If a rule pairs it with an open field of few values, it
+// has to wait, or the parent may be overbooked.
+fn Draft.link_if_sole(edit self, child: Place, field: Field) -> Bool {
   table = @schema.tables[child.table]
   count = @sheets[child.table].records.size
-  for field in @missing(child) {
-    if field.parent is none or not table.has_rule_on(field) { continue }
-    if not @lacks(child, field) or @stage_of(child, field) != :untied { continue }
-    must_wait = @missing(child).any(other => {
-      other != field and invent.variety(other.kind) < count and table.has_rule_on_both(field, other)
-    })
+  must_wait = @missing(child).any(other => {
+    other != field and invent.variety(other.kind) < count and table.has_rule_on_both(field, other)
+  })
 
-    need = @need(child, field)
-    if not must_wait and @sole_parent(need) is some(parent) { @attach(need, parent) }
-  }
+  if must_wait or not @lacks(child, field) { return false }
+  need = @need(child, field)
+  parent = @sole_parent(need) else return false
+  @attach(need, parent)
+  true
 }
 
 // Invented values are left out of the count, or they would decide which of the person's it is.

@@ -36,9 +36,48 @@ fn Draft.next_unfinished(edit self) -> (Place, Stage)? {
   none
 }
 
+// Takes the sole parents that have to do with ties. Each may bring a value that leaves another
+// sole.
+fn Draft.link_by_ties(edit self, places: [Place]) fails Stuck {
+  tied_places = places.filter(place => @schema.has_tied_field(place.table))
+  while @link_carriers(tied_places) or @link_groups(tied_places) {}
+}
+
+// These references carry ties and aren't tied themselves. Returns whether any was added.
+fn Draft.link_carriers(edit self, places: [Place]) -> Bool fails Stuck {
+  var has_added = false
+  for place in places {
+    for field in @missing(place) {
+      if not @schema.carries_tie(place.table, field.name) or @is_tied(place, field) { continue }
+      if @link_if_sole(place, field) { has_added = true }
+    }
+  }
+
+  has_added
+}
+
+// A tied reference is taken this early only if it carries a tie, or if a unique rule could let an
+// invented value bar its parent. Returns whether any was added.
+fn Draft.link_groups(edit self, places: [Place]) -> Bool fails Stuck {
+  var has_added = false, tried = Set<Cell>()
+  for place in places {
+    for field in @missing(place) {
+      cell = Cell { place, field: field.name }
+      if field.parent is none or not @is_tied(place, field) or tried.has(cell) { continue }
+      if @stage_of(place, field) == :carrying or @schema.tables[place.table].has_rule_on(field) {
+        tried.extend(@ties.group(cell))
+        if @link_if_sole(place, field) { has_added = true }
+      }
+    }
+  }
+
+  has_added
+}
+
 // Gives a record what's due by this stage, and puts off the rest.
 fn Draft.advance(edit self, place: Place, stage: Stage) fails Stuck {
   if stage == :tied or not @schema.has_tied_field(place.table) { return @finish(place) }
+  if stage == :untied and @is_stand_in(place) { @link_by_ties([place]) }
   @link_up_to(place, stage)
 
   // As ever, a value is invented after the references that a rule pairs it with.

@@ -72,7 +72,7 @@ spec fn is_barred(reference: Reference, child: Size, parent: Size, counting: Cou
 }
 
 // With this parent's key, the child would clash with another record under a rule that leaves it no
-// way out, or would have a key that a written reference names.
+// way out, would have a key that a written reference names, or would break a tie.
 spec fn is_barred_itself(
   reference: Reference,
   child: Size,
@@ -81,14 +81,16 @@ spec fn is_barred_itself(
 ) -> Bool {
   opaque
 
-  reference.is_kept_free(parent) or any rule in reference.table.unique {
-    reference.fixed_combination(rule, child, parent) is some(wanted)
-      and any other in 0..reference.children().size {
-        other != child
-          and reference.children()[other].combination(reference.table, rule) == wanted
-          and reference.counts(other, rule, counting)
-      }
-  }
+  reference.is_kept_free(parent)
+    or reference.breaks_tie(child, parent, counting)
+    or any rule in reference.table.unique {
+      reference.fixed_combination(rule, child, parent) is some(wanted)
+        and any other in 0..reference.children().size {
+          other != child
+            and reference.children()[other].combination(reference.table, rule) == wanted
+            and reference.counts(other, rule, counting)
+        }
+    }
 }
 
 spec fn closes_circle(reference: Reference, child: Size, parent: Size) -> Bool {
@@ -149,6 +151,29 @@ fn Reference.is_kept_free(self, parent: Size) -> Bool {
   @key_in(parent) is some(identity) and @change.named.is_mentioned(@column(), identity)
 }
 
+// Whether the child and the records with this parent's key ended up with tied values that differ.
+// In a tangled tie an invented one counts too, as it may be there because a copy couldn't be.
+fn Reference.breaks_tie(self, child: Size, parent: Size, counting: Counting) -> Bool {
+  @change.schema.ties_through(@table.name, @field.name).any(tie => {
+    if @children()[child].sound_identity(@change.schema.field(tie.child)) is none { return false }
+    holders = @change.holders.of(@key, @key_in(parent) else return false)
+    counts_all = counting == :all_values or @change.tangled.has(tie.child)
+    var ends = holders.map(holder => Cell(tie.parent, holder))
+
+    // What the child copied from the parent that it picked can't be the reason for that pick.
+    own = Cell(tie.child, child)
+    if counts_all or not @change.groups.hangs_on(own, Cell(@column(), child)) { ends.push(own) }
+    Set.of(ends.filter_map(cell => @tied_value(cell, counts_all))).size > 1
+  })
+}
+
+fn Reference.tied_value(self, cell: Cell, counts_all: Bool) -> Text? {
+  table = @change.schema.tables[cell.place.table]
+  field = table.fields[cell.field]
+  if not counts_all and @change.is_invented(table, cell.place.index, field) { return none }
+  @change.now(table.name)[cell.place.index].sound_identity(field)
+}
+
 // Returns what the rule would compare if the child had this parent. That's none if the rule isn't
 // on this reference, or if another value could always have been invented to avoid a clash.
 fn Reference.fixed_combination(self, rule: [Text], child: Size, parent: Size) -> List<Text>? {
@@ -178,6 +203,7 @@ fn Reference.may_close_circle(self, child: Size) -> Bool {
 fn Reference.must_be_shared(self) -> Bool {
   not @table.has_rule_on(@field)
     and @change.schema.field(@key).parent is none
+    and not @change.schema.carries_tie(@table.name, @field.name)
     and not @change.tangled.has(@column())
 }
 
@@ -345,7 +371,7 @@ fn check_barred_itself(
 ) -> Bool {
   claim if result { is_barred_itself(reference, child, parent, counting) }
 
-  if reference.is_kept_free(parent) { return true }
+  if reference.is_kept_free(parent) or reference.breaks_tie(child, parent, counting) { return true }
   for rule in reference.table.unique {
     wanted = reference.fixed_combination(rule, child, parent) else continue
     other = lookup.holders.get((reference.table.name, rule, wanted)) else continue

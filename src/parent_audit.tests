@@ -1,4 +1,4 @@
-import ./samples { address_book, chain_source, one_table, shop, valid }
+import ./samples { address_book, chain_source, one_table, orders_source, shop, valid }
 import ./schema { Schema }
 
 // The audit's verdict on a change. In these cases ' stands for a quote.
@@ -127,4 +127,22 @@ test "a named parent closes a circle only on the one record that names it under 
   expect allows_closing(`'a': 6`, each(`'b': 6`, `'a': '6'`, `'a': 6, '_invalid': 1`), is_direct)
   expect not allows_closing(`'a': 6`, `'a': 6`, is_direct)
   expect not allows_closing(`'b': 6`, each("", `'a': 6`), is_direct)
+}
+
+// The verdict on giving a line the order 1, in euros, where the order 2 ends up in `currency`.
+fn allows_order(line: Str, other_order: Str, currency: Str) -> Bool {
+  first = `{'id': 1, 'currency': 'EUR'}`
+  allows(
+    valid(orders_source),
+    "\{'orders': [{first}, \{'id': 2, {other_order}}], 'lines': [\{{line}}]}",
+    "\{'orders': [{first}, \{'id': 2, 'currency': '{currency}'}], "
+      + `'lines': [{'order_id': 1, 'currency': 'EUR'}]}`,
+  )
+}
+
+test allows_order {
+  `'currency': 'EUR'`, `'currency': 'GBP'`, "GBP" => true
+  `'currency': 'EUR'`, `'currency': 'EUR'`, "EUR" => false
+  `'currency': 'EUR'`, "", "GBP"                  => false  // An invented value bars nothing.
+  "", `'currency': 'GBP'`, "GBP"                  => false  // Nor does a copy from the pick itself.
 }

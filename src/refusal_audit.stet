@@ -68,12 +68,17 @@ fn is_under_rule(column: Column, schema: Schema) -> Bool {
   schema.tables[column.table].has_rule_on(schema.field(column))
 }
 
+// Whether records that lack this reference may each need a stand-in of their own.
+fn may_not_share(column: Column, schema: Schema) -> Bool {
+  is_under_rule(column, schema) or schema.carries_tie(column.table, column.field)
+}
+
 // A reference that leads back to its own table, and that can't be sure of sharing a stand-in.
-// That's so if it's under a unique rule, or leads to a key that a stand-in doesn't get at once.
+// That's so if it may not share, or leads to a key that a stand-in doesn't get at once.
 fn is_in_tight_circle(column: Column, schema: Schema) -> Bool {
   key = schema.field(column).parent else return false
   is_key_late = not schema.field(key).is_required or schema.field(key).parent is not none
-  (is_under_rule(column, schema) or is_key_late)
+  (may_not_share(column, schema) or is_key_late)
     and tables_above(key.table, schema).has(column.table)
 }
 
@@ -97,11 +102,11 @@ fn is_scarce(column: Column, schema: Schema, written: Tables) -> Bool {
 }
 
 // How many records a table could need, counting a key that's kept free as one. Children share a
-// stand-in unless their reference is under a unique rule, so this ends if no circle is tight.
+// stand-in unless a unique rule or a tie is in the way, so this ends if no circle is tight.
 fn most_records(table: Text, schema: Schema, written: Tables) -> Int {
   references = schema.columns().filter(column => schema.field(column).parent?.table == table)
   written[table].size + references.sum(column => {
-    if is_under_rule(column, schema) {
+    if may_not_share(column, schema) {
       most_records(column.table, schema, written)
     } else {
       written[column.table].size + 1

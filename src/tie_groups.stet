@@ -7,17 +7,24 @@ import ./tie_pairs
 // `sources` has the identities of the person's values that any of the members is tied to.
 pub data Group { members: List<Cell> = [], sources: Set<Text> = Set() }
 
-pub type Groups { roots: Map<Cell, Size> = Map(), by_root: Map<Size, Group> = Map() }
+pub type Groups {
+  roots: Map<Cell, Size> = Map(),
+  by_root: Map<Size, Group> = Map(),
+  ways: Map<Cell, Set<Cell>> = Map(),  // for each member, the references that its ties go through
+}
 
 pub fn Groups.new(schema: Schema, tables: Tables, is_own: fn(Cell) -> Bool) -> Groups {
   var numbers = Map<Cell, Size>(), sets = graph.UnionFind(), sources = List<(Size, Text)>()
+  var groups = Groups {}
   for pair in tie_pairs.find(schema, tables) {
+    reference = Cell { place: pair.child.place, field: pair.tie.reference }
     var left_out = List<Size>(), source: Text? = none
     for cell in [pair.child, pair.parent] {
       if is_own(cell) {
         source = cell.identity_in(tables, schema)
       } else {
         left_out.push(numbers.get_or_insert(cell, numbers.size))
+        groups.ways.get_or_insert(cell, Set()).add(reference)
       }
     }
 
@@ -25,7 +32,6 @@ pub fn Groups.new(schema: Schema, tables: Tables, is_own: fn(Cell) -> Bool) -> G
     if left_out is [one] and source is some(identity) { sources.push((one, identity)) }
   }
 
-  var groups = Groups {}
   for cell, number in numbers {
     root = sets.find(number)
     groups.roots[cell] = root
@@ -41,6 +47,11 @@ fn Groups.of(self, cell: Cell) -> read Group? { @by_root.get(try @roots.get(cell
 // Whether ties lead from this field, through others that were left out, to a value of the person's.
 pub fn Groups.is_copy(self, cell: Cell) -> Bool {
   @of(cell) is some(group) and not group.sources.is_empty()
+}
+
+// Whether the field was left out, and is tied to others through this reference alone.
+pub fn Groups.hangs_on(self, cell: Cell, reference: Cell) -> Bool {
+  @ways.get(cell) is some(ways) and ways.size == 1 and ways.has(reference)
 }
 
 // One member stands for a group that has nothing to copy, and the others follow it.

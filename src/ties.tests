@@ -256,3 +256,109 @@ test "a tied default doesn't single out a parent" {
     `)
   expect lines.has("t[1]: added of = 3, kind = 'home'")
 }
+
+test "a project gets its org's only user, or else a new one that's shared within the org" {
+  expect tenants(`
+    'orgs': [{'id': 1}, {'id': 2}, {'id': 3}],
+    'users': [{'id': 1, 'org_id': 1}, {'id': 2, 'org_id': 2}, {'id': 3, 'org_id': 2}],
+    'projects': [
+      {'id': 1, 'org_id': 1}, {'id': 2, 'org_id': 2}, {'id': 3, 'org_id': 3}, {'id': 4, 'org_id': 2},
+    ]
+    `)
+    == [
+      "users[3]: created with id = 4, org_id = 2",
+      "users[4]: created with id = 5, org_id = 3",
+      "projects[0]: added owner_id = 1",
+      "projects[1]: added owner_id = 4",
+      "projects[2]: added owner_id = 5",
+      "projects[3]: added owner_id = 4",
+    ]
+}
+
+const user_in_2 = two_orgs + `'users': [{'id': 1, 'org_id': 2}], `
+
+test "a record that lacks both takes its only parent, and then copies from it" {
+  expect tenants(user_in_2 + `'projects': [{'id': 1}]`, each("", slug_rule))
+    == ["projects[0]: added org_id = 2, owner_id = 1"]
+}
+
+test "so does a created one, which passes the value on" {
+  expect tenants(user_in_2 + `'tasks': [{'id': 1}]`) == [
+    "projects[0]: created with id = 1, org_id = 2, owner_id = 1",
+    "tasks[0]: added org_id = 2, project_id = 1",
+  ]
+}
+
+test "of children that disagree, the first gets a parent that lacks the value" {
+  expect tenants(
+    two_orgs + `
+      'users': [{'id': 1}], 'projects': [{'id': 1, 'org_id': 2}, {'id': 2, 'org_id': 1}]
+      `
+  )
+    == [
+      "users[0]: added org_id = 2",
+      "users[1]: created with id = 2, org_id = 1",
+      "projects[0]: added owner_id = 1",
+      "projects[1]: added owner_id = 2",
+    ]
+}
+
+test "a copy counts when parents are judged, even for an earlier record" {
+  expect tenants(
+    two_orgs + `
+      'users': [{'id': 1}, {'id': 2, 'org_id': 2}],
+      'projects': [{'id': 1, 'org_id': 2}, {'id': 2, 'org_id': 1}]
+      `
+  )
+    == [
+      "users[0]: added org_id = 1",
+      "projects[0]: added owner_id = 2",
+      "projects[1]: added owner_id = 1",
+    ]
+}
+
+test "a parent isn't suitable if the copy would break a unique rule" {
+  expect tenants(
+    a_user_each + `
+      'projects': [{'id': 1, 'org_id': 1, 'owner_id': 1, 'slug': 'site'}, {'id': 2, 'slug': 'site'}]
+      `,
+    slug_rule,
+  ) == ["projects[1]: added org_id = 2, owner_id = 2"]
+}
+
+test "nor if it would tie together two records that can't have one value" {
+  expect tenants(`'users': [{'id': 1}], 'projects': [{'slug': 'a'}, {'slug': 'a'}]`, slug_rule)[4..]
+    == [
+      "projects[0]: added id = 1, org_id = 1, owner_id = 1",
+      "projects[1]: added id = 2, org_id = 2, owner_id = 2",
+    ]
+}
+
+test "a default doesn't single out a parent, whether it's the child's or another parent's" {
+  rules = valid(orders_source)
+  expect outcome(rules, `
+    'orders': [{'id': 1, 'currency': 'USD'}, {'id': 2, 'currency': 'GBP'}], 'lines': [{'id': 1}]
+    `)
+    == [
+      "orders[2]: created with id = 3, currency = 'EUR'",
+      "lines[0]: added order_id = 3, currency = 'EUR'",
+    ]
+
+  expect outcome(rules, `
+    'orders': [{'id': 1, 'currency': 'GBP'}, {'id': 2}], 'lines': [{'id': 1, 'currency': 'GBP'}]
+    `)
+    == [
+      "orders[1]: added currency = 'EUR'",
+      "orders[2]: created with id = 3, currency = 'GBP'",
+      "lines[0]: added order_id = 3",
+    ]
+}
+
+test "the only parent is taken before a value is invented that would bar it" {
+  rules = valid(tenants_source(slug_rule).replace(`"text", "optional": true`, `"text"`))
+  expect outcome(rules, `
+    'orgs': [{'id': 1}], 'users': [{'id': 1, 'org_id': null}],
+    'projects': [{'id': 1, 'org_id': 1, 'owner_id': 1}, {'id': 2, 'owner_id': 1, 'slug': 'slug-1'}]
+    `)[..2]
+    == ["projects[0]: added slug = 'slug-2'", "projects[1]: added org_id = 1"]
+}
