@@ -1,7 +1,7 @@
 // Works out what a file's records lack. It deals only in values, and leaves the text to layout.
 part draft_ties
 
-import ./fixture { Cell, Counting, Place, Record, Tables, record_name }
+import ./fixture { Cell, Counting, Place, Record, Tables, key_of, record_name }
 import ./invent
 import ./schema { Column, Field, Schema }
 import ./sheet { Exhausted, Sheet }
@@ -324,6 +324,7 @@ fn Draft.parent_to_share(self, need: Need) -> Place? {
     }
   }
 
+  if @schema.carries_tie(need.child.table, need.field.name) { return @stand_in_that_agrees(need) }
   given = @given[table]
   shared = try @sheets[table].records[given..].find_where(parent => @suits(parent, need))
   Place { table, index: given + shared }

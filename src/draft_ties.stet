@@ -162,3 +162,62 @@ fn Draft.attach_tied(edit self, need: Need, entry: Entry) fails Stuck {
   step = @ties.try_value(@sheets, entry) catch _ { fail need.stuck() }
   @ties.apply(step, edit @sheets)
 }
+
+// Sharing a stand-in mustn't hand one of the person's records a value that's only another child's.
+fn Draft.stand_in_that_agrees(self, need: Need) -> Place? {
+  table = need.key.table
+  group = @ties.group(need.cell())
+  var others = List<Place>()
+  for index in @given[table]..@sheets[table].records.size {
+    parent = Place { table, index }
+    if not @handovers(group, parent).is_empty() {
+      others.push(parent)
+    } else if @suits(@record(parent), need) {
+      return parent
+    }
+  }
+
+  others.first_where(parent => {
+    @suits(@record(parent), need)
+      and @handovers(group, parent).all(handover => @is_harmless(handover))
+  })
+}
+
+// A value of the person's that an open field would get.
+data Handover { identity: Text, from: Cell, to: Cell }
+
+// What would be handed over if these references led to this parent.
+fn Draft.handovers(self, references: [Cell], parent: Place) -> List<Handover> {
+  references.flat_map(reference => {
+    @schema.ties_through(reference.place.table, reference.field).filter_map(tie => {
+      own = Cell(tie.child, reference.place.index)
+      other = Cell(tie.parent, parent.index)
+      @handover(own, other) else @handover(other, own)
+    })
+  })
+}
+
+fn Draft.handover(self, from: Cell, to: Cell) -> Handover? {
+  field = @schema.field(to.column())
+  if not field.is_required or not @lacks(to.place, field) or @ties.is_invented(from) { return none }
+  Handover {
+    identity: try @record(from.place).sound_identity(@schema.field(from.column())),
+    from,
+    to,
+  }
+}
+
+// It is if only stand-ins get the value, or if the field would have got it anyway.
+fn Draft.is_harmless(self, handover: Handover) -> Bool {
+  Handover { identity, from, to } = handover
+  group = @ties.group(to)
+  if group.all(cell => @is_stand_in(cell.place)) { return true }
+  field = @schema.field(to.column())
+  if field.parent is some(key) {
+    parent = @sole_parent(@need(to.place, field)) else return false
+    return key_of(@record(parent), field, key) == identity
+  }
+
+  (lead, start) = @way_to_invent(group + [from])
+  invent.candidate(lead, start, 0) is some(usual) and field.kind.identity(usual) == identity
+}

@@ -104,6 +104,8 @@ fn Ties.links_at(self, step: Step, cell: Cell) -> List<Link> {
   (@taken.links.get(cell) else []) + (step.links.get(cell) else [])
 }
 
+pub fn Ties.is_invented(self, cell: Cell) -> Bool { @taken.entries.get(cell)?.is_invented == true }
+
 pub fn Ties.owe(edit self, cell: Cell) { @owed.add(cell) }
 
 pub fn Ties.apply(edit self, take step: Step, edit sheets: Sheets) {

@@ -362,3 +362,46 @@ test "the only parent is taken before a value is invented that would bar it" {
     `)[..2]
     == ["projects[0]: added slug = 'slug-2'", "projects[1]: added org_id = 1"]
 }
+
+test "children with nothing to copy share a new parent" {
+  expect tenants(a_user_each + `'projects': [{'id': 1}, {'id': 2}]`) == [
+    "orgs[2]: created with id = 3",
+    "users[2]: created with id = 3, org_id = 3",
+    "projects[0]: added org_id = 3, owner_id = 3",
+    "projects[1]: added org_id = 3, owner_id = 3",
+  ]
+}
+
+const either_way: List<Str> = [`{'org_id': 2}, {}`, `{}, {'org_id': 2}`]
+
+test "sharing a parent doesn't put a record in one of my orgs" {
+  lines = tenants("{two_orgs}'projects': [{either_way[each(0, 1)]}]")
+  expect lines.count(line => line.starts_with("users")) == 2
+  expect lines.count(line => line.starts_with("projects") and line.contains("org_id = 3")) == 1
+}
+
+test "unless it's the org that the record would have got anyway" {
+  lines = tenants("'orgs': [\{'id': 2}], 'projects': [{either_way[each(0, 1)]}]")
+  expect lines.filter(line => line.contains("created"))
+    == ["users[0]: created with id = 1, org_id = 2"]
+}
+
+test "the same goes for a default" {
+  currency = each("EUR", "USD", "GBP")
+  lines = outcome(valid(orders_source), "'lines': [\{'currency': '{currency}'}, \{}]")
+  order = if currency == "EUR" { 1 } else { 2 }
+  expect lines.last() == "lines[1]: added id = 2, order_id = {order}, currency = 'EUR'"
+}
+
+test "a table that refers to itself gets a root for each value" {
+  rules = one_table(
+    id + `"up": {"references": "t.id"}, "zone": {"type": "integer", "same_as": "up.zone"}`
+  )
+  expect outcome(rules, `'t': [{'id': 1, 'zone': 7}, {'id': 2, 'zone': 7}, {'id': 3, 'zone': 8}]`)
+    == [
+      "t[0]: added up = 4",
+      "t[1]: added up = 4",
+      "t[2]: added up = 3",
+      "t[3]: created with id = 4, up = 4, zone = 7",
+    ]
+}
