@@ -15,6 +15,7 @@ type Draft {
   written: read Tables,
   closes_on_namers: Bool,  // whether a circle may close on the record that named a new parent
   keys: Set<Column>,
+  unkeyed: Set<Column> = Set(),  // the keys that a given record still lacks
   ties: Ties,
   sheets: Sheets = Map(),
   given: Map<Text, Size> = Map(),
@@ -22,13 +23,19 @@ type Draft {
   unfinished: [Deque<Place>; 3] = [Deque(), Deque(), Deque()],  // by the stage that they wait for
 }
 
-// A field of a record for which nothing could be found, so that the file can't be mended.
-pub data Stuck { table: Text, index: Size, field: Text }
+// A field of a record for which nothing could be found, so that the file can't be mended. For a
+// reference, `cause` is what was wrong with a new parent's ties.
+pub data Stuck { table: Text, index: Size, field: Text, cause: Clash? = none }
 
 fn Stuck.place(self) -> Place { Place { table: @table, index: @index } }
 
 pub fn Stuck.message(self, written: Tables) -> Text {
-  "{@place().name(written)}: found no value for {@field} that keeps the unique rules"
+  record = @place().name(written)
+  if @cause is some(clash) {
+    return "{record}: found no parent for {@field} ({clash.message(written)})"
+  }
+
+  "{record}: found no value for {@field} that keeps the unique rules"
 }
 
 // A reference names `value`, which no parent has, and the written record at `keyless` may be meant.
@@ -94,12 +101,15 @@ fn Draft.attempt(edit self, favored: [Place]) -> Tables fails Stuck | InDoubt | 
   // Every record gets its keys before anything looks for a parent by them.
   places = @unmarked()
   for place in places { @fill_ids(place) }
+  @link_ahead_of_keys(places)
   for column in by_depth {
     field = @schema.field(column)
     if not @is_due_with_keys(column) { continue }
     for place in places {
       if place.table == column.table and @missing(place).has(field) { @give_key(place, field) }
     }
+
+    _ = @unkeyed.swap_remove(column)
   }
 
   for place in reverse favored {
@@ -226,6 +236,7 @@ fn Draft.is_due_with_keys(self, column: Column) -> Bool {
 }
 
 fn Draft.give_key(edit self, place: Place, field: Field) fails Stuck {
+  @link_for_key(place, field)
   if not @lacks(place, field) { return }
   if field.parent is not none {
     @link(place, field)
@@ -256,8 +267,8 @@ data Need { child: Place, field: Field, key: Column, others: List<Field> }
 
 fn Need.cell(self) -> Cell { Cell { place: @child, field: @field.name } }
 
-fn Need.stuck(self) -> Stuck {
-  Stuck { table: @child.table, index: @child.index, field: @field.name }
+fn Need.stuck(self, cause: Clash? = none) -> Stuck {
+  Stuck { table: @child.table, index: @child.index, field: @field.name, cause }
 }
 
 fn Draft.need(self, child: Place, field: Field) -> Need {
@@ -301,6 +312,7 @@ fn Draft.link_if_sole(edit self, child: Place, field: Field) -> Bool {
 
   if must_wait or not @lacks(child, field) { return false }
   need = @need(child, field)
+  if not @can_look_up(need.key) { return false }
   parent = @sole_parent(need) else return false
   @attach(need, parent)
   true
@@ -384,7 +396,7 @@ fn Draft.create_stand_in(edit self, need: Need) -> Place fails Stuck {
   parent = Place { table: key.table, index: @sheets[key.table].push(Record { cells: Map() }) }
   @needed_by[parent] = child
   @postpone(parent, :untied)
-  if @schema.has_tied_field(key.table) { @ties.owe(Cell(key, parent.index)) }
+  if @schema.has_tied_field(key.table) { @tie_stand_in(need, parent) }
   @fill_ids(parent)
   for other in @to_invent(parent) {
     if @keys.has(Column { table: key.table, field: other.name }) { @give_key(parent, other) }

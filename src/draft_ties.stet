@@ -159,8 +159,57 @@ fn Draft.keeps_ties(self, need: Need, value: Value, counting: Counting) -> Bool 
 }
 
 fn Draft.attach_tied(edit self, need: Need, entry: Entry) fails Stuck {
-  step = @ties.try_value(@sheets, entry) catch _ { fail need.stuck() }
+  // Ties may have given the reference a value while its new parent was getting a key.
+  if @record(need.child).identity(need.field) is some(own) {
+    if need.field.kind.identity(entry.value) == own { return }
+    fail need.stuck()
+  }
+
+  step = @ties.try_value(@sheets, entry) catch clash { fail need.stuck(clash) }
   @ties.apply(step, edit @sheets)
+}
+
+// A stand-in copies its children's values before it gets its key, which may be one of them.
+fn Draft.tie_stand_in(edit self, need: Need, parent: Place) fails Stuck {
+  @ties.owe(Cell(need.key, parent.index))
+  step = @ties.try_parent(@sheets, @ties.group(need.cell()), parent.index) catch clash {
+    fail need.stuck(clash)
+  }
+
+  @ties.apply(step, edit @sheets)
+}
+
+// If a key that has to do with a tie is missing, sole parents go first, as they may supply it.
+fn Draft.link_ahead_of_keys(edit self, places: [Place]) fails Stuck {
+  if @schema.ties.is_empty() { return }
+  for key in @keys {
+    field = @schema.field(key)
+    if field.is_required
+        and places.any(place => place.table == key.table and @lacks(place, field)) {
+      @unkeyed.add(key)
+    }
+  }
+
+  if @unkeyed.any(key => @schema.has_tied_field(key.table)) { @link_by_ties(places) }
+}
+
+// Whether all the given records that a search for a parent would look at have their keys.
+fn Draft.can_look_up(self, key: Column) -> Bool {
+  not @unkeyed.has(key) and (@schema.field(key).parent.map(above => @can_look_up(above)) else true)
+}
+
+// A key is copied from a parent if it can be, since a parent may be unable to copy an invented one.
+fn Draft.link_for_key(edit self, place: Place, key: Field) fails Stuck {
+  for tie in @schema.ties {
+    if tie.child.table != place.table or tie.child.field != key.name { continue }
+    reference = @schema.reference_of(tie)
+    if reference.is_required
+        and @lacks(place, reference)
+        and @lacks(place, key)
+        and @can_look_up(tie.key) {
+      @link(place, reference)
+    }
+  }
 }
 
 // Sharing a stand-in mustn't hand one of the person's records a value that's only another child's.

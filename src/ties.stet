@@ -81,6 +81,18 @@ pub fn Ties.try_value(self, sheets: Sheets, entry: Entry, counting: Counting = :
   trial.conclude()
 }
 
+// Tries tying a new record to the open references that are about to name it. It has no key yet.
+pub fn Ties.try_parent(self, sheets: Sheets, references: [Cell], parent: Size) -> Step fails Clash {
+  var trial = Trial { ties: self, sheets, counting: :all_values }
+  for reference in references {
+    for tie in @schema.ties_through(reference.place.table, reference.field) {
+      trial.link(tie, reference.place.index, parent)
+    }
+  }
+
+  trial.conclude()
+}
+
 // An open field, and all that have to get the same value.
 pub fn Ties.group(self, cell: Cell) -> List<Cell> { @group_after(Step {}, cell) }
 

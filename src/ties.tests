@@ -405,3 +405,47 @@ test "a table that refers to itself gets a root for each value" {
       "t[3]: created with id = 4, up = 4, zone = 7",
     ]
 }
+
+// A profile has its user's number, and is known by it.
+fn profiles() -> Schema {
+  valid(`
+    { "tables": {
+      "posts": { "fields": { "profile": { "references": "profiles.number" } } },
+      "profiles": { "fields": {
+        "number": { "type": "integer", "unique": true, "same_as": "user.id" },
+        "user": { "references": "users.id" },
+      } },
+      "users": { "fields": { "id": { "type": "integer", "unique": true } } },
+    } }
+    `)
+}
+
+test "a key is copied from the only parent, before anything looks for it" {
+  expect outcome(profiles(), `'posts': [{}], 'profiles': [{}], 'users': [{'id': 5}]`)
+    == ["posts[0]: added profile = 5", "profiles[0]: added number = 5, user = 5"]
+  expect outcome(profiles(), `'posts': [{}], 'users': [{'id': 5}]`)
+    == ["posts[0]: added profile = 5", "profiles[0]: created with number = 5, user = 5"]
+}
+
+test "or from a new parent" {
+  expect outcome(profiles(), `'profiles': [{}], 'users': [{'id': 1}, {'id': 2}]`)
+    == ["profiles[0]: added number = 3, user = 3", "users[2]: created with id = 3"]
+}
+
+test "a new parent's key may be the copy" {
+  expect outcome(profiles(), `'posts': [{'profile': 7}], 'users': [{'id': 1}]`)
+    == ["profiles[0]: created with number = 7, user = 7", "users[1]: created with id = 7"]
+}
+
+test "a key that my references name counts as my value" {
+  expect outcome(profiles(), `'posts': [{'profile': 7}], 'profiles': [{'user': 5}]`)
+    == ["refused: profiles[0]: number would have to be both 7 and 5 (as in a new record in users)"]
+}
+
+test "a file is refused if a new parent can't have its child's value" {
+  expect outcome(profiles(), `'profiles': [{'number': 5}], 'users': [{'id': 5, '_invalid': 1}]`)
+    == [
+      "refused: profiles[0]: found no parent for user (a new record in users: "
+        + "id would have to be 5 (as in profiles[0]), which breaks a unique rule)",
+    ]
+}
