@@ -13,6 +13,7 @@ import ./refusal_audit
 import ./schema { Schema }
 import ./splice
 import ./text_audit { Version }
+import ./tie_audit
 import ./ties
 import ./trails { Trails }
 
@@ -49,6 +50,7 @@ spec fn is_sound(schema: Schema, before: Version, after: Version) -> Bool {
   audit.keeps_promises(schema, before.file.tables, after.file.tables)
     and reference_audit.keeps_promises(change)
     and parent_audit.keeps_promises(change)
+    and tie_audit.keeps_promises(change)
     and need_audit.keeps_promises(change)
     and order_audit.keeps_promises(before.file.tables, after.file.tables)
     and text_audit.keeps_promises(schema, before, after)
@@ -141,6 +143,7 @@ fn passes_audits(schema: Schema, before: Version, after: Version) -> Bool {
   audit.passes(schema, before.file.tables, after.file.tables)
     and reference_audit.passes(change)
     and parent_audit.passes(change, trails)
+    and tie_audit.passes(change)
     and need_audit.passes(change, trails)
     and order_audit.passes(before.file.tables, after.file.tables)
     and text_audit.passes(schema, before, after)
