@@ -2,7 +2,7 @@
 import ./fixture { Cell, Place, Record, Tables }
 import ./named_keys { NamedKeys }
 import ./schema { Column, Field, Schema, Table }
-import ./tie_groups { Groups, tangled_columns }
+import ./tie_groups { Groups, looped_columns, tangled_columns }
 import ./tie_pairs { Holders }
 
 pub data Change {
@@ -12,6 +12,7 @@ pub data Change {
   named: NamedKeys,
   groups: Groups,
   tangled: Set<Column>,
+  looped: Set<Column>,
   holders: Holders,
   stand_in_keys: Set<(Column, Text)> = Set(),  // a key, and the identity that a stand-in has there
   namers: Map<(Column, Text), Set<Place>> = Map(),  // who names a wanted key under a unique rule
@@ -31,6 +32,7 @@ pub fn Change.new(schema: Schema, before: Tables, after: Tables) -> Change {
     named,
     groups,
     tangled: tangled_columns(schema),
+    looped: looped_columns(schema),
     holders: Holders(schema, after),
   }
 

@@ -152,19 +152,21 @@ fn Reference.is_kept_free(self, parent: Size) -> Bool {
 }
 
 // Whether the child and the records with this parent's key ended up with tied values that differ.
-// In a tangled tie an invented one counts too, as it may be there because a copy couldn't be.
+// Where the reference's own ties loop back, that can't be told, and so it's supposed.
 fn Reference.breaks_tie(self, child: Size, parent: Size, counting: Counting) -> Bool {
-  @change.schema.ties_through(@table.name, @field.name).any(tie => {
-    if @children()[child].sound_identity(@change.schema.field(tie.child)) is none { return false }
-    holders = @change.holders.of(@key, @key_in(parent) else return false)
-    counts_all = counting == :all_values or @change.tangled.has(tie.child)
-    var ends = holders.map(holder => Cell(tie.parent, holder))
+  if @change.schema.ties.is_empty() { return false }
+  @change.looped.has(@column())
+    or @change.schema.ties_through(@table.name, @field.name).any(tie => {
+      if @children()[child].sound_identity(@change.schema.field(tie.child)) is none { return false }
+      holders = @change.holders.of(@key, @key_in(parent) else return false)
+      counts_all = @counts_all(tie.child, counting)
+      var ends = holders.map(holder => Cell(tie.parent, holder))
 
-    // What the child copied from the parent that it picked can't be the reason for that pick.
-    own = Cell(tie.child, child)
-    if counts_all or not @change.groups.hangs_on(own, Cell(@column(), child)) { ends.push(own) }
-    Set.of(ends.filter_map(cell => @tied_value(cell, counts_all))).size > 1
-  })
+      // What the child copied from the parent that it picked can't be the reason for that pick.
+      own = Cell(tie.child, child)
+      if counts_all or not @change.groups.hangs_on(own, Cell(@column(), child)) { ends.push(own) }
+      Set.of(ends.filter_map(cell => @tied_value(cell, counts_all))).size > 1
+    })
 }
 
 fn Reference.tied_value(self, cell: Cell, counts_all: Bool) -> Text? {
@@ -191,8 +193,16 @@ fn Reference.fixed_combination(self, rule: [Text], child: Size, parent: Size) ->
 }
 
 fn Reference.counts(self, child: Size, rule: [Text], counting: Counting) -> Bool {
-  counting == :all_values
-    or not rule.any(name => @change.is_invented(@table, child, @table.fields[name]))
+  rule.all(name => {
+    @counts_all(Column { table: @table.name, field: name }, counting)
+      or not @change.is_invented(@table, child, @table.fields[name])
+  })
+}
+
+// In a tangled tie an invented value counts too, as it may stand where another pick would have
+// forced a copy.
+fn Reference.counts_all(self, column: Column, counting: Counting) -> Bool {
+  counting == :all_values or @change.tangled.has(column)
 }
 
 fn Reference.may_close_circle(self, child: Size) -> Bool {

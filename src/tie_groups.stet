@@ -85,3 +85,17 @@ fn is_tangled(tie: Tie, schema: Schema) -> Bool {
         or schema.carries_tie(column.table, column.field)
     })
 }
+
+// The columns whose ties loop back: one of them carries a tie between two of them, or two are under
+// one unique rule. A mended file doesn't show what another value there would have done.
+pub fn looped_columns(schema: Schema) -> Set<Column> {
+  families = schema.ties.map(tie => schema.tied_with(tie.child))
+  looped = families.filter(family => family.any(column => {
+    schema.ties_through(column.table, column.field).any(tie => family.has(tie.child))
+      or schema.tables[column.table].unique.any(rule => {
+        rule.count(field => family.has(Column { ..column, field })) > 1
+      })
+  }))
+
+  Set.of(looped.flat_map(family => family))
+}

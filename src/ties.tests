@@ -449,3 +449,46 @@ test "a file is refused if a new parent can't have its child's value" {
         + "id would have to be 5 (as in profiles[0]), which breaks a unique rule)",
     ]
 }
+
+test "a tie may lead back to its own reference" {
+  rules = one_table(
+    id + `"up": {"references": "t.id"}, "over": {"references": "t.id", "same_as": "up.up"}`
+  )
+  expect outcome(rules, `'t': [{'id': 1, 'over': 2}]`)
+    == ["t[0]: added up = 2", "t[1]: created with id = 2, up = 2, over = 2"]
+}
+
+test "a parent isn't suitable if its own copy would clash with the child" {
+  rules = one_table(
+    id
+      + `"up": {"references": "t.id"}, "zone": {"type": "integer", "default": 3, "same_as": "up.zone"}`,
+    `["zone", "up"]`,
+  )
+
+  expect outcome(rules, `'t': [{'id': 1, 'up': 1}, {'id': 2, 'zone': 3}]`)
+    == ["t[0]: added zone = 3", "t[1]: added up = 2"]
+}
+
+test "two tied references under one rule take their parent together" {
+  rules = one_table(
+    id + up + `"a": {"references": "t.id"}, "b": {"references": "t.id", "same_as": "up.a"}`,
+    `["a", "b"]`,
+  )
+
+  expect outcome(rules, `'t': [{'id': 1, 'up': 1}, {'a': 1, 'b': 1, '_invalid': 1}]`)
+    == ["t[0]: added a = 2, b = 2", "t[2]: created with id = 2, a = 1, b = 2"]
+}
+
+test "so do two that are under it in different records" {
+  rules = one_table(
+    id + `
+      "up": {"references": "t.id", "unique": true},
+      "a": {"references": "t.id", "same_as": "up.b"},
+      "b": {"references": "t.id"}
+      `,
+    `["a", "b"]`,
+  )
+
+  expect outcome(rules, `'t': [{'id': 1, 'b': 2}, {'up': 1}]`)
+    == ["t[0]: added up = 2, a = 1", "t[1]: added id = 2, a = 2, b = 1"]
+}
