@@ -1,7 +1,7 @@
 // Keeps a file's tied fields in agreement while it's being mended. A step is first tried, which
 // works out all that follows from it and changes nothing, and may then be taken.
 import ./fixture { Cell, Counting, Place, Record, Tables }
-import ./schema { Column, Field, Schema, Tie }
+import ./schema { Field, Schema, Tie }
 import ./sheet { Sheet }
 import ./values { Value }
 
@@ -13,26 +13,28 @@ pub data Entry { value: Value, source: Cell, is_invented: Bool }
 // Two fields that have to agree, and the child's reference to the parent.
 data Link { child: Cell, parent: Cell, reference: Text }
 
-// Values that are added, and the links between fields that lacked one, under each of their ends.
-pub type Step { entries: Map<Cell, Entry> = Map(), links: Map<Cell, List<Link>> = Map() }
+// What a unique rule will compare in one field: a value's identity, or whatever a group gets.
+type Part = known(Text) | shared(root: Cell)
+
+// What a step adds, or what all the steps so far have. A group is known by one member, its root.
+pub type Step {
+  entries: Map<Cell, Entry> = Map(),
+  links: Map<Cell, List<Link>> = Map(),  // between fields that lacked a value, under each end
+  roots: Map<Cell, Cell> = Map(),
+  joined: Map<Cell, List<Cell>> = Map(),                  // for a root, the other members
+  outlines: Map<(Text, Size, List<Part>), Size> = Map(),  // a record, by table, rule and parts
+}
 
 // A field is open if it has yet to get its value. After each step, none that's open is linked to
 // one that isn't, so the open ones form groups that each get one value.
 pub type Ties {
   schema: read Schema,
   written: read Tables,
-  ruled: Set<Column>,  // the columns whose groups may have a member under a unique rule
   taken: Step = Step {},
   owed: Set<Cell> = Set(),  // optional fields that are to get a value all the same
 }
 
-pub fn Ties.new(schema: Schema, written: Tables) -> Ties {
-  ruled = schema.ties.map(tie => schema.tied_with(tie.child)).filter(columns => {
-    columns.any(column => schema.tables[column.table].has_rule_on(schema.field(column)))
-  })
-
-  Ties { schema, written, ruled: Set.of(ruled.flat_map(columns => columns)) }
-}
+pub fn Ties.new(schema: Schema, written: Tables) -> Ties { Ties { schema, written } }
 
 // Why a field can't be given what its ties ask for.
 pub data Clash { cell: Cell, problem: Problem }
@@ -94,27 +96,12 @@ pub fn Ties.try_parent(self, sheets: Sheets, references: [Cell], parent: Size) -
 }
 
 // An open field, and all that have to get the same value.
-pub fn Ties.group(self, cell: Cell) -> List<Cell> { @group_after(Step {}, cell) }
-
-fn Ties.group_after(self, step: Step, first: Cell) -> List<Cell> {
-  var group: List<Cell> = [first], seen = Set.of(group), next = 0
-  while next < group.size {
-    for link in @links_at(step, group[next]) {
-      for cell in [link.child, link.parent] {
-        if not seen.has(cell) { group.push(cell) }
-        seen.add(cell)
-      }
-    }
-
-    next += 1
-  }
-
-  group
+pub fn Ties.group(self, cell: Cell) -> List<Cell> {
+  root = @taken.roots.get(cell) else cell
+  [root] + @taken.joined_to(root)
 }
 
-fn Ties.links_at(self, step: Step, cell: Cell) -> List<Link> {
-  (@taken.links.get(cell) else []) + (step.links.get(cell) else [])
-}
+fn Step.joined_to(self, root: Cell) -> [Cell] { @joined.get(root) else [] }
 
 pub fn Ties.is_invented(self, cell: Cell) -> Bool { @taken.entries.get(cell)?.is_invented == true }
 
@@ -127,6 +114,9 @@ pub fn Ties.apply(edit self, take step: Step, edit sheets: Sheets) {
   }
 
   for cell, links in step.links { @taken.links.get_or_insert(cell, []).extend(links) }
+  for cell, root in step.roots { @taken.roots[cell] = root }
+  for root, members in step.joined { @taken.joined.get_or_insert(root, []).extend(members) }
+  for outline, index in step.outlines { @taken.outlines[outline] = index }
 }
 
 fn Ties.is_written(self, place: Place, field: Str) -> Bool {
@@ -190,7 +180,8 @@ fn Trial.link(edit self, tie: Tie, child: Size, parent: Size) {
 // A reference that's put in brings its own ties into play.
 fn Trial.put(edit self, cell: Cell, entry: Entry) {
   @step.entries[cell] = entry
-  for link in @ties.links_at(@step, cell) { @ahead.push_back(link) }
+  for link in @ties.taken.links.get(cell) else [] { @ahead.push_back(link) }
+  for link in @step.links.get(cell) else [] { @ahead.push_back(link) }
   for tie in @ties.schema.ties_through(cell.place.table, cell.field) {
     @follow(tie, cell.place.index)
   }
@@ -216,7 +207,8 @@ fn Trial.conclude(edit self) -> Step fails Clash {
     if not @is_admitted(cell) { fail Clash { cell, problem: :repeats(entry) } }
   }
 
-  @check_among_themselves()
+  @join_groups()
+  @check_outlines()
   replace(edit @step, Step {})
 }
 
@@ -256,17 +248,40 @@ fn Trial.is_admitted(self, cell: Cell) -> Bool {
   sheet.admits(cell.place.index, record, field, others, @counting)
 }
 
+// Joins the groups that new links connect. The smaller moves, so that no field moves often.
+fn Trial.join_groups(edit self) {
+  for links in @step.links.values() {
+    for link in links {
+      if @entry(link.child) is not none { continue }
+      var kept = copy @root_of(link.parent), moved = copy @root_of(link.child)
+      if kept == moved { continue }
+      if @count_joined(moved) > @count_joined(kept) { swap(edit kept, edit moved) }
+      members = [moved] + @ties.taken.joined_to(moved) + @step.joined_to(moved)
+      for cell in [kept] + members { @step.roots[cell] = kept }
+      @step.joined.get_or_insert(kept, []).append(members)
+    }
+  }
+}
+
+fn Trial.root_of(self, cell: Cell) -> Cell {
+  @step.roots.get(cell) else @ties.taken.roots.get(cell) else cell
+}
+
+fn Trial.count_joined(self, root: Cell) -> Int {
+  @ties.taken.joined_to(root).size + @step.joined_to(root).size
+}
+
 // Two records may clash only once both have their new values, or once a group gets its one value.
-fn Trial.check_among_themselves(self) fails Clash {
-  groups = @groups_at_risk()
-  var first_with = Map<(Text, Size, List<Part>), Size>()
-  for cell in @step.entries.keys() + groups.keys() {
+fn Trial.check_outlines(edit self) fails Clash {
+  for cell in @step.entries.keys() + @step.roots.keys() {
     Place { table, index } = cell.place
     for number, rule in @sheets[table].table.unique {
-      if not rule.has(cell.field) or not @counts(cell.place, rule, groups) { continue }
-      parts = rule.filter_map(field => @part(Cell { place: cell.place, field }, groups))
-      if parts.size == rule.size
-          and first_with.get_or_insert((table, number, parts), index) != index {
+      if not rule.has(cell.field) { continue }
+      parts = rule.filter_map(field => @part(Cell { place: cell.place, field }))
+      if parts.size < rule.size or not @counts(cell.place, rule) { continue }
+      outline = (table, number, parts)
+      holder = @ties.taken.outlines.get(outline) else @step.outlines.get_or_insert(outline, index)
+      if holder != index and @counts(Place { table, index: holder }, rule) {
         problem = @step.entries.get(cell).map(entry => Problem.repeats(entry))
         fail Clash { cell, problem: problem else :no_common_value }
       }
@@ -274,40 +289,16 @@ fn Trial.check_among_themselves(self) fails Clash {
   }
 }
 
-// What a rule will compare in one field: a value's identity, or whatever a group gets.
-type Part = known(Text) | shared(group: Size)
-
-fn Trial.part(self, cell: Cell, groups: Map<Cell, Size>) -> Part? {
-  entry = @entry(cell) else return :shared(try groups.get(cell))
-  :known(try @field(cell).kind.identity(entry.value))
-}
-
-// Numbers the open groups that this step enlarges, or whose members gain a value under a rule.
-fn Trial.groups_at_risk(self) -> Map<Cell, Size> {
-  var groups = Map<Cell, Size>()
-  if @ties.ruled.is_empty() { return groups }
-  var starts = @step.links.keys()
-  for cell, _ in @step.entries {
-    for rule in @sheets[cell.place.table].table.unique {
-      if rule.has(cell.field) {
-        starts.append(rule.map(field => Cell { place: cell.place, field }))
-      }
-    }
-  }
-
-  for number, start in starts {
-    if groups.has(start) or not @ties.ruled.has(start.column()) { continue }
-    if @entry(start) is not none or not @takes_part(start) { continue }
-    for cell in @ties.group_after(@step, start) { groups[cell] = number }
-  }
-
-  groups
+fn Trial.part(self, cell: Cell) -> Part? {
+  if @entry(cell) is some(entry) { return :known(try @field(cell).kind.identity(entry.value)) }
+  is_tied = @ties.schema.is_tied(cell.place.table, cell.field)
+  if is_tied and @takes_part(cell) { :shared(@root_of(cell)) } else { none }
 }
 
 // A group's value may turn out to be an invented one, so it doesn't count against a new value.
-fn Trial.counts(self, place: Place, rule: [Text], groups: Map<Cell, Size>) -> Bool {
+fn Trial.counts(self, place: Place, rule: [Text]) -> Bool {
   if @counting == :all_values { return true }
   cells = rule.map(field => Cell { place, field })
   not rule.any(field => @sheets[place.table].is_invented(place.index, field))
-    and not (cells.any(cell => groups.has(cell)) and cells.any(cell => @step.entries.has(cell)))
+    and not (cells.any(cell => @entry(cell) is none) and cells.any(cell => @step.entries.has(cell)))
 }
