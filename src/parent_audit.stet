@@ -235,10 +235,11 @@ data Lookup {
   candidates: List<Size>,
   parents: Map<Text, List<Size>>,  // the usable ones, by their keys
   holders: RuleHolders,
+  peer_holders: Map<Column, RuleHolders>,  // the same, for each column that's tied to this one
 }
 
-// The children and the records that are tied to them, by a table, a rule and what it compares.
-type RuleHolders = Map<(Text, List<Text>, List<Text>), Size>
+// The children, by a rule and what it compares.
+type RuleHolders = Map<(List<Text>, List<Text>), Size>
 
 spec fn lists_candidates(lookup: Lookup, reference: Reference) -> Bool {
   (every parent in 0..reference.parents().size {
@@ -260,19 +261,25 @@ fn Lookup.new(reference: Reference) -> Lookup {
     }
   }
 
-  Lookup { candidates, parents, holders: holders_for(reference) }
+  holders = holders_for(reference.change, reference.column())
+  Lookup { candidates, parents, holders, peer_holders: peer_holders_for(reference) }
 }
 
-fn holders_for(reference: Reference) -> RuleHolders {
+fn peer_holders_for(reference: Reference) -> Map<Column, RuleHolders> {
+  schema = reference.change.schema
+  if not schema.is_tied(reference.table.name, reference.field.name) { return Map() }
+  Map.of(
+    schema.tied_with(reference.column()),
+    column => (column, holders_for(reference.change, column)),
+  )
+}
+
+fn holders_for(change: Change, column: Column) -> RuleHolders {
   var holders = RuleHolders()
-  for column in reference.change.schema.tied_with(reference.column()) {
-    table = reference.change.schema.tables[column.table]
-    for rule in table.unique.filter(rule => rule.has(column.field)) {
-      for index, record in reference.change.now(table.name) {
-        if record.combination(table, rule) is some(held) {
-          holders[(table.name, rule, held)] = index
-        }
-      }
+  table = change.schema.tables[column.table]
+  for rule in table.unique.filter(rule => rule.has(column.field)) {
+    for child, record in change.now(table.name) {
+      if record.combination(table, rule) is some(held) { holders[(rule, held)] = child }
     }
   }
 
@@ -366,15 +373,16 @@ fn check_barred(
 ) -> Bool {
   claim if result { is_barred(reference, child, parent, counting) }
 
-  check_barred_itself(reference, lookup, child, parent, counting)
+  check_barred_itself(reference, lookup.holders, child, parent, counting)
     or reference.peers(child).any(peer => {
-      check_barred_itself(reference.at(peer), lookup, peer.place.index, parent, counting)
+      holders = lookup.peer_holders[peer.column()]
+      check_barred_itself(reference.at(peer), holders, peer.place.index, parent, counting)
     })
 }
 
 fn check_barred_itself(
   reference: Reference,
-  lookup: Lookup,
+  holders: RuleHolders,
   child: Size,
   parent: Size,
   counting: Counting,
@@ -384,7 +392,7 @@ fn check_barred_itself(
   if reference.is_kept_free(parent) or reference.breaks_tie(child, parent, counting) { return true }
   for rule in reference.table.unique {
     wanted = reference.fixed_combination(rule, child, parent) else continue
-    other = lookup.holders.get((reference.table.name, rule, wanted)) else continue
+    other = holders.get((rule, wanted)) else continue
     if other != child
         and reference.children()[other].combination(reference.table, rule) == wanted
         and reference.counts(other, rule, counting) {

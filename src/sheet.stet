@@ -105,7 +105,8 @@ fn Sheet.clash(
     if not rule.has(field.name) { continue }
     wanted = trial.combination(@table, rule) else continue
     is_invented = @combinations.get((number, wanted)) else continue
-    if counting == :all_values or not (is_invented or rule.any(name => @is_invented(index, name))) {
+    if counting == :all_values
+        or not (is_invented or rule.any(name => name != field.name and @is_invented(index, name))) {
       clashes.push(rule.filter_map(name => chosen.find_where(other => other.name == name)))
     }
   }
