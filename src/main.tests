@@ -2,7 +2,7 @@
 import server/scenarios {
   CommandResult, check_all_or_nothing, check_concurrent, read_file, run_command, write_file,
 }
-import ./samples { accounts_source, orders_source, shop_source }
+import ./samples { accounts_source, orders_source, shop_source, tenants_source }
 
 const broken = "\{\"teams\": [\{\"id\": 1}]}\n"
 const whole = "\{\"teams\": [\{\"id\": 1, \"name\": \"name-1\"}]}\n"
@@ -92,6 +92,36 @@ test "a file that leaves its references' parents in doubt is refused" with scena
     }
 
     expect read_file("data/a.json") == in_doubt
+  })
+}
+
+test "ties that can't hold have a file refused, unless I wrote it that way" with scenarios {
+  start = `{"orgs": [{"id": 1}, {"id": 2}], `
+    + `"users": [{"id": 1, "org_id": 1}, {"id": 2, "org_id": 2}], `
+  torn = start
+    + `"projects": [{"id": 1, "org_id": 1, "owner_id": 1}], `
+    + `"tasks": [{"id": 1, "project_id": 1, "assignee_id": 2}]}`
+  at_odds = start + `"projects": [{"id": 1, "org_id": 2, "owner_id": 1}, {"id": 2, `
+  with_tool(() => {
+    write_file("data/schema.json", tenants_source())
+    write_file("data/a.json", torn)
+    expect run("data/a.json") == CommandResult {
+      exit_code: 1,
+      stderr: "mend: data/a.json: not mended: tasks[0]: org_id would have to be both "
+        + "1 (as in projects[0]) and 2 (as in users[1])\n"
+        + "mend: 0 files mended, 0 already complete, 1 in need of attention\n",
+    }
+
+    write_file("data/b.json", at_odds + `"owner_id": 1}]}`)
+    expect run("data/b.json") == CommandResult {
+      exit_code: 1,
+      stdout: "data/b.json: projects[1]: added org_id = 1\n",
+      stderr: "mend: data/b.json: projects[0]: org_id is 2, but is tied to org_id of users[0], "
+        + "which is 1\nmend: 1 file mended, 0 already complete, 1 in need of attention\n",
+    }
+
+    expect read_file("data/a.json") == torn
+    expect read_file("data/b.json") == at_odds + `"org_id": 1, "owner_id": 1}]}`
   })
 }
 

@@ -2,7 +2,7 @@
 // judged by plain loops, so that these tests share nothing with the code or its audit.
 import json
 import tasks
-import ./samples { address_book, chain_source, one_table, shop, valid }
+import ./samples { address_book, chain_source, one_table, shop, tenants_source, valid }
 
 type Name = a | b | c
 type Column = id | x | y | p | q  // x and y are numbers, and p and q are references.
@@ -376,5 +376,160 @@ test "each record in a ring of tables gets a circle of its own" (size: RingSize,
     }
 
     expect key == "{id}"
+  }
+}
+
+// Ties between the fields of generated tables. Those that the schema refuses are left out.
+data DrawnTie { table: Name, field: Column, is_by_q: Bool, other: Column }
+type DrawnTies = List<DrawnTie> where 1 <= it.size <= 6
+
+fn tied_schema(plans: [OddPlan; 3], drawn: [DrawnTie]) -> Schema {
+  var kept = List<DrawnTie>()
+  for tie in drawn {
+    _ = schema.parse(tied_source(plans, kept + [tie])) catch _ { continue }
+    kept.push(tie)
+  }
+
+  valid(tied_source(plans, kept))
+}
+
+fn tied_source(plans: [OddPlan; 3], drawn: [DrawnTie]) -> Text {
+  tables = Name.all.map(name => {
+    var table = plans[Int(name)].table_json(name)
+    for field in Column.all {
+      targets = drawn
+        .filter(tie => tie.table == name and tie.field == field)
+        .map(tie => "{if tie.is_by_q { "q" } else { "p" }}.{tie.other}")
+      start = "\"{field}\":\{"
+      table = table.replace(start, "{start}\"same_as\":{json.encode(targets)},")
+    }
+
+    table
+  })
+
+  "\{\"tables\":\{{tables.join(",")}}}"
+}
+
+// A panic here means that the mending and an audit disagree, over a mended file or a refusal.
+test "odd ties trip no audit, and leave nothing for a second run" (
+  plans: [OddPlan; 3],
+  drawn: DrawnTies,
+) {
+  // A field can nearly always be tied to its namesake, so each tie is tried that way too.
+  rules = tied_schema(plans, drawn + drawn.map(tie => DrawnTie { ..tie, other: tie.field }))
+
+  // The keys are written in, or most files would be in doubt.
+  lists = Name.all.map(name => {
+    var rows = plans[Int(name)].rows
+    for i, edit row in rows {
+      if row.mark == 1 { continue }
+      for key in [Column.id, Column.x] { row.cells[Int(key)] = :named(i % 3 + 1) }
+    }
+
+    "\"{name}\":[{rows.map(row => row.json(:compact)).join(",")}]"
+  })
+
+  outcome = mend(rules, "\{{lists.join(",")}}") catch Refusal { .. } { return }
+  mended = outcome else panic("the file has tables")
+  expect mend(rules, mended.text)?.text == mended.text
+}
+
+// A record with the id of its position, which may name two others. It's tied to both in `zone`.
+type Position = Int where 0 <= it <= 5
+data Member { ups: [Position?; 2], zone: Small?, is_marked: Bool }
+
+fn zones_schema() -> Schema {
+  one_table(`
+    "id": {"type": "integer", "unique": true},
+    "up0": {"references": "t.id", "optional": true},
+    "up1": {"references": "t.id", "optional": true},
+    "zone": {"type": "integer", "default": 9, "same_as": ["up0.zone", "up1.zone"]}
+    `)
+}
+
+fn zones_file(members: [Member]) -> Text {
+  records = List.filled_by(members.size, id => {
+    Member { ups, zone, is_marked } = members[id]
+    cells = [("up0", ups[0]), ("up1", ups[1])].filter_map(((name, up)) => "\"{name}\": {try up},")
+    zone_cell = zone.map(value => "\"zone\": {value},") else ""
+    "\{\"id\": {id}, {cells.join("")} {zone_cell} \"_invalid\": {is_marked}}"
+  })
+
+  "\{\"t\": [{records.join(", ")}]}"
+}
+
+// The written zones that reach a record which lacks one, through others that lack theirs.
+fn zones_reaching(members: [Member; 6], start: Size) -> Set<Small> {
+  var reached = Set.of([start]), zones = Set<Small>()
+  for _ in 0..6 {
+    for from in reached.keys() {
+      for to, other in members {
+        if other.is_marked or not (members[from].ups.has(to) or other.ups.has(from)) { continue }
+        if other.zone is some(zone) { zones.add(zone) } else { reached.add(to) }
+      }
+    }
+  }
+
+  zones
+}
+
+fn drawn_members(ups: [[Position?; 2]; 6], zones: [u8; 6], marked: Position?) -> [Member; 6] {
+  var members = [Member { ups: [none, none], zone: none, is_marked: false }; 6]
+  for i, edit member in members {
+    member = Member { ups: ups[i], zone: Small.of(zones[i] % 5), is_marked: marked == i }
+  }
+
+  members
+}
+
+test "copies and refusals agree with a plain model" (
+  ups: [[Position?; 2]; 6],
+  zones: [u8; 6],
+  marked: Position?,
+) {
+  members = drawn_members(ups, zones, marked)
+  lacking = [0, 1, 2, 3, 4, 5].filter(i => members[i].zone is none and not members[i].is_marked)
+  in_conflict = lacking.filter(i => zones_reaching(members, i).size > 1)
+  outcome = mend(zones_schema(), zones_file(members)) catch Refusal { reason } {
+    expect in_conflict.any(i => reason.starts_with("t[{i}]: zone would have to be both "))
+    return
+  }
+
+  mended = outcome else panic("the file has tables")
+  expect in_conflict.is_empty()
+  expect mended.additions == lacking.map(i => {
+    "t[{i}]: added zone = {zones_reaching(members, i).keys().first().map(zone => Int(zone)) else 9}"
+  })
+
+  at_odds = members.sum(child => child.ups.count(up => {
+    parent = members[up else return false]
+    not (child.is_marked or parent.is_marked)
+      and child.zone is some(own)
+      and parent.zone is some(other)
+      and own != other
+  }))
+
+  expect mended.flaws.size == at_odds
+}
+
+// It tries every three users and two projects that are in one of two orgs or in none.
+test "a project gets one of my users only if no other could be in its org" {
+  org = ["", `"org_id": 1`, `"org_id": 2`]
+  users = List.filled_by(each(1..=3), id => "\{\"id\": {id + 1}, {org[each(0..3)]}}")
+  projects = List.filled_by(2, _ => "\{{org[each(0..3)]}}")
+  before = `{"orgs": [{"id": 1}, {"id": 2}], `
+    + "\"users\": [{users.join(", ")}], \"projects\": [{projects.join(", ")}]}"
+  mended = mend(valid(tenants_source()), before) else panic("the file has tables")
+  now = rows_in(mended.text, "users")
+  for i, project in rows_in(mended.text, "projects") {
+    owner = now.find_where(user => user["id"] == project["owner_id"]) else panic("it resolves")
+    expect now[owner]["org_id"] == project["org_id"]
+
+    // The org 3 is an invented one, which bars nobody.
+    written = rows_in(before, "projects")[i].get("org_id")
+    suitable =
+      now[..users.size].count(user => written is none or [written, "3"].has(user["org_id"]))
+    expect (owner < users.size) == (suitable == 1)
+    if written is none and owner >= users.size { expect project["org_id"] == "3" }
   }
 }

@@ -237,6 +237,21 @@ test "and so does an invented value" {
     == ["t[0]: added number = 5", "t[1]: added seat = 5"]
 }
 
+test "the search for one ends if a member has no room, whatever the value" {
+  rules = one_table(
+    id + up + `
+      "zone": {"type": "integer", "same_as": "up.zone"},
+      "a": {"type": "boolean"},
+      "b": {"type": "boolean"}
+      `,
+    `["zone", "a"], ["a", "b"]`,
+  )
+
+  taken = `{'zone': 1, 'a': true, 'b': true}, {'zone': 2, 'a': false, 'b': true}, `
+  expect outcome(rules, `'t': [` + taken + `{'b': true}]`)
+    == ["refused: t[2]: found no value for zone that keeps the unique rules"]
+}
+
 test "the file is refused if they can't have one value" {
   expect outcome(seats(""), `'t': [{'id': 1}, {'id': 2, 'up': 1}, {'id': 3, 'up': 1}]`)
     == ["refused: t[2]: seat would have to equal another record's, which breaks a unique rule"]
