@@ -15,25 +15,24 @@ pub data Change {
   looped: Set<Column>,
   holders: Holders,
   stand_in_keys: Set<(Column, Text)> = Set(),  // a key, and the identity that a stand-in has there
-  namers: Map<(Column, Text), Set<Place>> = Map(),  // who names a wanted key under a unique rule
+  namers: Namers,
 }
+
+// For a key and an identity that's wanted there, the records that name it under a unique rule.
+pub type Namers = Map<(Column, Text), Set<Place>>
 
 pub fn Change.new(schema: Schema, before: Tables, after: Tables) -> Change {
   named = NamedKeys(schema, before)
-  groups = Groups(schema, after, cell => {
-    before[cell.place.table].get(cell.place.index)?.cells.has(cell.field) == true
-      or (cell.identity_in(after, schema) is some(own) and named.is_wanted(cell.column(), own))
-  })
-
   var change = Change {
     schema,
     before,
     after,
     named,
-    groups,
+    groups: find_groups(schema, before, after, named),
     tangled: tangled_columns(schema),
     looped: looped_columns(schema),
     holders: Holders(schema, after),
+    namers: find_namers(schema, before, after, named),
   }
 
   for key in schema.keys() {
@@ -44,24 +43,38 @@ pub fn Change.new(schema: Schema, before: Tables, after: Tables) -> Change {
     }
   }
 
-  for column in schema.columns() { change.note_namers(column) }
-
   change
 }
 
-fn Change.note_namers(edit self, column: Column) {
-  field = @schema.field(column)
-  key = field.parent else return
-  if @named.count_wanted(key) == 0 or not @schema.tables[column.table].has_rule_on(field) { return }
-  for index, record in @after[column.table] {
-    identity = record.identity(field) else continue
-    is_sound = not record.is_marked(@schema) and field.kind.accepts(record.cells[field.name])
-    if is_sound
-        and @named.is_wanted(key, identity)
-        and (@is_written(column.table, index, field.name) or @named.is_wanted(column, identity)) {
-      @namers.get_or_insert((key, identity), Set()).add(Place { table: column.table, index })
+fn find_namers(schema: Schema, before: Tables, after: Tables, named: NamedKeys) -> Namers {
+  var namers = Namers()
+  for column in schema.columns() {
+    field = schema.field(column)
+    key = field.parent else continue
+    is_under_rule = schema.tables[column.table].has_rule_on(field)
+    if not is_under_rule or named.count_wanted(key) == 0 { continue }
+    for index, record in after[column.table] {
+      identity = record.sound_identity(field) else continue
+      cell = Cell(column, index)
+      if not record.is_marked(schema)
+          and named.is_wanted(key, identity)
+          and is_own(cell, schema, before, after, named) {
+        namers.get_or_insert((key, identity), Set()).add(cell.place)
+      }
     }
   }
+
+  namers
+}
+
+// Whether the person wrote this value, or named it as a key.
+fn is_own(cell: Cell, schema: Schema, before: Tables, after: Tables, named: NamedKeys) -> Bool {
+  before[cell.place.table].get(cell.place.index)?.cells.has(cell.field) == true
+    or (cell.identity_in(after, schema) is some(own) and named.is_wanted(cell.column(), own))
+}
+
+fn find_groups(schema: Schema, before: Tables, after: Tables, named: NamedKeys) -> Groups {
+  Groups(schema, after, cell => is_own(cell, schema, before, after, named))
 }
 
 // Whether this record names a missing parent's key under a unique rule, and no other does.

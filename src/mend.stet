@@ -46,14 +46,20 @@ spec fn is_read_from(schema: Schema, text: Str, file: Fixture) -> Bool {
 spec fn is_sound(schema: Schema, before: Version, after: Version) -> Bool {
   opaque
 
-  change = Change(schema, before.file.tables, after.file.tables)
   audit.keeps_promises(schema, before.file.tables, after.file.tables)
-    and reference_audit.keeps_promises(change)
+    and relates_soundly(schema, before.file.tables, after.file.tables)
+    and order_audit.keeps_promises(before.file.tables, after.file.tables)
+    and text_audit.keeps_promises(schema, before, after)
+}
+
+spec fn relates_soundly(schema: Schema, before: Tables, after: Tables) -> Bool {
+  opaque
+
+  change = Change(schema, before, after)
+  reference_audit.keeps_promises(change)
     and parent_audit.keeps_promises(change)
     and tie_audit.keeps_promises(change)
     and need_audit.keeps_promises(change)
-    and order_audit.keeps_promises(before.file.tables, after.file.tables)
-    and text_audit.keeps_promises(schema, before, after)
 }
 
 spec fn has_grounds_to_refuse(schema: Schema, written: Tables) -> Bool {
@@ -138,15 +144,21 @@ fn complete(schema: Schema, written: Tables) -> Tables fails Refusal {
 fn passes_audits(schema: Schema, before: Version, after: Version) -> Bool {
   claim if result { is_sound(schema, before, after) }
 
-  change = Change(schema, before.file.tables, after.file.tables)
-  trails = Trails(change)
   audit.passes(schema, before.file.tables, after.file.tables)
-    and reference_audit.passes(change)
+    and passes_relation_audits(schema, before.file.tables, after.file.tables)
+    and order_audit.passes(before.file.tables, after.file.tables)
+    and text_audit.passes(schema, before, after)
+}
+
+fn passes_relation_audits(schema: Schema, before: Tables, after: Tables) -> Bool {
+  claim if result { relates_soundly(schema, before, after) }
+
+  change = Change(schema, before, after)
+  trails = Trails(change)
+  reference_audit.passes(change)
     and parent_audit.passes(change, trails)
     and tie_audit.passes(change)
     and need_audit.passes(change, trails)
-    and order_audit.passes(before.file.tables, after.file.tables)
-    and text_audit.passes(schema, before, after)
 }
 
 fn describe_additions(before: Tables, after: Tables) -> List<Text> {

@@ -23,13 +23,19 @@ spec fn picks_fairly(reference: Reference) -> Bool {
 
   every child in 0..reference.children().size {
     if reference.picked_by(child) is some(identity) {
-      (any parent in 0..reference.parents().size {
-        reference.key_in(parent) == identity and is_fair(reference, child, parent)
-      })
+      names_fair_parent(reference, child, identity)
         and (not reference.must_be_shared() or every other in 0..child {
           reference.picked_by(other) is none or reference.picked_by(other) == identity
         })
     }
+  }
+}
+
+spec fn names_fair_parent(reference: Reference, child: Size, identity: Text) -> Bool {
+  opaque
+
+  any parent in 0..reference.parents().size {
+    reference.key_in(parent) == identity and is_fair(reference, child, parent)
   }
 }
 
@@ -67,7 +73,14 @@ spec fn is_barred(reference: Reference, child: Size, parent: Size, counting: Cou
   opaque
 
   is_barred_itself(reference, child, parent, counting) or any peer in reference.peers(child) {
-    is_barred_itself(reference.at(peer), peer.place.index, parent, counting)
+    reference.change.schema.tables.get(peer.place.table) is some(table)
+      and table.fields.get(peer.field) is some(field)
+      and is_barred_itself(
+        Reference { ..reference, table, field },
+        peer.place.index,
+        parent,
+        counting,
+      )
   }
 }
 
@@ -97,7 +110,9 @@ spec fn closes_circle(reference: Reference, child: Size, parent: Size) -> Bool {
   opaque
 
   closes_circle_itself(reference, child, parent) or any peer in reference.peers(child) {
-    closes_circle_itself(reference.at(peer), peer.place.index, parent)
+    reference.change.schema.tables.get(peer.place.table) is some(table)
+      and table.fields.get(peer.field) is some(field)
+      and closes_circle_itself(Reference { ..reference, table, field }, peer.place.index, parent)
   }
 }
 
@@ -303,14 +318,27 @@ fn check_picks(reference: Reference, trails: Trails) -> Bool {
 
     identity = reference.picked_by(child) else continue
     if must_be_shared and first is some(shared) and shared != identity { return false }
-    parents = lookup.parents.get(identity) else return false
-    parent = parents.first_where(parent => check_fair(reference, lookup, trails, child, parent))
-      else return false
-    if reference.key_in(parent) != identity { return false }
+    if not check_pick(reference, lookup, trails, child, identity) { return false }
     first = identity
   }
 
   true
+}
+
+fn check_pick(
+  reference: Reference,
+  lookup: Lookup,
+  trails: Trails,
+  child: Size,
+  identity: Text,
+) -> Bool {
+  proved require lists_candidates(lookup, reference)
+  claim if result { names_fair_parent(reference, child, identity) }
+
+  parents = lookup.parents.get(identity) else return false
+  parent = parents.first_where(parent => check_fair(reference, lookup, trails, child, parent))
+    else return false
+  reference.key_in(parent) == identity
 }
 
 fn check_fair(
