@@ -59,6 +59,71 @@ A field is required unless it's `"optional": true`, and may be `"unique": true`.
 | `choice` | `of`, a list of texts or numbers |
 | `boolean`, `date`, `timestamp` (RFC 3339), `email`, `uuid` | |
 
+## Ties
+A tie says that two values must agree, such as a project's org and its owner's:
+
+```json
+"users": { "fields": {
+  "id": { "type": "integer", "unique": true },
+  "org_id": { "references": "orgs.id" }
+} },
+"projects": { "fields": {
+  "org_id": { "references": "orgs.id", "same_as": "owner_id.org_id" },
+  "owner_id": { "references": "users.id" }
+} }
+```
+
+`same_as` names another field of the table, which is a reference, and then a field of that parent, which
+may be in the same table. It may also be a list of these. The two tied fields must reference the same key,
+or have the same type and limits.
+
+```diff
+   "users": [
+     { "id": 1, "org_id": 1 },
+     { "id": 2, "org_id": 2 }
+   ],
+   "projects": [
+-    { "owner_id": 1 },
+-    { "org_id": 2 }
++    { "org_id": 1, "owner_id": 1 },
++    { "org_id": 2, "owner_id": 2 }
+   ]
+```
+
+- **A missing tied field copies your value,** ahead of any default or choice of parent. Values travel up
+  and down, through any number of records that lack them, and a copy then counts as written.
+- **With nothing to copy,** tied fields all get one value. Of several defaults, the first in the schema wins.
+- **A parent is suitable only if the ties can still hold.** A record that lacks both the reference and the
+  value takes its only suitable parent, and copies from it. A parent that lacks the value copies its new
+  child's, and if children that disagree want it, the first gets it. An invented value or a default never
+  singles out a parent.
+- **A created parent has its child's value,** and children share it only where they agree. One with no
+  value isn't given one of yours that way, unless it would have got it anyway, as with the file's only org.
+- **The file isn't mended** if a missing field would have to equal two different values of yours, or a copy
+  would break a unique rule. The message names the record and the field.
+- **If you wrote the reference and both values,** and they disagree, that's reported and left. The rest is
+  mended, and the exit code is 1.
+
+Ties have these limits:
+- A tie doesn't apply if either record is marked, or if the reference or either value is null, doesn't fit
+  its type, or is optional and absent. So no value travels through an optional field that you left out.
+- A tie spans one reference. To reach a grandparent, give the parent the field too, and tie both.
+- A reference can't be tied to a field with a `type`, such as the key that it leads to.
+- A copy doesn't settle which record a reference of yours means. Write the keys in, even if they're tied.
+- Parents are chosen one at a time. Where several ties meet in a record, or a tie meets a unique rule or a
+  circle, an early choice can leave a later one with no parent, and the file is refused.
+
+## Other limits
+- If no order of fields keeps both your records' order and the schema's, your records' is kept.
+- A new one-to-one column doesn't follow the reference that points back. With two users, and two cards that
+  each name their user, a new unique `users.card` has the file refused.
+- If several parents are suitable and no key is left for a new one, as with the currencies USD and EUR
+  written and no other allowed, the file is refused.
+- References to two keys of one table may get a new parent each, if one key is optional or a reference,
+  or the table has a tied field.
+- A missing parent that both a marked and an unmarked record name is created. Nothing tells you that the
+  marked record's reference now leads somewhere.
+
 ## How far you can rely on it
 **Checked on every run.** Each mended text is read back and compared with the original, and if it
 fails the program stops, with the exit code 101, without saving it. It's proved that mending returns
@@ -71,32 +136,45 @@ no text that hasn't passed this check, and that in one that passes:
 - *Your references.* Each has a parent, if it fits its type and its record isn't marked. No other
   gains one, unless such a reference wants the same parent. None leads to a created record, if an
   unmarked record of yours lacked that required key. No file whose references are in doubt is mended.
-- *Added references.* Each matches a key in the same file. Unless it's itself a key that your
-  references name, its parent is unmarked. It's a record that you wrote or named only to close a
+- *Ties.* Wherever a tie applies, its two values agree, unless you wrote both and the reference.
+- *Added references.* Each matches a key in the same file. Unless it's a copy of yours, or itself a key
+  that your references name, its parent is unmarked. It's a record that you wrote or named only to close a
   circle, or if every other such candidate is barred, and not by a value that was invented for another
-  record. If you have just one candidate and it isn't barred, that's the parent.
+  record. If you have just one candidate and it isn't barred, that's the parent. A circle closes from a
+  parent that your references name, or through one, only if just one record names that key under a
+  unique rule.
 - *Nothing needless.* References lead to each created record from an unmarked record of yours. Each
   added field is required, or is the key by which a created parent is found. Records that lack the same
-  reference share one parent, unless it's under a unique rule or leads to a key that's a reference.
+  reference share one parent, unless it's under a unique rule, is tied, carries a tie or leads to a key
+  that's a reference.
 - *Order.* If one order of fields fits all of a table's written records, one fits all of its records.
 
 Here a candidate is an unmarked record whose key fits its type. It's barred if taking its key would
-give the child a key that a written reference names, or would break a unique rule. That's judged with
-the child's other values as they ended up, but an invented one with plenty of alternatives bars nothing.
+give the child a key that a written reference names, or would break a unique rule or a tie. That's judged
+with the other values as they ended up, but an invented one with plenty of alternatives bars nothing under
+a unique rule, unless it's tied. What bars one of several references that are tied together bars them all.
+
+Less is proved of a *tangled* tie. That's one where a tied field is under a unique rule or carries a tie
+itself, or where the tie's reference is tied, is a key or carries two ties that are connected. There an
+invented value may bar a candidate too. And if tied references carry a tie among themselves, or two of them
+share a unique rule, every candidate counts as barred.
 
 Each refusal is checked in the same way. It's proved that a file which parses is skipped only if it has
-none of the schema's tables, and refused only if its references are in doubt, as described above, or it
-could run short. It could if it lacks something, and the schema has either:
+none of the schema's tables, and refused only if its references are in doubt, as described above, if by
+your references a missing field would have to equal two different values of yours, or if it could run
+short. It could if it lacks something, and the schema has one of these:
 - a field under a unique rule that has no more values than its table could come to have records
-  (a date or a timestamp counts as having a million), or
-- a circle of references, one of which is under a unique rule or leads to a key that's optional or a
-  reference.
+  (a date or a timestamp counts as having a million),
+- a circle of references, one of which is under a unique rule, carries a tie or leads to a key that's
+  optional or a reference, or
+- a tangled tie.
 
 **Where those proofs stop.** They don't show that the mending ever passes its checks, or that a check
 accepts what's fair. The checks and the mending share the code that reads a file and a schema, and that
 says what's marked, what fits a type and when two values are the same. The checks have code of their own
-to find a text's comments and records, the keys that your references name, the candidates and what bars
-them, and the grounds for a refusal. The proofs take all that code at its word, and it's only tested.
+to find a text's comments and records, the keys that your references name and who names them, the values
+that are copies, the candidates and what bars them, and the grounds for a refusal. The proofs take all
+that code at its word, and it's only tested.
 
 **Proved.** Mending keeps every byte of the original, in order. A dry run writes no file. Any other run
 writes only through std's `io.update`, and hands it the text that was checked against what the file held
@@ -105,6 +183,8 @@ parent returns one exactly when no other is suitable, though what counts as suit
 
 **Only tested.**
 - Which values are invented, including that a field gets its default.
+- That a tied value is copied before a parent is chosen, that an invented value or a default never singles
+  out a parent through a tie, which child gets a parent that several want, and which share a new one.
 - The layout of additions, and which order the fields get, including that it's the schema's.
 - That of several candidates the only suitable one is reused, and that no more parents are created than
   a unique rule calls for. Where a record lacks both a reference and a field of few values that a rule
@@ -112,11 +192,13 @@ parent returns one exactly when no other is suitable, though what counts as suit
 - That a file which could run short is mended where it can be. Where unique rules leave very few values
   or parents, the search may give up on a file that could be mended.
 - That a second run adds nothing, which files are found, the exit code, and what's printed, including
-  a dry run's diff and the values of yours that break the schema.
+  a dry run's diff and the values of yours that break the schema or a tie.
 - That a kill, a power cut or another run at the same time leaves each file either as it was or fully
   mended.
 
-200 small files take well under a second, and one of 50,000 records takes about two. Time grows with the
-square of a file's size where its records each need an invented parent of their own (20 seconds for
-10,000), where a written id is at the top of its range (10 seconds for 10,000), or where many groups of
-records have barely enough values (8 seconds for 1,000 groups).
+200 small files take well under a second, and one of 50,000 records takes about two. 20,000 records that
+written references tie together take about one. Time grows with the square of a file's size where a tie
+picks each record's parent out of many (4 seconds for 1,000 projects and 1,000 users), where its records
+each need an invented parent of their own (20 seconds for 10,000), where a written id is at the top of
+its range (10 seconds for 10,000), or where many groups of records have barely enough values (8 seconds
+for 1,000 groups).
