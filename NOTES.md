@@ -1,30 +1,29 @@
 # Notes
 
 ## Open questions
-- **Does a child with no value agree with one that has a value?** Two projects lack an owner, one in
-  org 2 and one in no org, in a file with several orgs and users. They get a new user each, and the
-  second gets a new org. Sharing would save two records, but would put it in org 2 by a guess.
-- **Should a copy settle which record a reference means?** A tied field may be a key. If records lack
-  it and references name keys that no record has, rule 9 is judged before anything is copied, so the
-  file may be refused although the copies would have supplied those keys.
+- **Should a default that can't be used have the file refused?** It can't if it would break a unique
+  rule or a tie, or if only a marked record has its key. Rules 4, 12 and 15 outrank it there, and rule 14
+  is against refusing, so the record gets a parent as if there were no default. That may be a made-up one.
 
 ## Rules that must always hold
 1. Nothing that I wrote is changed, moved or lost: no value, no comment and no space.
 2. A record that I marked as deliberately invalid is left exactly as it is.
-3. Every reference that's added finds its parent in the same file.
-4. An invented or copied value never breaks a unique rule, even one that spans several fields.
+3. Every reference that's added finds its parent in the same file, and that goes for a default too.
+4. An invented or copied value, or a default, never breaks a unique rule, even one that spans several
+   fields.
 5. A mended file lacks nothing, and what was added fits the schema, so a second run adds nothing.
 6. One of my records is picked as a parent only when it's the only suitable one, or to close a
-   circle as below. A copy of a reference that I wrote isn't a pick.
+   circle as below. A copy of a reference that I wrote isn't a pick, and nor is a default.
 7. A file is mended completely or not touched, and a dry run touches none.
 8. If one order of fields fits all of a table's written records, one fits all of its records after
    mending, created ones included.
-9. A reference that I wrote is never handed to an invented parent while one of my unmarked records
-   lacks that required key.
+9. A reference that I wrote, or a default, is never handed to an invented parent while one of my
+   unmarked records lacks that required key.
 10. Nothing is added inside a comment, a marked record or a table that the schema doesn't have, or to
     anything that gains no value.
 11. A reference that I wrote gets its parent, if it fits its type and its record isn't marked.
-12. A marked record is never picked as a parent, though a copy leads to one if the original does.
+12. A marked record is never picked as a parent or made one by a default, though a copy leads to one if
+    the original does.
 13. Nothing needless is added: no record that my own don't lead to, and no field that isn't required,
     except as the key of a new parent.
 14. A well-formed file is refused only for rule 9, for want of values, for a circle that won't close,
@@ -103,4 +102,20 @@
   children that disagree, the first gets a parent that lacks the value, in the schema's order of tables.
 - A new parent has its child's value, and children share it only where they agree. A child with no value
   agrees with a value of mine only if it would have got that one anyway, as the only parent or as the
-  first value to be tried.
+  first value to be tried. So of two projects that lack an owner, one in org 2 and one in no org, in a
+  file with several orgs and users, each gets a new user, and the second gets a new org.
+- A copy never settles which record a reference means. Rule 9 is judged before anything is copied, so a
+  file is refused even if copies would have supplied the keys that its references name.
+
+## Other rules for a reference's default
+- A record that lacks a required reference gets its default, as the schema spells it, however many
+  parents there are. So does a created record. A default that doesn't fit the key is a bad schema.
+- A default that a record takes names its parent as a written reference does, even if a marked record
+  names the same missing key. That parent counts as a written one, but no circle closes from it.
+- A default that no record takes gets no parent, and leaves nothing in doubt.
+- A default gives way if it would break a unique rule or a tie, or if only marked records have its key.
+  The record then gets a parent as if there were no default. Of records that can't all have it, the
+  first gets it, unless the rule has another field of few values that they lack.
+- It gives way too in the rare file where creating its parent would leave no record to take it.
+- A default is taken before the record's other parents are chosen, and a value of mine that's copied
+  along it counts as written. A tied reference gets its default last, as other tied fields do.
