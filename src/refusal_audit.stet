@@ -1,9 +1,9 @@
 // The only grounds on which a well-formed file may be refused. They're worked out from the schema
 // and the written records alone, and know nothing of where the mending gave up.
-import ./fixture { Record, Tables, identities_in }
+import ./fixture { Cell, Place, Record, Tables, identities_in }
 import ./named_keys { NamedKeys }
 import ./schema { Column, Schema }
-import ./tie_groups { Groups, tangled_columns }
+import ./tie_groups { Fate, Groups, meets_key_or_tie }
 
 // References want keys that no record has, some records lack that key, and it isn't one of each.
 pub fn is_in_doubt(schema: Schema, written: Tables) -> Bool {
@@ -15,10 +15,32 @@ pub fn is_in_doubt(schema: Schema, written: Tables) -> Bool {
   })
 }
 
-// By the written references, some missing field would have to equal two different written values.
+// By the written references, some missing field would have to equal two different written values,
+// or would make two records the same under a unique rule.
 pub fn has_contradiction(schema: Schema, written: Tables) -> Bool {
   tables = with_named_parents(schema, written)
-  Groups(schema, tables, cell => cell.value_in(tables) is not none).has_contradiction()
+  groups = Groups(schema, tables, cell => cell.value_in(tables) is not none)
+  groups.has_contradiction() or schema.tables.any((name, table) => {
+    table.unique.any(rule => must_repeat(name, rule, schema, tables, groups))
+  })
+}
+
+// Whether two records are bound to agree in all of a rule's fields, and one lacks some of them.
+fn must_repeat(table: Text, rule: [Text], schema: Schema, tables: Tables, groups: Groups) -> Bool {
+  var is_whole = Map<List<Fate>, Bool>()
+  for index, record in tables[table] {
+    fates = rule.filter_map(field => {
+      cell = Cell { place: Place { table, index }, field }
+      groups.fate(cell) else Fate.known(try cell.identity_in(tables, schema))
+    })
+
+    if fates.size < rule.size { continue }
+    has_all = rule.all(field => record.cells.has(field))
+    if is_whole.get(fates) is some(had_all) and not (has_all and had_all) { return true }
+    is_whole[fates] = has_all
+  }
+
+  false
 }
 
 // Supplies the keys that ties' references name. It's only right for a file that isn't in doubt.
@@ -44,14 +66,22 @@ fn with_named_parents(schema: Schema, written: Tables) -> Tables {
 }
 
 // The file lacks something, and a circle may never close, a unique rule has few values or a tie is
-// tangled.
+// tight.
 pub fn may_run_short(schema: Schema, written: Tables) -> Bool {
   named = NamedKeys(schema, written)
   columns = schema.columns()
   columns.any(column => named.count_wanted(column) + count_lacking(column, schema, written) > 0)
     and (columns.any(column => is_in_tight_circle(column, schema))
       or columns.any(column => is_scarce(column, schema, written))
-      or not tangled_columns(schema).is_empty())
+      or has_tight_tie(schema))
+}
+
+// Whether a tie may leave no way out, even by a new parent. A unique rule leaves one if any of its
+// fields isn't tied, since a new record can differ from the others there.
+fn has_tight_tie(schema: Schema) -> Bool {
+  schema.ties.any(tie => meets_key_or_tie(tie, schema)) or schema.tables.any((name, table) => {
+    table.unique.any(rule => rule.all(field => schema.is_tied(name, field)))
+  })
 }
 
 fn count_lacking(column: Column, schema: Schema, written: Tables) -> Int {
@@ -70,7 +100,8 @@ fn is_under_rule(column: Column, schema: Schema) -> Bool {
 
 // Whether records that lack this reference may each need a stand-in of their own.
 fn may_not_share(column: Column, schema: Schema) -> Bool {
-  is_under_rule(column, schema) or schema.carries_tie(column.table, column.field)
+  schema.tied_with(column).any(tied => is_under_rule(tied, schema))
+    or schema.carries_tie(column.table, column.field)
 }
 
 // A reference that leads back to its own table, and that can't be sure of sharing a stand-in.
@@ -94,11 +125,14 @@ fn tables_above(first: Text, schema: Schema) -> Set<Text> {
   reached
 }
 
+// A tied value has to keep clear of those in every table that shares it.
 fn is_scarce(column: Column, schema: Schema, written: Tables) -> Bool {
   field = schema.field(column)
   field.parent is none
     and is_under_rule(column, schema)
-    and not field.kind.has_more_values_than(most_records(column.table, schema, written))
+    and not field.kind.has_more_values_than(
+      schema.tied_with(column).sum(tied => most_records(tied.table, schema, written))
+    )
 }
 
 // How many records a table could need, counting a key that's kept free as one. Children share a

@@ -60,6 +60,44 @@ test with_owners {
   "", `{"owner_id": 1, "org_id": 1}, {"owner_id": 1, "org_id": 1.0}` => "none"
 }
 
-test "a tied field under a unique rule may run short" {
-  expect grounds(valid(tenants_source(`["org_id", "slug"]`)), `{"projects": [{}]}`) == "shortage"
+// The grounds where projects are unique by org and slug. User 1 is in org 1, and user 2 in none.
+fn with_slugs(projects: Str) -> Text {
+  users = `{"users": [{"id": 1, "org_id": 1}, {"id": 2}], `
+  rules = valid(tenants_source(`["org_id", "slug"]`))
+  grounds(rules, users + "\"projects\": [{projects.replace("'", "\"")}]}")
+}
+
+test with_slugs {
+  `{}, {}`                           => "none"
+  `{'slug': 'a'}, {'slug': 'a'}`     => "none"
+  `{'owner_id': 1}, {'owner_id': 1}` => "none"
+  `{'owner_id': 1, 'slug': 'a'}, {'owner_id': 1, 'slug': 'b'}` => "none"
+  `{'owner_id': 1, 'slug': 'a'}, {'owner_id': 2, 'slug': 'a'}` => "none"
+  `{'owner_id': 1, 'slug': null}, {'owner_id': 1, 'slug': null}` => "none"
+  `{'org_id': 1, 'slug': 'a'}, {'org_id': 1, 'slug': 'a'}` => "none"
+  `{'owner_id': 1, 'slug': 'a'}, {'org_id': 2, 'slug': 'a'}` => "none"
+  `{'owner_id': 1, 'slug': 'a'}, {'org_id': 1, 'slug': 'a'}` => "contradiction"
+  `{'org_id': 1, 'slug': 'a', '_invalid': 1}, {'owner_id': 1, 'slug': 'a'}` => "contradiction"
+  `{'owner_id': 2, 'slug': 'a'}, {'owner_id': 2, 'slug': 'a'}` => "contradiction"
+  `{'owner_id': 7, 'slug': 'a'}, {'owner_id': 7, 'slug': 'a'}` => "contradiction"
+}
+
+test "a unique rule may run short if all its fields are tied" {
+  expect grounds(valid(tenants_source(`["org_id"]`)), `{"projects": [{}]}`) == "shortage"
+}
+
+test "a tied value may run short of those that its fields have between them" {
+  number = `{"type": "integer", "min": 1, "max": 5`
+  rules = one_table(
+    `"id": {"type": "integer", "unique": true}, "up": {"references": "t.id", "optional": true}, `
+      + `"name": {"type": "text"}, "a": `
+      + number
+      + `}, "b": `
+      + number
+      + `, "same_as": "up.a"}`,
+    `["name", "a"], ["name", "b"]`,
+  )
+
+  expect grounds(rules, `{"t": [{}]}`) == "shortage"
+  expect grounds(rules, `{"t": []}`) == "none"
 }

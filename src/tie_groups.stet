@@ -54,6 +54,19 @@ pub fn Groups.hangs_on(self, cell: Cell, reference: Cell) -> Bool {
   @ways.get(cell) is some(ways) and ways.size == 1 and ways.has(reference)
 }
 
+// What a field is bound to be: one of the person's values, or whatever the rest of a group is.
+pub type Fate = known(identity: Text) | shared(root: Size)
+
+// Returns none for a field that's in no group.
+pub fn Groups.fate(self, cell: Cell) -> Fate? {
+  root = try @roots.get(cell)
+  if @by_root[root].sources.keys().first() is some(identity) {
+    :known(identity)
+  } else {
+    :shared(root)
+  }
+}
+
 // One member stands for a group that has nothing to copy, and the others follow it.
 pub fn Groups.is_follower(self, cell: Cell) -> Bool {
   @of(cell) is some(group) and group.members[0] != cell
@@ -75,15 +88,20 @@ pub fn tangled_columns(schema: Schema) -> Set<Column> {
 }
 
 fn is_tangled(tie: Tie, schema: Schema) -> Bool {
+  meets_key_or_tie(tie, schema) or schema.tied_with(tie.child).any(column => {
+    schema.tables[column.table].has_rule_on(schema.field(column))
+  })
+}
+
+// Whether the tie's reference is a key or is tied, or its fields have to do with a reference's
+// other ties.
+pub fn meets_key_or_tie(tie: Tie, schema: Schema) -> Bool {
   reference = Column { table: tie.child.table, field: tie.reference }
   family = schema.tied_with(tie.child)
   schema.is_tied(reference.table, reference.field)
     or schema.keys().has(reference)
     or schema.ties_through(reference.table, reference.field).count(t => family.has(t.child)) > 1
-    or family.any(column => {
-      schema.tables[column.table].has_rule_on(schema.field(column))
-        or schema.carries_tie(column.table, column.field)
-    })
+    or family.any(column => schema.carries_tie(column.table, column.field))
 }
 
 // The columns whose ties loop back: one of them carries a tie between two of them, or two are under
