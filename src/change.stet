@@ -100,14 +100,26 @@ pub fn Change.is_given(self, table: Text, index: Size) -> Bool {
   })
 }
 
-// Whether the value was added, and is neither a copy nor a reference to one of the person's
-// records.
+// Whether this is a reference that was added, and has the same value as its default.
+pub fn Change.has_default(self, cell: Cell) -> Bool {
+  field = @schema.field(cell.column())
+  default = field.default else return false
+  field.parent is not none
+    and not @is_written(cell.place.table, cell.place.index, cell.field)
+    and cell.identity_in(@after, @schema) == field.kind.identity(default)
+}
+
+// Whether the value was added, and is neither a copy nor a pick of one of the person's records.
 pub fn Change.is_invented(self, table: Table, index: Size, field: Field) -> Bool {
   if @is_written(table.name, index, field.name) { return false }
-  if @groups.is_copy(Cell { place: Place { table: table.name, index }, field: field.name }) {
-    return false
-  }
-
+  cell = Cell { place: Place { table: table.name, index }, field: field.name }
+  if @groups.is_copy(cell) { return false }
   key = field.parent else return true
-  @now(table.name)[index].identity(field) is some(identity) and @stand_in_keys.has((key, identity))
+  identity = @now(table.name)[index].identity(field) else return false
+
+  // A tied reference may be a copy of a pick that happens to be its default.
+  @stand_in_keys.has((key, identity))
+    or (@has_default(cell)
+      and not @schema.is_tied(table.name, field.name)
+      and not @named.is_wanted(cell.column(), identity))
 }

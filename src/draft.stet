@@ -1,9 +1,9 @@
 // Works out what a file's records lack. It deals only in values, and leaves the text to layout.
-part draft_ties
+part draft_defaults, draft_ties
 
 import ./fixture { Cell, Counting, Place, Record, Tables, key_of, record_name }
 import ./invent
-import ./schema { Column, Field, Schema }
+import ./schema { Column, Default, Field, Schema }
 import ./sheet { Exhausted, Sheet }
 import ./ties { Clash, Entry, Sheets, Ties }
 import ./values { Value }
@@ -17,6 +17,8 @@ type Draft {
   keys: Set<Column>,
   unkeyed: Set<Column> = Set(),  // the keys that a given record still lacks
   ties: Ties,
+  defaults: Map<Column, Default>,
+  holders: Map<Column, Holder> = Map(),  // for each of those
   sheets: Sheets = Map(),
   given: Map<Text, Size> = Map(),
   needed_by: Map<Place, Place> = Map(),  // for a new parent, the record that it was created for
@@ -67,7 +69,16 @@ fn with_retries(schema: Schema, written: Tables, closes_on_namers: Bool) -> Tabl
   var favored = List<Stuck>(), furthest: Setback? = none, retries = 0
   loop {
     no_steps = Ties(schema, written)
-    var draft = Draft { schema, written, closes_on_namers, keys: schema.keys(), ties: no_steps }
+    defaults = Map.of(schema.defaults(), default => (default.column, default))
+    var draft = Draft {
+      schema,
+      written,
+      closes_on_namers,
+      keys: schema.keys(),
+      ties: no_steps,
+      defaults,
+    }
+
     return draft.attempt(favored.map(stuck => stuck.place())) catch Stuck(stuck) {
       var setback = Setback { stuck, open: draft.count_open() }
       if furthest is some(earlier) and earlier.open <= setback.open {
@@ -96,6 +107,7 @@ fn Draft.attempt(edit self, favored: [Place]) -> Tables fails Stuck | InDoubt | 
   by_depth = @schema.columns().sorted_by(column => @schema.depth(column))
   for key in reverse by_depth { @supply_named_parents(key) }
   for name, sheet in @sheets { @given[name] = sheet.records.size }
+  @find_holders()
   @ties.apply(@ties.try_copies(@sheets), edit @sheets)
 
   // Every record gets its keys before anything looks for a parent by them.
@@ -116,6 +128,7 @@ fn Draft.attempt(edit self, favored: [Place]) -> Tables fails Stuck | InDoubt | 
     if places.has(place) { @finish(place) }
   }
 
+  for place in places { @take_defaults(place) }
   @link_by_ties(places)
   for place in places { @link_early(place) }
 
@@ -279,13 +292,16 @@ fn Draft.need(self, child: Place, field: Field) -> Need {
 // Adds a reference that a record lacks.
 fn Draft.link(edit self, child: Place, field: Field) fails Stuck {
   need = @need(child, field)
+  if @take_default(need) { return }
   parent = @sole_parent(need) else @parent_to_share(need) else @create_stand_in(need)
   @attach(need, parent)
 }
 
 fn Draft.attach(edit self, need: Need, parent: Place) fails Stuck {
-  value = copy @record(parent).cells[need.key.field]
-  is_invented = @is_stand_in(parent)
+  @put(need, @record(parent).cells[need.key.field], is_invented: @is_stand_in(parent))
+}
+
+fn Draft.put(edit self, need: Need, value: Value, is_invented: Bool) fails Stuck {
   if @schema.has_tied_field(need.child.table) {
     return @attach_tied(need, Entry { value, source: need.cell(), is_invented })
   }
@@ -301,17 +317,21 @@ fn Draft.link_early(edit self, child: Place) {
   }
 }
 
-// Returns whether the reference was added. If a rule pairs it with an open field of few values, it
-// has to wait, or the parent may be overbooked.
-fn Draft.link_if_sole(edit self, child: Place, field: Field) -> Bool {
+// If a rule pairs a reference with an open field of few values, it has to wait, or the parent may
+// be overbooked.
+fn Draft.must_wait(self, child: Place, field: Field) -> Bool {
   table = @schema.tables[child.table]
   count = @sheets[child.table].records.size
-  must_wait = @missing(child).any(other => {
+  @missing(child).any(other => {
     other != field and invent.variety(other.kind) < count and table.has_rule_on_both(field, other)
   })
+}
 
-  if must_wait or not @lacks(child, field) { return false }
+// Returns whether the reference was added.
+fn Draft.link_if_sole(edit self, child: Place, field: Field) -> Bool {
+  if @must_wait(child, field) or not @lacks(child, field) { return false }
   need = @need(child, field)
+  if @take_default(need) { return true }
   if not @can_look_up(need.key) { return false }
   parent = @sole_parent(need) else return false
   @attach(need, parent)
@@ -343,12 +363,15 @@ fn Draft.parent_to_share(self, need: Need) -> Place? {
 }
 
 fn Draft.suits(self, parent: Record, need: Need, counting: Counting = :all_values) -> Bool {
-  child = need.child
   not parent.is_marked(@schema)
     and parent.cells.get(need.key.field) is some(value)
     and need.field.kind.accepts(value)
-    and @sheets[child.table].has_room_for(child.index, need.field, value, need.others, counting)
+    and @has_room(need, value, counting)
     and @keeps_ties(need, value, counting)
+}
+
+fn Draft.has_room(self, need: Need, value: Value, counting: Counting = :all_values) -> Bool {
+  @sheets[need.child.table].has_room_for(need.child.index, need.field, value, need.others, counting)
 }
 
 // Returns the index that's suitable, unless there's none or there are several.

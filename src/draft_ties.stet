@@ -76,6 +76,7 @@ fn Draft.link_groups(edit self, places: [Place]) -> Bool fails Stuck {
 
 // Gives a record what's due by this stage, and puts off the rest.
 fn Draft.advance(edit self, place: Place, stage: Stage) fails Stuck {
+  if stage == :untied and @is_stand_in(place) { @take_defaults(place) }
   if stage == :tied or not @schema.has_tied_field(place.table) { return @finish(place) }
   if stage == :untied and @is_stand_in(place) { @link_by_ties([place]) }
   @link_up_to(place, stage)

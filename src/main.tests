@@ -2,7 +2,7 @@
 import server/scenarios {
   CommandResult, check_all_or_nothing, check_concurrent, read_file, run_command, write_file,
 }
-import ./samples { accounts_source, orders_source, shop_source, tenants_source }
+import ./samples { accounts_source, currencies_source, orders_source, shop_source, tenants_source }
 
 const broken = "\{\"teams\": [\{\"id\": 1}]}\n"
 const whole = "\{\"teams\": [\{\"id\": 1, \"name\": \"name-1\"}]}\n"
@@ -154,6 +154,17 @@ test "so does a tie between fields of different types" with scenarios {
       exit_code: 2,
       stderr: "mend: data/schema.json: \"tables.lines.fields.currency.same_as\": "
         + "must name a field with the same type and limits, or the same parent key\n",
+    }
+  })
+}
+
+test "and a default that doesn't fit its key" with scenarios {
+  with_tool(() => {
+    write_file("data/schema.json", currencies_source(`"default": "EURO"`))
+    expect run("data") == CommandResult {
+      exit_code: 2,
+      stderr: "mend: data/schema.json: \"tables.orders.fields.currency.default\": "
+        + "doesn't fit the field's type\n",
     }
   })
 }

@@ -1,4 +1,5 @@
-// Schemas that several modules' tests use.
+// Schemas and helpers that several modules' tests use.
+import ./mend { Refusal }
 import ./schema { Schema }
 
 pub const shop_source = `
@@ -91,6 +92,35 @@ pub const orders_source = `
     } },
   } }
   `
+
+// Orders are in euros unless they say otherwise. `options` are for that reference.
+pub fn currencies_source(options: Str = `"default": "EUR"`) -> Text {
+  `
+    { "tables": {
+      "currencies": { "fields": {
+        "code": { "type": "text", "min_length": 3, "max_length": 3, "unique": true },
+        "digits": { "type": "integer", "default": 2 },
+      } },
+      "orders": { "fields": {
+        "id": { "type": "integer", "min": 1, "unique": true },
+        "currency": { "references": "currencies.code", OPTIONS },
+      } },
+      "refunds": { "fields": {
+        "id": { "type": "integer", "min": 1, "unique": true },
+        "order_id": { "references": "orders.id" },
+      } },
+    } }
+    `.replace("OPTIONS", options)
+}
+
+// Returns what's added to a file and then what's reported, or else why it's refused. The file is
+// given without its outer braces, and ' stands for a quote.
+pub fn outcome(rules: Schema, tables: Str) -> List<Text> {
+  text = "\{{tables.replace("'", "\"")}}"
+  result = mend.mend(rules, text) catch Refusal { reason } { return ["refused: {reason}"] }
+  mended = result else panic("the file has tables")
+  (mended.additions + mended.flaws.map(flaw => flaw.message())).map(line => line.replace("\"", "'"))
+}
 
 pub fn shop() -> Schema { valid(shop_source) }
 

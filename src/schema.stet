@@ -17,6 +17,9 @@ pub data Column { table: Text, field: Text }
 // names by `key`.
 pub data Tie { child: Column, reference: Text, key: Column, parent: Column }
 
+// The default of the reference at `column`, and the identity that it names in `key`.
+pub data Default { column: Column, key: Column, value: Value, identity: Text }
+
 pub fn Schema.field(self, column: Column) -> read Field {
   @tables[column.table].fields[column.field]
 }
@@ -38,6 +41,16 @@ pub fn Schema.columns(self) -> List<Column> {
 // The columns that some reference leads to.
 pub fn Schema.keys(self) -> Set<Column> {
   Set.of(@columns().filter_map(column => @field(column).parent))
+}
+
+// The references' defaults, in the schema's order.
+pub fn Schema.defaults(self) -> List<Default> {
+  @columns().filter_map(column => {
+    field = @field(column)
+    key = try field.parent
+    value = try field.default
+    Default { column, key, value, identity: field.kind.identity(value) else panic("no null fits") }
+  })
 }
 
 // Whether the field is at either end of a tie.
@@ -164,18 +177,21 @@ fn read_rule(rule: json.Node, fields: json.Node) -> List<Text> {
 fn read_field(name: Str, declared: json.Node, tables: json.Node) -> Field {
   is_required = not is_set(declared.at("optional"))
   if declared.get("references") is some(target) {
-    declared.deny_unknown_names(["references", "optional", "unique", "same_as"])
+    declared.deny_unknown_names(["references", "optional", "unique", "default", "same_as"])
     parent = read_key(target, tables)
-    return Field { name, kind: kind_of_key(parent, tables), is_required, default: none, parent }
+    kind = kind_of_key(parent, tables)
+    return Field { name, kind, is_required, default: read_default(declared, kind), parent }
   }
 
   kind = read_kind(declared)
-  default = declared.get("default").map(value => Value { json: value.json() })
-  if default is some(value) and not kind.accepts(value) {
-    fail declared.at("default").error("doesn't fit the field's type")
-  }
+  Field { name, kind, is_required, default: read_default(declared, kind), parent: none }
+}
 
-  Field { name, kind, is_required, default, parent: none }
+fn read_default(declared: json.Node, kind: Kind) -> Value? {
+  default = try declared.get("default")
+  value = Value { json: default.json() }
+  if not kind.accepts(value) { fail default.error("doesn't fit the field's type") }
+  value
 }
 
 // Reads "users.id". The field has to be unique by itself, so that a value names one parent.

@@ -61,6 +61,16 @@ const keys = `
   "size.max": {"type": "choice", "of": [1, "big"]},
   `
 
+test "a reference's default has to fit its key" {
+  key = `"id": {"type": "integer", "min": 1, "unique": true}, `
+  reference = key
+    + `"b": {"references": "t.id", "unique": true}, "a": {"references": "t.`
+    + each("id", "b")
+    + `", "default": `
+  expect mistake_in(reference + "1.0}") == "none"
+  expect mistake_in(reference + each("0", "1.5", `"1"`, "null", "[1]") + "}") == "fields.a.default"
+}
+
 test "ties are read" {
   field = `"a": {"type": "integer", "same_as": ["up.a", "up.by.id", "up.a"]}`
   column = Column { table: "t", field: "a" }

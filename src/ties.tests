@@ -1,15 +1,5 @@
 // These go through the whole mending, so that the audits judge each case too.
-import ./mend { Refusal }
-import ./samples { one_table, orders_source, tenants_source, valid }
-
-// Returns what's added to a file and then what's reported, or else why it's refused. The file is
-// given without its outer braces, and ' stands for a quote.
-fn outcome(rules: Schema, tables: Str) -> List<Text> {
-  text = "\{{tables.replace("'", "\"")}}"
-  result = mend.mend(rules, text) catch Refusal { reason } { return ["refused: {reason}"] }
-  mended = result else panic("the file has tables")
-  (mended.additions + mended.flaws.map(flaw => flaw.message())).map(line => line.replace("\"", "'"))
-}
+import ./samples { one_table, orders_source, outcome, tenants_source, valid }
 
 fn tenants(tables: Str, project_rules: Str = "") -> List<Text> {
   outcome(valid(tenants_source(project_rules)), tables)

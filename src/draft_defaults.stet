@@ -1,0 +1,42 @@
+// Gives references their defaults.
+part of draft
+
+// Who has the key that a default names, among the records that the person wrote or named.
+type Holder = nobody | only_marked | unmarked
+
+// This comes before any key is invented or copied, since neither settles which record is meant.
+fn Draft.find_holders(edit self) {
+  for column, default in @defaults {
+    field = @schema.field(default.key)
+    holders = @sheets[default.key.table].records.filter(
+      parent => parent.identity(field) == default.identity
+    )
+    @holders[column] = if holders.is_empty() {
+      :nobody
+    } else if holders.all(parent => parent.is_marked(@schema)) {
+      :only_marked
+    } else {
+      :unmarked
+    }
+  }
+}
+
+// Gives a record its defaults before another choice can get in the way.
+fn Draft.take_defaults(edit self, child: Place) {
+  if @defaults.is_empty() { return }
+  for field in @missing(child) {
+    if field.parent is none or field.default is none or @must_wait(child, field) { continue }
+    _ = @take_default(@need(child, field))
+  }
+}
+
+// Returns whether the reference was added. It isn't if it has no default, or if that gives way.
+fn Draft.take_default(edit self, need: Need) -> Bool {
+  default = @defaults.get(need.cell().column()) else return false
+  if @holders[default.column] != :unmarked or not @has_room(need, default.value) { return false }
+  if not @keeps_ties(need, default.value, :all_values) { return false }
+
+  // It counts as invented, so that it singles out no parent for another record.
+  @put(need, copy default.value, is_invented: true)
+  true
+}
