@@ -22,7 +22,13 @@ pub data Change {
 pub type Namers = Map<(Column, Text), Set<Place>>
 
 pub fn Change.new(schema: Schema, before: Tables, after: Tables) -> Change {
-  named = NamedKeys(schema, before)
+  taken = schema.defaults().filter(default => {
+    any index in 0..after[default.column.table].size {
+      has_default(Cell(default.column, index), schema, before, after)
+    }
+  })
+
+  named = NamedKeys(schema, before, taken)
   var change = Change {
     schema,
     before,
@@ -101,12 +107,14 @@ pub fn Change.is_given(self, table: Text, index: Size) -> Bool {
 }
 
 // Whether this is a reference that was added, and has the same value as its default.
-pub fn Change.has_default(self, cell: Cell) -> Bool {
-  field = @schema.field(cell.column())
+pub fn Change.has_default(self, cell: Cell) -> Bool { has_default(cell, @schema, @before, @after) }
+
+fn has_default(cell: Cell, schema: Schema, before: Tables, after: Tables) -> Bool {
+  field = schema.tables[cell.place.table].fields[cell.field]
   default = field.default else return false
   field.parent is not none
-    and not @is_written(cell.place.table, cell.place.index, cell.field)
-    and cell.identity_in(@after, @schema) == field.kind.identity(default)
+    and before[cell.place.table].get(cell.place.index)?.cells.has(cell.field) != true
+    and after[cell.place.table][cell.place.index].identity(field) == field.kind.identity(default)
 }
 
 // Whether the value was added, and is neither a copy nor a pick of one of the person's records.

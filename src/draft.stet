@@ -3,7 +3,7 @@ part draft_defaults, draft_ties
 
 import ./fixture { Cell, Counting, Place, Record, Tables, key_of, record_name }
 import ./invent
-import ./schema { Column, Default, Field, Schema }
+import ./schema { Column, Default, Field, Schema, Target }
 import ./sheet { Exhausted, Sheet }
 import ./ties { Clash, Entry, Sheets, Ties }
 import ./values { Value }
@@ -17,6 +17,7 @@ type Draft {
   keys: Set<Column>,
   unkeyed: Set<Column> = Set(),  // the keys that a given record still lacks
   ties: Ties,
+  standings: read Standings,
   defaults: Map<Column, Default>,
   holders: Map<Column, Holder> = Map(),  // for each of those
   sheets: Sheets = Map(),
@@ -57,14 +58,29 @@ data Setback { stuck: Stuck, open: Int }
 
 // Returns the records with all that they lack.
 pub fn complete(schema: Schema, written: Tables) -> Tables fails Stuck | InDoubt | Clash {
-  // Closing one circle on a record that named a parent may take what another circle needs.
-  with_retries(schema, written, closes_on_namers: true) catch Stuck(_) {
-    with_retries(schema, written, closes_on_namers: false)
+  // A default's parent is supplied first, but only the mending shows whether any record takes it.
+  var standings = Standings()
+  loop {
+    return with_circles(schema, written, standings) catch Rethink { target, standing } {
+      standings[target] = standing
+      continue
+    }
   }
 }
 
-fn with_retries(schema: Schema, written: Tables, closes_on_namers: Bool) -> Tables
-    fails Stuck | InDoubt | Clash {
+fn with_circles(schema: Schema, written: Tables, standings: Standings) -> Tables {
+  // Closing one circle on a record that named a parent may take what another circle needs.
+  with_retries(schema, written, standings, closes_on_namers: true) catch Stuck(_) {
+    with_retries(schema, written, standings, closes_on_namers: false)
+  }
+}
+
+fn with_retries(
+  schema: Schema,
+  written: Tables,
+  standings: Standings,
+  closes_on_namers: Bool,
+) -> Tables fails Stuck | InDoubt | Clash | Rethink {
   // A record may be stuck only because others took its values, so it gets one turn at going first.
   var favored = List<Stuck>(), furthest: Setback? = none, retries = 0
   loop {
@@ -76,6 +92,7 @@ fn with_retries(schema: Schema, written: Tables, closes_on_namers: Bool) -> Tabl
       closes_on_namers,
       keys: schema.keys(),
       ties: no_steps,
+      standings,
       defaults,
     }
 
@@ -97,7 +114,7 @@ fn with_retries(schema: Schema, written: Tables, closes_on_namers: Bool) -> Tabl
 }
 
 // The last of `favored` gets the first choice of values.
-fn Draft.attempt(edit self, favored: [Place]) -> Tables fails Stuck | InDoubt | Clash {
+fn Draft.attempt(edit self, favored: [Place]) -> Tables fails Stuck | InDoubt | Clash | Rethink {
   for name, table in @schema.tables {
     followed = @schema.ties.filter(tie => tie.key.table == name).map(tie => tie.key.field)
     @sheets[name] = Sheet(table, @written[name], followed)
@@ -180,14 +197,20 @@ fn Draft.count_open(self) -> Int {
   @unmarked().filter(place => not @is_stand_in(place)).sum(place => @freedom(place))
 }
 
-// Makes the references to this key resolve, where the records that have them aren't marked.
+// Makes the references to this key resolve, where the records that have them aren't marked, and
+// so too the defaults that are known to be taken.
 fn Draft.supply_named_parents(edit self, key: Column) {
   field = @schema.field(key)
   var wanted = Map<Text, Value>(), named_under_rule = Map<Text, List<Place>>()
-  for column in @schema.columns().filter(column => @schema.field(column).parent == key) {
+  references = @schema.columns().filter(column => @schema.field(column).parent == key)
+  for column in references {
     is_under_rule = @schema.tables[column.table].has_rule_on(@schema.field(column))
     for index, record in copy @sheets[column.table].records {
-      identity = record.identity(@schema.field(column)) else continue
+      identity = record.identity(@schema.field(column)) else {
+        if not record.cells.has(column.field) { @want_default(column, edit wanted) }
+        continue
+      }
+
       if @sheets[key.table].is_used(key.field, identity) { continue }
 
       // A test may rely on a marked record's reference leading nowhere.
@@ -201,6 +224,8 @@ fn Draft.supply_named_parents(edit self, key: Column) {
     }
   }
 
+  // These are for records that have yet to be created.
+  for column in references { @want_default(column, edit wanted) }
   if wanted.is_empty() { return }
   keyless = @unmarked().filter(place => place.table == key.table and @missing(place).has(field))
 
@@ -248,7 +273,7 @@ fn Draft.is_due_with_keys(self, column: Column) -> Bool {
   field.parent is not none and @schema.tables[column.table].is_unique(field)
 }
 
-fn Draft.give_key(edit self, place: Place, field: Field) fails Stuck {
+fn Draft.give_key(edit self, place: Place, field: Field) fails Stuck | Rethink {
   @link_for_key(place, field)
   if not @lacks(place, field) { return }
   if field.parent is not none {
@@ -290,7 +315,7 @@ fn Draft.need(self, child: Place, field: Field) -> Need {
 }
 
 // Adds a reference that a record lacks.
-fn Draft.link(edit self, child: Place, field: Field) fails Stuck {
+fn Draft.link(edit self, child: Place, field: Field) fails Stuck | Rethink {
   need = @need(child, field)
   if @take_default(need) { return }
   parent = @sole_parent(need) else @parent_to_share(need) else @create_stand_in(need)
@@ -403,7 +428,7 @@ fn Draft.waiting_for(self, parent: Place) -> List<Place> {
 }
 
 // The stand-in gets its key at once, and the rest of its needs later.
-fn Draft.create_stand_in(edit self, need: Need) -> Place fails Stuck {
+fn Draft.create_stand_in(edit self, need: Need) -> Place fails Stuck | Rethink {
   Need { child, field, key, .. } = need
 
   // A circle of references that hasn't closed after going round twice is given up.

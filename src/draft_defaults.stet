@@ -1,6 +1,24 @@
 // Gives references their defaults.
 part of draft
 
+// What's been learned of a default whose key no record had. If it's named, a record takes it.
+type Standing = named
+type Standings = Map<Target, Standing>
+
+// The mending has to begin again, knowing this.
+data Rethink { target: Target, standing: Standing }
+
+// Counts a named default among the keys that references want.
+fn Draft.want_default(edit self, column: Column, edit wanted: Map<Text, Value>) {
+  Default { key, value, identity, .. } = copy @defaults.get(column) else return
+  if not @standings.has((key, identity)) or @sheets[key.table].is_used(key.field, identity) {
+    return
+  }
+
+  @sheets[key.table].reserve(key.field, identity)
+  if not wanted.has(identity) { wanted[identity] = value }
+}
+
 // Who has the key that a default names, among the records that the person wrote or named.
 type Holder = nobody | only_marked | unmarked
 
@@ -33,8 +51,12 @@ fn Draft.take_defaults(edit self, child: Place) {
 // Returns whether the reference was added. It isn't if it has no default, or if that gives way.
 fn Draft.take_default(edit self, need: Need) -> Bool {
   default = @defaults.get(need.cell().column()) else return false
-  if @holders[default.column] != :unmarked or not @has_room(need, default.value) { return false }
-  if not @keeps_ties(need, default.value, :all_values) { return false }
+  if not @has_room(need, default.value) { return false }
+  match @holders[default.column] {
+    :nobody => fail Rethink { target: default.target(), standing: :named }
+    :only_marked => return false
+    :unmarked => if not @keeps_ties(need, default.value, :all_values) { return false }
+  }
 
   // It counts as invented, so that it singles out no parent for another record.
   @put(need, copy default.value, is_invented: true)

@@ -1,5 +1,5 @@
 // These go through the whole mending, so that the audits judge each case too.
-import ./samples { currencies_source, outcome, valid }
+import ./samples { chain_source, currencies_source, one_table, outcome, valid }
 
 fn in_euros(tables: Str) -> List<Text> { outcome(valid(currencies_source()), tables) }
 
@@ -49,6 +49,90 @@ test "a default is compared by meaning, and spelled as in the schema" {
     'tickets': [{'id': 1}]
     `)
     == ["tickets[0]: added agent = 'Help@Example.com'"]
+}
+
+test "a default's parent is created, even if the file has just one other" {
+  expect in_euros("'currencies': [{usd}], 'orders': [\{'id': 1}, \{'id': 2}]") == [
+    "currencies[1]: created with code = 'EUR', digits = 2",
+    "orders[0]: added currency = 'EUR'",
+    "orders[1]: added currency = 'EUR'",
+  ]
+}
+
+test "and for a created record, along with whatever it needs" {
+  expect in_euros(`'refunds': [{'id': 1, 'order_id': 7}]`) == [
+    "currencies[0]: created with code = 'EUR', digits = 2",
+    "orders[0]: created with id = 7, currency = 'EUR'",
+  ]
+
+  expect outcome(help_desk(), `'tickets': [{'id': 1}]`) == [
+    "teams[0]: created with id = 9",
+    "agents[0]: created with email = 'Help@Example.com', team_id = 9",
+    "tickets[0]: added agent = 'Help@Example.com'",
+  ]
+}
+
+test "the one record that lacks a key gets the default's" {
+  expect in_euros("'currencies': [{usd}\{'digits': 2}], 'orders': [\{'id': 1}]")
+    == ["currencies[1]: added code = 'EUR'", "orders[0]: added currency = 'EUR'"]
+  expect in_euros(`'currencies': [{'digits': 2}], 'refunds': [{'id': 1}]`)[0]
+    == "currencies[0]: added code = 'EUR'"
+}
+
+test "the file is refused if that's in doubt" {
+  tables = each(
+    `'currencies': [{}, {}], 'orders': [{}]`,
+    `'currencies': [{}, {}], 'refunds': [{}]`,
+    `'currencies': [{}], 'orders': [{}, {'currency': 'USD'}]`,
+  )
+
+  expect in_euros(tables) == [
+    "refused: can't tell which record of currencies has code = 'EUR', "
+      + "as currencies[0] has no code: write the keys in",
+  ]
+}
+
+test "a key that would have been invented anyway doesn't settle that" {
+  expect outcome(help_desk(), `'teams': [{'id': 8}, {}, {}], 'agents': [{}]`)[0]
+    .starts_with("refused: can't tell which record of teams has id = 9")
+}
+
+test "a default that no record takes gets no parent, and leaves nothing in doubt" {
+  orders = `'orders': [{'id': 1, 'currency': 'USD'}, {'id': 2, '_invalid': 1}], `
+  expect in_euros("'currencies': [{usd}], {orders}") == []
+  expect in_euros(
+    "'currencies': [{usd}\{'digits': 2}, \{'digits': 2}], {orders}'refunds': [\{'id': 1}]"
+  )
+    == [
+      "currencies[1]: added code = '002'",
+      "currencies[2]: added code = '003'",
+      "refunds[0]: added order_id = 1",
+    ]
+}
+
+test "a default's parent is created though a marked record names it too" {
+  expect in_euros(`'orders': [{'id': 1, 'currency': 'EUR', '_invalid': 1}, {'id': 2}]`)
+    == ["currencies[0]: created with code = 'EUR', digits = 2", "orders[1]: added currency = 'EUR'"]
+}
+
+test "it counts as one of mine when another reference looks for its only parent" {
+  rules = one_table(`
+    "id": {"type": "integer", "unique": true},
+    "a": {"references": "t.id"},
+    "b": {"references": "t.id", "default": 7}
+    `)
+  expect outcome(rules, `'t': [{'id': 1}]`) == [
+    "t[0]: added a = 8, b = 7",
+    "t[1]: created with id = 7, a = 8, b = 7",
+    "t[2]: created with id = 8, a = 8, b = 7",
+  ]
+}
+
+test "a default that leads to a key that's a reference gets a parent in each table" {
+  rules = valid(chain_source.replace(`"b.id"`, `"b.id", "default": 7`))
+  expect outcome(rules, `'a': [{}], 'c': [{}]`)
+    == ["a[0]: added id = 7", "b[0]: created with id = 7", "c[0]: added id = 7"]
+  expect outcome(rules, `'a': [{}, {}], 'c': [{}]`)[0].starts_with("refused: can't tell")
 }
 
 test "a default doesn't lead to a marked record" {

@@ -38,13 +38,13 @@ fn Draft.next_unfinished(edit self) -> (Place, Stage)? {
 
 // Takes the sole parents that have to do with ties. Each may bring a value that leaves another
 // sole.
-fn Draft.link_by_ties(edit self, places: [Place]) fails Stuck {
+fn Draft.link_by_ties(edit self, places: [Place]) fails Stuck | Rethink {
   tied_places = places.filter(place => @schema.has_tied_field(place.table))
   while @link_carriers(tied_places) or @link_groups(tied_places) {}
 }
 
 // These references carry ties and aren't tied themselves. Returns whether any was added.
-fn Draft.link_carriers(edit self, places: [Place]) -> Bool fails Stuck {
+fn Draft.link_carriers(edit self, places: [Place]) -> Bool fails Stuck | Rethink {
   var has_added = false
   for place in places {
     for field in @missing(place) {
@@ -58,7 +58,7 @@ fn Draft.link_carriers(edit self, places: [Place]) -> Bool fails Stuck {
 
 // A tied reference is taken this early only if it carries a tie, or if a unique rule could let an
 // invented value bar its parent. Returns whether any was added.
-fn Draft.link_groups(edit self, places: [Place]) -> Bool fails Stuck {
+fn Draft.link_groups(edit self, places: [Place]) -> Bool fails Stuck | Rethink {
   var has_added = false, tried = Set<Cell>()
   for place in places {
     for field in @missing(place) {
@@ -75,7 +75,7 @@ fn Draft.link_groups(edit self, places: [Place]) -> Bool fails Stuck {
 }
 
 // Gives a record what's due by this stage, and puts off the rest.
-fn Draft.advance(edit self, place: Place, stage: Stage) fails Stuck {
+fn Draft.advance(edit self, place: Place, stage: Stage) fails Stuck | Rethink {
   if stage == :untied and @is_stand_in(place) { @take_defaults(place) }
   if stage == :tied or not @schema.has_tied_field(place.table) { return @finish(place) }
   if stage == :untied and @is_stand_in(place) { @link_by_ties([place]) }
@@ -92,7 +92,7 @@ fn Draft.advance(edit self, place: Place, stage: Stage) fails Stuck {
 }
 
 // One reference may bring another as a copy.
-fn Draft.link_up_to(edit self, place: Place, stage: Stage) fails Stuck {
+fn Draft.link_up_to(edit self, place: Place, stage: Stage) fails Stuck | Rethink {
   references = @missing(place).filter(field => field.parent is not none)
   for field in references.sorted_by(field => Int(@stage_of(place, field))) {
     if @lacks(place, field) and Int(@stage_of(place, field)) <= Int(stage) { @link(place, field) }
@@ -100,7 +100,7 @@ fn Draft.link_up_to(edit self, place: Place, stage: Stage) fails Stuck {
 }
 
 // Gives a record its references and its tied values.
-fn Draft.finish_tied(edit self, place: Place) fails Stuck {
+fn Draft.finish_tied(edit self, place: Place) fails Stuck | Rethink {
   @link_up_to(place, :tied)
   for field in @to_invent(place) {
     if @is_tied(place, field) and @lacks(place, field) {
@@ -181,7 +181,7 @@ fn Draft.tie_stand_in(edit self, need: Need, parent: Place) fails Stuck {
 }
 
 // If a key that has to do with a tie is missing, sole parents go first, as they may supply it.
-fn Draft.link_ahead_of_keys(edit self, places: [Place]) fails Stuck {
+fn Draft.link_ahead_of_keys(edit self, places: [Place]) fails Stuck | Rethink {
   if @schema.ties.is_empty() { return }
   for key in @keys {
     field = @schema.field(key)
@@ -200,7 +200,7 @@ fn Draft.can_look_up(self, key: Column) -> Bool {
 }
 
 // A key is copied from a parent if it can be, since a parent may be unable to copy an invented one.
-fn Draft.link_for_key(edit self, place: Place, key: Field) fails Stuck {
+fn Draft.link_for_key(edit self, place: Place, key: Field) fails Stuck | Rethink {
   for tie in @schema.ties {
     if tie.child.table != place.table or tie.child.field != key.name { continue }
     reference = @schema.reference_of(tie)

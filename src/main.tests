@@ -125,6 +125,31 @@ test "ties that can't hold have a file refused, unless I wrote it that way" with
   })
 }
 
+test "a default gets its parent, unless that's in doubt" with scenarios {
+  orders = `], "orders": [{"id": 1}]}`
+  in_doubt = `{"currencies": [{"digits": 2}, {"digits": 0}` + orders
+  with_tool(() => {
+    write_file("data/schema.json", currencies_source())
+    write_file("data/a.json", `{"currencies": [{"code": "USD", "digits": 2}` + orders)
+    write_file("data/b.json", in_doubt)
+    expect run("data") == CommandResult {
+      exit_code: 1,
+      stdout: "data/a.json: currencies[1]: created with code = \"EUR\", digits = 2\n"
+        + "data/a.json: orders[0]: added currency = \"EUR\"\n",
+      stderr: "mend: data/b.json: not mended: can't tell which record of currencies has "
+        + "code = \"EUR\", as currencies[0] has no code: write the keys in\n"
+        + "mend: 1 file mended, 0 already complete, 1 in need of attention\n",
+    }
+
+    expect read_file("data/a.json")
+      == `{"currencies": [{"code": "USD", "digits": 2}, {"code": "EUR", "digits": 2}], `
+        + `"orders": [{"id": 1, "currency": "EUR"}]}`
+    expect read_file("data/b.json") == in_doubt
+    expect run("data/a.json")
+      == CommandResult { stderr: "mend: 0 files mended, 1 already complete\n" }
+  })
+}
+
 test "a missing file doesn't stop the others" with scenarios {
   with_tool(() => {
     expect run("gone.json data") == CommandResult {

@@ -65,7 +65,7 @@ spec fn relates_soundly(schema: Schema, before: Tables, after: Tables) -> Bool {
 spec fn has_grounds_to_refuse(schema: Schema, written: Tables) -> Bool {
   opaque
 
-  refusal_audit.is_in_doubt(schema, written)
+  refusal_audit.may_be_in_doubt(schema, written)
     or refusal_audit.may_run_short(schema, written)
     or refusal_audit.has_contradiction(schema, written)
 }
@@ -123,7 +123,7 @@ fn complete(schema: Schema, written: Tables) -> Tables fails Refusal {
         fail Refusal { reason: stuck.message(written) }
       }
       draft.InDoubt(doubt) => {
-        if not refusal_audit.is_in_doubt(schema, written) { panic("no reference is in doubt") }
+        if not refusal_audit.may_be_in_doubt(schema, written) { panic("no reference is in doubt") }
         fail Refusal { reason: doubt.message() }
       }
       ties.Clash(clash) => {

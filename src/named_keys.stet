@@ -1,7 +1,7 @@
-// The keys that a file's written references name. The audits judge by these, and the mending works
-// them out in its own way.
+// The keys that a file's written references and the defaults that it takes name. The audits judge
+// by these, and the mending works them out in its own way.
 import ./fixture { Tables, identities_in }
-import ./schema { Column, Schema }
+import ./schema { Column, Default, Schema }
 
 // For each key, the identities of some values.
 type Identities = Map<Column, Set<Text>>
@@ -9,7 +9,7 @@ type Identities = Map<Column, Set<Text>>
 pub type NamedKeys { mentioned: Identities = Map(), wanted: Identities = Map() }
 
 // Where a key is itself a reference, a value names a key in each table that it leads to.
-pub fn NamedKeys.new(schema: Schema, written: Tables) -> NamedKeys {
+pub fn NamedKeys.new(schema: Schema, written: Tables, taken: [Default] = []) -> NamedKeys {
   var named = NamedKeys {}, present = Identities()
   for key in schema.keys() {
     present[key] = identities_in(key, schema, written)
@@ -23,16 +23,30 @@ pub fn NamedKeys.new(schema: Schema, written: Tables) -> NamedKeys {
     if keys.is_empty() { continue }
     for record in written[column.table] {
       identity = record.identity(field) else continue
-      var is_wanted = not record.is_marked(schema) and field.kind.accepts(record.cells[field.name])
-      for key in keys {
-        is_wanted = is_wanted and not present[key].has(identity)
-        named.mentioned[key].add(identity)
-        if is_wanted { named.wanted[key].add(identity) }
-      }
+      is_sound = not record.is_marked(schema) and field.kind.accepts(record.cells[field.name])
+      named.add(keys, identity, is_sound, present)
     }
   }
 
+  for default in taken {
+    named.add(
+      keys_above(default.column, schema),
+      default.identity,
+      is_sound: true,
+      present: present,
+    )
+  }
+
   named
+}
+
+fn NamedKeys.add(edit self, keys: [Column], identity: Text, is_sound: Bool, present: Identities) {
+  var is_wanted = is_sound
+  for key in keys {
+    is_wanted = is_wanted and not present[key].has(identity)
+    @mentioned[key].add(identity)
+    if is_wanted { @wanted[key].add(identity) }
+  }
 }
 
 // The key that a column refers to, the one that that refers to, and so on.

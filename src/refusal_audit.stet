@@ -2,12 +2,38 @@
 // and the written records alone, and know nothing of where the mending gave up.
 import ./fixture { Cell, Place, Record, Tables, identities_in }
 import ./named_keys { NamedKeys }
-import ./schema { Column, Schema }
+import ./schema { Column, Default, Schema }
 import ./tie_groups { Fate, Groups, meets_key_or_tie }
 
 // References want keys that no record has, some records lack that key, and it isn't one of each.
 pub fn is_in_doubt(schema: Schema, written: Tables) -> Bool {
+  has_doubtful_key(schema, written, NamedKeys(schema, written))
+}
+
+// The same, counting among the references each default that some record might take.
+pub fn may_be_in_doubt(schema: Schema, written: Tables) -> Bool {
+  has_doubtful_key(schema, written, NamedKeys(schema, written, defaults_in_play(schema, written)))
+}
+
+// The defaults that a written record lacks, or that a new parent would, however far up.
+fn defaults_in_play(schema: Schema, written: Tables) -> List<Default> {
   named = NamedKeys(schema, written)
+  var may_grow = Set<Text>()
+  for column in schema.columns() {
+    key = schema.field(column).parent else continue
+    if named.count_wanted(key) + count_lacking(column, schema, written) > 0 {
+      may_grow.add_all(tables_above(key.table, schema))
+    }
+  }
+
+  schema.defaults().filter(default => {
+    column = default.column
+    is_due = schema.field(column).is_required or schema.keys().has(column)
+    count_lacking(column, schema, written) > 0 or (is_due and may_grow.has(column.table))
+  })
+}
+
+fn has_doubtful_key(schema: Schema, written: Tables, named: NamedKeys) -> Bool {
   schema.keys().any(key => {
     wanted = named.count_wanted(key)
     keyless = count_lacking(key, schema, written)
@@ -140,10 +166,11 @@ fn is_scarce(column: Column, schema: Schema, written: Tables) -> Bool {
 fn most_records(table: Text, schema: Schema, written: Tables) -> Int {
   references = schema.columns().filter(column => schema.field(column).parent?.table == table)
   written[table].size + references.sum(column => {
+    for_default = if schema.field(column).default is none { 0 } else { 1 }
     if may_not_share(column, schema) {
-      most_records(column.table, schema, written)
+      most_records(column.table, schema, written) + for_default
     } else {
-      written[column.table].size + 1
+      written[column.table].size + 1 + for_default
     }
   })
 }

@@ -1,8 +1,9 @@
-import ./samples { chain_source, one_table, shop, tenants_source, valid }
+import ./samples { chain_source, currencies_source, one_table, shop, tenants_source, valid }
 
 fn grounds(rules: Schema, text: Str) -> Text {
   written = fixture.parse(text, rules).tables
   if is_in_doubt(rules, written) { return "doubt" }
+  if may_be_in_doubt(rules, written) { return "doubt by a default" }
   if has_contradiction(rules, written) { return "contradiction" }
   if may_run_short(rules, written) { "shortage" } else { "none" }
 }
@@ -21,6 +22,20 @@ test in_shop {
 
 test "a key that's a reference passes the doubt on" {
   expect grounds(valid(chain_source), `{"a": [{}, {}], "c": [{"id": 7}]}`) == "doubt"
+}
+
+fn in_euros(currencies: Str, rest: Str) -> Text {
+  grounds(valid(currencies_source()), "\{\"currencies\": [{currencies}], {rest}}")
+}
+
+test in_euros {
+  `{}, {}`, `"orders": [{}]`                                  => "doubt by a default"
+  `{}, {}`, `"refunds": [{}]`                                 => "doubt by a default"
+  `{}, {}`, `"refunds": [{"order_id": 7}]`                    => "doubt by a default"
+  `{}`, `"orders": [{}, {"currency": "USD"}]`                 => "doubt by a default"
+  `{}`, `"orders": [{}, {"currency": "EUR"}]`                 => "none"
+  `{}, {}, {"code": "EUR"}`, `"orders": [{}]`                 => "none"
+  `{}, {}`, `"orders": [{"currency": null}, {"_invalid": 1}]` => "none"
 }
 
 // The grounds for refusing a table t with these records, whose other field is the key id.

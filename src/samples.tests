@@ -117,7 +117,10 @@ pub fn currencies_source(options: Str = `"default": "EUR"`) -> Text {
 // given without its outer braces, and ' stands for a quote.
 pub fn outcome(rules: Schema, tables: Str) -> List<Text> {
   text = "\{{tables.replace("'", "\"")}}"
-  result = mend.mend(rules, text) catch Refusal { reason } { return ["refused: {reason}"] }
+  result = mend.mend(rules, text) catch Refusal { reason } {
+    return ["refused: {reason.replace("\"", "'")}"]
+  }
+
   mended = result else panic("the file has tables")
   (mended.additions + mended.flaws.map(flaw => flaw.message())).map(line => line.replace("\"", "'"))
 }
