@@ -39,18 +39,36 @@ fn Draft.find_holders(edit self) {
   }
 }
 
-// Gives a record its defaults before another choice can get in the way.
+// Gives a record its defaults before another choice can get in the way. A tied one has to wait, as
+// a value of the person's may yet arrive.
 fn Draft.take_defaults(edit self, child: Place) {
   if @defaults.is_empty() { return }
   for field in @missing(child) {
-    if field.parent is none or field.default is none or @must_wait(child, field) { continue }
-    _ = @take_default(@need(child, field))
+    if field.parent is none or field.default is none or @is_tied(child, field) { continue }
+    if not @must_wait(child, field) { _ = @take_default(@need(child, field)) }
   }
+}
+
+// Whether the reference is tied, and it or one that it may come to be tied to has a default.
+fn Draft.has_tied_default(self, column: Column) -> Bool {
+  not @defaults.is_empty()
+    and @schema.is_tied(column.table, column.field)
+    and @schema.tied_with(column).any(tied => @defaults.has(tied))
+}
+
+// Of the defaults of references that get one value, the first in the schema.
+fn Draft.first_default(self, group: [Cell]) -> Default? {
+  for column, default in @defaults {
+    if group.any(cell => cell.column() == column) { return default }
+  }
+
+  none
 }
 
 // Returns whether the reference was added. It isn't if it has no default, or if that gives way.
 fn Draft.take_default(edit self, need: Need) -> Bool {
-  default = @defaults.get(need.cell().column()) else return false
+  if @defaults.is_empty() { return false }
+  default = @first_default(@ties.group(need.cell())) else return false
   if not @has_room(need, default.value) { return false }
   match @holders[default.column] {
     :nobody => fail Rethink { target: default.target(), standing: :named }
@@ -59,6 +77,6 @@ fn Draft.take_default(edit self, need: Need) -> Bool {
   }
 
   // It counts as invented, so that it singles out no parent for another record.
-  @put(need, copy default.value, is_invented: true)
+  @put(need, default.value, is_invented: true)
   true
 }

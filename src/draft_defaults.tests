@@ -1,5 +1,5 @@
 // These go through the whole mending, so that the audits judge each case too.
-import ./samples { chain_source, currencies_source, one_table, outcome, valid }
+import ./samples { chain_source, currencies_source, one_table, outcome, tenants_source, valid }
 
 fn in_euros(tables: Str) -> List<Text> { outcome(valid(currencies_source()), tables) }
 
@@ -195,4 +195,80 @@ test "a default doesn't single out one of two parents" {
   records = `{'user': 1, 'left': true}, {'hall': 1, 'left': true}`
   expect seats(`["user", "hall"]`, users + "'seats': [{records}]")
     == ["users[2]: created with id = 3", "seats[0]: added hall = 1", "seats[1]: added user = 3"]
+}
+
+// Gives the tenants' schema defaults. Each goes after the first text of a pair, and is the second.
+fn tenants(defaults: [(Str, Int)], tables: Str) -> List<Text> {
+  var source = tenants_source(each("", `["org_id", "slug"]`))
+  for (option, default) in defaults {
+    source = source.replace(option, "{option}, \"default\": {default}")
+  }
+
+  outcome(valid(source), tables)
+}
+
+const user_org = `"org_id": { "references": "orgs.id" `
+const project_org = `"owner_id.org_id"`
+const owner = `"owner_id": { "references": "users.id"`
+const two_orgs = `'orgs': [{'id': 1}, {'id': 2}], `
+
+test "a tied reference copies my value ahead of its default" {
+  user = two_orgs + `'users': [{'id': 1, 'org_id': 2}], `
+  expect tenants([(project_org, 9)], user + `'projects': [{'id': 1, 'owner_id': 1}, {'id': 2}]`)
+    == ["projects[0]: added org_id = 2", "projects[1]: added org_id = 2, owner_id = 1"]
+}
+
+const lacking_orgs =
+  `'orgs': [{'id': 1}], 'users': [{'id': 1}], 'projects': [{'id': 1, 'owner_id': 1}]`
+
+test "with nothing to copy, tied references get the first default in the schema" {
+  both = [(user_org, 8), (project_org, 9)]
+  expect tenants(both[..each(1, 2)], lacking_orgs) == [
+    "orgs[1]: created with id = 8",
+    "users[0]: added org_id = 8",
+    "projects[0]: added org_id = 8",
+  ]
+  expect tenants(both[1..], lacking_orgs) == [
+    "orgs[1]: created with id = 9",
+    "users[0]: added org_id = 9",
+    "projects[0]: added org_id = 9",
+  ]
+}
+
+test "even if it's that of a parent that has yet to be created" {
+  expect tenants([(user_org, 8)], `'orgs': [{'id': 1}], 'projects': [{'id': 1}]`) == [
+    "orgs[1]: created with id = 8",
+    "users[0]: created with id = 1, org_id = 8",
+    "projects[0]: added org_id = 8, owner_id = 1",
+  ]
+}
+
+const a_user_each = two_orgs + `'users': [{'id': 1, 'org_id': 1}, {'id': 2, 'org_id': 2}], `
+
+test "a tied default doesn't single out a parent" {
+  expect tenants([(project_org, 1)], a_user_each + `'projects': [{'id': 1}]`)
+    == ["users[2]: created with id = 3, org_id = 1", "projects[0]: added org_id = 1, owner_id = 3"]
+}
+
+test "a child with no value shares a new parent only in the org that's its default" {
+  org = each(1, 2)
+  lines =
+    tenants([(project_org, 1)], "'orgs': [\{'id': {org}}], 'projects': [\{'org_id': {org}}, \{}]")
+  expect lines.last() == "projects[1]: added id = 2, org_id = 1, owner_id = {org}"
+}
+
+test "a default carries its ties, and gives way if one can't hold" {
+  expect tenants([(owner, 2)], a_user_each + `'projects': [{'id': 1}, {'id': 2, 'org_id': 1}]`)
+    == ["projects[0]: added org_id = 2, owner_id = 2", "projects[1]: added owner_id = 1"]
+}
+
+test "a default's new parent has its first child's value" {
+  projects = `'projects': [{'id': 1, 'org_id': 2}, {'id': 2, 'org_id': 1}, {'id': 3}]`
+  expect tenants([(owner, 9)], two_orgs + projects) == [
+    "users[0]: created with id = 9, org_id = 2",
+    "users[1]: created with id = 10, org_id = 1",
+    "projects[0]: added owner_id = 9",
+    "projects[1]: added owner_id = 10",
+    "projects[2]: added org_id = 2, owner_id = 9",
+  ]
 }

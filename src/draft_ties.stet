@@ -57,13 +57,14 @@ fn Draft.link_carriers(edit self, places: [Place]) -> Bool fails Stuck | Rethink
 }
 
 // A tied reference is taken this early only if it carries a tie, or if a unique rule could let an
-// invented value bar its parent. Returns whether any was added.
+// invented value bar its parent, and never ahead of a default. Returns whether any was added.
 fn Draft.link_groups(edit self, places: [Place]) -> Bool fails Stuck | Rethink {
   var has_added = false, tried = Set<Cell>()
   for place in places {
     for field in @missing(place) {
       cell = Cell { place, field: field.name }
       if field.parent is none or not @is_tied(place, field) or tried.has(cell) { continue }
+      if @has_tied_default(cell.column()) { continue }
       if @stage_of(place, field) == :carrying or @schema.tables[place.table].has_rule_on(field) {
         tried.extend(@ties.group(cell))
         if @link_if_sole(place, field) { has_added = true }
@@ -191,7 +192,9 @@ fn Draft.link_ahead_of_keys(edit self, places: [Place]) fails Stuck | Rethink {
     }
   }
 
-  if @unkeyed.any(key => @schema.has_tied_field(key.table)) { @link_by_ties(places) }
+  if not @unkeyed.any(key => @schema.has_tied_field(key.table)) { return }
+  for place in places { @take_defaults(place) }
+  @link_by_ties(places)
 }
 
 // Whether all the given records that a search for a parent would look at have their keys.
@@ -264,6 +267,7 @@ fn Draft.is_harmless(self, handover: Handover) -> Bool {
   if group.all(cell => @is_stand_in(cell.place)) { return true }
   field = @schema.field(to.column())
   if field.parent is some(key) {
+    if @first_default(group + [from]) is some(default) { return default.identity == identity }
     parent = @sole_parent(@need(to.place, field)) else return false
     return key_of(@record(parent), field, key) == identity
   }

@@ -142,12 +142,15 @@ fn Reference.at(self, cell: Cell) -> Reference {
 }
 
 // Returns the identity of the child's reference, unless the person wrote it or named it as a key,
-// or it's a copy of another or a default.
+// or it's a copy of another, or it's the default of its own field or of one that's tied to it.
 fn Reference.picked_by(self, child: Size) -> Text? {
   if @change.is_written(@table.name, child, @field.name) { return none }
   cell = Cell(@column(), child)
   if @change.groups.is_copy(cell) or @change.groups.is_follower(cell) { return none }
-  if @change.has_default(cell) { return none }
+  if @change.has_default(cell) or @peers(child).any(peer => @change.has_default(peer)) {
+    return none
+  }
+
   identity = try @children()[child].identity(@field)
   if @change.named.is_wanted(@column(), identity) { none } else { identity }
 }
