@@ -62,6 +62,8 @@ pub fn complete(schema: Schema, written: Tables) -> Tables fails Stuck | InDoubt
   var standings = Standings()
   loop {
     return with_circles(schema, written, standings) catch Rethink { target, standing } {
+      // The others may have been named only for the sake of a parent that's now withheld.
+      if standing == :withheld { standings.retain((_, earlier) => earlier == :withheld) }
       standings[target] = standing
       continue
     }
@@ -152,6 +154,7 @@ fn Draft.attempt(edit self, favored: [Place]) -> Tables fails Stuck | InDoubt | 
   // Records with the least freedom go next, before others take the few values that suit them.
   for place in places.sorted_by(place => @freedom(place)) { @advance(place, :untied) }
   while @next_unfinished() is some((place, stage)) { @advance(place, stage) }
+  @check_standings()
 
   var tables = Tables()
   for name, sheet in @sheets { tables[name] = sheet.records }

@@ -1,22 +1,21 @@
 // Gives references their defaults.
 part of draft
 
-// What's been learned of a default whose key no record had. If it's named, a record takes it.
-type Standing = named
+// What's been learned of a default whose key no record had. A named one gets its parent, as a
+// record was about to take it. A withheld one gets none, and no record is given its key.
+type Standing = named | withheld
 type Standings = Map<Target, Standing>
 
 // The mending has to begin again, knowing this.
 data Rethink { target: Target, standing: Standing }
 
-// Counts a named default among the keys that references want.
+// Counts a named default among the keys that references want, and keeps a withheld one's free.
 fn Draft.want_default(edit self, column: Column, edit wanted: Map<Text, Value>) {
   Default { key, value, identity, .. } = copy @defaults.get(column) else return
-  if not @standings.has((key, identity)) or @sheets[key.table].is_used(key.field, identity) {
-    return
-  }
-
+  standing = @standings.get((key, identity)) else return
+  if @sheets[key.table].is_used(key.field, identity) { return }
   @sheets[key.table].reserve(key.field, identity)
-  if not wanted.has(identity) { wanted[identity] = value }
+  if standing == :named and not wanted.has(identity) { wanted[identity] = value }
 }
 
 // Who has the key that a default names, among the records that the person wrote or named.
@@ -71,12 +70,61 @@ fn Draft.take_default(edit self, need: Need) -> Bool {
   default = @first_default(@ties.group(need.cell())) else return false
   if not @has_room(need, default.value) { return false }
   match @holders[default.column] {
-    :nobody => fail Rethink { target: default.target(), standing: :named }
-    :only_marked => return false
+    :nobody if not @standings.has(default.target()) => fail Rethink {
+      target: default.target(),
+      standing: :named,
+    }
+    :nobody | :only_marked => return false
     :unmarked => if not @keeps_ties(need, default.value, :all_values) { return false }
   }
 
   // It counts as invented, so that it singles out no parent for another record.
   @put(need, default.value, is_invented: true)
   true
+}
+
+// Checks that the defaults that were named are just those that needed it. One may have given way
+// to a tie with its parent, or that parent may have changed which records are created. And a tied
+// reference may have copied an invented key that happens to be its default.
+fn Draft.check_standings(self) fails Rethink {
+  if @standings.is_empty() and not @holders.any((_, holder) => holder == :nobody) { return }
+  taken = @taken_targets()
+  for target, standing in @standings {
+    if standing == :named and not taken.has(target) { fail Rethink { target, standing: :withheld } }
+  }
+
+  for column, default in @defaults {
+    target = default.target()
+    if @holders[column] == :nobody and taken.has(target) and not @standings.has(target) {
+      fail Rethink { target, standing: :named }
+    }
+  }
+}
+
+// The defaults that were added to the person's records, or to those that references lead to from
+// them. A parent that only takes its own default isn't needed.
+fn Draft.taken_targets(self) -> Set<Target> {
+  var unreached = Map<Target, Place>(), taken = Set<Target>()
+  for key in @keys {
+    records = @sheets[key.table].records
+    for index in @written[key.table].size..records.size {
+      identity = records[index].identity(@schema.field(key)) else continue
+      unreached[(key, identity)] = Place { table: key.table, index }
+    }
+  }
+
+  var ahead = @unmarked().filter(place => place.index < @written[place.table].size)
+  while ahead.pop() is some(place) {
+    for name, field in @schema.tables[place.table].fields {
+      key = field.parent else continue
+      identity = @record(place).identity(field) else continue
+      if unreached.swap_remove((key, identity)) is some(parent) { ahead.push(parent) }
+      default = @defaults.get(Column { table: place.table, field: name }) else continue
+      if identity == default.identity and not @ties.is_written(place, name) {
+        taken.add(default.target())
+      }
+    }
+  }
+
+  taken
 }

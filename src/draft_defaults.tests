@@ -272,3 +272,39 @@ test "a default's new parent has its first child's value" {
     "projects[2]: added org_id = 2, owner_id = 9",
   ]
 }
+
+test "a record isn't given the key of a default that then gives way" {
+  tables = two_orgs + `'users': [{'org_id': 1}], 'projects': [{'id': 1, 'org_id': 2}]`
+  expect tenants([(owner, 1)], tables) == [
+    "users[0]: added id = 2",
+    "users[1]: created with id = 3, org_id = 2",
+    "projects[0]: added owner_id = 3",
+  ]
+}
+
+test "nor is a parent created that only takes the default itself" {
+  rules = one_table(`
+    "id": {"type": "integer", "unique": true},
+    "up": {"references": "t.id", "default": 9},
+    "zone": {"type": "integer", "unique": true, "same_as": "up.zone"}
+    `)
+  expect outcome(rules, `'t': [{'id': 1, 'zone': 5}]`) == ["t[0]: added up = 1"]
+}
+
+test "a copy that happens to be the default counts as that" {
+  rules = valid(`
+    { "tables": {
+      "users": { "fields": {
+        "id": { "type": "integer", "unique": true },
+        "org": { "references": "orgs.id" },
+      } },
+      "orgs": { "fields": {
+        "id": { "type": "integer", "unique": true },
+        "admin": { "references": "users.id" },
+        "payer": { "references": "orgs.id", "same_as": "admin.org", "default": 1 },
+      } },
+    } }
+    `)
+  expect outcome(rules, `'users': [{'id': 5}]`)
+    == ["users[0]: added org = 1", "orgs[0]: created with id = 1, admin = 5, payer = 1"]
+}

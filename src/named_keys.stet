@@ -28,20 +28,21 @@ pub fn NamedKeys.new(schema: Schema, written: Tables, taken: [Default] = []) -> 
     }
   }
 
-  for default in taken {
-    named.add(
-      keys_above(default.column, schema),
-      default.identity,
-      is_sound: true,
-      present: present,
-    )
+  for default in schema.defaults() {
+    named.add(keys_above(default.column, schema), default.identity, taken.has(default), present)
   }
 
   named
 }
 
-fn NamedKeys.add(edit self, keys: [Column], identity: Text, is_sound: Bool, present: Identities) {
-  var is_wanted = is_sound
+fn NamedKeys.add(
+  edit self,
+  keys: [Column],
+  identity: Text,
+  needs_parent: Bool,
+  present: Identities,
+) {
+  var is_wanted = needs_parent
   for key in keys {
     is_wanted = is_wanted and not present[key].has(identity)
     @mentioned[key].add(identity)
@@ -56,12 +57,13 @@ fn keys_above(column: Column, schema: Schema) -> List<Column> {
   keys
 }
 
-// Whether any reference names this value, even one that's marked or doesn't fit its type.
+// Whether any reference or default names this value, even one that's marked, doesn't fit its type
+// or isn't taken.
 pub fn NamedKeys.is_mentioned(self, key: Column, identity: Str) -> Bool {
   @mentioned.get(key) is some(identities) and identities.has(identity)
 }
 
-// Whether a sound reference names this value, and no record has it.
+// Whether a sound reference or a default that's taken names this value, and no record has it.
 pub fn NamedKeys.is_wanted(self, key: Column, identity: Str) -> Bool {
   @wanted.get(key) is some(identities) and identities.has(identity)
 }

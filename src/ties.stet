@@ -119,7 +119,7 @@ pub fn Ties.apply(edit self, take step: Step, edit sheets: Sheets) {
   for outline, index in step.outlines { @taken.outlines[outline] = index }
 }
 
-fn Ties.is_written(self, place: Place, field: Str) -> Bool {
+pub fn Ties.is_written(self, place: Place, field: Str) -> Bool {
   @written[place.table].get(place.index) is some(record) and record.cells.has(field)
 }
 
