@@ -118,4 +118,5 @@
   first gets it, unless the rule has another field of few values that they lack.
 - It gives way too in the rare file where creating its parent would leave no record to take it.
 - A default is taken before the record's other parents are chosen, and a value of mine that's copied
-  along it counts as written. A tied reference gets its default last, as other tied fields do.
+  along it counts as written. A tied reference gets its default last, as other tied fields do. Of
+  several, it's the first in the schema that doesn't give way.

@@ -55,32 +55,34 @@ fn Draft.has_tied_default(self, column: Column) -> Bool {
     and @schema.tied_with(column).any(tied => @defaults.has(tied))
 }
 
-// Of the defaults of references that get one value, the first in the schema.
-fn Draft.first_default(self, group: [Cell]) -> Default? {
-  for column, default in @defaults {
-    if group.any(cell => cell.column() == column) { return default }
-  }
-
-  none
+// The defaults that might do for references that get one value, in the schema's order.
+fn Draft.defaults_for(self, group: [Cell]) -> List<Default> {
+  @defaults.values().filter(default => {
+    group.any(cell => cell.column() == default.column) and match @holders[default.column] {
+      :nobody => not @standings.has(default.target())
+      :only_marked => false
+      :unmarked => true
+    }
+  })
 }
 
 // Returns whether the reference was added. It isn't if it has no default, or if that gives way.
 fn Draft.take_default(edit self, need: Need) -> Bool {
   if @defaults.is_empty() { return false }
-  default = @first_default(@ties.group(need.cell())) else return false
-  if not @has_room(need, default.value) { return false }
-  match @holders[default.column] {
-    :nobody if not @standings.has(default.target()) => fail Rethink {
-      target: default.target(),
-      standing: :named,
+  for default in @defaults_for(@ties.group(need.cell())) {
+    if not @has_room(need, default.value) { continue }
+    if @holders[default.column] == :nobody {
+      fail Rethink { target: default.target(), standing: :named }
     }
-    :nobody | :only_marked => return false
-    :unmarked => if not @keeps_ties(need, default.value, :all_values) { return false }
+
+    if not @keeps_ties(need, default.value, :all_values) { continue }
+
+    // It counts as invented, so that it singles out no parent for another record.
+    @put(need, default.value, is_invented: true)
+    return true
   }
 
-  // It counts as invented, so that it singles out no parent for another record.
-  @put(need, default.value, is_invented: true)
-  true
+  false
 }
 
 // Checks that the defaults that were named are just those that needed it. One may have given way

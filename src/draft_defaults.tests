@@ -235,7 +235,13 @@ test "with nothing to copy, tied references get the first default in the schema"
   ]
 }
 
-test "even if it's that of a parent that has yet to be created" {
+test "or the next, if that one gives way" {
+  tables = lacking_orgs.replace(`'orgs': [`, `'orgs': [{'id': 8, '_invalid': 1}, `)
+  expect tenants([(user_org, 8), (project_org, 9)], tables)[1..]
+    == ["users[0]: added org_id = 9", "projects[0]: added org_id = 9"]
+}
+
+test "the default may be that of a parent that has yet to be created" {
   expect tenants([(user_org, 8)], `'orgs': [{'id': 1}], 'projects': [{'id': 1}]`) == [
     "orgs[1]: created with id = 8",
     "users[0]: created with id = 1, org_id = 8",

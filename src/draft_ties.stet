@@ -267,7 +267,7 @@ fn Draft.is_harmless(self, handover: Handover) -> Bool {
   if group.all(cell => @is_stand_in(cell.place)) { return true }
   field = @schema.field(to.column())
   if field.parent is some(key) {
-    if @first_default(group + [from]) is some(default) { return default.identity == identity }
+    if @defaults_for(group + [from]) is [default, ..] { return default.identity == identity }
     parent = @sole_parent(@need(to.place, field)) else return false
     return key_of(@record(parent), field, key) == identity
   }
