@@ -1,7 +1,7 @@
 // A file's records before and after mending, and the terms in which the audits speak of them.
 import ./fixture { Cell, Place, Record, Tables }
 import ./named_keys { NamedKeys }
-import ./schema { Column, Field, Schema, Table }
+import ./schema { Column, Default, Field, Schema, Table }
 import ./tie_groups { Groups, looped_columns, tangled_columns }
 import ./tie_pairs { Holders }
 
@@ -9,6 +9,7 @@ pub data Change {
   schema: read Schema,
   before: read Tables,
   after: read Tables,
+  defaults: List<Default>,
   named: NamedKeys,
   groups: Groups,
   tangled: Set<Column>,
@@ -22,7 +23,8 @@ pub data Change {
 pub type Namers = Map<(Column, Text), Set<Place>>
 
 pub fn Change.new(schema: Schema, before: Tables, after: Tables) -> Change {
-  taken = schema.defaults().filter(default => {
+  defaults = schema.defaults()
+  taken = defaults.filter(default => {
     any index in 0..after[default.column.table].size {
       has_default(Cell(default.column, index), schema, before, after)
     }
@@ -33,6 +35,7 @@ pub fn Change.new(schema: Schema, before: Tables, after: Tables) -> Change {
     schema,
     before,
     after,
+    defaults,
     named,
     groups: find_groups(schema, before, after, named),
     tangled: tangled_columns(schema),
@@ -110,11 +113,13 @@ pub fn Change.is_given(self, table: Text, index: Size) -> Bool {
 pub fn Change.has_default(self, cell: Cell) -> Bool { has_default(cell, @schema, @before, @after) }
 
 fn has_default(cell: Cell, schema: Schema, before: Tables, after: Tables) -> Bool {
-  field = schema.tables[cell.place.table].fields[cell.field]
+  Place { table, index } = cell.place
+  field = schema.tables.get(table)?.fields.get(cell.field) else return false
   default = field.default else return false
+  record = after.get(table)?.get(index) else return false
   field.parent is not none
-    and before[cell.place.table].get(cell.place.index)?.cells.has(cell.field) != true
-    and after[cell.place.table][cell.place.index].identity(field) == field.kind.identity(default)
+    and before.get(table)?.get(index)?.cells.has(cell.field) != true
+    and record.identity(field) == field.kind.identity(default)
 }
 
 // Whether the value was added, and is neither a copy nor a pick of one of the person's records.

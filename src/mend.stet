@@ -58,6 +58,7 @@ spec fn relates_soundly(schema: Schema, before: Tables, after: Tables) -> Bool {
   change = Change(schema, before, after)
   reference_audit.keeps_promises(change)
     and parent_audit.keeps_promises(change)
+    and parent_audit.honors_defaults(change)
     and tie_audit.keeps_promises(change)
     and need_audit.keeps_promises(change)
 }
@@ -157,6 +158,7 @@ fn passes_relation_audits(schema: Schema, before: Tables, after: Tables) -> Bool
   trails = Trails(change)
   reference_audit.passes(change)
     and parent_audit.passes(change, trails)
+    and parent_audit.check_defaults(change)
     and tie_audit.passes(change)
     and need_audit.passes(change, trails)
 }

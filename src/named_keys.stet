@@ -51,7 +51,7 @@ fn NamedKeys.add(
 }
 
 // The key that a column refers to, the one that that refers to, and so on.
-fn keys_above(column: Column, schema: Schema) -> List<Column> {
+pub fn keys_above(column: Column, schema: Schema) -> List<Column> {
   var keys = List<Column>()
   while schema.field(keys.last() else column).parent is some(key) { keys.push(key) }
   keys

@@ -1,8 +1,11 @@
 // The promises about which parent an added reference goes to, and a check of them that runs before
 // any file is saved. It judges by the mended file, and shares no code with the search for parents.
+part default_audit
+
 import ./change { Change }
 import ./fixture { Cell, Counting, Place, Record, key_of }
-import ./schema { Column, Field, Table }
+import ./named_keys { keys_above }
+import ./schema { Column, Default, Field, Table }
 import ./trails { Stop, Trails, leads_to }
 
 // A field of `table` that leads to `key`. Below, a child or a parent is an index in its table.
