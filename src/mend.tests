@@ -25,7 +25,9 @@ fn Plan.unique(self) -> List<List<Text>> {
   @rules.map(rule => Set.of(rule.map(column => "{column}")).keys()) + [["id"]]
 }
 
-fn schema_for(plans: [Plan; 3]) -> Schema {
+fn schema_for(plans: [Plan; 3]) -> Schema { valid(source_for(plans)) }
+
+fn source_for(plans: [Plan; 3]) -> Text {
   tables = Name.all.map(name => {
     plan = plans[Int(name)]
     number = if plan.is_narrow {
@@ -39,7 +41,7 @@ fn schema_for(plans: [Plan; 3]) -> Schema {
     "\"{name}\":\{\"fields\":\{{fields}},\"unique\":{json.encode(plan.unique())}}"
   })
 
-  valid("\{\"tables\":\{{tables.join(",")}}}")
+  "\{\"tables\":\{{tables.join(",")}}}"
 }
 
 fn Look.wrap(self, open: Str, items: [Text], close: Str) -> Text {
@@ -384,14 +386,15 @@ test "each record in a ring of tables gets a circle of its own" (size: RingSize,
 data DrawnTie { table: Name, field: Column, is_by_q: Bool, other: Column }
 type DrawnTies = List<DrawnTie> where 1 <= it.size <= 6
 
-fn tied_schema(plans: [OddPlan; 3], drawn: [DrawnTie]) -> Schema {
+fn valid_ties(plans: [OddPlan; 3], drawn: [DrawnTie]) -> List<DrawnTie> {
+  // A field can nearly always be tied to its namesake, so each tie is tried that way too.
   var kept = List<DrawnTie>()
-  for tie in drawn {
+  for tie in drawn + drawn.map(tie => DrawnTie { ..tie, other: tie.field }) {
     _ = schema.parse(tied_source(plans, kept + [tie])) catch _ { continue }
     kept.push(tie)
   }
 
-  valid(tied_source(plans, kept))
+  kept
 }
 
 fn tied_source(plans: [OddPlan; 3], drawn: [DrawnTie]) -> Text {
@@ -416,9 +419,11 @@ test "odd ties trip no audit, and leave nothing for a second run" (
   plans: [OddPlan; 3],
   drawn: DrawnTies,
 ) {
-  // A field can nearly always be tied to its namesake, so each tie is tried that way too.
-  rules = tied_schema(plans, drawn + drawn.map(tie => DrawnTie { ..tie, other: tie.field }))
+  expect_settled(valid(tied_source(plans, valid_ties(plans, drawn))), plans)
+}
 
+// Expects the plans' file to be refused, or else to need nothing more once it's mended.
+fn expect_settled(rules: Schema, plans: [OddPlan; 3]) {
   // The keys are written in, or most files would be in doubt.
   lists = Name.all.map(name => {
     var rows = plans[Int(name)].rows
@@ -655,4 +660,71 @@ test "with projects unique by org and slug, a file is mended exactly if it can b
     expect not refusal_audit.may_run_short(rules, written)
     expect refusal_audit.has_contradiction(rules, written) != can_be_mended
   }
+}
+
+// Adds a default to a field of a generated schema.
+fn with_default(source: Str, table: Name, field: Column, default: Small?) -> Text {
+  value = default else return source
+  (before, some(rest)) = source.cut_text("\"{table}\":\{\"fields\"") else panic("it's declared")
+  (between, some(after)) = rest.cut_text("\"{field}\":\{") else panic("it's declared")
+  "{before}\"{table}\":\{\"fields\"{between}\"{field}\":\{\"default\":{value},{after}"
+}
+
+// The table a has the defaults, and nothing refers to it, so that none of its records is created.
+test "a default does just what writing it in would do" (
+  rows: [Rows; 3],
+  defaults: [Small; 2],
+  is_q_to_b: Bool,
+) {
+  plans = [
+    Plan { p: :b, q: if is_q_to_b { :b } else { :c }, is_narrow: false, rules: [], rows: rows[0] },
+    Plan { p: :c, q: :c, is_narrow: false, rules: [], rows: rows[1] },
+    Plan { p: :c, q: :c, is_narrow: false, rules: [], rows: rows[2] },
+  ]
+
+  var written_in = copy plans, source = source_for(plans)
+  for i, column in [Column.p, Column.q] {
+    // A default gives way to a marked parent, where a written reference doesn't.
+    parents = plans[Int([plans[0].p, plans[0].q][i])].rows else []
+    holders = parents.filter(row => row.cells[0] == defaults[i])
+    if not holders.is_empty() and holders.all(row => row.mark == 3) { continue }
+
+    source = with_default(source, :a, column, defaults[i])
+    edit children = written_in[0].rows else panic("it has rows")
+    for edit row in children {
+      if row.mark != 3 {
+        row.cells[Int(column)] = row.cells[Int(column)] else defaults[i]
+      }
+    }
+  }
+
+  expect mended_rows(valid(source), file_for(plans, :compact))
+    == mended_rows(schema_for(plans), file_for(written_in, :compact))
+}
+
+// Each table's records in order of id, or none if the file is in doubt.
+fn mended_rows(rules: Schema, text: Str) -> List<List<Cells>>? {
+  outcome = mend(rules, text) catch Refusal { reason } {
+    expect reason.starts_with("can't tell which record")
+    return none
+  }
+
+  mended = outcome else panic("the file has tables")
+  Name.all.map(name => rows_in(mended.text, name.name).sorted_by(row => row.get("id") else ""))
+}
+
+// A panic here means that the mending and an audit disagree, over a mended file or a refusal.
+test "odd defaults trip no audit, and leave nothing for a second run" (
+  plans: [OddPlan; 3],
+  drawn: DrawnTies?,
+  defaults: [[Small?; 5]; 3],
+) {
+  var source = tied_source(plans, valid_ties(plans, drawn else []))
+  for name in Name.all {
+    for column in Column.all {
+      source = with_default(source, name, column, defaults[Int(name)][Int(column)])
+    }
+  }
+
+  expect_settled(valid(source), plans)
 }
