@@ -116,7 +116,8 @@
 - A default gives way if it would break a unique rule or a tie, or if only marked records have its key.
   The record then gets a parent as if there were no default. Of records that can't all have it, the
   first gets it, unless the rule has another field of few values that they lack.
-- It gives way too in the rare file where creating its parent would leave no record to take it.
+- It gives way too in the rare file where, through ties or unique rules, creating its parent would leave
+  no record to take it. No record is then given that key.
 - A default is taken before the record's other parents are chosen, and a value of mine that's copied
   along it counts as written. A tied reference gets its default last, as other tied fields do. Of
   several, it's the first in the schema that doesn't give way.

@@ -32,8 +32,8 @@ allowed. Tables and fields that the schema doesn't have are left alone.
 - **Fields keep their order.** If a table's records agree on one, they still do once mended, and so
   do created ones. If they keep to the schema's order, ignoring fields that it doesn't have, they
   still do that too. Where they contradict each other, the nearest record decides.
-- **A missing reference** goes to the file's one suitable parent. If there's none, or there are
-  several, a parent is created, along with whatever it needs in turn.
+- **A missing reference** gets its default, or else goes to the file's one suitable parent. If there's
+  none, or there are several, a parent is created, along with whatever it needs in turn.
 - **A reference that you wrote** gets a parent with that key, if the file has none. If just one
   key is wanted and just one unmarked record lacks it, that record gets it.
 - **Records aren't numbered as a database would number them.** If a reference that you wrote would
@@ -48,8 +48,8 @@ allowed. Tables and fields that the schema doesn't have are left alone.
 have `unique` rules over several of them, as in `"unique": [["user_id", "number"]]`. A top-level
 `"invalid_marker": "NAME"` replaces `_invalid`.
 
-A field is required unless it's `"optional": true`, and may be `"unique": true`. It has either
-`"references": "TABLE.FIELD"`, which names a unique field, or a `type` and perhaps a `default`:
+A field is required unless it's `"optional": true`, may be `"unique": true`, and may have a `default`. It
+has either `"references": "TABLE.FIELD"`, which names a unique field, or a `type`:
 
 | `type` | Options |
 |-|-|
@@ -58,6 +58,36 @@ A field is required unless it's `"optional": true`, and may be `"unique": true`.
 | `text` | `min_length`, `max_length` |
 | `choice` | `of`, a list of texts or numbers |
 | `boolean`, `date`, `timestamp` (RFC 3339), `email`, `uuid` | |
+
+## A default for a reference
+```json
+"currency": { "references": "currencies.code", "default": "EUR" }
+```
+
+```diff
+   "currencies": [
+-    { "code": "USD", "digits": 2 }
++    { "code": "USD", "digits": 2 },
++    { "code": "EUR", "digits": 2 }
+   ],
+   "orders": [
+-    { "id": 1 },
++    { "id": 1, "currency": "EUR" },
+     { "id": 2, "currency": "USD" }
+   ]
+```
+
+- **A record that lacks the field gets the default,** as the schema spells it, however many parents the file
+  has. So does a created record. An optional field is still left out.
+- **The default gets its parent as a reference of yours would.** If no record has that key, one is created,
+  or the one record that lacks a key gets it. If that's in doubt, the file isn't mended. Such a parent counts
+  as one of yours when other references look for theirs.
+- **A default that no record takes** gets no parent.
+- **A default gives way** if it would break a unique rule or a tie, or if only a marked record has its key.
+  The record then gets a parent as if there were no default. So it does in the rare file where, through ties
+  or unique rules, creating the default's parent would leave no record to take it.
+- **A tied reference** still copies your value ahead of its default.
+- **A default that doesn't fit** the key's type and limits is a bad schema.
 
 ## Ties
 A tie says that two values must agree, such as a project's org and its owner's:
@@ -96,7 +126,7 @@ or have the same type and limits.
 - **A parent is suitable only if the ties can still hold.** A record that lacks both the reference and the
   value takes its only suitable parent, and copies from it. A parent that lacks the value copies its new
   child's, and if children that disagree want it, the first gets it. An invented value or a default never
-  singles out a parent.
+  singles out a parent, though a value of yours that's copied from a default's parent may.
 - **A created parent has its child's value,** and children share it only where they agree. One with no
   value isn't given one of yours that way, unless it would have got it anyway, as with the file's only org.
 - **The file isn't mended** if a missing field would have to equal two different values of yours, or a copy
@@ -110,8 +140,8 @@ Ties have these limits:
 - A tie spans one reference. To reach a grandparent, give the parent the field too, and tie both.
 - A reference can't be tied to a field with a `type`, such as the key that it leads to.
 - A copy doesn't settle which record a reference of yours means. Write the keys in, even if they're tied.
-- Parents are chosen one at a time. Where several ties meet in a record, or a tie meets a unique rule or a
-  circle, an early choice can leave a later one with no parent, and the file is refused.
+- Parents are chosen one at a time. Where several ties meet in a record, or a tie meets a circle or a unique
+  rule whose fields are all tied, an early choice can leave a later one with no parent, and the file is refused.
 
 ## Other limits
 - If no order of fields keeps both your records' order and the schema's, your records' is kept.
@@ -134,25 +164,33 @@ no text that hasn't passed this check, and that in one that passes:
 - *Values.* No unmarked record lacks a required field. Every added value fits its type, and none is
   part of a clash under a unique rule, on one field or several.
 - *Your references.* Each has a parent, if it fits its type and its record isn't marked. No other
-  gains one, unless such a reference wants the same parent. None leads to a created record, if an
-  unmarked record of yours lacked that required key. No file whose references are in doubt is mended.
+  gains one, unless such a reference or an added default wants the same parent. None leads to a created
+  record, if an unmarked record of yours lacked that required key. No file whose references are in doubt is
+  mended.
 - *Ties.* Wherever a tie applies, its two values agree, unless you wrote both and the reference.
 - *Added references.* Each matches a key in the same file. Unless it's a copy of yours, or itself a key
-  that your references name, its parent is unmarked. It's a record that you wrote or named only to close a
-  circle, or if every other such candidate is barred, and not by a value that was invented for another
-  record. If you have just one candidate and it isn't barred, that's the parent. A circle closes from a
-  parent that your references name, or through one, only if just one record names that key under a
-  unique rule.
+  that your references name, its parent is unmarked. Defaults aside, it's a record that you wrote or named
+  only to close a circle, or if every other such candidate is barred, and not by a value that was invented
+  for another record or an untied default. If you have just one candidate and it isn't barred, that's the
+  parent. A circle closes from a parent that your references name, or through one, only if just one record
+  names that key under a unique rule.
+- *Defaults of references.* If an unmarked record has the default's key once the file is mended, each untied
+  reference that was missing has the default, as the schema spells it, unless that parent is barred or the
+  field is a key that your references name. If no record has it, then none of yours lacked the reference,
+  unless that's tied, carries a tie or is under a unique rule. If an added default names a key that was
+  missing, and an unmarked record of yours lacked that required key, then that record has it, and no other
+  key was wanted there.
 - *Nothing needless.* References lead to each created record from an unmarked record of yours. Each
   added field is required, or is the key by which a created parent is found. Records that lack the same
-  reference share one parent, unless it's under a unique rule, is tied, carries a tie or leads to a key
-  that's a reference.
+  reference and don't get its default share one parent, unless it's under a unique rule, is tied, carries a
+  tie or leads to a key that's a reference.
 - *Order.* If one order of fields fits all of a table's written records, one fits all of its records.
 
-Here a candidate is an unmarked record whose key fits its type. It's barred if taking its key would
-give the child a key that a written reference names, or would break a unique rule or a tie. That's judged
-with the other values as they ended up, but an invented one with plenty of alternatives bars nothing under
-a unique rule, unless it's tied. What bars one of several references that are tied together bars them all.
+Here a key that an added default names counts as one that you named, and a candidate is an unmarked record
+whose key fits its type. It's barred if taking its key would give the child a key that a written reference
+or a default names, or would break a unique rule or a tie. That's judged with the other values as they
+ended up, but an invented one with plenty of alternatives bars nothing under a unique rule, unless it's
+tied. What bars one of several references that are tied together bars them all.
 
 Less is proved of a *tangled* tie. That's one where a tied field is under a unique rule or carries a tie
 itself, or where the tie's reference is tied, is a key or carries two ties that are connected. There an
@@ -160,14 +198,22 @@ invented value may bar a candidate too. And if tied references carry a tie among
 share a unique rule, every candidate counts as barred.
 
 Each refusal is checked in the same way. It's proved that a file which parses is skipped only if it has
-none of the schema's tables, and refused only if its references are in doubt, as described above, if by
-your references a missing field would have to equal two different values of yours, or if it could run
-short. It could if it lacks something, and the schema has one of these:
-- a field under a unique rule that has no more values than its table could come to have records
-  (a date or a timestamp counts as having a million),
-- a circle of references, one of which is under a unique rule, carries a tie or leads to a key that's
-  optional or a reference, or
-- a tangled tie.
+none of the schema's tables, and refused only on one of these grounds:
+- Its references are in doubt, as described above. Here that counts each default that one of your records
+  lacks, or that a new parent would lack if one were created for a missing reference or key.
+- By your references, a missing field would have to equal two different values of yours, or would make two
+  records the same under a unique rule.
+- It could run short.
+
+It could run short if it lacks something, and the schema has one of these:
+- a field under a unique rule that has no more values than its table, and those of the fields that it's
+  tied to, could come to have records (a date or a timestamp counts as having a million),
+- a circle of references, one of which is under a unique rule or is tied to one that is, carries a tie or
+  leads to a key that's optional or a reference,
+- a unique rule whose fields are all tied, or
+- a tie that's tangled other than by a unique rule.
+
+So a tied field under a rule such as `["org_id", "slug"]` is no ground by itself.
 
 **Where those proofs stop.** They don't show that the mending ever passes its checks, or that a check
 accepts what's fair. The checks and the mending share the code that reads a file and a schema, and that
@@ -182,7 +228,9 @@ and the schema that was parsed, or the same bytes if the file isn't a fixture. T
 parent returns one exactly when no other is suitable, though what counts as suitable is only tested.
 
 **Only tested.**
-- Which values are invented, including that a field gets its default.
+- Which values are invented, including that a field with a `type` or a tied reference gets its default.
+- That a default's missing parent is created where only created records take it, or where the reference
+  carries a tie or is under a unique rule. That a default which doesn't fit its key is a bad schema.
 - That a tied value is copied before a parent is chosen, that an invented value or a default never singles
   out a parent through a tie, which child gets a parent that several want, and which share a new one.
 - The layout of additions, and which order the fields get, including that it's the schema's.
@@ -191,14 +239,16 @@ parent returns one exactly when no other is suitable, though what counts as suit
   pairs with it, values that were invented for others can bar its only parent, and one is created.
 - That a file which could run short is mended where it can be. Where unique rules leave very few values
   or parents, the search may give up on a file that could be mended.
+- That the grounds for a refusal are real ones. Where projects are unique by org and slug, drawn files are
+  mended exactly if a search of every org for every record finds a way.
 - That a second run adds nothing, which files are found, the exit code, and what's printed, including
   a dry run's diff and the values of yours that break the schema or a tie.
 - That a kill, a power cut or another run at the same time leaves each file either as it was or fully
   mended.
 
 200 small files take well under a second, and one of 50,000 records takes about two. 20,000 records that
-written references tie together take about one. Time grows with the square of a file's size where a tie
-picks each record's parent out of many (4 seconds for 1,000 projects and 1,000 users), where its records
-each need an invented parent of their own (20 seconds for 10,000), where a written id is at the top of
-its range (10 seconds for 10,000), or where many groups of records have barely enough values (8 seconds
-for 1,000 groups).
+written references tie together take about one, and so do 50,000 that take a default. Time grows with the
+square of a file's size where a tie picks each record's parent out of many (4 seconds for 1,000 projects
+and 1,000 users), where its records each need an invented parent of their own (20 seconds for 10,000),
+where a written id is at the top of its range (10 seconds for 10,000), or where many groups of records
+have barely enough values (8 seconds for 1,000 groups).
