@@ -176,10 +176,10 @@ no text that hasn't passed this check, and that in one that passes:
   names that key under a unique rule.
 - *Defaults of references.* If an unmarked record has the default's key once the file is mended, each untied
   reference that was missing has the default, as the schema spells it, unless that parent is barred or the
-  field is a key that your references name. If no record has it, then none of yours lacked the reference,
-  unless that's tied, carries a tie or is under a unique rule. If an added default names a key that was
-  missing, and an unmarked record of yours lacked that required key, then that record has it, and no other
-  key was wanted there.
+  field is a key that your references name. If no record has it, then no unmarked record of yours lacked the
+  reference, unless that's tied, carries a tie or is under a unique rule. If an added default names a key that
+  was missing, and an unmarked record of yours lacked that required key, then that record has it, and no
+  other key was wanted there.
 - *Nothing needless.* References lead to each created record from an unmarked record of yours. Each
   added field is required, or is the key by which a created parent is found. Records that lack the same
   reference and don't get its default share one parent, unless it's under a unique rule, is tied, carries a
