@@ -1,6 +1,5 @@
 // Mends generated files under generated schemas. The results are read by std's JSON parser and
 // judged by plain loops, so that these tests share nothing with the code or its audit.
-import arrays
 import json
 import tasks
 import ./samples { address_book, chain_source, one_table, shop, tenants_source, valid }
@@ -544,19 +543,19 @@ test "a project gets one of my users only if no other could be in its org" {
 // user 3 is missing. A project may be marked.
 data Project { org: Small?, owner: Small?, slug: Bool?, is_marked: Bool }
 data Task { org: Small?, project: Small?, assignee: Small? }
-data Tenants { user_orgs: [Small?; 2], projects: [Project; 3], tasks: [Task; 2] }
+data Tenants { user_orgs: [Small?; 2], projects: List<Project>, tasks: List<Task> }
 
 // Each field is drawn from a byte, so that it's missing about half the time.
 fn Tenants.new(draws: [[u8; 4]; 7]) -> Tenants {
   Tenants {
     user_orgs: [drawn_org(draws[0][0]), drawn_org(draws[1][0])],
-    projects: arrays.map([draws[2], draws[3], draws[4]], draw => Project {
+    projects: draws[2..5].map(draw => Project {
       org: drawn_org(draw[0]),
       owner: Small.of(draw[1] % 5),
       slug: if draw[2] % 4 == 3 { none } else { draw[2] % 4 == 2 },
       is_marked: draw[3] % 8 == 7,
     }),
-    tasks: arrays.map([draws[5], draws[6]], draw => Task {
+    tasks: draws[5..].map(draw => Task {
       org: drawn_org(draw[0]),
       project: Small.of(draw[1] % 5),
       assignee: Small.of(draw[2] % 7),
