@@ -155,57 +155,68 @@ Ties have these limits:
   marked record's reference now leads somewhere.
 
 ## How far you can rely on it
-**Checked on every run.** Each mended text is read back and compared with the original, and if it
-fails the program stops, with the exit code 101, without saving it. It's proved that mending returns
-no text that hasn't passed this check, and that in one that passes:
+### Checked on every run
+Each mended text is read back and compared with the original. If it fails the check, the program stops with
+the exit code 101, and doesn't save it. It's proved that mending returns no text that hasn't passed, and that
+these hold of any text that passes:
 - *Your text.* Every field that you wrote in a record is still there, with the same spelling and in
   the same order. Comments, marked records, tables that the schema doesn't have, and any record, table
   or file that gains no value are byte for byte as they were.
 - *Values.* No unmarked record lacks a required field. Every added value fits its type, and none is
   part of a clash under a unique rule, on one field or several.
-- *Your references.* Each has a parent, if it fits its type and its record isn't marked. No other
-  gains one, unless such a reference or an added default wants the same parent. None leads to a created
-  record, if an unmarked record of yours lacked that required key. No file whose references are in doubt is
-  mended.
+- *Your references.* Each has a parent, unless it doesn't fit its type or its record is marked. Those gain a
+  parent only if another reference of yours, or an added default, wants the same one.
+- *Doubt.* No file whose references are in doubt is mended. While an unmarked record of yours lacks a required
+  key, no record is created to answer a reference of yours or a default that wants that key.
 - *Ties.* Wherever a tie applies, its two values agree, unless you wrote both and the reference.
-- *Added references.* Each matches a key in the same file. Unless it's a copy of yours, or itself a key
-  that your references name, its parent is unmarked. Defaults aside, it's a record that you wrote or named
-  only to close a circle, or if every other such candidate is barred, and not by a value that was invented
-  for another record or an untied default. If you have just one candidate and it isn't barred, that's the
-  parent. A circle closes from a parent that your references name, or through one, only if just one record
-  names that key under a unique rule.
-- *Defaults of references.* If an unmarked record has the default's key once the file is mended, each untied
-  reference that was missing has the default, as the schema spells it, unless that parent is barred or the
-  field is a key that your references name. If no record has it, then no unmarked record of yours lacked the
-  reference, unless that's tied, carries a tie or is under a unique rule. If an added default names a key that
-  was missing, and an unmarked record of yours lacked that required key, then that record has it, and no
-  other key was wanted there.
+- *Added references.* Each matches a key in the same file. Its parent is unmarked, unless the reference is a
+  copy of yours, or is itself a key that your references name.
+- *Defaults of references.* If the mended file has an unmarked record with the default's key, every missing
+  reference that isn't tied gets the default. The exceptions are where that parent is barred (see below), or
+  the field is itself a key that your references name. The default is spelled as in the schema, except that
+  escapes such as `\u00fc` aren't kept.
+- *A default's parent.* If an unmarked record of yours lacked the reference, the mended file has the default's
+  key. That isn't proved where the reference is tied, carries a tie or is under a unique rule.
+- *Chosen parents,* for a reference that isn't a copy or a default. If you have just one candidate and it isn't
+  barred, that's the parent. One of several candidates is chosen only if all the others are barred, or to close
+  a circle. A circle closes from or through a parent that your references name only if just one record names
+  that key under a unique rule.
 - *Nothing needless.* References lead to each created record from an unmarked record of yours. Each
-  added field is required, or is the key by which a created parent is found. Records that lack the same
-  reference and don't get its default share one parent, unless it's under a unique rule, is tied, carries a
-  tie or leads to a key that's a reference.
+  added field is required, or is the key by which a created parent is found.
+- *Shared parents.* Records that lack the same reference, and don't get its default, share one parent. That
+  isn't proved where the reference is under a unique rule, is tied, carries a tie or leads to a key that's
+  itself a reference.
 - *Order.* If one order of fields fits all of a table's written records, one fits all of its records.
 
-Here a key that an added default names counts as one that you named, and a candidate is an unmarked record
-whose key fits its type. It's barred if taking its key would give the child a key that a written reference
-or a default names, or would break a unique rule or a tie. That's judged with the other values as they
-ended up, but an invented one with plenty of alternatives bars nothing under a unique rule, unless it's
-tied. What bars one of several references that are tied together bars them all.
+The words used here mean this:
+- A reference *carries a tie* if a `same_as` goes through it, as `owner_id` does in `"owner_id.org_id"`.
+- A *candidate* is an unmarked record whose key fits its type, and that you wrote, or that one of your
+  references or an added default names.
+- A parent is *barred* if taking it would break a unique rule or a tie, or would give the child a key that a
+  written reference or a default names. What bars one of several references that are tied together bars them all.
+- A tie is *tangled* if a tied field is under a unique rule or carries a tie itself, or if the tie's reference
+  is tied, is a key or carries two ties that are connected.
 
-Less is proved of a *tangled* tie. That's one where a tied field is under a unique rule or carries a tie
-itself, or where the tie's reference is tied, is a key or carries two ties that are connected. There an
-invented value may bar a candidate too. And if tied references carry a tie among themselves, or two of them
-share a unique rule, every candidate counts as barred.
+Whether a parent is barred is judged by the mended file, so the program's own choices can bar it:
+- An invented value, or another default, can bar a default or your only candidate. The check doesn't ask
+  whether a better choice would have avoided that. Under a unique rule, though, the child's own invented value
+  bars nothing if it's untied and has plenty of alternatives.
+- In choosing among several candidates, a value that was invented for another record, or that record's untied
+  default, bars none of them, unless a tie is tangled.
+- If tied references carry a tie among themselves, or two of them share a unique rule, every candidate counts
+  as barred. Which of them is chosen is then only tested.
 
-Each refusal is checked in the same way. It's proved that a file which parses is skipped only if it has
-none of the schema's tables, and refused only on one of these grounds:
+### Refusals are checked too
+It's proved that a file which parses is skipped only if it has none of the schema's tables, and refused only
+on one of these grounds:
 - Its references are in doubt, as described above. Here that counts each default that one of your records
   lacks, or that a new parent would lack if one were created for a missing reference or key.
 - By your references, a missing field would have to equal two different values of yours, or would make two
   records the same under a unique rule.
-- It could run short.
+- It lacks something, and the schema is one in which values or parents could run short.
 
-It could run short if it lacks something, and the schema has one of these:
+The last ground is a wide one. With any of these, anywhere in the schema, the check accepts the refusal of any
+file that lacks something:
 - a field under a unique rule that has no more values than its table, and those of the fields that it's
   tied to, could come to have records (a date or a timestamp counts as having a million),
 - a circle of references, one of which is under a unique rule or is tied to one that is, carries a tie or
@@ -215,20 +226,26 @@ It could run short if it lacks something, and the schema has one of these:
 
 So a tied field under a rule such as `["org_id", "slug"]` is no ground by itself.
 
-**Where those proofs stop.** They don't show that the mending ever passes its checks, or that a check
-accepts what's fair. The checks and the mending share the code that reads a file and a schema, and that
-says what's marked, what fits a type and when two values are the same. The checks have code of their own
-to find a text's comments and records, the keys that your references name and who names them, the values
-that are copies, the candidates and what bars them, and the grounds for a refusal. The proofs take all
-that code at its word, and it's only tested.
+### Where those proofs stop
+They don't show that the mending ever passes its checks, or that a check accepts what's fair. They also take
+this code at its word, and it's only tested:
+- The code that the checks share with the mending. It reads a file and a schema, and says what's marked, what
+  fits a type and when two values are the same.
+- The checks' own code to find a text's comments and records, the keys that your references name and who names
+  them, the values that are copies, the candidates and what bars them, and the grounds for a refusal.
 
-**Proved.** Mending keeps every byte of the original, in order. A dry run writes no file. Any other run
-writes only through std's `io.update`, and hands it the text that was checked against what the file held
-and the schema that was parsed, or the same bytes if the file isn't a fixture. The search for a sole
-parent returns one exactly when no other is suitable, though what counts as suitable is only tested.
+### Proved
+- Mending keeps every byte of the original, in order.
+- A dry run writes no file.
+- Any other run writes only through std's `io.update`. It saves the text that was checked against the schema
+  and what the file held, or the same bytes if the file isn't a fixture.
+- The search for a sole parent finds one exactly when it's suitable and no other is. What counts as suitable
+  is only tested.
 
-**Only tested.**
-- Which values are invented, including that a field with a `type` or a tied reference gets its default.
+### Only tested
+- Which values are invented.
+- That a field with a `type`, or a tied reference, gets its default, and that a default gives way only where
+  it has to. [REVIEWS.md](REVIEWS.md) has files with ties where a default was dropped needlessly.
 - That a default's missing parent is created where only created records take it, or where the reference
   carries a tie or is under a unique rule. That a default which doesn't fit its key is a bad schema.
 - That a tied value is copied before a parent is chosen, that an invented value or a default never singles
@@ -246,6 +263,7 @@ parent returns one exactly when no other is suitable, though what counts as suit
 - That a kill, a power cut or another run at the same time leaves each file either as it was or fully
   mended.
 
+## Speed
 200 small files take well under a second, and one of 50,000 records takes about two. 20,000 records that
 written references tie together take about one, and so do 50,000 that take a default. Time grows with the
 square of a file's size where a tie picks each record's parent out of many (4 seconds for 1,000 projects
