@@ -314,3 +314,39 @@ test "a copy that happens to be the default counts as that" {
   expect outcome(rules, `'users': [{'id': 5}]`)
     == ["users[0]: added org = 1", "orgs[0]: created with id = 1, admin = 5, payer = 1"]
 }
+
+const plan = `"plan": {"type": "choice", "of": ["basic", "pro"]}, `
+
+const text_currency =
+  `"currency": {"type": "text", "min_length": 3, "max_length": 3, "default": "EUR"}`
+
+const choice_currency =
+  `"currency": {"type": "choice", "of": ["USD", "EUR", "GBP"], "default": "EUR"}`
+
+// The table t has prices, which are unique by plan and currency.
+fn prices(currency: Str, records: Str) -> List<Text> {
+  outcome(one_table(plan + currency, `["plan", "currency"]`), "'t': [{records}]")
+}
+
+const basic_euros = `{'plan': 'basic', 'currency': 'EUR'}, `
+const pro_euros = `{'plan': 'pro', 'currency': 'EUR'}, `
+
+test "a record's other values are invented around its default" {
+  currency = each(text_currency, choice_currency)
+  expect prices(currency, `{}, {}`) == [
+    "t[0]: added plan = 'basic', currency = 'EUR'",
+    "t[1]: added plan = 'pro', currency = 'EUR'",
+  ]
+  expect prices(currency, `{}, {'plan': 'basic'}`)
+    == ["t[0]: added plan = 'pro', currency = 'EUR'", "t[1]: added currency = 'EUR'"]
+  expect prices(currency, basic_euros + `{}`) == ["t[1]: added plan = 'pro', currency = 'EUR'"]
+}
+
+test "the default gives way when none will do, and the values are then the first that fit" {
+  expect prices(choice_currency, basic_euros + pro_euros + `{}`)
+    == ["t[2]: added plan = 'basic', currency = 'USD'"]
+  expect prices(
+    choice_currency,
+    basic_euros + pro_euros + `{'plan': 'basic', 'currency': 'USD'}, {}`,
+  ) == ["t[3]: added plan = 'basic', currency = 'GBP'"]
+}
