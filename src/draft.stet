@@ -13,7 +13,8 @@ import ./values { Value }
 type Draft {
   schema: read Schema,
   written: read Tables,
-  closes_on_namers: Bool,  // whether a circle may close on the record that named a new parent
+  tactics: Tactics,
+  has_steered: Bool = false,  // whether values were passed over to keep a default
   keys: Set<Column>,
   unkeyed: Set<Column> = Set(),  // the keys that a given record still lacks
   ties: Ties,
@@ -56,12 +57,22 @@ const max_retries = 10
 // Where an attempt was stuck, and how many fields under unique rules were still open.
 data Setback { stuck: Stuck, open: Int }
 
+// How an attempt goes about its choices.
+data Tactics {
+  // whether a circle may close on the record that named a new parent
+  closes_on_namers: Bool = true,
+  heeds_defaults: Bool = true,  // whether a record's values are invented around its defaults
+}
+
+// What the attempts that were stuck suggest about other tactics.
+data Hints { has_steered: Bool = false }
+
 // Returns the records with all that they lack.
 pub fn complete(schema: Schema, written: Tables) -> Tables fails Stuck | InDoubt | Clash {
   // A default's parent is supplied first, but only the mending shows whether any record takes it.
   var standings = Standings()
   loop {
-    return with_circles(schema, written, standings) catch Rethink { target, standing } {
+    return with_fallbacks(schema, written, standings) catch Rethink { target, standing } {
       // The others may have been named only for the sake of a parent that's now withheld.
       if standing == :withheld { standings.retain((_, earlier) => earlier == :withheld) }
       standings[target] = standing
@@ -70,10 +81,31 @@ pub fn complete(schema: Schema, written: Tables) -> Tables fails Stuck | InDoubt
   }
 }
 
-fn with_circles(schema: Schema, written: Tables, standings: Standings) -> Tables {
+fn with_fallbacks(schema: Schema, written: Tables, standings: Standings) -> Tables {
+  var hints = Hints {}
+  with_circles(schema, written, standings, Tactics {}, edit hints) catch Stuck(stuck) {
+    // Keeping one record's default may take the only values that suit another.
+    if not hints.has_steered { fail stuck }
+    with_circles(schema, written, standings, Tactics { heeds_defaults: false }, edit hints)
+  }
+}
+
+fn with_circles(
+  schema: Schema,
+  written: Tables,
+  standings: Standings,
+  tactics: Tactics,
+  edit hints: Hints,
+) -> Tables {
   // Closing one circle on a record that named a parent may take what another circle needs.
-  with_retries(schema, written, standings, closes_on_namers: true) catch Stuck(_) {
-    with_retries(schema, written, standings, closes_on_namers: false)
+  with_retries(schema, written, standings, tactics, edit hints) catch Stuck(_) {
+    with_retries(
+      schema,
+      written,
+      standings,
+      Tactics { ..tactics, closes_on_namers: false },
+      edit hints,
+    )
   }
 }
 
@@ -81,7 +113,8 @@ fn with_retries(
   schema: Schema,
   written: Tables,
   standings: Standings,
-  closes_on_namers: Bool,
+  tactics: Tactics,
+  edit hints: Hints,
 ) -> Tables fails Stuck | InDoubt | Clash | Rethink {
   // A record may be stuck only because others took its values, so it gets one turn at going first.
   var favored = List<Stuck>(), furthest: Setback? = none, retries = 0
@@ -91,7 +124,7 @@ fn with_retries(
     var draft = Draft {
       schema,
       written,
-      closes_on_namers,
+      tactics,
       keys: schema.keys(),
       ties: no_steps,
       standings,
@@ -99,6 +132,7 @@ fn with_retries(
     }
 
     return draft.attempt(favored.map(stuck => stuck.place())) catch Stuck(stuck) {
+      if draft.has_steered { hints.has_steered = true }
       var setback = Setback { stuck, open: draft.count_open() }
       if furthest is some(earlier) and earlier.open <= setback.open {
         setback = earlier
@@ -249,7 +283,7 @@ fn Draft.supply_named_parents(edit self, key: Column) {
     index = @sheets[key.table].push(Record { cells: Map.of_pairs([(key.field, value)]) })
 
     // A circle with a reference that's under no rule can end on a shared stand-in instead.
-    if @closes_on_namers and named_under_rule.get(identity) is some([child]) {
+    if @tactics.closes_on_namers and named_under_rule.get(identity) is some([child]) {
       @needed_by[Place { table: key.table, index }] = child
     }
   }
@@ -298,9 +332,13 @@ fn Draft.finish(edit self, place: Place) {
 }
 
 fn Draft.fill(edit self, place: Place, fields: [Field]) {
-  @sheets[place.table].fill(place.index, fields) catch Exhausted { field } {
+  has_steered = @sheets[place.table].fill(
+    place.index, fields, @tactics.heeds_defaults,
+  ) catch Exhausted { field } {
     fail Stuck { table: place.table, index: place.index, field }
   }
+
+  if has_steered { @has_steered = true }
 }
 
 // A reference that a record lacks. `others` are the fields that have yet to be invented for it.

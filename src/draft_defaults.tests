@@ -350,3 +350,17 @@ test "the default gives way when none will do, and the values are then the first
     basic_euros + pro_euros + `{'plan': 'basic', 'currency': 'USD'}, {}`,
   ) == ["t[3]: added plan = 'basic', currency = 'GBP'"]
 }
+
+test "a file isn't refused because a default that was kept took another record's values" {
+  rules = one_table(
+    `
+      "a": {"type": "integer", "min": 1, "default": 3},
+      "b": {"type": "integer", "min": 1, "default": 3},
+      "c": {"type": "integer", "min": 1, "max": 3, "default": 1}
+      `,
+    `["a", "c"], ["c", "b"]`,
+  )
+
+  records = `{'a': 3, 'c': 3}, {'a': 3}, {}, {}, {'c': 1}, {'b': 3}, {'a': 3}, {'a': 1, 'b': 3}`
+  expect outcome(rules, "'t': [{records}]").has("t[6]: added b = 4, c = 1")
+}

@@ -15,6 +15,20 @@ pub type Sheet {
   used: Set<(Text, Text)> = Set(),      // a field, and an identity that some record has there
   reserved: Set<(Text, Text)> = Set(),  // a field, and an identity that mustn't be invented for it
   highest: Map<Text, Int> = Map(),      // for the numbers that are under a unique rule
+  crowded: Set<Situation> = Set(),      // those in which no values went with a default
+}
+
+// Some fields that a record lacks, and its identities under the rules on those. Records that are in
+// the same situation have the same values to choose from.
+pub data Situation { table: Text, open: List<Text>, identities: List<Text?> }
+
+pub fn Sheet.situation(self, record: Record, open: [Field]) -> Situation {
+  rules = @table.unique.filter(rule => open.any(field => rule.has(field.name)))
+  Situation {
+    table: @table.name,
+    open: open.map(field => field.name),
+    identities: rules.flat_map(rule => rule.map(name => record.identity(@table.fields[name]))),
+  }
 }
 
 // The field for which no value is left that keeps the unique rules.
@@ -141,10 +155,13 @@ pub fn Sheet.admits(
     and @search(trial, index, narrowest_first(others), counting) is :filled(_)
 }
 
-// Invents values for these fields of a record, which lacks them all.
-pub fn Sheet.fill(edit self, index: Size, fields: [Field]) fails Exhausted {
+// Invents values for these fields of a record, which lacks them all. They're the first that fit,
+// unless `heeds_defaults` and others would keep one more default. Returns whether others were
+// taken.
+pub fn Sheet.fill(edit self, index: Size, fields: [Field], heeds_defaults: Bool) -> Bool
+    fails Exhausted {
   ordered = narrowest_first(fields)
-  :filled(filled) = @search(@records[index], index, ordered, :all_values) else {
+  :filled(first) = @search(@records[index], index, ordered, :all_values) else {
     // The field to blame is the first one that can't be filled along with those before it.
     var count = 1
     while @search(@records[index], index, ordered[..count], :all_values) is :filled(_) {
@@ -154,9 +171,41 @@ pub fn Sheet.fill(edit self, index: Size, fields: [Field]) fails Exhausted {
     fail Exhausted { field: ordered[count - 1].name }
   }
 
+  var filled = first, has_steered = false
+  for field in ordered {
+    if not heeds_defaults or field.default is none or has_default(filled, field) { continue }
+    kept = ordered.filter(other => other == field or has_default(filled, other))
+    filled =
+      @around_defaults(index, kept, ordered.filter(other => not kept.has(other))) else continue
+    has_steered = true
+  }
+
   for field in fields {
     @add(index, field.name, filled.cells[field.name], is_invented: true)
   }
+
+  has_steered
+}
+
+fn has_default(record: Record, field: Field) -> Bool {
+  field.default is some(default) and record.identity(field) == field.kind.identity(default)
+}
+
+// Returns the record with the defaults of `kept` and values for `open`, if any will go with those.
+fn Sheet.around_defaults(edit self, index: Size, kept: [Field], open: [Field]) -> Record? {
+  var trial = copy @records[index]
+  for field in kept {
+    trial.cells[field.name] = field.default else panic("it has a default")
+  }
+
+  if kept.any(field => @clash(index, trial, field, [], :all_values) is not none) { return none }
+
+  // Values are never given back, so a search that has failed isn't worth repeating.
+  situation = @situation(trial, open)
+  if @crowded.has(situation) { return none }
+  if @search(trial, index, open, :all_values) is :filled(filled) { return filled }
+  @crowded.add(situation)
+  none
 }
 
 // The fields with the most values come last, where they can nearly always settle a clash.
