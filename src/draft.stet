@@ -1,10 +1,10 @@
 // Works out what a file's records lack. It deals only in values, and leaves the text to layout.
-part draft_defaults, draft_ties
+part draft_defaults, draft_losses, draft_ties
 
 import ./fixture { Cell, Counting, Place, Record, Tables, key_of, record_name }
 import ./invent
 import ./schema { Column, Default, Field, Schema, Target }
-import ./sheet { Exhausted, Sheet }
+import ./sheet { Exhausted, Sheet, Situation }
 import ./ties { Clash, Entry, Sheets, Ties }
 import ./values { Value }
 
@@ -24,6 +24,7 @@ type Draft {
   sheets: Sheets = Map(),
   given: Map<Text, Size> = Map(),
   needed_by: Map<Place, Place> = Map(),  // for a new parent, the record that it was created for
+  demands: Map<Place, Demand> = Map(),  // those that were met
   unfinished: [Deque<Place>; 3] = [Deque(), Deque(), Deque()],  // by the stage that they wait for
 }
 
@@ -59,20 +60,22 @@ data Setback { stuck: Stuck, open: Int }
 
 // How an attempt goes about its choices.
 data Tactics {
-  // whether a circle may close on the record that named a new parent
-  closes_on_namers: Bool = true,
-  heeds_defaults: Bool = true,  // whether a record's values are invented around its defaults
+  closes_on_namers: Bool = true,  // whether a circle may close on the record that named a parent
+  heeds_defaults: Bool = true,    // whether a record's values are invented around its defaults
+  ahead: Set<Column> = Set(),     // those whose defaults go ahead of a record's invented parents
+  insists_early: Bool = true,     // whether they go ahead of other records' invented values too
+  dropped: List<Demand> = [],     // the records that were stuck when theirs did
 }
 
 // What the attempts that were stuck suggest about other tactics.
 data Hints { has_steered: Bool = false }
 
-// Returns the records with all that they lack.
-pub fn complete(schema: Schema, written: Tables) -> Tables fails Stuck | InDoubt | Clash {
+fn with_standings(schema: Schema, written: Tables, tactics: Tactics) -> Completion
+    fails Stuck | InDoubt | Clash {
   // A default's parent is supplied first, but only the mending shows whether any record takes it.
   var standings = Standings()
   loop {
-    return with_fallbacks(schema, written, standings) catch Rethink { target, standing } {
+    return with_fallbacks(schema, written, standings, tactics) catch Rethink { target, standing } {
       // The others may have been named only for the sake of a parent that's now withheld.
       if standing == :withheld { standings.retain((_, earlier) => earlier == :withheld) }
       standings[target] = standing
@@ -81,12 +84,23 @@ pub fn complete(schema: Schema, written: Tables) -> Tables fails Stuck | InDoubt
   }
 }
 
-fn with_fallbacks(schema: Schema, written: Tables, standings: Standings) -> Tables {
+fn with_fallbacks(
+  schema: Schema,
+  written: Tables,
+  standings: Standings,
+  tactics: Tactics,
+) -> Completion {
   var hints = Hints {}
-  with_circles(schema, written, standings, Tactics {}, edit hints) catch Stuck(stuck) {
+  with_circles(schema, written, standings, tactics, edit hints) catch Stuck(stuck) {
     // Keeping one record's default may take the only values that suit another.
     if not hints.has_steered { fail stuck }
-    with_circles(schema, written, standings, Tactics { heeds_defaults: false }, edit hints)
+    with_circles(
+      schema,
+      written,
+      standings,
+      Tactics { ..tactics, heeds_defaults: false },
+      edit hints,
+    )
   }
 }
 
@@ -96,7 +110,7 @@ fn with_circles(
   standings: Standings,
   tactics: Tactics,
   edit hints: Hints,
-) -> Tables {
+) -> Completion {
   // Closing one circle on a record that named a parent may take what another circle needs.
   with_retries(schema, written, standings, tactics, edit hints) catch Stuck(_) {
     with_retries(
@@ -113,11 +127,12 @@ fn with_retries(
   schema: Schema,
   written: Tables,
   standings: Standings,
-  tactics: Tactics,
+  first_tactics: Tactics,
   edit hints: Hints,
-) -> Tables fails Stuck | InDoubt | Clash | Rethink {
+) -> Completion fails Stuck | InDoubt | Clash | Rethink {
   // A record may be stuck only because others took its values, so it gets one turn at going first.
   var favored = List<Stuck>(), furthest: Setback? = none, retries = 0
+  var tactics = first_tactics
   loop {
     no_steps = Ties(schema, written)
     defaults = Map.of(schema.defaults(), default => (default.column, default))
@@ -133,6 +148,11 @@ fn with_retries(
 
     return draft.attempt(favored.map(stuck => stuck.place())) catch Stuck(stuck) {
       if draft.has_steered { hints.has_steered = true }
+      if draft.relent(stuck) is some(milder) {
+        tactics = milder
+        continue
+      }
+
       var setback = Setback { stuck, open: draft.count_open() }
       if furthest is some(earlier) and earlier.open <= setback.open {
         setback = earlier
@@ -150,7 +170,8 @@ fn with_retries(
 }
 
 // The last of `favored` gets the first choice of values.
-fn Draft.attempt(edit self, favored: [Place]) -> Tables fails Stuck | InDoubt | Clash | Rethink {
+fn Draft.attempt(edit self, favored: [Place]) -> Completion
+    fails Stuck | InDoubt | Clash | Rethink {
   for name, table in @schema.tables {
     followed = @schema.ties.filter(tie => tie.key.table == name).map(tie => tie.key.field)
     @sheets[name] = Sheet(table, @written[name], followed)
@@ -186,13 +207,12 @@ fn Draft.attempt(edit self, favored: [Place]) -> Tables fails Stuck | InDoubt | 
   for place in places { @link_early(place) }
 
   // Records with the least freedom go next, before others take the few values that suit them.
-  for place in places.sorted_by(place => @freedom(place)) { @advance(place, :untied) }
+  in_turn = places.sorted_by(place => @freedom(place))
+  for place in places { @insist_early(place) }
+  for place in in_turn { @advance(place, :untied) }
   while @next_unfinished() is some((place, stage)) { @advance(place, stage) }
   @check_standings()
-
-  var tables = Tables()
-  for name, sheet in @sheets { tables[name] = sheet.records }
-  tables
+  @completion()
 }
 
 fn Draft.record(self, place: Place) -> read Record { @sheets[place.table].records[place.index] }
@@ -324,11 +344,22 @@ fn Draft.give_key(edit self, place: Place, field: Field) fails Stuck | Rethink {
 
 fn Draft.finish(edit self, place: Place) {
   if @schema.has_tied_field(place.table) { @finish_tied(place) }
-  for field in @missing(place) {
-    if field.parent is not none { @link(place, field) }
-  }
-
+  for field in @to_link(place) { @link_in_turn(place, field) }
   @fill(place, @to_invent(place))
+}
+
+// The missing references, in the order that they're chosen. Where defaults go ahead of invented
+// parents, those that need no invented one come first.
+fn Draft.to_link(self, place: Place) -> List<Field> {
+  references = @missing(place).filter(field => field.parent is not none)
+  if references.size < 2 or @demand(place) is none { return references }
+  references.sorted_by(field => field.default is none and not @has_sole_parent(place, field))
+}
+
+// One reference may have brought another as a copy.
+fn Draft.link_in_turn(edit self, place: Place, field: Field) fails Stuck | Rethink {
+  if @lacks(place, field) { @insist_before(place, field) }
+  if @lacks(place, field) { @link(place, field) }
 }
 
 fn Draft.fill(edit self, place: Place, fields: [Field]) {

@@ -92,11 +92,9 @@ fn Draft.advance(edit self, place: Place, stage: Stage) fails Stuck | Rethink {
   if not open.is_empty() { @postpone(place, Stage.all[Int(stage) + 1]) }
 }
 
-// One reference may bring another as a copy.
 fn Draft.link_up_to(edit self, place: Place, stage: Stage) fails Stuck | Rethink {
-  references = @missing(place).filter(field => field.parent is not none)
-  for field in references.sorted_by(field => Int(@stage_of(place, field))) {
-    if @lacks(place, field) and Int(@stage_of(place, field)) <= Int(stage) { @link(place, field) }
+  for field in @to_link(place).sorted_by(field => Int(@stage_of(place, field))) {
+    if Int(@stage_of(place, field)) <= Int(stage) { @link_in_turn(place, field) }
   }
 }
 
@@ -104,9 +102,9 @@ fn Draft.link_up_to(edit self, place: Place, stage: Stage) fails Stuck | Rethink
 fn Draft.finish_tied(edit self, place: Place) fails Stuck | Rethink {
   @link_up_to(place, :tied)
   for field in @to_invent(place) {
-    if @is_tied(place, field) and @lacks(place, field) {
-      @settle(Cell { place, field: field.name })
-    }
+    if not @is_tied(place, field) { continue }
+    if @lacks(place, field) { @insist_before(place, field) }
+    if @lacks(place, field) { @settle(Cell { place, field: field.name }) }
   }
 }
 

@@ -811,3 +811,25 @@ test "a record never loses a default to its own invented values, if others would
     }
   }
 }
+
+// Here a is a reference, and is under every rule. The file has all the parents that it names.
+test "nor to an invented parent, where a new one would have done" (tables: [Choices; 8]) {
+  for drawn in tables {
+    choices = Choices { ..drawn, defaults: [none, drawn.defaults[1], drawn.defaults[2] else 1] }
+    rules = choices.unique().map(rule => Set.of(rule + ["a"]).keys())
+    (_, some(others)) = choices.fields().cut_text("}, ") else panic("there are three fields")
+    source = `{"tables": {"parents": {"fields": {"id": {"type": "integer", "unique": true}}}, `
+      + `"t": {"fields": {"a": {"references": "parents.id"}, `
+      + "{others}}, \"unique\": {json.encode(rules)}}}}"
+    before = `{"parents": [{"id": 1}, {"id": 2}, {"id": 3}], ` + choices.records(5) + "}"
+    outcome = mend(valid(source), before) catch Refusal { .. } { continue }
+    was = rows_in(before, "t")
+    for i, row in rows_in(outcome?.text else panic("the file has tables"), "t") {
+      if row["a"] is "1" | "2" | "3" { continue }
+      for name in [Name.b, Name.c] {
+        if was[i].has(name.name) or choices.default(name) is none { continue }
+        expect row[name.name].to_int() == choices.default(name)
+      }
+    }
+  }
+}

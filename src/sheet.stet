@@ -89,6 +89,8 @@ pub fn Sheet.is_reserved(self, field: Str, identity: Str) -> Bool {
 
 pub fn Sheet.is_invented(self, index: Size, field: Str) -> Bool { @invented.has((index, field)) }
 
+pub fn Sheet.has_invented(self, field: Str) -> Bool { @invented.any(((_, name)) => name == field) }
+
 pub fn Sheet.highest_in(self, field: Str) -> Int? { @highest.get(field) }
 
 pub fn Sheet.holders_of(self, key: Str, identity: Str) -> List<Size> {

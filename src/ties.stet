@@ -105,6 +105,11 @@ fn Step.joined_to(self, root: Cell) -> [Cell] { @joined.get(root) else [] }
 
 pub fn Ties.is_invented(self, cell: Cell) -> Bool { @taken.entries.get(cell)?.is_invented == true }
 
+// Whether the field has a value that the person wrote or named elsewhere.
+pub fn Ties.is_copy(self, cell: Cell) -> Bool {
+  @taken.entries.get(cell) is some(entry) and not @taken.entries.has(entry.source)
+}
+
 pub fn Ties.owe(edit self, cell: Cell) { @owed.add(cell) }
 
 pub fn Ties.apply(edit self, take step: Step, edit sheets: Sheets) {
