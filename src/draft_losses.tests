@@ -63,3 +63,71 @@ test "a tied value is invented around a default too" {
     "projects[1]: added org_id = 2, owner_id = 2, slug = 'main'",
   ]
 }
+
+const project_org = `"owner_id.org_id"`
+const user_org = `"org_id": { "references": "orgs.id" `
+
+// Projects are unique by org and slug, and the org after `option` defaults to 1.
+fn in_first_org(option: Str, tables: Str) -> List<Text> {
+  source = tenants_source(`["org_id", "slug"]`).replace(option, "{option}, \"default\": 1")
+  outcome(valid(source), tables)
+}
+
+test "where one record can't have a tied default, the others still do" {
+  expect in_first_org(each(project_org, user_org), `
+    'orgs': [{'id': 1}],
+    'projects': [
+      {'id': 1, 'slug': 'a', 'org_id': 1},
+      {'id': 2, 'slug': 'a'}, {'id': 3, 'slug': 'b'}, {'id': 4, 'slug': 'c'},
+    ]
+    `)
+    == [
+      "orgs[1]: created with id = 2",
+      "users[0]: created with id = 1, org_id = 1",
+      "users[1]: created with id = 2, org_id = 2",
+      "projects[0]: added owner_id = 1",
+      "projects[1]: added org_id = 2, owner_id = 2",
+      "projects[2]: added org_id = 1, owner_id = 1",
+      "projects[3]: added org_id = 1, owner_id = 1",
+    ]
+}
+
+// Lines are unique by currency and SKU, and are in their order's currency. Each has these options.
+fn lines(of_order: Str, of_line: Str, records: Str) -> List<Text> {
+  source = `
+    { "tables": {
+      "orders": { "fields": {
+        "id": { "type": "integer", "min": 1, "unique": true },
+        "cur": { "type": "choice", "of": ["USD", "EUR", "GBP"], ORDER },
+      } },
+      "lines": {
+        "fields": {
+          "sku": { "type": "text" },
+          "cur": { "type": "choice", "of": ["USD", "EUR", "GBP"], "same_as": "order_id.cur", LINE },
+          "order_id": { "references": "orders.id" },
+        },
+        "unique": [["cur", "sku"]],
+      },
+    } }
+    `
+  outcome(valid(source.replace("ORDER", of_order).replace("LINE", of_line)), "'lines': [{records}]")
+}
+
+const euros = `"default": "EUR"`
+const three_lines = `{'sku': 'a', 'cur': 'EUR'}, {'sku': 'a'}, {'sku': 'b'}`
+
+test "so they do if it has a type" {
+  (of_order, of_line) = each(("", euros), (euros, ""), (euros, `"default": "USD"`))
+  expect lines(of_order, of_line, three_lines) == [
+    "orders[0]: created with id = 1, cur = 'EUR'",
+    "orders[1]: created with id = 2, cur = 'USD'",
+    "lines[0]: added order_id = 1",
+    "lines[1]: added cur = 'USD', order_id = 2",
+    "lines[2]: added cur = 'EUR', order_id = 1",
+  ]
+}
+
+test "and the one that can't gets the next default, ahead of a made-up value" {
+  expect lines(euros, `"default": "GBP"`, three_lines)[3..]
+    == ["lines[1]: added cur = 'GBP', order_id = 2", "lines[2]: added cur = 'EUR', order_id = 1"]
+}
