@@ -833,3 +833,40 @@ test "nor to an invented parent, where a new one would have done" (tables: [Choi
     }
   }
 }
+
+// Projects are unique by org and slug. Their org is a reference or a number, is tied to their
+// owner's, and defaults to 1 in one of the two tables.
+data Slugs { is_typed: Bool, is_owners: Bool, orgs: Small, has_users: Bool, projects: [u8; 6] }
+
+fn Slugs.schema(self) -> Schema {
+  option = if @is_owners { `"org_id": { "references": "orgs.id" ` } else { `"owner_id.org_id"` }
+  source = tenants_source(`["org_id", "slug"]`).replace(option, "{option}, \"default\": 1")
+  valid(
+    if @is_typed {
+      source.replace(`"references": "orgs.id"`, `"type": "integer"`)
+    } else {
+      source
+    }
+  )
+}
+
+// Two users in org 1 leave no project an only owner to copy from.
+fn Slugs.json(self) -> Text {
+  projects = @projects.map(draw => {
+    member("org_id", if draw / 3 % 4 == 3 { 1 } else { none }) + "\"slug\": \"{draw % 3}\""
+  })
+
+  "\{"
+    + table_of("orgs", List.filled(@orgs - 1, ""))
+    + table_of("users", List.filled(if @has_users { 2 } else { 0 }, member("org_id", 1)))
+    + table_of("projects", projects)
+    + "}"
+}
+
+test "a project goes without its default org only if another there has its slug" (file: Slugs) {
+  mended = mend(file.schema(), file.json()) else panic("the file has tables")
+  projects = rows_in(mended.text, "projects")
+  for project in projects {
+    expect projects.any(other => other["slug"] == project["slug"] and other["org_id"] == "1")
+  }
+}
