@@ -3,7 +3,7 @@ part draft_defaults, draft_losses, draft_ties
 
 import ./fixture { Cell, Counting, Place, Record, Tables, key_of, record_name }
 import ./invent
-import ./schema { Column, Default, Field, Schema, Target }
+import ./schema { Column, Default, Field, Schema, Target, Tie }
 import ./sheet { Exhausted, Sheet, Situation }
 import ./ties { Clash, Entry, Sheets, Ties }
 import ./values { Value }
@@ -15,6 +15,7 @@ type Draft {
   written: read Tables,
   tactics: Tactics,
   has_steered: Bool = false,  // whether values were passed over to keep a default
+  columns: List<Column>,
   keys: Set<Column>,
   unkeyed: Set<Column> = Set(),  // the keys that a given record still lacks
   ties: Ties,
@@ -25,6 +26,7 @@ type Draft {
   given: Map<Text, Size> = Map(),
   needed_by: Map<Place, Place> = Map(),  // for a new parent, the record that it was created for
   demands: Map<Place, Demand> = Map(),  // those that were met
+  barred: Set<Cell> = Set(),  // the fields that had no room for a default that goes ahead
   unfinished: [Deque<Place>; 3] = [Deque(), Deque(), Deque()],  // by the stage that they wait for
 }
 
@@ -140,6 +142,7 @@ fn with_retries(
       schema,
       written,
       tactics,
+      columns: schema.columns(),
       keys: schema.keys(),
       ties: no_steps,
       standings,
@@ -178,7 +181,7 @@ fn Draft.attempt(edit self, favored: [Place]) -> Completion
   }
 
   // A new parent's key may be a reference too, so the keys that lead furthest go first.
-  by_depth = @schema.columns().sorted_by(column => @schema.depth(column))
+  by_depth = @columns.sorted_by(column => @schema.depth(column))
   for key in reverse by_depth { @supply_named_parents(key) }
   for name, sheet in @sheets { @given[name] = sheet.records.size }
   @find_holders()
@@ -259,7 +262,7 @@ fn Draft.count_open(self) -> Int {
 fn Draft.supply_named_parents(edit self, key: Column) {
   field = @schema.field(key)
   var wanted = Map<Text, Value>(), named_under_rule = Map<Text, List<Place>>()
-  references = @schema.columns().filter(column => @schema.field(column).parent == key)
+  references = @columns.filter(column => @schema.field(column).parent == key)
   for column in references {
     is_under_rule = @schema.tables[column.table].has_rule_on(@schema.field(column))
     for index, record in copy @sheets[column.table].records {

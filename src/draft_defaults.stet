@@ -56,20 +56,22 @@ fn Draft.has_tied_default(self, column: Column) -> Bool {
 }
 
 // The defaults that might do for references that get one value, in the schema's order.
-fn Draft.defaults_for(self, group: [Cell]) -> List<Default> {
+fn Draft.defaults_for(self, group: [Cell], above: [Column] = []) -> List<Default> {
   @defaults.values().filter(default => {
-    group.any(cell => cell.column() == default.column) and match @holders[default.column] {
-      :nobody => not @standings.has(default.target())
-      :only_marked => false
-      :unmarked => true
-    }
+    (above.has(default.column) or group.any(cell => cell.column() == default.column))
+      and match @holders[default.column] {
+        :nobody => not @standings.has(default.target())
+        :only_marked => false
+        :unmarked => true
+      }
   })
 }
 
 // Returns whether the reference was added. It isn't if it has no default, or if that gives way.
-fn Draft.take_default(edit self, need: Need) -> Bool {
+// `above` are columns that it's about to be tied to.
+fn Draft.take_default(edit self, need: Need, above: [Column] = []) -> Bool {
   if @defaults.is_empty() { return false }
-  for default in @defaults_for(@ties.group(need.cell())) {
+  for default in @defaults_for(@ties.group(need.cell()), above) {
     if not @has_room(need, default.value) { continue }
     if @holders[default.column] == :nobody {
       fail Rethink { target: default.target(), standing: :named }

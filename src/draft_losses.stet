@@ -30,7 +30,7 @@ pub fn complete(schema: Schema, written: Tables) -> Tables fails Stuck | InDoubt
 fn Draft.completion(self) -> Completion {
   var completion = Completion { tables: Tables() }
   for name, sheet in @sheets { completion.tables[name] = sheet.records }
-  for column in @schema.columns() {
+  for column in @columns {
     losers = @losers(column)
     if losers.is_empty() { continue }
     of_written = losers.count(index => index < @written[column.table].size)
@@ -42,18 +42,32 @@ fn Draft.completion(self) -> Completion {
   completion
 }
 
-// The records that lacked this field, and got neither its default nor a copy.
+// The records that lacked this field and got no copy, each once for every default that it missed.
+// Those are the field's own and its parents', unless one that's earlier in the schema was taken.
 fn Draft.losers(self, column: Column) -> List<Size> {
   field = @schema.field(column)
-  default = field.kind.identity(field.default else return [])
+  nearby = [column] + @schema.ties.filter(tie => tie.child == column).map(tie => tie.parent)
+  if nearby.all(near => @schema.field(near).default is none) { return [] }
+  defaults = @defaults_among(@schema.tied_with(column))
   var losers = List<Size>()
   for index, record in @sheets[column.table].records {
     cell = Cell(column, index)
     if @ties.is_written(cell.place, cell.field) or @ties.is_copy(cell) { continue }
-    if record.identity(field) is some(identity) and identity != default { losers.push(index) }
+    identity = record.identity(field) else continue
+    for (owner, default) in defaults {
+      if field.kind.identity(default) == identity { break }
+      if nearby.has(owner) { losers.push(index) }
+    }
   }
 
   losers
+}
+
+// The defaults that these columns have, in the schema's order.
+fn Draft.defaults_among(self, columns: [Column]) -> List<(Column, Value)> {
+  @columns
+    .filter(column => columns.has(column))
+    .filter_map(column => (column, try @schema.field(column).default))
 }
 
 // The columns that should go ahead, now that this one has lost a default. There are none if only
@@ -63,8 +77,13 @@ fn Draft.at_stake_with(self, column: Column) -> List<Column> {
   sheet = @sheets[column.table]
   field = @schema.field(column)
   paired = sheet.table.fields.values().filter(other => sheet.table.has_rule_on_both(field, other))
-  if not paired.any(other => other != field and sheet.has_invented(other.name)) { return [] }
-  paired.filter_map(other => other.default.map(_ => Column { ..column, field: other.name }))
+  is_at_stake = @schema.is_tied(column.table, column.field)
+    or paired.any(other => other != field and sheet.has_invented(other.name))
+  if not is_at_stake { return [] }
+  rivals = paired
+    .filter(other => other.default is not none)
+    .map(other => Column { ..column, field: other.name })
+  (rivals + [column]).flat_map(rival => @schema.tied_with(rival))
 }
 
 fn Draft.goes_ahead(self, place: Place, field: Field) -> Bool {
@@ -89,34 +108,60 @@ fn Draft.insist_before(edit self, place: Place, next: Field) fails Stuck | Rethi
   if @tactics.ahead.is_empty() { return }
   for cell in @ties.group(Cell { place, field: next.name }) {
     table = @schema.tables[cell.place.table]
-    tied = @schema.ties_through(table.name, cell.field).map(tie => tie.child.field)
-    decided = (tied + [cell.field]).map(name => table.fields[name])
-    @insist(cell.place, @missing(cell.place).filter(field => {
-      not @is_tied(cell.place, field)
-        and decided.any(other => other == field or table.has_rule_on_both(field, other))
-    }))
+    ties = @schema.ties_through(table.name, cell.field)
+    decided = (ties.map(tie => tie.child.field) + [cell.field]).map(name => table.fields[name])
+    at_stake = @missing(cell.place).filter(field => {
+      decided.any(other => other == field or table.has_rule_on_both(field, other))
+    })
+
+    @insist(cell.place, at_stake, if @leads_to_stand_in(place, next) { ties } else { [] })
   }
+}
+
+// Whether this field is a reference that will get a stand-in, unless it has a sole parent.
+fn Draft.leads_to_stand_in(self, place: Place, field: Field) -> Bool {
+  field.parent is some(key)
+    and field.default is none
+    and not @is_tied(place, field)
+    and @waiting_for(place).all(waiting => waiting.table != key.table)
 }
 
 // Gives a record the defaults of those of these fields that go ahead, if there's room for them.
-fn Draft.insist(edit self, place: Place, fields: [Field]) fails Stuck | Rethink {
+// `coming` are the ties that are about to join it to a stand-in, whose defaults count too.
+fn Draft.insist(edit self, place: Place, fields: [Field], coming: [Tie] = [])
+    fails Stuck | Rethink {
   due = fields.filter(field => @goes_ahead(place, field))
   if due.is_empty() { return }
   demand = @demand(place) else return
+  for field in due.sorted_by(field => (@rank(place, field), invent.variety(field.kind))) {
+    cell = Cell { place, field: field.name }
+    if not @lacks(place, field) or @barred.has(cell) or @awaits_sole_parent(place, field) {
+      continue
+    }
 
-  // Where two compete, the winner is the one that would have been otherwise.
-  for field in due.sorted_by(field => (field.parent is none, invent.variety(field.kind))) {
-    if not @lacks(place, field) or @awaits_sole_parent(place, field) { continue }
-    if @try_default(place, field) and not @demands.has(place) { @demands[place] = demand }
+    above =
+      coming.filter(tie => tie.child == cell.column() and @schema.field(tie.parent).is_required)
+    if @try_defaults(cell, above.map(tie => tie.parent)) {
+      _ = @demands.get_or_insert(place, demand)
+    } else {
+      @barred.extend(@ties.group(cell))
+    }
   }
 }
 
-// One of the person's records isn't an invented value, so only a reference's default goes ahead of
-// that.
+// Where two defaults compete, they keep the order that they have when neither goes ahead.
+fn Draft.rank(self, place: Place, field: Field) -> Int {
+  if @is_tied(place, field) { 1 } else if field.parent is none { 2 } else { 0 }
+}
+
+// One of the person's records isn't an invented value, so a default that waits for that still does.
 fn Draft.awaits_sole_parent(self, place: Place, field: Field) -> Bool {
   table = @schema.tables[place.table]
-  field.parent is none and @missing(place).any(other => {
-    (table.has_rule_on_both(field, other) or @schema.carries_tie(table.name, other.name))
+  is_tied = @is_tied(place, field)
+  (is_tied or field.parent is none) and @missing(place).any(other => {
+    is_paired = not is_tied and table.has_rule_on_both(field, other)
+    other != field
+      and (is_paired or @schema.carries_tie(table.name, other.name))
       and @has_sole_parent(place, other)
   })
 }
@@ -125,19 +170,28 @@ fn Draft.has_sole_parent(self, place: Place, field: Field) -> Bool {
   field.parent is not none and @sole_parent(@need(place, field)) is not none
 }
 
-// Returns whether the field got its default.
-fn Draft.try_default(edit self, place: Place, field: Field) -> Bool fails Stuck | Rethink {
-  if field.parent is not none { return @take_default(@need(place, field)) }
-  value = field.default else panic("only a default goes ahead")
+// Gives a field the first default that will do, of its group's and those of the columns `above`.
+// Returns whether there was one.
+fn Draft.try_defaults(edit self, cell: Cell, above: [Column]) -> Bool fails Stuck | Rethink {
+  place = cell.place
+  field = copy @schema.field(cell.column())
+  if field.parent is not none { return @take_default(@need(place, field), above) }
   others = @to_invent(place).filter(other => other != field)
-  if not @sheets[place.table].has_room_for(place.index, field, value, others, :all_values) {
-    return false
+  columns = Set.of(@ties.group(cell).map(member => member.column()) + above)
+  for (_, value) in @defaults_among(columns.keys()) {
+    if not @sheets[place.table].has_room_for(place.index, field, value, others, :all_values) {
+      continue
+    }
+
+    step = @ties.try_value(@sheets, Entry { value, source: cell, is_invented: true }) catch _ {
+      continue
+    }
+
+    @ties.apply(step, edit @sheets)
+    return true
   }
 
-  entry = Entry { value, source: Cell { place, field: field.name }, is_invented: true }
-  step = @ties.try_value(@sheets, entry) catch _ { return false }
-  @ties.apply(step, edit @sheets)
-  true
+  false
 }
 
 // A record's claim to have its defaults ahead of its other values.

@@ -130,12 +130,11 @@ fn Draft.settle(edit self, cell: Cell) fails Stuck {
 // A group's values are those of its first field in the schema that has a default, or else its
 // first.
 fn Draft.way_to_invent(self, group: [Cell]) -> (Field, invent.Start) {
-  columns = @schema.columns()
   lead = group.min_by(cell => {
     column = cell.column()
     (
       @schema.field(column).default is none,
-      columns.find(column) else panic("it's in the schema"),
+      @columns.find(column) else panic("it's in the schema"),
       cell.place.index,
     )
   }) else panic("a group has a member")
