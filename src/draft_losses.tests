@@ -131,3 +131,38 @@ test "and the one that can't gets the next default, ahead of a made-up value" {
   expect lines(euros, `"default": "GBP"`, three_lines)[3..]
     == ["lines[1]: added cur = 'GBP', order_id = 2", "lines[2]: added cur = 'EUR', order_id = 1"]
 }
+
+const id = `"id": {"type": "integer", "min": 1, "unique": true}, `
+
+// A table whose `field` refers to `parent`, and that's in the same org. `options` are the field's.
+fn child_table(name: Str, field: Str, parent: Str, options: Str) -> Text {
+  org = "\"org_id\": \{\"references\": \"orgs.id\", \"same_as\": \"{field}.org_id\"}"
+  "\"{name}\": \{\"fields\": \{{id}{org}, \"{field}\": \{\"references\": \"{parent}.id\", {options}}}}"
+}
+
+// A task's project defaults to 9, and a project's owner to user 1. `task` has the options of a
+// note's task.
+fn workplace(task: Str = "") -> List<Text> {
+  [
+    "\"orgs\": \{\"fields\": \{{id}}}",
+    "\"users\": \{\"fields\": \{{id}\"org_id\": \{\"references\": \"orgs.id\"}}}",
+    child_table("projects", "owner_id", "users", `"default": 1`),
+    child_table("tasks", "project_id", "projects", `"default": 9`),
+    child_table("notes", "task_id", "tasks", task),
+  ]
+}
+
+// User 1 is in org 1, and user 2 in org 2. The lines are sorted, as their order is the tables'.
+fn at_work(tables: [Text], records: Str) -> List<Text> {
+  people =
+    `'orgs': [{'id': 1}, {'id': 2}], 'users': [{'id': 1, 'org_id': 1}, {'id': 2, 'org_id': 2}], `
+  outcome(valid("\{\"tables\": \{{tables.join(", ")}}}"), people + records).sorted()
+}
+
+test "a default's new parent takes its own default after its child has" {
+  tables = if each(false, true) { workplace().reversed() } else { workplace() }
+  expect at_work(tables, `'tasks': [{'id': 1, 'org_id': 2}]`) == [
+    "projects[0]: created with id = 9, org_id = 2, owner_id = 2",
+    "tasks[0]: added project_id = 9",
+  ]
+}
