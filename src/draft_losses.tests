@@ -166,3 +166,30 @@ test "a default's new parent takes its own default after its child has" {
     "tasks[0]: added project_id = 9",
   ]
 }
+
+type TableAt = Int where 0 <= it <= 4
+type Orgs = List<Bool> where 1 <= it.size <= 3
+
+// The records are in org 2 or in none, so that they can all have one project. They're tasks, or
+// notes whose task has to be created, and may be a default too.
+test "in any order of the tables, all the tasks get the default project" (
+  swaps: [TableAt; 5],
+  is_in_org: Orgs,
+  are_notes: Bool,
+  has_default_task: Bool,
+  has_other_project: Bool,
+) {
+  var tables = workplace(if has_default_task { `"default": 7` } else { "" })
+  for at, other in swaps { tables.swap(at, other) }
+  records = is_in_org.map(is_in => if is_in { `{'org_id': 2}` } else { "\{}" }).join(", ")
+  projects = if has_other_project { `{'id': 1, 'org_id': 2, 'owner_id': 2}` } else { "" }
+  lines = at_work(
+    tables,
+    "'projects': [{projects}], '{if are_notes { "notes" } else { "tasks" }}': [{records}]",
+  )
+  expect lines.any(line => line.contains("created with id = 9,"))
+  for line in lines {
+    if line.starts_with("tasks") { expect line.ends_with("project_id = 9") }
+    if line.starts_with("notes") and has_default_task { expect line.ends_with("task_id = 7") }
+  }
+}
