@@ -27,6 +27,8 @@ type Draft {
   needed_by: Map<Place, Place> = Map(),  // for a new parent, the record that it was created for
   demands: Map<Place, Demand> = Map(),  // those that were met
   barred: Set<Cell> = Set(),  // the fields that had no room for a default that goes ahead
+  default_parents: Map<Target, Place> = Map(),  // the created records that have a default's key
+  held_back: Set<Place> = Set(),  // those of them that wait for a record to take it
   unfinished: [Deque<Place>; 3] = [Deque(), Deque(), Deque()],  // by the stage that they wait for
 }
 
@@ -185,6 +187,7 @@ fn Draft.attempt(edit self, favored: [Place]) -> Completion
   for key in reverse by_depth { @supply_named_parents(key) }
   for name, sheet in @sheets { @given[name] = sheet.records.size }
   @find_holders()
+  @hold_back_parents()
   @ties.apply(@ties.try_copies(@sheets), edit @sheets)
 
   // Every record gets its keys before anything looks for a parent by them.
@@ -205,13 +208,13 @@ fn Draft.attempt(edit self, favored: [Place]) -> Completion
     if places.has(place) { @finish(place) }
   }
 
-  for place in places { @take_defaults(place) }
-  @link_by_ties(places)
-  for place in places { @link_early(place) }
+  ready = @take_all_defaults(places)
+  @link_by_ties(ready)
+  for place in ready { @link_early(place) }
 
   // Records with the least freedom go next, before others take the few values that suit them.
-  in_turn = places.sorted_by(place => @freedom(place))
-  for place in places { @insist_early(place) }
+  in_turn = ready.sorted_by(place => @freedom(place))
+  for place in ready { @insist_early(place) }
   for place in in_turn { @advance(place, :untied) }
   while @next_unfinished() is some((place, stage)) { @advance(place, stage) }
   @check_standings()

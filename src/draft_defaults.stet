@@ -25,9 +25,13 @@ type Holder = nobody | only_marked | unmarked
 fn Draft.find_holders(edit self) {
   for column, default in @defaults {
     field = @schema.field(default.key)
-    holders = @sheets[default.key.table].records.filter(
-      parent => parent.identity(field) == default.identity
-    )
+    records = @sheets[default.key.table].records
+    holders = records.filter(parent => parent.identity(field) == default.identity)
+    first = records.find_where(parent => parent.identity(field) == default.identity)
+    if first is some(index) and index >= @written[default.key.table].size {
+      @default_parents[default.target()] = Place { table: default.key.table, index }
+    }
+
     @holders[column] = if holders.is_empty() {
       :nobody
     } else if holders.all(parent => parent.is_marked(@schema)) {
@@ -36,6 +40,10 @@ fn Draft.find_holders(edit self) {
       :unmarked
     }
   }
+}
+
+fn Draft.is_default_parent(self, place: Place) -> Bool {
+  @default_parents.any((_, parent) => parent == place)
 }
 
 // Gives a record its defaults before another choice can get in the way. A tied one has to wait, as
@@ -81,6 +89,7 @@ fn Draft.take_default(edit self, need: Need, above: [Column] = []) -> Bool {
 
     // It counts as invented, so that it singles out no parent for another record.
     @put(need, default.value, is_invented: true)
+    if copy @default_parents.get(default.target()) is some(parent) { @release(parent) }
     return true
   }
 

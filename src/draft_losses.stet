@@ -4,10 +4,15 @@ part of draft
 
 // The records with all that they lack. `at_stake` has the columns whose defaults might have done
 // better by going ahead.
-data Completion { tables: Tables, cost: Cost = Cost {}, at_stake: Set<Column> = Set() }
+data Completion { tables: Tables, cost: Cost, at_stake: Set<Column> = Set() }
 
-// How many defaults were lost. Those of the person's records count first.
-data Cost { of_written: Int = 0, of_created: Int = 0 }
+// How many defaults were lost. An earlier count outweighs the later ones.
+data Cost {
+  of_written: Int = 0,
+  withheld: Int,  // those that no record could take, though one was about to
+  of_created: Int = 0,
+  of_default_parents: Int = 0,  // these matter least, as they're there to suit the others
+}
 
 Cost is Ordered
 
@@ -28,14 +33,22 @@ pub fn complete(schema: Schema, written: Tables) -> Tables fails Stuck | InDoubt
 }
 
 fn Draft.completion(self) -> Completion {
-  var completion = Completion { tables: Tables() }
+  withheld = @standings.count((_, standing) => standing == :withheld)
+  var completion = Completion { tables: Tables(), cost: Cost { withheld } }
   for name, sheet in @sheets { completion.tables[name] = sheet.records }
   for column in @columns {
     losers = @losers(column)
     if losers.is_empty() { continue }
-    of_written = losers.count(index => index < @written[column.table].size)
-    completion.cost.of_written += of_written
-    completion.cost.of_created += losers.size - of_written
+    for index in losers {
+      if index < @written[column.table].size {
+        completion.cost.of_written += 1
+      } else if @is_default_parent(Place { table: column.table, index }) {
+        completion.cost.of_default_parents += 1
+      } else {
+        completion.cost.of_created += 1
+      }
+    }
+
     completion.at_stake.extend(@at_stake_with(column))
   }
 
@@ -78,6 +91,7 @@ fn Draft.at_stake_with(self, column: Column) -> List<Column> {
   field = @schema.field(column)
   paired = sheet.table.fields.values().filter(other => sheet.table.has_rule_on_both(field, other))
   is_at_stake = @schema.is_tied(column.table, column.field)
+    or @schema.carries_tie(column.table, column.field)
     or paired.any(other => other != field and sheet.has_invented(other.name))
   if not is_at_stake { return [] }
   rivals = paired
@@ -88,6 +102,37 @@ fn Draft.at_stake_with(self, column: Column) -> List<Column> {
 
 fn Draft.goes_ahead(self, place: Place, field: Field) -> Bool {
   @tactics.ahead.has(Column { table: place.table, field: field.name })
+}
+
+// Where a default goes ahead, a parent that was created with its key chooses nothing until a record
+// has taken it, or it could get a tied value that none of them can have.
+fn Draft.hold_back_parents(edit self) {
+  for column, default in @defaults {
+    parent = @default_parents.get(default.target()) else continue
+    if @tactics.ahead.has(column) and @schema.has_tied_field(parent.table) {
+      @held_back.add(parent)
+    }
+  }
+}
+
+fn Draft.release(edit self, parent: Place) {
+  if @held_back.swap_remove(parent) { @postpone(parent, :untied) }
+}
+
+// Whether the record may have missed the early choices, which are made for all the others at once.
+fn Draft.is_latecomer(self, place: Place) -> Bool {
+  @is_stand_in(place) or (not @tactics.ahead.is_empty() and @is_default_parent(place))
+}
+
+// Gives these records their defaults, and returns those that aren't held back. Each default that's
+// taken may release one more.
+fn Draft.take_all_defaults(edit self, places: [Place]) -> List<Place> fails Stuck | Rethink {
+  loop {
+    count = @held_back.size
+    ready = places.filter(place => not @held_back.has(place))
+    for place in ready { @take_defaults(place) }
+    if @held_back.size == count { return ready }
+  }
 }
 
 // Gives a record the defaults that needn't wait, before values are invented for any other.

@@ -33,7 +33,10 @@ fn Draft.next_unfinished(edit self) -> (Place, Stage)? {
     if @unfinished[Int(stage)].pop_front() is some(place) { return (place, stage) }
   }
 
-  none
+  // A default that no record has taken still has its parent finished.
+  parent = copy try @held_back.keys().first()
+  @release(parent)
+  @next_unfinished()
 }
 
 // Takes the sole parents that have to do with ties. Each may bring a value that leaves another
@@ -77,9 +80,10 @@ fn Draft.link_groups(edit self, places: [Place]) -> Bool fails Stuck | Rethink {
 
 // Gives a record what's due by this stage, and puts off the rest.
 fn Draft.advance(edit self, place: Place, stage: Stage) fails Stuck | Rethink {
-  if stage == :untied and @is_stand_in(place) { @take_defaults(place) }
+  is_new = stage == :untied and @is_latecomer(place)
+  if is_new { @take_defaults(place) }
   if stage == :tied or not @schema.has_tied_field(place.table) { return @finish(place) }
-  if stage == :untied and @is_stand_in(place) { @link_by_ties([place]) }
+  if is_new { @link_by_ties([place]) }
   @link_up_to(place, stage)
 
   // As ever, a value is invented after the references that a rule pairs it with.
@@ -190,8 +194,8 @@ fn Draft.link_ahead_of_keys(edit self, places: [Place]) fails Stuck | Rethink {
   }
 
   if not @unkeyed.any(key => @schema.has_tied_field(key.table)) { return }
-  for place in places { @take_defaults(place) }
-  @link_by_ties(places)
+  ready = @take_all_defaults(places)
+  @link_by_ties(ready)
 }
 
 // Whether all the given records that a search for a parent would look at have their keys.
