@@ -1,5 +1,5 @@
 import tasks
-import ./samples { accounts_source, address_book, one_table, shop, valid }
+import ./samples { accounts_source, address_book, one_table, outcome, shop, valid }
 
 // Returns the completed records in short, as in "t: a=1 b=2, a=2 b=2", or why that failed.
 fn completed(schema: Schema, text: Str) -> Text {
@@ -454,4 +454,56 @@ test "there are just as many stand-ins as a unique rule calls for" (numbers: Lis
   tables = complete(shop(), fixture.parse(text, shop()).tables)
   expect tables["users"].size == max(orders.count(n => n == 1), orders.count(n => n == 2))
   expect tables["teams"].size == min(orders.size, 1)
+}
+
+// A schema with these tables, and a table t whose references are unique together.
+fn with_references(tables: Str, references: [Str]) -> Schema {
+  fields = references.map(name => "\"{name}\": \{\"references\": \"{name}.id\"}").join(", ")
+  rule = references.map(name => "\"{name}\"").join(", ")
+  valid(
+    "\{\"tables\": \{{tables}\"t\": \{\"fields\": \{{id_and}{fields}}, \"unique\": [[{rule}]]}}}"
+  )
+}
+
+fn plain_table(name: Str) -> Text { "\"{name}\": \{\"fields\": \{{id_and}}}, " }
+
+// Returns what's added, with each record's fields in one order.
+fn additions(schema: Schema, tables: Str) -> List<Text> {
+  outcome(schema, tables).map(line => {
+    (start, some(cells)) = line.replace("created with", "added").cut_text("added ") else return line
+    start + cells.split_text(", ").sorted().join(", ")
+  })
+}
+
+// The reference t is a person's mentor.
+test "a circle closes under a rule that has another reference, whichever is listed first" {
+  schema = with_references(
+    plain_table("team"),
+    if each(false, true) { ["t", "team"] } else { ["team", "t"] },
+  )
+  expect additions(schema, `'t': [{'id': 1, 't': 2}, {'id': 2}]`) == [
+    "team[0]: id = 1",
+    "team[1]: id = 2",
+    "t[0]: team = 1",
+    "t[1]: t = 3, team = 1",
+    "t[2]: id = 3, t = 2, team = 2",
+  ]
+}
+
+test "a reference with just one key to be had leaves the other to differ, whichever is listed first" {
+  currency = `"currency": {"fields": {"id": {"type": "choice", "of": ["EUR"], "unique": true}}}, `
+  references: List<Str> = if each(false, true) {
+    ["currency", "good"]
+  } else {
+    ["good", "currency"]
+  }
+
+  expect additions(with_references(plain_table("good") + currency, references), `'t': [{}, {}]`)
+    == [
+      "good[0]: id = 1",
+      "good[1]: id = 2",
+      "currency[0]: id = 'EUR'",
+      "t[0]: currency = 'EUR', good = 1, id = 1",
+      "t[1]: currency = 'EUR', good = 2, id = 2",
+    ]
 }
