@@ -236,11 +236,14 @@ fn Draft.finish(edit self, place: Place) {
 }
 
 // The missing references, in the order that they're chosen. Where defaults go ahead of invented
-// parents, those that need no invented one come first.
+// parents, those that need no invented one come before others that are as urgent.
 fn Draft.to_link(self, place: Place) -> List<Field> {
   references = @missing(place).filter(field => field.parent is not none)
-  if references.size < 2 or @demand(place) is none { return references }
-  references.sorted_by(field => field.default is none and not @has_sole_parent(place, field))
+  if references.size < 2 { return references }
+  has_demand = @demand(place) is not none
+  references.sorted_by(field => {
+    (@urgency(field), has_demand and field.default is none and not @has_sole_parent(place, field))
+  })
 }
 
 // One reference may have brought another as a copy.
@@ -306,7 +309,7 @@ fn Draft.link_early(edit self, child: Place) {
 fn Draft.must_wait(self, child: Place, field: Field) -> Bool {
   table = @schema.tables[child.table]
   count = @sheets[child.table].records.size
-  @missing(child).any(other => {
+  @goes_last(child, field) or @missing(child).any(other => {
     other != field and invent.variety(other.kind) < count and table.has_rule_on_both(field, other)
   })
 }

@@ -4,7 +4,7 @@ part of draft
 
 // The records with all that they lack. `at_stake` has the columns whose defaults might have done
 // better by going ahead.
-data Completion { tables: Tables, cost: Cost, at_stake: Set<Column> = Set() }
+data Completion { tables: Tables, tactics: Tactics, cost: Cost, at_stake: Set<Column> = Set() }
 
 // How many defaults were lost. An earlier count outweighs the later ones.
 data Cost {
@@ -19,7 +19,8 @@ Cost is Ordered
 // Returns the records with all that they lack.
 pub fn complete(schema: Schema, written: Tables) -> Tables fails Stuck | InDoubt | Clash {
   usual = with_standings(schema, written, Tactics {})
-  var retried: Completion? = none, tactics = Tactics {}, at_stake = usual.at_stake
+  var retried: Completion? = none, at_stake = usual.at_stake
+  var tactics = Tactics { ..usual.tactics, heeds_defaults: true, learns: true }
   while not tactics.ahead.has_all(at_stake) {
     tactics.ahead.add_all(at_stake)
 
@@ -34,7 +35,7 @@ pub fn complete(schema: Schema, written: Tables) -> Tables fails Stuck | InDoubt
 
 fn Draft.completion(self) -> Completion {
   withheld = @standings.count((_, standing) => standing == :withheld)
-  var completion = Completion { tables: Tables(), cost: Cost { withheld } }
+  var completion = Completion { tables: Tables(), tactics: @tactics, cost: Cost { withheld } }
   for name, sheet in @sheets { completion.tables[name] = sheet.records }
   for column in @columns {
     losers = @losers(column)
@@ -260,7 +261,7 @@ fn Tactics.has_dropped(self, demand: Demand) -> Bool {
 
 // Returns tactics that demand less, if a default that went ahead may be why this field is stuck.
 fn Draft.relent(self, stuck: Stuck) -> Tactics? {
-  for place in [stuck.place()] + @waiting_for(stuck.place()) {
+  for place in @involved(stuck) {
     if @demands.get(place) is some(demand) {
       return Tactics { ..@tactics, dropped: @tactics.dropped + [demand] }
     }

@@ -13,12 +13,15 @@ data Tactics {
   closes_on_namers: Bool = true,  // whether a circle may close on the record that named a parent
   heeds_defaults: Bool = true,    // whether a record's values are invented around its defaults
   ahead: Set<Column> = Set(),     // those whose defaults go ahead of a record's invented parents
-  insists_early: Bool = true,     // whether they go ahead of other records' invented values too
-  dropped: List<Demand> = [],     // the records that were stuck when theirs did
+  learns: Bool = false,           // whether an attempt that's stuck may change those below
+  insists_early: Bool = true,     // whether those defaults go ahead of other records' values too
+  dropped: List<Demand> = [],     // the records that were stuck when theirs went ahead
+  shortages: List<Place> = [],    // the stand-ins that couldn't be completed, one for each table
+  patient: Set<Text> = Set(),     // the tables whose spare references wait for all the others
 }
 
 // What the attempts that were stuck suggest about other tactics.
-data Hints { has_steered: Bool = false }
+data Hints { has_steered: Bool = false, has_spare: Bool = false }
 
 fn with_standings(schema: Schema, written: Tables, tactics: Tactics) -> Completion
     fails Stuck | InDoubt | Clash {
@@ -41,16 +44,33 @@ fn with_fallbacks(
   tactics: Tactics,
 ) -> Completion {
   var hints = Hints {}
-  with_circles(schema, written, standings, tactics, edit hints) catch Stuck(stuck) {
-    // Keeping one record's default may take the only values that suit another.
-    if not hints.has_steered { fail stuck }
-    with_circles(
-      schema,
-      written,
-      standings,
-      Tactics { ..tactics, heeds_defaults: false },
-      edit hints,
-    )
+  var stuck = {
+    return with_circles(schema, written, standings, tactics, edit hints)
+  } catch Stuck(first) {
+    first
+  }
+
+  // Keeping one record's default may take the only values that suit another.
+  if hints.has_steered {
+    heedless = Tactics { ..tactics, heeds_defaults: false }
+    stuck = {
+      return with_circles(schema, written, standings, heedless, edit hints)
+    } catch Stuck(second) {
+      second
+    }
+  }
+
+  // The schema's order of references is kept for as long as it works.
+  if tactics.learns or not hints.has_spare { fail stuck }
+  with_circles(
+    schema,
+    written,
+    standings,
+    Tactics { ..tactics, learns: true },
+    edit hints,
+  ) catch Stuck(last) {
+    // If the last has nothing to do with a spare reference, it's the real obstacle.
+    fail if hints.has_spare { stuck } else { last }
   }
 }
 
@@ -99,8 +119,9 @@ fn with_retries(
 
     return draft.attempt(favored.map(stuck => stuck.place())) catch Stuck(stuck) {
       if draft.has_steered { hints.has_steered = true }
-      if draft.relent(stuck) is some(milder) {
-        tactics = milder
+      if draft.has_spare(stuck) { hints.has_spare = true }
+      if tactics.learns and draft.lesson(stuck) is some(wiser) {
+        (tactics, favored, furthest, hints.has_spare) = (wiser, [], none, false)
         continue
       }
 
@@ -118,4 +139,74 @@ fn with_retries(
       continue
     }
   }
+}
+
+// The record that's stuck, and those that it was created for.
+fn Draft.involved(self, stuck: Stuck) -> List<Place> {
+  [stuck.place()] + @waiting_for(stuck.place())
+}
+
+// Returns tactics that might get past this field. Each lesson can be learned only once.
+fn Draft.lesson(self, stuck: Stuck) -> Tactics? {
+  @note_shortages(stuck) else @relent(stuck) else @add_patience(stuck)
+}
+
+// A reference is spare if it's untied, carries no tie and shares a unique rule with another field.
+// A new parent for it keeps that rule whatever the others are, so it's best chosen after them.
+fn Draft.spares(self, name: Str) -> List<Field> {
+  table = @schema.tables[name]
+  table.fields.values().filter(field => {
+    field.parent is not none
+      and table.unique.any(rule => rule.size > 1 and rule.has(field.name))
+      and not @schema.is_tied(name, field.name)
+      and not @schema.carries_tie(name, field.name)
+  })
+}
+
+// Whether choosing a spare reference later might have kept this field from being stuck.
+fn Draft.has_spare(self, stuck: Stuck) -> Bool {
+  @involved(stuck).any(place => not @spares(place.table).is_empty() or @is_avoidable(place))
+}
+
+// Whether the record is a stand-in, and some reference to its table shares a rule with a spare one.
+fn Draft.is_avoidable(self, place: Place) -> Bool {
+  @is_stand_in(place) and @columns.any(column => {
+    field = @schema.field(column)
+    field.parent?.table == place.table and @spares(column.table).any(spare => {
+      spare != field and @schema.tables[column.table].has_rule_on_both(field, spare)
+    })
+  })
+}
+
+// The stand-in that's nearest to the trouble goes first, and those that only needed it go last.
+fn Draft.note_shortages(self, stuck: Stuck) -> Tactics? {
+  var shortages = @tactics.shortages
+  for at, place in @involved(stuck).filter(place => @is_avoidable(place)) {
+    if shortages.any(known => known.table == place.table) { continue }
+    shortages.insert(if at == 0 { 0 } else { shortages.size }, place)
+  }
+
+  if shortages == @tactics.shortages { none } else { Tactics { ..@tactics, shortages } }
+}
+
+// References to tables that run short are chosen first, starting with those that already have.
+fn Draft.urgency(self, field: Field) -> (Bool, Int) {
+  shortages = @tactics.shortages
+  at = shortages.find_where(known => known.table == field.parent?.table)
+    else return (true, shortages.size)
+  (@sheets[shortages[at].table].records.size < shortages[at].index, at)
+}
+
+fn Draft.add_patience(self, stuck: Stuck) -> Tactics? {
+  var patient = @tactics.patient
+  for place in @involved(stuck) {
+    if not @spares(place.table).is_empty() { patient.add(place.table) }
+  }
+
+  if patient == @tactics.patient { none } else { Tactics { ..@tactics, patient } }
+}
+
+// Whether the reference waits until its record is finished, even for a default or a sole parent.
+fn Draft.goes_last(self, child: Place, field: Field) -> Bool {
+  @tactics.patient.has(child.table) and @spares(child.table).has(field)
 }

@@ -98,7 +98,9 @@ fn Draft.advance(edit self, place: Place, stage: Stage) fails Stuck | Rethink {
 
 fn Draft.link_up_to(edit self, place: Place, stage: Stage) fails Stuck | Rethink {
   for field in @to_link(place).sorted_by(field => Int(@stage_of(place, field))) {
-    if Int(@stage_of(place, field)) <= Int(stage) { @link_in_turn(place, field) }
+    if Int(@stage_of(place, field)) <= Int(stage) and not @goes_last(place, field) {
+      @link_in_turn(place, field)
+    }
   }
 }
 
