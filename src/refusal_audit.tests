@@ -1,4 +1,8 @@
-import ./samples { chain_source, currencies_source, one_table, shop, tenants_source, valid }
+import json
+import tasks
+import ./samples {
+  chain_source, currencies_source, one_table, outcome, shop, tenants_source, valid,
+}
 
 fn grounds(rules: Schema, text: Str) -> Text {
   written = fixture.parse(text, rules).tables
@@ -115,4 +119,44 @@ test "a tied value may run short of those that its fields have between them" {
 
   expect grounds(rules, `{"t": [{}]}`) == "shortage"
   expect grounds(rules, `{"t": []}`) == "none"
+}
+
+// How a table refers to an earlier one.
+type Bond = plain | tied | unique | under_rule
+
+// The table t{number}, which is in an org and refers to the `parents` that come before it.
+fn bonded_table(number: Int, parents: [(Int, Bond)]) -> Text {
+  var references = "", ties = List<Text>(), rules = List<List<Text>>()
+  for at, (parent, bond) in parents {
+    references += "\"p{at}\": \{\"references\": \"t{parent}.id\"}, "
+    match bond {
+      :plain => {}
+      :tied => ties.push("p{at}.org")
+      :unique => rules.push(["p{at}"])
+      :under_rule => rules.push(["org", "p{at}"])
+    }
+  }
+
+  org = "\"org\": \{\"references\": \"orgs.id\", \"same_as\": {json.encode(ties)}}"
+  "\"t{number}\": \{\"fields\": \{{id}{references}{org}}, \"unique\": {json.encode(rules)}}, "
+}
+
+const id = `"id": {"type": "integer", "min": 1, "unique": true}, `
+
+// Expects three unique flags to be refused within the time, in a schema that has these tables too.
+fn expect_quick_refusal(tables: [Text]) {
+  flags = `"flags": {"fields": {"on": {"type": "boolean", "unique": true}}}`
+  rules = valid("\{\"tables\": \{\"orgs\": \{\"fields\": \{{id}}}, {tables.join("")}{flags}}}")
+  lines = tasks.isolated(limits: tasks.Limits { cpu: :total(1s) }, () => {
+    outcome(rules, `'flags': [{}, {}, {}]`)
+  })
+
+  expect lines == ["refused: flags[2]: found no value for on that keeps the unique rules"]
+}
+
+test "a refusal is quick where each of 100 tables refers to the two before" {
+  bond = each(Bond.tied, Bond.unique)
+  expect_quick_refusal(List.filled_by(100, number => {
+    bonded_table(number, [number - 1, number - 2].filter(it => it >= 0).map(it => (it, bond)))
+  }))
 }
