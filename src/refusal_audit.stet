@@ -98,7 +98,7 @@ pub fn may_run_short(schema: Schema, written: Tables) -> Bool {
   columns = schema.columns()
   columns.any(column => named.count_wanted(column) + count_lacking(column, schema, written) > 0)
     and (columns.any(column => is_in_tight_circle(column, schema))
-      or columns.any(column => is_scarce(column, schema, written))
+      or has_scarce_field(schema, written)
       or has_tight_tie(schema))
 }
 
@@ -152,25 +152,38 @@ fn tables_above(first: Text, schema: Schema) -> Set<Text> {
 }
 
 // A tied value has to keep clear of those in every table that shares it.
-fn is_scarce(column: Column, schema: Schema, written: Tables) -> Bool {
-  field = schema.field(column)
-  field.parent is none
-    and is_under_rule(column, schema)
-    and not field.kind.has_more_values_than(
-      schema.tied_with(column).sum(tied => most_records(tied.table, schema, written))
-    )
+fn has_scarce_field(schema: Schema, written: Tables) -> Bool {
+  var known = Map<Text, Int>()
+  for column in schema.columns() {
+    field = schema.field(column)
+    if field.parent is not none or not is_under_rule(column, schema) { continue }
+    var count = 0
+    for tied in schema.tied_with(column) {
+      count += most_records(tied.table, schema, written, edit known)
+    }
+
+    if not field.kind.has_more_values_than(count) { return true }
+  }
+
+  false
 }
 
 // How many records a table could need, counting a key that's kept free as one. Children share a
 // stand-in unless a unique rule or a tie is in the way, so this ends if no circle is tight.
-fn most_records(table: Text, schema: Schema, written: Tables) -> Int {
-  references = schema.columns().filter(column => schema.field(column).parent?.table == table)
-  written[table].size + references.sum(column => {
-    for_default = if schema.field(column).default is none { 0 } else { 1 }
-    if may_not_share(column, schema) {
-      most_records(column.table, schema, written) + for_default
+// `known` has the answers so far, since very many paths of references may lead to one table.
+fn most_records(table: Text, schema: Schema, written: Tables, edit known: Map<Text, Int>) -> Int {
+  if known.has(table) { return known[table] }
+  var count: Int = written[table].size
+  for column in schema.columns().filter(column => schema.field(column).parent?.table == table) {
+    if schema.field(column).default is not none { count += 1 }
+    count += if may_not_share(column, schema) {
+      most_records(column.table, schema, written, edit known)
     } else {
-      written[column.table].size + 1 + for_default
+      written[column.table].size + 1
     }
-  })
+  }
+
+  // The count can double with each table of a chain, but no table can outgrow a list.
+  known[table] = min(count, Size.max_items())
+  known[table]
 }
