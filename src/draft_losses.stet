@@ -149,7 +149,8 @@ fn Draft.insist_early(edit self, place: Place) fails Stuck | Rethink {
 }
 
 // Gives a record the defaults that it could lose by what's about to be chosen for this field, and
-// so too the records that are to get the same value.
+// so too the records that are to get the same value. One that has to do with a tie waits for as
+// long as it can.
 fn Draft.insist_before(edit self, place: Place, next: Field) fails Stuck | Rethink {
   if @tactics.ahead.is_empty() { return }
   for cell in @ties.group(Cell { place, field: next.name }) {
@@ -157,7 +158,8 @@ fn Draft.insist_before(edit self, place: Place, next: Field) fails Stuck | Rethi
     ties = @schema.ties_through(table.name, cell.field)
     decided = (ties.map(tie => tie.child.field) + [cell.field]).map(name => table.fields[name])
     at_stake = @missing(cell.place).filter(field => {
-      decided.any(other => other == field or table.has_rule_on_both(field, other))
+      @stage_of(cell.place, field) == :untied
+        or decided.any(other => other == field or table.has_rule_on_both(field, other))
     })
 
     @insist(cell.place, at_stake, if @leads_to_stand_in(place, next) { ties } else { [] })
@@ -205,9 +207,9 @@ fn Draft.awaits_sole_parent(self, place: Place, field: Field) -> Bool {
   table = @schema.tables[place.table]
   is_tied = @is_tied(place, field)
   (is_tied or field.parent is none) and @missing(place).any(other => {
-    is_paired = not is_tied and table.has_rule_on_both(field, other)
     other != field
-      and (is_paired or @schema.carries_tie(table.name, other.name))
+      and ((not is_tied and table.has_rule_on(other))
+        or @schema.carries_tie(table.name, other.name))
       and @has_sole_parent(place, other)
   })
 }
@@ -249,14 +251,21 @@ fn Draft.demand(self, place: Place) -> Demand? {
   if not missing.any(field => @goes_ahead(place, field)) { return none }
   situation = @sheets[place.table].situation(@record(place), missing)
   demand = Demand { index: place.index, situation }
-  if @tactics.has_dropped(demand) { none } else { demand }
+  if @has_dropped(demand) { none } else { demand }
 }
 
-// Where one record had to drop its demand, so do later ones in the same situation. Each costs an
-// attempt, so after many the whole table does.
-fn Tactics.has_dropped(self, demand: Demand) -> Bool {
-  @dropped.count(other => other.situation.table == demand.situation.table) >= max_retries
-    or @dropped.any(other => other.situation == demand.situation and other.index <= demand.index)
+// Each demand that's dropped costs an attempt, so a table's are all dropped once about this many of
+// its records have been mended in vain.
+const max_redone = 50_000
+
+// Where one record had to drop its demand, so do later ones in the same situation.
+fn Draft.has_dropped(self, demand: Demand) -> Bool {
+  table = demand.situation.table
+  count = @tactics.dropped.count(other => other.situation.table == table)
+  count * @sheets[table].records.size >= max_redone
+    or @tactics.dropped.any(
+      other => other.index <= demand.index and other.situation == demand.situation
+    )
 }
 
 // Returns tactics that demand less, if a default that went ahead may be why this field is stuck.

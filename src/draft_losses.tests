@@ -34,6 +34,43 @@ test "it shares one after all, once no key is left" {
     == ["good = 1, currency = 'EUR'", "good = 2, currency = 'EUR'", "good = 1, currency = 'USD'"]
 }
 
+test "so it goes in each of many groups" {
+  rules = valid(`
+    { "tables": {
+      "plans": { "fields": { "code": { "type": "choice", "of": ["basic", "pro"], "unique": true } } },
+      "prices": {
+        "fields": {
+          "shop": { "type": "integer" },
+          "plan": { "references": "plans.code" },
+          "currency": { "type": "text", "default": "EUR" },
+        },
+        "unique": [["shop", "plan", "currency"]],
+      },
+    } }
+    `)
+  records = List.filled_by(3 * 15, i => "\{'shop': {i / 3}}").join(", ")
+  expect outcome(rules, "'prices': [{records}]").count(line => line.ends_with("'EUR'")) == 2 * 15
+}
+
+test "a parent isn't shared if that would bar a default by way of another field" {
+  rules = valid(`
+    { "tables": {
+      "rooms": { "fields": { "id": { "type": "integer", "unique": true } } },
+      "talks": {
+        "fields": {
+          "room": { "references": "rooms.id" },
+          "slot": { "type": "choice", "of": [1, 2] },
+          "host": { "type": "text", "default": "Ann" },
+        },
+        "unique": [["room", "slot"], ["host", "slot"]],
+      },
+    } }
+    `)
+  talks = `{'slot': 1, 'host': 'Bo'}, {'room': null, 'slot': 2, 'host': 'Ann'}, {}`
+  expect outcome(rules, "'talks': [{talks}]")
+    .has("talks[2]: added room = 2, slot = 1, host = 'Ann'")
+}
+
 test "a record's only parent still comes ahead of a default that has a type" {
   expect prices(typed, `'goods': [{'id': 1}], 'prices': [{}, {}]`)
     == ["good = 1, currency = 'EUR'", "good = 1, currency = 'USD'"]
