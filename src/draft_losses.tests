@@ -71,6 +71,20 @@ test "a parent isn't shared if that would bar a default by way of another field"
     .has("talks[2]: added room = 2, slot = 1, host = 'Ann'")
 }
 
+test "nor in a file where a record has to go first" {
+  source = `
+    { "tables": {
+      "users": { "fields": { "id": { "type": "integer", "unique": true } } },
+      "seats": {
+        "fields": { "user": { "references": "users.id" }, "left": { "type": "boolean", "default": true } },
+        "unique": [["left", "user"]],
+      },
+    } }
+    `
+  seats = `'seats': [{'left': true}, {'user': 3}, {'left': false}, {}]`
+  expect outcome(valid(source), seats).last() == "seats[3]: added user = 5, left = true"
+}
+
 test "a record's only parent still comes ahead of a default that has a type" {
   expect prices(typed, `'goods': [{'id': 1}], 'prices': [{}, {}]`)
     == ["good = 1, currency = 'EUR'", "good = 1, currency = 'USD'"]

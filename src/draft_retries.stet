@@ -148,7 +148,9 @@ fn Draft.involved(self, stuck: Stuck) -> List<Place> {
 
 // Returns tactics that might get past this field. Each lesson can be learned only once.
 fn Draft.lesson(self, stuck: Stuck) -> Tactics? {
-  @note_shortages(stuck) else @relent(stuck) else @add_patience(stuck)
+  // Patience can cost a record its sole parent, which a default isn't worth.
+  @note_shortages(stuck)
+    else if @tactics.ahead.is_empty() { @add_patience(stuck) } else { @relent(stuck) }
 }
 
 // A reference is spare if it's untied, carries no tie and shares a unique rule with another field.
