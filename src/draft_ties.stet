@@ -223,10 +223,14 @@ fn Draft.link_for_key(edit self, place: Place, key: Field) fails Stuck | Rethink
 fn Draft.stand_in_that_agrees(self, need: Need) -> Place? {
   table = need.key.table
   group = @ties.group(need.cell())
+  has_demand = @demands.has(need.child)
   var others = List<Place>()
   for index in @given[table]..@sheets[table].records.size {
     parent = Place { table, index }
-    if not @handovers(group, parent).is_empty() {
+
+    // For a record that has its default, one that's still open is a poor bet, and slow to try.
+    is_doubtful = has_demand and @missing(parent).any(field => @is_tied(parent, field))
+    if is_doubtful or not @handovers(group, parent).is_empty() {
       others.push(parent)
     } else if @suits(@record(parent), need) {
       return parent
