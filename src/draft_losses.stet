@@ -158,7 +158,7 @@ fn Draft.insist_before(edit self, place: Place, next: Field) fails Stuck | Rethi
     ties = @schema.ties_through(table.name, cell.field)
     decided = (ties.map(tie => tie.child.field) + [cell.field]).map(name => table.fields[name])
     at_stake = @missing(cell.place).filter(field => {
-      @stage_of(cell.place, field) == :untied
+      (cell.place == place and @stage_of(place, field) == :untied)
         or decided.any(other => other == field or table.has_rule_on_both(field, other))
     })
 
