@@ -20,15 +20,22 @@ data Tactics {
   patient: Set<Text> = Set(),     // the tables whose spare references wait for all the others
 }
 
-// What the attempts that were stuck suggest about other tactics.
-data Hints { has_steered: Bool = false, has_spare: Bool = false }
+// The attempts at one file, and what those that were stuck suggest about other tactics.
+type Attempts {
+  schema: read Schema,
+  written: read Tables,
+  standings: read Standings,
+  has_steered: Bool = false,  // whether any passed over values to keep a default
+  has_spare: Bool = false,    // whether a spare reference had to do with any since the last lesson
+}
 
 fn with_standings(schema: Schema, written: Tables, tactics: Tactics) -> Completion
     fails Stuck | InDoubt | Clash {
   // A default's parent is supplied first, but only the mending shows whether any record takes it.
   var standings = Standings()
   loop {
-    return with_fallbacks(schema, written, standings, tactics) catch Rethink { target, standing } {
+    var attempts = Attempts { schema, written, standings }
+    return attempts.with_lessons(tactics) catch Rethink { target, standing } {
       // The others may have been named only for the sake of a parent that's now withheld.
       if standing == :withheld { standings.retain((_, earlier) => earlier == :withheld) }
       standings[target] = standing
@@ -37,91 +44,54 @@ fn with_standings(schema: Schema, written: Tables, tactics: Tactics) -> Completi
   }
 }
 
-fn with_fallbacks(
-  schema: Schema,
-  written: Tables,
-  standings: Standings,
-  tactics: Tactics,
-) -> Completion {
-  var hints = Hints {}
-  var stuck = {
-    return with_circles(schema, written, standings, tactics, edit hints)
-  } catch Stuck(first) {
-    first
-  }
-
-  // Keeping one record's default may take the only values that suit another.
-  if hints.has_steered {
-    heedless = Tactics { ..tactics, heeds_defaults: false }
-    stuck = {
-      return with_circles(schema, written, standings, heedless, edit hints)
-    } catch Stuck(second) {
-      second
+// The schema's order of references is kept for as long as it works.
+fn Attempts.with_lessons(edit self, tactics: Tactics) -> Completion {
+  @with_steering(tactics) catch Stuck(first) {
+    if tactics.learns or not @has_spare { fail first }
+    @with_circles(Tactics { ..tactics, learns: true }) catch Stuck(last) {
+      // If the last has nothing to do with a spare reference, it's the real obstacle.
+      fail if @has_spare { first } else { last }
     }
   }
+}
 
-  // The schema's order of references is kept for as long as it works.
-  if tactics.learns or not hints.has_spare { fail stuck }
-  with_circles(
-    schema,
-    written,
-    standings,
-    Tactics { ..tactics, learns: true },
-    edit hints,
-  ) catch Stuck(last) {
-    // If the last has nothing to do with a spare reference, it's the real obstacle.
-    fail if hints.has_spare { stuck } else { last }
+// Keeping one record's default may take the only values that suit another.
+fn Attempts.with_steering(edit self, tactics: Tactics) -> Completion {
+  @with_circles(tactics) catch Stuck(stuck) {
+    if not @has_steered { fail stuck }
+    @with_circles(Tactics { ..tactics, heeds_defaults: false })
   }
 }
 
-fn with_circles(
-  schema: Schema,
-  written: Tables,
-  standings: Standings,
-  tactics: Tactics,
-  edit hints: Hints,
-) -> Completion {
-  // Closing one circle on a record that named a parent may take what another circle needs.
-  with_retries(schema, written, standings, tactics, edit hints) catch Stuck(_) {
-    with_retries(
-      schema,
-      written,
-      standings,
-      Tactics { ..tactics, closes_on_namers: false },
-      edit hints,
-    )
+// Closing one circle on a record that named a parent may take what another circle needs.
+fn Attempts.with_circles(edit self, tactics: Tactics) -> Completion {
+  @with_retries(tactics) catch Stuck(_) {
+    @with_retries(Tactics { ..tactics, closes_on_namers: false })
   }
 }
 
-fn with_retries(
-  schema: Schema,
-  written: Tables,
-  standings: Standings,
-  first_tactics: Tactics,
-  edit hints: Hints,
-) -> Completion fails Stuck | InDoubt | Clash | Rethink {
+fn Attempts.with_retries(edit self, first_tactics: Tactics) -> Completion
+    fails Stuck | InDoubt | Clash | Rethink {
   // A record may be stuck only because others took its values, so it gets one turn at going first.
   var favored = List<Stuck>(), furthest: Setback? = none, retries = 0
   var tactics = first_tactics
   loop {
-    no_steps = Ties(schema, written)
-    defaults = Map.of(schema.defaults(), default => (default.column, default))
     var draft = Draft {
-      schema,
-      written,
+      schema: @schema,
+      written: @written,
       tactics,
-      columns: schema.columns(),
-      keys: schema.keys(),
-      ties: no_steps,
-      standings,
-      defaults,
+      columns: @schema.columns(),
+      keys: @schema.keys(),
+      ties: Ties(@schema, @written),
+      standings: @standings,
+      defaults: Map.of(@schema.defaults(), default => (default.column, default)),
     }
 
     return draft.attempt(favored.map(stuck => stuck.place())) catch Stuck(stuck) {
-      if draft.has_steered { hints.has_steered = true }
-      if draft.has_spare(stuck) { hints.has_spare = true }
+      if draft.has_steered { @has_steered = true }
+      if draft.has_spare(stuck) { @has_spare = true }
       if tactics.learns and draft.lesson(stuck) is some(wiser) {
-        (tactics, favored, furthest, hints.has_spare) = (wiser, [], none, false)
+        (tactics, favored, furthest, @has_spare) = (wiser, [], none, false)
         continue
       }
 
