@@ -21,7 +21,8 @@ type Draft {
   ties: Ties,
   standings: read Standings,
   defaults: Map<Column, Default>,
-  holders: Map<Column, Holder> = Map(),  // for each of those
+  with_tied_defaults: Set<Column>,
+  holders: Map<Column, Holder> = Map(),  // for each default
   sheets: Sheets = Map(),
   given: Map<Text, Size> = Map(),
   needed_by: Map<Place, Place> = Map(),  // for a new parent, the record that it was created for
@@ -65,7 +66,10 @@ fn Draft.attempt(edit self, favored: [Place]) -> Completion
 
   // A new parent's key may be a reference too, so the keys that lead furthest go first.
   by_depth = @columns.sorted_by(column => @schema.depth(column))
-  for key in reverse by_depth { @supply_named_parents(key) }
+  for key in reverse by_depth {
+    if @keys.has(key) { @supply_named_parents(key) }
+  }
+
   for name, sheet in @sheets { @given[name] = sheet.records.size }
   @find_holders()
   @hold_back_parents()

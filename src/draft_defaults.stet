@@ -56,11 +56,17 @@ fn Draft.take_defaults(edit self, child: Place) {
   }
 }
 
-// Whether the reference is tied, and it or one that it may come to be tied to has a default.
-fn Draft.has_tied_default(self, column: Column) -> Bool {
-  not @defaults.is_empty()
-    and @schema.is_tied(column.table, column.field)
-    and @schema.tied_with(column).any(tied => @defaults.has(tied))
+// The references that are tied, where they or ones that they may come to be tied to have a default.
+fn with_tied_defaults(schema: Schema) -> Set<Column> {
+  var columns = Set<Column>()
+  for default in schema.defaults() {
+    column = default.column
+    if schema.is_tied(column.table, column.field) and not columns.has(column) {
+      columns.extend(schema.tied_with(column))
+    }
+  }
+
+  columns
 }
 
 // The defaults that might do for references that get one value, in the schema's order.

@@ -25,6 +25,7 @@ type Attempts {
   schema: read Schema,
   written: read Tables,
   standings: read Standings,
+  has_namers: Bool = false,   // whether any could close a circle on the record that named a parent
   has_steered: Bool = false,  // whether any passed over values to keep a default
   has_spare: Bool = false,    // whether a spare reference had to do with any since the last lesson
 }
@@ -65,7 +66,8 @@ fn Attempts.with_steering(edit self, tactics: Tactics) -> Completion {
 
 // Closing one circle on a record that named a parent may take what another circle needs.
 fn Attempts.with_circles(edit self, tactics: Tactics) -> Completion {
-  @with_retries(tactics) catch Stuck(_) {
+  @with_retries(tactics) catch Stuck(stuck) {
+    if not @has_namers or not tactics.closes_on_namers { fail stuck }
     @with_retries(Tactics { ..tactics, closes_on_namers: false })
   }
 }
@@ -85,9 +87,11 @@ fn Attempts.with_retries(edit self, first_tactics: Tactics) -> Completion
       ties: Ties(@schema, @written),
       standings: @standings,
       defaults: Map.of(@schema.defaults(), default => (default.column, default)),
+      with_tied_defaults: with_tied_defaults(@schema),
     }
 
     return draft.attempt(favored.map(stuck => stuck.place())) catch Stuck(stuck) {
+      if draft.needed_by.any((parent, _) => not draft.is_stand_in(parent)) { @has_namers = true }
       if draft.has_steered { @has_steered = true }
       if draft.has_spare(stuck) { @has_spare = true }
       if tactics.learns and draft.lesson(stuck) is some(wiser) {

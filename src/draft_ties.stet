@@ -67,7 +67,7 @@ fn Draft.link_groups(edit self, places: [Place]) -> Bool fails Stuck | Rethink {
     for field in @missing(place) {
       cell = Cell { place, field: field.name }
       if field.parent is none or not @is_tied(place, field) or tried.has(cell) { continue }
-      if @has_tied_default(cell.column()) { continue }
+      if @with_tied_defaults.has(cell.column()) { continue }
       if @stage_of(place, field) == :carrying or @schema.tables[place.table].has_rule_on(field) {
         tried.extend(@ties.group(cell))
         if @link_if_sole(place, field) { has_added = true }

@@ -61,7 +61,10 @@ mend projects.json
   echo '"flags": {"fields": {"on": {"type": "boolean", "unique": true}}}}}'
 } > schema.json
 echo '{"flags": [{}, {}, {}]}' > flags.json
+echo '{"flags": [{}, {}]}' > next.json
 status=0
-timeout 10 "$PROGRAM" schema.json flags.json 2> err || status=$?
+timeout 10 "$PROGRAM" schema.json flags.json next.json > out 2> err || status=$?
 [ $status -eq 1 ]
 grep -q 'not mended: flags\[2\]' err
+[ "$(cat out)" = 'next.json: flags[0]: added on = false
+next.json: flags[1]: added on = true' ]
