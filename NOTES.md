@@ -1,9 +1,9 @@
 # Notes
 
 ## Open questions
-- **Should a default that can't be used have the file refused?** It can't if it would break a unique
-  rule or a tie, or if only a marked record has its key. Rules 4, 12 and 15 outrank it there, and rule 14
-  is against refusing, so the record gets a parent as if there were no default. That may be a made-up one.
+- **Should a default with a type come ahead of my only parent?** A reference's default does. With one good of
+  mine, and prices unique by good and currency, a second empty price gets that good and another currency,
+  and not a new good in EUR. The spec says to reuse an only parent, and that isn't an invented value.
 
 ## Rules that must always hold
 1. Nothing that I wrote is changed, moved or lost: no value, no comment and no space.
@@ -27,13 +27,18 @@
 13. Nothing needless is added: no record that my own don't lead to, and no field that isn't required,
     except as the key of a new parent.
 14. A well-formed file is refused only for rule 9, for want of values, for a circle that won't close,
-    or for a tie that can't hold.
+    or for a tie that can't hold. A unique rule is no reason if the record lacks one of its references
+    that's untied, carries no tie, and could get a new parent without a circle.
 15. Tied values never disagree in a mended file, unless I wrote them both and the reference between them.
+16. A record never loses its default to a value invented for that record, if another would have done.
+    A reference to a made-up parent is such a value.
 
 ## Other rules
 - Fixtures and the schema are JSON, with comments and trailing commas allowed.
 - When a file has no suitable parent, or several, one is created, and the file's other records in the
-  same position share it as far as the unique rules allow.
+  same position share it as far as the unique rules and their defaults allow.
+- A record's references are chosen in the schema's order. If that would have the file refused, those whose
+  parents ran short go first, and if need be the others wait even for a default or an only parent.
 - A circle of references closes on the record that the new parent was created for, directly or through
   other new parents, and only by a reference under a unique rule. A parent that written references name
   counts as created for a record if just that one names it by a reference under a unique rule, and
@@ -107,6 +112,16 @@
 - A copy never settles which record a reference means. Rule 9 is judged before anything is copied, so a
   file is refused even if copies would have supplied the keys that its references name.
 
+## Other rules for all defaults
+- A default that can't be used gives way, with no refusal and no warning. The record then gets a value or
+  a parent as if there were no default, and that may be a made-up one.
+- A default comes ahead of values invented for other records too, unless one of those has no other choice,
+  or a rule pairs the default with a field of few values that its own record lacks.
+- Where defaults compete, the usual choices stand unless others lose fewer. Those of my records count
+  first, and those of a default's new parent last.
+- A record that can have a tied default, its own or its parent's, shares no new parent with one that can't.
+  If the first of several tied defaults gives way, the next is tried.
+
 ## Other rules for a reference's default
 - A record that lacks a required reference gets its default, as the schema spells it, however many
   parents there are. So does a created record. A default that doesn't fit the key is a bad schema.
@@ -114,8 +129,10 @@
   names the same missing key. That parent counts as a written one, but no circle closes from it.
 - A default that no record takes gets no parent, and leaves nothing in doubt.
 - A default gives way if it would break a unique rule or a tie, or if only marked records have its key.
-  The record then gets a parent as if there were no default. Of records that can't all have it, the
-  first gets it, unless the rule has another field of few values that they lack.
+  Of records that can't all have it, the first gets it, unless the rule has another field of few values
+  that they lack.
+- A parent that's created with a default's key gets the tied values of the records that take it, ahead of
+  its own defaults, whatever the order of the tables.
 - It gives way too in the rare file where, through ties or unique rules, creating its parent would leave
   no record to take it. No record is then given that key.
 - A default is taken before the record's other parents are chosen, and a value of mine that's copied

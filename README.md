@@ -29,6 +29,9 @@ allowed. Tables and fields that the schema doesn't have are left alone.
 
 - **A missing field** gets its default or an invented value, such as `1`, `"name-3"` or
   `"2000-01-01"`, that keeps the unique rules.
+- **A record's other values are invented around its default.** If prices are unique by plan and currency,
+  a second price gets another plan, or another made-up parent, before it gets another currency. A default
+  that can't be used gives way, and the file is still mended.
 - **Fields keep their order.** If a table's records agree on one, they still do once mended, and so
   do created ones. If they keep to the schema's order, ignoring fields that it doesn't have, they
   still do that too. Where they contradict each other, the nearest record decides.
@@ -41,6 +44,8 @@ allowed. Tables and fields that the schema doesn't have are left alone.
   meant that record. The file is then not mended, and needs your attention: write the keys in.
 - **A record with `"_invalid": true`,** or a reason in place of `true`, is skipped.
 - **A value of yours that breaks the schema** is reported and left as it is.
+- **A unique rule doesn't have the file refused** if the record lacks one of the rule's references, and that
+  one has nothing to do with a tie and can get a new parent without a circle.
 - **If no value can be found,** as for a third record with a unique boolean, the file isn't changed.
 
 ## The schema
@@ -81,7 +86,8 @@ has either `"references": "TABLE.FIELD"`, which names a unique field, or a `type
   has. So does a created record. An optional field is still left out.
 - **The default gets its parent as a reference of yours would.** If no record has that key, one is created,
   or the one record that lacks a key gets it. If that's in doubt, the file isn't mended. Such a parent counts
-  as one of yours when other references look for theirs.
+  as one of yours when other references look for theirs. A created one copies its children's tied values
+  ahead of its own defaults, whatever the order of the tables.
 - **A default that no record takes** gets no parent.
 - **A default gives way** if it would break a unique rule or a tie, or if only a marked record has its key.
   The record then gets a parent as if there were no default. So it does in the rare file where, through ties
@@ -123,6 +129,7 @@ or have the same type and limits.
 - **A missing tied field copies your value,** ahead of any default or choice of parent. Values travel up
   and down, through any number of records that lack them, and a copy then counts as written.
 - **With nothing to copy,** tied fields all get one value. Of several defaults, the first in the schema wins.
+  A record that can't have the default goes elsewhere, and doesn't take those that can with it.
 - **A parent is suitable only if the ties can still hold.** A record that lacks both the reference and the
   value takes its only suitable parent, and copies from it. A parent that lacks the value copies its new
   child's, and if children that disagree want it, the first gets it. An invented value or a default never
@@ -144,6 +151,21 @@ Ties have these limits:
   rule whose fields are all tied, an early choice can leave a later one with no parent, and the file is refused.
 
 ## Other limits
+### Defaults
+- A default gives way without a warning, and its line reads like any other.
+- Your only suitable parent comes ahead of a default that has a `type`, and so can bar it.
+- Where several defaults compete, or keys or values are few, the search may not keep as many as it could. In a
+  table of thousands of records, running out of keys in many groups can cost the others their defaults too.
+- A record that you wrote keeps its own default, or loses it to a child's, by the order of the schema's tables.
+- A record whose tied field has no default, and whose parent's has none, may share a made-up value with a
+  record that can't have the default of a table further up.
+- A default's new parent counts as one of yours, so your only other record there is no longer the only one.
+- If just one of your records lacks a key, it gets the default's, even if that stands for a system account.
+- Creating a default's parent can have a file refused that's mended without the default, as where that parent
+  needs a circle that won't close. The message doesn't mention the default.
+- A default's escapes aren't kept, so `"Z\u00fcrich"` is written as `"Zürich"`.
+
+### Values and parents
 - If no order of fields keeps both your records' order and the schema's, your records' is kept.
 - A new one-to-one column doesn't follow the reference that points back. With two users, and two cards that
   each name their user, a new unique `users.card` has the file refused.
@@ -151,8 +173,22 @@ Ties have these limits:
   written and no other allowed, the file is refused.
 - References to two keys of one table may get a new parent each, if one key is optional or a reference,
   or the table has a tied field.
-- A missing parent that both a marked and an unmarked record name is created. Nothing tells you that the
-  marked record's reference now leads somewhere.
+- A missing parent that a marked record names is created if an unmarked record or a default names it too.
+  Likewise a marked record's broken tie can come to hold, once its parent gets the value that it lacked.
+  Nothing tells you that the marked record is now valid.
+- Your one record without a key gets the key that a reference names, even if the reference is its own.
+- An optional key is never in doubt. A reference to one gets a new parent, though you may have meant a record
+  that lacks it.
+- Two references can get one new parent, so a message from user 7 to "bob@x.de" may be from Bob to himself.
+- Without a `max`, an invented id can pass what your column or language holds, as 2147483648 does.
+- An invented text can differ from one of yours only in case, which some databases take for a repeat.
+
+### Files
+- Any JSON file with a table's name at its top is mended, even an expected response or one under node_modules.
+  `"_invalid": true` at the top of a file doesn't protect it.
+- In a folder, files that end in `.JSON` and those in a linked subfolder are passed over in silence.
+- Saving breaks a hard link, so the file's other name keeps the old text.
+- In a file with leading commas, a table's second record may be indented wrongly.
 
 ## How far you can rely on it
 ### Checked on every run
@@ -245,7 +281,8 @@ this code at its word, and it's only tested:
 ### Only tested
 - Which values are invented.
 - That a field with a `type`, or a tied reference, gets its default, and that a default gives way only where
-  it has to. [REVIEWS.md](REVIEWS.md) has files with ties where a default was dropped needlessly.
+  it has to. Drawn files show that no record loses one to its own invented values, to another record's clash
+  or to the order of the tables.
 - That a default's missing parent is created where only created records take it, or where the reference
   carries a tie or is under a unique rule. That a default which doesn't fit its key is a bad schema.
 - That a tied value is copied before a parent is chosen, that an invented value or a default never singles
@@ -255,7 +292,8 @@ this code at its word, and it's only tested:
   a unique rule calls for. Where a record lacks both a reference and a field of few values that a rule
   pairs with it, values that were invented for others can bar its only parent, and one is created.
 - That a file which could run short is mended where it can be. Where unique rules leave very few values
-  or parents, the search may give up on a file that could be mended.
+  or parents, the search may give up on a file that could be mended. Drawn files are all mended where each
+  rule has a missing reference that can get a new parent, though the check on refusals doesn't ask for that.
 - That the grounds for a refusal are real ones. Where projects are unique by org and slug, drawn files are
   mended exactly if a search of every org for every record finds a way.
 - That a second run adds nothing, which files are found, the exit code, and what's printed, including
@@ -269,4 +307,9 @@ written references tie together take about one, and so do 50,000 that take a def
 square of a file's size where a tie picks each record's parent out of many (4 seconds for 1,000 projects
 and 1,000 users), where its records each need an invented parent of their own (20 seconds for 10,000),
 where a written id is at the top of its range (10 seconds for 10,000), or where many groups of records
-have barely enough values (8 seconds for 1,000 groups).
+have barely enough values (8 seconds for 1,000 groups). Keeping a default can be why each record needs a parent
+of its own, and ties make that case slower (7 seconds for 4,000).
+
+A file in which a default gives way may be mended a second time, to see whether it had to, which about doubles
+its time. Refusing a small file takes about a tenth of a second with a schema of 100 tables, or about one if it needs
+new records in all of them.

@@ -1,4 +1,6 @@
 # Reviews
+Bugs 1 and 2 of the first review below, and 1 to 3 of the second, have been fixed. The other findings stand, and are
+among the limits in README.md.
 
 ## 2027-01-07, after "Let a reference have a default"
 Tried, on the built program:
