@@ -18,19 +18,48 @@ Cost is Ordered
 
 // Returns the records with all that they lack.
 pub fn complete(schema: Schema, written: Tables) -> Tables fails Stuck | InDoubt | Clash {
-  usual = with_standings(schema, written, Tactics {})
-  var retried: Completion? = none, at_stake = usual.at_stake
-  var tactics = Tactics { ..usual.tactics, heeds_defaults: true, learns: true }
-  while not tactics.ahead.has_all(at_stake) {
-    tactics.ahead.add_all(at_stake)
-
-    // No default is worth a refusal.
-    again = with_standings(schema, written, tactics) catch _ { break }
-    at_stake = again.at_stake
-    retried = again
+  var best = with_standings(schema, written, Tactics {})
+  if best.at_stake.is_empty() { return best.tables }
+  if with_all_ahead(schema, written, best) is some(again) {
+    if again.cost < best.cost { return again.tables }
+    if again.cost == best.cost { return best.tables }
   }
 
-  if retried is some(better) and better.cost < usual.cost { better.tables } else { usual.tables }
+  // One default that does harm by going ahead mustn't spoil it for the others.
+  var left = copy best.at_stake
+  while left.keys().first() is some(column) {
+    tied = Set.of(schema.tied_with(column))
+    left.remove_all(tied)
+    again = with_ahead(schema, written, best.tactics, tied) else continue
+    if again.cost < best.cost { best = again }
+  }
+
+  best.tables
+}
+
+// Lets all that are at stake go ahead, and then any others that this puts at stake.
+fn with_all_ahead(schema: Schema, written: Tables, earlier: Completion) -> Completion? {
+  again = try with_ahead(schema, written, earlier.tactics, earlier.at_stake)
+  with_all_ahead(schema, written, again) else again
+}
+
+// Returns none if these go ahead already, or if the file would be refused, which no default is
+// worth.
+fn with_ahead(
+  schema: Schema,
+  written: Tables,
+  earlier: Tactics,
+  columns: Set<Column>,
+) -> Completion? {
+  if earlier.ahead.has_all(columns) { return none }
+  tactics = Tactics {
+    ..earlier,
+    ahead: earlier.ahead.union(columns),
+    heeds_defaults: true,
+    learns: true,
+  }
+
+  with_standings(schema, written, tactics) catch _ { return none }
 }
 
 fn Draft.completion(self) -> Completion {

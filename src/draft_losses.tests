@@ -244,3 +244,34 @@ test "in any order of the tables, all the tasks get the default project" (
     if line.starts_with("notes") and has_default_task { expect line.ends_with("task_id = 7") }
   }
 }
+
+// Letting a task's org go ahead would cost more than it saves, so only the project's rank does.
+test "a default is kept though another that was lost can't be" {
+  rules = valid(`
+    { "tables": {
+      "orgs": { "fields": { "id": { "type": "integer", "min": 1, "unique": true } } },
+      "projects": {
+        "fields": {
+          "id": { "type": "integer", "min": 1, "unique": true },
+          "payer": { "references": "orgs.id" },
+          "org": { "references": "orgs.id" },
+          "rank": { "type": "integer", "min": 1, "max": 3, "default": 1 },
+        },
+        "unique": [["rank", "payer"]],
+      },
+      "tasks": {
+        "fields": {
+          "client": { "references": "orgs.id", "default": 1 },
+          "org": { "references": "orgs.id", "same_as": "project.org", "default": 2 },
+          "project": { "references": "projects.id" },
+        },
+        "unique": [["org", "client"]],
+      },
+    } }
+    `)
+  lines = outcome(rules, `
+    'orgs': [{'id': 1}, {'id': 2}], 'projects': [{'id': 1, 'payer': 1, 'rank': 2}],
+    'tasks': [{'project': 1}, {}, {'client': 1, 'project': 1}, {'project': 3}]
+    `)
+  expect lines.count(line => line.starts_with("projects") and line.ends_with("rank = 1")) == 2
+}
