@@ -31,6 +31,27 @@ test "only required fields that are missing are added" {
     == "t: x=1 a=a-1, a=null, _invalid=true"
 }
 
+test "each type has its first invented value" {
+  schema = one_table(`
+    "n": {"type": "integer", "min": 5},
+    "price": {"type": "decimal"},
+    "title": {"type": "text"},
+    "code": {"type": "text", "min_length": 3, "max_length": 3},
+    "size": {"type": "choice", "of": ["S", "M"]},
+    "on": {"type": "boolean"},
+    "day": {"type": "date"},
+    "at": {"type": "timestamp"},
+    "mail": {"type": "email"},
+    "key": {"type": "uuid"},
+    "note": {"type": "text", "optional": true}
+    `)
+  expect outcome(schema, `'t': [{}]`) == [
+    "t[0]: added n = 5, price = 1.00, title = 'title-1', code = '001', size = 'S', on = false, "
+      + "day = '2000-01-01', at = '2000-01-01T00:00:00Z', mail = 'sample-1@example.com', "
+      + "key = '00000000-0000-4000-8000-000000000001'",
+  ]
+}
+
 test "an id avoids later records, marked ones and other spellings" {
   schema = one_table(`"id": {"type": "integer", "unique": true}`)
   expect completed(schema, `{"t": [{}, {"id": 2.0}, {"id": "4"}, {}, {"id": 5, "_invalid": 1}]}`)
@@ -390,6 +411,8 @@ test "a circle closes on the record that named the new parent" {
     `)
   expect completed(schema, `{"users": [{"id": 1, "card": 8}, {"id": 2, "card": 7}]}`)
     == "users: id=1 card=8, id=2 card=7; cards: id=8 user=1, id=7 user=2"
+  expect outcome(schema, `'users': [{'id': 1, 'card': 8}, {'id': 2, 'card': 7}]`)
+    == ["cards[0]: created with id = 8, user = 1", "cards[1]: created with id = 7, user = 2"]
 }
 
 test "unless another circle needs that record" {

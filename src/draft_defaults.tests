@@ -144,6 +144,22 @@ test "a default doesn't lead to a marked record" {
   ) == ["orders[0]: added currency = 'EUR'"]
 }
 
+// This is among the README's limits.
+test "a default's new parent may lead to a marked record by its key, as a written one's does" {
+  rules = valid(`
+    { "tables": {
+      "users": { "fields": { "id": { "type": "integer", "unique": true } } },
+      "profiles": { "fields": { "user": { "references": "users.id", "unique": true } } },
+      "posts": { "fields": { "profile": { "references": "profiles.user", "default": 3 } } },
+    } }
+    `)
+  marked = `'users': [{'id': 3, '_invalid': true}], `
+  expect outcome(rules, marked + `'posts': [{}]`)
+    == ["profiles[0]: created with user = 3", "posts[0]: added profile = 3"]
+  expect outcome(rules, marked + `'posts': [{'profile': 3}]`)
+    == ["profiles[0]: created with user = 3"]
+}
+
 // Seats are in hall 1 unless they say otherwise, and `rule` is their unique one.
 fn seats(rule: Str, tables: Str) -> List<Text> {
   source = `

@@ -161,6 +161,106 @@ test "a missing file doesn't stop the others" with scenarios {
   })
 }
 
+// Runs a test's commands on a machine with these files, and a schema.json that has these tables.
+fn with_files(tables: Str, files: [(Str, Str)], scene: fn()) {
+  scenarios.run(main, autostart: false, () => {
+    write_file("data/schema.json", "\{\"tables\": \{{tables}}}")
+    for (name, text) in files { write_file("data/{name}", text) }
+    scene()
+  })
+}
+
+const named_users = `
+  "users": { "fields": {
+    "id": { "type": "integer", "min": 1, "unique": true },
+    "name": { "type": "text" },
+  } }
+  `
+
+test "a folder's hidden files, and those that aren't JSON, stay as they are" with scenarios {
+  lacking = `{"users": [{}]}`
+  files = [
+    ("a.json", `{"users": [{"id": 1}]}`),
+    ("more/b.jsonc", `{"users": [{"name": "Bo"}]} // two`),
+    (".cache/c.json", lacking),
+    ("d.txt", lacking),
+    ("e.json", `{"port": 80}`),
+  ]
+
+  with_files(named_users, files, () => {
+    expect run("data") == CommandResult {
+      stdout: "data/a.json: users[0]: added name = \"name-1\"\n"
+        + "data/more/b.jsonc: users[0]: added id = 1\n",
+      stderr: "mend: data/e.json: skipped, as it has none of the schema's tables\n"
+        + "mend: 2 files mended, 0 already complete\n",
+    }
+
+    expect read_file("data/.cache/c.json") == lacking and read_file("data/d.txt") == lacking
+  })
+}
+
+test "a null, a file that's cut short and one that's missing are all reported" with scenarios {
+  cut_short = `{"users": [{"id": 1}` + "\n"
+  files = [
+    ("a.json", `{"users": [{"name": null}]}`),
+    ("b.json", cut_short[..]),
+    ("c.json", `{"users": [{"id": 2}]}`),
+  ]
+
+  with_files(named_users, files, () => {
+    expect run("data/a.json data/b.json missing.json data/c.json") == CommandResult {
+      exit_code: 2,
+      stdout: "data/a.json: users[0]: added id = 1\n"
+        + "data/c.json: users[0]: added name = \"name-1\"\n",
+      stderr: "mend: data/a.json: users[0]: name is null, which the schema doesn't allow\n"
+        + "mend: data/b.json: not mended: line 2, column 1: expected a comma or ]\n"
+        + "mend: missing.json: no such file or folder\n"
+        + "mend: 2 files mended, 0 already complete, 2 in need of attention, "
+        + "1 that couldn't be read or saved\n",
+    }
+
+    expect read_file("data/b.json") == cut_short
+  })
+}
+
+const users_in_teams = `
+  "teams": { "fields": { "id": { "type": "integer", "min": 1, "unique": true } } },
+  "users": { "fields": {
+    "id": { "type": "integer", "min": 1, "unique": true },
+    "team_id": { "references": "teams.id" },
+  } }
+  `
+
+test "-n shows a new table with the file's tabs and trailing commas" with scenarios {
+  text = "\{\n\t\"users\": [\n\t\t\{\n\t\t\t\"id\": 1, // the admin\n\t\t},\n\t],\n}\n"
+  with_files(users_in_teams, [("a.json", text)], () => {
+    expect run("-n data/a.json") == CommandResult {
+      stdout: "--- data/a.json\t\n+++ data/a.json\t\n@@ -1,7 +1,13 @@\n \{\n"
+        + "+\t\"teams\": [\n+\t\t\{\n+\t\t\t\"id\": 1,\n+\t\t},\n+\t],\n"
+        + " \t\"users\": [\n \t\t\{\n \t\t\t\"id\": 1, // the admin\n"
+        + "+\t\t\t\"team_id\": 1,\n"
+        + " \t\t},\n \t],\n }\n",
+      stderr: "mend: 1 file to mend, 0 already complete\n",
+    }
+  })
+}
+
+test "the schema may name another marker, which marks no record where it's false" with scenarios {
+  text = `{"users": [{"id": 4, "team_id": 1, "broken": "no such team"}, {"broken": false}]}`
+  with_files("", [("a.json", text)], () => {
+    write_file(
+      "data/schema.json",
+      "\{\"tables\": \{{users_in_teams}}, \"invalid_marker\": \"broken\"}",
+    )
+
+    expect run("data/a.json") == CommandResult {
+      stdout: "data/a.json: teams[0]: created with id = 2\n"
+        + "data/a.json: users[1]: added id = 5, team_id = 2\n",
+      stderr: "mend: 1 file mended, 0 already complete\n",
+    }
+  })
+}
+
 test "a bad schema or command line stops the run" with scenarios {
   with_tool(() => {
     expect run("").exit_code == 2
