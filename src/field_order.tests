@@ -1,5 +1,5 @@
 // Mends generated tables, and judges the order of the fields in the text that comes out.
-import ./draft
+import ./mending/draft
 import ./layout
 import ./samples { one_table }
 

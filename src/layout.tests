@@ -1,4 +1,4 @@
-import ./draft
+import ./mending/draft
 import ./samples { accounts_source, one_table, shop, valid }
 
 fn mended(schema: Schema, text: Str) -> Text {

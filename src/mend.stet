@@ -1,7 +1,7 @@
 // Mends the text of one fixture file.
 import ./audit
 import ./change { Change }
-import ./draft
+import ./mending/draft
 import ./fixture { Fixture, Tables, record_name }
 import ./flaws { Flaw }
 import ./layout
@@ -14,7 +14,7 @@ import ./schema { Schema }
 import ./splice
 import ./text_audit { Version }
 import ./tie_audit
-import ./ties
+import ./mending/ties
 import ./trails { Trails }
 
 // `additions` has a line about each, and `flaws` is what's still wrong with the written values.

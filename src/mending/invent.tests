@@ -1,4 +1,4 @@
-import ./samples { one_table }
+import ../samples { one_table }
 
 fn field_of(declaration: Str) -> Field {
   one_table(`"code": {` + declaration + "}").tables["t"].fields["code"]

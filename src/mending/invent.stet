@@ -1,8 +1,8 @@
 // The values that can be invented for a field, in the order that they're tried. They depend only
 // on the file, and not on chance or the date, so that two runs give the same result.
 import time
-import ./schema { Field }
-import ./values { Kind, Lengths, Numbers, Value }
+import ../schema { Field }
+import ../values { Kind, Lengths, Numbers, Value }
 
 // Where a field's values start. `serial` is the record's number in its table, counting from 1. A
 // number starts above `highest`, which is in the field's units.

@@ -1,5 +1,5 @@
 // These go through the whole mending, so that the audits judge each case too.
-import ./samples { one_table, outcome, tenants_source, valid }
+import ../samples { one_table, outcome, tenants_source, valid }
 
 const typed = `{"type": "choice", "of": ["USD", "EUR", "GBP"], "default": "EUR"}`
 const referred = `{"references": "currencies.code", "default": "EUR"}`

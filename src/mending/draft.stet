@@ -1,12 +1,12 @@
 // Works out what a file's records lack. It deals only in values, and leaves the text to layout.
 part draft_defaults, draft_losses, draft_retries, draft_ties
 
-import ./fixture { Cell, Counting, Place, Record, Tables, key_of, record_name }
+import ../fixture { Cell, Counting, Place, Record, Tables, key_of, record_name }
 import ./invent
-import ./schema { Column, Default, Field, Schema, Target, Tie }
+import ../schema { Column, Default, Field, Schema, Target, Tie }
 import ./sheet { Exhausted, Sheet, Situation }
 import ./ties { Clash, Entry, Sheets, Ties }
-import ./values { Value }
+import ../values { Value }
 
 // A stand-in is a parent that's created for a reference that was missing. Each table has its
 // `given` records first, which are those that the person wrote or named, and then its stand-ins.

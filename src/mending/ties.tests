@@ -1,5 +1,5 @@
 // These go through the whole mending, so that the audits judge each case too.
-import ./samples { one_table, orders_source, outcome, tenants_source, valid }
+import ../samples { one_table, orders_source, outcome, tenants_source, valid }
 
 fn tenants(tables: Str, project_rules: Str = "") -> List<Text> {
   outcome(valid(tenants_source(project_rules)), tables)

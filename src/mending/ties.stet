@@ -1,9 +1,9 @@
 // Keeps a file's tied fields in agreement while it's being mended. A step is first tried, which
 // works out all that follows from it and changes nothing, and may then be taken.
-import ./fixture { Cell, Counting, Place, Record, Tables }
-import ./schema { Field, Schema, Tie }
+import ../fixture { Cell, Counting, Place, Record, Tables }
+import ../schema { Field, Schema, Tie }
 import ./sheet { Sheet }
-import ./values { Value }
+import ../values { Value }
 
 pub type Sheets = Map<Text, Sheet>
 
