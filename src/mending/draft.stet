@@ -3,6 +3,7 @@ part draft_defaults, draft_losses, draft_retries, draft_ties
 
 import ../fixture { Cell, Counting, Place, Record, Tables, key_of, record_name }
 import ./invent
+import ./outline { Outline }
 import ../schema { Column, Default, Field, Schema, Target, Tie }
 import ./sheet { Exhausted, Sheet, Situation }
 import ./ties { Clash, Entry, Sheets, Ties }
@@ -13,15 +14,12 @@ import ../values { Value }
 type Draft {
   schema: read Schema,
   written: read Tables,
+  outline: read Outline,
   tactics: Tactics,
-  has_steered: Bool = false,  // whether values were passed over to keep a default
-  columns: List<Column>,
-  keys: Set<Column>,
+  has_steered: Bool = false,     // whether values were passed over to keep a default
   unkeyed: Set<Column> = Set(),  // the keys that a given record still lacks
   ties: Ties,
   standings: read Standings,
-  defaults: Map<Column, Default>,
-  with_tied_defaults: Set<Column>,
   holders: Map<Column, Holder> = Map(),  // for each default
   sheets: Sheets = Map(),
   given: Map<Text, Size> = Map(),
@@ -65,9 +63,8 @@ fn Draft.attempt(edit self, favored: [Place]) -> Completion
   }
 
   // A new parent's key may be a reference too, so the keys that lead furthest go first.
-  by_depth = @columns.sorted_by(column => @schema.depth(column))
-  for key in reverse by_depth {
-    if @keys.has(key) { @supply_named_parents(key) }
+  for key in reverse @outline.by_depth {
+    if @outline.keys.has(key) { @supply_named_parents(key) }
   }
 
   for name, sheet in @sheets { @given[name] = sheet.records.size }
@@ -79,7 +76,7 @@ fn Draft.attempt(edit self, favored: [Place]) -> Completion
   places = @unmarked()
   for place in places { @fill_ids(place) }
   @link_ahead_of_keys(places)
-  for column in by_depth {
+  for column in @outline.by_depth {
     field = @schema.field(column)
     if not @is_due_with_keys(column) { continue }
     for place in places {
@@ -150,7 +147,7 @@ fn Draft.count_open(self) -> Int {
 fn Draft.supply_named_parents(edit self, key: Column) {
   field = @schema.field(key)
   var wanted = Map<Text, Value>(), named_under_rule = Map<Text, List<Place>>()
-  references = @columns.filter(column => @schema.field(column).parent == key)
+  references = @outline.columns.filter(column => @schema.field(column).parent == key)
   for column in references {
     is_under_rule = @schema.tables[column.table].has_rule_on(@schema.field(column))
     for index, record in copy @sheets[column.table].records {
@@ -214,7 +211,7 @@ fn Draft.fill_ids(edit self, place: Place) {
 fn Draft.is_due_with_keys(self, column: Column) -> Bool {
   if @schema.is_tied(column.table, column.field)
       or @schema.carries_tie(column.table, column.field) {
-    return @keys.has(column)
+    return @outline.keys.has(column)
   }
 
   field = @schema.field(column)
@@ -413,7 +410,9 @@ fn Draft.create_stand_in(edit self, need: Need) -> Place fails Stuck | Rethink {
   if @schema.has_tied_field(key.table) { @tie_stand_in(need, parent) }
   @fill_ids(parent)
   for other in @to_invent(parent) {
-    if @keys.has(Column { table: key.table, field: other.name }) { @give_key(parent, other) }
+    if @outline.keys.has(Column { table: key.table, field: other.name }) {
+      @give_key(parent, other)
+    }
   }
 
   @give_key(parent, @schema.field(key))

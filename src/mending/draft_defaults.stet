@@ -11,7 +11,7 @@ data Rethink { target: Target, standing: Standing }
 
 // Counts a named default among the keys that references want, and keeps a withheld one's free.
 fn Draft.want_default(edit self, column: Column, edit wanted: Map<Text, Value>) {
-  Default { key, value, identity, .. } = copy @defaults.get(column) else return
+  Default { key, value, identity, .. } = copy @outline.defaults.get(column) else return
   standing = @standings.get((key, identity)) else return
   if @sheets[key.table].is_used(key.field, identity) { return }
   @sheets[key.table].reserve(key.field, identity)
@@ -23,7 +23,7 @@ type Holder = nobody | only_marked | unmarked
 
 // This comes before any key is invented or copied, since neither settles which record is meant.
 fn Draft.find_holders(edit self) {
-  for column, default in @defaults {
+  for column, default in @outline.defaults {
     field = @schema.field(default.key)
     records = @sheets[default.key.table].records
     holders = records.filter(parent => parent.identity(field) == default.identity)
@@ -49,29 +49,16 @@ fn Draft.is_default_parent(self, place: Place) -> Bool {
 // Gives a record its defaults before another choice can get in the way. A tied one has to wait, as
 // a value of the person's may yet arrive.
 fn Draft.take_defaults(edit self, child: Place) {
-  if @defaults.is_empty() { return }
+  if @outline.defaults.is_empty() { return }
   for field in @missing(child) {
     if field.parent is none or field.default is none or @is_tied(child, field) { continue }
     if not @must_wait(child, field) { _ = @take_default(@need(child, field)) }
   }
 }
 
-// The references that are tied, where they or ones that they may come to be tied to have a default.
-fn with_tied_defaults(schema: Schema) -> Set<Column> {
-  var columns = Set<Column>()
-  for default in schema.defaults() {
-    column = default.column
-    if schema.is_tied(column.table, column.field) and not columns.has(column) {
-      columns.extend(schema.tied_with(column))
-    }
-  }
-
-  columns
-}
-
 // The defaults that might do for references that get one value, in the schema's order.
 fn Draft.defaults_for(self, group: [Cell], above: [Column] = []) -> List<Default> {
-  @defaults.values().filter(default => {
+  @outline.defaults.values().filter(default => {
     (above.has(default.column) or group.any(cell => cell.column() == default.column))
       and match @holders[default.column] {
         :nobody => not @standings.has(default.target())
@@ -84,7 +71,7 @@ fn Draft.defaults_for(self, group: [Cell], above: [Column] = []) -> List<Default
 // Returns whether the reference was added. It isn't if it has no default, or if that gives way.
 // `above` are columns that it's about to be tied to.
 fn Draft.take_default(edit self, need: Need, above: [Column] = []) -> Bool {
-  if @defaults.is_empty() { return false }
+  if @outline.defaults.is_empty() { return false }
   for default in @defaults_for(@ties.group(need.cell()), above) {
     if not @has_room(need, default.value) { continue }
     if @holders[default.column] == :nobody {
@@ -112,7 +99,7 @@ fn Draft.check_standings(self) fails Rethink {
     if standing == :named and not taken.has(target) { fail Rethink { target, standing: :withheld } }
   }
 
-  for column, default in @defaults {
+  for column, default in @outline.defaults {
     target = default.target()
     if @holders[column] == :nobody and taken.has(target) and not @standings.has(target) {
       fail Rethink { target, standing: :named }
@@ -124,7 +111,7 @@ fn Draft.check_standings(self) fails Rethink {
 // them. A parent that only takes its own default isn't needed.
 fn Draft.taken_targets(self) -> Set<Target> {
   var unreached = Map<Target, Place>(), taken = Set<Target>()
-  for key in @keys {
+  for key in @outline.keys {
     records = @sheets[key.table].records
     for index in @written[key.table].size..records.size {
       identity = records[index].identity(@schema.field(key)) else continue
@@ -138,7 +125,7 @@ fn Draft.taken_targets(self) -> Set<Target> {
       key = field.parent else continue
       identity = @record(place).identity(field) else continue
       if unreached.swap_remove((key, identity)) is some(parent) { ahead.push(parent) }
-      default = @defaults.get(Column { table: place.table, field: name }) else continue
+      default = @outline.defaults.get(Column { table: place.table, field: name }) else continue
       if identity == default.identity and not @ties.is_written(place, name) {
         taken.add(default.target())
       }

@@ -18,9 +18,10 @@ Cost is Ordered
 
 // Returns the records with all that they lack.
 pub fn complete(schema: Schema, written: Tables) -> Tables fails Stuck | InDoubt | Clash {
-  var best = with_standings(schema, written, Tactics {})
+  outline = Outline(schema, written)
+  var best = with_standings(outline, Tactics {})
   if best.at_stake.is_empty() { return best.tables }
-  if with_all_ahead(schema, written, best) is some(again) {
+  if with_all_ahead(outline, best) is some(again) {
     if again.cost < best.cost { return again.tables }
     if again.cost == best.cost { return best.tables }
   }
@@ -30,7 +31,7 @@ pub fn complete(schema: Schema, written: Tables) -> Tables fails Stuck | InDoubt
   while left.keys().first() is some(column) {
     tied = Set.of(schema.tied_with(column))
     left.remove_all(tied)
-    again = with_ahead(schema, written, best.tactics, tied) else continue
+    again = with_ahead(outline, best.tactics, tied) else continue
     if again.cost < best.cost { best = again }
   }
 
@@ -38,19 +39,14 @@ pub fn complete(schema: Schema, written: Tables) -> Tables fails Stuck | InDoubt
 }
 
 // Lets all that are at stake go ahead, and then any others that this puts at stake.
-fn with_all_ahead(schema: Schema, written: Tables, earlier: Completion) -> Completion? {
-  again = try with_ahead(schema, written, earlier.tactics, earlier.at_stake)
-  with_all_ahead(schema, written, again) else again
+fn with_all_ahead(outline: Outline, earlier: Completion) -> Completion? {
+  again = try with_ahead(outline, earlier.tactics, earlier.at_stake)
+  with_all_ahead(outline, again) else again
 }
 
 // Returns none if these go ahead already, or if the file would be refused, which no default is
 // worth.
-fn with_ahead(
-  schema: Schema,
-  written: Tables,
-  earlier: Tactics,
-  columns: Set<Column>,
-) -> Completion? {
+fn with_ahead(outline: Outline, earlier: Tactics, columns: Set<Column>) -> Completion? {
   if earlier.ahead.has_all(columns) { return none }
   tactics = Tactics {
     ..earlier,
@@ -59,14 +55,14 @@ fn with_ahead(
     learns: true,
   }
 
-  with_standings(schema, written, tactics) catch _ { return none }
+  with_standings(outline, tactics) catch _ { return none }
 }
 
 fn Draft.completion(self) -> Completion {
   withheld = @standings.count((_, standing) => standing == :withheld)
   var completion = Completion { tables: Tables(), tactics: @tactics, cost: Cost { withheld } }
   for name, sheet in @sheets { completion.tables[name] = sheet.records }
-  for column in @columns {
+  for column in @outline.columns {
     losers = @losers(column)
     if losers.is_empty() { continue }
     for index in losers {
@@ -108,7 +104,7 @@ fn Draft.losers(self, column: Column) -> List<Size> {
 
 // The defaults that these columns have, in the schema's order.
 fn Draft.defaults_among(self, columns: [Column]) -> List<(Column, Value)> {
-  @columns
+  @outline.columns
     .filter(column => columns.has(column))
     .filter_map(column => (column, try @schema.field(column).default))
 }
@@ -137,7 +133,7 @@ fn Draft.goes_ahead(self, place: Place, field: Field) -> Bool {
 // Where a default goes ahead, a parent that was created with its key chooses nothing until a record
 // has taken it, or it could get a tied value that none of them can have.
 fn Draft.hold_back_parents(edit self) {
-  for column, default in @defaults {
+  for column, default in @outline.defaults {
     parent = @default_parents.get(default.target()) else continue
     if @tactics.ahead.has(column) and @schema.has_tied_field(parent.table) {
       @held_back.add(parent)

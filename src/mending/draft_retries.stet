@@ -22,20 +22,18 @@ data Tactics {
 
 // The attempts at one file, and what those that were stuck suggest about other tactics.
 type Attempts {
-  schema: read Schema,
-  written: read Tables,
+  outline: read Outline,
   standings: read Standings,
   has_namers: Bool = false,   // whether any could close a circle on the record that named a parent
   has_steered: Bool = false,  // whether any passed over values to keep a default
   has_spare: Bool = false,    // whether a spare reference had to do with any since the last lesson
 }
 
-fn with_standings(schema: Schema, written: Tables, tactics: Tactics) -> Completion
-    fails Stuck | InDoubt | Clash {
+fn with_standings(outline: Outline, tactics: Tactics) -> Completion fails Stuck | InDoubt | Clash {
   // A default's parent is supplied first, but only the mending shows whether any record takes it.
   var standings = Standings()
   loop {
-    var attempts = Attempts { schema, written, standings }
+    var attempts = Attempts { outline, standings }
     return attempts.with_lessons(tactics) catch Rethink { target, standing } {
       // The others may have been named only for the sake of a parent that's now withheld.
       if standing == :withheld { standings.retain((_, earlier) => earlier == :withheld) }
@@ -79,15 +77,12 @@ fn Attempts.with_retries(edit self, first_tactics: Tactics) -> Completion
   var tactics = first_tactics
   loop {
     var draft = Draft {
-      schema: @schema,
-      written: @written,
+      schema: @outline.schema,
+      written: @outline.written,
+      outline: @outline,
       tactics,
-      columns: @schema.columns(),
-      keys: @schema.keys(),
-      ties: Ties(@schema, @written),
+      ties: Ties(@outline.schema, @outline.written),
       standings: @standings,
-      defaults: Map.of(@schema.defaults(), default => (default.column, default)),
-      with_tied_defaults: with_tied_defaults(@schema),
     }
 
     return draft.attempt(favored.map(stuck => stuck.place())) catch Stuck(stuck) {
@@ -146,7 +141,7 @@ fn Draft.has_spare(self, stuck: Stuck) -> Bool {
 
 // Whether the record is a stand-in, and some reference to its table shares a rule with a spare one.
 fn Draft.is_avoidable(self, place: Place) -> Bool {
-  @is_stand_in(place) and @columns.any(column => {
+  @is_stand_in(place) and @outline.columns.any(column => {
     field = @schema.field(column)
     field.parent?.table == place.table and @spares(column.table).any(spare => {
       spare != field and @schema.tables[column.table].has_rule_on_both(field, spare)

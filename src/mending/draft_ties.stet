@@ -67,7 +67,7 @@ fn Draft.link_groups(edit self, places: [Place]) -> Bool fails Stuck | Rethink {
     for field in @missing(place) {
       cell = Cell { place, field: field.name }
       if field.parent is none or not @is_tied(place, field) or tried.has(cell) { continue }
-      if @with_tied_defaults.has(cell.column()) { continue }
+      if @outline.with_tied_defaults.has(cell.column()) { continue }
       if @stage_of(place, field) == :carrying or @schema.tables[place.table].has_rule_on(field) {
         tried.extend(@ties.group(cell))
         if @link_if_sole(place, field) { has_added = true }
@@ -140,7 +140,7 @@ fn Draft.way_to_invent(self, group: [Cell]) -> (Field, invent.Start) {
     column = cell.column()
     (
       @schema.field(column).default is none,
-      @columns.find(column) else panic("it's in the schema"),
+      @outline.columns.find(column) else panic("it's in the schema"),
       cell.place.index,
     )
   }) else panic("a group has a member")
@@ -187,7 +187,7 @@ fn Draft.tie_stand_in(edit self, need: Need, parent: Place) fails Stuck {
 // If a key that has to do with a tie is missing, sole parents go first, as they may supply it.
 fn Draft.link_ahead_of_keys(edit self, places: [Place]) fails Stuck | Rethink {
   if @schema.ties.is_empty() { return }
-  for key in @keys {
+  for key in @outline.keys {
     field = @schema.field(key)
     if field.is_required
         and places.any(place => place.table == key.table and @lacks(place, field)) {
