@@ -1,5 +1,5 @@
 // Mends generated tables, and judges the order of the fields in the text that comes out.
-import ./mending/draft
+import ./mending/retries
 import ./layout
 import ./samples { one_table }
 
@@ -34,7 +34,7 @@ fn mend_rows(rows: [Text], optional: Name) -> (List<List<Text>>, List<List<Text>
   file = fixture.parse(text, schema)
   var tables = copy file.tables
   tables["t"].push(Record { cells: Map() })
-  mended = fixture.parse(layout.write(text, schema, file, draft.complete(schema, tables)), schema)
+  mended = fixture.parse(layout.write(text, schema, file, retries.complete(schema, tables)), schema)
   (names_of(file.tables["t"]), names_of(mended.tables["t"]))
 }
 

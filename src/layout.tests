@@ -1,9 +1,9 @@
-import ./mending/draft
+import ./mending/retries
 import ./samples { accounts_source, one_table, shop, valid }
 
 fn mended(schema: Schema, text: Str) -> Text {
   file = fixture.parse(text, schema)
-  write(text, schema, file, draft.complete(schema, file.tables))
+  write(text, schema, file, retries.complete(schema, file.tables))
 }
 
 const flags = `"a": {"type": "boolean"}, "b": {"type": "boolean"}, "c": {"type": "boolean"}`

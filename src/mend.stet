@@ -2,6 +2,7 @@
 import ./audit
 import ./change { Change }
 import ./mending/draft
+import ./mending/retries
 import ./fixture { Fixture, Tables, record_name }
 import ./flaws { Flaw }
 import ./layout
@@ -117,7 +118,7 @@ fn complete(schema: Schema, written: Tables) -> Tables fails Refusal {
   claim if fails { has_grounds_to_refuse(schema, written) }
   claim if succeeds { not refusal_audit.is_in_doubt(schema, written) }
 
-  tables = draft.complete(schema, written) catch e {
+  tables = retries.complete(schema, written) catch e {
     match e {
       draft.Stuck(stuck) => {
         if not refusal_audit.may_run_short(schema, written) { panic("there are enough values") }

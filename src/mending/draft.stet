@@ -6,12 +6,13 @@ import ./invent
 import ./outline { Outline }
 import ../schema { Column, Default, Field, Schema, Target, Tie }
 import ./sheet { Exhausted, Sheet, Situation }
+import ./tactics { Preference, Priority, ReferenceOrder, Tactics }
 import ./ties { Clash, Entry, Sheets, Ties }
 import ../values { Value }
 
 // A stand-in is a parent that's created for a reference that was missing. Each table has its
 // `given` records first, which are those that the person wrote or named, and then its stand-ins.
-type Draft {
+pub type Draft {
   schema: read Schema,
   written: read Tables,
   outline: read Outline,
@@ -31,11 +32,16 @@ type Draft {
   unfinished: [Deque<Place>; 3] = [Deque(), Deque(), Deque()],  // by the stage that they wait for
 }
 
+pub fn Draft.new(outline: Outline, standings: Standings, tactics: Tactics) -> Draft {
+  Outline { schema, written, .. } = outline
+  Draft { schema, written, outline, tactics, ties: Ties(schema, written), standings }
+}
+
 // A field of a record for which nothing could be found, so that the file can't be mended. For a
 // reference, `cause` is what was wrong with a new parent's ties.
 pub data Stuck { table: Text, index: Size, field: Text, cause: Clash? = none }
 
-fn Stuck.place(self) -> Place { Place { table: @table, index: @index } }
+pub fn Stuck.place(self) -> Place { Place { table: @table, index: @index } }
 
 pub fn Stuck.message(self, written: Tables) -> Text {
   record = @place().name(written)
@@ -55,7 +61,7 @@ pub fn InDoubt.message(self) -> Text {
 }
 
 // The last of `favored` gets the first choice of values.
-fn Draft.attempt(edit self, favored: [Place]) -> Completion
+pub fn Draft.attempt(edit self, favored: [Place]) -> Completion
     fails Stuck | InDoubt | Clash | Rethink {
   for name, table in @schema.tables {
     followed = @schema.ties.filter(tie => tie.key.table == name).map(tie => tie.key.field)
@@ -138,7 +144,7 @@ fn Draft.freedom(self, place: Place) -> Int {
 
 fn Draft.is_stand_in(self, place: Place) -> Bool { place.index >= @given[place.table] }
 
-fn Draft.count_open(self) -> Int {
+pub fn Draft.count_open(self) -> Int {
   @unmarked().filter(place => not @is_stand_in(place)).sum(place => @freedom(place))
 }
 
@@ -191,7 +197,7 @@ fn Draft.supply_named_parents(edit self, key: Column) {
     index = @sheets[key.table].push(Record { cells: Map.of_pairs([(key.field, value)]) })
 
     // A circle with a reference that's under no rule can end on a shared stand-in instead.
-    if @tactics.closes_on_namers and named_under_rule.get(identity) is some([child]) {
+    if @tactics.prefers(:closing_on_namers) and named_under_rule.get(identity) is some([child]) {
       @needed_by[Place { table: key.table, index }] = child
     }
   }
@@ -255,7 +261,9 @@ fn Draft.link_in_turn(edit self, place: Place, field: Field) fails Stuck | Rethi
 
 fn Draft.fill(edit self, place: Place, fields: [Field]) {
   has_steered = @sheets[place.table].fill(
-    place.index, fields, @tactics.heeds_defaults,
+    place.index,
+    fields,
+    @tactics.prefers(:inventing_around_defaults),
   ) catch Exhausted { field } {
     fail Stuck { table: place.table, index: place.index, field }
   }

@@ -1,4 +1,5 @@
 import tasks
+import ./retries { complete }
 import ../samples { accounts_source, address_book, one_table, outcome, shop, valid }
 
 // Returns the completed records in short, as in "t: a=1 b=2, a=2 b=2", or why that failed.

@@ -3,11 +3,11 @@ part of draft
 
 // What's been learned of a default whose key no record had. A named one gets its parent, as a
 // record was about to take it. A withheld one gets none, and no record is given its key.
-type Standing = named | withheld
-type Standings = Map<Target, Standing>
+pub type Standing = named | withheld
+pub type Standings = Map<Target, Standing>
 
 // The mending has to begin again, knowing this.
-data Rethink { target: Target, standing: Standing }
+pub data Rethink { target: Target, standing: Standing }
 
 // Counts a named default among the keys that references want, and keeps a withheld one's free.
 fn Draft.want_default(edit self, column: Column, edit wanted: Map<Text, Value>) {

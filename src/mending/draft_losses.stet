@@ -4,59 +4,17 @@ part of draft
 
 // The records with all that they lack. `at_stake` has the columns whose defaults might have done
 // better by going ahead.
-data Completion { tables: Tables, tactics: Tactics, cost: Cost, at_stake: Set<Column> = Set() }
+pub data Completion { tables: Tables, tactics: Tactics, cost: Cost, at_stake: Set<Column> = Set() }
 
 // How many defaults were lost. An earlier count outweighs the later ones.
-data Cost {
+pub data Cost {
   of_written: Int = 0,
   withheld: Int,  // those that no record could take, though one was about to
   of_created: Int = 0,
   of_default_parents: Int = 0,  // these matter least, as they're there to suit the others
 }
 
-Cost is Ordered
-
-// Returns the records with all that they lack.
-pub fn complete(schema: Schema, written: Tables) -> Tables fails Stuck | InDoubt | Clash {
-  outline = Outline(schema, written)
-  var best = with_standings(outline, Tactics {})
-  if best.at_stake.is_empty() { return best.tables }
-  if with_all_ahead(outline, best) is some(again) {
-    if again.cost < best.cost { return again.tables }
-    if again.cost == best.cost { return best.tables }
-  }
-
-  // One default that does harm by going ahead mustn't spoil it for the others.
-  var left = copy best.at_stake
-  while left.keys().first() is some(column) {
-    tied = Set.of(schema.tied_with(column))
-    left.remove_all(tied)
-    again = with_ahead(outline, best.tactics, tied) else continue
-    if again.cost < best.cost { best = again }
-  }
-
-  best.tables
-}
-
-// Lets all that are at stake go ahead, and then any others that this puts at stake.
-fn with_all_ahead(outline: Outline, earlier: Completion) -> Completion? {
-  again = try with_ahead(outline, earlier.tactics, earlier.at_stake)
-  with_all_ahead(outline, again) else again
-}
-
-// Returns none if these go ahead already, or if the file would be refused, which no default is
-// worth.
-fn with_ahead(outline: Outline, earlier: Tactics, columns: Set<Column>) -> Completion? {
-  if earlier.ahead.has_all(columns) { return none }
-  tactics = Tactics {
-    ..earlier,
-    ahead: earlier.ahead.union(columns),
-    heeds_defaults: true,
-    learns: true,
-  }
-
-  with_standings(outline, tactics) catch _ { return none }
-}
+pub Cost is Ordered
 
 fn Draft.completion(self) -> Completion {
   withheld = @standings.count((_, standing) => standing == :withheld)
@@ -127,7 +85,7 @@ fn Draft.at_stake_with(self, column: Column) -> List<Column> {
 }
 
 fn Draft.goes_ahead(self, place: Place, field: Field) -> Bool {
-  @tactics.ahead.has(Column { table: place.table, field: field.name })
+  @tactics.priority.columns.has(Column { table: place.table, field: field.name })
 }
 
 // Where a default goes ahead, a parent that was created with its key chooses nothing until a record
@@ -135,7 +93,7 @@ fn Draft.goes_ahead(self, place: Place, field: Field) -> Bool {
 fn Draft.hold_back_parents(edit self) {
   for column, default in @outline.defaults {
     parent = @default_parents.get(default.target()) else continue
-    if @tactics.ahead.has(column) and @schema.has_tied_field(parent.table) {
+    if @tactics.priority.columns.has(column) and @schema.has_tied_field(parent.table) {
       @held_back.add(parent)
     }
   }
@@ -147,7 +105,7 @@ fn Draft.release(edit self, parent: Place) {
 
 // Whether the record may have missed the early choices, which are made for all the others at once.
 fn Draft.is_latecomer(self, place: Place) -> Bool {
-  @is_stand_in(place) or (not @tactics.ahead.is_empty() and @is_default_parent(place))
+  @is_stand_in(place) or (not @tactics.priority.columns.is_empty() and @is_default_parent(place))
 }
 
 // Gives these records their defaults, and returns those that aren't held back. Each default that's
@@ -163,7 +121,7 @@ fn Draft.take_all_defaults(edit self, places: [Place]) -> List<Place> fails Stuc
 
 // Gives a record the defaults that needn't wait, before values are invented for any other.
 fn Draft.insist_early(edit self, place: Place) fails Stuck | Rethink {
-  if not @tactics.insists_early or @tactics.ahead.is_empty() { return }
+  if not @tactics.priority.is_over_other_records or @tactics.priority.columns.is_empty() { return }
   table = @schema.tables[place.table]
   rivals = @missing(place).filter(field => field.parent is not none and field.default is not none)
   @insist(place, @to_invent(place).filter(field => {
@@ -177,7 +135,7 @@ fn Draft.insist_early(edit self, place: Place) fails Stuck | Rethink {
 // so too the records that are to get the same value. One that has to do with a tie waits for as
 // long as it can.
 fn Draft.insist_before(edit self, place: Place, next: Field) fails Stuck | Rethink {
-  if @tactics.ahead.is_empty() { return }
+  if @tactics.priority.columns.is_empty() { return }
   for cell in @ties.group(Cell { place, field: next.name }) {
     table = @schema.tables[cell.place.table]
     ties = @schema.ties_through(table.name, cell.field)
@@ -268,7 +226,7 @@ fn Draft.try_defaults(edit self, cell: Cell, above: [Column]) -> Bool fails Stuc
 }
 
 // A record's claim to have its defaults ahead of its other values.
-data Demand { index: Size, situation: Situation }
+pub data Demand { index: Size, situation: Situation }
 
 // Returns none if the record lacks no default that goes ahead, or has had to drop its demand.
 fn Draft.demand(self, place: Place) -> Demand? {
@@ -286,21 +244,22 @@ const max_redone = 50_000
 // Where one record had to drop its demand, so do later ones in the same situation.
 fn Draft.has_dropped(self, demand: Demand) -> Bool {
   table = demand.situation.table
-  count = @tactics.dropped.count(other => other.situation.table == table)
+  count = @tactics.priority.denied.count(other => other.situation.table == table)
   count * @sheets[table].records.size >= max_redone
-    or @tactics.dropped.any(
+    or @tactics.priority.denied.any(
       other => other.index <= demand.index and other.situation == demand.situation
     )
 }
 
-// Returns tactics that demand less, if a default that went ahead may be why this field is stuck.
-fn Draft.relent(self, stuck: Stuck) -> Tactics? {
+// Returns a priority that demands less, if a default that went ahead may be why this field is
+// stuck.
+fn Draft.relent(self, stuck: Stuck) -> Priority? {
   for place in @involved(stuck) {
     if @demands.get(place) is some(demand) {
-      return Tactics { ..@tactics, dropped: @tactics.dropped + [demand] }
+      return Priority { ..@tactics.priority, denied: @tactics.priority.denied + [demand] }
     }
   }
 
-  if @demands.is_empty() or not @tactics.insists_early { return none }
-  Tactics { ..@tactics, insists_early: false }
+  if @demands.is_empty() or not @tactics.priority.is_over_other_records { return none }
+  Priority { ..@tactics.priority, is_over_other_records: false }
 }
