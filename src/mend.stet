@@ -1,7 +1,7 @@
 // Mends the text of one fixture file.
 import ./audit
 import ./change { Change }
-import ./mending/draft
+import ./mending/attempt
 import ./mending/retries
 import ./fixture { Fixture, Tables, record_name }
 import ./flaws { Flaw }
@@ -120,11 +120,11 @@ fn complete(schema: Schema, written: Tables) -> Tables fails Refusal {
 
   tables = retries.complete(schema, written) catch e {
     match e {
-      draft.Stuck(stuck) => {
+      attempt.Stuck(stuck) => {
         if not refusal_audit.may_run_short(schema, written) { panic("there are enough values") }
         fail Refusal { reason: stuck.message(written) }
       }
-      draft.InDoubt(doubt) => {
+      attempt.InDoubt(doubt) => {
         if not refusal_audit.may_be_in_doubt(schema, written) { panic("no reference is in doubt") }
         fail Refusal { reason: doubt.message() }
       }

@@ -1,5 +1,5 @@
 // Gives references their defaults.
-part of draft
+part of attempt
 
 // What's been learned of a default whose key no record had. A named one gets its parent, as a
 // record was about to take it. A withheld one gets none, and no record is given its key.
@@ -10,7 +10,7 @@ pub type Standings = Map<Target, Standing>
 pub data Rethink { target: Target, standing: Standing }
 
 // Counts a named default among the keys that references want, and keeps a withheld one's free.
-fn Draft.want_default(edit self, column: Column, edit wanted: Map<Text, Value>) {
+fn Attempt.want_default(edit self, column: Column, edit wanted: Map<Text, Value>) {
   Default { key, value, identity, .. } = copy @outline.defaults.get(column) else return
   standing = @standings.get((key, identity)) else return
   if @sheets[key.table].is_used(key.field, identity) { return }
@@ -22,7 +22,7 @@ fn Draft.want_default(edit self, column: Column, edit wanted: Map<Text, Value>) 
 type Holder = nobody | only_marked | unmarked
 
 // This comes before any key is invented or copied, since neither settles which record is meant.
-fn Draft.find_holders(edit self) {
+fn Attempt.find_holders(edit self) {
   for column, default in @outline.defaults {
     field = @schema.field(default.key)
     records = @sheets[default.key.table].records
@@ -42,13 +42,13 @@ fn Draft.find_holders(edit self) {
   }
 }
 
-fn Draft.is_default_parent(self, place: Place) -> Bool {
+fn Attempt.is_default_parent(self, place: Place) -> Bool {
   @default_parents.any((_, parent) => parent == place)
 }
 
 // Gives a record its defaults before another choice can get in the way. A tied one has to wait, as
 // a value of the person's may yet arrive.
-fn Draft.take_defaults(edit self, child: Place) {
+fn Attempt.take_defaults(edit self, child: Place) {
   if @outline.defaults.is_empty() { return }
   for field in @missing(child) {
     if field.parent is none or field.default is none or @is_tied(child, field) { continue }
@@ -57,7 +57,7 @@ fn Draft.take_defaults(edit self, child: Place) {
 }
 
 // The defaults that might do for references that get one value, in the schema's order.
-fn Draft.defaults_for(self, group: [Cell], above: [Column] = []) -> List<Default> {
+fn Attempt.defaults_for(self, group: [Cell], above: [Column] = []) -> List<Default> {
   @outline.defaults.values().filter(default => {
     (above.has(default.column) or group.any(cell => cell.column() == default.column))
       and match @holders[default.column] {
@@ -70,7 +70,7 @@ fn Draft.defaults_for(self, group: [Cell], above: [Column] = []) -> List<Default
 
 // Returns whether the reference was added. It isn't if it has no default, or if that gives way.
 // `above` are columns that it's about to be tied to.
-fn Draft.take_default(edit self, need: Need, above: [Column] = []) -> Bool {
+fn Attempt.take_default(edit self, need: Need, above: [Column] = []) -> Bool {
   if @outline.defaults.is_empty() { return false }
   for default in @defaults_for(@ties.group(need.cell()), above) {
     if not @has_room(need, default.value) { continue }
@@ -92,7 +92,7 @@ fn Draft.take_default(edit self, need: Need, above: [Column] = []) -> Bool {
 // Checks that the defaults that were named are just those that needed it. One may have given way
 // to a tie with its parent, or that parent may have changed which records are created. And a tied
 // reference may have copied an invented key that happens to be its default.
-fn Draft.check_standings(self) fails Rethink {
+fn Attempt.check_standings(self) fails Rethink {
   if @standings.is_empty() and not @holders.any((_, holder) => holder == :nobody) { return }
   taken = @taken_targets()
   for target, standing in @standings {
@@ -109,7 +109,7 @@ fn Draft.check_standings(self) fails Rethink {
 
 // The defaults that were added to the person's records, or to those that references lead to from
 // them. A parent that only takes its own default isn't needed.
-fn Draft.taken_targets(self) -> Set<Target> {
+fn Attempt.taken_targets(self) -> Set<Target> {
   var unreached = Map<Target, Place>(), taken = Set<Target>()
   for key in @outline.keys {
     records = @sheets[key.table].records

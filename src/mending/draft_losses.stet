@@ -1,6 +1,6 @@
 // Wins back the defaults that were lost to invented values. Only the mending shows which are lost,
 // so it's then done again with those going ahead, and a file that loses none is mended just once.
-part of draft
+part of attempt
 
 // The records with all that they lack. `at_stake` has the columns whose defaults might have done
 // better by going ahead.
@@ -16,7 +16,7 @@ pub data Cost {
 
 pub Cost is Ordered
 
-fn Draft.completion(self) -> Completion {
+fn Attempt.completion(self) -> Completion {
   withheld = @standings.count((_, standing) => standing == :withheld)
   var completion = Completion { tables: Tables(), tactics: @tactics, cost: Cost { withheld } }
   for name, sheet in @sheets { completion.tables[name] = sheet.records }
@@ -41,7 +41,7 @@ fn Draft.completion(self) -> Completion {
 
 // The records that lacked this field and got no copy, each once for every default that it missed.
 // Those are the field's own and its parents', unless one that's earlier in the schema was taken.
-fn Draft.losers(self, column: Column) -> List<Size> {
+fn Attempt.losers(self, column: Column) -> List<Size> {
   field = @schema.field(column)
   nearby = [column] + @schema.ties.filter(tie => tie.child == column).map(tie => tie.parent)
   if nearby.all(near => @schema.field(near).default is none) { return [] }
@@ -61,7 +61,7 @@ fn Draft.losers(self, column: Column) -> List<Size> {
 }
 
 // The defaults that these columns have, in the schema's order.
-fn Draft.defaults_among(self, columns: [Column]) -> List<(Column, Value)> {
+fn Attempt.defaults_among(self, columns: [Column]) -> List<(Column, Value)> {
   @outline.columns
     .filter(column => columns.has(column))
     .filter_map(column => (column, try @schema.field(column).default))
@@ -70,7 +70,7 @@ fn Draft.defaults_among(self, columns: [Column]) -> List<(Column, Value)> {
 // The columns that should go ahead, now that this one has lost a default. There are none if only
 // the person's values can have been in the way. Otherwise they include the defaults that compete
 // with it, so that it doesn't win at their expense.
-fn Draft.at_stake_with(self, column: Column) -> List<Column> {
+fn Attempt.at_stake_with(self, column: Column) -> List<Column> {
   sheet = @sheets[column.table]
   field = @schema.field(column)
   paired = sheet.table.fields.values().filter(other => sheet.table.has_rule_on_both(field, other))
@@ -84,13 +84,13 @@ fn Draft.at_stake_with(self, column: Column) -> List<Column> {
   (rivals + [column]).flat_map(rival => @schema.tied_with(rival))
 }
 
-fn Draft.goes_ahead(self, place: Place, field: Field) -> Bool {
+fn Attempt.goes_ahead(self, place: Place, field: Field) -> Bool {
   @tactics.priority.columns.has(Column { table: place.table, field: field.name })
 }
 
 // Where a default goes ahead, a parent that was created with its key chooses nothing until a record
 // has taken it, or it could get a tied value that none of them can have.
-fn Draft.hold_back_parents(edit self) {
+fn Attempt.hold_back_parents(edit self) {
   for column, default in @outline.defaults {
     parent = @default_parents.get(default.target()) else continue
     if @tactics.priority.columns.has(column) and @schema.has_tied_field(parent.table) {
@@ -99,18 +99,18 @@ fn Draft.hold_back_parents(edit self) {
   }
 }
 
-fn Draft.release(edit self, parent: Place) {
+fn Attempt.release(edit self, parent: Place) {
   if @held_back.swap_remove(parent) { @postpone(parent, :untied) }
 }
 
 // Whether the record may have missed the early choices, which are made for all the others at once.
-fn Draft.is_latecomer(self, place: Place) -> Bool {
+fn Attempt.is_latecomer(self, place: Place) -> Bool {
   @is_stand_in(place) or (not @tactics.priority.columns.is_empty() and @is_default_parent(place))
 }
 
 // Gives these records their defaults, and returns those that aren't held back. Each default that's
 // taken may release one more.
-fn Draft.take_all_defaults(edit self, places: [Place]) -> List<Place> fails Stuck | Rethink {
+fn Attempt.take_all_defaults(edit self, places: [Place]) -> List<Place> fails Stuck | Rethink {
   loop {
     count = @held_back.size
     ready = places.filter(place => not @held_back.has(place))
@@ -120,7 +120,7 @@ fn Draft.take_all_defaults(edit self, places: [Place]) -> List<Place> fails Stuc
 }
 
 // Gives a record the defaults that needn't wait, before values are invented for any other.
-fn Draft.insist_early(edit self, place: Place) fails Stuck | Rethink {
+fn Attempt.insist_early(edit self, place: Place) fails Stuck | Rethink {
   if not @tactics.priority.is_over_other_records or @tactics.priority.columns.is_empty() { return }
   table = @schema.tables[place.table]
   rivals = @missing(place).filter(field => field.parent is not none and field.default is not none)
@@ -134,7 +134,7 @@ fn Draft.insist_early(edit self, place: Place) fails Stuck | Rethink {
 // Gives a record the defaults that it could lose by what's about to be chosen for this field, and
 // so too the records that are to get the same value. One that has to do with a tie waits for as
 // long as it can.
-fn Draft.insist_before(edit self, place: Place, next: Field) fails Stuck | Rethink {
+fn Attempt.insist_before(edit self, place: Place, next: Field) fails Stuck | Rethink {
   if @tactics.priority.columns.is_empty() { return }
   for cell in @ties.group(Cell { place, field: next.name }) {
     table = @schema.tables[cell.place.table]
@@ -150,7 +150,7 @@ fn Draft.insist_before(edit self, place: Place, next: Field) fails Stuck | Rethi
 }
 
 // Whether this field is a reference that will get a stand-in, unless it has a sole parent.
-fn Draft.leads_to_stand_in(self, place: Place, field: Field) -> Bool {
+fn Attempt.leads_to_stand_in(self, place: Place, field: Field) -> Bool {
   field.parent is some(key)
     and field.default is none
     and not @is_tied(place, field)
@@ -159,7 +159,7 @@ fn Draft.leads_to_stand_in(self, place: Place, field: Field) -> Bool {
 
 // Gives a record the defaults of those of these fields that go ahead, if there's room for them.
 // `coming` are the ties that are about to join it to a stand-in, whose defaults count too.
-fn Draft.insist(edit self, place: Place, fields: [Field], coming: [Tie] = [])
+fn Attempt.insist(edit self, place: Place, fields: [Field], coming: [Tie] = [])
     fails Stuck | Rethink {
   due = fields.filter(field => @goes_ahead(place, field))
   if due.is_empty() { return }
@@ -181,12 +181,12 @@ fn Draft.insist(edit self, place: Place, fields: [Field], coming: [Tie] = [])
 }
 
 // Where two defaults compete, they keep the order that they have when neither goes ahead.
-fn Draft.rank(self, place: Place, field: Field) -> Int {
+fn Attempt.rank(self, place: Place, field: Field) -> Int {
   if @is_tied(place, field) { 1 } else if field.parent is none { 2 } else { 0 }
 }
 
 // One of the person's records isn't an invented value, so a default that waits for that still does.
-fn Draft.awaits_sole_parent(self, place: Place, field: Field) -> Bool {
+fn Attempt.awaits_sole_parent(self, place: Place, field: Field) -> Bool {
   table = @schema.tables[place.table]
   is_tied = @is_tied(place, field)
   (is_tied or field.parent is none) and @missing(place).any(other => {
@@ -197,13 +197,13 @@ fn Draft.awaits_sole_parent(self, place: Place, field: Field) -> Bool {
   })
 }
 
-fn Draft.has_sole_parent(self, place: Place, field: Field) -> Bool {
+fn Attempt.has_sole_parent(self, place: Place, field: Field) -> Bool {
   field.parent is not none and @sole_parent(@need(place, field)) is not none
 }
 
 // Gives a field the first default that will do, of its group's and those of the columns `above`.
 // Returns whether there was one.
-fn Draft.try_defaults(edit self, cell: Cell, above: [Column]) -> Bool fails Stuck | Rethink {
+fn Attempt.try_defaults(edit self, cell: Cell, above: [Column]) -> Bool fails Stuck | Rethink {
   place = cell.place
   field = copy @schema.field(cell.column())
   if field.parent is not none { return @take_default(@need(place, field), above) }
@@ -229,7 +229,7 @@ fn Draft.try_defaults(edit self, cell: Cell, above: [Column]) -> Bool fails Stuc
 pub data Demand { index: Size, situation: Situation }
 
 // Returns none if the record lacks no default that goes ahead, or has had to drop its demand.
-fn Draft.demand(self, place: Place) -> Demand? {
+fn Attempt.demand(self, place: Place) -> Demand? {
   missing = @missing(place)
   if not missing.any(field => @goes_ahead(place, field)) { return none }
   situation = @sheets[place.table].situation(@record(place), missing)
@@ -242,7 +242,7 @@ fn Draft.demand(self, place: Place) -> Demand? {
 const max_redone = 50_000
 
 // Where one record had to drop its demand, so do later ones in the same situation.
-fn Draft.has_dropped(self, demand: Demand) -> Bool {
+fn Attempt.has_dropped(self, demand: Demand) -> Bool {
   table = demand.situation.table
   count = @tactics.priority.denied.count(other => other.situation.table == table)
   count * @sheets[table].records.size >= max_redone
@@ -253,7 +253,7 @@ fn Draft.has_dropped(self, demand: Demand) -> Bool {
 
 // Returns a priority that demands less, if a default that went ahead may be why this field is
 // stuck.
-fn Draft.relent(self, stuck: Stuck) -> Priority? {
+fn Attempt.relent(self, stuck: Stuck) -> Priority? {
   for place in @involved(stuck) {
     if @demands.get(place) is some(demand) {
       return Priority { ..@tactics.priority, denied: @tactics.priority.denied + [demand] }

@@ -1,13 +1,13 @@
 // What an attempt that's stuck says about other tactics.
-part of draft
+part of attempt
 
 // The record that's stuck, and those that it was created for.
-fn Draft.involved(self, stuck: Stuck) -> List<Place> {
+fn Attempt.involved(self, stuck: Stuck) -> List<Place> {
   [stuck.place()] + @waiting_for(stuck.place())
 }
 
 // The preferences that may be why this field is stuck.
-pub fn Draft.suspects(self, stuck: Stuck) -> List<Preference> {
+pub fn Attempt.suspects(self, stuck: Stuck) -> List<Preference> {
   var suspects = List<Preference>()
   if @needed_by.any((parent, _) => not @is_stand_in(parent)) { suspects.push(:closing_on_namers) }
   if @has_steered { suspects.push(:inventing_around_defaults) }
@@ -16,7 +16,7 @@ pub fn Draft.suspects(self, stuck: Stuck) -> List<Preference> {
 }
 
 // Returns tactics that might get past this field, once the schema's order has been waived.
-pub fn Draft.corrected_tactics(self, stuck: Stuck) -> Tactics? {
+pub fn Attempt.corrected_tactics(self, stuck: Stuck) -> Tactics? {
   if @tactics.prefers(:schema_order) { return none }
   if @note_shortages(stuck) is some(order) { return Tactics { ..@tactics, order } }
 
@@ -30,7 +30,7 @@ pub fn Draft.corrected_tactics(self, stuck: Stuck) -> Tactics? {
 
 // A reference is spare if it's untied, carries no tie and shares a unique rule with another field.
 // A new parent for it keeps that rule whatever the others are, so it's best chosen after them.
-fn Draft.spares(self, name: Str) -> List<Field> {
+fn Attempt.spares(self, name: Str) -> List<Field> {
   table = @schema.tables[name]
   table.fields.values().filter(field => {
     field.parent is not none
@@ -41,12 +41,12 @@ fn Draft.spares(self, name: Str) -> List<Field> {
 }
 
 // Whether choosing a spare reference later might have kept this field from being stuck.
-fn Draft.has_spare(self, stuck: Stuck) -> Bool {
+fn Attempt.has_spare(self, stuck: Stuck) -> Bool {
   @involved(stuck).any(place => not @spares(place.table).is_empty() or @is_avoidable(place))
 }
 
 // Whether the record is a stand-in, and some reference to its table shares a rule with a spare one.
-fn Draft.is_avoidable(self, place: Place) -> Bool {
+fn Attempt.is_avoidable(self, place: Place) -> Bool {
   @is_stand_in(place) and @outline.columns.any(column => {
     field = @schema.field(column)
     field.parent?.table == place.table and @spares(column.table).any(spare => {
@@ -56,7 +56,7 @@ fn Draft.is_avoidable(self, place: Place) -> Bool {
 }
 
 // The stand-in that's nearest to the trouble goes first, and those that only needed it go last.
-fn Draft.note_shortages(self, stuck: Stuck) -> ReferenceOrder? {
+fn Attempt.note_shortages(self, stuck: Stuck) -> ReferenceOrder? {
   var shortages = @tactics.order.shortages
   for at, place in @involved(stuck).filter(place => @is_avoidable(place)) {
     if shortages.any(known => known.table == place.table) { continue }
@@ -71,14 +71,14 @@ fn Draft.note_shortages(self, stuck: Stuck) -> ReferenceOrder? {
 }
 
 // References to tables that run short are chosen first, starting with those that already have.
-fn Draft.urgency(self, field: Field) -> (Bool, Int) {
+fn Attempt.urgency(self, field: Field) -> (Bool, Int) {
   shortages = @tactics.order.shortages
   at = shortages.find_where(known => known.table == field.parent?.table)
     else return (true, shortages.size)
   (@sheets[shortages[at].table].records.size < shortages[at].index, at)
 }
 
-fn Draft.put_spares_last(self, stuck: Stuck) -> ReferenceOrder? {
+fn Attempt.put_spares_last(self, stuck: Stuck) -> ReferenceOrder? {
   var spares_last = @tactics.order.spares_last
   for place in @involved(stuck) {
     if not @spares(place.table).is_empty() { spares_last.add(place.table) }
@@ -92,6 +92,6 @@ fn Draft.put_spares_last(self, stuck: Stuck) -> ReferenceOrder? {
 }
 
 // Whether the reference waits until its record is finished, even for a default or a sole parent.
-fn Draft.goes_last(self, child: Place, field: Field) -> Bool {
+fn Attempt.goes_last(self, child: Place, field: Field) -> Bool {
   @tactics.order.spares_last.has(child.table) and @spares(child.table).has(field)
 }

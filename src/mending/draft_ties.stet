@@ -1,17 +1,17 @@
 // The choices that have to do with ties. They're put off for as long as a value of the person's
 // may yet arrive.
-part of draft
+part of attempt
 
 // What's chosen first: fields that aren't tied, then tied references that carry ties of their own,
 // and then the other tied fields.
 type Stage = untied | carrying | tied
 
-fn Draft.is_tied(self, place: Place, field: Field) -> Bool {
+fn Attempt.is_tied(self, place: Place, field: Field) -> Bool {
   @schema.is_tied(place.table, field.name)
 }
 
 // A field that a unique rule pairs with an open tied one waits with it, unless it carries a tie.
-fn Draft.stage_of(self, place: Place, field: Field) -> Stage {
+fn Attempt.stage_of(self, place: Place, field: Field) -> Stage {
   if not @schema.has_tied_field(place.table) { return :untied }
   carries_tie = @schema.carries_tie(place.table, field.name)
   if @is_tied(place, field) {
@@ -24,11 +24,11 @@ fn Draft.stage_of(self, place: Place, field: Field) -> Stage {
   if is_paired and not carries_tie { :tied } else { :untied }
 }
 
-fn Draft.postpone(edit self, place: Place, stage: Stage) {
+fn Attempt.postpone(edit self, place: Place, stage: Stage) {
   @unfinished[Int(stage)].push_back(place)
 }
 
-fn Draft.next_unfinished(edit self) -> (Place, Stage)? {
+fn Attempt.next_unfinished(edit self) -> (Place, Stage)? {
   for stage in Stage.all {
     if @unfinished[Int(stage)].pop_front() is some(place) { return (place, stage) }
   }
@@ -41,13 +41,13 @@ fn Draft.next_unfinished(edit self) -> (Place, Stage)? {
 
 // Takes the sole parents that have to do with ties. Each may bring a value that leaves another
 // sole.
-fn Draft.link_by_ties(edit self, places: [Place]) fails Stuck | Rethink {
+fn Attempt.link_by_ties(edit self, places: [Place]) fails Stuck | Rethink {
   tied_places = places.filter(place => @schema.has_tied_field(place.table))
   while @link_carriers(tied_places) or @link_groups(tied_places) {}
 }
 
 // These references carry ties and aren't tied themselves. Returns whether any was added.
-fn Draft.link_carriers(edit self, places: [Place]) -> Bool fails Stuck | Rethink {
+fn Attempt.link_carriers(edit self, places: [Place]) -> Bool fails Stuck | Rethink {
   var has_added = false
   for place in places {
     for field in @missing(place) {
@@ -61,7 +61,7 @@ fn Draft.link_carriers(edit self, places: [Place]) -> Bool fails Stuck | Rethink
 
 // A tied reference is taken this early only if it carries a tie, or if a unique rule could let an
 // invented value bar its parent, and never ahead of a default. Returns whether any was added.
-fn Draft.link_groups(edit self, places: [Place]) -> Bool fails Stuck | Rethink {
+fn Attempt.link_groups(edit self, places: [Place]) -> Bool fails Stuck | Rethink {
   var has_added = false, tried = Set<Cell>()
   for place in places {
     for field in @missing(place) {
@@ -79,7 +79,7 @@ fn Draft.link_groups(edit self, places: [Place]) -> Bool fails Stuck | Rethink {
 }
 
 // Gives a record what's due by this stage, and puts off the rest.
-fn Draft.advance(edit self, place: Place, stage: Stage) fails Stuck | Rethink {
+fn Attempt.advance(edit self, place: Place, stage: Stage) fails Stuck | Rethink {
   is_new = stage == :untied and @is_latecomer(place)
   if is_new { @take_defaults(place) }
   if stage == :tied or not @schema.has_tied_field(place.table) { return @finish(place) }
@@ -96,7 +96,7 @@ fn Draft.advance(edit self, place: Place, stage: Stage) fails Stuck | Rethink {
   if not open.is_empty() { @postpone(place, Stage.all[Int(stage) + 1]) }
 }
 
-fn Draft.link_up_to(edit self, place: Place, stage: Stage) fails Stuck | Rethink {
+fn Attempt.link_up_to(edit self, place: Place, stage: Stage) fails Stuck | Rethink {
   for field in @to_link(place).sorted_by(field => Int(@stage_of(place, field))) {
     if Int(@stage_of(place, field)) <= Int(stage) and not @goes_last(place, field) {
       @link_in_turn(place, field)
@@ -105,7 +105,7 @@ fn Draft.link_up_to(edit self, place: Place, stage: Stage) fails Stuck | Rethink
 }
 
 // Gives a record its references and its tied values.
-fn Draft.finish_tied(edit self, place: Place) fails Stuck | Rethink {
+fn Attempt.finish_tied(edit self, place: Place) fails Stuck | Rethink {
   @link_up_to(place, :tied)
   for field in @to_invent(place) {
     if not @is_tied(place, field) { continue }
@@ -115,7 +115,7 @@ fn Draft.finish_tied(edit self, place: Place) fails Stuck | Rethink {
 }
 
 // Invents one value for an open field and its group.
-fn Draft.settle(edit self, cell: Cell) fails Stuck {
+fn Attempt.settle(edit self, cell: Cell) fails Stuck {
   group = @ties.group(cell)
   (field, start) = @way_to_invent(group)
   var attempt = 0
@@ -135,7 +135,7 @@ fn Draft.settle(edit self, cell: Cell) fails Stuck {
 
 // A group's values are those of its first field in the schema that has a default, or else its
 // first.
-fn Draft.way_to_invent(self, group: [Cell]) -> (Field, invent.Start) {
+fn Attempt.way_to_invent(self, group: [Cell]) -> (Field, invent.Start) {
   lead = group.min_by(cell => {
     column = cell.column()
     (
@@ -149,21 +149,21 @@ fn Draft.way_to_invent(self, group: [Cell]) -> (Field, invent.Start) {
   (@schema.field(lead.column()), invent.Start { serial: lead.place.index + 1, highest })
 }
 
-fn Draft.is_free(self, cell: Cell, value: Value) -> Bool {
+fn Attempt.is_free(self, cell: Cell, value: Value) -> Bool {
   sheet = @sheets[cell.place.table]
   identity = @schema.field(cell.column()).kind.identity(value) else panic("no null is invented")
   not sheet.is_used(cell.field, identity) and not sheet.is_reserved(cell.field, identity)
 }
 
 // Whether all the ties can still hold if a reference gets this value.
-fn Draft.keeps_ties(self, need: Need, value: Value, counting: Counting) -> Bool {
+fn Attempt.keeps_ties(self, need: Need, value: Value, counting: Counting) -> Bool {
   if not @schema.has_tied_field(need.child.table) { return true }
   entry = Entry { value, source: need.cell(), is_invented: false }
   _ = @ties.try_value(@sheets, entry, counting) catch _ { return false }
   true
 }
 
-fn Draft.attach_tied(edit self, need: Need, entry: Entry) fails Stuck {
+fn Attempt.attach_tied(edit self, need: Need, entry: Entry) fails Stuck {
   // Ties may have given the reference a value while its new parent was getting a key.
   if @record(need.child).identity(need.field) is some(own) {
     if need.field.kind.identity(entry.value) == own { return }
@@ -175,7 +175,7 @@ fn Draft.attach_tied(edit self, need: Need, entry: Entry) fails Stuck {
 }
 
 // A stand-in copies its children's values before it gets its key, which may be one of them.
-fn Draft.tie_stand_in(edit self, need: Need, parent: Place) fails Stuck {
+fn Attempt.tie_stand_in(edit self, need: Need, parent: Place) fails Stuck {
   @ties.owe(Cell(need.key, parent.index))
   step = @ties.try_parent(@sheets, @ties.group(need.cell()), parent.index) catch clash {
     fail need.stuck(clash)
@@ -185,7 +185,7 @@ fn Draft.tie_stand_in(edit self, need: Need, parent: Place) fails Stuck {
 }
 
 // If a key that has to do with a tie is missing, sole parents go first, as they may supply it.
-fn Draft.link_ahead_of_keys(edit self, places: [Place]) fails Stuck | Rethink {
+fn Attempt.link_ahead_of_keys(edit self, places: [Place]) fails Stuck | Rethink {
   if @schema.ties.is_empty() { return }
   for key in @outline.keys {
     field = @schema.field(key)
@@ -201,12 +201,12 @@ fn Draft.link_ahead_of_keys(edit self, places: [Place]) fails Stuck | Rethink {
 }
 
 // Whether all the given records that a search for a parent would look at have their keys.
-fn Draft.can_look_up(self, key: Column) -> Bool {
+fn Attempt.can_look_up(self, key: Column) -> Bool {
   not @unkeyed.has(key) and (@schema.field(key).parent.map(above => @can_look_up(above)) else true)
 }
 
 // A key is copied from a parent if it can be, since a parent may be unable to copy an invented one.
-fn Draft.link_for_key(edit self, place: Place, key: Field) fails Stuck | Rethink {
+fn Attempt.link_for_key(edit self, place: Place, key: Field) fails Stuck | Rethink {
   for tie in @schema.ties {
     if tie.child.table != place.table or tie.child.field != key.name { continue }
     reference = @schema.reference_of(tie)
@@ -220,7 +220,7 @@ fn Draft.link_for_key(edit self, place: Place, key: Field) fails Stuck | Rethink
 }
 
 // Sharing a stand-in mustn't hand one of the person's records a value that's only another child's.
-fn Draft.stand_in_that_agrees(self, need: Need) -> Place? {
+fn Attempt.stand_in_that_agrees(self, need: Need) -> Place? {
   table = need.key.table
   group = @ties.group(need.cell())
   has_demand = @demands.has(need.child)
@@ -247,7 +247,7 @@ fn Draft.stand_in_that_agrees(self, need: Need) -> Place? {
 data Handover { identity: Text, from: Cell, to: Cell }
 
 // What would be handed over if these references led to this parent.
-fn Draft.handovers(self, references: [Cell], parent: Place) -> List<Handover> {
+fn Attempt.handovers(self, references: [Cell], parent: Place) -> List<Handover> {
   references.flat_map(reference => {
     @schema.ties_through(reference.place.table, reference.field).filter_map(tie => {
       own = Cell(tie.child, reference.place.index)
@@ -257,7 +257,7 @@ fn Draft.handovers(self, references: [Cell], parent: Place) -> List<Handover> {
   })
 }
 
-fn Draft.handover(self, from: Cell, to: Cell) -> Handover? {
+fn Attempt.handover(self, from: Cell, to: Cell) -> Handover? {
   field = @schema.field(to.column())
   if not field.is_required or not @lacks(to.place, field) or @ties.is_invented(from) { return none }
   Handover {
@@ -268,7 +268,7 @@ fn Draft.handover(self, from: Cell, to: Cell) -> Handover? {
 }
 
 // It is if only stand-ins get the value, or if the field would have got it anyway.
-fn Draft.is_harmless(self, handover: Handover) -> Bool {
+fn Attempt.is_harmless(self, handover: Handover) -> Bool {
   Handover { identity, from, to } = handover
   group = @ties.group(to)
   if group.all(cell => @is_stand_in(cell.place)) { return true }

@@ -14,7 +14,7 @@
 // retry, since InDoubt and Clash are faults in what was written.
 import ../fixture { Tables }
 import ../schema { Column, Schema }
-import ./draft { Completion, Draft, InDoubt, Rethink, Standings, Stuck }
+import ./attempt { Attempt, Completion, InDoubt, Rethink, Standings, Stuck }
 import ./outline { Outline }
 import ./tactics { Preference, Tactics }
 import ./ties { Clash }
@@ -118,18 +118,18 @@ fn retry(
 ) -> Completion fails Stuck | InDoubt | Clash | Rethink {
   var tactics = first, favored = List<Stuck>(), furthest: Setback? = none, retries = 0
   loop {
-    var draft = Draft(outline, standings, tactics)
-    return draft.attempt(favored.map(stuck => stuck.place())) catch Stuck(stuck) {
-      found = draft.suspects(stuck)
+    var attempt = Attempt(outline, standings, tactics)
+    return attempt.run(favored.map(stuck => stuck.place())) catch Stuck(stuck) {
+      found = attempt.suspects(stuck)
       suspects.ever.extend(found)
       suspects.since_correction.extend(found)
-      if draft.corrected_tactics(stuck) is some(corrected) {
+      if attempt.corrected_tactics(stuck) is some(corrected) {
         (tactics, favored, furthest) = (corrected, [], none)
         suspects.since_correction.clear()
         continue
       }
 
-      var setback = Setback { stuck, open: draft.count_open() }
+      var setback = Setback { stuck, open: attempt.count_open() }
       if furthest is some(earlier) and earlier.open <= setback.open {
         setback = earlier
         retries += 1

@@ -1,7 +1,7 @@
 // All that can differ between two attempts at a file in how they choose. retries.stet says when.
 import ../fixture { Place }
 import ../schema { Column }
-import ./draft { Demand }
+import ./attempt { Demand }
 
 // A way of choosing that suits most files, and is kept to for as long as it works.
 pub type Preference =

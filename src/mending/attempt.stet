@@ -12,7 +12,7 @@ import ../values { Value }
 
 // A stand-in is a parent that's created for a reference that was missing. Each table has its
 // `given` records first, which are those that the person wrote or named, and then its stand-ins.
-pub type Draft {
+pub type Attempt {
   schema: read Schema,
   written: read Tables,
   outline: read Outline,
@@ -32,9 +32,9 @@ pub type Draft {
   unfinished: [Deque<Place>; 3] = [Deque(), Deque(), Deque()],  // by the stage that they wait for
 }
 
-pub fn Draft.new(outline: Outline, standings: Standings, tactics: Tactics) -> Draft {
+pub fn Attempt.new(outline: Outline, standings: Standings, tactics: Tactics) -> Attempt {
   Outline { schema, written, .. } = outline
-  Draft { schema, written, outline, tactics, ties: Ties(schema, written), standings }
+  Attempt { schema, written, outline, tactics, ties: Ties(schema, written), standings }
 }
 
 // A field of a record for which nothing could be found, so that the file can't be mended. For a
@@ -61,7 +61,7 @@ pub fn InDoubt.message(self) -> Text {
 }
 
 // The last of `favored` gets the first choice of values.
-pub fn Draft.attempt(edit self, favored: [Place]) -> Completion
+pub fn Attempt.run(edit self, favored: [Place]) -> Completion
     fails Stuck | InDoubt | Clash | Rethink {
   for name, table in @schema.tables {
     followed = @schema.ties.filter(tie => tie.key.table == name).map(tie => tie.key.field)
@@ -109,9 +109,9 @@ pub fn Draft.attempt(edit self, favored: [Place]) -> Completion
   @completion()
 }
 
-fn Draft.record(self, place: Place) -> read Record { @sheets[place.table].records[place.index] }
+fn Attempt.record(self, place: Place) -> read Record { @sheets[place.table].records[place.index] }
 
-fn Draft.unmarked(self) -> List<Place> {
+fn Attempt.unmarked(self) -> List<Place> {
   var places = List<Place>()
   for table, sheet in @sheets {
     for index, record in sheet.records {
@@ -122,35 +122,35 @@ fn Draft.unmarked(self) -> List<Place> {
   places
 }
 
-fn Draft.missing(self, place: Place) -> List<Field> {
+fn Attempt.missing(self, place: Place) -> List<Field> {
   @schema.tables[place.table].fields.filter_map((name, field) => {
     if field.is_required and not @record(place).cells.has(name) { field } else { none }
   })
 }
 
-fn Draft.lacks(self, place: Place, field: Field) -> Bool {
+fn Attempt.lacks(self, place: Place, field: Field) -> Bool {
   not @record(place).cells.has(field.name)
 }
 
 // The missing fields that aren't references.
-fn Draft.to_invent(self, place: Place) -> List<Field> {
+fn Attempt.to_invent(self, place: Place) -> List<Field> {
   @missing(place).filter(field => field.parent is none)
 }
 
 // How many of the record's fields under a unique rule are still open.
-fn Draft.freedom(self, place: Place) -> Int {
+fn Attempt.freedom(self, place: Place) -> Int {
   @missing(place).count(field => @schema.tables[place.table].has_rule_on(field))
 }
 
-fn Draft.is_stand_in(self, place: Place) -> Bool { place.index >= @given[place.table] }
+fn Attempt.is_stand_in(self, place: Place) -> Bool { place.index >= @given[place.table] }
 
-pub fn Draft.count_open(self) -> Int {
+pub fn Attempt.count_open(self) -> Int {
   @unmarked().filter(place => not @is_stand_in(place)).sum(place => @freedom(place))
 }
 
 // Makes the references to this key resolve, where the records that have them aren't marked, and
 // so too the defaults that are known to be taken.
-fn Draft.supply_named_parents(edit self, key: Column) {
+fn Attempt.supply_named_parents(edit self, key: Column) {
   field = @schema.field(key)
   var wanted = Map<Text, Value>(), named_under_rule = Map<Text, List<Place>>()
   references = @outline.columns.filter(column => @schema.field(column).parent == key)
@@ -204,7 +204,7 @@ fn Draft.supply_named_parents(edit self, key: Column) {
 }
 
 // Invents the fields that are unique by themselves, apart from references and tied ones.
-fn Draft.fill_ids(edit self, place: Place) {
+fn Attempt.fill_ids(edit self, place: Place) {
   table = @schema.tables[place.table]
   @fill(
     place,
@@ -214,7 +214,7 @@ fn Draft.fill_ids(edit self, place: Place) {
 
 // A unique reference comes with the keys. A field that has to do with a tie does only if it's a
 // key.
-fn Draft.is_due_with_keys(self, column: Column) -> Bool {
+fn Attempt.is_due_with_keys(self, column: Column) -> Bool {
   if @schema.is_tied(column.table, column.field)
       or @schema.carries_tie(column.table, column.field) {
     return @outline.keys.has(column)
@@ -224,7 +224,7 @@ fn Draft.is_due_with_keys(self, column: Column) -> Bool {
   field.parent is not none and @schema.tables[column.table].is_unique(field)
 }
 
-fn Draft.give_key(edit self, place: Place, field: Field) fails Stuck | Rethink {
+fn Attempt.give_key(edit self, place: Place, field: Field) fails Stuck | Rethink {
   @link_for_key(place, field)
   if not @lacks(place, field) { return }
   if field.parent is not none {
@@ -236,7 +236,7 @@ fn Draft.give_key(edit self, place: Place, field: Field) fails Stuck | Rethink {
   }
 }
 
-fn Draft.finish(edit self, place: Place) {
+fn Attempt.finish(edit self, place: Place) {
   if @schema.has_tied_field(place.table) { @finish_tied(place) }
   for field in @to_link(place) { @link_in_turn(place, field) }
   @fill(place, @to_invent(place))
@@ -244,7 +244,7 @@ fn Draft.finish(edit self, place: Place) {
 
 // The missing references, in the order that they're chosen. Where defaults go ahead of invented
 // parents, those that need no invented one come before others that are as urgent.
-fn Draft.to_link(self, place: Place) -> List<Field> {
+fn Attempt.to_link(self, place: Place) -> List<Field> {
   references = @missing(place).filter(field => field.parent is not none)
   if references.size < 2 { return references }
   has_demand = @demand(place) is not none
@@ -254,12 +254,12 @@ fn Draft.to_link(self, place: Place) -> List<Field> {
 }
 
 // One reference may have brought another as a copy.
-fn Draft.link_in_turn(edit self, place: Place, field: Field) fails Stuck | Rethink {
+fn Attempt.link_in_turn(edit self, place: Place, field: Field) fails Stuck | Rethink {
   if @lacks(place, field) { @insist_before(place, field) }
   if @lacks(place, field) { @link(place, field) }
 }
 
-fn Draft.fill(edit self, place: Place, fields: [Field]) {
+fn Attempt.fill(edit self, place: Place, fields: [Field]) {
   has_steered = @sheets[place.table].fill(
     place.index,
     fields,
@@ -280,24 +280,24 @@ fn Need.stuck(self, cause: Clash? = none) -> Stuck {
   Stuck { table: @child.table, index: @child.index, field: @field.name, cause }
 }
 
-fn Draft.need(self, child: Place, field: Field) -> Need {
+fn Attempt.need(self, child: Place, field: Field) -> Need {
   key = field.parent else panic("only a reference needs a parent")
   Need { child, field, key, others: @to_invent(child) }
 }
 
 // Adds a reference that a record lacks.
-fn Draft.link(edit self, child: Place, field: Field) fails Stuck | Rethink {
+fn Attempt.link(edit self, child: Place, field: Field) fails Stuck | Rethink {
   need = @need(child, field)
   if @take_default(need) { return }
   parent = @sole_parent(need) else @parent_to_share(need) else @create_stand_in(need)
   @attach(need, parent)
 }
 
-fn Draft.attach(edit self, need: Need, parent: Place) fails Stuck {
+fn Attempt.attach(edit self, need: Need, parent: Place) fails Stuck {
   @put(need, @record(parent).cells[need.key.field], is_invented: @is_stand_in(parent))
 }
 
-fn Draft.put(edit self, need: Need, value: Value, is_invented: Bool) fails Stuck {
+fn Attempt.put(edit self, need: Need, value: Value, is_invented: Bool) fails Stuck {
   if @schema.has_tied_field(need.child.table) {
     return @attach_tied(need, Entry { value, source: need.cell(), is_invented })
   }
@@ -306,7 +306,7 @@ fn Draft.put(edit self, need: Need, value: Value, is_invented: Bool) fails Stuck
 }
 
 // Links a record to its sole parents before an invented value can get in the way.
-fn Draft.link_early(edit self, child: Place) {
+fn Attempt.link_early(edit self, child: Place) {
   for field in @missing(child) {
     if field.parent is none or not @schema.tables[child.table].has_rule_on(field) { continue }
     if @stage_of(child, field) == :untied { _ = @link_if_sole(child, field) }
@@ -315,7 +315,7 @@ fn Draft.link_early(edit self, child: Place) {
 
 // If a rule pairs a reference with an open field of few values, it has to wait, or the parent may
 // be overbooked.
-fn Draft.must_wait(self, child: Place, field: Field) -> Bool {
+fn Attempt.must_wait(self, child: Place, field: Field) -> Bool {
   table = @schema.tables[child.table]
   count = @sheets[child.table].records.size
   @goes_last(child, field) or @missing(child).any(other => {
@@ -324,7 +324,7 @@ fn Draft.must_wait(self, child: Place, field: Field) -> Bool {
 }
 
 // Returns whether the reference was added.
-fn Draft.link_if_sole(edit self, child: Place, field: Field) -> Bool {
+fn Attempt.link_if_sole(edit self, child: Place, field: Field) -> Bool {
   if @must_wait(child, field) or not @lacks(child, field) { return false }
   need = @need(child, field)
   if @take_default(need) { return true }
@@ -335,14 +335,14 @@ fn Draft.link_if_sole(edit self, child: Place, field: Field) -> Bool {
 }
 
 // Invented values are left out of the count, or they would decide which of the person's it is.
-fn Draft.sole_parent(self, need: Need) -> Place? {
+fn Attempt.sole_parent(self, need: Need) -> Place? {
   table = need.key.table
   parents = @sheets[table].records
   index = try the_only(@given[table], index => @suits(parents[index], need, :given_values))
   if @suits(parents[index], need) { Place { table, index } } else { none }
 }
 
-fn Draft.parent_to_share(self, need: Need) -> Place? {
+fn Attempt.parent_to_share(self, need: Need) -> Place? {
   table = need.key.table
 
   // Where unique references lead in a circle, new parents would need new parents for ever.
@@ -358,7 +358,7 @@ fn Draft.parent_to_share(self, need: Need) -> Place? {
   Place { table, index: given + shared }
 }
 
-fn Draft.suits(self, parent: Record, need: Need, counting: Counting = :all_values) -> Bool {
+fn Attempt.suits(self, parent: Record, need: Need, counting: Counting = :all_values) -> Bool {
   not parent.is_marked(@schema)
     and parent.cells.get(need.key.field) is some(value)
     and need.field.kind.accepts(value)
@@ -366,7 +366,7 @@ fn Draft.suits(self, parent: Record, need: Need, counting: Counting = :all_value
     and @keeps_ties(need, value, counting)
 }
 
-fn Draft.has_room(self, need: Need, value: Value, counting: Counting = :all_values) -> Bool {
+fn Attempt.has_room(self, need: Need, value: Value, counting: Counting = :all_values) -> Bool {
   @sheets[need.child.table].has_room_for(need.child.index, need.field, value, need.others, counting)
 }
 
@@ -392,14 +392,14 @@ fn the_only(count: Size, is_suitable: pure fn(Size) -> Bool) -> Size? {
 }
 
 // The record that a new parent was created for, the one that that was created for, and so on.
-fn Draft.waiting_for(self, parent: Place) -> List<Place> {
+fn Attempt.waiting_for(self, parent: Place) -> List<Place> {
   var waiting = List<Place>()
   while @needed_by.get(waiting.last() else parent) is some(place) { waiting.push(place) }
   waiting
 }
 
 // The stand-in gets its key at once, and the rest of its needs later.
-fn Draft.create_stand_in(edit self, need: Need) -> Place fails Stuck | Rethink {
+fn Attempt.create_stand_in(edit self, need: Need) -> Place fails Stuck | Rethink {
   Need { child, field, key, .. } = need
 
   // A circle of references that hasn't closed after going round twice is given up.
