@@ -2,6 +2,7 @@
 import ./audit
 import ./change { Change }
 import ./mending/attempt
+import ./mending/draft
 import ./mending/retries
 import ./fixture { Fixture, Tables, record_name }
 import ./flaws { Flaw }
@@ -120,7 +121,7 @@ fn complete(schema: Schema, written: Tables) -> Tables fails Refusal {
 
   tables = retries.complete(schema, written) catch e {
     match e {
-      attempt.Stuck(stuck) => {
+      draft.Stuck(stuck) => {
         if not refusal_audit.may_run_short(schema, written) { panic("there are enough values") }
         fail Refusal { reason: stuck.message(written) }
       }

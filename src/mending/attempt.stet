@@ -2,54 +2,32 @@
 part draft_defaults, draft_losses, draft_retries, draft_ties
 
 import ../fixture { Cell, Counting, Place, Record, Tables, key_of, record_name }
+import ./agenda { Stage }
+import ./draft { Draft, Need, Stuck }
 import ./invent
 import ./outline { Outline }
 import ../schema { Column, Default, Field, Schema, Target, Tie }
-import ./sheet { Exhausted, Sheet, Situation }
+import ./sheet { Situation }
 import ./tactics { Preference, Priority, ReferenceOrder, Tactics }
-import ./ties { Clash, Entry, Sheets, Ties }
+import ./ties { Clash }
 import ../values { Value }
 
-// A stand-in is a parent that's created for a reference that was missing. Each table has its
-// `given` records first, which are those that the person wrote or named, and then its stand-ins.
 pub type Attempt {
   schema: read Schema,
-  written: read Tables,
   outline: read Outline,
   tactics: Tactics,
+  pub readonly draft: Draft,
   has_steered: Bool = false,     // whether values were passed over to keep a default
   unkeyed: Set<Column> = Set(),  // the keys that a given record still lacks
-  ties: Ties,
   standings: read Standings,
   holders: Map<Column, Holder> = Map(),  // for each default
-  sheets: Sheets = Map(),
-  given: Map<Text, Size> = Map(),
-  needed_by: Map<Place, Place> = Map(),  // for a new parent, the record that it was created for
   demands: Map<Place, Demand> = Map(),  // those that were met
   barred: Set<Cell> = Set(),  // the fields that had no room for a default that goes ahead
   default_parents: Map<Target, Place> = Map(),  // the created records that have a default's key
-  held_back: Set<Place> = Set(),  // those of them that wait for a record to take it
-  unfinished: [Deque<Place>; 3] = [Deque(), Deque(), Deque()],  // by the stage that they wait for
 }
 
 pub fn Attempt.new(outline: Outline, standings: Standings, tactics: Tactics) -> Attempt {
-  Outline { schema, written, .. } = outline
-  Attempt { schema, written, outline, tactics, ties: Ties(schema, written), standings }
-}
-
-// A field of a record for which nothing could be found, so that the file can't be mended. For a
-// reference, `cause` is what was wrong with a new parent's ties.
-pub data Stuck { table: Text, index: Size, field: Text, cause: Clash? = none }
-
-pub fn Stuck.place(self) -> Place { Place { table: @table, index: @index } }
-
-pub fn Stuck.message(self, written: Tables) -> Text {
-  record = @place().name(written)
-  if @cause is some(clash) {
-    return "{record}: found no parent for {@field} ({clash.message(written)})"
-  }
-
-  "{record}: found no value for {@field} that keeps the unique rules"
+  Attempt { schema: outline.schema, outline, tactics, draft: Draft(outline), standings }
 }
 
 // A reference names `value`, which no parent has, and the written record at `keyless` may be meant.
@@ -63,30 +41,27 @@ pub fn InDoubt.message(self) -> Text {
 // The last of `favored` gets the first choice of values.
 pub fn Attempt.run(edit self, favored: [Place]) -> Completion
     fails Stuck | InDoubt | Clash | Rethink {
-  for name, table in @schema.tables {
-    followed = @schema.ties.filter(tie => tie.key.table == name).map(tie => tie.key.field)
-    @sheets[name] = Sheet(table, @written[name], followed)
-  }
-
   // A new parent's key may be a reference too, so the keys that lead furthest go first.
   for key in reverse @outline.by_depth {
     if @outline.keys.has(key) { @supply_named_parents(key) }
   }
 
-  for name, sheet in @sheets { @given[name] = sheet.records.size }
+  @draft.count_given()
   @find_holders()
   @hold_back_parents()
-  @ties.apply(@ties.try_copies(@sheets), edit @sheets)
+  @draft.copy_tied_values()
 
   // Every record gets its keys before anything looks for a parent by them.
-  places = @unmarked()
+  places = @draft.unmarked()
   for place in places { @fill_ids(place) }
   @link_ahead_of_keys(places)
   for column in @outline.by_depth {
     field = @schema.field(column)
     if not @is_due_with_keys(column) { continue }
     for place in places {
-      if place.table == column.table and @missing(place).has(field) { @give_key(place, field) }
+      if place.table == column.table and @draft.missing(place).has(field) {
+        @give_key(place, field)
+      }
     }
 
     _ = @unkeyed.swap_remove(column)
@@ -101,51 +76,12 @@ pub fn Attempt.run(edit self, favored: [Place]) -> Completion
   for place in ready { @link_early(place) }
 
   // Records with the least freedom go next, before others take the few values that suit them.
-  in_turn = ready.sorted_by(place => @freedom(place))
+  in_turn = ready.sorted_by(place => @draft.freedom(place))
   for place in ready { @insist_early(place) }
   for place in in_turn { @advance(place, :untied) }
-  while @next_unfinished() is some((place, stage)) { @advance(place, stage) }
+  while @draft.agenda.pop() is some((place, stage)) { @advance(place, stage) }
   @check_standings()
   @completion()
-}
-
-fn Attempt.record(self, place: Place) -> read Record { @sheets[place.table].records[place.index] }
-
-fn Attempt.unmarked(self) -> List<Place> {
-  var places = List<Place>()
-  for table, sheet in @sheets {
-    for index, record in sheet.records {
-      if not record.is_marked(@schema) { places.push(Place { table, index }) }
-    }
-  }
-
-  places
-}
-
-fn Attempt.missing(self, place: Place) -> List<Field> {
-  @schema.tables[place.table].fields.filter_map((name, field) => {
-    if field.is_required and not @record(place).cells.has(name) { field } else { none }
-  })
-}
-
-fn Attempt.lacks(self, place: Place, field: Field) -> Bool {
-  not @record(place).cells.has(field.name)
-}
-
-// The missing fields that aren't references.
-fn Attempt.to_invent(self, place: Place) -> List<Field> {
-  @missing(place).filter(field => field.parent is none)
-}
-
-// How many of the record's fields under a unique rule are still open.
-fn Attempt.freedom(self, place: Place) -> Int {
-  @missing(place).count(field => @schema.tables[place.table].has_rule_on(field))
-}
-
-fn Attempt.is_stand_in(self, place: Place) -> Bool { place.index >= @given[place.table] }
-
-pub fn Attempt.count_open(self) -> Int {
-  @unmarked().filter(place => not @is_stand_in(place)).sum(place => @freedom(place))
 }
 
 // Makes the references to this key resolve, where the records that have them aren't marked, and
@@ -156,16 +92,16 @@ fn Attempt.supply_named_parents(edit self, key: Column) {
   references = @outline.columns.filter(column => @schema.field(column).parent == key)
   for column in references {
     is_under_rule = @schema.tables[column.table].has_rule_on(@schema.field(column))
-    for index, record in copy @sheets[column.table].records {
+    for index, record in copy @draft.sheets[column.table].records {
       identity = record.identity(@schema.field(column)) else {
         if not record.cells.has(column.field) { @want_default(column, edit wanted) }
         continue
       }
 
-      if @sheets[key.table].is_used(key.field, identity) { continue }
+      if @draft.sheets[key.table].is_used(key.field, identity) { continue }
 
       // A test may rely on a marked record's reference leading nowhere.
-      @sheets[key.table].reserve(key.field, identity)
+      @draft.reserve(key, identity)
       value = record.cells[column.field]
       if record.is_marked(@schema) or not field.kind.accepts(value) { continue }
       if not wanted.has(identity) { wanted[identity] = value }
@@ -178,15 +114,16 @@ fn Attempt.supply_named_parents(edit self, key: Column) {
   // These are for records that have yet to be created.
   for column in references { @want_default(column, edit wanted) }
   if wanted.is_empty() { return }
-  keyless = @unmarked().filter(place => place.table == key.table and @missing(place).has(field))
+  keyless =
+    @draft.unmarked().filter(place => place.table == key.table and @draft.missing(place).has(field))
 
   // The others were created just now, for another key, so the person can't have meant them.
   // If they have tied fields, the children that name the two keys might not agree.
-  written = keyless.filter(place => place.index < @written[key.table].size)
+  written = keyless.filter(place => @draft.is_written(place))
   has_ties = @schema.has_tied_field(key.table)
   candidates = if written.is_empty() and not has_ties { keyless[..] } else { written[..] }
   if candidates is [parent] and wanted.values() is [value] {
-    return @sheets[key.table].add(parent.index, key.field, value, is_invented: false)
+    return @draft.add(parent, key.field, value, is_invented: false)
   }
 
   if written.first() is some(parent) {
@@ -194,12 +131,13 @@ fn Attempt.supply_named_parents(edit self, key: Column) {
   }
 
   for identity, value in wanted {
-    index = @sheets[key.table].push(Record { cells: Map.of_pairs([(key.field, value)]) })
-
     // A circle with a reference that's under no rule can end on a shared stand-in instead.
+    var namer: Place? = none
     if @tactics.prefers(:closing_on_namers) and named_under_rule.get(identity) is some([child]) {
-      @needed_by[Place { table: key.table, index }] = child
+      namer = child
     }
+
+    _ = @draft.create(key.table, Record { cells: Map.of_pairs([(key.field, value)]) }, namer)
   }
 }
 
@@ -208,7 +146,8 @@ fn Attempt.fill_ids(edit self, place: Place) {
   table = @schema.tables[place.table]
   @fill(
     place,
-    @to_invent(place).filter(field => table.is_unique(field) and not @is_tied(place, field)),
+    @draft.to_invent(place)
+      .filter(field => table.is_unique(field) and not @draft.is_tied(place, field)),
   )
 }
 
@@ -226,10 +165,10 @@ fn Attempt.is_due_with_keys(self, column: Column) -> Bool {
 
 fn Attempt.give_key(edit self, place: Place, field: Field) fails Stuck | Rethink {
   @link_for_key(place, field)
-  if not @lacks(place, field) { return }
+  if not @draft.lacks(place, field) { return }
   if field.parent is not none {
     @link(place, field)
-  } else if @is_tied(place, field) {
+  } else if @draft.is_tied(place, field) {
     @settle(Cell { place, field: field.name })
   } else {
     @fill(place, [field])
@@ -239,13 +178,13 @@ fn Attempt.give_key(edit self, place: Place, field: Field) fails Stuck | Rethink
 fn Attempt.finish(edit self, place: Place) {
   if @schema.has_tied_field(place.table) { @finish_tied(place) }
   for field in @to_link(place) { @link_in_turn(place, field) }
-  @fill(place, @to_invent(place))
+  @fill(place, @draft.to_invent(place))
 }
 
 // The missing references, in the order that they're chosen. Where defaults go ahead of invented
 // parents, those that need no invented one come before others that are as urgent.
 fn Attempt.to_link(self, place: Place) -> List<Field> {
-  references = @missing(place).filter(field => field.parent is not none)
+  references = @draft.missing(place).filter(field => field.parent is not none)
   if references.size < 2 { return references }
   has_demand = @demand(place) is not none
   references.sorted_by(field => {
@@ -255,59 +194,35 @@ fn Attempt.to_link(self, place: Place) -> List<Field> {
 
 // One reference may have brought another as a copy.
 fn Attempt.link_in_turn(edit self, place: Place, field: Field) fails Stuck | Rethink {
-  if @lacks(place, field) { @insist_before(place, field) }
-  if @lacks(place, field) { @link(place, field) }
+  if @draft.lacks(place, field) { @insist_before(place, field) }
+  if @draft.lacks(place, field) { @link(place, field) }
 }
 
 fn Attempt.fill(edit self, place: Place, fields: [Field]) {
-  has_steered = @sheets[place.table].fill(
-    place.index,
-    fields,
-    @tactics.prefers(:inventing_around_defaults),
-  ) catch Exhausted { field } {
-    fail Stuck { table: place.table, index: place.index, field }
+  if @draft.fill(place, fields, @tactics.prefers(:inventing_around_defaults)) {
+    @has_steered = true
   }
-
-  if has_steered { @has_steered = true }
-}
-
-// A reference that a record lacks. `others` are the fields that have yet to be invented for it.
-data Need { child: Place, field: Field, key: Column, others: List<Field> }
-
-fn Need.cell(self) -> Cell { Cell { place: @child, field: @field.name } }
-
-fn Need.stuck(self, cause: Clash? = none) -> Stuck {
-  Stuck { table: @child.table, index: @child.index, field: @field.name, cause }
-}
-
-fn Attempt.need(self, child: Place, field: Field) -> Need {
-  key = field.parent else panic("only a reference needs a parent")
-  Need { child, field, key, others: @to_invent(child) }
 }
 
 // Adds a reference that a record lacks.
 fn Attempt.link(edit self, child: Place, field: Field) fails Stuck | Rethink {
-  need = @need(child, field)
+  need = @draft.need(child, field)
   if @take_default(need) { return }
   parent = @sole_parent(need) else @parent_to_share(need) else @create_stand_in(need)
   @attach(need, parent)
 }
 
 fn Attempt.attach(edit self, need: Need, parent: Place) fails Stuck {
-  @put(need, @record(parent).cells[need.key.field], is_invented: @is_stand_in(parent))
-}
-
-fn Attempt.put(edit self, need: Need, value: Value, is_invented: Bool) fails Stuck {
-  if @schema.has_tied_field(need.child.table) {
-    return @attach_tied(need, Entry { value, source: need.cell(), is_invented })
-  }
-
-  @sheets[need.child.table].add(need.child.index, need.field.name, value, is_invented)
+  @draft.put(
+    need,
+    @draft.record(parent).cells[need.key.field],
+    is_invented: @draft.is_stand_in(parent),
+  )
 }
 
 // Links a record to its sole parents before an invented value can get in the way.
 fn Attempt.link_early(edit self, child: Place) {
-  for field in @missing(child) {
+  for field in @draft.missing(child) {
     if field.parent is none or not @schema.tables[child.table].has_rule_on(field) { continue }
     if @stage_of(child, field) == :untied { _ = @link_if_sole(child, field) }
   }
@@ -317,16 +232,16 @@ fn Attempt.link_early(edit self, child: Place) {
 // be overbooked.
 fn Attempt.must_wait(self, child: Place, field: Field) -> Bool {
   table = @schema.tables[child.table]
-  count = @sheets[child.table].records.size
-  @goes_last(child, field) or @missing(child).any(other => {
+  count = @draft.sheets[child.table].records.size
+  @goes_last(child, field) or @draft.missing(child).any(other => {
     other != field and invent.variety(other.kind) < count and table.has_rule_on_both(field, other)
   })
 }
 
 // Returns whether the reference was added.
 fn Attempt.link_if_sole(edit self, child: Place, field: Field) -> Bool {
-  if @must_wait(child, field) or not @lacks(child, field) { return false }
-  need = @need(child, field)
+  if @must_wait(child, field) or not @draft.lacks(child, field) { return false }
+  need = @draft.need(child, field)
   if @take_default(need) { return true }
   if not @can_look_up(need.key) { return false }
   parent = @sole_parent(need) else return false
@@ -337,8 +252,8 @@ fn Attempt.link_if_sole(edit self, child: Place, field: Field) -> Bool {
 // Invented values are left out of the count, or they would decide which of the person's it is.
 fn Attempt.sole_parent(self, need: Need) -> Place? {
   table = need.key.table
-  parents = @sheets[table].records
-  index = try the_only(@given[table], index => @suits(parents[index], need, :given_values))
+  parents = @draft.sheets[table].records
+  index = try the_only(@draft.given[table], index => @suits(parents[index], need, :given_values))
   if @suits(parents[index], need) { Place { table, index } } else { none }
 }
 
@@ -347,14 +262,14 @@ fn Attempt.parent_to_share(self, need: Need) -> Place? {
 
   // Where unique references lead in a circle, new parents would need new parents for ever.
   if @schema.tables[need.child.table].has_rule_on(need.field) {
-    for place in @waiting_for(need.child) {
-      if place.table == table and @suits(@record(place), need) { return place }
+    for place in @draft.waiting_for(need.child) {
+      if place.table == table and @suits(@draft.record(place), need) { return place }
     }
   }
 
   if @schema.carries_tie(need.child.table, need.field.name) { return @stand_in_that_agrees(need) }
-  given = @given[table]
-  shared = try @sheets[table].records[given..].find_where(parent => @suits(parent, need))
+  given = @draft.given[table]
+  shared = try @draft.sheets[table].records[given..].find_where(parent => @suits(parent, need))
   Place { table, index: given + shared }
 }
 
@@ -362,12 +277,8 @@ fn Attempt.suits(self, parent: Record, need: Need, counting: Counting = :all_val
   not parent.is_marked(@schema)
     and parent.cells.get(need.key.field) is some(value)
     and need.field.kind.accepts(value)
-    and @has_room(need, value, counting)
-    and @keeps_ties(need, value, counting)
-}
-
-fn Attempt.has_room(self, need: Need, value: Value, counting: Counting = :all_values) -> Bool {
-  @sheets[need.child.table].has_room_for(need.child.index, need.field, value, need.others, counting)
+    and @draft.has_room(need, value, counting)
+    and @draft.keeps_ties(need, value, counting)
 }
 
 // Returns the index that's suitable, unless there's none or there are several.
@@ -391,33 +302,26 @@ fn the_only(count: Size, is_suitable: pure fn(Size) -> Bool) -> Size? {
   found
 }
 
-// The record that a new parent was created for, the one that that was created for, and so on.
-fn Attempt.waiting_for(self, parent: Place) -> List<Place> {
-  var waiting = List<Place>()
-  while @needed_by.get(waiting.last() else parent) is some(place) { waiting.push(place) }
-  waiting
-}
-
 // The stand-in gets its key at once, and the rest of its needs later.
 fn Attempt.create_stand_in(edit self, need: Need) -> Place fails Stuck | Rethink {
   Need { child, field, key, .. } = need
 
   // A circle of references that hasn't closed after going round twice is given up.
-  rounds =
-    (@waiting_for(child) + [child]).count(place => place.table == key.table and @is_stand_in(place))
+  rounds = (@draft.waiting_for(child) + [child]).count(
+    place => place.table == key.table and @draft.is_stand_in(place)
+  )
   if rounds >= 2 { fail need.stuck() }
 
   // The child is about to take this parent's key, so that mustn't be one that the child can't have.
-  for identity in @sheets[child.table].reserved_for(field.name) {
-    @sheets[key.table].reserve(key.field, identity)
+  for identity in @draft.sheets[child.table].reserved_for(field.name) {
+    @draft.reserve(key, identity)
   }
 
-  parent = Place { table: key.table, index: @sheets[key.table].push(Record { cells: Map() }) }
-  @needed_by[parent] = child
-  @postpone(parent, :untied)
-  if @schema.has_tied_field(key.table) { @tie_stand_in(need, parent) }
+  parent = @draft.create(key.table, Record { cells: Map() }, child)
+  @draft.agenda.postpone(parent, :untied)
+  if @schema.has_tied_field(key.table) { @draft.tie_stand_in(need, parent) }
   @fill_ids(parent)
-  for other in @to_invent(parent) {
+  for other in @draft.to_invent(parent) {
     if @outline.keys.has(Column { table: key.table, field: other.name }) {
       @give_key(parent, other)
     }

@@ -13,8 +13,8 @@ pub data Rethink { target: Target, standing: Standing }
 fn Attempt.want_default(edit self, column: Column, edit wanted: Map<Text, Value>) {
   Default { key, value, identity, .. } = copy @outline.defaults.get(column) else return
   standing = @standings.get((key, identity)) else return
-  if @sheets[key.table].is_used(key.field, identity) { return }
-  @sheets[key.table].reserve(key.field, identity)
+  if @draft.sheets[key.table].is_used(key.field, identity) { return }
+  @draft.reserve(key, identity)
   if standing == :named and not wanted.has(identity) { wanted[identity] = value }
 }
 
@@ -25,10 +25,10 @@ type Holder = nobody | only_marked | unmarked
 fn Attempt.find_holders(edit self) {
   for column, default in @outline.defaults {
     field = @schema.field(default.key)
-    records = @sheets[default.key.table].records
+    records = @draft.sheets[default.key.table].records
     holders = records.filter(parent => parent.identity(field) == default.identity)
     first = records.find_where(parent => parent.identity(field) == default.identity)
-    if first is some(index) and index >= @written[default.key.table].size {
+    if first is some(index) and index >= @outline.written[default.key.table].size {
       @default_parents[default.target()] = Place { table: default.key.table, index }
     }
 
@@ -50,9 +50,9 @@ fn Attempt.is_default_parent(self, place: Place) -> Bool {
 // a value of the person's may yet arrive.
 fn Attempt.take_defaults(edit self, child: Place) {
   if @outline.defaults.is_empty() { return }
-  for field in @missing(child) {
-    if field.parent is none or field.default is none or @is_tied(child, field) { continue }
-    if not @must_wait(child, field) { _ = @take_default(@need(child, field)) }
+  for field in @draft.missing(child) {
+    if field.parent is none or field.default is none or @draft.is_tied(child, field) { continue }
+    if not @must_wait(child, field) { _ = @take_default(@draft.need(child, field)) }
   }
 }
 
@@ -72,17 +72,17 @@ fn Attempt.defaults_for(self, group: [Cell], above: [Column] = []) -> List<Defau
 // `above` are columns that it's about to be tied to.
 fn Attempt.take_default(edit self, need: Need, above: [Column] = []) -> Bool {
   if @outline.defaults.is_empty() { return false }
-  for default in @defaults_for(@ties.group(need.cell()), above) {
-    if not @has_room(need, default.value) { continue }
+  for default in @defaults_for(@draft.ties.group(need.cell()), above) {
+    if not @draft.has_room(need, default.value) { continue }
     if @holders[default.column] == :nobody {
       fail Rethink { target: default.target(), standing: :named }
     }
 
-    if not @keeps_ties(need, default.value, :all_values) { continue }
+    if not @draft.keeps_ties(need, default.value, :all_values) { continue }
 
     // It counts as invented, so that it singles out no parent for another record.
-    @put(need, default.value, is_invented: true)
-    if copy @default_parents.get(default.target()) is some(parent) { @release(parent) }
+    @draft.put(need, default.value, is_invented: true)
+    if copy @default_parents.get(default.target()) is some(parent) { @draft.agenda.release(parent) }
     return true
   }
 
@@ -112,21 +112,21 @@ fn Attempt.check_standings(self) fails Rethink {
 fn Attempt.taken_targets(self) -> Set<Target> {
   var unreached = Map<Target, Place>(), taken = Set<Target>()
   for key in @outline.keys {
-    records = @sheets[key.table].records
-    for index in @written[key.table].size..records.size {
+    records = @draft.sheets[key.table].records
+    for index in @outline.written[key.table].size..records.size {
       identity = records[index].identity(@schema.field(key)) else continue
       unreached[(key, identity)] = Place { table: key.table, index }
     }
   }
 
-  var ahead = @unmarked().filter(place => place.index < @written[place.table].size)
+  var ahead = @draft.unmarked().filter(place => place.index < @outline.written[place.table].size)
   while ahead.pop() is some(place) {
     for name, field in @schema.tables[place.table].fields {
       key = field.parent else continue
-      identity = @record(place).identity(field) else continue
+      identity = @draft.record(place).identity(field) else continue
       if unreached.swap_remove((key, identity)) is some(parent) { ahead.push(parent) }
       default = @outline.defaults.get(Column { table: place.table, field: name }) else continue
-      if identity == default.identity and not @ties.is_written(place, name) {
+      if identity == default.identity and not @draft.ties.is_written(place, name) {
         taken.add(default.target())
       }
     }

@@ -18,13 +18,17 @@ pub Cost is Ordered
 
 fn Attempt.completion(self) -> Completion {
   withheld = @standings.count((_, standing) => standing == :withheld)
-  var completion = Completion { tables: Tables(), tactics: @tactics, cost: Cost { withheld } }
-  for name, sheet in @sheets { completion.tables[name] = sheet.records }
+  var completion = Completion {
+    tables: @draft.tables(),
+    tactics: @tactics,
+    cost: Cost { withheld },
+  }
+
   for column in @outline.columns {
     losers = @losers(column)
     if losers.is_empty() { continue }
     for index in losers {
-      if index < @written[column.table].size {
+      if index < @outline.written[column.table].size {
         completion.cost.of_written += 1
       } else if @is_default_parent(Place { table: column.table, index }) {
         completion.cost.of_default_parents += 1
@@ -47,9 +51,9 @@ fn Attempt.losers(self, column: Column) -> List<Size> {
   if nearby.all(near => @schema.field(near).default is none) { return [] }
   defaults = @defaults_among(@schema.tied_with(column))
   var losers = List<Size>()
-  for index, record in @sheets[column.table].records {
+  for index, record in @draft.sheets[column.table].records {
     cell = Cell(column, index)
-    if @ties.is_written(cell.place, cell.field) or @ties.is_copy(cell) { continue }
+    if @draft.ties.is_written(cell.place, cell.field) or @draft.ties.is_copy(cell) { continue }
     identity = record.identity(field) else continue
     for (owner, default) in defaults {
       if field.kind.identity(default) == identity { break }
@@ -71,7 +75,7 @@ fn Attempt.defaults_among(self, columns: [Column]) -> List<(Column, Value)> {
 // the person's values can have been in the way. Otherwise they include the defaults that compete
 // with it, so that it doesn't win at their expense.
 fn Attempt.at_stake_with(self, column: Column) -> List<Column> {
-  sheet = @sheets[column.table]
+  sheet = @draft.sheets[column.table]
   field = @schema.field(column)
   paired = sheet.table.fields.values().filter(other => sheet.table.has_rule_on_both(field, other))
   is_at_stake = @schema.is_tied(column.table, column.field)
@@ -94,28 +98,25 @@ fn Attempt.hold_back_parents(edit self) {
   for column, default in @outline.defaults {
     parent = @default_parents.get(default.target()) else continue
     if @tactics.priority.columns.has(column) and @schema.has_tied_field(parent.table) {
-      @held_back.add(parent)
+      @draft.agenda.hold_back(parent)
     }
   }
 }
 
-fn Attempt.release(edit self, parent: Place) {
-  if @held_back.swap_remove(parent) { @postpone(parent, :untied) }
-}
-
 // Whether the record may have missed the early choices, which are made for all the others at once.
 fn Attempt.is_latecomer(self, place: Place) -> Bool {
-  @is_stand_in(place) or (not @tactics.priority.columns.is_empty() and @is_default_parent(place))
+  @draft.is_stand_in(place)
+    or (not @tactics.priority.columns.is_empty() and @is_default_parent(place))
 }
 
 // Gives these records their defaults, and returns those that aren't held back. Each default that's
 // taken may release one more.
 fn Attempt.take_all_defaults(edit self, places: [Place]) -> List<Place> fails Stuck | Rethink {
   loop {
-    count = @held_back.size
-    ready = places.filter(place => not @held_back.has(place))
+    count = @draft.agenda.held_back.size
+    ready = places.filter(place => not @draft.agenda.held_back.has(place))
     for place in ready { @take_defaults(place) }
-    if @held_back.size == count { return ready }
+    if @draft.agenda.held_back.size == count { return ready }
   }
 }
 
@@ -123,8 +124,9 @@ fn Attempt.take_all_defaults(edit self, places: [Place]) -> List<Place> fails St
 fn Attempt.insist_early(edit self, place: Place) fails Stuck | Rethink {
   if not @tactics.priority.is_over_other_records or @tactics.priority.columns.is_empty() { return }
   table = @schema.tables[place.table]
-  rivals = @missing(place).filter(field => field.parent is not none and field.default is not none)
-  @insist(place, @to_invent(place).filter(field => {
+  rivals =
+    @draft.missing(place).filter(field => field.parent is not none and field.default is not none)
+  @insist(place, @draft.to_invent(place).filter(field => {
     @stage_of(place, field) == :untied
       and not @must_wait(place, field)
       and not rivals.any(rival => table.has_rule_on_both(field, rival))
@@ -136,11 +138,11 @@ fn Attempt.insist_early(edit self, place: Place) fails Stuck | Rethink {
 // long as it can.
 fn Attempt.insist_before(edit self, place: Place, next: Field) fails Stuck | Rethink {
   if @tactics.priority.columns.is_empty() { return }
-  for cell in @ties.group(Cell { place, field: next.name }) {
+  for cell in @draft.ties.group(Cell { place, field: next.name }) {
     table = @schema.tables[cell.place.table]
     ties = @schema.ties_through(table.name, cell.field)
     decided = (ties.map(tie => tie.child.field) + [cell.field]).map(name => table.fields[name])
-    at_stake = @missing(cell.place).filter(field => {
+    at_stake = @draft.missing(cell.place).filter(field => {
       (cell.place == place and @stage_of(place, field) == :untied)
         or decided.any(other => other == field or table.has_rule_on_both(field, other))
     })
@@ -153,8 +155,8 @@ fn Attempt.insist_before(edit self, place: Place, next: Field) fails Stuck | Ret
 fn Attempt.leads_to_stand_in(self, place: Place, field: Field) -> Bool {
   field.parent is some(key)
     and field.default is none
-    and not @is_tied(place, field)
-    and @waiting_for(place).all(waiting => waiting.table != key.table)
+    and not @draft.is_tied(place, field)
+    and @draft.waiting_for(place).all(waiting => waiting.table != key.table)
 }
 
 // Gives a record the defaults of those of these fields that go ahead, if there's room for them.
@@ -166,7 +168,7 @@ fn Attempt.insist(edit self, place: Place, fields: [Field], coming: [Tie] = [])
   demand = @demand(place) else return
   for field in due.sorted_by(field => (@rank(place, field), invent.variety(field.kind))) {
     cell = Cell { place, field: field.name }
-    if not @lacks(place, field) or @barred.has(cell) or @awaits_sole_parent(place, field) {
+    if not @draft.lacks(place, field) or @barred.has(cell) or @awaits_sole_parent(place, field) {
       continue
     }
 
@@ -175,21 +177,21 @@ fn Attempt.insist(edit self, place: Place, fields: [Field], coming: [Tie] = [])
     if @try_defaults(cell, above.map(tie => tie.parent)) {
       _ = @demands.get_or_insert(place, demand)
     } else {
-      @barred.extend(@ties.group(cell))
+      @barred.extend(@draft.ties.group(cell))
     }
   }
 }
 
 // Where two defaults compete, they keep the order that they have when neither goes ahead.
 fn Attempt.rank(self, place: Place, field: Field) -> Int {
-  if @is_tied(place, field) { 1 } else if field.parent is none { 2 } else { 0 }
+  if @draft.is_tied(place, field) { 1 } else if field.parent is none { 2 } else { 0 }
 }
 
 // One of the person's records isn't an invented value, so a default that waits for that still does.
 fn Attempt.awaits_sole_parent(self, place: Place, field: Field) -> Bool {
   table = @schema.tables[place.table]
-  is_tied = @is_tied(place, field)
-  (is_tied or field.parent is none) and @missing(place).any(other => {
+  is_tied = @draft.is_tied(place, field)
+  (is_tied or field.parent is none) and @draft.missing(place).any(other => {
     other != field
       and ((not is_tied and table.has_rule_on(other))
         or @schema.carries_tie(table.name, other.name))
@@ -198,7 +200,7 @@ fn Attempt.awaits_sole_parent(self, place: Place, field: Field) -> Bool {
 }
 
 fn Attempt.has_sole_parent(self, place: Place, field: Field) -> Bool {
-  field.parent is not none and @sole_parent(@need(place, field)) is not none
+  field.parent is not none and @sole_parent(@draft.need(place, field)) is not none
 }
 
 // Gives a field the first default that will do, of its group's and those of the columns `above`.
@@ -206,20 +208,15 @@ fn Attempt.has_sole_parent(self, place: Place, field: Field) -> Bool {
 fn Attempt.try_defaults(edit self, cell: Cell, above: [Column]) -> Bool fails Stuck | Rethink {
   place = cell.place
   field = copy @schema.field(cell.column())
-  if field.parent is not none { return @take_default(@need(place, field), above) }
-  others = @to_invent(place).filter(other => other != field)
-  columns = Set.of(@ties.group(cell).map(member => member.column()) + above)
+  if field.parent is not none { return @take_default(@draft.need(place, field), above) }
+  others = @draft.to_invent(place).filter(other => other != field)
+  columns = Set.of(@draft.ties.group(cell).map(member => member.column()) + above)
   for (_, value) in @defaults_among(columns.keys()) {
-    if not @sheets[place.table].has_room_for(place.index, field, value, others, :all_values) {
+    if not @draft.sheets[place.table].has_room_for(place.index, field, value, others, :all_values) {
       continue
     }
 
-    step = @ties.try_value(@sheets, Entry { value, source: cell, is_invented: true }) catch _ {
-      continue
-    }
-
-    @ties.apply(step, edit @sheets)
-    return true
+    if @draft.put_if_it_fits(cell, value) { return true }
   }
 
   false
@@ -230,9 +227,9 @@ pub data Demand { index: Size, situation: Situation }
 
 // Returns none if the record lacks no default that goes ahead, or has had to drop its demand.
 fn Attempt.demand(self, place: Place) -> Demand? {
-  missing = @missing(place)
+  missing = @draft.missing(place)
   if not missing.any(field => @goes_ahead(place, field)) { return none }
-  situation = @sheets[place.table].situation(@record(place), missing)
+  situation = @draft.sheets[place.table].situation(@draft.record(place), missing)
   demand = Demand { index: place.index, situation }
   if @has_dropped(demand) { none } else { demand }
 }
@@ -245,7 +242,7 @@ const max_redone = 50_000
 fn Attempt.has_dropped(self, demand: Demand) -> Bool {
   table = demand.situation.table
   count = @tactics.priority.denied.count(other => other.situation.table == table)
-  count * @sheets[table].records.size >= max_redone
+  count * @draft.sheets[table].records.size >= max_redone
     or @tactics.priority.denied.any(
       other => other.index <= demand.index and other.situation == demand.situation
     )

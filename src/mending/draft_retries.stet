@@ -3,13 +3,13 @@ part of attempt
 
 // The record that's stuck, and those that it was created for.
 fn Attempt.involved(self, stuck: Stuck) -> List<Place> {
-  [stuck.place()] + @waiting_for(stuck.place())
+  [stuck.place()] + @draft.waiting_for(stuck.place())
 }
 
 // The preferences that may be why this field is stuck.
 pub fn Attempt.suspects(self, stuck: Stuck) -> List<Preference> {
   var suspects = List<Preference>()
-  if @needed_by.any((parent, _) => not @is_stand_in(parent)) { suspects.push(:closing_on_namers) }
+  if @draft.has_namers() { suspects.push(:closing_on_namers) }
   if @has_steered { suspects.push(:inventing_around_defaults) }
   if @has_spare(stuck) { suspects.push(:schema_order) }
   suspects
@@ -47,7 +47,7 @@ fn Attempt.has_spare(self, stuck: Stuck) -> Bool {
 
 // Whether the record is a stand-in, and some reference to its table shares a rule with a spare one.
 fn Attempt.is_avoidable(self, place: Place) -> Bool {
-  @is_stand_in(place) and @outline.columns.any(column => {
+  @draft.is_stand_in(place) and @outline.columns.any(column => {
     field = @schema.field(column)
     field.parent?.table == place.table and @spares(column.table).any(spare => {
       spare != field and @schema.tables[column.table].has_rule_on_both(field, spare)
@@ -75,7 +75,7 @@ fn Attempt.urgency(self, field: Field) -> (Bool, Int) {
   shortages = @tactics.order.shortages
   at = shortages.find_where(known => known.table == field.parent?.table)
     else return (true, shortages.size)
-  (@sheets[shortages[at].table].records.size < shortages[at].index, at)
+  (@draft.sheets[shortages[at].table].records.size < shortages[at].index, at)
 }
 
 fn Attempt.put_spares_last(self, stuck: Stuck) -> ReferenceOrder? {

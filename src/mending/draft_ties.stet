@@ -2,41 +2,18 @@
 // may yet arrive.
 part of attempt
 
-// What's chosen first: fields that aren't tied, then tied references that carry ties of their own,
-// and then the other tied fields.
-type Stage = untied | carrying | tied
-
-fn Attempt.is_tied(self, place: Place, field: Field) -> Bool {
-  @schema.is_tied(place.table, field.name)
-}
-
 // A field that a unique rule pairs with an open tied one waits with it, unless it carries a tie.
 fn Attempt.stage_of(self, place: Place, field: Field) -> Stage {
   if not @schema.has_tied_field(place.table) { return :untied }
   carries_tie = @schema.carries_tie(place.table, field.name)
-  if @is_tied(place, field) {
+  if @draft.is_tied(place, field) {
     return if carries_tie { :carrying } else { :tied }
   }
 
   table = @schema.tables[place.table]
-  is_paired =
-    @missing(place).any(other => @is_tied(place, other) and table.has_rule_on_both(field, other))
+  is_paired = @draft.missing(place)
+    .any(other => @draft.is_tied(place, other) and table.has_rule_on_both(field, other))
   if is_paired and not carries_tie { :tied } else { :untied }
-}
-
-fn Attempt.postpone(edit self, place: Place, stage: Stage) {
-  @unfinished[Int(stage)].push_back(place)
-}
-
-fn Attempt.next_unfinished(edit self) -> (Place, Stage)? {
-  for stage in Stage.all {
-    if @unfinished[Int(stage)].pop_front() is some(place) { return (place, stage) }
-  }
-
-  // A default that no record has taken still has its parent finished.
-  parent = copy try @held_back.keys().first()
-  @release(parent)
-  @next_unfinished()
 }
 
 // Takes the sole parents that have to do with ties. Each may bring a value that leaves another
@@ -50,8 +27,11 @@ fn Attempt.link_by_ties(edit self, places: [Place]) fails Stuck | Rethink {
 fn Attempt.link_carriers(edit self, places: [Place]) -> Bool fails Stuck | Rethink {
   var has_added = false
   for place in places {
-    for field in @missing(place) {
-      if not @schema.carries_tie(place.table, field.name) or @is_tied(place, field) { continue }
+    for field in @draft.missing(place) {
+      if not @schema.carries_tie(place.table, field.name) or @draft.is_tied(place, field) {
+        continue
+      }
+
       if @link_if_sole(place, field) { has_added = true }
     }
   }
@@ -64,12 +44,12 @@ fn Attempt.link_carriers(edit self, places: [Place]) -> Bool fails Stuck | Rethi
 fn Attempt.link_groups(edit self, places: [Place]) -> Bool fails Stuck | Rethink {
   var has_added = false, tried = Set<Cell>()
   for place in places {
-    for field in @missing(place) {
+    for field in @draft.missing(place) {
       cell = Cell { place, field: field.name }
-      if field.parent is none or not @is_tied(place, field) or tried.has(cell) { continue }
+      if field.parent is none or not @draft.is_tied(place, field) or tried.has(cell) { continue }
       if @outline.with_tied_defaults.has(cell.column()) { continue }
       if @stage_of(place, field) == :carrying or @schema.tables[place.table].has_rule_on(field) {
-        tried.extend(@ties.group(cell))
+        tried.extend(@draft.ties.group(cell))
         if @link_if_sole(place, field) { has_added = true }
       }
     }
@@ -88,12 +68,13 @@ fn Attempt.advance(edit self, place: Place, stage: Stage) fails Stuck | Rethink 
 
   // As ever, a value is invented after the references that a rule pairs it with.
   table = @schema.tables[place.table]
-  open = @missing(place).filter(field => field.parent is not none or @is_tied(place, field))
-  @fill(place, @to_invent(place).filter(field => {
+  open =
+    @draft.missing(place).filter(field => field.parent is not none or @draft.is_tied(place, field))
+  @fill(place, @draft.to_invent(place).filter(field => {
     not open.any(other => other == field or table.has_rule_on_both(field, other))
   }))
 
-  if not open.is_empty() { @postpone(place, Stage.all[Int(stage) + 1]) }
+  if not open.is_empty() { @draft.agenda.postpone(place, Stage.all[Int(stage) + 1]) }
 }
 
 fn Attempt.link_up_to(edit self, place: Place, stage: Stage) fails Stuck | Rethink {
@@ -107,27 +88,24 @@ fn Attempt.link_up_to(edit self, place: Place, stage: Stage) fails Stuck | Rethi
 // Gives a record its references and its tied values.
 fn Attempt.finish_tied(edit self, place: Place) fails Stuck | Rethink {
   @link_up_to(place, :tied)
-  for field in @to_invent(place) {
-    if not @is_tied(place, field) { continue }
-    if @lacks(place, field) { @insist_before(place, field) }
-    if @lacks(place, field) { @settle(Cell { place, field: field.name }) }
+  for field in @draft.to_invent(place) {
+    if not @draft.is_tied(place, field) { continue }
+    if @draft.lacks(place, field) { @insist_before(place, field) }
+    if @draft.lacks(place, field) { @settle(Cell { place, field: field.name }) }
   }
 }
 
 // Invents one value for an open field and its group.
 fn Attempt.settle(edit self, cell: Cell) fails Stuck {
-  group = @ties.group(cell)
+  group = @draft.ties.group(cell)
   (field, start) = @way_to_invent(group)
   var attempt = 0
   while invent.candidate(field, start, attempt) is some(value) {
     attempt += 1
-    step = @ties.try_value(@sheets, Entry { value, source: cell, is_invented: true }) catch _ {
-      // If a value that nothing has won't do, then none will.
-      if group.all(member => @is_free(member, value)) { break }
-      continue
-    }
+    if @draft.put_if_it_fits(cell, value) { return }
 
-    return @ties.apply(step, edit @sheets)
+    // If a value that nothing has won't do, then none will.
+    if group.all(member => @is_free(member, value)) { break }
   }
 
   fail Stuck { table: cell.place.table, index: cell.place.index, field: cell.field }
@@ -145,43 +123,14 @@ fn Attempt.way_to_invent(self, group: [Cell]) -> (Field, invent.Start) {
     )
   }) else panic("a group has a member")
 
-  highest = group.filter_map(cell => @sheets[cell.place.table].highest_in(cell.field)).max()
+  highest = group.filter_map(cell => @draft.sheets[cell.place.table].highest_in(cell.field)).max()
   (@schema.field(lead.column()), invent.Start { serial: lead.place.index + 1, highest })
 }
 
 fn Attempt.is_free(self, cell: Cell, value: Value) -> Bool {
-  sheet = @sheets[cell.place.table]
+  sheet = @draft.sheets[cell.place.table]
   identity = @schema.field(cell.column()).kind.identity(value) else panic("no null is invented")
   not sheet.is_used(cell.field, identity) and not sheet.is_reserved(cell.field, identity)
-}
-
-// Whether all the ties can still hold if a reference gets this value.
-fn Attempt.keeps_ties(self, need: Need, value: Value, counting: Counting) -> Bool {
-  if not @schema.has_tied_field(need.child.table) { return true }
-  entry = Entry { value, source: need.cell(), is_invented: false }
-  _ = @ties.try_value(@sheets, entry, counting) catch _ { return false }
-  true
-}
-
-fn Attempt.attach_tied(edit self, need: Need, entry: Entry) fails Stuck {
-  // Ties may have given the reference a value while its new parent was getting a key.
-  if @record(need.child).identity(need.field) is some(own) {
-    if need.field.kind.identity(entry.value) == own { return }
-    fail need.stuck()
-  }
-
-  step = @ties.try_value(@sheets, entry) catch clash { fail need.stuck(clash) }
-  @ties.apply(step, edit @sheets)
-}
-
-// A stand-in copies its children's values before it gets its key, which may be one of them.
-fn Attempt.tie_stand_in(edit self, need: Need, parent: Place) fails Stuck {
-  @ties.owe(Cell(need.key, parent.index))
-  step = @ties.try_parent(@sheets, @ties.group(need.cell()), parent.index) catch clash {
-    fail need.stuck(clash)
-  }
-
-  @ties.apply(step, edit @sheets)
 }
 
 // If a key that has to do with a tie is missing, sole parents go first, as they may supply it.
@@ -190,7 +139,7 @@ fn Attempt.link_ahead_of_keys(edit self, places: [Place]) fails Stuck | Rethink 
   for key in @outline.keys {
     field = @schema.field(key)
     if field.is_required
-        and places.any(place => place.table == key.table and @lacks(place, field)) {
+        and places.any(place => place.table == key.table and @draft.lacks(place, field)) {
       @unkeyed.add(key)
     }
   }
@@ -211,8 +160,8 @@ fn Attempt.link_for_key(edit self, place: Place, key: Field) fails Stuck | Rethi
     if tie.child.table != place.table or tie.child.field != key.name { continue }
     reference = @schema.reference_of(tie)
     if reference.is_required
-        and @lacks(place, reference)
-        and @lacks(place, key)
+        and @draft.lacks(place, reference)
+        and @draft.lacks(place, key)
         and @can_look_up(tie.key) {
       @link(place, reference)
     }
@@ -222,23 +171,23 @@ fn Attempt.link_for_key(edit self, place: Place, key: Field) fails Stuck | Rethi
 // Sharing a stand-in mustn't hand one of the person's records a value that's only another child's.
 fn Attempt.stand_in_that_agrees(self, need: Need) -> Place? {
   table = need.key.table
-  group = @ties.group(need.cell())
+  group = @draft.ties.group(need.cell())
   has_demand = @demands.has(need.child)
   var others = List<Place>()
-  for index in @given[table]..@sheets[table].records.size {
+  for index in @draft.given[table]..@draft.sheets[table].records.size {
     parent = Place { table, index }
 
     // For a record that has its default, one that's still open is a poor bet, and slow to try.
-    is_doubtful = has_demand and @missing(parent).any(field => @is_tied(parent, field))
+    is_doubtful = has_demand and @draft.missing(parent).any(field => @draft.is_tied(parent, field))
     if is_doubtful or not @handovers(group, parent).is_empty() {
       others.push(parent)
-    } else if @suits(@record(parent), need) {
+    } else if @suits(@draft.record(parent), need) {
       return parent
     }
   }
 
   others.first_where(parent => {
-    @suits(@record(parent), need)
+    @suits(@draft.record(parent), need)
       and @handovers(group, parent).all(handover => @is_harmless(handover))
   })
 }
@@ -259,9 +208,12 @@ fn Attempt.handovers(self, references: [Cell], parent: Place) -> List<Handover> 
 
 fn Attempt.handover(self, from: Cell, to: Cell) -> Handover? {
   field = @schema.field(to.column())
-  if not field.is_required or not @lacks(to.place, field) or @ties.is_invented(from) { return none }
+  if not field.is_required or not @draft.lacks(to.place, field) or @draft.ties.is_invented(from) {
+    return none
+  }
+
   Handover {
-    identity: try @record(from.place).sound_identity(@schema.field(from.column())),
+    identity: try @draft.record(from.place).sound_identity(@schema.field(from.column())),
     from,
     to,
   }
@@ -270,13 +222,13 @@ fn Attempt.handover(self, from: Cell, to: Cell) -> Handover? {
 // It is if only stand-ins get the value, or if the field would have got it anyway.
 fn Attempt.is_harmless(self, handover: Handover) -> Bool {
   Handover { identity, from, to } = handover
-  group = @ties.group(to)
-  if group.all(cell => @is_stand_in(cell.place)) { return true }
+  group = @draft.ties.group(to)
+  if group.all(cell => @draft.is_stand_in(cell.place)) { return true }
   field = @schema.field(to.column())
   if field.parent is some(key) {
     if @defaults_for(group + [from]) is [default, ..] { return default.identity == identity }
-    parent = @sole_parent(@need(to.place, field)) else return false
-    return key_of(@record(parent), field, key) == identity
+    parent = @sole_parent(@draft.need(to.place, field)) else return false
+    return key_of(@draft.record(parent), field, key) == identity
   }
 
   (lead, start) = @way_to_invent(group + [from])

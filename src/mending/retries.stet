@@ -14,7 +14,8 @@
 // retry, since InDoubt and Clash are faults in what was written.
 import ../fixture { Tables }
 import ../schema { Column, Schema }
-import ./attempt { Attempt, Completion, InDoubt, Rethink, Standings, Stuck }
+import ./attempt { Attempt, Completion, InDoubt, Rethink, Standings }
+import ./draft { Stuck }
 import ./outline { Outline }
 import ./tactics { Preference, Tactics }
 import ./ties { Clash }
@@ -129,7 +130,7 @@ fn retry(
         continue
       }
 
-      var setback = Setback { stuck, open: attempt.count_open() }
+      var setback = Setback { stuck, open: attempt.draft.count_open() }
       if furthest is some(earlier) and earlier.open <= setback.open {
         setback = earlier
         retries += 1
