@@ -1,8 +1,8 @@
 // Mends the text of one fixture file.
 import ./audit
 import ./change { Change }
-import ./mending/attempt
 import ./mending/draft
+import ./mending/named_parents
 import ./mending/retries
 import ./fixture { Fixture, Tables, record_name }
 import ./flaws { Flaw }
@@ -125,7 +125,7 @@ fn complete(schema: Schema, written: Tables) -> Tables fails Refusal {
         if not refusal_audit.may_run_short(schema, written) { panic("there are enough values") }
         fail Refusal { reason: stuck.message(written) }
       }
-      attempt.InDoubt(doubt) => {
+      named_parents.InDoubt(doubt) => {
         if not refusal_audit.may_be_in_doubt(schema, written) { panic("no reference is in doubt") }
         fail Refusal { reason: doubt.message() }
       }

@@ -3,8 +3,10 @@ part draft_defaults, draft_losses, draft_retries, draft_ties
 
 import ../fixture { Cell, Counting, Place, Record, Tables, key_of, record_name }
 import ./agenda { Stage }
+import ./default_parents { Decisions, DefaultParents, Restart }
 import ./draft { Draft, Need, Stuck }
 import ./invent
+import ./named_parents { InDoubt }
 import ./outline { Outline }
 import ../schema { Column, Default, Field, Schema, Target, Tie }
 import ./sheet { Situation }
@@ -17,37 +19,30 @@ pub type Attempt {
   outline: read Outline,
   tactics: Tactics,
   pub readonly draft: Draft,
-  has_steered: Bool = false,     // whether values were passed over to keep a default
-  unkeyed: Set<Column> = Set(),  // the keys that a given record still lacks
-  standings: read Standings,
-  holders: Map<Column, Holder> = Map(),  // for each default
+  has_steered: Bool = false,            // whether values were passed over to keep a default
+  unkeyed: Set<Column> = Set(),         // the keys that a given record still lacks
   demands: Map<Place, Demand> = Map(),  // those that were met
-  barred: Set<Cell> = Set(),  // the fields that had no room for a default that goes ahead
-  default_parents: Map<Target, Place> = Map(),  // the created records that have a default's key
+  barred: Set<Cell> = Set(),            // the fields that had no room for a default that goes ahead
+  default_parents: DefaultParents,
 }
 
-pub fn Attempt.new(outline: Outline, standings: Standings, tactics: Tactics) -> Attempt {
-  Attempt { schema: outline.schema, outline, tactics, draft: Draft(outline), standings }
-}
-
-// A reference names `value`, which no parent has, and the written record at `keyless` may be meant.
-pub data InDoubt { key: Column, value: Value, keyless: Size }
-
-pub fn InDoubt.message(self) -> Text {
-  "can't tell which record of {@key.table} has {@key.field} = {@value.json}, "
-    + "as {record_name(@key.table, @keyless)} has no {@key.field}: write the keys in"
+pub fn Attempt.new(outline: Outline, decisions: Decisions, tactics: Tactics) -> Attempt {
+  Attempt {
+    schema: outline.schema,
+    outline,
+    tactics,
+    draft: Draft(outline),
+    default_parents: DefaultParents(decisions),
+  }
 }
 
 // The last of `favored` gets the first choice of values.
 pub fn Attempt.run(edit self, favored: [Place]) -> Completion
-    fails Stuck | InDoubt | Clash | Rethink {
-  // A new parent's key may be a reference too, so the keys that lead furthest go first.
-  for key in reverse @outline.by_depth {
-    if @outline.keys.has(key) { @supply_named_parents(key) }
-  }
-
+    fails Stuck | InDoubt | Clash | Restart {
+  closes_on_namers = @tactics.prefers(:closing_on_namers)
+  named_parents.supply(edit @draft, @default_parents.decisions, closes_on_namers)
   @draft.count_given()
-  @find_holders()
+  @default_parents.locate(@draft)
   @hold_back_parents()
   @draft.copy_tied_values()
 
@@ -80,65 +75,8 @@ pub fn Attempt.run(edit self, favored: [Place]) -> Completion
   for place in ready { @insist_early(place) }
   for place in in_turn { @advance(place, :untied) }
   while @draft.agenda.pop() is some((place, stage)) { @advance(place, stage) }
-  @check_standings()
+  @default_parents.confirm(@draft)
   @completion()
-}
-
-// Makes the references to this key resolve, where the records that have them aren't marked, and
-// so too the defaults that are known to be taken.
-fn Attempt.supply_named_parents(edit self, key: Column) {
-  field = @schema.field(key)
-  var wanted = Map<Text, Value>(), named_under_rule = Map<Text, List<Place>>()
-  references = @outline.columns.filter(column => @schema.field(column).parent == key)
-  for column in references {
-    is_under_rule = @schema.tables[column.table].has_rule_on(@schema.field(column))
-    for index, record in copy @draft.sheets[column.table].records {
-      identity = record.identity(@schema.field(column)) else {
-        if not record.cells.has(column.field) { @want_default(column, edit wanted) }
-        continue
-      }
-
-      if @draft.sheets[key.table].is_used(key.field, identity) { continue }
-
-      // A test may rely on a marked record's reference leading nowhere.
-      @draft.reserve(key, identity)
-      value = record.cells[column.field]
-      if record.is_marked(@schema) or not field.kind.accepts(value) { continue }
-      if not wanted.has(identity) { wanted[identity] = value }
-      if is_under_rule {
-        named_under_rule.get_or_insert(identity, []).push(Place { table: column.table, index })
-      }
-    }
-  }
-
-  // These are for records that have yet to be created.
-  for column in references { @want_default(column, edit wanted) }
-  if wanted.is_empty() { return }
-  keyless =
-    @draft.unmarked().filter(place => place.table == key.table and @draft.missing(place).has(field))
-
-  // The others were created just now, for another key, so the person can't have meant them.
-  // If they have tied fields, the children that name the two keys might not agree.
-  written = keyless.filter(place => @draft.is_written(place))
-  has_ties = @schema.has_tied_field(key.table)
-  candidates = if written.is_empty() and not has_ties { keyless[..] } else { written[..] }
-  if candidates is [parent] and wanted.values() is [value] {
-    return @draft.add(parent, key.field, value, is_invented: false)
-  }
-
-  if written.first() is some(parent) {
-    fail InDoubt { key, value: wanted.values()[0], keyless: parent.index }
-  }
-
-  for identity, value in wanted {
-    // A circle with a reference that's under no rule can end on a shared stand-in instead.
-    var namer: Place? = none
-    if @tactics.prefers(:closing_on_namers) and named_under_rule.get(identity) is some([child]) {
-      namer = child
-    }
-
-    _ = @draft.create(key.table, Record { cells: Map.of_pairs([(key.field, value)]) }, namer)
-  }
 }
 
 // Invents the fields that are unique by themselves, apart from references and tied ones.
@@ -163,7 +101,7 @@ fn Attempt.is_due_with_keys(self, column: Column) -> Bool {
   field.parent is not none and @schema.tables[column.table].is_unique(field)
 }
 
-fn Attempt.give_key(edit self, place: Place, field: Field) fails Stuck | Rethink {
+fn Attempt.give_key(edit self, place: Place, field: Field) fails Stuck | Restart {
   @link_for_key(place, field)
   if not @draft.lacks(place, field) { return }
   if field.parent is not none {
@@ -193,7 +131,7 @@ fn Attempt.to_link(self, place: Place) -> List<Field> {
 }
 
 // One reference may have brought another as a copy.
-fn Attempt.link_in_turn(edit self, place: Place, field: Field) fails Stuck | Rethink {
+fn Attempt.link_in_turn(edit self, place: Place, field: Field) fails Stuck | Restart {
   if @draft.lacks(place, field) { @insist_before(place, field) }
   if @draft.lacks(place, field) { @link(place, field) }
 }
@@ -205,7 +143,7 @@ fn Attempt.fill(edit self, place: Place, fields: [Field]) {
 }
 
 // Adds a reference that a record lacks.
-fn Attempt.link(edit self, child: Place, field: Field) fails Stuck | Rethink {
+fn Attempt.link(edit self, child: Place, field: Field) fails Stuck | Restart {
   need = @draft.need(child, field)
   if @take_default(need) { return }
   parent = @sole_parent(need) else @parent_to_share(need) else @create_stand_in(need)
@@ -303,7 +241,7 @@ fn the_only(count: Size, is_suitable: pure fn(Size) -> Bool) -> Size? {
 }
 
 // The stand-in gets its key at once, and the rest of its needs later.
-fn Attempt.create_stand_in(edit self, need: Need) -> Place fails Stuck | Rethink {
+fn Attempt.create_stand_in(edit self, need: Need) -> Place fails Stuck | Restart {
   Need { child, field, key, .. } = need
 
   // A circle of references that hasn't closed after going round twice is given up.

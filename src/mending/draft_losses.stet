@@ -17,7 +17,7 @@ pub data Cost {
 pub Cost is Ordered
 
 fn Attempt.completion(self) -> Completion {
-  withheld = @standings.count((_, standing) => standing == :withheld)
+  withheld = @default_parents.decisions.count((_, decision) => decision == :withhold)
   var completion = Completion {
     tables: @draft.tables(),
     tactics: @tactics,
@@ -30,7 +30,7 @@ fn Attempt.completion(self) -> Completion {
     for index in losers {
       if index < @outline.written[column.table].size {
         completion.cost.of_written += 1
-      } else if @is_default_parent(Place { table: column.table, index }) {
+      } else if @default_parents.has(Place { table: column.table, index }) {
         completion.cost.of_default_parents += 1
       } else {
         completion.cost.of_created += 1
@@ -96,7 +96,7 @@ fn Attempt.goes_ahead(self, place: Place, field: Field) -> Bool {
 // has taken it, or it could get a tied value that none of them can have.
 fn Attempt.hold_back_parents(edit self) {
   for column, default in @outline.defaults {
-    parent = @default_parents.get(default.target()) else continue
+    parent = @default_parents.created.get(default.target()) else continue
     if @tactics.priority.columns.has(column) and @schema.has_tied_field(parent.table) {
       @draft.agenda.hold_back(parent)
     }
@@ -106,12 +106,12 @@ fn Attempt.hold_back_parents(edit self) {
 // Whether the record may have missed the early choices, which are made for all the others at once.
 fn Attempt.is_latecomer(self, place: Place) -> Bool {
   @draft.is_stand_in(place)
-    or (not @tactics.priority.columns.is_empty() and @is_default_parent(place))
+    or (not @tactics.priority.columns.is_empty() and @default_parents.has(place))
 }
 
 // Gives these records their defaults, and returns those that aren't held back. Each default that's
 // taken may release one more.
-fn Attempt.take_all_defaults(edit self, places: [Place]) -> List<Place> fails Stuck | Rethink {
+fn Attempt.take_all_defaults(edit self, places: [Place]) -> List<Place> fails Stuck | Restart {
   loop {
     count = @draft.agenda.held_back.size
     ready = places.filter(place => not @draft.agenda.held_back.has(place))
@@ -121,7 +121,7 @@ fn Attempt.take_all_defaults(edit self, places: [Place]) -> List<Place> fails St
 }
 
 // Gives a record the defaults that needn't wait, before values are invented for any other.
-fn Attempt.insist_early(edit self, place: Place) fails Stuck | Rethink {
+fn Attempt.insist_early(edit self, place: Place) fails Stuck | Restart {
   if not @tactics.priority.is_over_other_records or @tactics.priority.columns.is_empty() { return }
   table = @schema.tables[place.table]
   rivals =
@@ -136,7 +136,7 @@ fn Attempt.insist_early(edit self, place: Place) fails Stuck | Rethink {
 // Gives a record the defaults that it could lose by what's about to be chosen for this field, and
 // so too the records that are to get the same value. One that has to do with a tie waits for as
 // long as it can.
-fn Attempt.insist_before(edit self, place: Place, next: Field) fails Stuck | Rethink {
+fn Attempt.insist_before(edit self, place: Place, next: Field) fails Stuck | Restart {
   if @tactics.priority.columns.is_empty() { return }
   for cell in @draft.ties.group(Cell { place, field: next.name }) {
     table = @schema.tables[cell.place.table]
@@ -162,7 +162,7 @@ fn Attempt.leads_to_stand_in(self, place: Place, field: Field) -> Bool {
 // Gives a record the defaults of those of these fields that go ahead, if there's room for them.
 // `coming` are the ties that are about to join it to a stand-in, whose defaults count too.
 fn Attempt.insist(edit self, place: Place, fields: [Field], coming: [Tie] = [])
-    fails Stuck | Rethink {
+    fails Stuck | Restart {
   due = fields.filter(field => @goes_ahead(place, field))
   if due.is_empty() { return }
   demand = @demand(place) else return
@@ -205,7 +205,7 @@ fn Attempt.has_sole_parent(self, place: Place, field: Field) -> Bool {
 
 // Gives a field the first default that will do, of its group's and those of the columns `above`.
 // Returns whether there was one.
-fn Attempt.try_defaults(edit self, cell: Cell, above: [Column]) -> Bool fails Stuck | Rethink {
+fn Attempt.try_defaults(edit self, cell: Cell, above: [Column]) -> Bool fails Stuck | Restart {
   place = cell.place
   field = copy @schema.field(cell.column())
   if field.parent is not none { return @take_default(@draft.need(place, field), above) }

@@ -18,13 +18,13 @@ fn Attempt.stage_of(self, place: Place, field: Field) -> Stage {
 
 // Takes the sole parents that have to do with ties. Each may bring a value that leaves another
 // sole.
-fn Attempt.link_by_ties(edit self, places: [Place]) fails Stuck | Rethink {
+fn Attempt.link_by_ties(edit self, places: [Place]) fails Stuck | Restart {
   tied_places = places.filter(place => @schema.has_tied_field(place.table))
   while @link_carriers(tied_places) or @link_groups(tied_places) {}
 }
 
 // These references carry ties and aren't tied themselves. Returns whether any was added.
-fn Attempt.link_carriers(edit self, places: [Place]) -> Bool fails Stuck | Rethink {
+fn Attempt.link_carriers(edit self, places: [Place]) -> Bool fails Stuck | Restart {
   var has_added = false
   for place in places {
     for field in @draft.missing(place) {
@@ -41,7 +41,7 @@ fn Attempt.link_carriers(edit self, places: [Place]) -> Bool fails Stuck | Rethi
 
 // A tied reference is taken this early only if it carries a tie, or if a unique rule could let an
 // invented value bar its parent, and never ahead of a default. Returns whether any was added.
-fn Attempt.link_groups(edit self, places: [Place]) -> Bool fails Stuck | Rethink {
+fn Attempt.link_groups(edit self, places: [Place]) -> Bool fails Stuck | Restart {
   var has_added = false, tried = Set<Cell>()
   for place in places {
     for field in @draft.missing(place) {
@@ -59,7 +59,7 @@ fn Attempt.link_groups(edit self, places: [Place]) -> Bool fails Stuck | Rethink
 }
 
 // Gives a record what's due by this stage, and puts off the rest.
-fn Attempt.advance(edit self, place: Place, stage: Stage) fails Stuck | Rethink {
+fn Attempt.advance(edit self, place: Place, stage: Stage) fails Stuck | Restart {
   is_new = stage == :untied and @is_latecomer(place)
   if is_new { @take_defaults(place) }
   if stage == :tied or not @schema.has_tied_field(place.table) { return @finish(place) }
@@ -77,7 +77,7 @@ fn Attempt.advance(edit self, place: Place, stage: Stage) fails Stuck | Rethink 
   if not open.is_empty() { @draft.agenda.postpone(place, Stage.all[Int(stage) + 1]) }
 }
 
-fn Attempt.link_up_to(edit self, place: Place, stage: Stage) fails Stuck | Rethink {
+fn Attempt.link_up_to(edit self, place: Place, stage: Stage) fails Stuck | Restart {
   for field in @to_link(place).sorted_by(field => Int(@stage_of(place, field))) {
     if Int(@stage_of(place, field)) <= Int(stage) and not @goes_last(place, field) {
       @link_in_turn(place, field)
@@ -86,7 +86,7 @@ fn Attempt.link_up_to(edit self, place: Place, stage: Stage) fails Stuck | Rethi
 }
 
 // Gives a record its references and its tied values.
-fn Attempt.finish_tied(edit self, place: Place) fails Stuck | Rethink {
+fn Attempt.finish_tied(edit self, place: Place) fails Stuck | Restart {
   @link_up_to(place, :tied)
   for field in @draft.to_invent(place) {
     if not @draft.is_tied(place, field) { continue }
@@ -134,7 +134,7 @@ fn Attempt.is_free(self, cell: Cell, value: Value) -> Bool {
 }
 
 // If a key that has to do with a tie is missing, sole parents go first, as they may supply it.
-fn Attempt.link_ahead_of_keys(edit self, places: [Place]) fails Stuck | Rethink {
+fn Attempt.link_ahead_of_keys(edit self, places: [Place]) fails Stuck | Restart {
   if @schema.ties.is_empty() { return }
   for key in @outline.keys {
     field = @schema.field(key)
@@ -155,7 +155,7 @@ fn Attempt.can_look_up(self, key: Column) -> Bool {
 }
 
 // A key is copied from a parent if it can be, since a parent may be unable to copy an invented one.
-fn Attempt.link_for_key(edit self, place: Place, key: Field) fails Stuck | Rethink {
+fn Attempt.link_for_key(edit self, place: Place, key: Field) fails Stuck | Restart {
   for tie in @schema.ties {
     if tie.child.table != place.table or tie.child.field != key.name { continue }
     reference = @schema.reference_of(tie)
@@ -226,7 +226,10 @@ fn Attempt.is_harmless(self, handover: Handover) -> Bool {
   if group.all(cell => @draft.is_stand_in(cell.place)) { return true }
   field = @schema.field(to.column())
   if field.parent is some(key) {
-    if @defaults_for(group + [from]) is [default, ..] { return default.identity == identity }
+    if @default_parents.usable_defaults(@draft, group + [from]) is [default, ..] {
+      return default.identity == identity
+    }
+
     parent = @sole_parent(@draft.need(to.place, field)) else return false
     return key_of(@draft.record(parent), field, key) == identity
   }

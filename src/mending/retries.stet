@@ -14,8 +14,10 @@
 // retry, since InDoubt and Clash are faults in what was written.
 import ../fixture { Tables }
 import ../schema { Column, Schema }
-import ./attempt { Attempt, Completion, InDoubt, Rethink, Standings }
+import ./attempt { Attempt, Completion }
+import ./default_parents { Decisions, Restart }
 import ./draft { Stuck }
+import ./named_parents { InDoubt }
 import ./outline { Outline }
 import ./tactics { Preference, Tactics }
 import ./ties { Clash }
@@ -57,15 +59,15 @@ fn mend_again(outline: Outline, earlier: Tactics, columns: Set<Column>) -> Compl
 }
 
 // A default's parent is created first, but only the mending shows whether any record takes it.
-// It ends, since a parent that's withheld stays so, and until then each round names one more.
+// It ends, since a parent that's withheld stays so, and until then each round creates one more.
 fn decide_default_parents(outline: Outline, tactics: Tactics) -> Completion
     fails Stuck | InDoubt | Clash {
-  var standings = Standings()
+  var decisions = Decisions()
   loop {
-    return try_fallbacks(outline, standings, tactics) catch Rethink { target, standing } {
-      // The others may have been named only for the sake of a parent that's now withheld.
-      if standing == :withheld { standings.retain((_, earlier) => earlier == :withheld) }
-      standings[target] = standing
+    return try_fallbacks(outline, decisions, tactics) catch Restart { target, decision } {
+      // The others may have been created only for the sake of a parent that's now withheld.
+      if decision == :withhold { decisions.retain((_, earlier) => earlier == :withhold) }
+      decisions[target] = decision
       continue
     }
   }
@@ -85,12 +87,12 @@ const fallbacks: List<List<Preference>> = [
 data Suspects { ever: Set<Preference> = Set(), since_correction: Set<Preference> = Set() }
 
 // Returns the first fallback's answer that has one. It ends with the list.
-fn try_fallbacks(outline: Outline, standings: Standings, usual: Tactics) -> Completion
-    fails Stuck | InDoubt | Clash | Rethink {
+fn try_fallbacks(outline: Outline, decisions: Decisions, usual: Tactics) -> Completion
+    fails Stuck | InDoubt | Clash | Restart {
   var suspects = Suspects {}, latest: Stuck? = none, in_schema_order: Stuck? = none
   for waived in fallbacks {
     if waived.any(it => not suspects.ever.has(it) or not usual.prefers(it)) { continue }
-    return retry(outline, standings, usual.waiving(waived), edit suspects) catch Stuck(stuck) {
+    return retry(outline, decisions, usual.waiving(waived), edit suspects) catch Stuck(stuck) {
       latest = stuck
       if not waived.has(:schema_order) { in_schema_order = stuck }
       continue
@@ -113,13 +115,13 @@ data Setback { stuck: Stuck, open: Int }
 // made only once, and between them the attempts have to keep leaving fewer fields open.
 fn retry(
   outline: Outline,
-  standings: Standings,
+  decisions: Decisions,
   first: Tactics,
   edit suspects: Suspects,
-) -> Completion fails Stuck | InDoubt | Clash | Rethink {
+) -> Completion fails Stuck | InDoubt | Clash | Restart {
   var tactics = first, favored = List<Stuck>(), furthest: Setback? = none, retries = 0
   loop {
-    var attempt = Attempt(outline, standings, tactics)
+    var attempt = Attempt(outline, decisions, tactics)
     return attempt.run(favored.map(stuck => stuck.place())) catch Stuck(stuck) {
       found = attempt.suspects(stuck)
       suspects.ever.extend(found)
