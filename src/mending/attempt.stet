@@ -9,8 +9,10 @@ import ./invent
 import ./named_parents { InDoubt }
 import ./outline { Outline }
 import ../schema { Column, Default, Field, Schema, Target, Tie }
+import ./parent_search
 import ./sheet { Situation }
 import ./tactics { Preference, Priority, ReferenceOrder, Tactics }
+import ./tied_values
 import ./ties { Clash }
 import ../values { Value }
 
@@ -107,7 +109,7 @@ fn Attempt.give_key(edit self, place: Place, field: Field) fails Stuck | Restart
   if field.parent is not none {
     @link(place, field)
   } else if @draft.is_tied(place, field) {
-    @settle(Cell { place, field: field.name })
+    tied_values.settle(edit @draft, Cell { place, field: field.name })
   } else {
     @fill(place, [field])
   }
@@ -126,7 +128,12 @@ fn Attempt.to_link(self, place: Place) -> List<Field> {
   if references.size < 2 { return references }
   has_demand = @demand(place) is not none
   references.sorted_by(field => {
-    (@urgency(field), has_demand and field.default is none and not @has_sole_parent(place, field))
+    (
+      @urgency(field),
+      has_demand
+        and field.default is none
+        and not parent_search.has_sole_parent(@draft, place, field),
+    )
   })
 }
 
@@ -146,7 +153,9 @@ fn Attempt.fill(edit self, place: Place, fields: [Field]) {
 fn Attempt.link(edit self, child: Place, field: Field) fails Stuck | Restart {
   need = @draft.need(child, field)
   if @take_default(need) { return }
-  parent = @sole_parent(need) else @parent_to_share(need) else @create_stand_in(need)
+  parent = parent_search.sole_parent(@draft, need)
+    else parent_search.parent_to_share(@draft, need, @default_parents, @demands.has(child))
+    else @create_stand_in(need)
   @attach(need, parent)
 }
 
@@ -182,62 +191,9 @@ fn Attempt.link_if_sole(edit self, child: Place, field: Field) -> Bool {
   need = @draft.need(child, field)
   if @take_default(need) { return true }
   if not @can_look_up(need.key) { return false }
-  parent = @sole_parent(need) else return false
+  parent = parent_search.sole_parent(@draft, need) else return false
   @attach(need, parent)
   true
-}
-
-// Invented values are left out of the count, or they would decide which of the person's it is.
-fn Attempt.sole_parent(self, need: Need) -> Place? {
-  table = need.key.table
-  parents = @draft.sheets[table].records
-  index = try the_only(@draft.given[table], index => @suits(parents[index], need, :given_values))
-  if @suits(parents[index], need) { Place { table, index } } else { none }
-}
-
-fn Attempt.parent_to_share(self, need: Need) -> Place? {
-  table = need.key.table
-
-  // Where unique references lead in a circle, new parents would need new parents for ever.
-  if @schema.tables[need.child.table].has_rule_on(need.field) {
-    for place in @draft.waiting_for(need.child) {
-      if place.table == table and @suits(@draft.record(place), need) { return place }
-    }
-  }
-
-  if @schema.carries_tie(need.child.table, need.field.name) { return @stand_in_that_agrees(need) }
-  given = @draft.given[table]
-  shared = try @draft.sheets[table].records[given..].find_where(parent => @suits(parent, need))
-  Place { table, index: given + shared }
-}
-
-fn Attempt.suits(self, parent: Record, need: Need, counting: Counting = :all_values) -> Bool {
-  not parent.is_marked(@schema)
-    and parent.cells.get(need.key.field) is some(value)
-    and need.field.kind.accepts(value)
-    and @draft.has_room(need, value, counting)
-    and @draft.keeps_ties(need, value, counting)
-}
-
-// Returns the index that's suitable, unless there's none or there are several.
-fn the_only(count: Size, is_suitable: pure fn(Size) -> Bool) -> Size? {
-  claim every index in 0..count {
-    (result == index)
-      == (is_suitable(index)
-        and every other in 0..count { other == index or not is_suitable(other) })
-  }
-
-  var found: Size? = none
-  for index in 0..count {
-    invariant if found is some(first) { first < index }
-    invariant every earlier in 0..index { is_suitable(earlier) == (found == earlier) }
-
-    if not is_suitable(index) { continue }
-    if found is not none { return none }
-    found = index
-  }
-
-  found
 }
 
 // The stand-in gets its key at once, and the rest of its needs later.

@@ -195,12 +195,8 @@ fn Attempt.awaits_sole_parent(self, place: Place, field: Field) -> Bool {
     other != field
       and ((not is_tied and table.has_rule_on(other))
         or @schema.carries_tie(table.name, other.name))
-      and @has_sole_parent(place, other)
+      and parent_search.has_sole_parent(@draft, place, other)
   })
-}
-
-fn Attempt.has_sole_parent(self, place: Place, field: Field) -> Bool {
-  field.parent is not none and @sole_parent(@draft.need(place, field)) is not none
 }
 
 // Gives a field the first default that will do, of its group's and those of the columns `above`.

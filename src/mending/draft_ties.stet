@@ -91,46 +91,10 @@ fn Attempt.finish_tied(edit self, place: Place) fails Stuck | Restart {
   for field in @draft.to_invent(place) {
     if not @draft.is_tied(place, field) { continue }
     if @draft.lacks(place, field) { @insist_before(place, field) }
-    if @draft.lacks(place, field) { @settle(Cell { place, field: field.name }) }
+    if @draft.lacks(place, field) {
+      tied_values.settle(edit @draft, Cell { place, field: field.name })
+    }
   }
-}
-
-// Invents one value for an open field and its group.
-fn Attempt.settle(edit self, cell: Cell) fails Stuck {
-  group = @draft.ties.group(cell)
-  (field, start) = @way_to_invent(group)
-  var attempt = 0
-  while invent.candidate(field, start, attempt) is some(value) {
-    attempt += 1
-    if @draft.put_if_it_fits(cell, value) { return }
-
-    // If a value that nothing has won't do, then none will.
-    if group.all(member => @is_free(member, value)) { break }
-  }
-
-  fail Stuck { table: cell.place.table, index: cell.place.index, field: cell.field }
-}
-
-// A group's values are those of its first field in the schema that has a default, or else its
-// first.
-fn Attempt.way_to_invent(self, group: [Cell]) -> (Field, invent.Start) {
-  lead = group.min_by(cell => {
-    column = cell.column()
-    (
-      @schema.field(column).default is none,
-      @outline.columns.find(column) else panic("it's in the schema"),
-      cell.place.index,
-    )
-  }) else panic("a group has a member")
-
-  highest = group.filter_map(cell => @draft.sheets[cell.place.table].highest_in(cell.field)).max()
-  (@schema.field(lead.column()), invent.Start { serial: lead.place.index + 1, highest })
-}
-
-fn Attempt.is_free(self, cell: Cell, value: Value) -> Bool {
-  sheet = @draft.sheets[cell.place.table]
-  identity = @schema.field(cell.column()).kind.identity(value) else panic("no null is invented")
-  not sheet.is_used(cell.field, identity) and not sheet.is_reserved(cell.field, identity)
 }
 
 // If a key that has to do with a tie is missing, sole parents go first, as they may supply it.
@@ -166,74 +130,4 @@ fn Attempt.link_for_key(edit self, place: Place, key: Field) fails Stuck | Resta
       @link(place, reference)
     }
   }
-}
-
-// Sharing a stand-in mustn't hand one of the person's records a value that's only another child's.
-fn Attempt.stand_in_that_agrees(self, need: Need) -> Place? {
-  table = need.key.table
-  group = @draft.ties.group(need.cell())
-  has_demand = @demands.has(need.child)
-  var others = List<Place>()
-  for index in @draft.given[table]..@draft.sheets[table].records.size {
-    parent = Place { table, index }
-
-    // For a record that has its default, one that's still open is a poor bet, and slow to try.
-    is_doubtful = has_demand and @draft.missing(parent).any(field => @draft.is_tied(parent, field))
-    if is_doubtful or not @handovers(group, parent).is_empty() {
-      others.push(parent)
-    } else if @suits(@draft.record(parent), need) {
-      return parent
-    }
-  }
-
-  others.first_where(parent => {
-    @suits(@draft.record(parent), need)
-      and @handovers(group, parent).all(handover => @is_harmless(handover))
-  })
-}
-
-// A value of the person's that an open field would get.
-data Handover { identity: Text, from: Cell, to: Cell }
-
-// What would be handed over if these references led to this parent.
-fn Attempt.handovers(self, references: [Cell], parent: Place) -> List<Handover> {
-  references.flat_map(reference => {
-    @schema.ties_through(reference.place.table, reference.field).filter_map(tie => {
-      own = Cell(tie.child, reference.place.index)
-      other = Cell(tie.parent, parent.index)
-      @handover(own, other) else @handover(other, own)
-    })
-  })
-}
-
-fn Attempt.handover(self, from: Cell, to: Cell) -> Handover? {
-  field = @schema.field(to.column())
-  if not field.is_required or not @draft.lacks(to.place, field) or @draft.ties.is_invented(from) {
-    return none
-  }
-
-  Handover {
-    identity: try @draft.record(from.place).sound_identity(@schema.field(from.column())),
-    from,
-    to,
-  }
-}
-
-// It is if only stand-ins get the value, or if the field would have got it anyway.
-fn Attempt.is_harmless(self, handover: Handover) -> Bool {
-  Handover { identity, from, to } = handover
-  group = @draft.ties.group(to)
-  if group.all(cell => @draft.is_stand_in(cell.place)) { return true }
-  field = @schema.field(to.column())
-  if field.parent is some(key) {
-    if @default_parents.usable_defaults(@draft, group + [from]) is [default, ..] {
-      return default.identity == identity
-    }
-
-    parent = @sole_parent(@draft.need(to.place, field)) else return false
-    return key_of(@draft.record(parent), field, key) == identity
-  }
-
-  (lead, start) = @way_to_invent(group + [from])
-  invent.candidate(lead, start, 0) is some(usual) and field.kind.identity(usual) == identity
 }
