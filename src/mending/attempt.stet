@@ -1,5 +1,5 @@
 // Works out what a file's records lack. It deals only in values, and leaves the text to layout.
-part draft_defaults, draft_losses, draft_retries, draft_ties
+part draft_defaults, draft_losses, draft_ties
 
 import ../fixture { Cell, Counting, Place, Record, Tables, key_of, record_name }
 import ./agenda { Stage }
@@ -10,8 +10,9 @@ import ./named_parents { InDoubt }
 import ./outline { Outline }
 import ../schema { Column, Default, Field, Schema, Target, Tie }
 import ./parent_search
+import ./reference_order { stage_of }
 import ./sheet { Situation }
-import ./tactics { Preference, Priority, ReferenceOrder, Tactics }
+import ./tactics { Preference, Priority, Tactics }
 import ./tied_values
 import ./ties { Clash }
 import ../values { Value }
@@ -129,7 +130,7 @@ fn Attempt.to_link(self, place: Place) -> List<Field> {
   has_demand = @demand(place) is not none
   references.sorted_by(field => {
     (
-      @urgency(field),
+      @tactics.order.urgency(@draft, field),
       has_demand
         and field.default is none
         and not parent_search.has_sole_parent(@draft, place, field),
@@ -171,23 +172,16 @@ fn Attempt.attach(edit self, need: Need, parent: Place) fails Stuck {
 fn Attempt.link_early(edit self, child: Place) {
   for field in @draft.missing(child) {
     if field.parent is none or not @schema.tables[child.table].has_rule_on(field) { continue }
-    if @stage_of(child, field) == :untied { _ = @link_if_sole(child, field) }
+    if stage_of(@draft, child, field) == :untied { _ = @link_if_sole(child, field) }
   }
-}
-
-// If a rule pairs a reference with an open field of few values, it has to wait, or the parent may
-// be overbooked.
-fn Attempt.must_wait(self, child: Place, field: Field) -> Bool {
-  table = @schema.tables[child.table]
-  count = @draft.sheets[child.table].records.size
-  @goes_last(child, field) or @draft.missing(child).any(other => {
-    other != field and invent.variety(other.kind) < count and table.has_rule_on_both(field, other)
-  })
 }
 
 // Returns whether the reference was added.
 fn Attempt.link_if_sole(edit self, child: Place, field: Field) -> Bool {
-  if @must_wait(child, field) or not @draft.lacks(child, field) { return false }
+  if @tactics.order.must_wait(@draft, child, field) or not @draft.lacks(child, field) {
+    return false
+  }
+
   need = @draft.need(child, field)
   if @take_default(need) { return true }
   if not @can_look_up(need.key) { return false }
@@ -223,4 +217,28 @@ fn Attempt.create_stand_in(edit self, need: Need) -> Place fails Stuck | Restart
 
   @give_key(parent, @schema.field(key))
   parent
+}
+
+// The preferences that may be why this field is stuck.
+pub fn Attempt.suspects(self, stuck: Stuck) -> List<Preference> {
+  var suspects = List<Preference>()
+  if @draft.has_namers() { suspects.push(:closing_on_namers) }
+  if @has_steered { suspects.push(:inventing_around_defaults) }
+  if reference_order.may_be_to_blame(@draft, stuck) { suspects.push(:schema_order) }
+  suspects
+}
+
+// Returns tactics that might get past this field, once the schema's order has been waived.
+pub fn Attempt.corrected_tactics(self, stuck: Stuck) -> Tactics? {
+  if @tactics.prefers(:schema_order) { return none }
+  if @tactics.order.with_shortages(@draft, stuck) is some(order) {
+    return Tactics { ..@tactics, order }
+  }
+
+  // Making spare references wait can cost a record its sole parent, which a default isn't worth.
+  if @tactics.priority.columns.is_empty() {
+    Tactics { ..@tactics, order: try @tactics.order.with_spares_last(@draft, stuck) }
+  } else {
+    Tactics { ..@tactics, priority: try @relent(stuck) }
+  }
 }

@@ -122,6 +122,11 @@ pub fn Draft.is_tied(self, place: Place, field: Field) -> Bool {
   @schema.is_tied(place.table, field.name)
 }
 
+// The record that's stuck, and those that it was created for.
+pub fn Draft.involved(self, stuck: Stuck) -> List<Place> {
+  [stuck.place()] + @waiting_for(stuck.place())
+}
+
 // Whether the person wrote the record.
 pub fn Draft.is_written(self, place: Place) -> Bool {
   place.index < @outline.written[place.table].size

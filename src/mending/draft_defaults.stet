@@ -7,7 +7,9 @@ fn Attempt.take_defaults(edit self, child: Place) {
   if @outline.defaults.is_empty() { return }
   for field in @draft.missing(child) {
     if field.parent is none or field.default is none or @draft.is_tied(child, field) { continue }
-    if not @must_wait(child, field) { _ = @take_default(@draft.need(child, field)) }
+    if not @tactics.order.must_wait(@draft, child, field) {
+      _ = @take_default(@draft.need(child, field))
+    }
   }
 }
 

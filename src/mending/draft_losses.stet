@@ -127,8 +127,8 @@ fn Attempt.insist_early(edit self, place: Place) fails Stuck | Restart {
   rivals =
     @draft.missing(place).filter(field => field.parent is not none and field.default is not none)
   @insist(place, @draft.to_invent(place).filter(field => {
-    @stage_of(place, field) == :untied
-      and not @must_wait(place, field)
+    stage_of(@draft, place, field) == :untied
+      and not @tactics.order.must_wait(@draft, place, field)
       and not rivals.any(rival => table.has_rule_on_both(field, rival))
   }))
 }
@@ -143,7 +143,7 @@ fn Attempt.insist_before(edit self, place: Place, next: Field) fails Stuck | Res
     ties = @schema.ties_through(table.name, cell.field)
     decided = (ties.map(tie => tie.child.field) + [cell.field]).map(name => table.fields[name])
     at_stake = @draft.missing(cell.place).filter(field => {
-      (cell.place == place and @stage_of(place, field) == :untied)
+      (cell.place == place and stage_of(@draft, place, field) == :untied)
         or decided.any(other => other == field or table.has_rule_on_both(field, other))
     })
 
@@ -247,7 +247,7 @@ fn Attempt.has_dropped(self, demand: Demand) -> Bool {
 // Returns a priority that demands less, if a default that went ahead may be why this field is
 // stuck.
 fn Attempt.relent(self, stuck: Stuck) -> Priority? {
-  for place in @involved(stuck) {
+  for place in @draft.involved(stuck) {
     if @demands.get(place) is some(demand) {
       return Priority { ..@tactics.priority, denied: @tactics.priority.denied + [demand] }
     }

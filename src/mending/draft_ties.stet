@@ -2,20 +2,6 @@
 // may yet arrive.
 part of attempt
 
-// A field that a unique rule pairs with an open tied one waits with it, unless it carries a tie.
-fn Attempt.stage_of(self, place: Place, field: Field) -> Stage {
-  if not @schema.has_tied_field(place.table) { return :untied }
-  carries_tie = @schema.carries_tie(place.table, field.name)
-  if @draft.is_tied(place, field) {
-    return if carries_tie { :carrying } else { :tied }
-  }
-
-  table = @schema.tables[place.table]
-  is_paired = @draft.missing(place)
-    .any(other => @draft.is_tied(place, other) and table.has_rule_on_both(field, other))
-  if is_paired and not carries_tie { :tied } else { :untied }
-}
-
 // Takes the sole parents that have to do with ties. Each may bring a value that leaves another
 // sole.
 fn Attempt.link_by_ties(edit self, places: [Place]) fails Stuck | Restart {
@@ -48,7 +34,8 @@ fn Attempt.link_groups(edit self, places: [Place]) -> Bool fails Stuck | Restart
       cell = Cell { place, field: field.name }
       if field.parent is none or not @draft.is_tied(place, field) or tried.has(cell) { continue }
       if @outline.with_tied_defaults.has(cell.column()) { continue }
-      if @stage_of(place, field) == :carrying or @schema.tables[place.table].has_rule_on(field) {
+      if stage_of(@draft, place, field) == :carrying
+          or @schema.tables[place.table].has_rule_on(field) {
         tried.extend(@draft.ties.group(cell))
         if @link_if_sole(place, field) { has_added = true }
       }
@@ -78,8 +65,9 @@ fn Attempt.advance(edit self, place: Place, stage: Stage) fails Stuck | Restart 
 }
 
 fn Attempt.link_up_to(edit self, place: Place, stage: Stage) fails Stuck | Restart {
-  for field in @to_link(place).sorted_by(field => Int(@stage_of(place, field))) {
-    if Int(@stage_of(place, field)) <= Int(stage) and not @goes_last(place, field) {
+  for field in @to_link(place).sorted_by(field => Int(stage_of(@draft, place, field))) {
+    if Int(stage_of(@draft, place, field)) <= Int(stage)
+        and not @tactics.order.goes_last(@draft, place, field) {
       @link_in_turn(place, field)
     }
   }

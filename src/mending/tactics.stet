@@ -1,7 +1,7 @@
 // All that can differ between two attempts at a file in how they choose. retries.stet says when.
-import ../fixture { Place }
 import ../schema { Column }
 import ./attempt { Demand }
+import ./reference_order { ReferenceOrder }
 
 // A way of choosing that suits most files, and is kept to for as long as it works.
 pub type Preference =
@@ -13,12 +13,6 @@ pub data Tactics {
   waived: Set<Preference> = Set(),
   order: ReferenceOrder = ReferenceOrder {},
   priority: Priority = Priority {},
-}
-
-// Where a record's references aren't chosen in the schema's order.
-pub data ReferenceOrder {
-  shortages: List<Place> = [],     // the stand-ins that couldn't be completed, one for each table
-  spares_last: Set<Text> = Set(),  // the tables whose spare references wait for all the others
 }
 
 // The defaults that go ahead of a record's invented parents.
