@@ -6,26 +6,26 @@ import ./agenda { Stage }
 import ./default_parents { Decisions, DefaultParents, Restart }
 import ./draft { Draft, Need, Stuck }
 import ./invent
+import ./losses { Losses }
 import ./named_parents { InDoubt }
 import ./outline { Outline }
 import ../schema { Column, Default, Field, Schema, Target, Tie }
 import ./parent_search
+import ./priority { HeadStart }
 import ./reference_order { stage_of }
-import ./sheet { Situation }
-import ./tactics { Preference, Priority, Tactics }
+import ./tactics { Preference, Tactics }
 import ./tied_values
 import ./ties { Clash }
-import ../values { Value }
 
 pub type Attempt {
   schema: read Schema,
   outline: read Outline,
   tactics: Tactics,
   pub readonly draft: Draft,
-  has_steered: Bool = false,            // whether values were passed over to keep a default
-  unkeyed: Set<Column> = Set(),         // the keys that a given record still lacks
-  demands: Map<Place, Demand> = Map(),  // those that were met
-  barred: Set<Cell> = Set(),            // the fields that had no room for a default that goes ahead
+  has_steered: Bool = false,  // whether values were passed over to keep a default
+  unkeyed: Set<Column> = Set(),  // the keys that a given record still lacks
+  head_starts: Map<Place, HeadStart> = Map(),  // those that were given
+  barred: Set<Cell> = Set(),  // the fields that had no room for a default that goes ahead
   default_parents: DefaultParents,
 }
 
@@ -38,6 +38,9 @@ pub fn Attempt.new(outline: Outline, decisions: Decisions, tactics: Tactics) -> 
     default_parents: DefaultParents(decisions),
   }
 }
+
+// The records with all that they lack, and how they came by it.
+pub data Completion { tables: Tables, tactics: Tactics, losses: Losses }
 
 // The last of `favored` gets the first choice of values.
 pub fn Attempt.run(edit self, favored: [Place]) -> Completion
@@ -79,7 +82,11 @@ pub fn Attempt.run(edit self, favored: [Place]) -> Completion
   for place in in_turn { @advance(place, :untied) }
   while @draft.agenda.pop() is some((place, stage)) { @advance(place, stage) }
   @default_parents.confirm(@draft)
-  @completion()
+  Completion {
+    tables: @draft.tables(),
+    tactics: @tactics,
+    losses: losses.count(@draft, @default_parents),
+  }
 }
 
 // Invents the fields that are unique by themselves, apart from references and tied ones.
@@ -127,11 +134,11 @@ fn Attempt.finish(edit self, place: Place) {
 fn Attempt.to_link(self, place: Place) -> List<Field> {
   references = @draft.missing(place).filter(field => field.parent is not none)
   if references.size < 2 { return references }
-  has_demand = @demand(place) is not none
+  has_head_start = @tactics.priority.head_start(@draft, place) is not none
   references.sorted_by(field => {
     (
       @tactics.order.urgency(@draft, field),
-      has_demand
+      has_head_start
         and field.default is none
         and not parent_search.has_sole_parent(@draft, place, field),
     )
@@ -155,7 +162,7 @@ fn Attempt.link(edit self, child: Place, field: Field) fails Stuck | Restart {
   need = @draft.need(child, field)
   if @take_default(need) { return }
   parent = parent_search.sole_parent(@draft, need)
-    else parent_search.parent_to_share(@draft, need, @default_parents, @demands.has(child))
+    else parent_search.parent_to_share(@draft, need, @default_parents, @head_starts.has(child))
     else @create_stand_in(need)
   @attach(need, parent)
 }
@@ -236,9 +243,9 @@ pub fn Attempt.corrected_tactics(self, stuck: Stuck) -> Tactics? {
   }
 
   // Making spare references wait can cost a record its sole parent, which a default isn't worth.
-  if @tactics.priority.columns.is_empty() {
+  if @tactics.priority.is_unused() {
     Tactics { ..@tactics, order: try @tactics.order.with_spares_last(@draft, stuck) }
   } else {
-    Tactics { ..@tactics, priority: try @relent(stuck) }
+    Tactics { ..@tactics, priority: try @tactics.priority.weakened(@draft, @head_starts, stuck) }
   }
 }

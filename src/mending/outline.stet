@@ -1,6 +1,7 @@
 // What every attempt at a file needs to know about it and its schema, worked out once.
 import ../fixture { Tables }
 import ../schema { Column, Default, Schema }
+import ../values { Value }
 
 pub data Outline {
   schema: read Schema,
@@ -36,4 +37,11 @@ fn with_tied_defaults(schema: Schema) -> Set<Column> {
   }
 
   columns
+}
+
+// The defaults that these columns have, in the schema's order.
+pub fn Outline.defaults_among(self, columns: [Column]) -> List<(Column, Value)> {
+  @columns
+    .filter(column => columns.has(column))
+    .filter_map(column => (column, try @schema.field(column).default))
 }

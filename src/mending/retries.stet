@@ -32,20 +32,20 @@ pub fn complete(schema: Schema, written: Tables) -> Tables fails Stuck | InDoubt
   var together: Completion? = none
   loop {
     latest = together else best
-    together = mend_again(outline, latest.tactics, latest.at_stake) else break
+    together = mend_again(outline, latest.tactics, latest.losses.at_stake) else break
   }
 
-  if together is some(again) and again.cost <= best.cost {
-    return if again.cost < best.cost { again.tables } else { best.tables }
+  if together is some(again) and again.losses.cost <= best.losses.cost {
+    return if again.losses.cost < best.losses.cost { again.tables } else { best.tables }
   }
 
   // One default that does harm by going ahead mustn't spoil it for the others. Each gets one turn.
-  var left = copy best.at_stake
+  var left = copy best.losses.at_stake
   while left.keys().first() is some(column) {
     tied = Set.of(schema.tied_with(column))
     left.remove_all(tied)
     again = mend_again(outline, best.tactics, tied) else continue
-    if again.cost < best.cost { best = again }
+    if again.losses.cost < best.losses.cost { best = again }
   }
 
   best.tables

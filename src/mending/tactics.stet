@@ -1,6 +1,6 @@
 // All that can differ between two attempts at a file in how they choose. retries.stet says when.
 import ../schema { Column }
-import ./attempt { Demand }
+import ./priority { Priority }
 import ./reference_order { ReferenceOrder }
 
 // A way of choosing that suits most files, and is kept to for as long as it works.
@@ -13,13 +13,6 @@ pub data Tactics {
   waived: Set<Preference> = Set(),
   order: ReferenceOrder = ReferenceOrder {},
   priority: Priority = Priority {},
-}
-
-// The defaults that go ahead of a record's invented parents.
-pub data Priority {
-  columns: Set<Column> = Set(),
-  is_over_other_records: Bool = true,  // whether they go ahead of other records' values too
-  denied: List<Demand> = [],           // the records that were stuck when theirs went ahead
 }
 
 pub fn Tactics.prefers(self, preference: Preference) -> Bool { not @waived.has(preference) }
