@@ -1,17 +1,16 @@
 // Works out what a file's records lack. It deals only in values, and leaves the text to layout.
-part draft_defaults, draft_losses, draft_ties
+part draft_ties
 
 import ../fixture { Cell, Counting, Place, Record, Tables, key_of, record_name }
 import ./agenda { Stage }
-import ./default_parents { Decisions, DefaultParents, Restart }
+import ./default_parents { Decisions, Restart }
+import ./defaults { Defaults }
 import ./draft { Draft, Need, Stuck }
-import ./invent
 import ./losses { Losses }
 import ./named_parents { InDoubt }
 import ./outline { Outline }
 import ../schema { Column, Default, Field, Schema, Target, Tie }
 import ./parent_search
-import ./priority { HeadStart }
 import ./reference_order { stage_of }
 import ./tactics { Preference, Tactics }
 import ./tied_values
@@ -20,13 +19,10 @@ import ./ties { Clash }
 pub type Attempt {
   schema: read Schema,
   outline: read Outline,
-  tactics: Tactics,
+  tactics: read Tactics,
   pub readonly draft: Draft,
-  has_steered: Bool = false,  // whether values were passed over to keep a default
+  defaults: Defaults,
   unkeyed: Set<Column> = Set(),  // the keys that a given record still lacks
-  head_starts: Map<Place, HeadStart> = Map(),  // those that were given
-  barred: Set<Cell> = Set(),  // the fields that had no room for a default that goes ahead
-  default_parents: DefaultParents,
 }
 
 pub fn Attempt.new(outline: Outline, decisions: Decisions, tactics: Tactics) -> Attempt {
@@ -35,7 +31,7 @@ pub fn Attempt.new(outline: Outline, decisions: Decisions, tactics: Tactics) -> 
     outline,
     tactics,
     draft: Draft(outline),
-    default_parents: DefaultParents(decisions),
+    defaults: Defaults(decisions, tactics),
   }
 }
 
@@ -46,10 +42,9 @@ pub data Completion { tables: Tables, tactics: Tactics, losses: Losses }
 pub fn Attempt.run(edit self, favored: [Place]) -> Completion
     fails Stuck | InDoubt | Clash | Restart {
   closes_on_namers = @tactics.prefers(:closing_on_namers)
-  named_parents.supply(edit @draft, @default_parents.decisions, closes_on_namers)
+  named_parents.supply(edit @draft, @defaults.parents.decisions, closes_on_namers)
   @draft.count_given()
-  @default_parents.locate(@draft)
-  @hold_back_parents()
+  @defaults.locate_parents(edit @draft)
   @draft.copy_tied_values()
 
   // Every record gets its keys before anything looks for a parent by them.
@@ -72,27 +67,28 @@ pub fn Attempt.run(edit self, favored: [Place]) -> Completion
     if places.has(place) { @finish(place) }
   }
 
-  ready = @take_all_defaults(places)
+  ready = @defaults.give_to_untied_references(edit @draft, places)
   @link_by_ties(ready)
   for place in ready { @link_early(place) }
 
   // Records with the least freedom go next, before others take the few values that suit them.
   in_turn = ready.sorted_by(place => @draft.freedom(place))
-  for place in ready { @insist_early(place) }
+  for place in ready { @defaults.give_ahead_of_other_records(edit @draft, place) }
   for place in in_turn { @advance(place, :untied) }
   while @draft.agenda.pop() is some((place, stage)) { @advance(place, stage) }
-  @default_parents.confirm(@draft)
+  @defaults.parents.confirm(@draft)
   Completion {
     tables: @draft.tables(),
     tactics: @tactics,
-    losses: losses.count(@draft, @default_parents),
+    losses: losses.count(@draft, @defaults.parents),
   }
 }
 
 // Invents the fields that are unique by themselves, apart from references and tied ones.
 fn Attempt.fill_ids(edit self, place: Place) {
   table = @schema.tables[place.table]
-  @fill(
+  @defaults.invent_around(
+    edit @draft,
     place,
     @draft.to_invent(place)
       .filter(field => table.is_unique(field) and not @draft.is_tied(place, field)),
@@ -119,14 +115,14 @@ fn Attempt.give_key(edit self, place: Place, field: Field) fails Stuck | Restart
   } else if @draft.is_tied(place, field) {
     tied_values.settle(edit @draft, Cell { place, field: field.name })
   } else {
-    @fill(place, [field])
+    @defaults.invent_around(edit @draft, place, [field])
   }
 }
 
 fn Attempt.finish(edit self, place: Place) {
   if @schema.has_tied_field(place.table) { @finish_tied(place) }
   for field in @to_link(place) { @link_in_turn(place, field) }
-  @fill(place, @draft.to_invent(place))
+  @defaults.invent_around(edit @draft, place, @draft.to_invent(place))
 }
 
 // The missing references, in the order that they're chosen. Where defaults go ahead of invented
@@ -147,22 +143,21 @@ fn Attempt.to_link(self, place: Place) -> List<Field> {
 
 // One reference may have brought another as a copy.
 fn Attempt.link_in_turn(edit self, place: Place, field: Field) fails Stuck | Restart {
-  if @draft.lacks(place, field) { @insist_before(place, field) }
+  if @draft.lacks(place, field) { @defaults.give_ahead_of_field(edit @draft, place, field) }
   if @draft.lacks(place, field) { @link(place, field) }
-}
-
-fn Attempt.fill(edit self, place: Place, fields: [Field]) {
-  if @draft.fill(place, fields, @tactics.prefers(:inventing_around_defaults)) {
-    @has_steered = true
-  }
 }
 
 // Adds a reference that a record lacks.
 fn Attempt.link(edit self, child: Place, field: Field) fails Stuck | Restart {
   need = @draft.need(child, field)
-  if @take_default(need) { return }
+  if @defaults.give_to_reference(edit @draft, need) { return }
   parent = parent_search.sole_parent(@draft, need)
-    else parent_search.parent_to_share(@draft, need, @default_parents, @head_starts.has(child))
+    else parent_search.parent_to_share(
+      @draft,
+      need,
+      @defaults.parents,
+      @defaults.head_starts.has(child),
+    )
     else @create_stand_in(need)
   @attach(need, parent)
 }
@@ -190,7 +185,7 @@ fn Attempt.link_if_sole(edit self, child: Place, field: Field) -> Bool {
   }
 
   need = @draft.need(child, field)
-  if @take_default(need) { return true }
+  if @defaults.give_to_reference(edit @draft, need) { return true }
   if not @can_look_up(need.key) { return false }
   parent = parent_search.sole_parent(@draft, need) else return false
   @attach(need, parent)
@@ -230,7 +225,7 @@ fn Attempt.create_stand_in(edit self, need: Need) -> Place fails Stuck | Restart
 pub fn Attempt.suspects(self, stuck: Stuck) -> List<Preference> {
   var suspects = List<Preference>()
   if @draft.has_namers() { suspects.push(:closing_on_namers) }
-  if @has_steered { suspects.push(:inventing_around_defaults) }
+  if @defaults.has_passed_over_values { suspects.push(:inventing_around_defaults) }
   if reference_order.may_be_to_blame(@draft, stuck) { suspects.push(:schema_order) }
   suspects
 }
@@ -246,6 +241,9 @@ pub fn Attempt.corrected_tactics(self, stuck: Stuck) -> Tactics? {
   if @tactics.priority.is_unused() {
     Tactics { ..@tactics, order: try @tactics.order.with_spares_last(@draft, stuck) }
   } else {
-    Tactics { ..@tactics, priority: try @tactics.priority.weakened(@draft, @head_starts, stuck) }
+    Tactics {
+      ..@tactics,
+      priority: try @tactics.priority.weakened(@draft, @defaults.head_starts, stuck),
+    }
   }
 }

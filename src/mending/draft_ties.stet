@@ -48,7 +48,7 @@ fn Attempt.link_groups(edit self, places: [Place]) -> Bool fails Stuck | Restart
 // Gives a record what's due by this stage, and puts off the rest.
 fn Attempt.advance(edit self, place: Place, stage: Stage) fails Stuck | Restart {
   is_new = stage == :untied and @is_latecomer(place)
-  if is_new { @take_defaults(place) }
+  if is_new { @defaults.give_to_untied_references_of(edit @draft, place) }
   if stage == :tied or not @schema.has_tied_field(place.table) { return @finish(place) }
   if is_new { @link_by_ties([place]) }
   @link_up_to(place, stage)
@@ -57,7 +57,7 @@ fn Attempt.advance(edit self, place: Place, stage: Stage) fails Stuck | Restart 
   table = @schema.tables[place.table]
   open =
     @draft.missing(place).filter(field => field.parent is not none or @draft.is_tied(place, field))
-  @fill(place, @draft.to_invent(place).filter(field => {
+  @defaults.invent_around(edit @draft, place, @draft.to_invent(place).filter(field => {
     not open.any(other => other == field or table.has_rule_on_both(field, other))
   }))
 
@@ -78,7 +78,7 @@ fn Attempt.finish_tied(edit self, place: Place) fails Stuck | Restart {
   @link_up_to(place, :tied)
   for field in @draft.to_invent(place) {
     if not @draft.is_tied(place, field) { continue }
-    if @draft.lacks(place, field) { @insist_before(place, field) }
+    if @draft.lacks(place, field) { @defaults.give_ahead_of_field(edit @draft, place, field) }
     if @draft.lacks(place, field) {
       tied_values.settle(edit @draft, Cell { place, field: field.name })
     }
@@ -97,7 +97,7 @@ fn Attempt.link_ahead_of_keys(edit self, places: [Place]) fails Stuck | Restart 
   }
 
   if not @unkeyed.any(key => @schema.has_tied_field(key.table)) { return }
-  ready = @take_all_defaults(places)
+  ready = @defaults.give_to_untied_references(edit @draft, places)
   @link_by_ties(ready)
 }
 
@@ -118,4 +118,9 @@ fn Attempt.link_for_key(edit self, place: Place, key: Field) fails Stuck | Resta
       @link(place, reference)
     }
   }
+}
+
+// Whether the record may have missed the early choices, which are made for all the others at once.
+fn Attempt.is_latecomer(self, place: Place) -> Bool {
+  @draft.is_stand_in(place) or (not @tactics.priority.is_unused() and @defaults.parents.has(place))
 }

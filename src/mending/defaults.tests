@@ -1,5 +1,6 @@
 // These go through the whole mending, so that the audits judge each case too.
 import ../samples { chain_source, currencies_source, one_table, outcome, tenants_source, valid }
+import ../schema { Schema }
 
 fn in_euros(tables: Str) -> List<Text> { outcome(valid(currencies_source()), tables) }
 
