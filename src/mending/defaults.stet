@@ -6,7 +6,7 @@
 //   other values bar it, `invent_around` looks for some that don't.
 // - If a mended file has lost one all the same, it's mended again with that default given before
 //   the choices that could bar it, by `give_ahead_of_other_records` and `give_ahead_of_field`.
-import ../fixture { Cell, Place }
+import ../fixture { Cell, Place, Record }
 import ../schema { Column, Field, Tie }
 import ./default_parents { Decisions, DefaultParents, Restart }
 import ./draft { Draft, Need, Stuck }
@@ -14,6 +14,7 @@ import ./invent
 import ./parent_search
 import ./priority { HeadStart }
 import ./reference_order { stage_of }
+import ./sheet { Sheet, Situation, narrowest_first }
 import ./tactics { Tactics }
 
 pub type Defaults {
@@ -22,6 +23,7 @@ pub type Defaults {
   pub readonly head_starts: Map<Place, HeadStart> = Map(),  // those that were given
   pub readonly has_passed_over_values: Bool = false,  // to keep a default
   without_room: Set<Cell> = Set(),  // the fields that couldn't have a default that goes ahead
+  crowded: Set<Situation> = Set(),  // those in which no values went with a default
 }
 
 pub fn Defaults.new(decisions: Decisions, tactics: Tactics) -> Defaults {
@@ -83,12 +85,54 @@ pub fn Defaults.give_to_untied_references_of(self, edit draft: Draft, child: Pla
   }
 }
 
-// Invents values for these fields of a record, which lacks them all.
+// Invents values for these fields of a record, which lacks them all. They're the first that fit,
+// unless others would keep one more default.
 pub fn Defaults.invent_around(edit self, edit draft: Draft, place: Place, fields: [Field])
     fails Stuck {
-  if draft.fill(place, fields, @tactics.prefers(:inventing_around_defaults)) {
+  Place { table, index } = place
+  sheet = draft.sheets[table]
+  ordered = narrowest_first(fields)
+  var filled = sheet.with_values(index, sheet.records[index], ordered)
+    else fail Stuck { table, index, field: sheet.field_to_blame(index, ordered) }
+  for field in ordered {
+    if field.default is none or has_default(filled, field) { continue }
+    if not @tactics.prefers(:inventing_around_defaults) { break }
+    kept = ordered.filter(other => other == field or has_default(filled, other))
+    open = ordered.filter(other => not kept.has(other))
+    filled = @values_around(sheet, index, kept, open) else continue
     @has_passed_over_values = true
   }
+
+  for field in fields {
+    draft.add(place, field.name, filled.cells[field.name], is_invented: true)
+  }
+}
+
+fn has_default(record: Record, field: Field) -> Bool {
+  field.default is some(default) and record.identity(field) == field.kind.identity(default)
+}
+
+// Returns the record with the defaults of `kept` and values for `open`, if any will go with those.
+fn Defaults.values_around(
+  edit self,
+  sheet: Sheet,
+  index: Size,
+  kept: [Field],
+  open: [Field],
+) -> Record? {
+  var trial = copy sheet.records[index]
+  for field in kept {
+    trial.cells[field.name] = field.default else panic("it has a default")
+  }
+
+  if kept.any(field => sheet.clashes(index, trial, field)) { return none }
+
+  // Values are never given back, so a search that has failed isn't worth repeating.
+  situation = sheet.situation(trial, open)
+  if @crowded.has(situation) { return none }
+  filled = sheet.with_values(index, trial, open)
+  if filled is none { @crowded.add(situation) }
+  filled
 }
 
 // Gives a record the defaults that needn't wait, before values are invented for any other.

@@ -5,7 +5,7 @@ import ../schema { Column, Field, Schema }
 import ../values { Value }
 import ./agenda { Agenda }
 import ./outline { Outline }
-import ./sheet { Exhausted, Sheet }
+import ./sheet { Sheet }
 import ./ties { Clash, Entry, Sheets, Ties }
 
 // A stand-in is a parent that's created for a reference that was missing. Each table has its
@@ -161,13 +161,6 @@ pub fn Draft.reserve(edit self, column: Column, identity: Text) {
 // Gives a record a field that it lacks, without regard to ties.
 pub fn Draft.add(edit self, place: Place, field: Text, value: Value, is_invented: Bool) {
   @sheets[place.table].add(place.index, field, value, is_invented)
-}
-
-// Returns whether values were passed over to keep a default.
-pub fn Draft.fill(edit self, place: Place, fields: [Field], heeds_defaults: Bool) -> Bool {
-  @sheets[place.table].fill(place.index, fields, heeds_defaults) catch Exhausted { field } {
-    fail Stuck { table: place.table, index: place.index, field }
-  }
 }
 
 // Copies the person's values along all the references that the records have.

@@ -15,7 +15,6 @@ pub type Sheet {
   used: Set<(Text, Text)> = Set(),      // a field, and an identity that some record has there
   reserved: Set<(Text, Text)> = Set(),  // a field, and an identity that mustn't be invented for it
   highest: Map<Text, Int> = Map(),      // for the numbers that are under a unique rule
-  crowded: Set<Situation> = Set(),      // those in which no values went with a default
 }
 
 // Some fields that a record lacks, and its identities under the rules on those. Records that are in
@@ -30,9 +29,6 @@ pub fn Sheet.situation(self, record: Record, open: [Field]) -> Situation {
     identities: rules.flat_map(rule => rule.map(name => record.identity(@table.fields[name]))),
   }
 }
-
-// The field for which no value is left that keeps the unique rules.
-pub data Exhausted { field: Text }
 
 // Marked records belong here too, or a new value could clash with one and change how it fails.
 pub fn Sheet.new(table: Table, records: [Record], followed: List<Text>) -> Sheet {
@@ -157,61 +153,27 @@ pub fn Sheet.admits(
     and @search(trial, index, narrowest_first(others), counting) is :filled(_)
 }
 
-// Invents values for these fields of a record, which lacks them all. They're the first that fit,
-// unless `heeds_defaults` and others would keep one more default. Returns whether others were
-// taken.
-pub fn Sheet.fill(edit self, index: Size, fields: [Field], heeds_defaults: Bool) -> Bool
-    fails Exhausted {
-  ordered = narrowest_first(fields)
-  :filled(first) = @search(@records[index], index, ordered, :all_values) else {
-    // The field to blame is the first one that can't be filled along with those before it.
-    var count = 1
-    while @search(@records[index], index, ordered[..count], :all_values) is :filled(_) {
-      count += 1
-    }
-
-    fail Exhausted { field: ordered[count - 1].name }
-  }
-
-  var filled = first, has_steered = false
-  for field in ordered {
-    if not heeds_defaults or field.default is none or has_default(filled, field) { continue }
-    kept = ordered.filter(other => other == field or has_default(filled, other))
-    filled =
-      @around_defaults(index, kept, ordered.filter(other => not kept.has(other))) else continue
-    has_steered = true
-  }
-
-  for field in fields {
-    @add(index, field.name, filled.cells[field.name], is_invented: true)
-  }
-
-  has_steered
+// Whether a value of `trial`, which is a record with some new ones, breaks a unique rule.
+pub fn Sheet.clashes(self, index: Size, trial: Record, field: Field) -> Bool {
+  @clash(index, trial, field, [], :all_values) is not none
 }
 
-fn has_default(record: Record, field: Field) -> Bool {
-  field.default is some(default) and record.identity(field) == field.kind.identity(default)
+// Returns `trial` with the first values that fit these fields, which are tried in this order.
+pub fn Sheet.with_values(self, index: Size, trial: Record, fields: [Field]) -> Record? {
+  :filled(record) = @search(trial, index, fields, :all_values) else return none
+  record
 }
 
-// Returns the record with the defaults of `kept` and values for `open`, if any will go with those.
-fn Sheet.around_defaults(edit self, index: Size, kept: [Field], open: [Field]) -> Record? {
-  var trial = copy @records[index]
-  for field in kept {
-    trial.cells[field.name] = field.default else panic("it has a default")
-  }
-
-  if kept.any(field => @clash(index, trial, field, [], :all_values) is not none) { return none }
-
-  // Values are never given back, so a search that has failed isn't worth repeating.
-  situation = @situation(trial, open)
-  if @crowded.has(situation) { return none }
-  if @search(trial, index, open, :all_values) is :filled(filled) { return filled }
-  @crowded.add(situation)
-  none
+// Of fields for which a record has no values, the first that can't be filled along with those
+// before it.
+pub fn Sheet.field_to_blame(self, index: Size, fields: [Field]) -> Text {
+  var count = 1
+  while @with_values(index, @records[index], fields[..count]) is not none { count += 1 }
+  fields[count - 1].name
 }
 
 // The fields with the most values come last, where they can nearly always settle a clash.
-fn narrowest_first(fields: [Field]) -> List<Field> {
+pub fn narrowest_first(fields: [Field]) -> List<Field> {
   fields.sorted_by(field => invent.variety(field.kind))
 }
 
