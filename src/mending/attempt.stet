@@ -1,7 +1,7 @@
-// Works out what a file's records lack. It deals only in values, and leaves the text to layout.
-part draft_ties
-
-import ../fixture { Cell, Counting, Place, Record, Tables, key_of, record_name }
+// One attempt at working out what a file's records lack, and the order in which it chooses. It
+// deals only in values, and leaves the text to layout.
+import ../fixture { Cell, Place, Record, Tables }
+import ../schema { Column, Field, Schema }
 import ./agenda { Stage }
 import ./default_parents { Decisions, Restart }
 import ./defaults { Defaults }
@@ -9,7 +9,6 @@ import ./draft { Draft, Need, Stuck }
 import ./losses { Losses }
 import ./named_parents { InDoubt }
 import ./outline { Outline }
-import ../schema { Column, Default, Field, Schema, Target, Tie }
 import ./parent_search
 import ./reference_order { stage_of }
 import ./tactics { Preference, Tactics }
@@ -38,22 +37,83 @@ pub fn Attempt.new(outline: Outline, decisions: Decisions, tactics: Tactics) -> 
 // The records with all that they lack, and how they came by it.
 pub data Completion { tables: Tables, tactics: Tactics, losses: Losses }
 
-// The last of `favored` gets the first choice of values.
+// Each phase comes before those whose choices could get in its way. The `favored` records are those
+// at which earlier attempts were stuck.
 pub fn Attempt.run(edit self, favored: [Place]) -> Completion
     fails Stuck | InDoubt | Clash | Restart {
-  closes_on_namers = @tactics.prefers(:closing_on_namers)
-  named_parents.supply(edit @draft, @defaults.parents.decisions, closes_on_namers)
-  @draft.count_given()
-  @defaults.locate_parents(edit @draft)
+  // What follows from the person's own values is no choice, so nothing may be chosen against it.
+  @supply_named_parents()
   @draft.copy_tied_values()
 
   // Every record gets its keys before anything looks for a parent by them.
   places = @draft.unmarked()
+  @give_keys(places)
+
+  // The record that was stuck last gets the first choice of values.
+  for place in reverse favored {
+    if places.has(place) { @finish(place) }
+  }
+
+  // An invented value could bar a default or a sole parent, and a default comes ahead of the
+  // parent.
+  ready = @defaults.give_to_untied_references(edit @draft, places)
+  @link_by_ties(ready)
+  for place in ready { @link_under_rules(place) }
+
+  @finish_all(ready)
+
+  // Only now is it known which defaults were taken.
+  @defaults.parents.confirm(@draft)
+  Completion {
+    tables: @draft.tables(),
+    tactics: @tactics,
+    losses: losses.count(@draft, @defaults.parents),
+  }
+}
+
+// The preferences that may be why this field is stuck.
+pub fn Attempt.suspects(self, stuck: Stuck) -> List<Preference> {
+  var suspects = List<Preference>()
+  if @draft.has_namers() { suspects.push(:closing_on_namers) }
+  if @defaults.has_passed_over_values { suspects.push(:inventing_around_defaults) }
+  if reference_order.may_be_to_blame(@draft, stuck) { suspects.push(:schema_order) }
+  suspects
+}
+
+// Returns tactics that might get past this field, once the schema's order has been waived.
+pub fn Attempt.corrected_tactics(self, stuck: Stuck) -> Tactics? {
+  if @tactics.prefers(:schema_order) { return none }
+  if @tactics.order.with_shortages(@draft, stuck) is some(order) {
+    return Tactics { ..@tactics, order }
+  }
+
+  // Making spare references wait can cost a record its sole parent, which a default isn't worth.
+  if @tactics.priority.is_unused() {
+    Tactics { ..@tactics, order: try @tactics.order.with_spares_last(@draft, stuck) }
+  } else {
+    Tactics {
+      ..@tactics,
+      priority: try @tactics.priority.weakened(@draft, @defaults.head_starts, stuck),
+    }
+  }
+}
+
+// These parents count as the person's own, so they're all there before any stand-in is.
+fn Attempt.supply_named_parents(edit self) fails InDoubt {
+  closes_on_namers = @tactics.prefers(:closing_on_namers)
+  named_parents.supply(edit @draft, @defaults.parents.decisions, closes_on_namers)
+  @draft.count_given()
+  @defaults.locate_parents(edit @draft)
+}
+
+// Plain ids go first, as they depend on nothing. Any other key comes after the one that it leads
+// to.
+fn Attempt.give_keys(edit self, places: [Place]) fails Stuck | Restart {
   for place in places { @fill_ids(place) }
   @link_ahead_of_keys(places)
   for column in @outline.by_depth {
-    field = @schema.field(column)
     if not @is_due_with_keys(column) { continue }
+    field = @schema.field(column)
     for place in places {
       if place.table == column.table and @draft.missing(place).has(field) {
         @give_key(place, field)
@@ -61,26 +121,6 @@ pub fn Attempt.run(edit self, favored: [Place]) -> Completion
     }
 
     _ = @unkeyed.swap_remove(column)
-  }
-
-  for place in reverse favored {
-    if places.has(place) { @finish(place) }
-  }
-
-  ready = @defaults.give_to_untied_references(edit @draft, places)
-  @link_by_ties(ready)
-  for place in ready { @link_early(place) }
-
-  // Records with the least freedom go next, before others take the few values that suit them.
-  in_turn = ready.sorted_by(place => @draft.freedom(place))
-  for place in ready { @defaults.give_ahead_of_other_records(edit @draft, place) }
-  for place in in_turn { @advance(place, :untied) }
-  while @draft.agenda.pop() is some((place, stage)) { @advance(place, stage) }
-  @defaults.parents.confirm(@draft)
-  Completion {
-    tables: @draft.tables(),
-    tactics: @tactics,
-    losses: losses.count(@draft, @defaults.parents),
   }
 }
 
@@ -93,6 +133,22 @@ fn Attempt.fill_ids(edit self, place: Place) {
     @draft.to_invent(place)
       .filter(field => table.is_unique(field) and not @draft.is_tied(place, field)),
   )
+}
+
+// If a key that has to do with a tie is missing, sole parents go first, as they may supply it.
+fn Attempt.link_ahead_of_keys(edit self, places: [Place]) fails Stuck | Restart {
+  if @schema.ties.is_empty() { return }
+  for key in @outline.keys {
+    field = @schema.field(key)
+    if field.is_required
+        and places.any(place => place.table == key.table and @draft.lacks(place, field)) {
+      @unkeyed.add(key)
+    }
+  }
+
+  if not @unkeyed.any(key => @schema.has_tied_field(key.table)) { return }
+  ready = @defaults.give_to_untied_references(edit @draft, places)
+  @link_by_ties(ready)
 }
 
 // A unique reference comes with the keys. A field that has to do with a tie does only if it's a
@@ -119,10 +175,150 @@ fn Attempt.give_key(edit self, place: Place, field: Field) fails Stuck | Restart
   }
 }
 
+// A key is copied from a parent if it can be, since a parent may be unable to copy an invented one.
+fn Attempt.link_for_key(edit self, place: Place, key: Field) fails Stuck | Restart {
+  for tie in @schema.ties {
+    if tie.child.table != place.table or tie.child.field != key.name { continue }
+    reference = @schema.reference_of(tie)
+    if reference.is_required
+        and @draft.lacks(place, reference)
+        and @draft.lacks(place, key)
+        and @can_look_up(tie.key) {
+      @link(place, reference)
+    }
+  }
+}
+
+// Whether all the given records that a search for a parent would look at have their keys.
+fn Attempt.can_look_up(self, key: Column) -> Bool {
+  not @unkeyed.has(key) and (@schema.field(key).parent.map(above => @can_look_up(above)) else true)
+}
+
+// Takes the sole parents that have to do with ties. Each may bring a value that leaves another
+// sole.
+fn Attempt.link_by_ties(edit self, places: [Place]) fails Stuck | Restart {
+  tied_places = places.filter(place => @schema.has_tied_field(place.table))
+  while @link_tie_carriers(tied_places) or @link_tied_references(tied_places) {}
+}
+
+// These references carry ties and aren't tied themselves. Returns whether any was added.
+fn Attempt.link_tie_carriers(edit self, places: [Place]) -> Bool fails Stuck | Restart {
+  var has_added = false
+  for place in places {
+    for field in @draft.missing(place) {
+      if not @schema.carries_tie(place.table, field.name) or @draft.is_tied(place, field) {
+        continue
+      }
+
+      if @link_if_sole(place, field) { has_added = true }
+    }
+  }
+
+  has_added
+}
+
+// A tied reference is taken this early only if it carries a tie, or if a unique rule could let an
+// invented value bar its parent, and never ahead of a default. Returns whether any was added.
+fn Attempt.link_tied_references(edit self, places: [Place]) -> Bool fails Stuck | Restart {
+  var has_added = false, tried = Set<Cell>()
+  for place in places {
+    for field in @draft.missing(place) {
+      cell = Cell { place, field: field.name }
+      if field.parent is none or not @draft.is_tied(place, field) or tried.has(cell) { continue }
+      if @outline.with_tied_defaults.has(cell.column()) { continue }
+      if stage_of(@draft, place, field) == :carrying
+          or @schema.tables[place.table].has_rule_on(field) {
+        tried.extend(@draft.ties.group(cell))
+        if @link_if_sole(place, field) { has_added = true }
+      }
+    }
+  }
+
+  has_added
+}
+
+// Takes a record's sole parents that are under a unique rule, where an invented value could bar
+// them.
+fn Attempt.link_under_rules(edit self, child: Place) {
+  for field in @draft.missing(child) {
+    if field.parent is none or not @schema.tables[child.table].has_rule_on(field) { continue }
+    if stage_of(@draft, child, field) == :untied { _ = @link_if_sole(child, field) }
+  }
+}
+
+// Adds a reference if it has a default or a sole parent, and needn't wait. Returns whether it did.
+fn Attempt.link_if_sole(edit self, child: Place, field: Field) -> Bool {
+  if @tactics.order.must_wait(@draft, child, field) or not @draft.lacks(child, field) {
+    return false
+  }
+
+  need = @draft.need(child, field)
+  if @defaults.give_to_reference(edit @draft, need) { return true }
+  if not @can_look_up(need.key) { return false }
+  parent = parent_search.sole_parent(@draft, need) else return false
+  @attach(need, parent)
+  true
+}
+
+// Makes all the choices that are left, for these records and the parents that they bring.
+fn Attempt.finish_all(edit self, places: [Place]) fails Stuck | Restart {
+  // Records with the least freedom go first, before others take the few values that suit them.
+  in_turn = places.sorted_by(place => @draft.freedom(place))
+  for place in places { @defaults.give_ahead_of_other_records(edit @draft, place) }
+  for place in in_turn { @advance(place, :untied) }
+  while @draft.agenda.pop() is some((place, stage)) { @advance(place, stage) }
+}
+
+// Gives a record what's due by this stage, and puts off the rest.
+fn Attempt.advance(edit self, place: Place, stage: Stage) fails Stuck | Restart {
+  is_new = stage == :untied and @is_latecomer(place)
+  if is_new { @defaults.give_to_untied_references_of(edit @draft, place) }
+  if stage == :tied or not @schema.has_tied_field(place.table) { return @finish(place) }
+  if is_new { @link_by_ties([place]) }
+  @link_up_to(place, stage)
+
+  // As ever, a value is invented after the references that a rule pairs it with.
+  table = @schema.tables[place.table]
+  open =
+    @draft.missing(place).filter(field => field.parent is not none or @draft.is_tied(place, field))
+  @defaults.invent_around(edit @draft, place, @draft.to_invent(place).filter(field => {
+    not open.any(other => other == field or table.has_rule_on_both(field, other))
+  }))
+
+  if not open.is_empty() { @draft.agenda.postpone(place, Stage.all[Int(stage) + 1]) }
+}
+
+// Whether the record may have missed the early choices, which are made for all the others at once.
+fn Attempt.is_latecomer(self, place: Place) -> Bool {
+  @draft.is_stand_in(place) or (not @tactics.priority.is_unused() and @defaults.parents.has(place))
+}
+
+// Gives a record all that it lacks. Values come last, as they have the most room to avoid a clash.
 fn Attempt.finish(edit self, place: Place) {
   if @schema.has_tied_field(place.table) { @finish_tied(place) }
   for field in @to_link(place) { @link_in_turn(place, field) }
   @defaults.invent_around(edit @draft, place, @draft.to_invent(place))
+}
+
+// Gives a record its references and its tied values.
+fn Attempt.finish_tied(edit self, place: Place) fails Stuck | Restart {
+  @link_up_to(place, :tied)
+  for field in @draft.to_invent(place) {
+    if not @draft.is_tied(place, field) { continue }
+    if @draft.lacks(place, field) { @defaults.give_ahead_of_field(edit @draft, place, field) }
+    if @draft.lacks(place, field) {
+      tied_values.settle(edit @draft, Cell { place, field: field.name })
+    }
+  }
+}
+
+fn Attempt.link_up_to(edit self, place: Place, stage: Stage) fails Stuck | Restart {
+  for field in @to_link(place).sorted_by(field => Int(stage_of(@draft, place, field))) {
+    if Int(stage_of(@draft, place, field)) <= Int(stage)
+        and not @tactics.order.goes_last(@draft, place, field) {
+      @link_in_turn(place, field)
+    }
+  }
 }
 
 // The missing references, in the order that they're chosen. Where defaults go ahead of invented
@@ -147,7 +343,8 @@ fn Attempt.link_in_turn(edit self, place: Place, field: Field) fails Stuck | Res
   if @draft.lacks(place, field) { @link(place, field) }
 }
 
-// Adds a reference that a record lacks.
+// Adds a reference that a record lacks, to the first of these that it can have: its default, its
+// sole parent, a parent to share and a new one.
 fn Attempt.link(edit self, child: Place, field: Field) fails Stuck | Restart {
   need = @draft.need(child, field)
   if @defaults.give_to_reference(edit @draft, need) { return }
@@ -168,28 +365,6 @@ fn Attempt.attach(edit self, need: Need, parent: Place) fails Stuck {
     @draft.record(parent).cells[need.key.field],
     is_invented: @draft.is_stand_in(parent),
   )
-}
-
-// Links a record to its sole parents before an invented value can get in the way.
-fn Attempt.link_early(edit self, child: Place) {
-  for field in @draft.missing(child) {
-    if field.parent is none or not @schema.tables[child.table].has_rule_on(field) { continue }
-    if stage_of(@draft, child, field) == :untied { _ = @link_if_sole(child, field) }
-  }
-}
-
-// Returns whether the reference was added.
-fn Attempt.link_if_sole(edit self, child: Place, field: Field) -> Bool {
-  if @tactics.order.must_wait(@draft, child, field) or not @draft.lacks(child, field) {
-    return false
-  }
-
-  need = @draft.need(child, field)
-  if @defaults.give_to_reference(edit @draft, need) { return true }
-  if not @can_look_up(need.key) { return false }
-  parent = parent_search.sole_parent(@draft, need) else return false
-  @attach(need, parent)
-  true
 }
 
 // The stand-in gets its key at once, and the rest of its needs later.
@@ -219,31 +394,4 @@ fn Attempt.create_stand_in(edit self, need: Need) -> Place fails Stuck | Restart
 
   @give_key(parent, @schema.field(key))
   parent
-}
-
-// The preferences that may be why this field is stuck.
-pub fn Attempt.suspects(self, stuck: Stuck) -> List<Preference> {
-  var suspects = List<Preference>()
-  if @draft.has_namers() { suspects.push(:closing_on_namers) }
-  if @defaults.has_passed_over_values { suspects.push(:inventing_around_defaults) }
-  if reference_order.may_be_to_blame(@draft, stuck) { suspects.push(:schema_order) }
-  suspects
-}
-
-// Returns tactics that might get past this field, once the schema's order has been waived.
-pub fn Attempt.corrected_tactics(self, stuck: Stuck) -> Tactics? {
-  if @tactics.prefers(:schema_order) { return none }
-  if @tactics.order.with_shortages(@draft, stuck) is some(order) {
-    return Tactics { ..@tactics, order }
-  }
-
-  // Making spare references wait can cost a record its sole parent, which a default isn't worth.
-  if @tactics.priority.is_unused() {
-    Tactics { ..@tactics, order: try @tactics.order.with_spares_last(@draft, stuck) }
-  } else {
-    Tactics {
-      ..@tactics,
-      priority: try @tactics.priority.weakened(@draft, @defaults.head_starts, stuck),
-    }
-  }
 }

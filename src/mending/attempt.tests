@@ -1,4 +1,5 @@
 import tasks
+import ../schema { Schema }
 import ./retries { complete }
 import ../samples { accounts_source, address_book, one_table, outcome, shop, valid }
 
