@@ -1,6 +1,7 @@
 #!/bin/sh
 # Mends 50,000 records that lack a reference with a default, whose parent has one of its own.
 set -eu
+. "$(dirname "$0")/timing.sh"
 
 cat > schema.json <<'END'
 { "tables": {
@@ -25,11 +26,7 @@ END
   echo ']}'
 } > large.json
 
-# It takes a few seconds, and would take minutes if time grew with the square of the size.
-started=$(date +%s)
-"$PROGRAM" schema.json large.json > out
-[ $(($(date +%s) - started)) -lt 30 ]
-
+mend_in_time large.json
 [ "$(grep -c 'added currency = "EUR"$' out)" -eq 50000 ]
 [ "$(grep created out)" = 'large.json: banks[1]: created with id = 9
 large.json: currencies[1]: created with code = "EUR", bank = 9' ]

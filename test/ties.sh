@@ -1,6 +1,7 @@
 #!/bin/sh
 # Mends files of 20,000 records that written references tie together.
 set -eu
+. "$(dirname "$0")/timing.sh"
 
 cat > schema.json <<'END'
 { "tables": {
@@ -16,13 +17,6 @@ cat > schema.json <<'END'
 } }
 END
 
-# Each takes about a second, and would take minutes if time grew with the square of the size.
-mend() {
-  started=$(date +%s)
-  "$PROGRAM" schema.json "$1" > out
-  [ $(($(date +%s) - started)) -lt 30 ]
-}
-
 # Everybody reports to the one before, and the last has the cells that are given.
 chain() {
   echo '{"orgs": [{"id": 1}, {"id": 2}], "staff": [{"id": 1, "boss": 1},'
@@ -32,12 +26,12 @@ chain() {
 
 # One value travels the whole way.
 chain '"org": 2' > copied.json
-mend copied.json
+mend_in_time copied.json
 [ "$(grep -c 'added org = 2$' out)" -eq 19999 ]
 
 # With nothing to copy, they all get one new org.
 chain '' > invented.json
-mend invented.json
+mend_in_time invented.json
 [ "$(grep -c 'added org = 3$' out)" -eq 20000 ]
 
 # Each names a missing boss. Those share a new one, so the group grows a record at a time.
@@ -46,5 +40,5 @@ mend invented.json
   seq 10000 | awk '{ print "{\"id\": " $1 ", \"boss\": " $1 + 10000 "}," }'
   echo ']}'
 } > named.json
-mend named.json
+mend_in_time named.json
 [ "$(grep -c 'org = 1$' out)" -eq 20001 ]
