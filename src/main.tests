@@ -3,10 +3,10 @@ import server/scenarios {
   CommandResult, check_all_or_nothing, check_concurrent, read_file, run_command, write_file,
 }
 import ./samples { accounts_source, currencies_source, orders_source, shop_source, tenants_source }
+import ./sketch { Sketch }
 
 const broken = "\{\"teams\": [\{\"id\": 1}]}\n"
 const whole = "\{\"teams\": [\{\"id\": 1, \"name\": \"name-1\"}]}\n"
-const line_currency = `"type": "choice", "of": ["USD", "EUR", "GBP"], "default": "USD"`
 const added = "teams[0]: added name = \"name-1\"\n"
 
 // Runs a test's commands on a machine with a schema and one broken fixture.
@@ -103,7 +103,7 @@ test "ties that can't hold have a file refused, unless I wrote it that way" with
     + `"tasks": [{"id": 1, "project_id": 1, "assignee_id": 2}]}`
   at_odds = start + `"projects": [{"id": 1, "org_id": 2, "owner_id": 1}, {"id": 2, `
   with_tool(() => {
-    write_file("data/schema.json", tenants_source())
+    write_file("data/schema.json", tenants_source)
     write_file("data/a.json", torn)
     expect run("data/a.json") == CommandResult {
       exit_code: 1,
@@ -129,7 +129,7 @@ test "a default gets its parent, unless that's in doubt" with scenarios {
   orders = `], "orders": [{"id": 1}]}`
   in_doubt = `{"currencies": [{"digits": 2}, {"digits": 0}` + orders
   with_tool(() => {
-    write_file("data/schema.json", currencies_source())
+    write_file("data/schema.json", currencies_source)
     write_file("data/a.json", `{"currencies": [{"code": "USD", "digits": 2}` + orders)
     write_file("data/b.json", in_doubt)
     expect run("data") == CommandResult {
@@ -274,7 +274,11 @@ test "a bad schema or command line stops the run" with scenarios {
 
 test "so does a tie between fields of different types" with scenarios {
   with_tool(() => {
-    write_file("data/schema.json", orders_source.replace(line_currency, `"type": "text"`))
+    as_text = `"type": "text", "of": null, "default": null`
+    write_file(
+      "data/schema.json",
+      Sketch(orders_source).with_options("lines.currency", as_text).source(),
+    )
     expect run("data") == CommandResult {
       exit_code: 2,
       stderr: "mend: data/schema.json: \"tables.lines.fields.currency.same_as\": "
@@ -285,7 +289,8 @@ test "so does a tie between fields of different types" with scenarios {
 
 test "and a default that doesn't fit its key" with scenarios {
   with_tool(() => {
-    write_file("data/schema.json", currencies_source(`"default": "EURO"`))
+    too_long = Sketch(currencies_source).with_default("orders.currency", `"EURO"`)
+    write_file("data/schema.json", too_long.source())
     expect run("data") == CommandResult {
       exit_code: 2,
       stderr: "mend: data/schema.json: \"tables.orders.fields.currency.default\": "

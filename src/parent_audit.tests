@@ -152,7 +152,7 @@ test allows_order {
 // The verdict on giving an order this currency, where the default is EUR.
 fn allows_currency(was: Str, now: Str, currency: Str) -> Bool {
   allows(
-    valid(currencies_source()),
+    valid(currencies_source),
     "\{'currencies': [{was}], 'orders': [\{}]}",
     "\{'currencies': [{now}], 'orders': [\{'currency': '{currency}'}]}",
   )

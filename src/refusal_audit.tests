@@ -1,8 +1,10 @@
 import json
 import tasks
 import ./samples {
-  chain_source, currencies_source, one_table, outcome, shop, tenants_source, valid,
+  chain_source, currencies_source, one_table, outcome, shop, slug_rule, tenancy, tenants_source,
+  valid,
 }
+import ./sketch { Sketch }
 
 fn grounds(rules: Schema, text: Str) -> Text {
   written = fixture.parse(text, rules).tables
@@ -29,7 +31,7 @@ test "a key that's a reference passes the doubt on" {
 }
 
 fn in_euros(currencies: Str, rest: Str) -> Text {
-  grounds(valid(currencies_source()), "\{\"currencies\": [{currencies}], {rest}}")
+  grounds(valid(currencies_source), "\{\"currencies\": [{currencies}], {rest}}")
 }
 
 test in_euros {
@@ -58,13 +60,13 @@ test with_field {
 }
 
 test "parents that may have to be created count toward a shortage" {
-  rules = valid(chain_source.replace(`"integer"`, `"integer", "min": 1, "max": 3`))
+  rules = Sketch(chain_source).with_options("a.id", `"min": 1, "max": 3`).schema()
   expect grounds(rules, `{"c": [{}, {}]}`) == "none"
   expect grounds(rules, `{"c": [{}, {}, {}, {}]}`) == "shortage"
 }
 
 fn with_owners(users: Str, projects: Str) -> Text {
-  grounds(valid(tenants_source()), "\{\"users\": [{users}], \"projects\": [{projects}]}")
+  grounds(valid(tenants_source), "\{\"users\": [{users}], \"projects\": [{projects}]}")
 }
 
 const two_orgs = `{"owner_id": 1, "org_id": 1}, {"owner_id": 1, "org_id": 2}`
@@ -82,7 +84,7 @@ test with_owners {
 // The grounds where projects are unique by org and slug. User 1 is in org 1, and user 2 in none.
 fn with_slugs(projects: Str) -> Text {
   users = `{"users": [{"id": 1, "org_id": 1}, {"id": 2}], `
-  rules = valid(tenants_source(`["org_id", "slug"]`))
+  rules = tenancy(slug_rule).schema()
   grounds(rules, users + "\"projects\": [{projects.replace("'", "\"")}]}")
 }
 
@@ -102,7 +104,7 @@ test with_slugs {
 }
 
 test "a unique rule may run short if all its fields are tied" {
-  expect grounds(valid(tenants_source(`["org_id"]`)), `{"projects": [{}]}`) == "shortage"
+  expect grounds(tenancy(`["org_id"]`).schema(), `{"projects": [{}]}`) == "shortage"
 }
 
 test "a tied value may run short of those that its fields have between them" {

@@ -1,6 +1,7 @@
 // Schemas and helpers that several modules' tests use.
 import ./mend { Refusal }
 import ./schema { Schema }
+import ./sketch { Sketch }
 
 pub const shop_source = `
   { "tables": {
@@ -47,32 +48,36 @@ pub const chain_source = `
   } }
   `
 
-// Everything belongs to an org. `project_rules` are the unique rules of projects.
-pub fn tenants_source(project_rules: Str = "") -> Text {
-  `
-    { "tables": {
-      "orgs": { "fields": { "id": { "type": "integer", "min": 1, "unique": true } } },
-      "users": { "fields": {
+// Everything belongs to an org.
+pub const tenants_source = `
+  { "tables": {
+    "orgs": { "fields": { "id": { "type": "integer", "min": 1, "unique": true } } },
+    "users": { "fields": {
+      "id": { "type": "integer", "min": 1, "unique": true },
+      "org_id": { "references": "orgs.id" },
+    } },
+    "projects": {
+      "fields": {
         "id": { "type": "integer", "min": 1, "unique": true },
-        "org_id": { "references": "orgs.id" },
-      } },
-      "projects": {
-        "fields": {
-          "id": { "type": "integer", "min": 1, "unique": true },
-          "org_id": { "references": "orgs.id", "same_as": "owner_id.org_id" },
-          "owner_id": { "references": "users.id" },
-          "slug": { "type": "text", "optional": true },
-        },
-        "unique": [RULES],
+        "org_id": { "references": "orgs.id", "same_as": "owner_id.org_id" },
+        "owner_id": { "references": "users.id" },
+        "slug": { "type": "text", "optional": true },
       },
-      "tasks": { "fields": {
-        "id": { "type": "integer", "min": 1, "unique": true },
-        "org_id": { "references": "orgs.id", "same_as": ["project_id.org_id", "assignee_id.org_id"] },
-        "project_id": { "references": "projects.id" },
-        "assignee_id": { "references": "users.id", "optional": true },
-      } },
-    } }
-    `.replace("RULES", project_rules)
+    },
+    "tasks": { "fields": {
+      "id": { "type": "integer", "min": 1, "unique": true },
+      "org_id": { "references": "orgs.id", "same_as": ["project_id.org_id", "assignee_id.org_id"] },
+      "project_id": { "references": "projects.id" },
+      "assignee_id": { "references": "users.id", "optional": true },
+    } },
+  } }
+  `
+
+pub const slug_rule = `["org_id", "slug"]`
+
+// The same, where these are the unique rules of projects.
+pub fn tenancy(project_rules: Str) -> Sketch {
+  Sketch(tenants_source).with_unique("projects", project_rules)
 }
 
 // A line is in its order's currency, though each has a default of its own.
@@ -93,25 +98,23 @@ pub const orders_source = `
   } }
   `
 
-// Orders are in euros unless they say otherwise. `options` are for that reference.
-pub fn currencies_source(options: Str = `"default": "EUR"`) -> Text {
+// Orders are in euros unless they say otherwise.
+pub const currencies_source = `
+  { "tables": {
+    "currencies": { "fields": {
+      "code": { "type": "text", "min_length": 3, "max_length": 3, "unique": true },
+      "digits": { "type": "integer", "default": 2 },
+    } },
+    "orders": { "fields": {
+      "id": { "type": "integer", "min": 1, "unique": true },
+      "currency": { "references": "currencies.code", "default": "EUR" },
+    } },
+    "refunds": { "fields": {
+      "id": { "type": "integer", "min": 1, "unique": true },
+      "order_id": { "references": "orders.id" },
+    } },
+  } }
   `
-    { "tables": {
-      "currencies": { "fields": {
-        "code": { "type": "text", "min_length": 3, "max_length": 3, "unique": true },
-        "digits": { "type": "integer", "default": 2 },
-      } },
-      "orders": { "fields": {
-        "id": { "type": "integer", "min": 1, "unique": true },
-        "currency": { "references": "currencies.code", OPTIONS },
-      } },
-      "refunds": { "fields": {
-        "id": { "type": "integer", "min": 1, "unique": true },
-        "order_id": { "references": "orders.id" },
-      } },
-    } }
-    `.replace("OPTIONS", options)
-}
 
 // Returns what's added to a file and then what's reported, or else why it's refused. The file is
 // given without its outer braces, and ' stands for a quote.

@@ -45,11 +45,3 @@ pub fn member(name: Str, value: Small?) -> Text { value.map(it => "\"{name}\": {
 pub fn table_of(name: Str, records: [Text]) -> Text {
   "\"{name}\": [{List.filled_by(records.size, i => "\{\"id\": {i + 1}, {records[i]}}").join(", ")}], "
 }
-
-// Adds a default to a field of a generated schema.
-pub fn with_default(source: Str, table: TableName, field: FieldName, default: Small?) -> Text {
-  value = default else return source
-  (before, some(rest)) = source.cut_text("\"{table}\":\{\"fields\"") else panic("it's declared")
-  (between, some(after)) = rest.cut_text("\"{field}\":\{") else panic("it's declared")
-  "{before}\"{table}\":\{\"fields\"{between}\"{field}\":\{\"default\":{value},{after}"
-}

@@ -1,7 +1,8 @@
 // Three fields with few values, against a search for values that would have kept a default.
 import json
 import ../mend { Refusal, mend }
-import ../samples { one_table, valid }
+import ../samples { one_table }
+import ../sketch { Sketch }
 import ./common { ReadRow, Small, rows_in }
 
 type Letter = a | b | c
@@ -95,12 +96,12 @@ test "nor to an invented parent, where a new one would have done" (tables: [Choi
   for drawn in tables {
     choices = Choices { ..drawn, defaults: [none, drawn.defaults[1], drawn.defaults[2] else 1] }
     rules = choices.unique().map(rule => Set.of(rule + ["a"]).keys())
-    (_, some(others)) = choices.fields().cut_text("}, ") else panic("there are three fields")
     source = `{"tables": {"parents": {"fields": {"id": {"type": "integer", "unique": true}}}, `
-      + `"t": {"fields": {"a": {"references": "parents.id"}, `
-      + "{others}}, \"unique\": {json.encode(rules)}}}}"
+      + "\"t\": \{\"fields\": \{{choices.fields()}}, \"unique\": {json.encode(rules)}}}}"
+    as_reference = `"references": "parents.id", "type": null, "min": null, "max": null`
+    sketch = Sketch(source).with_options("t.a", as_reference)
     before = `{"parents": [{"id": 1}, {"id": 2}, {"id": 3}], ` + choices.records(5) + "}"
-    outcome = mend(valid(source), before) catch Refusal { .. } { continue }
+    outcome = mend(sketch.schema(), before) catch Refusal { .. } { continue }
     was = rows_in(before, "t")
     for i, row in rows_in(outcome?.text else panic("the file has tables"), "t") {
       if row["a"] is "1" | "2" | "3" { continue }

@@ -4,8 +4,9 @@ import json
 import ../fixture
 import ../mend { Refusal, mend }
 import ../samples { valid }
+import ../sketch { Sketch }
 import ../schema { Schema }
-import ./common { FieldName, Look, Rules, Small, TableName, with_default }
+import ./common { FieldName, Look, Rules, Small, TableName }
 
 // Tables with two keys, id and x, which may be optional or references, and the references p and q.
 type KeyKind = wide | narrow | optional | chained
@@ -35,6 +36,11 @@ fn OddPlan.table_json(self, name: TableName) -> Text {
   "\"{name}\":\{\"fields\":\{{fields}},\"unique\":{json.encode(unique)}}"
 }
 
+fn source_for(plans: [OddPlan; 3]) -> Text {
+  tables = TableName.all.map(name => plans[Int(name)].table_json(name))
+  "\{\"tables\":\{{tables.join(",")}}}"
+}
+
 fn OddRow.json(self, look: Look) -> Text {
   var members = FieldName.all.filter_map(column => match @cells[Int(column)] {
     :missing => none
@@ -51,8 +57,7 @@ test "odd keys trip no audit, and leave nothing for a second run" (
   plans: [OddPlan; 3],
   look: Look,
 ) {
-  tables = TableName.all.map(name => plans[Int(name)].table_json(name))
-  rules = valid("\{\"tables\":\{{tables.join(",")}}}")
+  rules = valid(source_for(plans))
   lists = TableName.all.map(name => {
     "\"{name}\":{look.wrap("[", plans[Int(name)].rows.map(row => row.json(look)), "]")}"
   })
@@ -87,28 +92,25 @@ fn valid_ties(plans: [OddPlan; 3], drawn: [DrawnTie]) -> List<DrawnTie> {
   // A field can nearly always be tied to its namesake, so each tie is tried that way too.
   var kept = List<DrawnTie>()
   for tie in drawn + drawn.map(tie => DrawnTie { ..tie, other: tie.field }) {
-    _ = schema.parse(tied_source(plans, kept + [tie])) catch _ { continue }
+    _ = schema.parse(with_ties(plans, kept + [tie]).source()) catch _ { continue }
     kept.push(tie)
   }
 
   kept
 }
 
-fn tied_source(plans: [OddPlan; 3], drawn: [DrawnTie]) -> Text {
-  tables = TableName.all.map(name => {
-    var table = plans[Int(name)].table_json(name)
+fn with_ties(plans: [OddPlan; 3], drawn: [DrawnTie]) -> Sketch {
+  var sketch = Sketch(source_for(plans))
+  for name in TableName.all {
     for field in FieldName.all {
       targets = drawn
         .filter(tie => tie.table == name and tie.field == field)
         .map(tie => "{if tie.is_by_q { "q" } else { "p" }}.{tie.other}")
-      start = "\"{field}\":\{"
-      table = table.replace(start, "{start}\"same_as\":{json.encode(targets)},")
+      sketch = sketch.with_options("{name}.{field}", "\"same_as\": {json.encode(targets)}")
     }
+  }
 
-    table
-  })
-
-  "\{\"tables\":\{{tables.join(",")}}}"
+  sketch
 }
 
 // A panic here means that the mending and an audit disagree, over a mended file or a refusal.
@@ -116,7 +118,7 @@ test "odd ties trip no audit, and leave nothing for a second run" (
   plans: [OddPlan; 3],
   drawn: DrawnTies,
 ) {
-  expect_settled(valid(tied_source(plans, valid_ties(plans, drawn))), plans)
+  expect_settled(with_ties(plans, valid_ties(plans, drawn)).schema(), plans)
 }
 
 // Expects the plans' file to be refused, or else to need nothing more once it's mended.
@@ -143,12 +145,13 @@ test "odd defaults trip no audit, and leave nothing for a second run" (
   drawn: DrawnTies?,
   defaults: [[Small?; 5]; 3],
 ) {
-  var source = tied_source(plans, valid_ties(plans, drawn else []))
+  var sketch = with_ties(plans, valid_ties(plans, drawn else []))
   for name in TableName.all {
     for column in FieldName.all {
-      source = with_default(source, name, column, defaults[Int(name)][Int(column)])
+      default = defaults[Int(name)][Int(column)] else continue
+      sketch = sketch.with_default("{name}.{column}", "{default}")
     }
   }
 
-  expect_settled(valid(source), plans)
+  expect_settled(sketch.schema(), plans)
 }

@@ -2,10 +2,9 @@
 import json
 import ../mend { Refusal, mend }
 import ../samples { valid }
+import ../sketch { Sketch }
 import ../schema { Schema }
-import ./common {
-  FieldName, Look, ReadRow, Rules, Small, TableName, refusal_of, rows_in, with_default,
-}
+import ./common { FieldName, Look, ReadRow, Rules, Small, TableName, refusal_of, rows_in }
 
 type Rows = List<Row> where it.size <= 5
 
@@ -172,14 +171,14 @@ test "a default does just what writing it in would do" (
     Plan { p: :c, q: :c, is_narrow: false, rules: [], rows: rows[2] },
   ]
 
-  var written_in = copy plans, source = source_for(plans)
+  var written_in = copy plans, sketch = Sketch(source_for(plans))
   for i, column in [FieldName.p, FieldName.q] {
     // A default gives way to a marked parent, where a written reference doesn't.
     parents = plans[Int([plans[0].p, plans[0].q][i])].rows else []
     holders = parents.filter(row => row.cells[0] == defaults[i])
     if not holders.is_empty() and holders.all(row => row.mark == 3) { continue }
 
-    source = with_default(source, :a, column, defaults[i])
+    sketch = sketch.with_default("a.{column}", "{defaults[i]}")
     edit children = written_in[0].rows else panic("it has rows")
     for edit row in children {
       if row.mark != 3 {
@@ -188,7 +187,7 @@ test "a default does just what writing it in would do" (
     }
   }
 
-  expect mended_rows(valid(source), file_for(plans, :compact))
+  expect mended_rows(sketch.schema(), file_for(plans, :compact))
     == mended_rows(schema_for(plans), file_for(written_in, :compact))
 }
 

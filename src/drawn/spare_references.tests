@@ -1,13 +1,13 @@
 // One table whose unique rules all have a reference that can get a new parent.
 import json
-import ../samples { valid }
+import ../sketch { Sketch }
 import ../schema { Schema }
 import ./common { Small, member, refusal_of, table_of }
 
 // The fields of a table t. Its rules all have `free`, whose parents are unlimited. The others lead
 // in a circle, to a table with few keys, or to that through a tie, or have few values of their own.
 table Part | declared: Str {
-  free     | `{"references": "frees.id", DEFAULT}`
+  free     | `{"references": "frees.id"}`
   up       | `{"references": "t.id"}`
   few      | `{"references": "fews.id"}`
   tied     | `{"references": "fews.id", "same_as": "owner.few"}`
@@ -33,25 +33,23 @@ fn parts_in(bits: u8) -> List<Part> { Part.all[1..].filter(part => (bits >> Int(
 fn Crowd.schema(self) -> Schema {
   var parts = Part.all.map(part => "\"{part}\": {part.declared}")
   for at, other in @swaps { parts.swap(at, other) }
-  rules = @rules.map(bits => (parts_in(bits) + [Part.free]).map(part => "{part}"))
-  source = `
-    { "tables": {
-      "frees": { "fields": { "id": { "type": "integer", "unique": true } } },
-      "fews": { "fields": { "id": { "type": "integer", "min": 1, "max": KEYS, "unique": true } } },
-      "owners": { "fields": {
-        "id": { "type": "integer", "unique": true }, "few": { "references": "fews.id" },
-      } },
-      "t": { "fields": { "id": { "type": "integer", "unique": true }, PARTS }, "unique": RULES },
-    } }
-    `
-  valid(
-    source
-      .replace("KEYS", "{@keys}")
-      .replace("PARTS", parts.join(", "))
-      .replace("RULES", json.encode(rules))
-      .replace("DEFAULT", if @has_default { `"default": 1` } else { "" })
-  )
+  rules = @rules.map(bits => json.encode((parts_in(bits) + [Part.free]).map(part => "{part}")))
+  id = `"id": {"type": "integer", "unique": true}, `
+  tables = [
+    table_source("frees", id),
+    table_source("fews", id),
+    table_source("owners", id + `"few": {"references": "fews.id"}`),
+    table_source("t", id + parts.join(", ")),
+  ]
+
+  Sketch("\{\"tables\": \{{tables.join(", ")}}}")
+    .with_options("fews.id", "\"min\": 1, \"max\": {@keys}")
+    .with_default("t.free", if @has_default { "1" } else { none })
+    .with_unique("t", rules.join(", "))
+    .schema()
 }
+
+fn table_source(name: Str, fields: Str) -> Text { "\"{name}\": \{\"fields\": \{{fields}}}" }
 
 fn Crowd.json(self) -> Text {
   records = @rows.first_items(14).map(bits => {

@@ -2,7 +2,7 @@
 import ../fixture
 import ../mend { mend }
 import ../refusal_audit
-import ../samples { tenants_source, valid }
+import ../samples { slug_rule, tenancy, tenants_source, valid }
 import ../schema { Schema }
 import ./common { Small, member, refusal_of, rows_in, table_of }
 
@@ -13,7 +13,7 @@ test "a project gets one of my users only if no other could be in its org" {
   projects = List.filled_by(2, _ => "\{{org[each(0..3)]}}")
   before = `{"orgs": [{"id": 1}, {"id": 2}], `
     + "\"users\": [{users.join(", ")}], \"projects\": [{projects.join(", ")}]}"
-  mended = mend(valid(tenants_source()), before) else panic("the file has tables")
+  mended = mend(valid(tenants_source), before) else panic("the file has tables")
   now = rows_in(mended.text, "users")
   for i, project in rows_in(mended.text, "projects") {
     owner = now.find_where(user => user["id"] == project["owner_id"]) else panic("it resolves")
@@ -129,9 +129,8 @@ test "with projects unique by org and slug, a file is mended exactly if it can b
   files: [[[u8; 4]; 7]; 8],
   is_slug_optional: Bool,
 ) {
-  source = tenants_source(`["org_id", "slug"]`)
   rules =
-    valid(source.replace(`"text", "optional": true`, "\"text\", \"optional\": {is_slug_optional}"))
+    tenancy(slug_rule).with_options("projects.slug", "\"optional\": {is_slug_optional}").schema()
   for draws in files {
     file = Tenants(draws)
     can_be_mended = file.can_be_mended()
@@ -149,15 +148,15 @@ test "with projects unique by org and slug, a file is mended exactly if it can b
 data Slugs { is_typed: Bool, is_owners: Bool, orgs: Small, has_users: Bool, projects: [u8; 6] }
 
 fn Slugs.schema(self) -> Schema {
-  option = if @is_owners { `"org_id": { "references": "orgs.id" ` } else { `"owner_id.org_id"` }
-  source = tenants_source(`["org_id", "slug"]`).replace(option, "{option}, \"default\": 1")
-  valid(
-    if @is_typed {
-      source.replace(`"references": "orgs.id"`, `"type": "integer"`)
-    } else {
-      source
+  path = if @is_owners { "users.org_id" } else { "projects.org_id" }
+  var sketch = tenancy(slug_rule).with_default(path, "1")
+  if @is_typed {
+    for table in ["users", "projects", "tasks"] {
+      sketch = sketch.with_options("{table}.org_id", `"references": null, "type": "integer"`)
     }
-  )
+  }
+
+  sketch.schema()
 }
 
 // Two users in org 1 leave no project an only owner to copy from.

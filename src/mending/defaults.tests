@@ -1,8 +1,9 @@
 // These go through the whole mending, so that the audits judge each case too.
-import ../samples { chain_source, currencies_source, one_table, outcome, tenants_source, valid }
+import ../samples { chain_source, currencies_source, one_table, outcome, slug_rule, tenancy, valid }
+import ../sketch { Sketch }
 import ../schema { Schema }
 
-fn in_euros(tables: Str) -> List<Text> { outcome(valid(currencies_source()), tables) }
+fn in_euros(tables: Str) -> List<Text> { outcome(valid(currencies_source), tables) }
 
 const usd = `{'code': 'USD', 'digits': 2}, `
 const usd_and_eur = `'currencies': [` + usd + `{'code': 'EUR', 'digits': 2}], `
@@ -20,7 +21,7 @@ test "so does a created one" {
 }
 
 test "an optional reference is still left out" {
-  rules = valid(currencies_source(`"default": "EUR", "optional": true`))
+  rules = Sketch(currencies_source).with_options("orders.currency", `"optional": true`).schema()
   currencies = each(usd_and_eur, "'currencies': [{usd}], ")
   expect outcome(rules, currencies + `'orders': [{'id': 1}]`) == []
 }
@@ -130,7 +131,7 @@ test "it counts as one of mine when another reference looks for its only parent"
 }
 
 test "a default that leads to a key that's a reference gets a parent in each table" {
-  rules = valid(chain_source.replace(`"b.id"`, `"b.id", "default": 7`))
+  rules = Sketch(chain_source).with_default("c.id", "7").schema()
   expect outcome(rules, `'a': [{}], 'c': [{}]`)
     == ["a[0]: added id = 7", "b[0]: created with id = 7", "c[0]: added id = 7"]
   expect outcome(rules, `'a': [{}, {}], 'c': [{}]`)[0].starts_with("refused: can't tell")
@@ -173,11 +174,11 @@ fn seats(rule: Str, tables: Str) -> List<Text> {
           "hall": { "references": "halls.id", "default": 1 },
           "left": { "type": "boolean" },
         },
-        "unique": [RULE],
       },
     } }
     `
-  outcome(valid(source.replace("RULE", rule)), `'halls': [{'id': 1}, {'id': 2}], ` + tables)
+  rules = Sketch(source).with_unique("seats", rule).schema()
+  outcome(rules, `'halls': [{'id': 1}, {'id': 2}], ` + tables)
 }
 
 const one_user = `'users': [{'id': 1}], `
@@ -214,32 +215,28 @@ test "a default doesn't single out one of two parents" {
     == ["users[2]: created with id = 3", "seats[0]: added hall = 1", "seats[1]: added user = 3"]
 }
 
-// Gives the tenants' schema defaults. Each goes after the first text of a pair, and is the second.
+// Gives the tenants' schema defaults, each for the field that it's paired with.
 fn tenants(defaults: [(Str, Int)], tables: Str) -> List<Text> {
-  var source = tenants_source(each("", `["org_id", "slug"]`))
-  for (option, default) in defaults {
-    source = source.replace(option, "{option}, \"default\": {default}")
-  }
-
-  outcome(valid(source), tables)
+  var sketch = tenancy(each("", slug_rule))
+  for (path, default) in defaults { sketch = sketch.with_default(path, "{default}") }
+  outcome(sketch.schema(), tables)
 }
 
-const user_org = `"org_id": { "references": "orgs.id" `
-const project_org = `"owner_id.org_id"`
-const owner = `"owner_id": { "references": "users.id"`
 const two_orgs = `'orgs': [{'id': 1}, {'id': 2}], `
 
 test "a tied reference copies my value ahead of its default" {
   user = two_orgs + `'users': [{'id': 1, 'org_id': 2}], `
-  expect tenants([(project_org, 9)], user + `'projects': [{'id': 1, 'owner_id': 1}, {'id': 2}]`)
-    == ["projects[0]: added org_id = 2", "projects[1]: added org_id = 2, owner_id = 1"]
+  expect tenants(
+    [("projects.org_id", 9)],
+    user + `'projects': [{'id': 1, 'owner_id': 1}, {'id': 2}]`,
+  ) == ["projects[0]: added org_id = 2", "projects[1]: added org_id = 2, owner_id = 1"]
 }
 
 const lacking_orgs =
   `'orgs': [{'id': 1}], 'users': [{'id': 1}], 'projects': [{'id': 1, 'owner_id': 1}]`
 
 test "with nothing to copy, tied references get the first default in the schema" {
-  both = [(user_org, 8), (project_org, 9)]
+  both = [("users.org_id", 8), ("projects.org_id", 9)]
   expect tenants(both[..each(1, 2)], lacking_orgs) == [
     "orgs[1]: created with id = 8",
     "users[0]: added org_id = 8",
@@ -254,12 +251,12 @@ test "with nothing to copy, tied references get the first default in the schema"
 
 test "or the next, if that one gives way" {
   tables = lacking_orgs.replace(`'orgs': [`, `'orgs': [{'id': 8, '_invalid': 1}, `)
-  expect tenants([(user_org, 8), (project_org, 9)], tables)[1..]
+  expect tenants([("users.org_id", 8), ("projects.org_id", 9)], tables)[1..]
     == ["users[0]: added org_id = 9", "projects[0]: added org_id = 9"]
 }
 
 test "the default may be that of a parent that has yet to be created" {
-  expect tenants([(user_org, 8)], `'orgs': [{'id': 1}], 'projects': [{'id': 1}]`) == [
+  expect tenants([("users.org_id", 8)], `'orgs': [{'id': 1}], 'projects': [{'id': 1}]`) == [
     "orgs[1]: created with id = 8",
     "users[0]: created with id = 1, org_id = 8",
     "projects[0]: added org_id = 8, owner_id = 1",
@@ -269,25 +266,29 @@ test "the default may be that of a parent that has yet to be created" {
 const a_user_each = two_orgs + `'users': [{'id': 1, 'org_id': 1}, {'id': 2, 'org_id': 2}], `
 
 test "a tied default doesn't single out a parent" {
-  expect tenants([(project_org, 1)], a_user_each + `'projects': [{'id': 1}]`)
+  expect tenants([("projects.org_id", 1)], a_user_each + `'projects': [{'id': 1}]`)
     == ["users[2]: created with id = 3, org_id = 1", "projects[0]: added org_id = 1, owner_id = 3"]
 }
 
 test "a child with no value shares a new parent only in the org that's its default" {
   org = each(1, 2)
-  lines =
-    tenants([(project_org, 1)], "'orgs': [\{'id': {org}}], 'projects': [\{'org_id': {org}}, \{}]")
+  lines = tenants(
+    [("projects.org_id", 1)],
+    "'orgs': [\{'id': {org}}], 'projects': [\{'org_id': {org}}, \{}]",
+  )
   expect lines.last() == "projects[1]: added id = 2, org_id = 1, owner_id = {org}"
 }
 
 test "a default carries its ties, and gives way if one can't hold" {
-  expect tenants([(owner, 2)], a_user_each + `'projects': [{'id': 1}, {'id': 2, 'org_id': 1}]`)
-    == ["projects[0]: added org_id = 2, owner_id = 2", "projects[1]: added owner_id = 1"]
+  expect tenants(
+    [("projects.owner_id", 2)],
+    a_user_each + `'projects': [{'id': 1}, {'id': 2, 'org_id': 1}]`,
+  ) == ["projects[0]: added org_id = 2, owner_id = 2", "projects[1]: added owner_id = 1"]
 }
 
 test "a default's new parent has its first child's value" {
   projects = `'projects': [{'id': 1, 'org_id': 2}, {'id': 2, 'org_id': 1}, {'id': 3}]`
-  expect tenants([(owner, 9)], two_orgs + projects) == [
+  expect tenants([("projects.owner_id", 9)], two_orgs + projects) == [
     "users[0]: created with id = 9, org_id = 2",
     "users[1]: created with id = 10, org_id = 1",
     "projects[0]: added owner_id = 9",
@@ -298,7 +299,7 @@ test "a default's new parent has its first child's value" {
 
 test "a record isn't given the key of a default that then gives way" {
   tables = two_orgs + `'users': [{'org_id': 1}], 'projects': [{'id': 1, 'org_id': 2}]`
-  expect tenants([(owner, 1)], tables) == [
+  expect tenants([("projects.owner_id", 1)], tables) == [
     "users[0]: added id = 2",
     "users[1]: created with id = 3, org_id = 2",
     "projects[0]: added owner_id = 3",

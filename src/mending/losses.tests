@@ -1,25 +1,27 @@
 // These go through the whole mending, so that the audits judge each case too.
-import ../samples { one_table, outcome, tenants_source, valid }
+import ../samples { one_table, outcome, shop, slug_rule, tenancy, valid }
+import ../sketch { Sketch }
 
-const typed = `{"type": "choice", "of": ["USD", "EUR", "GBP"], "default": "EUR"}`
-const referred = `{"references": "currencies.code", "default": "EUR"}`
+const typed = `"type": "choice", "of": ["USD", "EUR", "GBP"], "default": "EUR"`
+const referred = `"references": "currencies.code", "default": "EUR"`
 
 // Returns what's added to prices, which are unique by good and currency. `limit` is for the key of
 // goods.
 fn prices(currency: Str, tables: Str, limit: Str = "") -> List<Text> {
   source = `
     { "tables": {
-      "goods": { "fields": { "id": { "type": "integer", "min": 1, "unique": true, LIMIT } } },
+      "goods": { "fields": { "id": { "type": "integer", "min": 1, "unique": true } } },
       "currencies": { "fields": {
         "code": { "type": "choice", "of": ["USD", "EUR", "GBP"], "unique": true },
       } },
       "prices": {
-        "fields": { "good": { "references": "goods.id" }, "currency": CURRENCY },
+        "fields": { "good": { "references": "goods.id" }, "currency": {} },
         "unique": [["good", "currency"]],
       },
     } }
     `
-  lines = outcome(valid(source.replace("LIMIT", limit).replace("CURRENCY", currency)), tables)
+  sketch = Sketch(source).with_options("goods.id", limit).with_options("prices.currency", currency)
+  lines = outcome(sketch.schema(), tables)
   lines.filter_map(line => line.strip_prefix("prices")?.cut_text("added ").1)
 }
 
@@ -92,7 +94,7 @@ test "a record's only parent still comes ahead of a default that has a type" {
 
 test "a default comes ahead of a value that's invented for another record" {
   rules = one_table(
-    `"plan": {"type": "choice", "of": ["basic", "pro"]}, "currency": ` + typed,
+    `"plan": {"type": "choice", "of": ["basic", "pro"]}, "currency": {` + typed + "}",
     `["plan", "currency"]`,
   )
 
@@ -107,25 +109,20 @@ test "a default comes ahead of a value that's invented for another record" {
 }
 
 test "a tied value is invented around a default too" {
-  source = tenants_source(`["org_id", "slug"]`)
-    .replace(`"text", "optional": true`, `"text", "default": "main"`)
-  expect outcome(valid(source), `'projects': [{'id': 1}, {'id': 2}]`)[4..] == [
+  sketch = tenancy(slug_rule).with_options("projects.slug", `"optional": false, "default": "main"`)
+  expect outcome(sketch.schema(), `'projects': [{'id': 1}, {'id': 2}]`)[4..] == [
     "projects[0]: added org_id = 1, owner_id = 1, slug = 'main'",
     "projects[1]: added org_id = 2, owner_id = 2, slug = 'main'",
   ]
 }
 
-const project_org = `"owner_id.org_id"`
-const user_org = `"org_id": { "references": "orgs.id" `
-
-// Projects are unique by org and slug, and the org after `option` defaults to 1.
-fn in_first_org(option: Str, tables: Str) -> List<Text> {
-  source = tenants_source(`["org_id", "slug"]`).replace(option, "{option}, \"default\": 1")
-  outcome(valid(source), tables)
+// Projects are unique by org and slug, and the org at `path` defaults to 1.
+fn in_first_org(path: Str, tables: Str) -> List<Text> {
+  outcome(tenancy(slug_rule).with_default(path, "1").schema(), tables)
 }
 
 test "where one record can't have a tied default, the others still do" {
-  expect in_first_org(each(project_org, user_org), `
+  expect in_first_org(each("projects.org_id", "users.org_id"), `
     'orgs': [{'id': 1}],
     'projects': [
       {'id': 1, 'slug': 'a', 'org_id': 1},
@@ -149,19 +146,20 @@ fn lines(of_order: Str, of_line: Str, records: Str) -> List<Text> {
     { "tables": {
       "orders": { "fields": {
         "id": { "type": "integer", "min": 1, "unique": true },
-        "cur": { "type": "choice", "of": ["USD", "EUR", "GBP"], ORDER },
+        "cur": { "type": "choice", "of": ["USD", "EUR", "GBP"] },
       } },
       "lines": {
         "fields": {
           "sku": { "type": "text" },
-          "cur": { "type": "choice", "of": ["USD", "EUR", "GBP"], "same_as": "order_id.cur", LINE },
+          "cur": { "type": "choice", "of": ["USD", "EUR", "GBP"], "same_as": "order_id.cur" },
           "order_id": { "references": "orders.id" },
         },
         "unique": [["cur", "sku"]],
       },
     } }
     `
-  outcome(valid(source.replace("ORDER", of_order).replace("LINE", of_line)), "'lines': [{records}]")
+  sketch = Sketch(source).with_options("orders.cur", of_order).with_options("lines.cur", of_line)
+  outcome(sketch.schema(), "'lines': [{records}]")
 }
 
 const euros = `"default": "EUR"`

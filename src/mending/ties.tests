@@ -1,11 +1,11 @@
 // These go through the whole mending, so that the audits judge each case too.
-import ../samples { one_table, orders_source, outcome, tenants_source, valid }
+import ../samples { one_table, orders_source, outcome, slug_rule, tenancy, valid }
+import ../sketch { Sketch }
 
 fn tenants(tables: Str, project_rules: Str = "") -> List<Text> {
-  outcome(valid(tenants_source(project_rules)), tables)
+  outcome(tenancy(project_rules).schema(), tables)
 }
 
-const slug_rule = `["org_id", "slug"]`
 const two_orgs = `'orgs': [{'id': 1}, {'id': 2}], `
 const a_user_each = two_orgs + `'users': [{'id': 1, 'org_id': 1}, {'id': 2, 'org_id': 2}], `
 const id = `"id": {"type": "integer", "unique": true}, `
@@ -182,7 +182,10 @@ test "fields with nothing to copy get the first default in the schema" {
 }
 
 test "or the only default, whichever of them has it" {
-  rules = valid(orders_source.replace(`, "default": "EUR"`, "").replace(`: "USD"`, `: "GBP"`))
+  rules = Sketch(orders_source)
+    .with_default("orders.currency", none)
+    .with_default("lines.currency", `"GBP"`)
+    .schema()
   expect outcome(rules, `'orders': [{'id': 1}], 'lines': [{'id': 1, 'order_id': 1}]`)
     == ["orders[0]: added currency = 'GBP'", "lines[0]: added currency = 'GBP'"]
 }
@@ -360,7 +363,7 @@ test "a default doesn't single out a parent, whether it's the child's or another
 }
 
 test "the only parent is taken before a value is invented that would bar it" {
-  rules = valid(tenants_source(slug_rule).replace(`"text", "optional": true`, `"text"`))
+  rules = tenancy(slug_rule).with_options("projects.slug", `"optional": false`).schema()
   expect outcome(rules, `
     'orgs': [{'id': 1}], 'users': [{'id': 1, 'org_id': null}],
     'projects': [{'id': 1, 'org_id': 1, 'owner_id': 1}, {'id': 2, 'owner_id': 1, 'slug': 'slug-1'}]
