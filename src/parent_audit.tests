@@ -1,5 +1,5 @@
 import ./samples {
-  address_book, chain_source, currencies_source, one_table, orders_source, shop, valid,
+  address_book, chain_source, currencies_source, id_field, one_table, orders_source, shop, valid,
 }
 import ./schema { Schema }
 
@@ -74,10 +74,7 @@ test "a key that a written reference names may lead to any parent, even a marked
 }
 
 fn mates(is_unique: Bool) -> Schema {
-  one_table(
-    `"id": {"type": "integer", "unique": true}, "m": {"references": "t.id"}`,
-    if is_unique { `["m"]` } else { "" },
-  )
+  one_table(id_field + `"m": {"references": "t.id"}`, if is_unique { `["m"]` } else { "" })
 }
 
 fn allows_mates(was: Str, now: Str, is_unique: Bool) -> Bool {
@@ -177,10 +174,7 @@ test allows_currency {
 }
 
 test "a default is passed over only if it's barred, and bars no parent itself" {
-  rules = one_table(
-    `"id": {"type": "integer", "unique": true}, "m": {"references": "t.id", "default": 1}`,
-    `["m"]`,
-  )
+  rules = one_table(id_field + `"m": {"references": "t.id", "default": 1}`, `["m"]`)
 
   for (first, is_fair) in [("1", true), ("null", false)] {
     start = "\{'t': [\{'id': 1, 'm': {first}}, \{'id': 2, 'm': null}, \{'id': 3, "

@@ -1,8 +1,8 @@
 import json
 import tasks
 import ./samples {
-  chain_source, currencies_source, one_table, outcome, shop, slug_rule, tenancy, tenants_source,
-  valid,
+  chain_source, currencies_source, id_field, one_table, outcome, positive_id_field, shop, slug_rule,
+  tenancy, tenants_source, valid,
 }
 import ./sketch { Sketch }
 
@@ -46,7 +46,7 @@ test in_euros {
 
 // The grounds for refusing a table t with these records, whose other field is the key id.
 fn with_field(field: Str, records: Str) -> Text {
-  rules = one_table(`"id": {"type": "integer", "unique": true}, "a": ` + field)
+  rules = one_table(id_field + `"a": ` + field)
   grounds(rules, "\{\"t\": [{records}]}")
 }
 
@@ -69,14 +69,14 @@ fn with_owners(users: Str, projects: Str) -> Text {
   grounds(valid(tenants_source), "\{\"users\": [{users}], \"projects\": [{projects}]}")
 }
 
-const two_orgs = `{"owner_id": 1, "org_id": 1}, {"owner_id": 1, "org_id": 2}`
+const in_two_orgs = `{"owner_id": 1, "org_id": 1}, {"owner_id": 1, "org_id": 2}`
 
 test with_owners {
-  `{"id": 1}`, two_orgs                => "contradiction"
-  `{}`, two_orgs                       => "contradiction"
-  "", two_orgs                         => "contradiction"
-  `{"id": 1, "org_id": 1}`, two_orgs + `, {"owner_id": 1}` => "none"
-  `{"id": 1, "_invalid": 1}`, two_orgs => "none"
+  `{"id": 1}`, in_two_orgs                => "contradiction"
+  `{}`, in_two_orgs                       => "contradiction"
+  "", in_two_orgs                         => "contradiction"
+  `{"id": 1, "org_id": 1}`, in_two_orgs + `, {"owner_id": 1}` => "none"
+  `{"id": 1, "_invalid": 1}`, in_two_orgs => "none"
   "", `{"owner_id": 1, "org_id": 1}, {"owner_id": 2, "org_id": 2}` => "none"
   "", `{"owner_id": 1, "org_id": 1}, {"owner_id": 1, "org_id": 1.0}` => "none"
 }
@@ -110,7 +110,8 @@ test "a unique rule may run short if all its fields are tied" {
 test "a tied value may run short of those that its fields have between them" {
   number = `{"type": "integer", "min": 1, "max": 5`
   rules = one_table(
-    `"id": {"type": "integer", "unique": true}, "up": {"references": "t.id", "optional": true}, `
+    id_field
+      + `"up": {"references": "t.id", "optional": true}, `
       + `"name": {"type": "text"}, "a": `
       + number
       + `}, "b": `
@@ -140,15 +141,15 @@ fn bonded_table(number: Int, parents: [(Int, Bond)]) -> Text {
   }
 
   org = "\"org\": \{\"references\": \"orgs.id\", \"same_as\": {json.encode(ties)}}"
-  "\"t{number}\": \{\"fields\": \{{id}{references}{org}}, \"unique\": {json.encode(rules)}}, "
+  "\"t{number}\": \{\"fields\": \{{positive_id_field}{references}{org}}, \"unique\": {json.encode(rules)}}, "
 }
-
-const id = `"id": {"type": "integer", "min": 1, "unique": true}, `
 
 // Expects three unique flags to be refused within the time, in a schema that has these tables too.
 fn expect_quick_refusal(tables: [Text]) {
   flags = `"flags": {"fields": {"on": {"type": "boolean", "unique": true}}}`
-  rules = valid("\{\"tables\": \{\"orgs\": \{\"fields\": \{{id}}}, {tables.join("")}{flags}}}")
+  rules = valid(
+    "\{\"tables\": \{\"orgs\": \{\"fields\": \{{positive_id_field}}}, {tables.join("")}{flags}}}"
+  )
   lines = tasks.isolated(limits: tasks.Limits { cpu: :total(1s) }, () => {
     outcome(rules, `'flags': [{}, {}, {}]`)
   })

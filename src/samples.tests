@@ -80,6 +80,11 @@ pub fn tenancy(project_rules: Str) -> Sketch {
   Sketch(tenants_source).with_unique("projects", project_rules)
 }
 
+// Tables for that schema, in the form that `outcome` takes.
+pub const two_orgs = `'orgs': [{'id': 1}, {'id': 2}], `
+pub const a_user_each = two_orgs + `'users': [{'id': 1, 'org_id': 1}, {'id': 2, 'org_id': 2}], `
+pub const lacking_orgs = `'users': [{'id': 1}], 'projects': [{'id': 1, 'owner_id': 1}]`
+
 // A line is in its order's currency, though each has a default of its own.
 pub const orders_source = `
   { "tables": {
@@ -133,6 +138,10 @@ pub fn shop() -> Schema { valid(shop_source) }
 pub fn valid(source: Str) -> Schema {
   schema.parse(source) catch e { panic("{e}") }
 }
+
+// A table's key, to go before its other fields.
+pub const id_field = `"id": {"type": "integer", "unique": true}, `
+pub const positive_id_field = `"id": {"type": "integer", "min": 1, "unique": true}, `
 
 // A schema with just the table t.
 pub fn one_table(fields: Str, unique: Str = "") -> Schema {

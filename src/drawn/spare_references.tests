@@ -1,6 +1,7 @@
 // One table whose unique rules all have a reference that can get a new parent.
 import json
 import ../sketch { Sketch }
+import ../samples { id_field }
 import ../schema { Schema }
 import ./common { Small, member, refusal_of, table_of }
 
@@ -34,12 +35,11 @@ fn Crowd.schema(self) -> Schema {
   var parts = Part.all.map(part => "\"{part}\": {part.declared}")
   for at, other in @swaps { parts.swap(at, other) }
   rules = @rules.map(bits => json.encode((parts_in(bits) + [Part.free]).map(part => "{part}")))
-  id = `"id": {"type": "integer", "unique": true}, `
   tables = [
-    table_source("frees", id),
-    table_source("fews", id),
-    table_source("owners", id + `"few": {"references": "fews.id"}`),
-    table_source("t", id + parts.join(", ")),
+    table_source("frees", id_field),
+    table_source("fews", id_field),
+    table_source("owners", id_field + `"few": {"references": "fews.id"}`),
+    table_source("t", id_field + parts.join(", ")),
   ]
 
   Sketch("\{\"tables\": \{{tables.join(", ")}}}")

@@ -1,7 +1,7 @@
 import tasks
 import ../schema { Schema }
 import ./retries { complete }
-import ../samples { accounts_source, address_book, one_table, outcome, shop, valid }
+import ../samples { accounts_source, address_book, id_field, one_table, outcome, shop, valid }
 
 // Returns the completed records in short, as in "t: a=1 b=2, a=2 b=2", or why that failed.
 fn completed(schema: Schema, text: Str) -> Text {
@@ -151,7 +151,7 @@ test "nor with every value of narrower fields that have no part in the clash" {
 fn expect_quick_refusal(rules: [Text]) {
   flags = List.filled_by(40, i => "\"f{i}\": \{\"type\": \"boolean\"}, ").join("")
   schema = one_table(
-    id_and + flags + `"g": {"type": "integer"}, "z": {"type": "choice", "of": [1, 2]}`,
+    id_field + flags + `"g": {"type": "integer"}, "z": {"type": "choice", "of": [1, 2]}`,
     rules.join("") + `["g", "z"]`,
   )
 
@@ -361,10 +361,9 @@ test "the only parent isn't overbooked, where the other of a pair has few keys" 
     .contains("prices: ")
 }
 
-const id_and = `"id": {"type": "integer", "unique": true}, `
-
 test "a parent isn't suitable if it leaves no value for another field of a rule" {
-  schema = one_table(id_and + `"p": {"references": "t.id"}, "a": {"type": "boolean"}`, `["p", "a"]`)
+  schema =
+    one_table(id_field + `"p": {"references": "t.id"}, "a": {"type": "boolean"}`, `["p", "a"]`)
   marked = `{"p": 1, "a": true, "_invalid": 1}, {"p": 1, "a": false, "_invalid": 1}`
   expect completed(schema, `{"t": [{"id": 1}, ` + marked + "]}")
     == "t: id=1 p=2 a=false, p=1 a=true _invalid=1, p=1 a=false _invalid=1, id=2 p=2 a=true"
@@ -387,13 +386,13 @@ test "a stand-in's key doesn't give a parent to a reference that has to lead now
 }
 
 test "a table that refers to itself gets a root" {
-  schema = one_table(id_and + `"boss": {"references": "t.id"}`)
+  schema = one_table(id_field + `"boss": {"references": "t.id"}`)
   expect completed(schema, `{"t": [{}]}`) == "t: id=1 boss=1"
   expect completed(schema, `{"t": [{}, {}]}`) == "t: id=1 boss=3, id=2 boss=3, id=3 boss=3"
 }
 
 test "unique references in a circle pair up" {
-  schema = one_table(id_and + `"mate": {"references": "t.id", "unique": true}`)
+  schema = one_table(id_field + `"mate": {"references": "t.id", "unique": true}`)
   expect completed(schema, `{"t": [{}, {}]}`)
     == "t: id=1 mate=3, id=2 mate=4, id=3 mate=1, id=4 mate=2"
 }
@@ -419,7 +418,7 @@ test "a circle closes on the record that named the new parent" {
 
 test "unless another circle needs that record" {
   schema = one_table(
-    id_and + `"boss": {"references": "t.id"}, "mate": {"references": "t.id", "unique": true}`,
+    id_field + `"boss": {"references": "t.id"}, "mate": {"references": "t.id", "unique": true}`,
     `["id", "boss"]`,
   )
   expect completed(schema, `{"t": [{"id": 1, "boss": 3}, {"id": 2, "boss": 4}]}`)
@@ -427,7 +426,7 @@ test "unless another circle needs that record" {
 }
 
 test "a circle that can't close is given up" {
-  schema = one_table(id_and + `"mate": {"references": "t.id", "unique": true}`)
+  schema = one_table(id_field + `"mate": {"references": "t.id", "unique": true}`)
   expect completed(schema, `{"t": [{"id": 1}, {"mate": 1, "_invalid": 1}]}`)
     == "a new record in t: found no value for mate that keeps the unique rules"
 }
@@ -486,11 +485,11 @@ fn with_references(tables: Str, references: [Str]) -> Schema {
   fields = references.map(name => "\"{name}\": \{\"references\": \"{name}.id\"}").join(", ")
   rule = references.map(name => "\"{name}\"").join(", ")
   valid(
-    "\{\"tables\": \{{tables}\"t\": \{\"fields\": \{{id_and}{fields}}, \"unique\": [[{rule}]]}}}"
+    "\{\"tables\": \{{tables}\"t\": \{\"fields\": \{{id_field}{fields}}, \"unique\": [[{rule}]]}}}"
   )
 }
 
-fn plain_table(name: Str) -> Text { "\"{name}\": \{\"fields\": \{{id_and}}}, " }
+fn plain_table(name: Str) -> Text { "\"{name}\": \{\"fields\": \{{id_field}}}, " }
 
 // Returns what's added, with each record's fields in one order.
 fn additions(schema: Schema, tables: Str) -> List<Text> {

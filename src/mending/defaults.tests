@@ -1,5 +1,8 @@
 // These go through the whole mending, so that the audits judge each case too.
-import ../samples { chain_source, currencies_source, one_table, outcome, slug_rule, tenancy, valid }
+import ../samples {
+  a_user_each, chain_source, currencies_source, lacking_orgs, one_table, outcome, slug_rule,
+  tenancy, two_orgs, valid,
+}
 import ../sketch { Sketch }
 import ../schema { Schema }
 
@@ -222,8 +225,6 @@ fn tenants(defaults: [(Str, Int)], tables: Str) -> List<Text> {
   outcome(sketch.schema(), tables)
 }
 
-const two_orgs = `'orgs': [{'id': 1}, {'id': 2}], `
-
 test "a tied reference copies my value ahead of its default" {
   user = two_orgs + `'users': [{'id': 1, 'org_id': 2}], `
   expect tenants(
@@ -232,17 +233,15 @@ test "a tied reference copies my value ahead of its default" {
   ) == ["projects[0]: added org_id = 2", "projects[1]: added org_id = 2, owner_id = 1"]
 }
 
-const lacking_orgs =
-  `'orgs': [{'id': 1}], 'users': [{'id': 1}], 'projects': [{'id': 1, 'owner_id': 1}]`
-
 test "with nothing to copy, tied references get the first default in the schema" {
+  tables = `'orgs': [{'id': 1}], ` + lacking_orgs
   both = [("users.org_id", 8), ("projects.org_id", 9)]
-  expect tenants(both[..each(1, 2)], lacking_orgs) == [
+  expect tenants(both[..each(1, 2)], tables) == [
     "orgs[1]: created with id = 8",
     "users[0]: added org_id = 8",
     "projects[0]: added org_id = 8",
   ]
-  expect tenants(both[1..], lacking_orgs) == [
+  expect tenants(both[1..], tables) == [
     "orgs[1]: created with id = 9",
     "users[0]: added org_id = 9",
     "projects[0]: added org_id = 9",
@@ -250,7 +249,7 @@ test "with nothing to copy, tied references get the first default in the schema"
 }
 
 test "or the next, if that one gives way" {
-  tables = lacking_orgs.replace(`'orgs': [`, `'orgs': [{'id': 8, '_invalid': 1}, `)
+  tables = `'orgs': [{'id': 8, '_invalid': 1}, {'id': 1}], ` + lacking_orgs
   expect tenants([("users.org_id", 8), ("projects.org_id", 9)], tables)[1..]
     == ["users[0]: added org_id = 9", "projects[0]: added org_id = 9"]
 }
@@ -262,8 +261,6 @@ test "the default may be that of a parent that has yet to be created" {
     "projects[0]: added org_id = 8, owner_id = 1",
   ]
 }
-
-const a_user_each = two_orgs + `'users': [{'id': 1, 'org_id': 1}, {'id': 2, 'org_id': 2}], `
 
 test "a tied default doesn't single out a parent" {
   expect tenants([("projects.org_id", 1)], a_user_each + `'projects': [{'id': 1}]`)

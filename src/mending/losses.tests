@@ -1,5 +1,7 @@
 // These go through the whole mending, so that the audits judge each case too.
-import ../samples { one_table, outcome, shop, slug_rule, tenancy, valid }
+import ../samples {
+  a_user_each, one_table, outcome, positive_id_field, shop, slug_rule, tenancy, valid,
+}
 import ../sketch { Sketch }
 
 const typed = `"type": "choice", "of": ["USD", "EUR", "GBP"], "default": "EUR"`
@@ -181,20 +183,18 @@ test "and the one that can't gets the next default, ahead of a made-up value" {
     == ["lines[1]: added cur = 'GBP', order_id = 2", "lines[2]: added cur = 'EUR', order_id = 1"]
 }
 
-const id = `"id": {"type": "integer", "min": 1, "unique": true}, `
-
 // A table whose `field` refers to `parent`, and that's in the same org. `options` are the field's.
 fn child_table(name: Str, field: Str, parent: Str, options: Str) -> Text {
   org = "\"org_id\": \{\"references\": \"orgs.id\", \"same_as\": \"{field}.org_id\"}"
-  "\"{name}\": \{\"fields\": \{{id}{org}, \"{field}\": \{\"references\": \"{parent}.id\", {options}}}}"
+  "\"{name}\": \{\"fields\": \{{positive_id_field}{org}, \"{field}\": \{\"references\": \"{parent}.id\", {options}}}}"
 }
 
 // A task's project defaults to 9, and a project's owner to user 1. `task` has the options of a
 // note's task.
 fn workplace(task: Str = "") -> List<Text> {
   [
-    "\"orgs\": \{\"fields\": \{{id}}}",
-    "\"users\": \{\"fields\": \{{id}\"org_id\": \{\"references\": \"orgs.id\"}}}",
+    "\"orgs\": \{\"fields\": \{{positive_id_field}}}",
+    "\"users\": \{\"fields\": \{{positive_id_field}\"org_id\": \{\"references\": \"orgs.id\"}}}",
     child_table("projects", "owner_id", "users", `"default": 1`),
     child_table("tasks", "project_id", "projects", `"default": 9`),
     child_table("notes", "task_id", "tasks", task),
@@ -203,9 +203,7 @@ fn workplace(task: Str = "") -> List<Text> {
 
 // User 1 is in org 1, and user 2 in org 2. The lines are sorted, as their order is the tables'.
 fn at_work(tables: [Text], records: Str) -> List<Text> {
-  people =
-    `'orgs': [{'id': 1}, {'id': 2}], 'users': [{'id': 1, 'org_id': 1}, {'id': 2, 'org_id': 2}], `
-  outcome(valid("\{\"tables\": \{{tables.join(", ")}}}"), people + records).sorted()
+  outcome(valid("\{\"tables\": \{{tables.join(", ")}}}"), a_user_each + records).sorted()
 }
 
 test "a default's new parent takes its own default after its child has" {

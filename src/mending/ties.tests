@@ -1,14 +1,14 @@
 // These go through the whole mending, so that the audits judge each case too.
-import ../samples { one_table, orders_source, outcome, slug_rule, tenancy, valid }
+import ../samples {
+  a_user_each, id_field, lacking_orgs, one_table, orders_source, outcome, slug_rule, tenancy,
+  two_orgs, valid,
+}
 import ../sketch { Sketch }
 
 fn tenants(tables: Str, project_rules: Str = "") -> List<Text> {
   outcome(tenancy(project_rules).schema(), tables)
 }
 
-const two_orgs = `'orgs': [{'id': 1}, {'id': 2}], `
-const a_user_each = two_orgs + `'users': [{'id': 1, 'org_id': 1}, {'id': 2, 'org_id': 2}], `
-const id = `"id": {"type": "integer", "unique": true}, `
 const up = `"up": {"references": "t.id", "optional": true}, `
 
 test "values travel from parent to child" {
@@ -52,7 +52,7 @@ test "a copy comes ahead of a default" {
 }
 
 test "values are compared by meaning, and copied as they're spelled" {
-  rules = one_table(id + up + `"mail": {"type": "email", "same_as": "up.mail"}`)
+  rules = one_table(id_field + up + `"mail": {"type": "email", "same_as": "up.mail"}`)
   expect outcome(rules, `
     't': [{'id': 1}, {'id': 2, 'up': 1.0, 'mail': 'A@b'}, {'id': 3, 'up': 1, 'mail': 'a@B'}]
     `)
@@ -61,7 +61,7 @@ test "values are compared by meaning, and copied as they're spelled" {
 
 test "nothing is copied from a marked record, a null or a misfit, or through an optional field" {
   rules = one_table(
-    id + up + `
+    id_field + up + `
       "a": {"type": "integer", "same_as": "up.b"},
       "b": {"type": "integer", "optional": true}
       `
@@ -83,7 +83,7 @@ test "a copy may lead to a marked parent" {
 // A record is in the same team as the one above it, and has that team's zone.
 fn teams() -> Schema {
   one_table(
-    id + up + `
+    id_field + up + `
       "team": {"references": "t.id", "same_as": "up.team"},
       "zone": {"type": "integer", "same_as": "team.zone"}
       `
@@ -149,7 +149,7 @@ test "a marked child has no say" {
 
 test "parents that are named by different keys aren't made one, if they have a tied field" {
   rules = one_table(
-    id + up + `
+    id_field + up + `
       "code": {"type": "integer", "unique": true},
       "by": {"references": "t.code", "optional": true},
       "zone": {"type": "integer", "same_as": ["up.zone", "by.zone"]}
@@ -190,8 +190,6 @@ test "or the only default, whichever of them has it" {
     == ["orders[0]: added currency = 'GBP'", "lines[0]: added currency = 'GBP'"]
 }
 
-const lacking_orgs = `'users': [{'id': 1}], 'projects': [{'id': 1, 'owner_id': 1}]`
-
 test "references with nothing to copy get the only parent, or else one new one" {
   expect tenants(`'orgs': [{'id': 5}], ` + lacking_orgs)
     == ["users[0]: added org_id = 5", "projects[0]: added org_id = 5"]
@@ -219,7 +217,7 @@ test "their parent has to suit them all" {
 fn seats(options: Str) -> Schema {
   number = "\"number\": \{\"type\": \"integer\"{options}}"
   one_table(
-    id + up + `"seat": {"type": "integer", "unique": true, "same_as": "up.number"}, ` + number
+    id_field + up + `"seat": {"type": "integer", "unique": true, "same_as": "up.number"}, ` + number
   )
 }
 
@@ -232,7 +230,7 @@ test "and so does an invented value" {
 
 test "the search for one ends if a member has no room, whatever the value" {
   rules = one_table(
-    id + up + `
+    id_field + up + `
       "zone": {"type": "integer", "same_as": "up.zone"},
       "a": {"type": "boolean"},
       "b": {"type": "boolean"}
@@ -252,7 +250,7 @@ test "the file is refused if they can't have one value" {
 
 test "a tied default doesn't single out a parent" {
   rules = one_table(
-    id + up + `
+    id_field + up + `
       "kind": {"type": "choice", "of": ["home", "work"], "default": "home", "same_as": "up.kind"},
       "of": {"references": "t.id"}
       `,
@@ -403,7 +401,7 @@ test "the same goes for a default" {
 
 test "a table that refers to itself gets a root for each value" {
   rules = one_table(
-    id + `"up": {"references": "t.id"}, "zone": {"type": "integer", "same_as": "up.zone"}`
+    id_field + `"up": {"references": "t.id"}, "zone": {"type": "integer", "same_as": "up.zone"}`
   )
   expect outcome(rules, `'t': [{'id': 1, 'zone': 7}, {'id': 2, 'zone': 7}, {'id': 3, 'zone': 8}]`)
     == [
@@ -460,7 +458,7 @@ test "a file is refused if a new parent can't have its child's value" {
 
 test "a tie may lead back to its own reference" {
   rules = one_table(
-    id + `"up": {"references": "t.id"}, "over": {"references": "t.id", "same_as": "up.up"}`
+    id_field + `"up": {"references": "t.id"}, "over": {"references": "t.id", "same_as": "up.up"}`
   )
   expect outcome(rules, `'t': [{'id': 1, 'over': 2}]`)
     == ["t[0]: added up = 2", "t[1]: created with id = 2, up = 2, over = 2"]
@@ -468,7 +466,7 @@ test "a tie may lead back to its own reference" {
 
 test "a parent isn't suitable if its own copy would clash with the child" {
   rules = one_table(
-    id
+    id_field
       + `"up": {"references": "t.id"}, "zone": {"type": "integer", "default": 3, "same_as": "up.zone"}`,
     `["zone", "up"]`,
   )
@@ -479,7 +477,7 @@ test "a parent isn't suitable if its own copy would clash with the child" {
 
 test "two tied references under one rule take their parent together" {
   rules = one_table(
-    id + up + `"a": {"references": "t.id"}, "b": {"references": "t.id", "same_as": "up.a"}`,
+    id_field + up + `"a": {"references": "t.id"}, "b": {"references": "t.id", "same_as": "up.a"}`,
     `["a", "b"]`,
   )
 
@@ -489,7 +487,7 @@ test "two tied references under one rule take their parent together" {
 
 test "so do two that are under it in different records" {
   rules = one_table(
-    id + `
+    id_field + `
       "up": {"references": "t.id", "unique": true},
       "a": {"references": "t.id", "same_as": "up.b"},
       "b": {"references": "t.id"}
