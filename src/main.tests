@@ -272,7 +272,7 @@ test "a bad schema or command line stops the run" with scenarios {
   })
 }
 
-test "so does a tie between fields of different types" with scenarios {
+test "a tie between fields of different types stops the run" with scenarios {
   with_tool(() => {
     as_text = `"type": "text", "of": null, "default": null`
     write_file(
@@ -287,7 +287,7 @@ test "so does a tie between fields of different types" with scenarios {
   })
 }
 
-test "and a default that doesn't fit its key" with scenarios {
+test "a default that doesn't fit its key stops the run" with scenarios {
   with_tool(() => {
     too_long = Sketch(currencies_source).with_default("orders.currency", `"EURO"`)
     write_file("data/schema.json", too_long.source())

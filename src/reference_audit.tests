@@ -20,11 +20,11 @@ test "a reference needs no parent if it's marked, null or of the wrong type" {
   expect allows(each(marked_user, `{"team": null}`, `{"team": "7"}`, `{"team": 0}`), "", "")
 }
 
-test "a parent that such a reference gains is caught" {
+test "a parent that's gained by a marked or mistyped reference is caught" {
   expect not allows(each(marked_user, `{"team": "7"}`), each("", "\{}"), team_7)
 }
 
-test "unless it was there already, or a sound reference wants it" {
+test "a marked reference may have a parent that was there already, or that a sound one wants" {
   expect allows(marked_user, team_7, team_7)
   expect allows(marked_user + `, {"team": 7}`, "", team_7)
 }

@@ -164,7 +164,7 @@ test "a refusal is quick where each of 100 tables refers to the two before" {
   }))
 }
 
-test "and however 40 tables refer to earlier ones" (bonds: [[(u8, Bond); 3]; 40]) {
+test "a refusal is quick however 40 tables refer to earlier ones" (bonds: [[(u8, Bond); 3]; 40]) {
   expect_quick_refusal(List.filled_by(40, number => {
     parents = bonds[number].map(((back, bond)) => (number - 1 - Int(back) % 4, bond))
     bonded_table(number, parents.filter(parent => parent.0 >= 0))

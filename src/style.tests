@@ -7,27 +7,27 @@ fn added(sketch: Str, position: Size) -> Text {
   splice.apply(text, insertions).utf8_lossy().replace("\"", "'").replace("\n", "|")
 }
 
-test "on one line" {
+test "a member is added in the style of an object on one line" {
   expect added(`{'a':1}`, 1) == `{'a':1,'n':0}`
   expect added(`{ 'a': 1 }`, 0) == `{ 'n': 0, 'a': 1 }`
   expect added(`{'a' : 1 , 'b' : 2}`, 1) == `{'a' : 1 , 'n' : 0 , 'b' : 2}`
   expect added(`{ 'a': 1, }`, 1) == `{ 'a': 1, 'n': 0, }`
 }
 
-test "on several lines" {
+test "a member is added in the style of an object on several lines" {
   expect added(`{|  'a': 1|}`, 1) == `{|  'a': 1,|  'n': 0|}`
   expect added(`{|  'a': 1,|}`, 1) == `{|  'a': 1,|  'n': 0,|}`
   expect added(`{|  'a': 1,||  'b': 2|}`, 0) == `{|  'n': 0,||  'a': 1,||  'b': 2|}`
   expect added("\{\r|\t'a': 1\r|}", 1) == "\{\r|\t'a': 1,\r|\t'n': 0\r|}"
 }
 
-test "with commas first" {
+test "a member is added in the style of an object with its commas first" {
   expect added(`{ 'a': 1|, 'b': 2 // b|}`, 2) == `{ 'a': 1|, 'b': 2 // b|, 'n': 0|}`
   expect added(`{ 'a': 1|, 'b': 2|}`, 1) == `{ 'a': 1|, 'n': 0|, 'b': 2|}`
   expect added(`{ 'a': 1|, 'b': 2|}`, 0) == `{ 'n': 0|, 'a': 1|, 'b': 2|}`
 }
 
-test "with values lined up" {
+test "a member is added in the style of an object with its values lined up" {
   expect added(`{|'abc': 1,|'de':  2|}`, 2) == `{|'abc': 1,|'de':  2,|'n':   0|}`
   expect added(`{|'abc' : 1,|'de'  : 2|}`, 2) == `{|'abc' : 1,|'de'  : 2,|'n'   : 0|}`
 }
@@ -41,7 +41,7 @@ test "comments stay with what they describe" {
   expect added(`{ 'a': 1 // a|}`, 1) == `{ 'a': 1, 'n': 0 // a|}`
 }
 
-test "in an empty object" {
+test "a member is added to an empty object" {
   expect added(`{}`, 0) == `{ 'n': 0 }`
   expect added(`{ }`, 0) == `{ 'n': 0 }`
   expect added(`{ // none|}`, 0) == `{ // none|  'n': 0|}`

@@ -92,7 +92,9 @@ test "a record never loses a default to its own invented values, if others would
 }
 
 // Here a is a reference, and is under every rule. The file has all the parents that it names.
-test "nor to an invented parent, where a new one would have done" (tables: [Choices; 8]) {
+test "a record never loses a default to an invented parent, where a new one would have done" (
+  tables: [Choices; 8],
+) {
   for drawn in tables {
     choices = Choices { ..drawn, defaults: [none, drawn.defaults[1], drawn.defaults[2] else 1] }
     rules = choices.unique().map(rule => Set.of(rule + ["a"]).keys())

@@ -97,7 +97,7 @@ fn in_groups(records: [Str], count: Size) -> Text {
 
 const tight_group: List<Str> = [`"a": false`, `"b": false`, `"a": true, "b": false`]
 
-test "so does each of many" {
+test "in each of many groups, a record whose only value was taken gets to go first" {
   expect completed(grouped_flags(), `{"t": [` + in_groups(tight_group, 11) + "]}")
     .ends_with("g=10 a=false b=true, g=10 b=false a=false, g=10 a=true b=false")
 }
@@ -138,7 +138,7 @@ test "a hopeless field isn't tried with every value of the others" {
     == "t[2]: found no value for b that keeps the unique rules"
 }
 
-test "nor with every value of narrower fields that have no part in the clash" {
+test "a hopeless field isn't tried with every value of narrower ones that have no part in the clash" {
   flags = List.filled_by(40, i => "\"f{i}\": \{\"type\": \"boolean\"}, ").join("")
   schema =
     one_table(flags + `"a": {"type": "date"}, "b": {"type": "choice", "of": [1, 2]}`, `["a", "b"]`)
@@ -167,13 +167,15 @@ fn expect_quick_refusal(rules: [Text]) {
   expect outcome == "t[2]: found no value for z that keeps the unique rules"
 }
 
-test "nor with every value of fields that are under other rules" {
+test "a hopeless field isn't tried with every value of fields that are under other rules" {
   expect_quick_refusal(List.filled_by(40, i => "[\"id\", \"f{i}\"], "))
 }
 
 type Partner = id | next_flag | z | g_and_z
 
-test "whatever other rules tie the fields together" (partners: [Partner; 39]) {
+test "a hopeless field is given up quickly, whatever rules join the other fields" (
+  partners: [Partner; 39],
+) {
   expect_quick_refusal(List.filled_by(39, i => {
     others = match partners[i] {
       :id => `"id"`
@@ -249,7 +251,7 @@ test "records with no key leave no doubt if they're marked, or if no parent is m
   expect completed(accounts, users + order).contains("name=Bob id=8 locale=en, name=Cy id=9 ")
 }
 
-test "nor if the key is optional" {
+test "records with no key leave no doubt if the key is optional" {
   schema = one_table(
     `"key": {"type": "integer", "optional": true, "unique": true}, "p": {"references": "t.key"}`
   )
@@ -332,7 +334,7 @@ test "an invented value doesn't single out one of two parents" {
     == "users: id=1, id=2, id=3; addresses: user=1 kind=home, kind=home user=3"
 }
 
-test "nor does a stand-in that two records share" {
+test "a stand-in that two records share doesn't single out one of two parents" {
   expect completed(address_book(), two_users + `"members": [{"user": 1}, {}]}`)
     == "users: id=1, id=2, id=3; teams: id=1; members: user=1 team=1, team=1 user=3"
 }
@@ -416,7 +418,7 @@ test "a circle closes on the record that named the new parent" {
     == ["cards[0]: created with id = 8, user = 1", "cards[1]: created with id = 7, user = 2"]
 }
 
-test "unless another circle needs that record" {
+test "a circle doesn't close on the record that named its parent, if another circle needs that" {
   schema = one_table(
     id_field + `"boss": {"references": "t.id"}, "mate": {"references": "t.id", "unique": true}`,
     `["id", "boss"]`,

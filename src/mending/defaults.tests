@@ -16,14 +16,14 @@ test "a record that lacks a reference gets its default, of several parents" {
     == ["orders[0]: added currency = 'EUR'", "orders[2]: added currency = 'EUR'"]
 }
 
-test "so does a created one" {
+test "a created record gets its reference's default" {
   expect in_euros(usd_and_eur + `'refunds': [{'id': 1, 'order_id': 7}]`)
     == ["orders[0]: created with id = 7, currency = 'EUR'"]
   expect in_euros(usd_and_eur + `'refunds': [{'id': 1}]`)
     == ["orders[0]: created with id = 1, currency = 'EUR'", "refunds[0]: added order_id = 1"]
 }
 
-test "an optional reference is still left out" {
+test "an optional reference is left out, though it has a default" {
   rules = Sketch(currencies_source).with_options("orders.currency", `"optional": true`).schema()
   currencies = each(usd_and_eur, "'currencies': [{usd}], ")
   expect outcome(rules, currencies + `'orders': [{'id': 1}]`) == []
@@ -64,7 +64,7 @@ test "a default's parent is created, even if the file has just one other" {
   ]
 }
 
-test "and for a created record, along with whatever it needs" {
+test "a default's parent is created for a created record too, along with whatever it needs" {
   expect in_euros(`'refunds': [{'id': 1, 'order_id': 7}]`) == [
     "currencies[0]: created with code = 'EUR', digits = 2",
     "orders[0]: created with id = 7, currency = 'EUR'",
@@ -84,7 +84,7 @@ test "the one record that lacks a key gets the default's" {
     == "currencies[0]: added code = 'EUR'"
 }
 
-test "the file is refused if that's in doubt" {
+test "a file is refused if it's in doubt which record has a default's key" {
   tables = each(
     `'currencies': [{}, {}], 'orders': [{}]`,
     `'currencies': [{}, {}], 'refunds': [{}]`,
@@ -97,7 +97,7 @@ test "the file is refused if that's in doubt" {
   ]
 }
 
-test "a key that would have been invented anyway doesn't settle that" {
+test "a key that would have been invented anyway doesn't settle which record a default means" {
   expect outcome(help_desk(), `'teams': [{'id': 8}, {}, {}], 'agents': [{}]`)[0]
     .starts_with("refused: can't tell which record of teams has id = 9")
 }
@@ -120,7 +120,7 @@ test "a default's parent is created though a marked record names it too" {
     == ["currencies[0]: created with code = 'EUR', digits = 2", "orders[1]: added currency = 'EUR'"]
 }
 
-test "it counts as one of mine when another reference looks for its only parent" {
+test "a default's parent counts as one of mine when another reference looks for its only parent" {
   rules = one_table(`
     "id": {"type": "integer", "unique": true},
     "a": {"references": "t.id"},
@@ -186,7 +186,7 @@ fn seats(rule: Str, tables: Str) -> List<Text> {
 
 const one_user = `'users': [{'id': 1}], `
 
-test "a default is used until a unique rule forbids it" {
+test "a reference's default is used until a unique rule forbids it" {
   expect seats(`["hall"]`, one_user + `'seats': [{'user': 1, 'hall': 1, 'left': true}, {}]`)
     == ["seats[1]: added user = 1, hall = 2, left = false"]
   expect seats(`["hall", "left"]`, one_user + `'seats': [{}, {}, {}]`) == [
@@ -197,7 +197,7 @@ test "a default is used until a unique rule forbids it" {
   ]
 }
 
-test "it comes ahead of the record's other parents, and of values invented for others" {
+test "a reference's default comes ahead of its record's other parents, and of others' invented values" {
   taken = `{'user': 1, 'hall': 1, 'left': true}, `
   expect seats(`["user", "hall"]`, one_user + `'seats': [` + taken + `{'left': true}]`)
     == ["users[1]: created with id = 2", "seats[1]: added user = 2, hall = 1"]
@@ -205,7 +205,7 @@ test "it comes ahead of the record's other parents, and of values invented for o
     == ["seats[0]: added user = 1, left = true", "seats[1]: added user = 1, hall = 1"]
 }
 
-test "but gives way to a record that has no other choice" {
+test "a reference's default gives way to a record that has no other choice" {
   records = `{'hall': 1, 'left': true}, {'left': false}, {'hall': 1}`
   expect seats(`["hall", "left"]`, one_user + "'seats': [{records}]")
     .has("seats[2]: added user = 1, left = false")
@@ -248,13 +248,13 @@ test "with nothing to copy, tied references get the first default in the schema"
   ]
 }
 
-test "or the next, if that one gives way" {
+test "tied references get the next default in the schema, if the first gives way" {
   tables = `'orgs': [{'id': 8, '_invalid': 1}, {'id': 1}], ` + lacking_orgs
   expect tenants([("users.org_id", 8), ("projects.org_id", 9)], tables)[1..]
     == ["users[0]: added org_id = 9", "projects[0]: added org_id = 9"]
 }
 
-test "the default may be that of a parent that has yet to be created" {
+test "a tied reference may get the default of a parent that has yet to be created" {
   expect tenants([("users.org_id", 8)], `'orgs': [{'id': 1}], 'projects': [{'id': 1}]`) == [
     "orgs[1]: created with id = 8",
     "users[0]: created with id = 1, org_id = 8",
@@ -262,7 +262,7 @@ test "the default may be that of a parent that has yet to be created" {
   ]
 }
 
-test "a tied default doesn't single out a parent" {
+test "a tied reference's default doesn't single out a parent" {
   expect tenants([("projects.org_id", 1)], a_user_each + `'projects': [{'id': 1}]`)
     == ["users[2]: created with id = 3, org_id = 1", "projects[0]: added org_id = 1, owner_id = 3"]
 }
@@ -303,7 +303,7 @@ test "a record isn't given the key of a default that then gives way" {
   ]
 }
 
-test "nor is a parent created that only takes the default itself" {
+test "a default's parent isn't created if only that parent would take the default" {
   rules = one_table(`
     "id": {"type": "integer", "unique": true},
     "up": {"references": "t.id", "default": 9},
@@ -357,7 +357,7 @@ test "a record's other values are invented around its default" {
   expect prices(currency, basic_euros + `{}`) == ["t[1]: added plan = 'pro', currency = 'EUR'"]
 }
 
-test "the default gives way when none will do, and the values are then the first that fit" {
+test "a default gives way when no values go with it, and those are then the first that fit" {
   expect prices(choice_currency, basic_euros + pro_euros + `{}`)
     == ["t[2]: added plan = 'basic', currency = 'USD'"]
   expect prices(

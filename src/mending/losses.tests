@@ -33,12 +33,12 @@ test "a record gets a new parent, where sharing one would cost it its default" {
     == List.filled_by(count, i => "good = {i + 1}, currency = 'EUR'")
 }
 
-test "it shares one after all, once no key is left" {
+test "a record shares a parent and loses its default, once no key is left for a new one" {
   expect prices(each(typed, referred), `'prices': [{}, {}, {}]`, `"max": 2`)
     == ["good = 1, currency = 'EUR'", "good = 2, currency = 'EUR'", "good = 1, currency = 'USD'"]
 }
 
-test "so it goes in each of many groups" {
+test "in each of many groups, records keep their default for as long as keys last" {
   rules = valid(`
     { "tables": {
       "plans": { "fields": { "code": { "type": "choice", "of": ["basic", "pro"], "unique": true } } },
@@ -75,7 +75,7 @@ test "a parent isn't shared if that would bar a default by way of another field"
     .has("talks[2]: added room = 2, slot = 1, host = 'Ann'")
 }
 
-test "nor in a file where a record has to go first" {
+test "a parent isn't shared at the cost of a default, in a file where a record has to go first" {
   source = `
     { "tables": {
       "users": { "fields": { "id": { "type": "integer", "unique": true } } },
@@ -89,7 +89,7 @@ test "nor in a file where a record has to go first" {
   expect outcome(valid(source), seats).last() == "seats[3]: added user = 5, left = true"
 }
 
-test "a record's only parent still comes ahead of a default that has a type" {
+test "a record's only parent comes ahead of a default that has a type" {
   expect prices(typed, `'goods': [{'id': 1}], 'prices': [{}, {}]`)
     == ["good = 1, currency = 'EUR'", "good = 1, currency = 'USD'"]
 }
@@ -167,7 +167,7 @@ fn lines(of_order: Str, of_line: Str, records: Str) -> List<Text> {
 const euros = `"default": "EUR"`
 const three_lines = `{'sku': 'a', 'cur': 'EUR'}, {'sku': 'a'}, {'sku': 'b'}`
 
-test "so they do if it has a type" {
+test "where one record can't have a tied default that has a type, the others still do" {
   (of_order, of_line) = each(("", euros), (euros, ""), (euros, `"default": "USD"`))
   expect lines(of_order, of_line, three_lines) == [
     "orders[0]: created with id = 1, cur = 'EUR'",
@@ -178,7 +178,7 @@ test "so they do if it has a type" {
   ]
 }
 
-test "and the one that can't gets the next default, ahead of a made-up value" {
+test "a record that can't have one tied default gets the next, ahead of a made-up value" {
   expect lines(euros, `"default": "GBP"`, three_lines)[3..]
     == ["lines[1]: added cur = 'GBP', order_id = 2", "lines[2]: added cur = 'EUR', order_id = 1"]
 }

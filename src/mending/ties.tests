@@ -26,7 +26,7 @@ test "values travel from parent to child" {
     ]
 }
 
-test "and from child to parent, through records that lack them and into created ones" {
+test "values travel from child to parent, through records that lack them and into created ones" {
   expect tenants(
     two_orgs + `
       'users': [{'id': 1}],
@@ -115,7 +115,7 @@ test "a field that would need two values of mine has the file refused" {
   ]
 }
 
-test "so does a copy that breaks a unique rule, by itself or with another" {
+test "a copy that breaks a unique rule, by itself or with another, has the file refused" {
   first = each(`'org_id': 1`, "")
   projects = "\{'owner_id': 1, 'slug': 'site', {first}}, \{'owner_id': 1, 'slug': 'site'}"
   expect tenants("{a_user_each}'projects': [{projects}]", slug_rule) == [
@@ -135,7 +135,7 @@ test "values of mine that disagree are reported, and the rest is mended" {
     ]
 }
 
-test "a marked child has no say" {
+test "a marked child has no say in its parent's tied value" {
   expect tenants(
     two_orgs + `
       'users': [{'id': 1}],
@@ -181,7 +181,7 @@ test "fields with nothing to copy get the first default in the schema" {
     ]
 }
 
-test "or the only default, whichever of them has it" {
+test "tied fields with nothing to copy get the only default, whichever of them has it" {
   rules = Sketch(orders_source)
     .with_default("orders.currency", none)
     .with_default("lines.currency", `"GBP"`)
@@ -200,7 +200,7 @@ test "references with nothing to copy get the only parent, or else one new one" 
   ]
 }
 
-test "their parent has to suit them all" {
+test "the parent of tied references has to suit them all" {
   expect tenants(
     two_orgs + `
       'users': [{'id': 1}, {'id': 2, 'org_id': 1}],
@@ -221,14 +221,14 @@ fn seats(options: Str) -> Schema {
   )
 }
 
-test "and so does an invented value" {
+test "a value that's invented for tied fields has to suit them all" {
   expect outcome(seats(`, "default": 4`), `
     't': [{'id': 1, 'seat': 4}, {'id': 2, 'up': 1, 'number': 0}]
     `)
     == ["t[0]: added number = 5", "t[1]: added seat = 5"]
 }
 
-test "the search for one ends if a member has no room, whatever the value" {
+test "the search for a tied value ends if one of the fields has no room, whatever the value" {
   rules = one_table(
     id_field + up + `
       "zone": {"type": "integer", "same_as": "up.zone"},
@@ -243,7 +243,7 @@ test "the search for one ends if a member has no room, whatever the value" {
     == ["refused: t[2]: found no value for zone that keeps the unique rules"]
 }
 
-test "the file is refused if they can't have one value" {
+test "a file is refused if tied fields can't have one value" {
   expect outcome(seats(""), `'t': [{'id': 1}, {'id': 2, 'up': 1}, {'id': 3, 'up': 1}]`)
     == ["refused: t[2]: seat would have to equal another record's, which breaks a unique rule"]
 }
@@ -283,12 +283,12 @@ test "a project gets its org's only user, or else a new one that's shared within
 
 const user_in_2 = two_orgs + `'users': [{'id': 1, 'org_id': 2}], `
 
-test "a record that lacks both takes its only parent, and then copies from it" {
+test "a record that lacks a tied value and its reference takes its only parent, and copies from it" {
   expect tenants(user_in_2 + `'projects': [{'id': 1}]`, each("", slug_rule))
     == ["projects[0]: added org_id = 2, owner_id = 1"]
 }
 
-test "so does a created one, which passes the value on" {
+test "a created record takes its only parent, and passes the tied value on" {
   expect tenants(user_in_2 + `'tasks': [{'id': 1}]`) == [
     "projects[0]: created with id = 1, org_id = 2, owner_id = 1",
     "tasks[0]: added org_id = 2, project_id = 1",
@@ -332,7 +332,7 @@ test "a parent isn't suitable if the copy would break a unique rule" {
   ) == ["projects[1]: added org_id = 2, owner_id = 2"]
 }
 
-test "nor if it would tie together two records that can't have one value" {
+test "a parent isn't suitable if it would tie together two records that can't have one value" {
   expect tenants(`'users': [{'id': 1}], 'projects': [{'slug': 'a'}, {'slug': 'a'}]`, slug_rule)[4..]
     == [
       "projects[0]: added id = 1, org_id = 1, owner_id = 1",
@@ -386,13 +386,13 @@ test "sharing a parent doesn't put a record in one of my orgs" {
   expect lines.count(line => line.starts_with("projects") and line.contains("org_id = 3")) == 1
 }
 
-test "unless it's the org that the record would have got anyway" {
+test "sharing a parent may put a record in the org that it would have got anyway" {
   lines = tenants("'orgs': [\{'id': 2}], 'projects': [{either_way[each(0, 1)]}]")
   expect lines.filter(line => line.contains("created"))
     == ["users[0]: created with id = 1, org_id = 2"]
 }
 
-test "the same goes for a default" {
+test "sharing a parent gives a record a value of mine only if that's its default" {
   currency = each("EUR", "USD", "GBP")
   lines = outcome(valid(orders_source), "'lines': [\{'currency': '{currency}'}, \{}]")
   order = if currency == "EUR" { 1 } else { 2 }
@@ -433,7 +433,7 @@ test "a key is copied from the only parent, before anything looks for it" {
     == ["posts[0]: added profile = 5", "profiles[0]: created with number = 5, user = 5"]
 }
 
-test "or from a new parent" {
+test "a key is copied from a new parent, where there are several of mine" {
   expect outcome(profiles(), `'profiles': [{}], 'users': [{'id': 1}, {'id': 2}]`)
     == ["profiles[0]: added number = 3, user = 3", "users[2]: created with id = 3"]
 }
@@ -485,7 +485,7 @@ test "two tied references under one rule take their parent together" {
     == ["t[0]: added a = 2, b = 2", "t[2]: created with id = 2, a = 1, b = 2"]
 }
 
-test "so do two that are under it in different records" {
+test "two tied references under one rule take their parent together, even in different records" {
   rules = one_table(
     id_field + `
       "up": {"references": "t.id", "unique": true},
