@@ -1,5 +1,10 @@
 // Schemas and helpers that several modules' tests use.
+import ./fixture { Record }
 import ./mend { Refusal }
+import ./mending/draft { Stuck }
+import ./mending/named_parents { InDoubt }
+import ./mending/retries
+import ./mending/ties { Clash }
 import ./schema { Schema }
 import ./sketch { Sketch }
 
@@ -45,6 +50,15 @@ pub const chain_source = `
     "a": { "fields": { "id": { "type": "integer", "unique": true } } },
     "b": { "fields": { "id": { "references": "a.id", "unique": true } } },
     "c": { "fields": { "id": { "references": "b.id", "unique": true } } },
+  } }
+  `
+
+// A profile's key is the reference to its user.
+pub const profiles_source = `
+  { "tables": {
+    "themes": { "fields": { "profile": { "references": "profiles.user" } } },
+    "profiles": { "fields": { "user": { "references": "users.id", "unique": true } } },
+    "users": { "fields": { "id": { "type": "integer", "unique": true } } },
   } }
   `
 
@@ -133,6 +147,28 @@ pub fn outcome(rules: Schema, tables: Str) -> List<Text> {
   (mended.additions + mended.flaws.map(flaw => flaw.message())).map(line => line.replace("\"", "'"))
 }
 
+// Returns the completed records in short, as in "t: a=1 b=2, a=2 b=2", or why that failed.
+pub fn completed(rules: Schema, text: Str) -> Text {
+  written = fixture.parse(text, rules).tables
+  tables = retries.complete(rules, written) catch e {
+    return match e {
+      Stuck(stuck) => stuck.message(written)
+      InDoubt(doubt) => doubt.message()
+      Clash(clash) => clash.message(written)
+    }
+  }
+
+  tables
+    .filter_map((name, records) => {
+      if records.is_empty() { none } else { "{name}: {records.map(in_short).join(", ")}" }
+    })
+    .join("; ")
+}
+
+fn in_short(record: Record) -> Text {
+  record.cells.map((name, value) => "{name}={value.json.trim_chars("\"")}").join(" ")
+}
+
 pub fn shop() -> Schema { valid(shop_source) }
 
 pub fn valid(source: Str) -> Schema {
@@ -142,6 +178,8 @@ pub fn valid(source: Str) -> Schema {
 // A table's key, to go before its other fields.
 pub const id_field = `"id": {"type": "integer", "unique": true}, `
 pub const positive_id_field = `"id": {"type": "integer", "min": 1, "unique": true}, `
+
+pub const two_flags = `"a": {"type": "boolean"}, "b": {"type": "boolean"}`
 
 // A schema with just the table t.
 pub fn one_table(fields: Str, unique: Str = "") -> Schema {
