@@ -133,6 +133,6 @@ pub fn Change.is_invented(self, table: Table, index: Size, field: Field) -> Bool
   // A tied reference may be a copy of a pick that happens to be its default.
   @stand_in_keys.has((key, identity))
     or (@has_default(cell)
-      and not @schema.is_tied(table.name, field.name)
+      and not @schema.is_tied(cell.column())
       and not @named.is_wanted(cell.column(), identity))
 }

@@ -69,7 +69,7 @@ fn Reference.is_unmarked_holder(self, parent: Size, default: Default) -> Bool {
   @key_in(parent) == default.identity and not @parents()[parent].is_marked(@change.schema)
 }
 
-fn Reference.is_tied(self) -> Bool { @change.schema.is_tied(@table.name, @field.name) }
+fn Reference.is_tied(self) -> Bool { @change.schema.is_tied(@column()) }
 
 // Whether the child was given the default, and not as a copy or as a key that references name.
 fn Reference.takes_default(self, child: Size) -> Bool {
@@ -95,7 +95,7 @@ fn Reference.is_owed_default(self, child: Size) -> Bool {
   child < @change.was(@table.name).size
     and @passes_default_by(child)
     and not @table.has_rule_on(@field)
-    and not @change.schema.carries_tie(@table.name, @field.name)
+    and not @change.schema.carries_tie(@column())
 }
 
 pub fn check_defaults(change: Change) -> Bool {

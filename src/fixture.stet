@@ -12,6 +12,8 @@ pub type Tables = Map<Text, List<Record>>
 // Where a record is.
 pub data Place { table: Text, index: Size }
 
+pub fn Place.column(self, field: Field) -> Column { Column { table: @table, field: field.name } }
+
 // One field of one record, whether or not it has a value.
 pub data Cell { place: Place, field: Text }
 

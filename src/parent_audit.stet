@@ -134,7 +134,7 @@ spec fn closes_circle_itself(reference: Reference, child: Size, parent: Size) ->
 
 fn Reference.children(self) -> [Record] { @change.now(@table.name) }
 fn Reference.parents(self) -> [Record] { @change.now(@key.table) }
-fn Reference.column(self) -> Column { Column { table: @table.name, field: @field.name } }
+fn Reference.column(self) -> Column { @table.column(@field) }
 fn Reference.key_in(self, parent: Size) -> Text? { key_of(@parents()[parent], @field, @key) }
 fn Reference.peers(self, child: Size) -> List<Cell> { @change.groups.peers(Cell(@column(), child)) }
 
@@ -177,18 +177,17 @@ fn Reference.is_kept_free(self, parent: Size) -> Bool {
 // Where the reference's own ties loop back, that can't be told, and so it's supposed.
 fn Reference.breaks_tie(self, child: Size, parent: Size, counting: Counting) -> Bool {
   if @change.schema.ties.is_empty() { return false }
-  @change.looped.has(@column())
-    or @change.schema.ties_through(@table.name, @field.name).any(tie => {
-      if @children()[child].sound_identity(@change.schema.field(tie.child)) is none { return false }
-      holders = @change.holders.of(@key, @key_in(parent) else return false)
-      counts_all = @counts_all(tie.child, counting)
-      var ends = holders.map(holder => Cell(tie.parent, holder))
+  @change.looped.has(@column()) or @change.schema.ties_through(@column()).any(tie => {
+    if @children()[child].sound_identity(@change.schema.field(tie.child)) is none { return false }
+    holders = @change.holders.of(@key, @key_in(parent) else return false)
+    counts_all = @counts_all(tie.child, counting)
+    var ends = holders.map(holder => Cell(tie.parent, holder))
 
-      // What the child copied from the parent that it picked can't be the reason for that pick.
-      own = Cell(tie.child, child)
-      if counts_all or not @change.groups.hangs_on(own, Cell(@column(), child)) { ends.push(own) }
-      Set.of(ends.filter_map(cell => @tied_value(cell, counts_all))).size > 1
-    })
+    // What the child copied from the parent that it picked can't be the reason for that pick.
+    own = Cell(tie.child, child)
+    if counts_all or not @change.groups.hangs_on(own, Cell(@column(), child)) { ends.push(own) }
+    Set.of(ends.filter_map(cell => @tied_value(cell, counts_all))).size > 1
+  })
 }
 
 fn Reference.tied_value(self, cell: Cell, counts_all: Bool) -> Text? {
@@ -204,7 +203,7 @@ fn Reference.fixed_combination(self, rule: [Text], child: Size, parent: Size) ->
   has_way_out = rule.any(name => {
     @table.fields[name].parent is none
       and not @change.is_written(@table.name, child, name)
-      and not @change.schema.is_tied(@table.name, name)
+      and not @change.schema.is_tied(Column { table: @table.name, field: name })
       and @table.fields[name].kind.has_more_values_than(@children().size)
   })
 
@@ -235,7 +234,7 @@ fn Reference.may_close_circle(self, child: Size) -> Bool {
 fn Reference.must_be_shared(self) -> Bool {
   not @table.has_rule_on(@field)
     and @change.schema.field(@key).parent is none
-    and not @change.schema.carries_tie(@table.name, @field.name)
+    and not @change.schema.carries_tie(@column())
     and not @change.tangled.has(@column())
 }
 
@@ -289,7 +288,7 @@ fn Lookup.new(reference: Reference) -> Lookup {
 
 fn peer_holders_for(reference: Reference) -> Map<Column, RuleHolders> {
   schema = reference.change.schema
-  if not schema.is_tied(reference.table.name, reference.field.name) { return Map() }
+  if not schema.is_tied(reference.column()) { return Map() }
   Map.of(
     schema.tied_with(reference.column()),
     column => (column, holders_for(reference.change, column)),

@@ -84,7 +84,7 @@ fn with_named_parents(schema: Schema, written: Tables) -> Tables {
       edit parents = tables[tie.key.table]
       index = keyless.take() else parents.size
       if index == parents.size { parents.push(Record { cells: Map() }) }
-      parents[index].cells[tie.key.field] = child.cells[tie.reference]
+      parents[index].cells[tie.key.field] = child.cells[tie.reference.field]
     }
   }
 
@@ -106,7 +106,7 @@ pub fn may_run_short(schema: Schema, written: Tables) -> Bool {
 // fields isn't tied, since a new record can differ from the others there.
 fn has_tight_tie(schema: Schema) -> Bool {
   schema.ties.any(tie => meets_key_or_tie(tie, schema)) or schema.tables.any((name, table) => {
-    table.unique.any(rule => rule.all(field => schema.is_tied(name, field)))
+    table.unique.any(rule => rule.all(field => schema.is_tied(Column { table: name, field })))
   })
 }
 
@@ -126,8 +126,7 @@ fn is_under_rule(column: Column, schema: Schema) -> Bool {
 
 // Whether records that lack this reference may each need a stand-in of their own.
 fn may_not_share(column: Column, schema: Schema) -> Bool {
-  schema.tied_with(column).any(tied => is_under_rule(tied, schema))
-    or schema.carries_tie(column.table, column.field)
+  schema.tied_with(column).any(tied => is_under_rule(tied, schema)) or schema.carries_tie(column)
 }
 
 // A reference that leads back to its own table, and that can't be sure of sharing a stand-in.

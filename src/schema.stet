@@ -15,7 +15,7 @@ pub data Column { table: Text, field: Text }
 
 // A record's `child` field has to agree with the `parent` field of the record that its `reference`
 // names by `key`.
-pub data Tie { child: Column, reference: Text, key: Column, parent: Column }
+pub data Tie { child: Column, reference: Column, key: Column, parent: Column }
 
 // The default of the reference at `column`, and the identity that it names in `key`.
 pub data Default { column: Column, key: Column, value: Value, identity: Text }
@@ -29,9 +29,7 @@ pub fn Schema.field(self, column: Column) -> read Field {
   @tables[column.table].fields[column.field]
 }
 
-pub fn Schema.reference_of(self, tie: Tie) -> read Field {
-  @tables[tie.child.table].fields[tie.reference]
-}
+pub fn Schema.reference_of(self, tie: Tie) -> read Field { @field(tie.reference) }
 
 // How many references lead from this field to one that has a type of its own.
 pub fn Schema.depth(self, column: Column) -> Int {
@@ -59,22 +57,20 @@ pub fn Schema.defaults(self) -> List<Default> {
 }
 
 // Whether the field is at either end of a tie.
-pub fn Schema.is_tied(self, table: Str, field: Str) -> Bool {
-  @ties.any(tie => tie.child.is_at(table, field) or tie.parent.is_at(table, field))
+pub fn Schema.is_tied(self, column: Column) -> Bool {
+  @ties.any(tie => tie.child == column or tie.parent == column)
 }
 
 pub fn Schema.has_tied_field(self, table: Str) -> Bool {
   @ties.any(tie => tie.child.table == table or tie.parent.table == table)
 }
 
-fn Column.is_at(self, table: Str, field: Str) -> Bool { @table == table and @field == field }
-
-pub fn Schema.ties_through(self, table: Str, reference: Str) -> List<Tie> {
-  @ties.filter(tie => tie.child.table == table and tie.reference == reference)
+pub fn Schema.ties_through(self, reference: Column) -> List<Tie> {
+  @ties.filter(tie => tie.reference == reference)
 }
 
-pub fn Schema.carries_tie(self, table: Str, reference: Str) -> Bool {
-  @ties.any(tie => tie.child.table == table and tie.reference == reference)
+pub fn Schema.carries_tie(self, reference: Column) -> Bool {
+  @ties.any(tie => tie.reference == reference)
 }
 
 // This column, and all that ties lead to from it in either direction.
@@ -91,6 +87,8 @@ pub fn Schema.tied_with(self, first: Column) -> List<Column> {
 
   columns
 }
+
+pub fn Table.column(self, field: Field) -> Column { Column { table: @name, field: field.name } }
 
 // Whether the field is unique by itself.
 pub fn Table.is_unique(self, field: Field) -> Bool { @unique.has([field.name]) }
@@ -154,7 +152,7 @@ fn read_tie(target: json.Node, child: Column, schema: Schema, tables: json.Node)
       fail target.error("must name a field with the same type and limits, or the same parent key")
     }
 
-    return Tie { child, reference, key, parent }
+    return Tie { child, reference: Column { ..child, field: reference }, key, parent }
   }
 
   fail target.error("must be REFERENCE.FIELD: another field of this table, and one of its parent's")

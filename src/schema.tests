@@ -76,8 +76,13 @@ test "ties are read" {
   column = Column { table: "t", field: "a" }
   id = Column { table: "t", field: "id" }
   expect parse(`{"tables": {"t": {"fields": {` + keys + field + "}}}}").ties == [
-    Tie { child: column, reference: "up", key: id, parent: column },
-    Tie { child: column, reference: "up.by", key: Column { ..id, field: "code" }, parent: id },
+    Tie { child: column, reference: Column { ..id, field: "up" }, key: id, parent: column },
+    Tie {
+      child: column,
+      reference: Column { ..id, field: "up.by" },
+      key: Column { ..id, field: "code" },
+      parent: id,
+    },
   ]
 }
 

@@ -27,12 +27,12 @@ fn agree_or_were_written(change: Change, tie: Tie, child: Size, parent: Size) ->
   other = sound_value(change, tie.parent, parent) else return true
   own == other
     or (change.is_written(tie.child.table, child, tie.child.field)
-      and change.is_written(tie.child.table, child, tie.reference)
+      and change.is_written(tie.reference.table, child, tie.reference.field)
       and change.is_written(tie.parent.table, parent, tie.parent.field))
 }
 
 fn named_by(change: Change, tie: Tie, child: Size) -> Text? {
-  sound_value(change, Column { table: tie.child.table, field: tie.reference }, child)
+  sound_value(change, tie.reference, child)
 }
 
 fn key_in(change: Change, tie: Tie, parent: Size) -> Text? {

@@ -17,7 +17,7 @@ pub fn Groups.new(schema: Schema, tables: Tables, is_own: fn(Cell) -> Bool) -> G
   var numbers = Map<Cell, Size>(), sets = graph.UnionFind(), sources = List<(Size, Text)>()
   var groups = Groups {}
   for pair in tie_pairs.find(schema, tables) {
-    reference = Cell { place: pair.child.place, field: pair.tie.reference }
+    reference = Cell(pair.tie.reference, pair.child.place.index)
     var left_out = List<Size>(), source: Text? = none
     for cell in [pair.child, pair.parent] {
       if is_own(cell) {
@@ -96,12 +96,11 @@ fn is_tangled(tie: Tie, schema: Schema) -> Bool {
 // Whether the tie's reference is a key or is tied, or its fields have to do with a reference's
 // other ties.
 pub fn meets_key_or_tie(tie: Tie, schema: Schema) -> Bool {
-  reference = Column { table: tie.child.table, field: tie.reference }
   family = schema.tied_with(tie.child)
-  schema.is_tied(reference.table, reference.field)
-    or schema.keys().has(reference)
-    or schema.ties_through(reference.table, reference.field).count(t => family.has(t.child)) > 1
-    or family.any(column => schema.carries_tie(column.table, column.field))
+  schema.is_tied(tie.reference)
+    or schema.keys().has(tie.reference)
+    or schema.ties_through(tie.reference).count(t => family.has(t.child)) > 1
+    or family.any(column => schema.carries_tie(column))
 }
 
 // The columns whose ties loop back: one of them carries a tie between two of them, or two are under
@@ -109,7 +108,7 @@ pub fn meets_key_or_tie(tie: Tie, schema: Schema) -> Bool {
 pub fn looped_columns(schema: Schema) -> Set<Column> {
   families = schema.ties.map(tie => schema.tied_with(tie.child))
   looped = families.filter(family => family.any(column => {
-    schema.ties_through(column.table, column.field).any(tie => family.has(tie.child))
+    schema.ties_through(column).any(tie => family.has(tie.child))
       or schema.tables[column.table].unique.any(rule => {
         rule.count(field => family.has(Column { ..column, field })) > 1
       })

@@ -154,10 +154,7 @@ fn Attempt.link_ahead_of_keys(edit self, places: [Place]) fails Stuck | Restart 
 // A unique reference comes with the keys. A field that has to do with a tie does only if it's a
 // key.
 fn Attempt.is_due_with_keys(self, column: Column) -> Bool {
-  if @schema.is_tied(column.table, column.field)
-      or @schema.carries_tie(column.table, column.field) {
-    return @outline.keys.has(column)
-  }
+  if @schema.is_tied(column) or @schema.carries_tie(column) { return @outline.keys.has(column) }
 
   field = @schema.field(column)
   field.parent is not none and @schema.tables[column.table].is_unique(field)
@@ -177,8 +174,9 @@ fn Attempt.give_key(edit self, place: Place, field: Field) fails Stuck | Restart
 
 // A key is copied from a parent if it can be, since a parent may be unable to copy an invented one.
 fn Attempt.link_for_key(edit self, place: Place, key: Field) fails Stuck | Restart {
+  column = place.column(key)
   for tie in @schema.ties {
-    if tie.child.table != place.table or tie.child.field != key.name { continue }
+    if tie.child != column { continue }
     reference = @schema.reference_of(tie)
     if reference.is_required
         and @draft.lacks(place, reference)
@@ -206,9 +204,7 @@ fn Attempt.link_tie_carriers(edit self, places: [Place]) -> Bool fails Stuck | R
   var has_added = false
   for place in places {
     for field in @draft.missing(place) {
-      if not @schema.carries_tie(place.table, field.name) or @draft.is_tied(place, field) {
-        continue
-      }
+      if not @schema.carries_tie(place.column(field)) or @draft.is_tied(place, field) { continue }
 
       if @link_if_sole(place, field) { has_added = true }
     }
@@ -387,9 +383,7 @@ fn Attempt.create_stand_in(edit self, need: Need) -> Place fails Stuck | Restart
   if @schema.has_tied_field(key.table) { @draft.tie_stand_in(need, parent) }
   @fill_ids(parent)
   for other in @draft.to_invent(parent) {
-    if @outline.keys.has(Column { table: key.table, field: other.name }) {
-      @give_key(parent, other)
-    }
+    if @outline.keys.has(parent.column(other)) { @give_key(parent, other) }
   }
 
   @give_key(parent, @schema.field(key))

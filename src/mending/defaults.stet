@@ -159,7 +159,7 @@ pub fn Defaults.give_ahead_of_field(edit self, edit draft: Draft, place: Place, 
   if @tactics.priority.is_unused() { return }
   for cell in draft.ties.group(Cell { place, field: next.name }) {
     table = draft.schema.tables[cell.place.table]
-    ties = draft.schema.ties_through(table.name, cell.field)
+    ties = draft.schema.ties_through(cell.column())
     decided = (ties.map(tie => tie.child.field) + [cell.field]).map(name => table.fields[name])
     at_stake = draft.missing(cell.place).filter(field => {
       (cell.place == place and stage_of(draft, place, field) == :untied)
@@ -228,7 +228,7 @@ fn awaits_sole_parent(draft: Draft, place: Place, field: Field) -> Bool {
   (is_tied or field.parent is none) and draft.missing(place).any(other => {
     other != field
       and ((not is_tied and table.has_rule_on(other))
-        or draft.schema.carries_tie(table.name, other.name))
+        or draft.schema.carries_tie(table.column(other)))
       and parent_search.has_sole_parent(draft, place, other)
   })
 }

@@ -119,7 +119,7 @@ pub fn Draft.keeps_ties(self, need: Need, value: Value, counting: Counting) -> B
 }
 
 pub fn Draft.is_tied(self, place: Place, field: Field) -> Bool {
-  @schema.is_tied(place.table, field.name)
+  @schema.is_tied(place.column(field))
 }
 
 // The record that's stuck, and those that it was created for.

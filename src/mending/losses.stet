@@ -68,8 +68,8 @@ fn at_stake_with(draft: Draft, column: Column) -> List<Column> {
   sheet = draft.sheets[column.table]
   field = draft.schema.field(column)
   paired = sheet.table.fields.values().filter(other => sheet.table.has_rule_on_both(field, other))
-  is_at_stake = draft.schema.is_tied(column.table, column.field)
-    or draft.schema.carries_tie(column.table, column.field)
+  is_at_stake = draft.schema.is_tied(column)
+    or draft.schema.carries_tie(column)
     or paired.any(other => other != field and sheet.has_invented(other.name))
   if not is_at_stake { return [] }
   rivals = paired

@@ -31,7 +31,7 @@ fn with_tied_defaults(schema: Schema) -> Set<Column> {
   var columns = Set<Column>()
   for default in schema.defaults() {
     column = default.column
-    if schema.is_tied(column.table, column.field) and not columns.has(column) {
+    if schema.is_tied(column) and not columns.has(column) {
       columns.extend(schema.tied_with(column))
     }
   }

@@ -66,7 +66,7 @@ pub fn parent_to_share(
     }
   }
 
-  if draft.schema.carries_tie(need.child.table, need.field.name) {
+  if draft.schema.carries_tie(need.child.column(need.field)) {
     return stand_in_that_agrees(draft, need, default_parents, has_head_start)
   }
 
@@ -111,7 +111,7 @@ data Handover { identity: Text, from: Cell, to: Cell }
 // What would be handed over if these references led to this parent.
 fn handovers(draft: Draft, references: [Cell], parent: Place) -> List<Handover> {
   references.flat_map(reference => {
-    draft.schema.ties_through(reference.place.table, reference.field).filter_map(tie => {
+    draft.schema.ties_through(reference.column()).filter_map(tie => {
       own = Cell(tie.child, reference.place.index)
       other = Cell(tie.parent, parent.index)
       handover_between(draft, own, other) else handover_between(draft, other, own)

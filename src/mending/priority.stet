@@ -17,7 +17,7 @@ pub data HeadStart { index: Size, situation: Situation }
 pub fn Priority.is_unused(self) -> Bool { @columns.is_empty() }
 
 pub fn Priority.goes_ahead(self, place: Place, field: Field) -> Bool {
-  @columns.has(Column { table: place.table, field: field.name })
+  @columns.has(place.column(field))
 }
 
 // Returns none if the record lacks no default that goes ahead, or if it's denied a head start.

@@ -15,7 +15,7 @@ pub data ReferenceOrder {
 // A field that a unique rule pairs with an open tied one waits with it, unless it carries a tie.
 pub fn stage_of(draft: Draft, place: Place, field: Field) -> Stage {
   if not draft.schema.has_tied_field(place.table) { return :untied }
-  carries_tie = draft.schema.carries_tie(place.table, field.name)
+  carries_tie = draft.schema.carries_tie(place.column(field))
   if draft.is_tied(place, field) {
     return if carries_tie { :carrying } else { :tied }
   }
@@ -84,8 +84,8 @@ fn spares(draft: Draft, name: Str) -> List<Field> {
   table.fields.values().filter(field => {
     field.parent is not none
       and table.unique.any(rule => rule.size > 1 and rule.has(field.name))
-      and not draft.schema.is_tied(name, field.name)
-      and not draft.schema.carries_tie(name, field.name)
+      and not draft.schema.is_tied(table.column(field))
+      and not draft.schema.carries_tie(table.column(field))
   })
 }
 

@@ -87,7 +87,7 @@ pub fn Ties.try_value(self, sheets: Sheets, entry: Entry, counting: Counting = :
 pub fn Ties.try_parent(self, sheets: Sheets, references: [Cell], parent: Size) -> Step fails Clash {
   var trial = Trial { ties: self, sheets, counting: :all_values }
   for reference in references {
-    for tie in @schema.ties_through(reference.place.table, reference.field) {
+    for tie in @schema.ties_through(reference.column()) {
       trial.link(tie, reference.place.index, parent)
     }
   }
@@ -156,7 +156,7 @@ fn Trial.takes_part(self, cell: Cell) -> Bool {
 
 // Links a child to each parent that its reference names, if it has that reference.
 fn Trial.follow(edit self, tie: Tie, child: Size) {
-  reference = Cell { place: Place { table: tie.child.table, index: child }, field: tie.reference }
+  reference = Cell(tie.reference, child)
   entry = @entry(reference) else return
   kind = @ties.schema.reference_of(tie).kind
   identity = kind.identity(entry.value) else return
@@ -171,7 +171,7 @@ fn Trial.link(edit self, tie: Tie, child: Size, parent: Size) {
   link = Link {
     child: Cell(tie.child, child),
     parent: Cell(tie.parent, parent),
-    reference: tie.reference,
+    reference: tie.reference.field,
   }
 
   if not @takes_part(link.child) or not @takes_part(link.parent) { return }
@@ -187,9 +187,7 @@ fn Trial.put(edit self, cell: Cell, entry: Entry) {
   @step.entries[cell] = entry
   for link in @ties.taken.links.get(cell) else [] { @ahead.push_back(link) }
   for link in @step.links.get(cell) else [] { @ahead.push_back(link) }
-  for tie in @ties.schema.ties_through(cell.place.table, cell.field) {
-    @follow(tie, cell.place.index)
-  }
+  for tie in @ties.schema.ties_through(cell.column()) { @follow(tie, cell.place.index) }
 }
 
 // Passes values on as far as they go, and checks where they end up.
@@ -296,7 +294,7 @@ fn Trial.check_outlines(edit self) fails Clash {
 
 fn Trial.part(self, cell: Cell) -> Part? {
   if @entry(cell) is some(entry) { return :known(try @field(cell).kind.identity(entry.value)) }
-  is_tied = @ties.schema.is_tied(cell.place.table, cell.field)
+  is_tied = @ties.schema.is_tied(cell.column())
   if is_tied and @takes_part(cell) { :shared(@root_of(cell)) } else { none }
 }
 
