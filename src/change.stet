@@ -1,7 +1,7 @@
 // A file's records before and after mending, and the terms in which the audits speak of them.
 import ./fixture { Cell, Place, Record, Tables }
 import ./named_keys { NamedKeys }
-import ./schema { Column, Default, Field, Schema, Table }
+import ./schema { Column, Default, Field, Schema, Table, Target }
 import ./tie_groups { Groups, looped_columns, tangled_columns }
 import ./tie_pairs { Holders }
 
@@ -15,12 +15,12 @@ pub data Change {
   tangled: Set<Column>,
   looped: Set<Column>,
   holders: Holders,
-  stand_in_keys: Set<(Column, Text)> = Set(),  // a key, and the identity that a stand-in has there
+  stand_in_keys: Set<Target> = Set(),
   namers: Namers,
 }
 
-// For a key and an identity that's wanted there, the records that name it under a unique rule.
-pub type Namers = Map<(Column, Text), Set<Place>>
+// For a target that's wanted, the records that name it under a unique rule.
+pub type Namers = Map<Target, Set<Place>>
 
 pub fn Change.new(schema: Schema, before: Tables, after: Tables) -> Change {
   defaults = schema.defaults()

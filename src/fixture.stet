@@ -81,15 +81,11 @@ pub fn identities_in(column: Column, schema: Schema, tables: Tables) -> Set<Text
 }
 
 // Names a record in a message, as in users[0].
-pub fn record_name(table: Str, index: Int) -> Text { "{table}[{index}]" }
+pub fn Place.label(self) -> Text { "{@table}[{@index}]" }
 
 // Names a record in a message about a file that's left as it was written.
 pub fn Place.name(self, written: Tables) -> Text {
-  if @index < written[@table].size {
-    record_name(@table, @index)
-  } else {
-    "a new record in {@table}"
-  }
+  if @index < written[@table].size { @label() } else { "a new record in {@table}" }
 }
 
 // Whatever isn't one of the schema's tables is passed over.

@@ -1,16 +1,16 @@
 // Finds where records break the schema. After mending, what's left takes a person to put right.
-import ./fixture { Cell, Record, Tables, identities_in, record_name }
+import ./fixture { Cell, Place, Record, Tables, identities_in }
 import ./schema { Field, Schema, Table }
 import ./tie_pairs { Pair }
 import ./values { Value }
 
-pub data Flaw { table: Text, index: Size, fault: Fault }
+pub data Flaw { place: Place, fault: Fault }
 
 pub type Fault =
   | missing(field: Text)
   | misfit(field: Text, value: Value)
   | dangling(field: Text, value: Value)
-  | repeated(rule: List<Text>, first: Size)
+  | repeated(rule: List<Text>, first: Place)
   | at_odds(field: Text, value: Value, parent: Cell, parent_value: Value)
 
 pub fn Flaw.message(self) -> Text {
@@ -18,14 +18,14 @@ pub fn Flaw.message(self) -> Text {
     :missing(field) => "{field} is missing"
     :misfit(field, value) => "{field} is {value.json}, which the schema doesn't allow"
     :dangling(field, value) => "{field} is {value.json}, which no parent has"
-    :repeated(rule, first) => "has the same {rule.join(" and ")} as {record_name(@table, first)}"
+    :repeated(rule, first) => "has the same {rule.join(" and ")} as {first.label()}"
     :at_odds(field, value, parent, parent_value) => {
-      name = record_name(parent.place.table, parent.place.index)
+      name = parent.place.label()
       "{field} is {value.json}, but is tied to {parent.field} of {name}, which is {parent_value.json}"
     }
   }
 
-  "{record_name(@table, @index)}: {problem}"
+  "{@place.label()}: {problem}"
 }
 
 // Records that are marked as invalid have no flaws, and cause none in others.
@@ -36,7 +36,7 @@ pub fn find(schema: Schema, tables: Tables) -> List<Flaw> {
       keys = field.parent.map(parent => identities_in(parent, schema, tables))
       for index, record in tables[table.name] {
         if not record.is_marked(schema) and fault_in(record, field, keys) is some(fault) {
-          flaws.push(Flaw { table: table.name, index, fault })
+          flaws.push(Flaw { place: Place { table: table.name, index }, fault })
         }
       }
     }
@@ -47,7 +47,7 @@ pub fn find(schema: Schema, tables: Tables) -> List<Flaw> {
   }
 
   flaws.append(tie_pairs.find(schema, tables).filter_map(pair => at_odds(pair, schema, tables)))
-  flaws.sort_by(flaw => (flaw.table[..], flaw.index))
+  flaws.sort_by(flaw => (flaw.place.table[..], flaw.place.index))
   flaws
 }
 
@@ -69,7 +69,8 @@ fn repeats(rule: [Text], table: Table, schema: Schema, records: [Record]) -> Lis
     combination = record.combination(table, rule) else continue
     first = first_with.get_or_insert(combination, index)
     if first < index {
-      flaws.push(Flaw { table: table.name, index, fault: :repeated(rule, first) })
+      place = Place { table: table.name, index }
+      flaws.push(Flaw { place, fault: :repeated(rule, Place { ..place, index: first }) })
     }
   }
 
@@ -83,5 +84,5 @@ fn at_odds(pair: Pair, schema: Schema, tables: Tables) -> Flaw? {
   parent_value = try parent.value_in(tables)
   if kind.identity(value) == kind.identity(parent_value) { return none }
   fault = Fault.at_odds(child.field, value, parent, parent_value)
-  Flaw { table: child.place.table, index: child.place.index, fault }
+  Flaw { place: child.place, fault }
 }

@@ -4,7 +4,7 @@ import ./change { Change }
 import ./mending/draft
 import ./mending/named_parents
 import ./mending/retries
-import ./fixture { Fixture, Tables, record_name }
+import ./fixture { Fixture, Place, Tables }
 import ./flaws { Flaw }
 import ./layout
 import ./need_audit
@@ -176,7 +176,7 @@ fn describe_additions(before: Tables, after: Tables) -> List<Text> {
 
       verb = if written is none { "created with" } else { "added" }
       if not added.is_empty() {
-        lines.push("{record_name(table, index)}: {verb} {added.join(", ")}")
+        lines.push("{Place { table, index }.label()}: {verb} {added.join(", ")}")
       }
     }
   }

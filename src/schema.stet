@@ -20,7 +20,7 @@ pub data Tie { child: Column, reference: Column, key: Column, parent: Column }
 // The default of the reference at `column`, and the identity that it names in `key`.
 pub data Default { column: Column, key: Column, value: Value, identity: Text }
 
-// Defaults that have the same target name the same parent.
+// A key, and an identity there. References that have the same target name the same parent.
 pub type Target = (Column, Text)
 
 pub fn Default.target(self) -> Target { (@key, @identity) }

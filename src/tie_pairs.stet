@@ -1,13 +1,13 @@
 // Finds the fields that a file's ties join. The report and the audits go by these, and the mending
 // works them out in its own way.
 import ./fixture { Cell, Place, Record, Tables }
-import ./schema { Column, Field, Schema, Tie }
+import ./schema { Column, Field, Schema, Target, Tie }
 
 // Two fields that have to agree. Each has a value that fits its type, or is required and missing.
 pub data Pair { tie: Tie, child: Cell, parent: Cell }
 
 // The unmarked records that have each key by which a tie finds a parent.
-pub type Holders { by_key: Map<(Column, Text), List<Size>> = Map() }
+pub type Holders { by_key: Map<Target, List<Size>> = Map() }
 
 pub fn Holders.new(schema: Schema, tables: Tables) -> Holders {
   var holders = Holders {}

@@ -1,7 +1,7 @@
 // Follows references from record to record, through those that the mending created.
 import ./change { Change }
 import ./fixture { Place, key_of }
-import ./schema { Column, Field }
+import ./schema { Field, Target }
 
 // A record, and the key by which a reference finds it.
 pub data Stop { place: Place, key: Text }
@@ -74,7 +74,7 @@ proof fn ends_at(change: Change, route: Route, start: Place, trail: Trail, end: 
 }
 
 // The created records, by their keys. Whatever is looked up here is verified.
-pub type Trails { holders: Map<(Column, Text), Size> = Map() }
+pub type Trails { holders: Map<Target, Size> = Map() }
 
 pub fn Trails.new(change: Change) -> Trails {
   var trails = Trails {}

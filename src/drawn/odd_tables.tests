@@ -1,7 +1,7 @@
 // Three tables whose keys may be optional or references, with drawn ties and defaults. There's no
 // model for these, so it's the audits that judge them.
 import json
-import ../fixture
+import ../fixture { Place }
 import ../mend { Refusal, mend }
 import ../samples { valid }
 import ../sketch { Sketch }
@@ -80,7 +80,8 @@ test "odd keys trip no audit, and leave nothing for a second run" (
     }
 
     expect flaw.fault is :misfit(_, _) | :repeated(_, _)
-    expect fields.all(field => written[flaw.table].get(flaw.index)?.cells.has(field) == true)
+    Place { table, index } = flaw.place
+    expect fields.all(field => written[table].get(index)?.cells.has(field) == true)
   }
 }
 

@@ -93,7 +93,7 @@ pub fn Defaults.invent_around(edit self, edit draft: Draft, place: Place, fields
   sheet = draft.sheets[table]
   ordered = narrowest_first(fields)
   var filled = sheet.with_values(index, sheet.records[index], ordered)
-    else fail Stuck { table, index, field: sheet.field_to_blame(index, ordered) }
+    else fail Stuck { cell: Cell { place, field: sheet.field_to_blame(index, ordered) } }
   for field in ordered {
     if field.default is none or has_default(filled, field) { continue }
     if not @tactics.prefers(:inventing_around_defaults) { break }

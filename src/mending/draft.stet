@@ -33,17 +33,15 @@ pub fn Draft.new(outline: Outline) -> Draft {
 
 // A field of a record for which nothing could be found, so that the file can't be mended. For a
 // reference, `cause` is what was wrong with a new parent's ties.
-pub data Stuck { table: Text, index: Size, field: Text, cause: Clash? = none }
-
-pub fn Stuck.place(self) -> Place { Place { table: @table, index: @index } }
+pub data Stuck { cell: Cell, cause: Clash? = none }
 
 pub fn Stuck.message(self, written: Tables) -> Text {
-  record = @place().name(written)
+  record = @cell.place.name(written)
   if @cause is some(clash) {
-    return "{record}: found no parent for {@field} ({clash.message(written)})"
+    return "{record}: found no parent for {@cell.field} ({clash.message(written)})"
   }
 
-  "{record}: found no value for {@field} that keeps the unique rules"
+  "{record}: found no value for {@cell.field} that keeps the unique rules"
 }
 
 // A reference that a record lacks. `others` are the fields that have yet to be invented for it.
@@ -51,9 +49,7 @@ pub data Need { child: Place, field: Field, key: Column, others: List<Field> }
 
 pub fn Need.cell(self) -> Cell { Cell { place: @child, field: @field.name } }
 
-pub fn Need.stuck(self, cause: Clash? = none) -> Stuck {
-  Stuck { table: @child.table, index: @child.index, field: @field.name, cause }
-}
+pub fn Need.stuck(self, cause: Clash? = none) -> Stuck { Stuck { cell: @cell(), cause } }
 
 pub fn Draft.need(self, child: Place, field: Field) -> Need {
   key = field.parent else panic("only a reference needs a parent")
@@ -124,7 +120,7 @@ pub fn Draft.is_tied(self, place: Place, field: Field) -> Bool {
 
 // The record that's stuck, and those that it was created for.
 pub fn Draft.involved(self, stuck: Stuck) -> List<Place> {
-  [stuck.place()] + @waiting_for(stuck.place())
+  [stuck.cell.place] + @waiting_for(stuck.cell.place)
 }
 
 // Whether the person wrote the record.

@@ -1,17 +1,17 @@
 // Supplies the parents that written references name, and those of the defaults that are known to be
 // taken. These are the first records to be created.
-import ../fixture { Place, Record, record_name }
+import ../fixture { Place, Record }
 import ../schema { Column, Default }
 import ../values { Value }
 import ./default_parents { Decisions }
 import ./draft { Draft }
 
 // A reference names `value`, which no parent has, and the written record at `keyless` may be meant.
-pub data InDoubt { key: Column, value: Value, keyless: Size }
+pub data InDoubt { key: Column, value: Value, keyless: Place }
 
 pub fn InDoubt.message(self) -> Text {
   "can't tell which record of {@key.table} has {@key.field} = {@value.json}, "
-    + "as {record_name(@key.table, @keyless)} has no {@key.field}: write the keys in"
+    + "as {@keyless.label()} has no {@key.field}: write the keys in"
 }
 
 // For one key, the values that are named and that no record has, by their identities.
@@ -86,7 +86,7 @@ fn give_parents(edit draft: Draft, key: Column, wanted: Wanted, closes_on_namers
   }
 
   if written.first() is some(parent) {
-    fail InDoubt { key, value: wanted.values.values()[0], keyless: parent.index }
+    fail InDoubt { key, value: wanted.values.values()[0], keyless: parent }
   }
 
   for identity, value in wanted.values {

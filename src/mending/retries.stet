@@ -122,7 +122,7 @@ fn retry(
   var tactics = first, favored = List<Stuck>(), furthest: Setback? = none, retries = 0
   loop {
     var attempt = Attempt(outline, decisions, tactics)
-    return attempt.run(favored.map(stuck => stuck.place())) catch Stuck(stuck) {
+    return attempt.run(favored.map(stuck => stuck.cell.place)) catch Stuck(stuck) {
       found = attempt.suspects(stuck)
       suspects.ever.extend(found)
       suspects.since_correction.extend(found)

@@ -18,7 +18,7 @@ pub fn settle(edit draft: Draft, cell: Cell) fails Stuck {
     if group.all(member => is_free(draft, member, value)) { break }
   }
 
-  fail Stuck { table: cell.place.table, index: cell.place.index, field: cell.field }
+  fail Stuck { cell }
 }
 
 // A group's values are those of its first field in the schema that has a default, or else its
