@@ -174,8 +174,8 @@ fn check_references(field: Field, was: [Record], now: [Record], after: Tables) -
   var keys = Set<Text>()
   for parent in parents {
     invariant every identity in keys {
-      any holder in parents {
-        holder.cells.get(key.field) is some(own) and field.kind.identity(own) == identity
+      any other in parents {
+        other.cells.get(key.field) is some(own) and field.kind.identity(own) == identity
       }
     }
 

@@ -3,7 +3,7 @@ import ./fixture { Cell, Place, Record, Tables }
 import ./named_keys { NamedKeys }
 import ./schema { Column, Default, Field, Schema, Table, Target }
 import ./tie_groups { Groups, looped_columns, tangled_columns }
-import ./tie_pairs { Holders }
+import ./tie_pairs { TiedParents }
 
 pub data Change {
   schema: read Schema,
@@ -14,7 +14,7 @@ pub data Change {
   groups: Groups,
   tangled: Set<Column>,
   looped: Set<Column>,
-  holders: Holders,
+  tied_parents: TiedParents,
   stand_in_keys: Set<Target> = Set(),
   namers: Namers,
 }
@@ -40,7 +40,7 @@ pub fn Change.new(schema: Schema, before: Tables, after: Tables) -> Change {
     groups: find_groups(schema, before, after, named),
     tangled: tangled_columns(schema),
     looped: looped_columns(schema),
-    holders: Holders(schema, after),
+    tied_parents: TiedParents(schema, after),
     namers: find_namers(schema, before, after, named),
   }
 

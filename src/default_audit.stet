@@ -27,7 +27,7 @@ spec fn is_taken_unless_barred(reference: Reference, default: Default) -> Bool {
   opaque
 
   every parent in 0..reference.parents().size {
-    if reference.is_unmarked_holder(parent, default) {
+    if reference.is_unmarked_parent(parent, default) {
       every child in 0..reference.children().size {
         not reference.passes_default_by(child) or is_barred(reference, child, parent, :all_values)
       }
@@ -40,7 +40,7 @@ spec fn has_parent(reference: Reference, default: Default) -> Bool {
 }
 
 spec fn has_unmarked_parent(reference: Reference, default: Default) -> Bool {
-  any parent in 0..reference.parents().size { reference.is_unmarked_holder(parent, default) }
+  any parent in 0..reference.parents().size { reference.is_unmarked_parent(parent, default) }
 }
 
 // If a default that's taken wants a key, a record of the person's that lacked one gets it, and no
@@ -65,7 +65,7 @@ fn is_beyond_doubt(change: Change, default: Default, key: Column, index: Size) -
     or (change.named.count_wanted(key) == 1 and mended.identity(field) == default.identity)
 }
 
-fn Reference.is_unmarked_holder(self, parent: Size, default: Default) -> Bool {
+fn Reference.is_unmarked_parent(self, parent: Size, default: Default) -> Bool {
   @key_in(parent) == default.identity and not @parents()[parent].is_marked(@change.schema)
 }
 
@@ -121,7 +121,7 @@ fn check_default(reference: Reference, default: Default) -> Bool {
 
   count = reference.parents().size
   is_held = any parent in 0..count { reference.key_in(parent) == default.identity }
-  is_held_unmarked = any parent in 0..count { reference.is_unmarked_holder(parent, default) }
+  is_held_unmarked = any parent in 0..count { reference.is_unmarked_parent(parent, default) }
   check_taken(reference, default) and every child in 0..reference.children().size {
     reference.is_spelled_alike(child, default)
       and (is_held_unmarked or not reference.takes_default(child))
@@ -134,7 +134,7 @@ fn check_taken(reference: Reference, default: Default) -> Bool {
 
   lookup = Lookup(reference)
   for parent in 0..reference.parents().size {
-    if not reference.is_unmarked_holder(parent, default) { continue }
+    if not reference.is_unmarked_parent(parent, default) { continue }
     for child in 0..reference.children().size {
       if reference.passes_default_by(child)
           and not check_barred(reference, lookup, child, parent, :all_values) {

@@ -100,8 +100,8 @@ type Model {
   text: Str,
   list: read Node,
   list_style: Style,
-  examples: List<Size>,            // the records that show the most about their style
-  holders: Map<Text, List<Size>>,  // the records that have each field
+  examples: List<Size>,                 // the records that show the most about their style
+  records_with: Map<Text, List<Size>>,  // the records that have each field
   order: FieldOrder,
 }
 
@@ -114,10 +114,10 @@ fn Model.new(text: Str, file: Fixture, position: Size, table: Table, mended: [Re
     examples = positions_where(list.items, item => item.value.items.size > 0)
   }
 
-  var holders = Map<Text, List<Size>>()
+  var records_with = Map<Text, List<Size>>()
   if chosen.name() == table.name {  // Another table says nothing about the order of these fields.
     for index, item in list.items {
-      for member in item.value.items { holders.get_or_insert(member.name(), []).push(index) }
+      for member in item.value.items { records_with.get_or_insert(member.name(), []).push(index) }
     }
   }
 
@@ -126,7 +126,7 @@ fn Model.new(text: Str, file: Fixture, position: Size, table: Table, mended: [Re
     list,
     list_style: style.of(text, list, style.of(text, file.root)),
     examples,
-    holders,
+    records_with,
     order: FieldOrder(table, file.tables[table.name], mended),
   }
 }
@@ -143,13 +143,18 @@ fn names_in(record: Node) -> List<Text> { record.items.map(member => copy member
 fn Model.arrange(self, table: Table, index: Size, written: [Text], record: Record) -> List<Text> {
   var added = table.fields.keys()
     .filter(name => record.cells.has(name) and not written.has(name))
-    .map(name => (name, nearest(@holders.get(name) else [], index)))
+    .map(name => (name, nearest(@records_with.get(name) else [], index)))
 
   // A nearer record's fields are placed first, so that the others can be placed by them.
-  added.sort_by(((_, holder)) => holder.map(at => (at - index).abs()) else Int.max_value())
+  added.sort_by(((_, neighbor)) => neighbor.map(at => (at - index).abs()) else Int.max_value())
   var names = copy written
-  for (name, holder) in added {
-    example = if holder is some(at) { names_in(@list.items[at].value) } else { table.fields.keys() }
+  for (name, neighbor) in added {
+    example = if neighbor is some(at) {
+      names_in(@list.items[at].value)
+    } else {
+      table.fields.keys()
+    }
+
     names.insert(@order.fit(name, names, position_as_in(example, name, names)), name)
   }
 

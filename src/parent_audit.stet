@@ -179,9 +179,9 @@ fn Reference.breaks_tie(self, child: Size, parent: Size, counting: Counting) -> 
   if @change.schema.ties.is_empty() { return false }
   @change.looped.has(@column()) or @change.schema.ties_through(@column()).any(tie => {
     if @children()[child].sound_identity(@change.schema.field(tie.child)) is none { return false }
-    holders = @change.holders.of(@key, @key_in(parent) else return false)
+    parents = @change.tied_parents.of(@key, @key_in(parent) else return false)
     counts_all = @counts_all(tie.child, counting)
-    var ends = holders.map(holder => Cell(tie.parent, holder))
+    var ends = parents.map(index => Cell(tie.parent, index))
 
     // What the child copied from the parent that it picked can't be the reason for that pick.
     own = Cell(tie.child, child)
@@ -255,12 +255,13 @@ pub fn passes(change: Change, trails: Trails) -> Bool {
 data Lookup {
   candidates: List<Size>,
   parents: Map<Text, List<Size>>,  // the usable ones, by their keys
-  holders: RuleHolders,
-  peer_holders: Map<Column, RuleHolders>,  // the same, for each column that's tied to this one
+  combinations: Combinations,
+  // the same, for each column that's tied to this one
+  peer_combinations: Map<Column, Combinations>,
 }
 
 // The children, by a rule and what it compares.
-type RuleHolders = Map<(List<Text>, List<Text>), Size>
+type Combinations = Map<(List<Text>, List<Text>), Size>
 
 spec fn lists_candidates(lookup: Lookup, reference: Reference) -> Bool {
   (every parent in 0..reference.parents().size {
@@ -282,29 +283,29 @@ fn Lookup.new(reference: Reference) -> Lookup {
     }
   }
 
-  holders = holders_for(reference.change, reference.column())
-  Lookup { candidates, parents, holders, peer_holders: peer_holders_for(reference) }
+  combinations = combinations_for(reference.change, reference.column())
+  Lookup { candidates, parents, combinations, peer_combinations: peer_combinations_for(reference) }
 }
 
-fn peer_holders_for(reference: Reference) -> Map<Column, RuleHolders> {
+fn peer_combinations_for(reference: Reference) -> Map<Column, Combinations> {
   schema = reference.change.schema
   if not schema.is_tied(reference.column()) { return Map() }
   Map.of(
     schema.tied_with(reference.column()),
-    column => (column, holders_for(reference.change, column)),
+    column => (column, combinations_for(reference.change, column)),
   )
 }
 
-fn holders_for(change: Change, column: Column) -> RuleHolders {
-  var holders = RuleHolders()
+fn combinations_for(change: Change, column: Column) -> Combinations {
+  var combinations = Combinations()
   table = change.schema.tables[column.table]
   for rule in table.unique.filter(rule => rule.has(column.field)) {
     for child, record in change.now(table.name) {
-      if record.combination(table, rule) is some(held) { holders[(rule, held)] = child }
+      if record.combination(table, rule) is some(held) { combinations[(rule, held)] = child }
     }
   }
 
-  holders
+  combinations
 }
 
 fn check_picks(reference: Reference, trails: Trails) -> Bool {
@@ -407,16 +408,16 @@ fn check_barred(
 ) -> Bool {
   claim if result { is_barred(reference, child, parent, counting) }
 
-  check_barred_itself(reference, lookup.holders, child, parent, counting)
+  check_barred_itself(reference, lookup.combinations, child, parent, counting)
     or reference.peers(child).any(peer => {
-      holders = lookup.peer_holders[peer.column()]
-      check_barred_itself(reference.at(peer), holders, peer.place.index, parent, counting)
+      combinations = lookup.peer_combinations[peer.column()]
+      check_barred_itself(reference.at(peer), combinations, peer.place.index, parent, counting)
     })
 }
 
 fn check_barred_itself(
   reference: Reference,
-  holders: RuleHolders,
+  combinations: Combinations,
   child: Size,
   parent: Size,
   counting: Counting,
@@ -426,7 +427,7 @@ fn check_barred_itself(
   if reference.is_kept_free(parent) or reference.breaks_tie(child, parent, counting) { return true }
   for rule in reference.table.unique {
     wanted = reference.fixed_combination(rule, child, parent) else continue
-    other = holders.get((rule, wanted)) else continue
+    other = combinations.get((rule, wanted)) else continue
     if other != child
         and reference.children()[other].combination(reference.table, rule) == wanted
         and reference.counts(other, rule, counting) {

@@ -55,20 +55,20 @@ pub fn passes(change: Change) -> Bool {
 fn check_tie(change: Change, tie: Tie) -> Bool {
   claim if result { holds(change, tie) }
 
-  var holders = Map<Text, List<Size>>()
+  var by_key = Map<Text, List<Size>>()
   for parent in 0..change.now(tie.key.table).size {
     invariant every earlier in 0..parent {
       if key_in(change, tie, earlier) is some(key) {
-        holders.get(key) is some(parents) and parents.has(earlier)
+        by_key.get(key) is some(parents) and parents.has(earlier)
       }
     }
 
-    if key_in(change, tie, parent) is some(key) { holders.get_or_insert(key, []).push(parent) }
+    if key_in(change, tie, parent) is some(key) { by_key.get_or_insert(key, []).push(parent) }
   }
 
   for child in 0..change.now(tie.child.table).size {
     key = named_by(change, tie, child) else continue
-    parents = holders.get(key) else continue
+    parents = by_key.get(key) else continue
     if not parents.all(parent => agree_or_were_written(change, tie, child, parent)) { return false }
   }
 

@@ -7,35 +7,35 @@ import ./schema { Column, Field, Schema, Target, Tie }
 pub data Pair { tie: Tie, child: Cell, parent: Cell }
 
 // The unmarked records that have each key by which a tie finds a parent.
-pub type Holders { by_key: Map<Target, List<Size>> = Map() }
+pub type TiedParents { by_key: Map<Target, List<Size>> = Map() }
 
-pub fn Holders.new(schema: Schema, tables: Tables) -> Holders {
-  var holders = Holders {}
+pub fn TiedParents.new(schema: Schema, tables: Tables) -> TiedParents {
+  var parents = TiedParents {}
   for key in Set.of(schema.ties.map(tie => tie.key)) {
     for index, record in tables[key.table] {
       if not record.is_marked(schema) and record.identity(schema.field(key)) is some(identity) {
-        holders.by_key.get_or_insert((key, identity), []).push(index)
+        parents.by_key.get_or_insert((key, identity), []).push(index)
       }
     }
   }
 
-  holders
+  parents
 }
 
-pub fn Holders.of(self, key: Column, identity: Str) -> [Size] {
+pub fn TiedParents.of(self, key: Column, identity: Str) -> [Size] {
   @by_key.get((key, identity)) else []
 }
 
 pub fn find(schema: Schema, tables: Tables) -> List<Pair> {
-  holders = Holders(schema, tables)
+  parents = TiedParents(schema, tables)
   var pairs = List<Pair>()
   for tie in schema.ties {
     for index, child in tables[tie.child.table] {
       if child.is_marked(schema) or not takes_part(child, schema.field(tie.child)) { continue }
       identity = child.sound_identity(schema.reference_of(tie)) else continue
-      for holder in holders.of(tie.key, identity) {
-        if takes_part(tables[tie.key.table][holder], schema.field(tie.parent)) {
-          pairs.push(Pair { tie, child: Cell(tie.child, index), parent: Cell(tie.parent, holder) })
+      for parent in parents.of(tie.key, identity) {
+        if takes_part(tables[tie.key.table][parent], schema.field(tie.parent)) {
+          pairs.push(Pair { tie, child: Cell(tie.child, index), parent: Cell(tie.parent, parent) })
         }
       }
     }

@@ -74,7 +74,7 @@ proof fn ends_at(change: Change, route: Route, start: Place, trail: Trail, end: 
 }
 
 // The created records, by their keys. Whatever is looked up here is verified.
-pub type Trails { holders: Map<Target, Size> = Map() }
+pub type Trails { created: Map<Target, Size> = Map() }
 
 pub fn Trails.new(change: Change) -> Trails {
   var trails = Trails {}
@@ -82,7 +82,7 @@ pub fn Trails.new(change: Change) -> Trails {
     records = change.now(key.table)
     for index in change.was(key.table).size..records.size {
       identity = records[index].identity(change.schema.field(key)) else continue
-      trails.holders[(key, identity)] = index
+      trails.created[(key, identity)] = index
     }
   }
 
@@ -97,7 +97,7 @@ fn Trails.parents_of(self, change: Change, route: Route, child: Place) -> List<S
   for _, field in table.fields {
     key = field.parent else continue
     identity = change.now(child.table)[child.index].identity(field) else continue
-    index = @holders.get((key, identity)) else continue
+    index = @created.get((key, identity)) else continue
     stop = Stop { place: Place { table: key.table, index }, key: key.field }
     if is_link(change, route, child, field, stop) { stops.push(stop) }
   }
@@ -112,7 +112,7 @@ pub fn Trails.follow(self, change: Change, route: Route, starts: [Place]) -> Set
   }
 
   var reached = Set<Stop>()
-  if @holders.is_empty() { return reached }
+  if @created.is_empty() { return reached }
   for start in starts {
     invariant every stop in reached {
       any origin in starts { leads_to(change, route, origin, stop) }

@@ -175,8 +175,8 @@ test "a default does just what writing it in would do" (
   for i, column in [FieldName.p, FieldName.q] {
     // A default gives way to a marked parent, where a written reference doesn't.
     parents = plans[Int([plans[0].p, plans[0].q][i])].rows else []
-    holders = parents.filter(row => row.cells[0] == defaults[i])
-    if not holders.is_empty() and holders.all(row => row.mark == 3) { continue }
+    with_key = parents.filter(row => row.cells[0] == defaults[i])
+    if not with_key.is_empty() and with_key.all(row => row.mark == 3) { continue }
 
     sketch = sketch.with_default("a.{column}", "{defaults[i]}")
     edit children = written_in[0].rows else panic("it has rows")

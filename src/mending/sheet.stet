@@ -7,8 +7,8 @@ import ../values { Value }
 pub type Sheet {
   pub readonly table: Table,
   pub readonly records: List<Record> = [],
-  followed: List<Text>,                           // the keys by which ties find their parents
-  holders: Map<(Text, Text), Set<Size>> = Map(),  // the records with an identity in one of those
+  followed: List<Text>,                          // the keys by which ties find their parents
+  by_key: Map<(Text, Text), Set<Size>> = Map(),  // the records with an identity in one of those
   // For a unique rule's index and identities that are in use, whether any of those was invented.
   combinations: Map<(Size, List<Text>), Bool> = Map(),
   invented: Set<(Size, Text)> = Set(),  // a record's index, and a field under a unique rule
@@ -57,7 +57,7 @@ pub fn Sheet.add(edit self, index: Size, field: Text, value: Value, is_invented:
 fn Sheet.index_record(edit self, index: Size, record: Record) {
   for key in @followed {
     identity = record.identity(@table.fields[key]) else continue
-    @holders.get_or_insert((key, identity), Set()).add(index)
+    @by_key.get_or_insert((key, identity), Set()).add(index)
   }
 
   for number, rule in @table.unique {
@@ -89,8 +89,8 @@ pub fn Sheet.has_invented(self, field: Str) -> Bool { @invented.any(((_, name)) 
 
 pub fn Sheet.highest_in(self, field: Str) -> Int? { @highest.get(field) }
 
-pub fn Sheet.holders_of(self, key: Str, identity: Str) -> List<Size> {
-  @holders.get((key, identity))?.keys() else []
+pub fn Sheet.with_key(self, key: Str, identity: Str) -> List<Size> {
+  @by_key.get((key, identity))?.keys() else []
 }
 
 pub fn Sheet.reserve(edit self, field: Text, identity: Text) { @reserved.add((field, identity)) }

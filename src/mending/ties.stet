@@ -162,7 +162,7 @@ fn Trial.follow(edit self, tie: Tie, child: Size) {
   identity = kind.identity(entry.value) else return
   if not kind.accepts(entry.value) { return }
   parents = @sheets[tie.key.table]
-  for parent in parents.holders_of(tie.key.field, identity) {
+  for parent in parents.with_key(tie.key.field, identity) {
     if not parents.records[parent].is_marked(@ties.schema) { @link(tie, child, parent) }
   }
 }
@@ -283,8 +283,8 @@ fn Trial.check_outlines(edit self) fails Clash {
       parts = rule.filter_map(field => @part(Cell { place: cell.place, field }))
       if parts.size < rule.size or not @counts(cell.place, rule) { continue }
       outline = (table, number, parts)
-      holder = @ties.taken.outlines.get(outline) else @step.outlines.get_or_insert(outline, index)
-      if holder != index and @counts(Place { table, index: holder }, rule) {
+      first = @ties.taken.outlines.get(outline) else @step.outlines.get_or_insert(outline, index)
+      if first != index and @counts(Place { table, index: first }, rule) {
         problem = @step.entries.get(cell).map(entry => Problem.repeats(entry))
         fail Clash { cell, problem: problem else :no_common_value }
       }
