@@ -8,28 +8,28 @@ import ./defaults { Defaults }
 import ./draft { Draft, Need, Stuck }
 import ./losses { Losses }
 import ./named_parents { InDoubt }
-import ./outline { Outline }
 import ./parent_search
 import ./reference_order { stage_of }
+import ./survey { Survey }
 import ./tactics { Preference, Tactics }
 import ./tied_values
 import ./ties { Clash }
 
 pub type Attempt {
   schema: read Schema,
-  outline: read Outline,
+  survey: read Survey,
   tactics: read Tactics,
   pub readonly draft: Draft,
   defaults: Defaults,
   unkeyed: Set<Column> = Set(),  // the keys that a given record still lacks
 }
 
-pub fn Attempt.new(outline: Outline, decisions: Decisions, tactics: Tactics) -> Attempt {
+pub fn Attempt.new(survey: Survey, decisions: Decisions, tactics: Tactics) -> Attempt {
   Attempt {
-    schema: outline.schema,
-    outline,
+    schema: survey.schema,
+    survey,
     tactics,
-    draft: Draft(outline),
+    draft: Draft(survey),
     defaults: Defaults(decisions, tactics),
   }
 }
@@ -111,7 +111,7 @@ fn Attempt.supply_named_parents(edit self) fails InDoubt {
 fn Attempt.give_keys(edit self, places: [Place]) fails Stuck | Restart {
   for place in places { @fill_ids(place) }
   @link_ahead_of_keys(places)
-  for column in @outline.by_depth {
+  for column in @survey.by_depth {
     if not @is_due_with_keys(column) { continue }
     field = @schema.field(column)
     for place in places {
@@ -138,7 +138,7 @@ fn Attempt.fill_ids(edit self, place: Place) {
 // If a key that has to do with a tie is missing, sole parents go first, as they may supply it.
 fn Attempt.link_ahead_of_keys(edit self, places: [Place]) fails Stuck | Restart {
   if @schema.ties.is_empty() { return }
-  for key in @outline.keys {
+  for key in @survey.keys {
     field = @schema.field(key)
     if field.is_required
         and places.any(place => place.table == key.table and @draft.lacks(place, field)) {
@@ -154,7 +154,7 @@ fn Attempt.link_ahead_of_keys(edit self, places: [Place]) fails Stuck | Restart 
 // A unique reference comes with the keys. A field that has to do with a tie does only if it's a
 // key.
 fn Attempt.is_due_with_keys(self, column: Column) -> Bool {
-  if @schema.is_tied(column) or @schema.carries_tie(column) { return @outline.keys.has(column) }
+  if @schema.is_tied(column) or @schema.carries_tie(column) { return @survey.keys.has(column) }
 
   field = @schema.field(column)
   field.parent is not none and @schema.tables[column.table].is_unique(field)
@@ -221,7 +221,7 @@ fn Attempt.link_tied_references(edit self, places: [Place]) -> Bool fails Stuck 
     for field in @draft.missing(place) {
       cell = Cell { place, field: field.name }
       if field.parent is none or not @draft.is_tied(place, field) or tried.has(cell) { continue }
-      if @outline.with_tied_defaults.has(cell.column()) { continue }
+      if @survey.with_tied_defaults.has(cell.column()) { continue }
       if stage_of(@draft, place, field) == :carrying
           or @schema.tables[place.table].has_rule_on(field) {
         tried.extend(@draft.ties.group(cell))
@@ -383,7 +383,7 @@ fn Attempt.create_stand_in(edit self, need: Need) -> Place fails Stuck | Restart
   if @schema.has_tied_field(key.table) { @draft.tie_stand_in(need, parent) }
   @fill_ids(parent)
   for other in @draft.to_invent(parent) {
-    if @outline.keys.has(parent.column(other)) { @give_key(parent, other) }
+    if @survey.keys.has(parent.column(other)) { @give_key(parent, other) }
   }
 
   @give_key(parent, @schema.field(key))

@@ -26,7 +26,7 @@ pub fn DefaultParents.new(decisions: Decisions) -> DefaultParents { DefaultParen
 
 // This comes before any key is invented or copied, since neither settles which record is meant.
 pub fn DefaultParents.locate(edit self, draft: Draft) {
-  for column, default in draft.outline.defaults {
+  for column, default in draft.survey.defaults {
     table = default.key.table
     field = draft.schema.field(default.key)
     records = draft.sheets[table].records
@@ -59,7 +59,7 @@ pub fn DefaultParents.usable_defaults(
   group: [Cell],
   above: [Column] = [],
 ) -> List<Default> {
-  draft.outline.defaults.values().filter(default => {
+  draft.survey.defaults.values().filter(default => {
     (above.has(default.column) or group.any(cell => cell.column() == default.column))
       and match @key_owners[default.column] {
         :nobody => not @decisions.has(default.target())
@@ -88,7 +88,7 @@ pub fn DefaultParents.confirm(self, draft: Draft) fails Restart {
     }
   }
 
-  for _, default in draft.outline.defaults {
+  for _, default in draft.survey.defaults {
     target = default.target()
     if taken.has(target) and not @decisions.has(target) { @restart_if_missing(default) }
   }
@@ -98,9 +98,9 @@ pub fn DefaultParents.confirm(self, draft: Draft) fails Restart {
 // them. A parent that only takes its own default isn't needed.
 fn taken_targets(draft: Draft) -> Set<Target> {
   var unreached = Map<Target, Place>(), taken = Set<Target>()
-  for key in draft.outline.keys {
+  for key in draft.survey.keys {
     records = draft.sheets[key.table].records
-    for index in draft.outline.written[key.table].size..records.size {
+    for index in draft.survey.written[key.table].size..records.size {
       identity = records[index].identity(draft.schema.field(key)) else continue
       unreached[(key, identity)] = Place { table: key.table, index }
     }
@@ -112,7 +112,7 @@ fn taken_targets(draft: Draft) -> Set<Target> {
       key = field.parent else continue
       identity = draft.record(place).identity(field) else continue
       if unreached.swap_remove((key, identity)) is some(parent) { ahead.push(parent) }
-      default = draft.outline.defaults.get(Column { table: place.table, field: name }) else continue
+      default = draft.survey.defaults.get(Column { table: place.table, field: name }) else continue
       if identity == default.identity and not draft.ties.is_written(place, name) {
         taken.add(default.target())
       }

@@ -34,7 +34,7 @@ pub fn Defaults.new(decisions: Decisions, tactics: Tactics) -> Defaults {
 // has taken it, or it could get a tied value that none of them can have.
 pub fn Defaults.locate_parents(edit self, edit draft: Draft) {
   @parents.locate(draft)
-  for column, default in copy draft.outline.defaults {
+  for column, default in copy draft.survey.defaults {
     parent = @parents.created.get(default.target()) else continue
     if @tactics.priority.columns.has(column) and draft.schema.has_tied_field(parent.table) {
       draft.agenda.hold_back(parent)
@@ -46,7 +46,7 @@ pub fn Defaults.locate_parents(edit self, edit draft: Draft) {
 // `above` are columns that it's about to be tied to.
 pub fn Defaults.give_to_reference(self, edit draft: Draft, need: Need, above: [Column] = []) -> Bool
     fails Stuck | Restart {
-  if draft.outline.defaults.is_empty() { return false }
+  if draft.survey.defaults.is_empty() { return false }
   for default in @parents.usable_defaults(draft, draft.ties.group(need.cell()), above) {
     if not draft.has_room(need, default.value) { continue }
     @parents.restart_if_missing(default)
@@ -77,7 +77,7 @@ pub fn Defaults.give_to_untied_references(self, edit draft: Draft, places: [Plac
 // The same for one record, which isn't held back.
 pub fn Defaults.give_to_untied_references_of(self, edit draft: Draft, child: Place)
     fails Stuck | Restart {
-  if draft.outline.defaults.is_empty() { return }
+  if draft.survey.defaults.is_empty() { return }
   for field in draft.missing(child) {
     if field.parent is none or field.default is none or draft.is_tied(child, field) { continue }
     if @tactics.order.must_wait(draft, child, field) { continue }
@@ -239,7 +239,7 @@ fn give_to_typed_field(edit draft: Draft, place: Place, field: Field, above: [Co
   cell = Cell { place, field: field.name }
   others = draft.to_invent(place).filter(other => other != field)
   columns = Set.of(draft.ties.group(cell).map(member => member.column()) + above)
-  for (_, value) in draft.outline.defaults_among(columns.keys()) {
+  for (_, value) in draft.survey.defaults_among(columns.keys()) {
     if draft.sheets[place.table].has_room_for(place.index, field, value, others, :all_values)
         and draft.put_if_it_fits(cell, value) {
       return true

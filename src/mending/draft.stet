@@ -4,15 +4,15 @@ import ../fixture { Cell, Counting, Place, Record, Tables }
 import ../schema { Column, Field, Schema }
 import ../values { Value }
 import ./agenda { Agenda }
-import ./outline { Outline }
 import ./sheet { Sheet }
+import ./survey { Survey }
 import ./ties { Clash, Entry, Sheets, Ties }
 
 // A stand-in is a parent that's created for a reference that was missing. Each table has its
 // `given` records first, which are those that the person wrote or named, and then its stand-ins.
 pub type Draft {
   pub readonly schema: read Schema,
-  pub readonly outline: read Outline,
+  pub readonly survey: read Survey,
   pub readonly sheets: Sheets,
   pub readonly ties: Ties,
   pub readonly given: Map<Text, Size> = Map(),
@@ -20,15 +20,15 @@ pub type Draft {
   created_for: Map<Place, Place> = Map(),  // for a new parent, the record that needed it
 }
 
-pub fn Draft.new(outline: Outline) -> Draft {
-  Outline { schema, written, .. } = outline
+pub fn Draft.new(survey: Survey) -> Draft {
+  Survey { schema, written, .. } = survey
   var sheets = Sheets()
   for name, table in schema.tables {
     followed = schema.ties.filter(tie => tie.key.table == name).map(tie => tie.key.field)
     sheets[name] = Sheet(table, written[name], followed)
   }
 
-  Draft { schema, outline, sheets, ties: Ties(schema, written), agenda: Agenda() }
+  Draft { schema, survey, sheets, ties: Ties(schema, written), agenda: Agenda() }
 }
 
 // A field of a record for which nothing could be found, so that the file can't be mended. For a
@@ -125,7 +125,7 @@ pub fn Draft.involved(self, stuck: Stuck) -> List<Place> {
 
 // Whether the person wrote the record.
 pub fn Draft.is_written(self, place: Place) -> Bool {
-  place.index < @outline.written[place.table].size
+  place.index < @survey.written[place.table].size
 }
 
 // Whether a circle could close on a record that named a parent.

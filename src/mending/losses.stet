@@ -20,7 +20,7 @@ pub data Losses { cost: Cost, at_stake: Set<Column> = Set() }
 pub fn count(draft: Draft, default_parents: DefaultParents) -> Losses {
   withheld = default_parents.decisions.count((_, decision) => decision == :withhold)
   var losses = Losses { cost: Cost { withheld } }
-  for column in draft.outline.columns {
+  for column in draft.survey.columns {
     indexes = losers(draft, column)
     if indexes.is_empty() { continue }
     for index in indexes {
@@ -46,7 +46,7 @@ fn losers(draft: Draft, column: Column) -> List<Size> {
   field = draft.schema.field(column)
   nearby = [column] + draft.schema.ties.filter(tie => tie.child == column).map(tie => tie.parent)
   if nearby.all(near => draft.schema.field(near).default is none) { return [] }
-  defaults = draft.outline.defaults_among(draft.schema.tied_with(column))
+  defaults = draft.survey.defaults_among(draft.schema.tied_with(column))
   var indexes = List<Size>()
   for index, record in draft.sheets[column.table].records {
     cell = Cell(column, index)

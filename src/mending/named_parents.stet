@@ -22,8 +22,8 @@ data Wanted {
 
 pub fn supply(edit draft: Draft, decisions: Decisions, closes_on_namers: Bool) fails InDoubt {
   // A new parent's key may be a reference too, so the keys that lead furthest go first.
-  for key in reverse copy draft.outline.by_depth {
-    if not draft.outline.keys.has(key) { continue }
+  for key in reverse copy draft.survey.by_depth {
+    if not draft.survey.keys.has(key) { continue }
     wanted = reserve_wanted(edit draft, key, decisions)
     if not wanted.values.is_empty() { give_parents(edit draft, key, wanted, closes_on_namers) }
   }
@@ -33,7 +33,7 @@ pub fn supply(edit draft: Draft, decisions: Decisions, closes_on_namers: Bool) f
 // wanted, since a test may rely on a marked record's reference leading nowhere.
 fn reserve_wanted(edit draft: Draft, key: Column, decisions: Decisions) -> Wanted {
   var wanted = Wanted {}
-  references = draft.outline.columns.filter(column => draft.schema.field(column).parent == key)
+  references = draft.survey.columns.filter(column => draft.schema.field(column).parent == key)
   for column in references {
     field = draft.schema.field(column)
     is_under_rule = draft.schema.tables[column.table].has_rule_on(field)
@@ -61,7 +61,7 @@ fn reserve_wanted(edit draft: Draft, key: Column, decisions: Decisions) -> Wante
 
 // Wants the column's default if its parent is to be created, and reserves it if that's withheld.
 fn Wanted.add_default(edit self, edit draft: Draft, column: Column, decisions: Decisions) {
-  Default { key, value, identity, .. } = copy draft.outline.defaults.get(column) else return
+  Default { key, value, identity, .. } = copy draft.survey.defaults.get(column) else return
   decision = decisions.get((key, identity)) else return
   if draft.sheets[key.table].is_used(key.field, identity) { return }
   draft.reserve(key, identity)

@@ -91,7 +91,7 @@ fn spares(draft: Draft, name: Str) -> List<Field> {
 
 // Whether the record is a stand-in, and some reference to its table shares a rule with a spare one.
 fn is_avoidable(draft: Draft, place: Place) -> Bool {
-  draft.is_stand_in(place) and draft.outline.columns.any(column => {
+  draft.is_stand_in(place) and draft.survey.columns.any(column => {
     field = draft.schema.field(column)
     field.parent?.table == place.table and spares(draft, column.table).any(spare => {
       spare != field and draft.schema.tables[column.table].has_rule_on_both(field, spare)

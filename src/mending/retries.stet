@@ -18,21 +18,21 @@ import ./attempt { Attempt, Completion }
 import ./default_parents { Decisions, Restart }
 import ./draft { Stuck }
 import ./named_parents { InDoubt }
-import ./outline { Outline }
+import ./survey { Survey }
 import ./tactics { Preference, Tactics }
 import ./ties { Clash }
 
 // Returns the records with all that they lack. Only the mending shows which defaults are lost, so
 // a file that loses none is mended just once.
 pub fn complete(schema: Schema, written: Tables) -> Tables fails Stuck | InDoubt | Clash {
-  outline = Outline(schema, written)
-  var best = decide_default_parents(outline, Tactics {})
+  survey = Survey(schema, written)
+  var best = decide_default_parents(survey, Tactics {})
 
   // Letting some defaults go ahead may put others at stake. It ends, as each round adds a column.
   var together: Completion? = none
   loop {
     latest = together else best
-    together = mend_again(outline, latest.tactics, latest.losses.at_stake) else break
+    together = mend_again(survey, latest.tactics, latest.losses.at_stake) else break
   }
 
   if together is some(again) and again.losses.cost <= best.losses.cost {
@@ -44,7 +44,7 @@ pub fn complete(schema: Schema, written: Tables) -> Tables fails Stuck | InDoubt
   while left.keys().first() is some(column) {
     tied = Set.of(schema.tied_with(column))
     left.remove_all(tied)
-    again = mend_again(outline, best.tactics, tied) else continue
+    again = mend_again(survey, best.tactics, tied) else continue
     if again.losses.cost < best.losses.cost { best = again }
   }
 
@@ -53,18 +53,18 @@ pub fn complete(schema: Schema, written: Tables) -> Tables fails Stuck | InDoubt
 
 // Mends the file with the defaults of these columns going ahead too. Returns none if they do
 // already, or if the file would be refused, which no default is worth.
-fn mend_again(outline: Outline, earlier: Tactics, columns: Set<Column>) -> Completion? {
+fn mend_again(survey: Survey, earlier: Tactics, columns: Set<Column>) -> Completion? {
   if earlier.priority.columns.has_all(columns) { return none }
-  decide_default_parents(outline, earlier.with_defaults_ahead(columns)) catch _ { return none }
+  decide_default_parents(survey, earlier.with_defaults_ahead(columns)) catch _ { return none }
 }
 
 // A default's parent is created first, but only the mending shows whether any record takes it.
 // It ends, since a parent that's withheld stays so, and until then each round creates one more.
-fn decide_default_parents(outline: Outline, tactics: Tactics) -> Completion
+fn decide_default_parents(survey: Survey, tactics: Tactics) -> Completion
     fails Stuck | InDoubt | Clash {
   var decisions = Decisions()
   loop {
-    return try_fallbacks(outline, decisions, tactics) catch Restart { target, decision } {
+    return try_fallbacks(survey, decisions, tactics) catch Restart { target, decision } {
       // The others may have been created only for the sake of a parent that's now withheld.
       if decision == :withhold { decisions.retain((_, earlier) => earlier == :withhold) }
       decisions[target] = decision
@@ -87,12 +87,12 @@ const fallbacks: List<List<Preference>> = [
 data Suspects { ever: Set<Preference> = Set(), since_correction: Set<Preference> = Set() }
 
 // Returns the first fallback's answer that has one. It ends with the list.
-fn try_fallbacks(outline: Outline, decisions: Decisions, usual: Tactics) -> Completion
+fn try_fallbacks(survey: Survey, decisions: Decisions, usual: Tactics) -> Completion
     fails Stuck | InDoubt | Clash | Restart {
   var suspects = Suspects {}, latest: Stuck? = none, in_schema_order: Stuck? = none
   for waived in fallbacks {
     if waived.any(it => not suspects.ever.has(it) or not usual.prefers(it)) { continue }
-    return retry(outline, decisions, usual.waiving(waived), edit suspects) catch Stuck(stuck) {
+    return retry(survey, decisions, usual.waiving(waived), edit suspects) catch Stuck(stuck) {
       latest = stuck
       if not waived.has(:schema_order) { in_schema_order = stuck }
       continue
@@ -114,14 +114,14 @@ data Setback { stuck: Stuck, open: Int }
 // Fails with the obstacle of the attempt that got furthest. It ends, since each correction can be
 // made only once, and between them the attempts have to keep leaving fewer fields open.
 fn retry(
-  outline: Outline,
+  survey: Survey,
   decisions: Decisions,
   first: Tactics,
   edit suspects: Suspects,
 ) -> Completion fails Stuck | InDoubt | Clash | Restart {
   var tactics = first, favored = List<Stuck>(), furthest: Setback? = none, retries = 0
   loop {
-    var attempt = Attempt(outline, decisions, tactics)
+    var attempt = Attempt(survey, decisions, tactics)
     return attempt.run(favored.map(stuck => stuck.cell.place)) catch Stuck(stuck) {
       found = attempt.suspects(stuck)
       suspects.ever.extend(found)

@@ -1,8 +1,8 @@
 // One table's records while they're being mended, with the indexes that keep new values unique.
 import ../fixture { Counting, Record }
-import ./invent
 import ../schema { Field, Table }
 import ../values { Value }
+import ./invent
 
 pub type Sheet {
   pub readonly table: Table,

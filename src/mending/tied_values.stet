@@ -28,7 +28,7 @@ pub fn way_to_invent(draft: Draft, group: [Cell]) -> (Field, invent.Start) {
     column = cell.column()
     (
       draft.schema.field(column).default is none,
-      draft.outline.columns.find(column) else panic("it's in the schema"),
+      draft.survey.columns.find(column) else panic("it's in the schema"),
       cell.place.index,
     )
   }) else panic("a group has a member")

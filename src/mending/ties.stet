@@ -2,8 +2,8 @@
 // works out all that follows from it and changes nothing, and may then be taken.
 import ../fixture { Cell, Counting, Place, Record, Tables }
 import ../schema { Field, Schema, Tie }
-import ./sheet { Sheet }
 import ../values { Value }
+import ./sheet { Sheet }
 
 pub type Sheets = Map<Text, Sheet>
 

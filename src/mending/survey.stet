@@ -3,7 +3,7 @@ import ../fixture { Tables }
 import ../schema { Column, Default, Schema }
 import ../values { Value }
 
-pub data Outline {
+pub data Survey {
   schema: read Schema,
   written: read Tables,
   columns: List<Column>,           // in the schema's order
@@ -13,9 +13,9 @@ pub data Outline {
   with_tied_defaults: Set<Column>,
 }
 
-pub fn Outline.new(schema: Schema, written: Tables) -> Outline {
+pub fn Survey.new(schema: Schema, written: Tables) -> Survey {
   columns = schema.columns()
-  Outline {
+  Survey {
     schema,
     written,
     columns,
@@ -40,7 +40,7 @@ fn with_tied_defaults(schema: Schema) -> Set<Column> {
 }
 
 // The defaults that these columns have, in the schema's order.
-pub fn Outline.defaults_among(self, columns: [Column]) -> List<(Column, Value)> {
+pub fn Survey.defaults_among(self, columns: [Column]) -> List<(Column, Value)> {
   @columns
     .filter(column => columns.has(column))
     .filter_map(column => (column, try @schema.field(column).default))
