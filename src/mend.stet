@@ -1,23 +1,23 @@
 // Mends the text of one fixture file.
-import ./audit
-import ./change { Change }
+import ./audits/value_audit
+import ./audits/change { Change }
 import ./mending/draft
 import ./mending/named_parents
 import ./mending/retries
 import ./fixture { Fixture, Place, Tables }
 import ./flaws { Flaw }
 import ./layout
-import ./need_audit
-import ./order_audit
-import ./parent_audit
-import ./reference_audit
-import ./refusal_audit
+import ./audits/need_audit
+import ./audits/order_audit
+import ./audits/parent_audit
+import ./audits/reference_audit
+import ./audits/refusal_audit
 import ./schema { Schema }
 import ./splice
-import ./text_audit { Version }
-import ./tie_audit
+import ./audits/text_audit { Version }
+import ./audits/tie_audit
 import ./mending/ties
-import ./trails { Trails }
+import ./audits/trails { Trails }
 
 // `additions` has a line about each, and `flaws` is what's still wrong with the written values.
 pub data Mended { original: Text, text: Text, additions: List<Text>, flaws: List<Flaw> }
@@ -48,7 +48,7 @@ spec fn is_read_from(schema: Schema, text: Str, file: Fixture) -> Bool {
 spec fn is_sound(schema: Schema, before: Version, after: Version) -> Bool {
   opaque
 
-  audit.keeps_promises(schema, before.file.tables, after.file.tables)
+  value_audit.keeps_promises(schema, before.file.tables, after.file.tables)
     and relates_soundly(schema, before.file.tables, after.file.tables)
     and order_audit.keeps_promises(before.file.tables, after.file.tables)
     and text_audit.keeps_promises(schema, before, after)
@@ -147,7 +147,7 @@ fn complete(schema: Schema, written: Tables) -> Tables fails Refusal {
 fn passes_audits(schema: Schema, before: Version, after: Version) -> Bool {
   claim if result { is_sound(schema, before, after) }
 
-  audit.passes(schema, before.file.tables, after.file.tables)
+  value_audit.passes(schema, before.file.tables, after.file.tables)
     and passes_relation_audits(schema, before.file.tables, after.file.tables)
     and order_audit.passes(before.file.tables, after.file.tables)
     and text_audit.passes(schema, before, after)

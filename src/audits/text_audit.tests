@@ -1,4 +1,4 @@
-import ./samples { shop }
+import ../samples { shop }
 
 // The audit's verdict on a change. In these cases ' stands for a quote and | for a line break.
 fn allows(before: Str, after: Str) -> Bool {

@@ -1,8 +1,8 @@
 // The promises about where text may be added to a file, and a check of them that runs before any
 // file is saved. It compares the two texts, and knows nothing of how they were laid out.
-import ./fixture { Fixture, Record }
-import ./schema { Schema }
-import ./syntax { Item }
+import ../fixture { Fixture, Record }
+import ../schema { Schema }
+import ../syntax { Item }
 
 // A file's text, and what was read from it.
 pub data Version { text: Str, file: read Fixture }

@@ -1,4 +1,4 @@
-import ./samples { chain_source, valid }
+import ../samples { chain_source, valid }
 
 // Says how the file's references name the key 7 in the tables a and b.
 fn naming(text: Str) -> Text {

@@ -1,4 +1,4 @@
-import ./samples { shop }
+import ../samples { shop }
 
 // The audit's verdict on a change to the teams of a file with these users.
 fn allows(users: Str, was: Str, now: Str) -> Bool {

@@ -1,8 +1,8 @@
 // The only grounds on which a well-formed file may be refused. They're worked out from the schema
 // and the written records alone, and know nothing of where the mending gave up.
-import ./fixture { Cell, Place, Record, Tables, identities_in }
+import ../fixture { Cell, Place, Record, Tables, identities_in }
 import ./named_keys { NamedKeys }
-import ./schema { Column, Default, Schema }
+import ../schema { Column, Default, Schema }
 import ./tie_groups { Fate, Groups, meets_key_or_tie }
 
 // References want keys that no record has, some records lack that key, and it isn't one of each.

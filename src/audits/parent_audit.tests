@@ -1,7 +1,7 @@
-import ./samples {
+import ../samples {
   address_book, chain_source, currencies_source, id_field, one_table, orders_source, shop, valid,
 }
-import ./schema { Schema }
+import ../schema { Schema }
 
 // The audit's verdict on a change. In these cases ' stands for a quote.
 fn allows(rules: Schema, before: Str, after: Str) -> Bool {

@@ -3,9 +3,9 @@
 part default_audit
 
 import ./change { Change }
-import ./fixture { Cell, Counting, Place, Record, key_of }
+import ../fixture { Cell, Counting, Place, Record, key_of }
 import ./named_keys { keys_above }
-import ./schema { Column, Default, Field, Table }
+import ../schema { Column, Default, Field, Table }
 import ./trails { Stop, Trails, leads_to }
 
 // A field of `table` that leads to `key`. Below, a child or a parent is an index in its table.

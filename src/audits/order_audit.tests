@@ -1,4 +1,4 @@
-import ./values { Value }
+import ../values { Value }
 
 // Takes a table's records as the letters of their fields, as in "ab ba".
 fn table_of(records: Str) -> Tables {

@@ -1,10 +1,10 @@
 import json
 import tasks
-import ./samples {
+import ../samples {
   chain_source, currencies_source, id_field, one_table, outcome, positive_id_field, shop, slug_rule,
   tenancy, tenants_source, valid,
 }
-import ./sketch { Sketch }
+import ../sketch { Sketch }
 
 fn grounds(rules: Schema, text: Str) -> Text {
   written = fixture.parse(text, rules).tables

@@ -1,7 +1,8 @@
-// The promises about a mended file, and a check of them that runs before any file is saved. It
-// compares the records that are read from the two texts, and knows nothing of how they were mended.
-import ./fixture { Record, Tables }
-import ./schema { Column, Field, Schema, Table }
+// The promises about a mended file's values, and a check of them that runs before any file is
+// saved. It compares the records that are read from the two texts, and knows nothing of how they
+// were mended.
+import ../fixture { Record, Tables }
+import ../schema { Column, Field, Schema, Table }
 
 pub spec fn keeps_promises(schema: Schema, before: Tables, after: Tables) -> Bool {
   opaque

@@ -1,7 +1,7 @@
 // The promise that records which agree on the order of their fields still do once mended, and a
 // check of it that runs before any file is saved. It knows nothing of how the fields were placed.
 import graph
-import ./fixture { Record, Tables }
+import ../fixture { Record, Tables }
 
 // A field, and the one that's written right after it.
 type Step = (Text, Text)

@@ -1,8 +1,8 @@
 // For the audits, the groups of fields that the person left out and that ties make equal.
 import graph
-import ./fixture { Cell, Tables }
-import ./schema { Column, Schema, Tie }
-import ./tie_pairs
+import ../fixture { Cell, Tables }
+import ../schema { Column, Schema, Tie }
+import ../tie_pairs
 
 // `sources` has the identities of the person's values that any of the members is tied to.
 pub data Group { members: List<Cell> = [], sources: Set<Text> = Set() }

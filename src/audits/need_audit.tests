@@ -1,4 +1,4 @@
-import ./samples { one_table }
+import ../samples { one_table }
 
 // The audit's verdict on a change to a table whose records can refer to each other in two ways.
 fn allows(was: Str, now: Str) -> Bool {

@@ -1,5 +1,5 @@
-import ./samples { shop }
-import ./values
+import ../samples { shop }
+import ../values
 
 // The audit's verdict on a change to the users of a file whose one team has the id 1.
 fn allows(before: Str, after: Str) -> Bool { passes(shop(), with_users(before), with_users(after)) }

@@ -1,7 +1,7 @@
 // The keys that a file's written references and the defaults that it takes name. The audits judge
 // by these, and the mending works them out in its own way.
-import ./fixture { Tables, identities_in }
-import ./schema { Column, Default, Schema }
+import ../fixture { Tables, identities_in }
+import ../schema { Column, Default, Schema }
 
 // For each key, the identities of some values.
 type Identities = Map<Column, Set<Text>>
