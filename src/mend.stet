@@ -7,6 +7,7 @@ import ./mending/retries
 import ./fixture { Fixture, Place, Tables }
 import ./flaws { Flaw }
 import ./layout
+import ./audits/doubt_audit
 import ./audits/need_audit
 import ./audits/order_audit
 import ./audits/parent_audit
@@ -61,6 +62,7 @@ spec fn relates_soundly(schema: Schema, before: Tables, after: Tables) -> Bool {
   reference_audit.keeps_promises(change)
     and parent_audit.keeps_promises(change)
     and parent_audit.honors_defaults(change)
+    and doubt_audit.keeps_promises(change)
     and tie_audit.keeps_promises(change)
     and need_audit.keeps_promises(change)
 }
@@ -90,7 +92,7 @@ pub fn mend(schema: Schema, contents: [u8]) -> Mended? fails Refusal {
 
   // A file that leaves the parent of a reference in doubt is never mended.
   claim if contents.utf8() is some(original) and fixture.parse(original, schema) returns file {
-    if succeeds and result is not none { not refusal_audit.is_in_doubt(schema, file.tables) }
+    if succeeds and result is not none { not doubt_audit.is_in_doubt(schema, file.tables) }
   }
 
   text = contents.utf8() else fail Refusal { reason: "it isn't UTF-8" }
@@ -117,7 +119,7 @@ pub fn mend(schema: Schema, contents: [u8]) -> Mended? fails Refusal {
 
 fn complete(schema: Schema, written: Tables) -> Tables fails Refusal {
   claim if fails { has_grounds_to_refuse(schema, written) }
-  claim if succeeds { not refusal_audit.is_in_doubt(schema, written) }
+  claim if succeeds { not doubt_audit.is_in_doubt(schema, written) }
 
   tables = retries.complete(schema, written) catch e {
     match e {
@@ -140,7 +142,7 @@ fn complete(schema: Schema, written: Tables) -> Tables fails Refusal {
     }
   }
 
-  if refusal_audit.is_in_doubt(schema, written) { panic("a reference is in doubt") }
+  if doubt_audit.is_in_doubt(schema, written) { panic("a reference is in doubt") }
   tables
 }
 
@@ -161,6 +163,7 @@ fn passes_relation_audits(schema: Schema, before: Tables, after: Tables) -> Bool
   reference_audit.passes(change)
     and parent_audit.passes(change, trails)
     and parent_audit.check_defaults(change)
+    and doubt_audit.passes(change)
     and tie_audit.passes(change)
     and need_audit.passes(change, trails)
 }

@@ -8,7 +8,6 @@ pub spec fn honors_defaults(change: Change) -> Bool {
     change.schema.tables.get(default.column.table) is some(table)
       and table.fields.get(default.column.field) is some(field)
       and honors_default(Reference { change, table, field, key: default.key }, default)
-      and leaves_no_doubt(change, default)
   }
 }
 
@@ -41,28 +40,6 @@ spec fn has_parent(reference: Reference, default: Default) -> Bool {
 
 spec fn has_unmarked_parent(reference: Reference, default: Default) -> Bool {
   any parent in 0..reference.parents().size { reference.is_unmarked_parent(parent, default) }
-}
-
-// If a default that's taken wants a key, a record of the person's that lacked one gets it, and no
-// other key is wanted there. So there's at most one such record, since the key is unique.
-spec fn leaves_no_doubt(change: Change, default: Default) -> Bool {
-  opaque
-
-  every key in keys_above(default.column, change.schema) {
-    every index in 0..change.was(key.table).size { is_beyond_doubt(change, default, key, index) }
-  }
-}
-
-fn is_beyond_doubt(change: Change, default: Default, key: Column, index: Size) -> Bool {
-  field = change.schema.tables.get(key.table)?.fields.get(key.field) else return false
-  record = change.was(key.table).get(index) else return false
-  mended = change.now(key.table).get(index) else return false
-  if not field.is_required or record.cells.has(key.field) or record.is_marked(change.schema) {
-    return true
-  }
-
-  not change.named.is_wanted(key, default.identity)
-    or (change.named.count_wanted(key) == 1 and mended.identity(field) == default.identity)
 }
 
 fn Reference.is_unmarked_parent(self, parent: Size, default: Default) -> Bool {
@@ -110,7 +87,7 @@ pub fn check_defaults(change: Change) -> Bool {
       key: default.key,
     }
 
-    if not check_default(reference, default) or not check_doubt(change, default) { return false }
+    if not check_default(reference, default) { return false }
   }
 
   true
@@ -140,18 +117,6 @@ fn check_taken(reference: Reference, default: Default) -> Bool {
           and not check_barred(reference, lookup, child, parent, :all_values) {
         return false
       }
-    }
-  }
-
-  true
-}
-
-fn check_doubt(change: Change, default: Default) -> Bool {
-  claim if result { leaves_no_doubt(change, default) }
-
-  for key in keys_above(default.column, change.schema) {
-    for index in 0..change.was(key.table).size {
-      if not is_beyond_doubt(change, default, key, index) { return false }
     }
   }
 

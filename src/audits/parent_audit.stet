@@ -4,7 +4,6 @@ part default_audit
 
 import ./change { Change }
 import ../fixture { Cell, Counting, Place, Record, key_of }
-import ./named_keys { keys_above }
 import ../schema { Column, Default, Field, Table }
 import ./trails { Stop, Trails, leads_to }
 

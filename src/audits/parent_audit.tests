@@ -2,13 +2,14 @@ import ../samples {
   address_book, chain_source, currencies_source, id_field, one_table, orders_source, shop, valid,
 }
 import ../schema { Schema }
+import ./doubt_audit
 
 // The audit's verdict on a change. In these cases ' stands for a quote.
 fn allows(rules: Schema, before: Str, after: Str) -> Bool {
   was = fixture.parse(before.replace("'", "\""), rules).tables
   now = fixture.parse(after.replace("'", "\""), rules).tables
   change = Change(rules, was, now)
-  passes(change, Trails(change)) and check_defaults(change)
+  passes(change, Trails(change)) and check_defaults(change) and doubt_audit.passes(change)
 }
 
 // The verdict on giving the last of a file's users this team, and perhaps creating the team 9.
@@ -169,8 +170,6 @@ test allows_currency {
   usd + marked_eur, usd + marked_eur, "EUR"       => false
   usd + marked_eur, usd + marked_eur, "USD"       => true
   `{}`, eur, "EUR"                                => true
-  `{}`, usd + eur, "EUR"                          => false  // The record that lacked a key was meant.
-  `{}, {}`, eur + usd, "EUR"                      => false
 }
 
 test "a default is passed over only if it's barred, and bars no parent itself" {

@@ -1,16 +1,13 @@
 // The only grounds on which a well-formed file may be refused. They're worked out from the schema
 // and the written records alone, and know nothing of where the mending gave up.
 import ../fixture { Cell, Place, Record, Tables, identities_in }
+import ./doubt_audit { count_lacking, has_doubtful_key, lacks }
 import ./named_keys { NamedKeys }
 import ../schema { Column, Default, Schema }
 import ./tie_groups { Fate, Groups, meets_key_or_tie }
 
-// References want keys that no record has, some records lack that key, and it isn't one of each.
-pub fn is_in_doubt(schema: Schema, written: Tables) -> Bool {
-  has_doubtful_key(schema, written, NamedKeys(schema, written))
-}
-
-// The same, counting among the references each default that some record might take.
+// Whether the file is in doubt, counting among its references each default that some record might
+// take. This allows a refusal, where doubt_audit.is_in_doubt demands one.
 pub fn may_be_in_doubt(schema: Schema, written: Tables) -> Bool {
   has_doubtful_key(schema, written, NamedKeys(schema, written, defaults_in_play(schema, written)))
 }
@@ -30,14 +27,6 @@ fn defaults_in_play(schema: Schema, written: Tables) -> List<Default> {
     column = default.column
     is_due = schema.field(column).is_required or schema.keys().has(column)
     count_lacking(column, schema, written) > 0 or (is_due and may_grow.has(column.table))
-  })
-}
-
-fn has_doubtful_key(schema: Schema, written: Tables, named: NamedKeys) -> Bool {
-  schema.keys().any(key => {
-    wanted = named.count_wanted(key)
-    keyless = count_lacking(key, schema, written)
-    wanted > 0 and keyless > 0 and wanted + keyless > 2
   })
 }
 
@@ -108,16 +97,6 @@ fn has_tight_tie(schema: Schema) -> Bool {
   schema.ties.any(tie => meets_key_or_tie(tie, schema)) or schema.tables.any((name, table) => {
     table.unique.any(rule => rule.all(field => schema.is_tied(Column { table: name, field })))
   })
-}
-
-fn count_lacking(column: Column, schema: Schema, written: Tables) -> Int {
-  written[column.table].count(record => lacks(record, column, schema))
-}
-
-fn lacks(record: Record, column: Column, schema: Schema) -> Bool {
-  not record.cells.has(column.field)
-    and not record.is_marked(schema)
-    and schema.field(column).is_required
 }
 
 fn is_under_rule(column: Column, schema: Schema) -> Bool {

@@ -5,6 +5,7 @@ import ../samples {
   tenancy, tenants_source, valid,
 }
 import ../sketch { Sketch }
+import ./doubt_audit { is_in_doubt }
 
 fn grounds(rules: Schema, text: Str) -> Text {
   written = fixture.parse(text, rules).tables

@@ -2,7 +2,7 @@
 // saved. It compares the records that are read from the two texts, and knows nothing of how they
 // were mended.
 import ../fixture { Record, Tables }
-import ../schema { Column, Field, Schema, Table }
+import ../schema { Field, Schema, Table }
 
 pub spec fn keeps_promises(schema: Schema, before: Tables, after: Tables) -> Bool {
   opaque
@@ -11,7 +11,6 @@ pub spec fn keeps_promises(schema: Schema, before: Tables, after: Tables) -> Boo
     before.get(name) is some(was)
       and after.get(name) is some(now)
       and table_keeps_promises(schema, table, was, now, after)
-      and every _, field in table.fields { owners_are_kept(schema, field, was, before, after) }
   }
 }
 
@@ -65,34 +64,6 @@ spec fn additions_resolve(field: Field, was: [Record], now: [Record], after: Tab
   }
 }
 
-// No written reference leads to a new record, while an unmarked record lacked that required key.
-spec fn owners_are_kept(
-  schema: Schema,
-  field: Field,
-  was: [Record],
-  before: Tables,
-  after: Tables,
-) -> Bool {
-  key = field.parent else return true
-  written = before.get(key.table) else return false
-  parents = after.get(key.table) else return false
-  if any parent in written { lacks_required(schema, parent, key) } {
-    every i in written.size..parents.size {
-      if parents[i].cells.get(key.field) is some(own)
-          and field.kind.identity(own) is some(identity) {
-        every child in was { child.identity(field) != identity }
-      }
-    }
-  }
-}
-
-fn lacks_required(schema: Schema, record: Record, column: Column) -> Bool {
-  table = schema.tables.get(column.table) else return false
-  table.fields.get(column.field)?.is_required == true
-    and not record.is_marked(schema)
-    and not record.cells.has(column.field)
-}
-
 // If two records agree in all of a rule's fields, then a person wrote all those values in both.
 spec fn additions_are_unique(table: Table, rule: [Text], was: [Record], now: [Record]) -> Bool {
   every i in 0..now.size {
@@ -113,9 +84,6 @@ pub fn passes(schema: Schema, before: Tables, after: Tables) -> Bool {
     was = before.get(name) else return false
     now = after.get(name) else return false
     if not check_table(schema, table, was, now, after) { return false }
-    for _, field in table.fields {
-      if not check_owners(schema, field, was, before, after) { return false }
-    }
   }
 
   true
@@ -189,37 +157,6 @@ fn check_references(field: Field, was: [Record], now: [Record], after: Tables) -
       identity = field.kind.identity(value) else return false
       if not keys.has(identity) { return false }
     }
-  }
-
-  true
-}
-
-fn check_owners(
-  schema: Schema,
-  field: Field,
-  was: [Record],
-  before: Tables,
-  after: Tables,
-) -> Bool {
-  claim if result { owners_are_kept(schema, field, was, before, after) }
-
-  key = field.parent else return true
-  written = before.get(key.table) else return false
-  parents = after.get(key.table) else return false
-  if not written.any(parent => lacks_required(schema, parent, key)) { return true }
-
-  var named = Set<Text>()
-  for at, child in was {
-    invariant every i in 0..at {
-      if was[i].identity(field) is some(seen) { named.has(seen) }
-    }
-
-    if child.identity(field) is some(identity) { named.add(identity) }
-  }
-
-  for i in written.size..parents.size {
-    own = parents[i].cells.get(key.field) else continue
-    if field.kind.identity(own) is some(identity) and named.has(identity) { return false }
   }
 
   true

@@ -36,21 +36,6 @@ test "an added reference that leads nowhere is caught" {
   expect not allows("\{}", `{"id": 1, "team": 2}`)
 }
 
-test "a written reference that's handed to a new parent is caught, if a record lacked the key" {
-  order = `"orders": [{"user": 1, "number": 1}]}`
-  teams = `{"teams": [{"id": 1, "name": "A"}], `
-  (was, now, is_fair) = each(
-    (`{"team": 1}`, `{"id": 2, "team": 1}, ` + ann, false),
-    (`{"team": 1}`, ann + `, {"id": 2, "team": 1}`, true),
-    (`{"id": 2, "team": 1}`, `{"id": 2, "team": 1}, ` + ann, true),
-    (`{"_invalid": 1}`, `{"_invalid": 1}, ` + ann, true),
-  )
-
-  before = fixture.parse("{teams}\"users\": [{was}], {order}", shop()).tables
-  after = fixture.parse("{teams}\"users\": [{now}], {order}", shop()).tables
-  expect passes(shop(), before, after) == is_fair
-}
-
 test "a clash is caught, whichever record comes first" {
   expect not allows("{ann}, \{}", "{ann}, {ann}")
   expect not allows("\{}, {ann}", "{ann}, {ann}")
