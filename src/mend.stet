@@ -7,6 +7,7 @@ import ./mending/retries
 import ./fixture { Fixture, Place, Tables }
 import ./flaws { Flaw }
 import ./layout
+import ./audits/default_audit
 import ./audits/doubt_audit
 import ./audits/need_audit
 import ./audits/order_audit
@@ -61,7 +62,7 @@ spec fn relates_soundly(schema: Schema, before: Tables, after: Tables) -> Bool {
   change = Change(schema, before, after)
   reference_audit.keeps_promises(change)
     and parent_audit.keeps_promises(change)
-    and parent_audit.honors_defaults(change)
+    and default_audit.keeps_promises(change)
     and doubt_audit.keeps_promises(change)
     and tie_audit.keeps_promises(change)
     and need_audit.keeps_promises(change)
@@ -162,7 +163,7 @@ fn passes_relation_audits(schema: Schema, before: Tables, after: Tables) -> Bool
   trails = Trails(change)
   reference_audit.passes(change)
     and parent_audit.passes(change, trails)
-    and parent_audit.check_defaults(change)
+    and default_audit.passes(change)
     and doubt_audit.passes(change)
     and tie_audit.passes(change)
     and need_audit.passes(change, trails)

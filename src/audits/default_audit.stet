@@ -1,7 +1,10 @@
-// The promises about a reference's default, and their checks.
-part of parent_audit
+// The promises about a reference's default, and a check of them that runs before any file is saved.
+import ../fixture { Cell }
+import ../schema { Default }
+import ./change { Change }
+import ./picks { Reference, RuleIndex, check_barred, is_barred }
 
-pub spec fn honors_defaults(change: Change) -> Bool {
+pub spec fn keeps_promises(change: Change) -> Bool {
   opaque
 
   every default in change.defaults {
@@ -15,9 +18,9 @@ spec fn honors_default(reference: Reference, default: Default) -> Bool {
   opaque
 
   is_taken_unless_barred(reference, default) and every child in 0..reference.children().size {
-    reference.is_spelled_alike(child, default)
-      and (has_unmarked_parent(reference, default) or not reference.takes_default(child))
-      and (has_parent(reference, default) or not reference.is_owed_default(child))
+    is_spelled_alike(reference, child, default)
+      and (has_unmarked_parent(reference, default) or not takes_default(reference, child))
+      and (has_parent(reference, default) or not is_owed_default(reference, child))
   }
 }
 
@@ -26,9 +29,9 @@ spec fn is_taken_unless_barred(reference: Reference, default: Default) -> Bool {
   opaque
 
   every parent in 0..reference.parents().size {
-    if reference.is_unmarked_parent(parent, default) {
+    if is_unmarked_parent(reference, parent, default) {
       every child in 0..reference.children().size {
-        not reference.passes_default_by(child) or is_barred(reference, child, parent, :all_values)
+        not passes_default_by(reference, child) or is_barred(reference, child, parent, :all_values)
       }
     }
   }
@@ -39,44 +42,45 @@ spec fn has_parent(reference: Reference, default: Default) -> Bool {
 }
 
 spec fn has_unmarked_parent(reference: Reference, default: Default) -> Bool {
-  any parent in 0..reference.parents().size { reference.is_unmarked_parent(parent, default) }
+  any parent in 0..reference.parents().size { is_unmarked_parent(reference, parent, default) }
 }
 
-fn Reference.is_unmarked_parent(self, parent: Size, default: Default) -> Bool {
-  @key_in(parent) == default.identity and not @parents()[parent].is_marked(@change.schema)
+fn is_unmarked_parent(reference: Reference, parent: Size, default: Default) -> Bool {
+  reference.key_in(parent) == default.identity
+    and not reference.parents()[parent].is_marked(reference.change.schema)
 }
 
-fn Reference.is_tied(self) -> Bool { @change.schema.is_tied(@column()) }
+fn is_tied(reference: Reference) -> Bool { reference.change.schema.is_tied(reference.column()) }
 
 // Whether the child was given the default, and not as a copy or as a key that references name.
-fn Reference.takes_default(self, child: Size) -> Bool {
-  cell = Cell(@column(), child)
-  @change.has_default(cell)
-    and not @change.groups.is_copy(cell)
-    and @children()[child].identity(@field) is some(identity)
-    and not @change.named.is_wanted(@column(), identity)
+fn takes_default(reference: Reference, child: Size) -> Bool {
+  cell = Cell(reference.column(), child)
+  reference.change.has_default(cell)
+    and not reference.change.groups.is_copy(cell)
+    and reference.children()[child].identity(reference.field) is some(identity)
+    and not reference.change.named.is_wanted(reference.column(), identity)
 }
 
-fn Reference.is_spelled_alike(self, child: Size, default: Default) -> Bool {
-  @is_tied()
-    or not @takes_default(child)
-    or @children()[child].cells.get(@field.name) == default.value
+fn is_spelled_alike(reference: Reference, child: Size, default: Default) -> Bool {
+  is_tied(reference)
+    or not takes_default(reference, child)
+    or reference.children()[child].cells.get(reference.field.name) == default.value
 }
 
-fn Reference.passes_default_by(self, child: Size) -> Bool {
-  not @is_tied() and @picked_by(child) is not none
+fn passes_default_by(reference: Reference, child: Size) -> Bool {
+  not is_tied(reference) and reference.picked_by(child) is not none
 }
 
 // Whether one of the person's records lacked the reference, and no unique rule or tie has a say.
-fn Reference.is_owed_default(self, child: Size) -> Bool {
-  child < @change.was(@table.name).size
-    and @passes_default_by(child)
-    and not @table.has_rule_on(@field)
-    and not @change.schema.carries_tie(@column())
+fn is_owed_default(reference: Reference, child: Size) -> Bool {
+  child < reference.change.was(reference.table.name).size
+    and passes_default_by(reference, child)
+    and not reference.table.has_rule_on(reference.field)
+    and not reference.change.schema.carries_tie(reference.column())
 }
 
-pub fn check_defaults(change: Change) -> Bool {
-  claim if result { honors_defaults(change) }
+pub fn passes(change: Change) -> Bool {
+  claim if result { keeps_promises(change) }
 
   for default in change.defaults {
     table = change.schema.tables[default.column.table]
@@ -98,23 +102,23 @@ fn check_default(reference: Reference, default: Default) -> Bool {
 
   count = reference.parents().size
   is_held = any parent in 0..count { reference.key_in(parent) == default.identity }
-  is_held_unmarked = any parent in 0..count { reference.is_unmarked_parent(parent, default) }
+  is_held_unmarked = any parent in 0..count { is_unmarked_parent(reference, parent, default) }
   check_taken(reference, default) and every child in 0..reference.children().size {
-    reference.is_spelled_alike(child, default)
-      and (is_held_unmarked or not reference.takes_default(child))
-      and (is_held or not reference.is_owed_default(child))
+    is_spelled_alike(reference, child, default)
+      and (is_held_unmarked or not takes_default(reference, child))
+      and (is_held or not is_owed_default(reference, child))
   }
 }
 
 fn check_taken(reference: Reference, default: Default) -> Bool {
   claim if result { is_taken_unless_barred(reference, default) }
 
-  lookup = Lookup(reference)
+  by_rule = RuleIndex(reference)
   for parent in 0..reference.parents().size {
-    if not reference.is_unmarked_parent(parent, default) { continue }
+    if not is_unmarked_parent(reference, parent, default) { continue }
     for child in 0..reference.children().size {
-      if reference.passes_default_by(child)
-          and not check_barred(reference, lookup, child, parent, :all_values) {
+      if passes_default_by(reference, child)
+          and not check_barred(reference, by_rule, child, parent, :all_values) {
         return false
       }
     }
