@@ -1,25 +1,17 @@
 // Mends the text of one fixture file.
-import ./audits/value_audit
-import ./audits/change { Change }
-import ./mending/draft
-import ./mending/named_parents
-import ./mending/retries
+import ./audits/audit
+import ./audits/doubt_audit
+import ./audits/refusal_audit
+import ./audits/text_audit { Version }
 import ./fixture { Fixture, Place, Tables }
 import ./flaws { Flaw }
 import ./layout
-import ./audits/default_audit
-import ./audits/doubt_audit
-import ./audits/need_audit
-import ./audits/order_audit
-import ./audits/parent_audit
-import ./audits/reference_audit
-import ./audits/refusal_audit
+import ./mending/draft
+import ./mending/named_parents
+import ./mending/retries
+import ./mending/ties
 import ./schema { Schema }
 import ./splice
-import ./audits/text_audit { Version }
-import ./audits/tie_audit
-import ./mending/ties
-import ./audits/trails { Trails }
 
 // `additions` has a line about each, and `flaws` is what's still wrong with the written values.
 pub data Mended { original: Text, text: Text, additions: List<Text>, flaws: List<Flaw> }
@@ -34,7 +26,7 @@ pub spec fn keeps_promises(schema: Schema, original: Str, text: Str) -> Bool {
   splice.only_adds(original, text) and any before: Fixture {
     is_read_from(schema, original, before) and any after: Fixture {
       is_read_from(schema, text, after)
-        and is_sound(
+        and audit.keeps_promises(
           schema,
           Version { text: original, file: before },
           Version { text, file: after },
@@ -45,27 +37,6 @@ pub spec fn keeps_promises(schema: Schema, original: Str, text: Str) -> Bool {
 
 spec fn is_read_from(schema: Schema, text: Str, file: Fixture) -> Bool {
   fixture.parse(text, schema) returns parsed and identical(parsed, file)
-}
-
-spec fn is_sound(schema: Schema, before: Version, after: Version) -> Bool {
-  opaque
-
-  value_audit.keeps_promises(schema, before.file.tables, after.file.tables)
-    and relates_soundly(schema, before.file.tables, after.file.tables)
-    and order_audit.keeps_promises(before.file.tables, after.file.tables)
-    and text_audit.keeps_promises(schema, before, after)
-}
-
-spec fn relates_soundly(schema: Schema, before: Tables, after: Tables) -> Bool {
-  opaque
-
-  change = Change(schema, before, after)
-  reference_audit.keeps_promises(change)
-    and parent_audit.keeps_promises(change)
-    and default_audit.keeps_promises(change)
-    and doubt_audit.keeps_promises(change)
-    and tie_audit.keeps_promises(change)
-    and need_audit.keeps_promises(change)
 }
 
 spec fn has_grounds_to_refuse(schema: Schema, written: Tables) -> Bool {
@@ -105,7 +76,7 @@ pub fn mend(schema: Schema, contents: [u8]) -> Mended? fails Refusal {
   tables = complete(schema, file.tables)
   new_text = layout.write(text, schema, file, tables)
   reread = fixture.parse(new_text, schema) catch _ { panic("the mended text can't be read back") }
-  if not passes_audits(schema, Version { text, file }, Version { text: new_text, file: reread }) {
+  if not audit.passes(schema, Version { text, file }, Version { text: new_text, file: reread }) {
     panic("the mended text breaks a promise")
   }
 
@@ -145,28 +116,6 @@ fn complete(schema: Schema, written: Tables) -> Tables fails Refusal {
 
   if doubt_audit.is_in_doubt(schema, written) { panic("a reference is in doubt") }
   tables
-}
-
-fn passes_audits(schema: Schema, before: Version, after: Version) -> Bool {
-  claim if result { is_sound(schema, before, after) }
-
-  value_audit.passes(schema, before.file.tables, after.file.tables)
-    and passes_relation_audits(schema, before.file.tables, after.file.tables)
-    and order_audit.passes(before.file.tables, after.file.tables)
-    and text_audit.passes(schema, before, after)
-}
-
-fn passes_relation_audits(schema: Schema, before: Tables, after: Tables) -> Bool {
-  claim if result { relates_soundly(schema, before, after) }
-
-  change = Change(schema, before, after)
-  trails = Trails(change)
-  reference_audit.passes(change)
-    and parent_audit.passes(change, trails)
-    and default_audit.passes(change)
-    and doubt_audit.passes(change)
-    and tie_audit.passes(change)
-    and need_audit.passes(change, trails)
 }
 
 fn describe_additions(before: Tables, after: Tables) -> List<Text> {
