@@ -89,6 +89,7 @@ pub fn Defaults.give_to_untied_references_of(self, edit draft: Draft, child: Pla
 // unless others would keep one more default.
 pub fn Defaults.invent_around(edit self, edit draft: Draft, place: Place, fields: [Field])
     fails Stuck {
+  if fields.is_empty() { return }
   Place { table, index } = place
   sheet = draft.sheets[table]
   ordered = narrowest_first(fields)

@@ -70,8 +70,9 @@ pub fn Draft.unmarked(self) -> List<Place> {
 }
 
 pub fn Draft.missing(self, place: Place) -> List<Field> {
+  record = @record(place)
   @schema.tables[place.table].fields.filter_map((name, field) => {
-    if field.is_required and not @record(place).cells.has(name) { field } else { none }
+    if field.is_required and not record.cells.has(name) { field } else { none }
   })
 }
 
@@ -86,7 +87,8 @@ pub fn Draft.to_invent(self, place: Place) -> List<Field> {
 
 // How many of the record's fields under a unique rule are still open.
 pub fn Draft.freedom(self, place: Place) -> Int {
-  @missing(place).count(field => @schema.tables[place.table].has_rule_on(field))
+  table = @schema.tables[place.table]
+  @missing(place).count(field => table.has_rule_on(field))
 }
 
 pub fn Draft.is_stand_in(self, place: Place) -> Bool { place.index >= @given[place.table] }

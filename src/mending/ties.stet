@@ -187,7 +187,10 @@ fn Trial.put(edit self, cell: Cell, entry: Entry) {
   @step.entries[cell] = entry
   for link in @ties.taken.links.get(cell) else [] { @ahead.push_back(link) }
   for link in @step.links.get(cell) else [] { @ahead.push_back(link) }
-  for tie in @ties.schema.ties_through(cell.column()) { @follow(tie, cell.place.index) }
+  column = cell.column()
+  for tie in @ties.schema.ties {
+    if tie.reference == column { @follow(tie, cell.place.index) }
+  }
 }
 
 // Passes values on as far as they go, and checks where they end up.
