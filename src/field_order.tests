@@ -1,6 +1,6 @@
 // Mends generated tables, and judges the order of the fields in the text that comes out.
-import ./mending/retries
 import ./layout
+import ./mending/retries
 import ./samples { one_table }
 
 type Name = a | b | c | d | x | y  // The schema has a to d, in that order.

@@ -1,9 +1,9 @@
 // A file's records before and after mending, and the terms in which the audits speak of them.
 import ../fixture { Cell, Place, Record, Tables }
-import ./named_keys { NamedKeys }
 import ../schema { Column, Default, Field, Schema, Table, Target }
-import ./tie_groups { Groups, looped_columns, tangled_columns }
 import ../tie_pairs { TiedParents }
+import ./named_keys { NamedKeys }
+import ./tie_groups { Groups, looped_columns, tangled_columns }
 
 pub data Change {
   schema: read Schema,

@@ -1,7 +1,7 @@
 // The promise that nothing needless is added, and a check of it that runs before any file is saved.
-import ./change { Change }
 import ../fixture { Place }
 import ../schema { Table }
+import ./change { Change }
 import ./trails { Stop, Trails, leads_to }
 
 pub spec fn keeps_promises(change: Change) -> Bool {

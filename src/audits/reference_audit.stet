@@ -1,8 +1,8 @@
 // The promises about the references that a person wrote, and a check of them that runs before any
 // file is saved.
-import ./change { Change }
 import ../fixture { Record, key_of }
 import ../schema { Column, Field }
+import ./change { Change }
 
 pub spec fn keeps_promises(change: Change) -> Bool {
   opaque

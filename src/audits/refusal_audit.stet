@@ -1,9 +1,9 @@
 // The only grounds on which a well-formed file may be refused. They're worked out from the schema
 // and the written records alone, and know nothing of where the mending gave up.
 import ../fixture { Cell, Place, Record, Tables, identities_in }
+import ../schema { Column, Default, Schema }
 import ./doubt_audit { count_lacking, has_doubtful_key, lacks }
 import ./named_keys { NamedKeys }
-import ../schema { Column, Default, Schema }
 import ./tie_groups { Fate, Groups, meets_key_or_tie }
 
 // Whether the file is in doubt, counting among its references each default that some record might

@@ -1,7 +1,7 @@
 // The promise that tied values agree, and a check of it that runs before any file is saved. It
 // looks at the mended records directly, and not at the pairs that the report and other audits use.
-import ./change { Change }
 import ../schema { Column, Tie }
+import ./change { Change }
 
 pub spec fn keeps_promises(change: Change) -> Bool {
   opaque

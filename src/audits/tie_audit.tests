@@ -1,5 +1,5 @@
-import ../samples { orders_source, valid }
 import ../fixture
+import ../samples { orders_source, valid }
 
 // The audit's verdict on a change to one order and one line. In these cases ' stands for a quote.
 fn allows(order: Str, line: Str, added_to_order: Str, added_to_line: Str) -> Bool {

@@ -1,7 +1,7 @@
 // Follows references from record to record, through those that the mending created.
-import ./change { Change }
 import ../fixture { Place, key_of }
 import ../schema { Field, Target }
+import ./change { Change }
 
 // A record, and the key by which a reference finds it.
 pub data Stop { place: Place, key: Text }

@@ -4,8 +4,8 @@ import json
 import ../fixture { Place }
 import ../mend { Refusal, mend }
 import ../samples { valid }
-import ../sketch { Sketch }
 import ../schema { Schema }
+import ../sketch { Sketch }
 import ./common { FieldName, Look, Rules, Small, TableName }
 
 // Tables with two keys, id and x, which may be optional or references, and the references p and q.

@@ -2,8 +2,8 @@
 import json
 import ../mend { Refusal, mend }
 import ../samples { valid }
-import ../sketch { Sketch }
 import ../schema { Schema }
+import ../sketch { Sketch }
 import ./common { FieldName, Look, ReadRow, Rules, Small, TableName, refusal_of, rows_in }
 
 type Rows = List<Row> where it.size <= 5

@@ -1,8 +1,8 @@
 // One table whose unique rules all have a reference that can get a new parent.
 import json
-import ../sketch { Sketch }
 import ../samples { id_field }
 import ../schema { Schema }
+import ../sketch { Sketch }
 import ./common { Small, member, refusal_of, table_of }
 
 // The fields of a table t. Its rules all have `free`, whose parents are unlimited. The others lead

@@ -1,7 +1,7 @@
 // Orgs with their users, projects and tasks, against a search for a way to mend them.
+import ../audits/refusal_audit
 import ../fixture
 import ../mend { mend }
-import ../audits/refusal_audit
 import ../samples { slug_rule, tenancy, tenants_source, valid }
 import ../schema { Schema }
 import ./common { Small, member, refusal_of, rows_in, table_of }

@@ -54,12 +54,13 @@ pub fn Attempt.run(edit self, favored: [Place]) -> Completion
     if places.has(place) { @finish(place) }
   }
 
-  // An invented value could bar a default or a sole parent, and a default comes ahead of the
-  // parent.
+  // Defaults and then sole parents are taken for all the records, as an invented value could bar
+  // them.
   ready = @defaults.give_to_untied_references(edit @draft, places)
   @link_by_ties(ready)
   for place in ready { @link_under_rules(place) }
 
+  // What's left is made up, and so goes last.
   @finish_all(ready)
 
   // Only now is it known which defaults were taken.
@@ -155,7 +156,6 @@ fn Attempt.link_ahead_of_keys(edit self, places: [Place]) fails Stuck | Restart 
 // key.
 fn Attempt.is_due_with_keys(self, column: Column) -> Bool {
   if @schema.is_tied(column) or @schema.carries_tie(column) { return @survey.keys.has(column) }
-
   field = @schema.field(column)
   field.parent is not none and @schema.tables[column.table].is_unique(field)
 }
@@ -205,7 +205,6 @@ fn Attempt.link_tie_carriers(edit self, places: [Place]) -> Bool fails Stuck | R
   for place in places {
     for field in @draft.missing(place) {
       if not @schema.carries_tie(place.column(field)) or @draft.is_tied(place, field) { continue }
-
       if @link_if_sole(place, field) { has_added = true }
     }
   }

@@ -3,8 +3,8 @@ import ../samples {
   a_user_each, chain_source, currencies_source, lacking_orgs, one_table, outcome, slug_rule,
   tenancy, two_orgs, valid,
 }
-import ../sketch { Sketch }
 import ../schema { Schema }
+import ../sketch { Sketch }
 
 fn in_euros(tables: Str) -> List<Text> { outcome(valid(currencies_source), tables) }
 

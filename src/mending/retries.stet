@@ -86,7 +86,7 @@ const fallbacks: List<List<Preference>> = [
 // The preferences that may be why attempts were stuck.
 data Suspects { ever: Set<Preference> = Set(), since_correction: Set<Preference> = Set() }
 
-// Returns the first fallback's answer that has one. It ends with the list.
+// Returns the answer of the first fallback that isn't stuck. It ends with the list.
 fn try_fallbacks(survey: Survey, decisions: Decisions, usual: Tactics) -> Completion
     fails Stuck | InDoubt | Clash | Restart {
   var suspects = Suspects {}, latest: Stuck? = none, in_schema_order: Stuck? = none

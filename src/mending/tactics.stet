@@ -5,9 +5,13 @@ import ./reference_order { ReferenceOrder }
 
 // A way of choosing that suits most files, and is kept to for as long as it works.
 pub type Preference =
-  | closing_on_namers          // on a record that named a parent, which another circle may need
-  | inventing_around_defaults  // which may take the only values that suit another record
-  | schema_order               // of a record's references, which may use up a table's few keys
+  // A circle closes on the record that named a parent, though another circle may need that record.
+  | closing_on_namers
+  // Values are passed over to keep a default, though those taken may be all that suit another
+  // record.
+  | inventing_around_defaults
+  // References are chosen in the schema's order, though that may use up a table's few keys.
+  | schema_order
 
 pub data Tactics {
   waived: Set<Preference> = Set(),
