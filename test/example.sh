@@ -1,5 +1,5 @@
 #!/bin/sh
-# Mends 200 copies of the example in README.md, and then one large file.
+# Runs the example in README.md, mends 200 copies of it, and then one large file.
 set -eu
 example=$(dirname "$0")/../example
 
@@ -26,6 +26,13 @@ cat > expected <<'END'
   ]
 }
 END
+
+# It prints just what README.md shows.
+mkdir tmp
+cp "$example/fixtures/refund.json" tmp/
+"$PROGRAM" "$example/schema.json" tmp/refund.json > out 2>&1
+sed -n '/^tmp.refund.json: /,/^mend: /p' "$example/../README.md" | cmp - out
+cmp expected tmp/refund.json
 
 mkdir many
 for i in $(seq 200); do cp "$example/fixtures/refund.json" "many/$i.json"; done
